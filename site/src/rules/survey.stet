@@ -1,0 +1,75 @@
+// What a checker has written down on one walk round a yacht.
+import ./gear { Count, Gear, GearId, Locker }
+import ./parts { Grade, Part }
+
+pub table Obstacle | label: Str {
+  no_access        | "Couldn't get at it"
+  jammed           | "Locked or jammed"
+  no_diver         | "No diver"
+  wind             | "Too much wind"
+  faulty_gauge     | "Gauge not working"
+  no_time          | "Ran out of time"
+}
+
+pub type Answer<T> = seen(T) | skipped(Obstacle)
+
+pub type Eighths = Int where 0 <= it <= 8
+pub type Contents = Map<GearId, Count>
+
+// Whatever has no answer yet is treated just as if it couldn't be examined.
+pub data Survey {
+  parts: Map<Part, Answer<Grade>> = Map(),
+  notes: Map<Part, Text> = Map(),
+  lockers: Map<Locker, Answer<Contents>> = Map(),
+  fuel: Answer<Eighths>? = none,
+}
+
+pub fn Survey.grade(self, part: Part) -> Grade? {
+  if @parts.get(part) is some(:seen(grade)) { grade } else { none }
+}
+
+pub fn Survey.gauge(self) -> Eighths? {
+  if @fuel is some(:seen(eighths)) { eighths } else { none }
+}
+
+pub fn Survey.has_opened(self, locker: Locker) -> Bool { @lockers.get(locker) is some(:seen(_)) }
+
+pub fn Survey.count_in(self, locker: Locker, id: GearId) -> Count {
+  if @lockers.get(locker) is some(:seen(contents)) { contents.get(id) else 0 } else { 0 }
+}
+
+// How many were seen in all the lockers together.
+pub fn Survey.count_aboard(self, id: GearId) -> Int {
+  Locker.all.sum(locker => @count_in(locker, id))
+}
+
+// Whether every locker that could hold this gear was opened.
+pub fn Survey.has_searched_for(self, gear: Gear) -> Bool {
+  Locker.all.all(locker => @has_opened(locker) or not gear.fits_in(locker))
+}
+
+// There's a check for each part and each locker, and one for the fuel.
+pub const check_count = Part.all.size + Locker.all.size + 1
+
+pub fn Survey.checks_done(self) -> Int {
+  @parts.size + @lockers.size + (if @fuel is none { 0 } else { 1 })
+}
+
+pub fn Survey.is_complete(self) -> Bool {
+  Part.all.all(part => @parts.has(part))
+    and Locker.all.all(locker => @lockers.has(locker))
+    and @fuel is not none
+}
+
+// For when the hour is up. Answers that have been given stay as they are.
+pub fn Survey.skip_the_rest(edit self) {
+  for part in Part.all {
+    if not @parts.has(part) { @parts[part] = :skipped(:no_time) }
+  }
+
+  for locker in Locker.all {
+    if not @lockers.has(locker) { @lockers[locker] = :skipped(:no_time) }
+  }
+
+  if @fuel is none { @fuel = :skipped(:no_time) }
+}
