@@ -1,4 +1,4 @@
-fn day(text: Str) -> time.Date { time.Date.parse(text) else panic("that isn't a date") }
+import ./helpers { day }
 
 test "a thing loses value month by month, down to a fifth" {
   expect [0, 1, 30, 59, 60, 600].map(months => share_left(months, 5)) == [100, 98, 60, 21, 20, 20]

@@ -1,0 +1,57 @@
+// Short ways to build surveys and logs, for the rules' tests.
+import time
+import ./gear { Count, Gear, Locker, Quantity }
+import ./log { Entry, Inspection, Repair, Restock }
+import ./parts { Grade, Part }
+import ./survey { Survey }
+
+pub fn day(text: Str) -> time.Date { time.Date.parse(text) else panic("that isn't a date") }
+
+// On the day that the tests' crews leave, this gear is halfway through its life, and so worth 60%.
+pub fn fenders() -> Gear {
+  Gear {
+    name: "Fenders",
+    quantity: 6,
+    home: :on_deck,
+    is_bulky: true,
+    price: 50,
+    bought: day("2024-06-06"),
+    life: 4,
+  }
+}
+
+pub const fender_id = 1
+
+pub fn keel_graded(grade: Grade) -> Survey {
+  var survey = Survey {}
+  survey.parts[:keel] = :seen(grade)
+  survey
+}
+
+// Every locker is opened but those that are `shut`.
+pub fn fenders_in(places: [(Locker, Count)], shut: [Locker] = []) -> Survey {
+  var survey = Survey {}
+  for locker in Locker.all { survey.lockers[locker] = :seen(Map()) }
+  for (locker, count) in places {
+    survey.lockers[locker] = :seen(Map.of([count], it => (fender_id, it)))
+  }
+
+  for locker in shut { survey.lockers[locker] = :skipped(:jammed) }
+  survey
+}
+
+pub fn signed(survey: Survey) -> Entry {
+  inspection = Inspection { occasion: :departure, survey, checker: "Eleni", skipper: "Jo" }
+  Entry { day: day("2026-05-30"), event: :inspection(inspection) }
+}
+
+pub fn repaired(part: Part, is_renewal: Bool = false) -> Entry {
+  Entry { day: day("2026-05-30"), event: :repair(Repair { part, is_renewal, note: "" }) }
+}
+
+pub fn restocked(count: Quantity) -> Entry {
+  Entry {
+    day: day("2026-05-30"),
+    event: :restock(Restock { id: fender_id, name: "Fenders", count }),
+  }
+}

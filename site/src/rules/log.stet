@@ -1,0 +1,105 @@
+// A yacht's log of signed inspections and repairs, and what it says about her condition.
+import time
+import ./gear { Gear, GearId, Quantity }
+import ./parts { Grade, Part, worse_of }
+import ./survey { Survey }
+
+// A return has the position of its deposit statement in the yacht's list of them.
+pub type Occasion = departure | handback(statement: Size)
+
+pub data Inspection { occasion: Occasion, survey: Survey, checker: Text, skipper: Text }
+
+// Any repair leaves the part sound. A renewal also starts its age again.
+pub data Repair { part: Part, is_renewal: Bool, note: Text }
+
+// The name is kept because the gear may later be taken off the inventory.
+pub data Restock { id: GearId, name: Text, count: Quantity }
+
+pub type Event = inspection(Inspection) | repair(Repair) | restock(Restock)
+
+// The rules go by an entry's place in the log and not by its day, since a return, a repair and the
+// next departure all happen on one Saturday.
+pub data Entry { day: time.Date, event: Event }
+
+pub fn Entry.grade(self, part: Part) -> Grade? {
+  if @event is :inspection(inspection) { inspection.survey.grade(part) } else { none }
+}
+
+pub fn Entry.repairs(self, part: Part) -> Bool { @event is :repair(repair) and repair.part == part }
+
+pub fn Entry.renews(self, part: Part) -> Bool {
+  @event is :repair(repair) and repair.part == part and repair.is_renewal
+}
+
+// How many an inspection found, if it looked everywhere that they could be.
+pub fn Entry.full_count(self, id: GearId, gear: Gear) -> Int? {
+  :inspection(inspection) = @event else return none
+  if inspection.survey.has_searched_for(gear) { inspection.survey.count_aboard(id) } else { none }
+}
+
+pub fn Entry.restocked(self, id: GearId) -> Int {
+  if @event is :restock(restock) and restock.id == id { restock.count } else { 0 }
+}
+
+// What an entry says about a part stands until that part is repaired.
+pub spec fn still_stands(log: [Entry], at: Int, part: Part) -> Bool {
+  every later in at + 1..log.size { not log[later].repairs(part) }
+}
+
+// The worst grade that's been signed for since the part was last repaired. Damage doesn't mend
+// itself, so a later inspection that overlooks it doesn't clear it.
+pub fn worst_on_record(log: [Entry], part: Part) -> Grade {
+  claim every at in 0..log.size {
+    if log[at].grade(part) is some(grade) and still_stands(log, at, part) {
+      not grade.is_worse_than(result)
+    }
+  }
+
+  claim result == :sound or any at in 0..log.size {
+    log[at].grade(part) == result and still_stands(log, at, part)
+  }
+
+  var worst = Grade.sound
+  for entry in reverse log {
+    if entry.repairs(part) { break }
+    if entry.grade(part) is some(grade) { worst = worse_of(worst, grade) }
+  }
+
+  worst
+}
+
+// The fewest that the log shows to be aboard: the lowest of the full counts, each with whatever has
+// been restocked since. It's none if there has never been a full count.
+pub fn fewest_on_record(log: [Entry], id: GearId, gear: Gear) -> Int? {
+  claim every at in 0..log.size {
+    if log[at].full_count(id, gear) is some(count) {
+      result is some(fewest) and fewest <= count + restocked_after(log, at, id)
+    }
+  }
+
+  claim if result is some(fewest) {
+    any at in 0..log.size {
+      log[at].full_count(id, gear) is some(count) and fewest == count + restocked_after(log, at, id)
+    }
+  }
+
+  var fewest: Int? = none, restocked = 0
+  for entry in reverse log {
+    if entry.full_count(id, gear) is some(count) {
+      fewest = min(count + restocked, fewest else count + restocked)
+    }
+
+    restocked += entry.restocked(id)
+  }
+
+  fewest
+}
+
+pub spec fn restocked_after(log: [Entry], at: Int, id: GearId) -> Int {
+  log[at + 1..].sum(entry => entry.restocked(id))
+}
+
+// The day that a part's age is counted from.
+pub fn fitted_on(log: [Entry], part: Part, launched: time.Date) -> time.Date {
+  log.last_where(entry => entry.renews(part))?.day else launched
+}

@@ -1,0 +1,36 @@
+import ./helpers { day, fender_id, fenders, fenders_in, keel_graded, repaired, restocked, signed }
+
+fn fewest(log: [Entry]) -> Int? { fewest_on_record(log, fender_id, fenders()) }
+
+test "damage stays on record though a later inspection overlooks it" {
+  log = [signed(keel_graded(:moderate)), signed(keel_graded(:sound)), signed(Survey {})]
+  expect worst_on_record(log, :keel) == :moderate
+  expect worst_on_record(log, :rudder) == :sound
+}
+
+test "a repair clears the record of its own part, and only what came before it" {
+  damaged = signed(keel_graded(:severe))
+  expect worst_on_record([damaged, repaired(:keel)], :keel) == :sound
+  expect worst_on_record([damaged, repaired(:rudder)], :keel) == :severe
+  expect worst_on_record([damaged, repaired(:keel), signed(keel_graded(:light))], :keel) == :light
+}
+
+test "a shortage stays on record until it's restocked" {
+  (four, six) = (signed(fenders_in([(:on_deck, 4)])), signed(fenders_in([(:on_deck, 6)])))
+  expect fewest([]) is none
+  expect fewest([six, four, six]) == 4
+  expect fewest([four, restocked(1), six]) == 5
+  expect fewest([restocked(2), four]) == 4
+}
+
+test "a count only shows a shortage if every locker that could hold the gear was opened" {
+  expect fewest([signed(fenders_in([(:on_deck, 4)], shut: [:port_locker]))]) is none
+  expect fewest([signed(fenders_in([(:on_deck, 4)], shut: [:chart_table]))]) == 4
+}
+
+test "a renewal starts a part's age again, and a repair doesn't" {
+  launched = day("2019-04-01")
+  expect fitted_on([repaired(:genoa)], :genoa, launched) == launched
+  expect fitted_on([repaired(:mast, is_renewal: true)], :genoa, launched) == launched
+  expect fitted_on([repaired(:genoa, is_renewal: true)], :genoa, launched) == day("2026-05-30")
+}
