@@ -1,9 +1,11 @@
 // Short ways to build surveys and logs, for the rules' tests.
 import time
+import ./comparison { Comparison }
 import ./gear { Count, Gear, Locker, Quantity }
 import ./log { Entry, Inspection, Repair, Restock }
 import ./parts { Grade, Part }
 import ./survey { Survey }
+import ./terms { Terms }
 
 pub fn day(text: Str) -> time.Date { time.Date.parse(text) else panic("that isn't a date") }
 
@@ -54,4 +56,16 @@ pub fn restocked(count: Quantity) -> Entry {
     day: day("2026-05-30"),
     event: :restock(Restock { id: fender_id, name: "Fenders", count }),
   }
+}
+
+// On the day that she leaves, the yacht is six years old, and so her keel is worth 84%.
+pub fn example_terms() -> Terms {
+  var terms = Terms { launched: day("2020-06-06"), deposit: 2000, tank: 150, fuel_price: 1.95 }
+  terms.inventory[fender_id] = fenders()
+  terms
+}
+
+pub fn compared(departure: Survey, back: Survey, earlier: List<Entry> = []) -> Comparison {
+  log = earlier + [signed(departure)]
+  Comparison { terms: example_terms(), log, left_on: day("2026-06-06"), departure, back }
 }
