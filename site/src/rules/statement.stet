@@ -1,0 +1,95 @@
+// The deposit statement: its lines, the skipper's objections, and how the deposit is divided.
+import time
+import ./finding { Finding }
+import ./money { Amount, Price }
+
+// `agreed` is what the two sides settled on afterward. Until then the money is held.
+pub data Objection { text: Text, agreed: Amount? = none }
+
+// The words are kept with the finding, so that a signed statement always reads the same.
+pub data Line { finding: Finding, title: Text, reason: Text, objection: Objection? = none }
+
+pub fn Line.is_disputed(self) -> Bool { @objection is some(objection) and objection.agreed is none }
+
+// What's owed for this line beyond argument.
+pub fn Line.charged(self) -> Amount {
+  claim result <= @finding.amount()
+  claim if @is_disputed() { result == 0 }
+  claim if @objection is none { result == @finding.amount() }
+
+  objection = @objection else return @finding.amount()
+  min(objection.agreed else 0, @finding.amount())
+}
+
+pub fn Line.disputed(self) -> Amount {
+  if @is_disputed() { @finding.amount() } else { 0 }
+}
+
+// `waived` is whatever the lines come to beyond the deposit. The crew doesn't owe that.
+pub type Settlement {
+  pub readonly deposit: Price,
+  pub readonly charged: Amount,
+  pub readonly held: Amount,
+  pub readonly refund: Amount,
+  pub readonly waived: Amount,
+}
+  claim @charged + @held + @refund == @deposit
+
+// Undisputed charges come out of the deposit first, and then as much as is left can be held.
+pub fn settle(deposit: Price, lines: [Line]) -> Settlement {
+  spec undisputed = lines.sum(line => line.charged())
+  spec disputed = lines.sum(line => line.disputed())
+  claim result.deposit == deposit
+  claim result.charged == min(undisputed, deposit)
+  claim result.held <= disputed
+  claim result.charged + result.held + result.waived == undisputed + disputed
+  claim result.waived == 0 or result.refund == 0
+
+  // Whatever is objected to or agreed, the crew never loses more than the findings come to.
+  claim result.refund >= deposit - lines.sum(line => line.finding.amount())
+
+  owed = lines.sum(line => line.charged())
+  in_dispute = lines.sum(line => line.disputed())
+  charged = min(owed, deposit)
+  held = min(in_dispute, deposit - charged)
+  refund = deposit - charged - held
+  Settlement { deposit, charged, held, refund, waived: owed + in_dispute - charged - held }
+}
+
+pub data Statement {
+  skipper: Text,
+  left_on: time.Date,
+  returned_on: time.Date,
+  deposit: Price,
+  lines: List<Line>,
+  remarks: Text,
+}
+
+pub fn Statement.settlement(self) -> Settlement { settle(@deposit, @lines) }
+
+pub type BadAgreement = not_in_dispute | more_than_claimed
+
+// Ends the dispute over one line. Nothing else on a signed statement can change.
+pub fn Statement.agree(edit self, position: Size, agreed: Amount) {
+  spec before = old @lines
+  claim succeeds
+    == (before.get(position) is some(line)
+      and line.is_disputed()
+      and agreed <= line.finding.amount())
+  claim if fails { identical(self, old self) }
+  claim if succeeds {
+    @lines[position].charged() == agreed and not @lines[position].is_disputed()
+  }
+
+  claim identical(self, Statement { ..old self, lines: @lines }) and @lines.size == before.size
+  claim every at in 0..before.size {
+    @lines[at].finding == before[at].finding and (at == position or @lines[at] == before[at])
+  }
+
+  if position >= @lines.size or not @lines[position].is_disputed() {
+    fail BadAgreement.not_in_dispute
+  }
+
+  if agreed > @lines[position].finding.amount() { fail BadAgreement.more_than_claimed }
+  if edit @lines[position].objection is some(objection) { objection.agreed = agreed }
+}

@@ -1,0 +1,42 @@
+import ./helpers { day }
+
+fn charge(amount: Amount) -> Line {
+  Line { finding: Finding.priced(:fuel, :fuel_short, amount, 100), title: "Fuel", reason: "" }
+}
+
+fn disputed(amount: Amount) -> Line {
+  Line { ..charge(amount), objection: Objection { text: "It was like that." } }
+}
+
+fn figures(settlement: Settlement) -> Text {
+  "{settlement.charged} {settlement.held} {settlement.refund} {settlement.waived}"
+}
+
+test "the deposit is divided into charges, money held and a refund" {
+  expect figures(settle(2000, [])) == "0.00 0.00 2000.00 0.00"
+  expect figures(settle(2000, [charge(100.10), disputed(500), charge(20)]))
+    == "120.10 500.00 1379.90 0.00"
+}
+
+test "nothing is taken beyond the deposit, and undisputed charges come first" {
+  expect figures(settle(2000, [disputed(900), charge(1500)])) == "1500.00 500.00 0.00 400.00"
+  expect figures(settle(2000, [disputed(900), charge(2500)])) == "2000.00 0.00 0.00 1400.00"
+  expect figures(settle(0, [charge(1)])) == "0.00 0.00 0.00 1.00"
+}
+
+test "a dispute is ended once, for no more than was claimed" {
+  var statement = Statement {
+    skipper: "Jo",
+    left_on: day("2026-06-06"),
+    returned_on: day("2026-06-13"),
+    deposit: 2000,
+    lines: [charge(100), disputed(500)],
+    remarks: "",
+  }
+
+  expect statement.agree(0, 50) fails BadAgreement.not_in_dispute
+  expect statement.agree(1, 500.01) fails BadAgreement.more_than_claimed
+  statement.agree(1, 200)
+  expect figures(statement.settlement()) == "300.00 0.00 1700.00 0.00"
+  expect statement.agree(1, 500) fails BadAgreement.not_in_dispute
+}
