@@ -1,0 +1,64 @@
+// Judges everything aboard, and turns the findings into a statement's lines.
+import ./comparison { Comparison }
+import ./damage { is_crews_damage, judge_part }
+import ./finding { Finding, Subject }
+import ./losses { can_have_lost, is_fuel_owed, judge_fuel, judge_gear }
+import ./parts { Part }
+import ./reasons
+import ./statement { Line, Objection }
+
+pub spec fn is_crews_doing(comparison: Comparison, subject: Subject) -> Bool {
+  match subject {
+    :part(part) => is_crews_damage(comparison, part)
+    :gear(id) =>
+      comparison.terms.inventory.get(id) is some(gear) and can_have_lost(comparison, id, gear, 1)
+    :fuel => is_fuel_owed(comparison)
+  }
+}
+
+// One finding for each part, each line of the inventory and the fuel.
+pub fn assess(comparison: Comparison) -> List<Finding> {
+  claim result.size == Part.all.size + comparison.terms.inventory.size + 1
+  claim every finding in result {
+    finding.verdict.is_chargeable == is_crews_doing(comparison, finding.subject)
+  }
+
+  // Nothing is charged twice.
+  claim every later in 0..result.size {
+    every earlier in 0..later { result[earlier].subject != result[later].subject }
+  }
+
+  parts = Part.all.map(part => judge_part(comparison, part))
+  gear = comparison.terms.inventory.map((id, listed) => judge_gear(comparison, id, listed))
+  parts + gear + [judge_fuel(comparison)]
+}
+
+// A statement leaves out what's in order. An objection counts only while there's a charge for it to
+// be about.
+pub fn lines_for(comparison: Comparison, objections: Map<Subject, Text>) -> List<Line> {
+  claim result.map(line => line.finding)
+    == assess(comparison).filter(it => it.verdict != :unchanged)
+  claim every line in result {
+    if line.finding.amount() > 0 {
+      is_crews_doing(comparison, line.finding.subject)
+        and line.is_disputed() == objections.has(line.finding.subject)
+    }
+  }
+
+  assess(comparison)
+    .filter(finding => finding.verdict != :unchanged)
+    .map(finding => line_for(comparison, finding, objections.get(finding.subject)))
+}
+
+fn line_for(comparison: Comparison, finding: Finding, objected: Text?) -> Line {
+  Line {
+    finding,
+    title: reasons.title(comparison, finding.subject),
+    reason: reasons.reason(comparison, finding),
+    objection: if finding.amount() > 0 and objected is some(text) {
+      Objection { text }
+    } else {
+      none
+    },
+  }
+}
