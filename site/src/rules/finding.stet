@@ -1,4 +1,5 @@
 // What comes of comparing one thing at the return with how it was before.
+import json { Json }
 import ./gear { GearId }
 import ./log
 import ./money { Amount, Percent, share_of }
@@ -29,6 +30,8 @@ pub type Finding {
   pub readonly share: Percent,
 }
   claim @verdict.is_chargeable or @cost == 0
+
+pub Finding is Json
 
 pub fn Finding.free(subject: Subject, verdict: Verdict) -> Finding {
   Finding { subject, verdict, cost: 0, share: 100 }

@@ -49,8 +49,10 @@ fn about_part(comparison: Comparison, part: Part, finding: Finding) -> List<Text
 fn first_record(comparison: Comparison, part: Part) -> Text {
   before = comparison.grade_before(part)
   repaired_at = comparison.log.find_last_where(entry => entry.repairs(part)) else 0
-  first = comparison.log[repaired_at..].first_where(entry => entry.grade(part) == before)
-  "{before.label} damage was signed for on {full_date(first?.day else comparison.left_on)}"
+  since = comparison.log[repaired_at..]
+  first = since.find_where(entry => entry.grade(part) == before)
+  day = if first is some(at) { since[at].day } else { comparison.left_on }
+  "{before.label} damage was signed for on {full_date(day)}"
 }
 
 fn about_gear(comparison: Comparison, id: GearId, finding: Finding) -> List<Text> {

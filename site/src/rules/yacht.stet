@@ -1,0 +1,173 @@
+// A yacht's week: she's checked and signed out, checked and signed back, and then put right.
+import json { Json }
+import time
+import ./assessment { is_crews_doing, lines_for }
+import ./comparison { Comparison }
+import ./finding { Subject }
+import ./gear { GearId, Quantity }
+import ./log { Entry, Event, Inspection, Repair, Restock }
+import ./money { Amount, Price }
+import ./statement { Statement }
+import ./survey { Survey }
+import ./terms { Terms }
+
+// `started` is when the return inspection began.
+pub data Charter {
+  skipper: Text,
+  deposit: Price,
+  left_on: time.Date,
+  departure: Survey,
+  objections: Map<Subject, Text> = Map(),
+  remarks: Text = "",
+  started: Moment? = none,
+}
+
+// `sheet` is the inspection that's being filled in: her return if she's on charter, and otherwise
+// her next departure. It counts for nothing until it's signed.
+pub type Yacht {
+  pub name: Text,
+  pub model: Text,
+  pub sheet: Survey = Survey {},
+  pub readonly terms: Terms,
+  pub readonly charter: Charter? = none,
+  pub readonly log: List<Entry> = [],
+  pub readonly statements: List<Statement> = [],
+}
+  // Nothing gets into the log between a departure and its return.
+  claim if @charter is some(charter) {
+    @log.last()?.event is some(:inspection(signed)) and signed.survey == charter.departure
+  }
+
+pub Yacht is Json
+
+pub table Refusal | message: Str {
+  on_charter      | "She's on charter. That has to wait until her return is signed."
+  in_port         | "She isn't on charter."
+  unfinished      | "Every check needs an answer before anyone signs."
+  unsigned        | "Both the checker and the skipper have to be named."
+  changed         | "The statement has just changed. Read it again before signing."
+  unknown_gear    | "That's no longer on the inventory."
+}
+
+pub fn Yacht.new(name: Str, model: Str, terms: Terms) -> Yacht { Yacht { name, model, terms } }
+
+pub fn Yacht.is_on_charter(self) -> Bool { @charter is not none }
+
+pub fn Yacht.comparison(self) -> Comparison? {
+  Charter { left_on, departure, .. } = try @charter
+  Comparison { terms: @terms, log: @log, left_on, departure, back: @sheet }
+}
+
+// The statement as it would be if the return were signed now.
+pub fn Yacht.draft(self, today: time.Date) -> Statement? {
+  charter = try @charter
+  Statement {
+    skipper: charter.skipper,
+    checker: "",
+    left_on: charter.left_on,
+    returned_on: today,
+    deposit: charter.deposit,
+    lines: lines_for(try @comparison(), charter.objections),
+    remarks: charter.remarks.trim(),
+  }
+}
+
+pub fn Yacht.sign_out(edit self, today: time.Date, checker: Str, skipper: Str, deposit: Price) {
+  claim if fails { identical(self, old self) }
+  claim if succeeds {
+    @charter is some(charter) and charter.departure == old @sheet and charter.deposit == deposit
+  }
+
+  claim @log.starts_with(old @log) and @statements == old @statements
+
+  if @is_on_charter() { fail Refusal.on_charter }
+  if not @sheet.is_complete() { fail Refusal.unfinished }
+  if checker.is_blank() or skipper.is_blank() { fail Refusal.unsigned }
+  survey = replace(edit @sheet, Survey {})
+  inspection = Inspection { occasion: :departure, survey, checker, skipper }
+  @log.push(Entry { day: today, event: :inspection(inspection) })
+  @charter = Charter { skipper, deposit, left_on: today, departure: survey }
+}
+
+// Signs the return, if `shown` is still what it comes to. Returns the statement's position.
+pub fn Yacht.sign_back(edit self, shown: Statement, checker: Str) -> Size {
+  claim if fails { identical(self, old self) }
+  claim @log.starts_with(old @log) and @statements.starts_with(old @statements)
+  claim if succeeds {
+    @statements == old @statements + [Statement { ..shown, checker }]
+  }
+
+  // What's signed is for this charter's deposit, and charges only for what this crew did.
+  claim if succeeds {
+    (old @charter)?.deposit == shown.deposit
+      and (old self).comparison() is some(comparison)
+      and every line in shown.lines {
+        line.finding.amount() == 0 or is_crews_doing(comparison, line.finding.subject)
+      }
+  }
+
+  draft = @draft(shown.returned_on) else fail Refusal.in_port
+  if not @sheet.is_complete() { fail Refusal.unfinished }
+  if checker.is_blank() { fail Refusal.unsigned }
+  if draft != shown { fail Refusal.changed }
+  position = @statements.size
+  survey = replace(edit @sheet, Survey {})
+  inspection = Inspection { occasion: :handback(position), survey, checker, skipper: draft.skipper }
+  @charter = none
+  @log.push(Entry { day: draft.returned_on, event: :inspection(inspection) })
+  @statements.push(Statement { ..draft, checker })
+  position
+}
+
+pub fn Yacht.start_clock(edit self, now: Moment) {
+  if edit @charter is some(charter) and charter.started is none { charter.started = now }
+}
+
+// With no text, this withdraws the objection.
+pub fn Yacht.object(edit self, subject: Subject, text: Str?) {
+  if edit @charter is some(charter) {
+    if text is some(words) {
+      charter.objections[subject] = words
+    } else {
+      _ = charter.objections.swap_remove(subject)
+    }
+  }
+}
+
+pub fn Yacht.set_remarks(edit self, remarks: Str) {
+  if edit @charter is some(charter) { charter.remarks = remarks }
+}
+
+pub fn Yacht.agree(edit self, statement: Size, line: Size, agreed: Amount) {
+  @statements[statement].agree(line, agreed)
+}
+
+// A half-done departure check may describe the part as it was, so that answer is taken back.
+pub fn Yacht.repair(edit self, today: time.Date, repair: Repair) {
+  claim fails == (old self).is_on_charter()
+
+  @record(today, :repair(repair))
+  _ = @sheet.parts.swap_remove(repair.part)
+  _ = @sheet.notes.swap_remove(repair.part)
+}
+
+// Likewise, the gear's locker has to be counted again.
+pub fn Yacht.restock(edit self, today: time.Date, id: GearId, count: Quantity) {
+  gear = @terms.inventory.get(id) else fail Refusal.unknown_gear
+  @record(today, :restock(Restock { id, name: gear.name, count }))
+  _ = @sheet.lockers.swap_remove(gear.home)
+}
+
+fn Yacht.record(edit self, day: time.Date, event: Event) {
+  if @is_on_charter() { fail Refusal.on_charter }
+  @log.push(Entry { day, event })
+}
+
+// The prices and the inventory that a crew left with are the ones that they're judged by.
+pub fn Yacht.set_terms(edit self, terms: Terms) {
+  claim fails == (old self).is_on_charter()
+  claim if fails { identical(self, old self) }
+
+  if @is_on_charter() { fail Refusal.on_charter }
+  @terms = terms
+}

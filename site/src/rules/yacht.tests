@@ -1,0 +1,90 @@
+import ./helpers { day, example_terms, fender_id, fenders_in }
+import ./parts { Grade }
+
+const keel_repair = Repair { part: :keel, is_renewal: false, note: "" }
+
+fn Yacht.inspect(edit self, keel: Grade, fenders: Int) {
+  @sheet = fenders_in([(:on_deck, fenders)])
+  @sheet.parts[:keel] = :seen(keel)
+  @sheet.skip_the_rest()
+}
+
+fn Yacht.leave(edit self, keel: Grade = :sound, fenders: Int = 6) {
+  @inspect(keel, fenders)
+  @sign_out(day("2026-06-06"), "Eleni", "Jo", 2000)
+}
+
+fn Yacht.shown(self) -> Statement { @draft(day("2026-06-13")) else panic("she's in port") }
+
+// Returns the refund.
+fn Yacht.come_back(edit self, keel: Grade = :sound, fenders: Int = 6) -> Amount {
+  @inspect(keel, fenders)
+  position = @sign_back(@shown(), "Eleni")
+  @statements[position].settlement().refund
+}
+
+fn new_yacht() -> Yacht { Yacht("Thalassa", "Oceanis 40", example_terms()) }
+
+test "only one crew pays for the same damage, until it's been put right" {
+  var yacht = new_yacht()
+  yacht.leave()
+  expect yacht.come_back(keel: :light, fenders: 5) == 1466
+
+  // The next departure overlooks both.
+  yacht.leave()
+  expect yacht.come_back(keel: :light, fenders: 5) == 2000
+  yacht.repair(day("2026-06-06"), keel_repair)
+  yacht.restock(day("2026-06-06"), fender_id, 1)
+  yacht.leave()
+  expect yacht.come_back(keel: :light, fenders: 5) == 1466
+}
+
+test "nothing is signed half done, without names, or twice" {
+  var yacht = new_yacht()
+  expect yacht.sign_out(day("2026-06-06"), "Eleni", "Jo", 2000) fails Refusal.unfinished
+  yacht.inspect(:sound, 6)
+  expect yacht.sign_out(day("2026-06-06"), "Eleni", " ", 2000) fails Refusal.unsigned
+  yacht.leave()
+  expect yacht.sign_back(yacht.shown(), "Eleni") fails Refusal.unfinished
+  expect yacht.leave() fails Refusal.on_charter
+  shown = yacht.shown()
+  expect yacht.sign_back(shown, "") fails Refusal.unsigned
+  _ = yacht.sign_back(shown, "Eleni")
+  expect yacht.sign_back(shown, "Eleni") fails Refusal.in_port
+}
+
+test "a statement that has changed since it was shown isn't signed" {
+  var yacht = new_yacht()
+  yacht.leave()
+  yacht.inspect(:sound, 6)
+  shown = yacht.shown()
+  yacht.inspect(:light, 6)
+  expect yacht.sign_back(shown, "Eleni") fails Refusal.changed
+}
+
+test "the log and the prices can't be changed while she's away" {
+  var yacht = new_yacht()
+  yacht.leave()
+  expect yacht.repair(day("2026-06-08"), keel_repair) fails Refusal.on_charter
+  expect yacht.restock(day("2026-06-08"), fender_id, 1) fails Refusal.on_charter
+  expect yacht.set_terms(example_terms()) fails Refusal.on_charter
+}
+
+test "a repair or a restock takes back what a half-done departure check said about it" {
+  var yacht = new_yacht()
+  yacht.inspect(:severe, 4)
+  yacht.repair(day("2026-06-06"), keel_repair)
+  yacht.restock(day("2026-06-06"), fender_id, 2)
+  expect not yacht.sheet.parts.has(:keel) and not yacht.sheet.lockers.has(:on_deck)
+  expect yacht.sheet.checks_done() == 25
+}
+
+test "a yacht is saved and read back whole, with a dispute open" {
+  var yacht = new_yacht()
+  yacht.leave()
+  yacht.object(:part(:keel), "We never touched bottom.")
+  _ = yacht.come_back(keel: :light)
+  expect yacht.statements[0].settlement().held == 504
+  yacht.leave()
+  expect json.decode<Yacht>(json.encode(yacht)) == yacht
+}
