@@ -61,7 +61,7 @@ pub fn restocked(count: Quantity) -> Entry {
 // On the day that she leaves, the yacht is six years old, and so her keel is worth 84%.
 pub fn example_terms() -> Terms {
   var terms = Terms { launched: day("2020-06-06"), deposit: 2000, tank: 150, fuel_price: 1.95 }
-  terms.inventory[fender_id] = fenders()
+  terms.add_gear(fenders())
   terms
 }
 

@@ -14,6 +14,14 @@ pub data Terms {
   fuel_price: Price,
   inventory: Map<GearId, Gear> = Map(),
   part_prices: Map<Part, Price> = Map(),
+  next_gear_id: GearId = 1,
 }
 
 pub fn Terms.price_of(self, part: Part) -> Price { @part_prices.get(part) else part.usual_price }
+
+// An id is never used again, since the log may still have counts under it.
+pub fn Terms.add_gear(edit self, gear: Gear) -> ignorable GearId {
+  @inventory[@next_gear_id] = gear
+  @next_gear_id += 1
+  @next_gear_id - 1
+}

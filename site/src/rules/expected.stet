@@ -1,0 +1,60 @@
+// What a checker should expect to find, so that "as before" takes one press. Nothing here decides
+// a charge.
+import ./gear { Count, Gear, GearId, Locker }
+import ./log { fewest_on_record, worst_on_record }
+import ./parts { Grade, Part }
+import ./survey { Contents }
+import ./yacht { Yacht }
+
+pub fn expected_grade(yacht: Yacht, part: Part) -> Grade { worst_on_record(yacht.log, part) }
+
+// How many the log shows to be aboard, up to the number that she should carry.
+pub fn in_stock(yacht: Yacht, id: GearId, gear: Gear) -> Count {
+  (fewest_on_record(yacht.log, id, gear) else gear.quantity).clamp(0, gear.quantity)
+}
+
+// At a return, that's what the locker held at departure. If it wasn't opened then, or she hasn't
+// left yet, it's whatever belongs there and hasn't been seen elsewhere.
+pub fn expected_contents(yacht: Yacht, locker: Locker) -> Contents {
+  if yacht.charter is some(charter) and charter.departure.lockers.get(locker) is some(:seen(held)) {
+    return held
+  }
+
+  var contents = Contents()
+  for id, gear in yacht.terms.inventory {
+    if gear.home != locker { continue }
+    elsewhere = yacht.charter?.departure.count_aboard(id) else 0
+    contents[id] = max(0, in_stock(yacht, id, gear) - elsewhere)
+  }
+
+  contents
+}
+
+pub fn parts_as_expected(edit yacht: Yacht) {
+  for part in Part.all {
+    if not yacht.sheet.parts.has(part) {
+      yacht.sheet.parts[part] = :seen(expected_grade(yacht, part))
+    }
+  }
+}
+
+pub fn lockers_as_expected(edit yacht: Yacht) {
+  for locker in Locker.all {
+    if not yacht.sheet.lockers.has(locker) {
+      yacht.sheet.lockers[locker] = :seen(expected_contents(yacht, locker))
+    }
+  }
+}
+
+// The counts that a locker shows: those that were entered, or else those that are expected.
+pub fn shown_contents(yacht: Yacht, locker: Locker) -> Contents {
+  if yacht.sheet.lockers.get(locker) is some(:seen(held)) { return held }
+  expected_contents(yacht, locker)
+}
+
+// Entering one count marks the locker as opened, with the other counts as they were shown.
+pub fn set_count(edit yacht: Yacht, locker: Locker, id: GearId, count: Count) {
+  var contents = shown_contents(yacht, locker)
+  contents[id] = count
+  yacht.sheet.lockers[locker] = :seen(contents)
+}
