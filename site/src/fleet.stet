@@ -1,0 +1,25 @@
+// The base's yachts, which are saved in this browser. Each change goes through the rules' methods.
+import locale
+import storage
+import time
+import ./rules/sample { sample_fleet }
+import ./rules/yacht { Yacht }
+
+live store = storage.records<Yacht>("yachts")
+live has_visited = storage.slot("has_visited", false)
+
+pub live is_loading = @store.is_loading
+pub live is_unavailable = @store.is_unavailable
+pub live unreadable_count = @store.unreadable.size
+pub live yachts = @store.all
+
+// The samples' keys are fixed, so two tabs that open together don't add them twice.
+task add_samples_on_first_visit {
+  run while not @store.is_loading
+
+  if @has_visited.value or not @store.all.is_empty() or @unreadable_count > 0 { return }
+  for yacht in sample_fleet(today()) { @store.set(yacht.name.lower_ascii(), yacht) }
+  @has_visited.set(true)
+}
+
+pub fn today() -> time.Date { locale.local_date(Clock.now()) else time.date(Clock.now()) }

@@ -1,0 +1,67 @@
+// The first screen: every yacht, and what she needs next.
+import ../app { Layout }
+import ../fleet
+import ../rules/log { worst_on_record }
+import ../rules/parts { Part }
+import ../rules/survey { check_count }
+import ../rules/wording { short_date }
+import ../rules/yacht { Yacht }
+import ./drawing { Drawing }
+import ./tones { sheet_tones, standing_tones }
+
+view Quay() at "/" in Layout {
+  // Those that are out come first, with the inspections that have begun at the very front.
+  live berths = fleet.yachts
+    .map((id, yacht) => (id, yacht))
+    .sorted_by(((_, yacht)) => (not yacht.is_on_charter(), not is_under_way(yacht), yacht.name[..]))
+
+  <title>"Handback"</title>
+  <header>
+    <hgroup>
+      <h1>"On the quay"</h1>
+      <p>
+        "Check each yacht back in. Her crew pays only for what the signed record shows is theirs."
+      </p>
+    </hgroup>
+  </header>
+  if @berths.is_empty() {
+    <p class="empty">"There are no yachts yet. Add one, and check her out to her first crew."</p>
+  }
+  <div class="berths">
+    for (id, yacht) in @berths key id { <Berth id={id} yacht={yacht}/> }
+  </div>
+}
+
+fn is_under_way(yacht: Yacht) -> Bool { yacht.sheet.checks_done() > 0 }
+
+view Berth(id: Str, yacht: Yacht) {
+  <article class="card berth" aria-label={yacht.name}>
+    <Drawing tones={if is_under_way(yacht) { sheet_tones(yacht) } else { standing_tones(yacht) }}/>
+    <div class="stack about">
+      <div class="row">
+        <h2>{yacht.name}</h2>
+        <span class="muted">{yacht.model}</span>
+        <span class="badge end" class.primary={yacht.is_on_charter()}>{stage(yacht)}</span>
+      </div>
+      <p class="muted">{news(yacht)}</p>
+    </div>
+  </article>
+}
+
+fn stage(yacht: Yacht) -> Text {
+  if is_under_way(yacht) {
+    return "{yacht.sheet.checks_done()} of {check_count} checked"
+  }
+
+  if yacht.is_on_charter() { "On charter" } else { "In port" }
+}
+
+fn news(yacht: Yacht) -> Text {
+  if yacht.charter is some(charter) {
+    return "Out with {charter.skipper} since {short_date(charter.left_on)}."
+  }
+
+  damaged = Part.all.count(part => worst_on_record(yacht.log, part).is_damage())
+  if damaged == 0 { return "No damage on record." }
+  "Damage on record in {damaged.with_noun("place", "places")}."
+}
