@@ -19,7 +19,6 @@ h1 { font-size: 2.2rem }
 h2 { font-size: 1.4rem }
 .brand { font-size: 1.3rem }
 
-main.flow { max-width: 80rem }
 main.flow > section { border: 0; padding-top: 0 }
 
 .card { background: var(--card) }
@@ -27,4 +26,13 @@ main.flow > section { border: 0; padding-top: 0 }
 @media print {
   body, .shell { background: none }
   .no-print { display: none !important }
+}
+
+/* A drawing that stays in view beside a list. */
+.beside { display: grid; grid-template-columns: minmax(0, 7fr) minmax(0, 6fr); gap: 1.5rem; align-items: start }
+.beside > figure { position: sticky; top: 4.5rem; margin: 0; border-radius: 12px; overflow: hidden }
+
+@media (max-width: 52rem) {
+  .beside { grid-template-columns: minmax(0, 1fr) }
+  .beside > figure { position: static }
 }

@@ -1,15 +1,22 @@
 // The frame round every screen.
 import calls { CallError }
 import icons { Icon }
+import router
 import widgets/dialog
 import widgets/toasts
 import ./fleet
+import ./views/check
 import ./views/quay
 
 pub view Layout(children: view()) {
   <div class="shell">
     <header class="no-print">
       <a class="brand" href="/"><Icon name={icons.sailboat}/>"Handback"</a>
+      <nav>
+        <a href="/" aria-current={if router.segments().is_empty() { "page" }}>
+          <Icon name={icons.anchor}/>"Quay"
+        </a>
+      </nav>
     </header>
     <main class="flow">
       if fleet.is_unavailable {

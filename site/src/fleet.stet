@@ -23,3 +23,16 @@ task add_samples_on_first_visit {
 }
 
 pub fn today() -> time.Date { locale.local_date(Clock.now()) else time.date(Clock.now()) }
+
+pub fn change<E>(id: Str, make_change: fn(edit Yacht) fails E) fails E {
+  @store.change(id, make_change)
+}
+
+// Changes the inspection that's being filled in. The first answer starts a return's hour.
+pub fn fill_in(id: Str, write: fn(edit Yacht)) {
+  now = Clock.now()
+  change(id, yacht => {
+    yacht.start_clock(now)
+    write(edit yacht)
+  })
+}

@@ -117,5 +117,5 @@ fn obstacle<T>(answer: Answer<T>?) -> Text {
 }
 
 fn quoted(note: Str) -> Text {
-  if note.is_blank() { "" } else { "“{note.trim()}”" }
+  if note.is_blank() { "" } else { "Noted: “{note.trim()}”." }
 }

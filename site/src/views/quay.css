@@ -1,5 +1,6 @@
 .berths { display: grid; grid-template-columns: repeat(auto-fill, minmax(min(20rem, 100%), 1fr)); gap: 1.25rem }
-.berth { display: flex; flex-direction: column; padding: 0; overflow: hidden }
-.about { --gap: .6rem; flex: 1; padding: 1rem 1.1rem 1.1rem }
+.berth { display: flex; flex-direction: column; gap: 0; padding: 0; overflow: hidden }
+.about { --gap: .6rem; flex: 1; margin: 0; padding: 1rem 1.1rem 1.1rem }
 .about > .row:first-child { align-items: baseline }
 h2, p { margin: 0 }
+.actions { margin-top: auto; padding-top: .3rem }

@@ -44,6 +44,11 @@ view Berth(id: Str, yacht: Yacht) {
         <span class="badge end" class.primary={yacht.is_on_charter()}>{stage(yacht)}</span>
       </div>
       <p class="muted">{news(yacht)}</p>
+      <div class="row actions">
+        <a class="button" class.primary={is_under_way(yacht)} href="/yachts/{id}/check">
+          {next_step(yacht)}
+        </a>
+      </div>
     </div>
   </article>
 }
@@ -54,6 +59,11 @@ fn stage(yacht: Yacht) -> Text {
   }
 
   if yacht.is_on_charter() { "On charter" } else { "In port" }
+}
+
+fn next_step(yacht: Yacht) -> Text {
+  if is_under_way(yacht) { return "Go on checking {yacht.name}" }
+  if yacht.is_on_charter() { "Check {yacht.name} in" } else { "Check {yacht.name} out" }
 }
 
 fn news(yacht: Yacht) -> Text {

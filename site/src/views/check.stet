@@ -1,0 +1,63 @@
+// The screen for an inspection, whether it's a departure or a return.
+import widgets/tabs
+import ../app { Layout, NotFound }
+import ../fleet
+import ../rules/parts { Part }
+import ../rules/wording { short_date }
+import ../rules/yacht { Yacht }
+import ./condition { Condition }
+
+table Step  | label: Str {
+  condition | "Condition"
+}
+
+view Check(id: Text, edit step: Step = :condition) at "/yachts/{id}/check" in Layout {
+  if fleet.yachts.get(id) is some(yacht) {
+    // The key starts the screen afresh if another tab signs this inspection.
+    <Inspection key={yacht.is_on_charter()} id={id} yacht={yacht} step={edit @step}/>
+  } else {
+    <NotFound what="yacht"/>
+  }
+}
+
+view Inspection(id: Str, yacht: Yacht, edit step: Step) {
+  <title>"Checking {yacht.name}"</title>
+  <header class="no-print">
+    <hgroup>
+      <h1>{yacht.name}</h1>
+      <p>{occasion(yacht)}</p>
+    </hgroup>
+  </header>
+  <tabs.Tabs
+    id="steps"
+    class="no-print"
+    aria-label="Steps"
+    items={Step.all}
+    selected={@step}
+    on.select={@step = value}
+  >
+    view label(tab) {
+      {tab.label}
+      if progress(yacht, tab) is some((done, all)) {
+        <span class="badge" class.success={done == all}>"{done}/{all}"</span>
+      }
+    }
+  </tabs.Tabs>
+  <tabs.Panel id="steps">
+    match @step {
+      :condition => <Condition id={id} yacht={yacht}/>
+    }
+  </tabs.Panel>
+}
+
+fn occasion(yacht: Yacht) -> Text {
+  charter = yacht.charter
+    else return "Departure check. What's signed here is what her next crew is judged by."
+  "Return inspection. Out with {charter.skipper} since {short_date(charter.left_on)}."
+}
+
+fn progress(yacht: Yacht, step: Step) -> (Int, Int)? {
+  match step {
+    :condition => (yacht.sheet.parts.size, Part.all.size)
+  }
+}
