@@ -2,13 +2,18 @@
 import widgets/tabs
 import ../app { Layout, NotFound }
 import ../fleet
+import ../rules/gear { Locker }
 import ../rules/parts { Part }
 import ../rules/wording { short_date }
 import ../rules/yacht { Yacht }
 import ./condition { Condition }
+import ./fuel { Fuel }
+import ./lockers { Lockers }
 
 table Step  | label: Str {
   condition | "Condition"
+  lockers   | "Gear"
+  fuel      | "Fuel"
 }
 
 view Check(id: Text, edit step: Step = :condition) at "/yachts/{id}/check" in Layout {
@@ -46,6 +51,8 @@ view Inspection(id: Str, yacht: Yacht, edit step: Step) {
   <tabs.Panel id="steps">
     match @step {
       :condition => <Condition id={id} yacht={yacht}/>
+      :lockers => <Lockers id={id} yacht={yacht}/>
+      :fuel => <Fuel id={id} yacht={yacht}/>
     }
   </tabs.Panel>
 }
@@ -59,5 +66,7 @@ fn occasion(yacht: Yacht) -> Text {
 fn progress(yacht: Yacht, step: Step) -> (Int, Int)? {
   match step {
     :condition => (yacht.sheet.parts.size, Part.all.size)
+    :lockers => (yacht.sheet.lockers.size, Locker.all.size)
+    :fuel => (if yacht.sheet.fuel is none { 0 } else { 1 }, 1)
   }
 }

@@ -1,0 +1,131 @@
+// The second step of an inspection: counting the gear, a locker at a time.
+import icons { Icon }
+import ../fleet
+import ../rules/expected { expected_contents, lockers_as_expected, set_count, shown_contents }
+import ../rules/gear { Count, GearId, Locker }
+import ../rules/survey { Obstacle }
+import ../rules/yacht { Yacht }
+import ./answers { ObstacleField, obstacle_in }
+import ./tally { Tally }
+
+const obstacles: List<Obstacle> = [:jammed, :no_access, :no_time]
+
+pub view Lockers(id: Str, yacht: Yacht) {
+  <div class="counting">
+    <div class="stack">
+      <div class="lockers">
+        for locker in Locker.all { <LockerCard id={id} yacht={yacht} locker={locker}/> }
+      </div>
+      if yacht.sheet.lockers.size < Locker.all.size {
+        <button on.click={fleet.fill_in(id, it => lockers_as_expected(edit it))}>
+          <Icon name={icons.check_check}/>"I've counted the rest, and they're as listed"
+        </button>
+      }
+    </div>
+    <Tally yacht={yacht}/>
+  </div>
+}
+
+view LockerCard(id: Str, yacht: Yacht, locker: Locker) {
+  live expected = expected_contents(yacht, locker)
+  live shown = shown_contents(yacht, locker)
+  live obstacle = obstacle_in(yacht.sheet.lockers.get(locker))
+  live others = yacht.terms.inventory.keys().filter(gear_id => not @shown.has(gear_id))
+
+  fn enter(gear_id: GearId, count: Count) {
+    fleet.fill_in(id, it => set_count(edit it, locker, gear_id, count))
+  }
+
+  fn confirm() {
+    fleet.fill_in(id, it => it.sheet.lockers[locker] = :seen(shown_contents(it, locker)))
+  }
+
+  fn skip(reason: Obstacle?) {
+    fleet.fill_in(id, it => if reason is some(why) {
+      it.sheet.lockers[locker] = :skipped(why)
+    } else {
+      _ = it.sheet.lockers.swap_remove(locker)
+    })
+  }
+
+  <section
+    class="card locker"
+    class.counted={yacht.sheet.has_opened(locker)}
+    aria-label={locker.label}
+    tabindex="-1"
+  >
+    <header>
+      <h2>{locker.label}</h2>
+      if yacht.sheet.has_opened(locker) {
+        <span class="badge success">"Counted"</span>
+      } else if @obstacle is not none {
+        <span class="badge">"Not examined"</span>
+      } else {
+        <button class="small" aria-label="{locker.label} as listed" on.click={confirm()}>
+          "As listed"
+        </button>
+      }
+    </header>
+    if @obstacle is none {
+      for gear_id, count in @shown key gear_id {
+        gear = yacht.terms.inventory.get(gear_id) else continue
+        <Counter
+          name={gear.name}
+          place={locker.label}
+          count={count}
+          expected={@expected.get(gear_id) else 0}
+          on.count={enter(gear_id, value)}
+        />
+      }
+    } else {
+      <p class="muted">"Nothing that could be in here will be counted as missing."</p>
+    }
+    <footer>
+      if @obstacle is none {
+        <OtherGear yacht={yacht} place={locker.label} choices={@others} on.find={enter(value, 1)}/>
+      }
+      <ObstacleField
+        what={locker.label}
+        obstacle={@obstacle}
+        choices={obstacles}
+        on.choose={skip(value)}
+      />
+    </footer>
+  </section>
+}
+
+view Counter(name: Str, place: Str, count: Count, expected: Count, on.count: Count) {
+  fn step(change: Int) { on.count(Count.of(count + change) else return) }
+
+  <div class="counter" class.short={count < expected}>
+    <span>{name}<small class="muted">" {expected} expected"</small></span>
+    <button
+      class="icon"
+      aria-label="One fewer: {name}, {place}"
+      disabled={count == 0}
+      on.click={step(-1)}
+    >
+      <Icon name={icons.minus}/>
+    </button>
+    <input
+      inputmode="numeric"
+      aria-label="{name}, {place}"
+      value={count}
+      on.change={on.count(value)}
+    />
+    <button class="icon" aria-label="One more: {name}, {place}" on.click={step(1)}>
+      <Icon name={icons.plus}/>
+    </button>
+  </div>
+}
+
+view OtherGear(yacht: Yacht, place: Str, choices: [GearId], on.find: GearId) {
+  nothing: GearId? = none
+
+  <select aria-label="Also found: {place}" value={nothing} on.change={on.find(value else return)}>
+    <option value="">"Also found here…"</option>
+    for gear_id in choices {
+      <option value={gear_id}>{yacht.terms.inventory.get(gear_id)?.name else ""}</option>
+    }
+  </select>
+}

@@ -1,0 +1,54 @@
+import test_tabs { css, open_tab }
+
+with test_tabs
+
+const count_the_rest = "I've counted the rest, and they're as listed"
+
+// Meltemi's fenders cost 55 each, and are still worth 74% of that.
+test "gear is missing only once every locker is open, and stops being so when it turns up" {
+  tab = open_tab("/yachts/meltemi/check?step=lockers")
+  tab.click("One fewer: Fenders, On deck")
+  tab.click("One fewer: Fenders, On deck")
+  expect tab.value("Fenders, On deck") == "4" and tab.count(css(".verdict")) == 0
+  tab.click(count_the_rest)
+  expect tab.texts(css(".verdict")) == ["Missing €81.40"]
+  tab.type("Also found: Cabins and saloon", "Fenders")
+  expect tab.texts(css(".verdict")) == ["Missing €40.70"]
+  expect tab.value("Also found: Cabins and saloon") == ""
+  tab.click("One more: Fenders, Cabins and saloon")
+  expect tab.texts(css(".verdict")) == ["Found elsewhere"]
+  expect tab.is_visible("6 at departure, 6 found now. Turned up: cabins and saloon (2).")
+}
+
+test "a jammed drawer excuses a winch handle, but not a dinghy" {
+  tab = open_tab("/yachts/meltemi/check?step=lockers")
+  tab.click("One fewer: Dinghy, On deck")
+  tab.click("One fewer: Winch handles, Starboard cockpit locker")
+  tab.type("Why Galley drawers couldn't be examined", "Locked or jammed")
+  tab.click(count_the_rest)
+  expect tab.texts(css(".note strong"))
+    == ["Dinghy", "Winch handles", "Wine glasses", "Briki coffee pot"]
+  expect tab.texts(css(".verdict"))
+    == ["Missing €891.00", "Not examined", "Not examined", "Not examined"]
+}
+
+test "a count can be typed, and one that isn't a count is turned down" {
+  tab = open_tab("/yachts/meltemi/check?step=lockers")
+  tab.click(count_the_rest)
+  expect tab.is_visible("Everything is where it was.")
+  for typed in ["5", "-2", "lots"] {
+    tab.type("Towels, Cabins and saloon", typed)
+    tab.press("enter")
+    expect tab.has_text(css(".note"), "8 at departure, 5 found now.")
+  }
+}
+
+test "a departure says what she's short of, and asks for a restock to be logged" {
+  tab = open_tab("/yachts/kalypso/check?step=lockers")
+  tab.click("On deck as listed")
+  tab.click(count_the_rest)
+  expect tab.texts(css(".note small")) == ["She leaves with 0 of 1."]
+  tab.click("One more: Boathook, On deck")
+  expect tab.texts(css(".note small"))
+    == ["1 counted, but the log shows 0. Log a restock, or the crew will answer for only 0."]
+}
