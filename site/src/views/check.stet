@@ -1,4 +1,5 @@
 // The screen for an inspection, whether it's a departure or a return.
+import icons { Icon }
 import widgets/tabs
 import ../app { Layout, NotFound }
 import ../fleet
@@ -9,11 +10,14 @@ import ../rules/yacht { Yacht }
 import ./condition { Condition }
 import ./fuel { Fuel }
 import ./lockers { Lockers }
+import ./review { Review }
+import ./split { Split }
 
 table Step  | label: Str {
   condition | "Condition"
   lockers   | "Gear"
   fuel      | "Fuel"
+  signing   | "Review and sign"
 }
 
 view Check(id: Text, edit step: Step = :condition) at "/yachts/{id}/check" in Layout {
@@ -26,12 +30,23 @@ view Check(id: Text, edit step: Step = :condition) at "/yachts/{id}/check" in La
 }
 
 view Inspection(id: Str, yacht: Yacht, edit step: Step) {
+  var today = fleet.today()
+  live draft = yacht.draft(@today)
+
+  fn go_to(next: Step) {
+    @step = next
+    Window.scroll_to("inspection")
+  }
+
   <title>"Checking {yacht.name}"</title>
-  <header class="no-print">
+  <header id="inspection" class="no-print">
     <hgroup>
       <h1>{yacht.name}</h1>
       <p>{occasion(yacht)}</p>
     </hgroup>
+    if @step != :signing and @draft is some(statement) {
+      <Split settlement={statement.settlement()}/>
+    }
   </header>
   <tabs.Tabs
     id="steps"
@@ -53,8 +68,16 @@ view Inspection(id: Str, yacht: Yacht, edit step: Step) {
       :condition => <Condition id={id} yacht={yacht}/>
       :lockers => <Lockers id={id} yacht={yacht}/>
       :fuel => <Fuel id={id} yacht={yacht}/>
+      :signing => if @draft is some(statement) { <Review id={id} yacht={yacht} draft={statement}/> }
     }
   </tabs.Panel>
+  if Step.all.get(Int(@step) + 1) is some(next) {
+    <div class="row">
+      <button class="primary end" on.click={go_to(next)}>
+        "Next: {next.label}"<Icon name={icons.arrow_right}/>
+      </button>
+    </div>
+  }
 }
 
 fn occasion(yacht: Yacht) -> Text {
@@ -68,5 +91,6 @@ fn progress(yacht: Yacht, step: Step) -> (Int, Int)? {
     :condition => (yacht.sheet.parts.size, Part.all.size)
     :lockers => (yacht.sheet.lockers.size, Locker.all.size)
     :fuel => (if yacht.sheet.fuel is none { 0 } else { 1 }, 1)
+    :signing => none
   }
 }

@@ -1,0 +1,74 @@
+// A deposit statement as a document, before it's signed and after.
+import ../rules/statement { Line, Statement }
+import ../rules/wording { euros, full_date }
+import ../rules/yacht { Yacht }
+import ./answers { VerdictBadge }
+import ./split { Split }
+
+// `response` draws the skipper's side of a charge, given the line and its position.
+pub view Paper(
+  yacht: Yacht,
+  statement: Statement,
+  lists_unexamined: Bool = true,
+  response: view(Size, Line),
+  children: view(),
+) {
+  live settlement = statement.settlement()
+  live excused = statement.lines.filter(line => {
+    not line.finding.verdict.is_chargeable
+      and (lists_unexamined or line.finding.verdict != :not_examined)
+  })
+
+  <article class="paper">
+    <header>
+      <h2>"Deposit statement"</h2>
+      <p class="muted">
+        <strong>{yacht.name}</strong>" {yacht.model}"<br/>
+        "{statement.skipper}, {full_date(statement.left_on)} to {full_date(statement.returned_on)}"
+      </p>
+    </header>
+    <Split settlement={@settlement}/>
+    if @settlement.waived > 0 {
+      <p class="alert waived">
+        "A further {euros(@settlement.waived)} is beyond the deposit, and isn't charged."
+      </p>
+    }
+    <section class="charges">
+      <h3>"Charges"</h3>
+      if not statement.lines.any(line => line.finding.verdict.is_chargeable) {
+        <p class="muted">"There are none."</p>
+      }
+      for position, line in statement.lines
+          if line.finding.verdict.is_chargeable
+          key line.finding.subject {
+        <Item line={line}>response(position, line)</Item>
+      }
+    </section>
+    if not @excused.is_empty() {
+      <section class="excused">
+        <h3>"Noted, and not charged"</h3>
+        for line in @excused key line.finding.subject { <Item line={line}/> }
+      </section>
+    }
+    children()
+  </article>
+}
+
+view Item(line: Line, children: view()) {
+  <div class="item">
+    <div class="row">
+      <strong>{line.title}</strong><VerdictBadge finding={line.finding} shows_amount={false}/>
+    </div>
+    if line.finding.verdict.is_chargeable {
+      <span class="amount" class.disputed={line.is_disputed()}>
+        if line.is_disputed() {
+          "{euros(line.disputed())} disputed"
+        } else {
+          {euros(line.charged())}
+        }
+      </span>
+    }
+    <p class="muted">{line.reason}</p>
+    children()
+  </div>
+}
