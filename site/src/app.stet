@@ -7,6 +7,7 @@ import widgets/toasts
 import ./fleet
 import ./views/check
 import ./views/quay
+import ./views/signed
 
 pub view Layout(children: view()) {
   <div class="shell">

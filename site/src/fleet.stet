@@ -2,12 +2,16 @@
 import locale
 import storage
 import time
+import ./rules/money
 import ./rules/sample { sample_fleet }
+import ./rules/statement { Statement }
 import ./rules/yacht { Yacht }
 
 live store = storage.records<Yacht>("yachts")
 live has_visited = storage.slot("has_visited", false)
+live last_checker = storage.slot("checker", "")
 
+pub live checker = @last_checker.value
 pub live is_loading = @store.is_loading
 pub live is_unavailable = @store.is_unavailable
 pub live unreadable_count = @store.unreadable.size
@@ -35,4 +39,13 @@ pub fn fill_in(id: Str, write: fn(edit Yacht)) {
     yacht.start_clock(now)
     write(edit yacht)
   })
+}
+
+// Returns the new statement's position.
+pub fn sign_back(id: Str, shown: Statement, checker: Str) -> Size {
+  dated = Statement { ..shown, returned_on: today() }
+  var position = 0
+  change(id, yacht => position = yacht.sign_back(dated, checker))
+  @last_checker.set(checker)
+  position
 }

@@ -1,11 +1,18 @@
 // The last step of a return: the skipper reads the statement, and can object to any charge.
+import icons { Icon }
+import router
 import ../fleet
 import ../rules/statement { Line, Statement }
-import ../rules/survey { check_count }
+import ../rules/survey
 import ../rules/yacht { Yacht }
 import ./paper { Paper }
+import ./signing { SigningDialog, Unfinished }
+import ./split { Split }
 
 pub view Review(id: Str, yacht: Yacht, draft: Statement) {
+  // What's signed is the statement as it was when the dialog opened.
+  var shown: Statement? = none
+
   <div class="stack">
     <Unfinished id={id} yacht={yacht}/>
     <Paper yacht={yacht} statement={draft} lists_unexamined={yacht.sheet.is_complete()}>
@@ -18,23 +25,39 @@ pub view Review(id: Str, yacht: Yacht, draft: Statement) {
           on.input={fleet.fill_in(id, it => it.set_remarks(value))}
         ></textarea>
       </label>
+      <button class="primary" disabled={not yacht.sheet.is_complete()} on.click={@shown = draft}>
+        <Icon name={icons.pen_line}/>"Sign the handback"
+      </button>
     </Paper>
   </div>
+  if @shown is some(statement) {
+    <SignBack id={id} statement={statement} on.close={@shown = none}/>
+  }
 }
 
-pub view Unfinished(id: Str, yacht: Yacht) {
-  live left = check_count - yacht.sheet.checks_done()
+view SignBack(id: Str, statement: Statement, on.close) {
+  var problem: Text? = none
 
-  if @left > 0 {
-    <div class="alert warning row unfinished">
-      <span>
-        "{@left.with_noun("check has", "checks have")} no answer yet. Whatever isn't examined can't be charged for."
-      </span>
-      <button class="small end" on.click={fleet.fill_in(id, it => it.sheet.skip_the_rest())}>
-        "Mark the rest as not examined"
-      </button>
-    </div>
+  fn sign(checker: Str) {
+    position = fleet.sign_back(id, statement, checker) catch refusal {
+      @problem = refusal.message
+      return
+    }
+
+    router.replace("/yachts/{id}/statements/{position + 1}")
   }
+
+  <SigningDialog
+    title="Sign the handback"
+    problem={@problem}
+    on.sign={sign(value)}
+    on.close={on.close()}
+  >
+    <Split settlement={statement.settlement()}/>
+    <p>
+      "{statement.skipper} has read this statement. Signing doesn't give up any objection, and the findings can't be changed afterward."
+    </p>
+  </SigningDialog>
 }
 
 // The money is held from the moment that the skipper objects, whether or not they say why.

@@ -1,0 +1,119 @@
+// A statement that has been signed. All that's left to do is print it and settle its disputes.
+import icons { Icon }
+import widgets/dialog
+import ../app { Layout, NotFound }
+import ../fleet
+import ../rules/money { Price }
+import ../rules/statement { Line }
+import ../rules/wording { euros, full_date }
+import ../rules/yacht { Yacht }
+import ./paper { Paper }
+
+view SignedStatement(id: Text, number: Int) at "/yachts/{id}/statements/{number}" in Layout {
+  if fleet.yachts.get(id) is some(yacht) and 1 <= number <= yacht.statements.size {
+    <Signed id={id} yacht={yacht} position={number - 1}/>
+  } else {
+    <NotFound what="statement"/>
+  }
+}
+
+view Signed(id: Str, yacht: Yacht, position: Size) {
+  statement = yacht.statements.get(position) else return
+
+  <title>"{yacht.name}'s statement for {statement.skipper}"</title>
+  <header class="no-print">
+    <hgroup>
+      <h1>{yacht.name}</h1><p>"Handed back on {full_date(statement.returned_on)}."</p>
+    </hgroup>
+    <button class="primary" on.click={Window.print()}><Icon name={icons.printer}/>"Print"</button>
+  </header>
+  <Paper yacht={yacht} statement={statement}>
+    view response(at, line) {
+      <Dispute id={id} statement={position} position={at} line={line}/>
+    }
+
+    if not statement.remarks.is_empty() {
+      <div><h3>"The skipper's remarks"</h3><p class="words remarks">{statement.remarks}</p></div>
+    }
+    <div class="signatures">
+      <p><strong>{statement.checker}</strong><small class="muted">"Checker"</small></p>
+      <p><strong>{statement.skipper}</strong><small class="muted">"Skipper"</small></p>
+    </div>
+  </Paper>
+}
+
+view Dispute(id: Str, statement: Size, position: Size, line: Line) {
+  var is_settling = false
+
+  objection = line.objection else return
+
+  if line.is_disputed() {
+    <button
+      class="small respond no-print"
+      aria-label="Settle {line.title}"
+      on.click={@is_settling = true}
+    >
+      "Settle"
+    </button>
+    if @is_settling {
+      <Settle
+        id={id}
+        statement={statement}
+        position={position}
+        line={line}
+        on.close={@is_settling = false}
+      />
+    }
+  }
+  <div class="objection">
+    <p class="words">
+      if objection.text.is_blank() {
+        "The skipper objects."
+      } else {
+        "The skipper objects: “{objection.text.trim()}”"
+      }
+    </p>
+    if objection.agreed is some(agreed) {
+      <strong>"Settled at {euros(agreed)}, of {euros(line.finding.amount())} claimed."</strong>
+    }
+  </div>
+}
+
+view Settle(id: Str, statement: Size, position: Size, line: Line, on.close) {
+  var agreed: Price? = none
+  var problem: Text? = none
+  live claimed = line.finding.amount()
+
+  fn settle() {
+    amount = @agreed else {
+      @problem = "Enter the amount that was agreed, or 0 to drop the charge."
+      return
+    }
+
+    fleet.change(id, yacht => yacht.agree(statement, position, amount)) catch _ {
+      @problem = "That's more than the {euros(@claimed)} that was claimed."
+    }
+  }
+
+  <dialog.Dialog aria-label="Settle the dispute" on.close={on.close()}>
+    <form on.submit={settle()}>
+      <h2>"Settle the dispute: {line.title}"</h2>
+      <p>"The base claimed {euros(@claimed)}. Once it's settled, it can't be reopened."</p>
+      <label>"Agreed charge in euros" <input inputmode="decimal" value={edit @agreed}/></label>
+      <div class="row">
+        <button type="button" class="small" on.click={@agreed = 0}>"Nothing"</button>
+        <button type="button" class="small" on.click={@agreed = Price.of(@claimed.div(2, :down))}>
+          "Half"
+        </button>
+        <button type="button" class="small" on.click={@agreed = Price.of(@claimed)}>
+          "All of it"
+        </button>
+      </div>
+      if @problem is some(message) { <p class="alert danger" role="alert">{message}</p> }
+      <footer>
+        <button type="button" on.click={on.close()}>"Cancel"</button>
+        <button class="primary">"Settle"</button>
+      </footer>
+    </form>
+  </dialog.Dialog>
+}
