@@ -2,7 +2,7 @@
 import locale
 import storage
 import time
-import ./rules/money
+import ./rules/money { Price }
 import ./rules/sample { sample_fleet }
 import ./rules/statement { Statement }
 import ./rules/yacht { Yacht }
@@ -48,4 +48,10 @@ pub fn sign_back(id: Str, shown: Statement, checker: Str) -> Size {
   change(id, yacht => position = yacht.sign_back(dated, checker))
   @last_checker.set(checker)
   position
+}
+
+pub fn sign_out(id: Str, checker: Str, skipper: Str, deposit: Price) {
+  day = today()
+  change(id, yacht => yacht.sign_out(day, checker, skipper, deposit))
+  @last_checker.set(checker)
 }

@@ -8,7 +8,9 @@ import ../rules/parts { Part }
 import ../rules/wording { short_date }
 import ../rules/yacht { Yacht }
 import ./condition { Condition }
+import ./departure { Departure }
 import ./fuel { Fuel }
+import ./hour { Hour }
 import ./lockers { Lockers }
 import ./review { Review }
 import ./split { Split }
@@ -42,7 +44,10 @@ view Inspection(id: Str, yacht: Yacht, edit step: Step) {
   <header id="inspection" class="no-print">
     <hgroup>
       <h1>{yacht.name}</h1>
-      <p>{occasion(yacht)}</p>
+      <p>
+        "{occasion(yacht)} "
+        if yacht.charter?.started is some(started) { <Hour started={started}/> }
+      </p>
     </hgroup>
     if @step != :signing and @draft is some(statement) {
       <Split settlement={statement.settlement()}/>
@@ -68,7 +73,8 @@ view Inspection(id: Str, yacht: Yacht, edit step: Step) {
       :condition => <Condition id={id} yacht={yacht}/>
       :lockers => <Lockers id={id} yacht={yacht}/>
       :fuel => <Fuel id={id} yacht={yacht}/>
-      :signing => if @draft is some(statement) { <Review id={id} yacht={yacht} draft={statement}/> }
+      :signing if @draft is some(statement) => <Review id={id} yacht={yacht} draft={statement}/>
+      :signing => <Departure id={id} yacht={yacht}/>
     }
   </tabs.Panel>
   if Step.all.get(Int(@step) + 1) is some(next) {

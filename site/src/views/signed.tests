@@ -46,10 +46,11 @@ test "two tabs can't both sign one return" {
   for each_tab in [tab, other] {
     each_tab.click("Sign the handback")
     each_tab.type("Checker's name", "Nikos")
+    expect each_tab.count(css("dialog")) == 1
   }
 
   tab.click("Sign")
-  expect not other.is_visible("Sign")
+  expect other.count(css("dialog")) == 0
   other.visit("/yachts/thalassa/statements/4")
   expect other.is_visible("There's no such statement")
 }

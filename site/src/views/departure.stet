@@ -1,0 +1,71 @@
+// The last step of a departure: the next skipper signs for her as she is.
+import icons { Icon }
+import router
+import widgets/toasts
+import ../fleet
+import ../rules/money { Price }
+import ../rules/wording { euros }
+import ../rules/yacht { Yacht }
+import ./drawing { Drawing }
+import ./signing { SigningDialog, Unfinished }
+import ./summary { Summary }
+import ./tones { sheet_tones }
+
+pub view Departure(id: Str, yacht: Yacht) {
+  var is_signing = false
+
+  <div class="beside">
+    <figure><Drawing tones={sheet_tones(yacht)}/></figure>
+    <div class="stack">
+      <Unfinished id={id} yacht={yacht}/>
+      <section class="card stack">
+        <h2>"As she leaves"</h2>
+        <p class="muted">
+          "Her crew can't be charged for anything that's listed here, unless it gets worse."
+        </p>
+        <Summary survey={yacht.sheet} terms={yacht.terms}/>
+        <button
+          class="primary"
+          disabled={not yacht.sheet.is_complete()}
+          on.click={@is_signing = true}
+        >
+          <Icon name={icons.pen_line}/>"Sign her out"
+        </button>
+      </section>
+    </div>
+  </div>
+  if @is_signing {
+    <SignOut id={id} yacht={yacht} on.close={@is_signing = false}/>
+  }
+}
+
+view SignOut(id: Str, yacht: Yacht, on.close) {
+  var skipper = ""
+  var deposit: Price? = yacht.terms.deposit
+  var problem: Text? = none
+
+  fn sign(checker: Str) {
+    amount = @deposit else {
+      @problem = "Enter the deposit that was paid."
+      return
+    }
+
+    fleet.sign_out(id, checker, @skipper.trim(), amount) catch refusal {
+      @problem = refusal.message
+      return
+    }
+
+    toasts.show("{yacht.name} is signed out, on a deposit of {euros(amount)}.", kind: :success)
+    router.replace("/")
+  }
+
+  <SigningDialog
+    title="Sign {yacht.name} out"
+    problem={@problem}
+    on.sign={sign(value)}
+    on.close={on.close()}
+  >
+    <label>"Skipper's name" <input value={edit @skipper}/></label>
+    <label>"Deposit in euros" <input inputmode="decimal" value={edit @deposit}/></label>
+  </SigningDialog>
+}

@@ -1,0 +1,54 @@
+import test_tabs { BrowserTab, css, open_tab, role }
+
+with test_tabs
+
+fn check_all_but_the_keel(tab: BrowserTab) {
+  tab.click("Keel")
+  tab.type("Why Keel couldn't be examined", "No diver")
+  tab.click("I've seen the rest, and they're as before")
+  tab.click("Next: Gear")
+  tab.click("I've counted the rest, and they're as listed")
+  tab.click("Next: Fuel")
+  tab.click("¾")
+  tab.click("Next: Review and sign")
+}
+
+test "a departure lists what the crew can't be charged for, and the return holds to it" {
+  tab = open_tab("/yachts/kalypso/check")
+  check_all_but_the_keel(tab)
+  expect tab.texts(css("dd"))
+    == ["Port quarter: moderate", "Boathook: 0 of 1", "Keel: no diver", "¾"]
+  tab.click("Sign her out")
+  tab.type("Skipper's name", "Sam Reyes")
+  tab.type("Deposit in euros", "1500.50")
+  tab.type("Checker's name", "Nikos")
+  tab.click("Sign")
+  tab.click("Check Kalypso in")
+  check_all_but_the_keel(tab)
+  tab.click(css("[role=tab]:first-child"))
+  tab.click("Keel")
+  tab.click("Severe")
+  tab.click("Review and sign")
+  expect tab.texts(css(".verdict"))
+    == ["Not checked at departure", "Already recorded", "Already recorded"]
+  expect tab.texts(css("dd")) == ["€0.00", "€0.00", "€1,500.50", "€1,500.50"]
+  tab.click("Sign the handback")
+  expect tab.value("Checker's name") == "Nikos"
+}
+
+test "she can't leave half checked, with no skipper, or with no deposit" {
+  tab = open_tab("/yachts/kalypso/check?step=signing")
+  expect tab.is_disabled("Sign her out")
+  tab.click("Mark the rest as not examined")
+  tab.click("Sign her out")
+  tab.type("Checker's name", "Nikos")
+  tab.click("Sign")
+  expect tab.texts(role(:alert)) == ["Both the checker and the skipper have to be named."]
+  tab.type("Skipper's name", "Sam Reyes")
+  tab.type("Deposit in euros", "")
+  tab.click("Sign")
+  expect tab.texts(role(:alert)) == ["Enter the deposit that was paid."]
+  tab.click("Not yet")
+  tab.click("Quay")
+  expect tab.is_visible("Go on checking Kalypso")
+}

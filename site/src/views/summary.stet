@@ -1,0 +1,57 @@
+// One inspection in brief: whatever wasn't simply in order.
+import ../rules/gear { Locker }
+import ../rules/parts { Part }
+import ../rules/survey { Obstacle, Survey }
+import ../rules/terms { Terms }
+import ../rules/wording { level }
+import ./answers { obstacle_in }
+
+pub view Summary(survey: Survey, terms: Terms) {
+  <dl class="summary">
+    <Fact name="Damage and wear" items={marks(survey)} otherwise="None"/>
+    <Fact name="Gear short" items={shortages(survey, terms)} otherwise="None"/>
+    <Fact name="Not examined" items={unexamined(survey)} otherwise="Nothing"/>
+    <div>
+      <dt>"Fuel"</dt><dd>{survey.gauge().map(eighths => level(eighths)) else "Not read"}</dd>
+    </div>
+  </dl>
+}
+
+view Fact(name: Str, items: [Text], otherwise: Str) {
+  <div>
+    <dt>{name}</dt>
+    if items.is_empty() { <dd>{otherwise}</dd> }
+    for at, item in items key at { <dd>{item}</dd> }
+  </div>
+}
+
+fn marks(survey: Survey) -> List<Text> {
+  Part.all.filter_map(part => {
+    grade = try survey.grade(part)
+    note = (survey.notes.get(part) else "").trim()
+    if grade == :sound and note.is_empty() { return none }
+    mark = "{part.label}: {grade.label.lower_ascii()}"
+    if note.is_empty() { mark } else { "{mark}, “{note}”" }
+  })
+}
+
+// Gear that may be in a locker that stayed shut isn't called short.
+fn shortages(survey: Survey, terms: Terms) -> List<Text> {
+  var short = List<Text>()
+  for id, gear in terms.inventory {
+    found = survey.count_aboard(id)
+    if found < gear.quantity and survey.has_searched_for(gear) {
+      short.push("{gear.name}: {found} of {gear.quantity}")
+    }
+  }
+
+  short
+}
+
+fn unexamined(survey: Survey) -> List<Text> {
+  parts = Part.all.filter_map(part => because(part.label, try obstacle_in(survey.parts.get(part))))
+  lockers = Locker.all.filter_map(it => because(it.label, try obstacle_in(survey.lockers.get(it))))
+  parts + lockers
+}
+
+fn because(what: Str, obstacle: Obstacle) -> Text? { "{what}: {obstacle.label.lower_ascii()}" }
