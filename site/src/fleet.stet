@@ -2,6 +2,7 @@
 import locale
 import storage
 import time
+import ./rules/log { Signers }
 import ./rules/money { Price }
 import ./rules/sample { sample_fleet }
 import ./rules/statement { Statement }
@@ -42,16 +43,16 @@ pub fn fill_in(id: Str, write: fn(edit Yacht)) {
 }
 
 // Returns the new statement's position.
-pub fn sign_back(id: Str, shown: Statement, checker: Str) -> Size {
+pub fn sign_back(id: Str, shown: Statement, signers: Signers) -> Size {
   dated = Statement { ..shown, returned_on: today() }
   var position = 0
-  change(id, yacht => position = yacht.sign_back(dated, checker))
-  @last_checker.set(checker)
+  change(id, yacht => position = yacht.sign_back(dated, signers))
+  @last_checker.set(signers.checker)
   position
 }
 
-pub fn sign_out(id: Str, checker: Str, skipper: Str, deposit: Price) {
+pub fn sign_out(id: Str, signers: Signers, deposit: Price) {
   day = today()
-  change(id, yacht => yacht.sign_out(day, checker, skipper, deposit))
-  @last_checker.set(checker)
+  change(id, yacht => yacht.sign_out(day, signers, deposit))
+  @last_checker.set(signers.checker)
 }

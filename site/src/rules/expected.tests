@@ -1,11 +1,11 @@
-import ./helpers { day, example_terms, fender_id, fenders_in }
+import ./helpers { day, example_terms, fender_id, fenders_in, signers }
 import ./survey { Survey }
 
 fn gone_with(departure: Survey) -> Yacht {
   var yacht = Yacht("Thalassa", "Oceanis 40", example_terms())
   yacht.sheet = departure
   yacht.sheet.skip_the_rest()
-  yacht.sign_out(day("2026-06-06"), "Eleni", "Jo", 2000)
+  yacht.sign_out(day("2026-06-06"), signers(), 2000)
   yacht
 }
 

@@ -2,7 +2,7 @@
 import time
 import ./comparison { Comparison }
 import ./gear { Count, Gear, Locker, Quantity }
-import ./log { Entry, Inspection, Repair, Restock }
+import ./log { Entry, Inspection, Repair, Restock, Signers }
 import ./parts { Grade, Part }
 import ./survey { Survey }
 import ./terms { Terms }
@@ -42,8 +42,10 @@ pub fn fenders_in(places: [(Locker, Count)], shut: [Locker] = []) -> Survey {
   survey
 }
 
+pub fn signers() -> Signers { Signers { checker: "Eleni", skipper: "Jo" } }
+
 pub fn signed(survey: Survey) -> Entry {
-  inspection = Inspection { occasion: :departure, survey, checker: "Eleni", skipper: "Jo" }
+  inspection = Inspection { occasion: :departure, survey, signers: signers() }
   Entry { day: day("2026-05-30"), event: :inspection(inspection) }
 }
 

@@ -1,13 +1,19 @@
 // A yacht's log of signed inspections and repairs, and what it says about her condition.
 import time
 import ./gear { Gear, GearId, Quantity }
+import ./ink { Ink }
 import ./parts { Grade, Part, worse_of }
 import ./survey { Survey }
 
 // A return has the position of its deposit statement in the yacht's list of them.
 pub type Occasion = departure | handback(statement: Size)
 
-pub data Inspection { occasion: Occasion, survey: Survey, checker: Text, skipper: Text }
+// Who put their names to an inspection. `ink` is the skipper's signature, if they drew one.
+pub data Signers { checker: Text, skipper: Text, ink: Ink = [] }
+
+pub fn Signers.are_named(self) -> Bool { not @checker.is_blank() and not @skipper.is_blank() }
+
+pub data Inspection { occasion: Occasion, survey: Survey, signers: Signers }
 
 // Any repair leaves the part sound. A renewal also starts its age again.
 pub data Repair { part: Part, is_renewal: Bool, note: Text }

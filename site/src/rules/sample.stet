@@ -2,7 +2,7 @@
 import time
 import ./expected { lockers_as_expected, parts_as_expected, set_count }
 import ./gear { Count, Locker }
-import ./log { Repair }
+import ./log { Repair, Signers }
 import ./money { Price }
 import ./parts { Grade, Part }
 import ./terms { Litres, Terms }
@@ -123,10 +123,11 @@ fn finish_sheet(edit yacht: Yacht) {
 
 fn leave(edit yacht: Yacht, day: time.Date, skipper: Str) {
   finish_sheet(edit yacht)
-  yacht.sign_out(day, checker, skipper, copy yacht.terms.deposit)
+  yacht.sign_out(day, Signers { checker, skipper }, copy yacht.terms.deposit)
 }
 
 fn come_back(edit yacht: Yacht, day: time.Date) {
   finish_sheet(edit yacht)
-  _ = yacht.sign_back(yacht.draft(day) else panic("she has just left"), checker)
+  draft = yacht.draft(day) else panic("she has just left")
+  _ = yacht.sign_back(draft, Signers { checker, skipper: draft.skipper })
 }

@@ -58,7 +58,6 @@ pub fn settle(deposit: Price, lines: [Line]) -> Settlement {
 
 pub data Statement {
   skipper: Text,
-  checker: Text,
   left_on: time.Date,
   returned_on: time.Date,
   deposit: Price,

@@ -27,7 +27,6 @@ test "nothing is taken beyond the deposit, and undisputed charges come first" {
 test "a dispute is ended once, for no more than was claimed" {
   var statement = Statement {
     skipper: "Jo",
-    checker: "Eleni",
     left_on: day("2026-06-06"),
     returned_on: day("2026-06-13"),
     deposit: 2000,

@@ -5,7 +5,7 @@ import ./assessment { is_crews_doing, lines_for }
 import ./comparison { Comparison }
 import ./finding { Subject }
 import ./gear { GearId, Quantity }
-import ./log { Entry, Event, Inspection, Repair, Restock }
+import ./log { Entry, Event, Inspection, Repair, Restock, Signers }
 import ./money { Amount, Price }
 import ./statement { Statement }
 import ./survey { Survey }
@@ -63,7 +63,6 @@ pub fn Yacht.draft(self, today: time.Date) -> Statement? {
   charter = try @charter
   Statement {
     skipper: charter.skipper,
-    checker: "",
     left_on: charter.left_on,
     returned_on: today,
     deposit: charter.deposit,
@@ -72,7 +71,7 @@ pub fn Yacht.draft(self, today: time.Date) -> Statement? {
   }
 }
 
-pub fn Yacht.sign_out(edit self, today: time.Date, checker: Str, skipper: Str, deposit: Price) {
+pub fn Yacht.sign_out(edit self, today: time.Date, signers: Signers, deposit: Price) {
   claim if fails { identical(self, old self) }
   claim if succeeds {
     @charter is some(charter) and charter.departure == old @sheet and charter.deposit == deposit
@@ -82,20 +81,18 @@ pub fn Yacht.sign_out(edit self, today: time.Date, checker: Str, skipper: Str, d
 
   if @is_on_charter() { fail Refusal.on_charter }
   if not @sheet.is_complete() { fail Refusal.unfinished }
-  if checker.is_blank() or skipper.is_blank() { fail Refusal.unsigned }
+  if not signers.are_named() { fail Refusal.unsigned }
   survey = replace(edit @sheet, Survey {})
-  inspection = Inspection { occasion: :departure, survey, checker, skipper }
+  inspection = Inspection { occasion: :departure, survey, signers }
   @log.push(Entry { day: today, event: :inspection(inspection) })
-  @charter = Charter { skipper, deposit, left_on: today, departure: survey }
+  @charter = Charter { skipper: signers.skipper, deposit, left_on: today, departure: survey }
 }
 
 // Signs the return, if `shown` is still what it comes to. Returns the statement's position.
-pub fn Yacht.sign_back(edit self, shown: Statement, checker: Str) -> Size {
+pub fn Yacht.sign_back(edit self, shown: Statement, signers: Signers) -> Size {
   claim if fails { identical(self, old self) }
   claim @log.starts_with(old @log) and @statements.starts_with(old @statements)
-  claim if succeeds {
-    @statements == old @statements + [Statement { ..shown, checker }]
-  }
+  claim if succeeds { @statements == old @statements + [shown] }
 
   // What's signed is for this charter's deposit, and charges only for what this crew did.
   claim if succeeds {
@@ -108,15 +105,25 @@ pub fn Yacht.sign_back(edit self, shown: Statement, checker: Str) -> Size {
 
   draft = @draft(shown.returned_on) else fail Refusal.in_port
   if not @sheet.is_complete() { fail Refusal.unfinished }
-  if checker.is_blank() { fail Refusal.unsigned }
+  if not signers.are_named() { fail Refusal.unsigned }
   if draft != shown { fail Refusal.changed }
   position = @statements.size
   survey = replace(edit @sheet, Survey {})
-  inspection = Inspection { occasion: :handback(position), survey, checker, skipper: draft.skipper }
+  inspection = Inspection { occasion: :handback(position), survey, signers }
   @charter = none
   @log.push(Entry { day: draft.returned_on, event: :inspection(inspection) })
-  @statements.push(Statement { ..draft, checker })
+  @statements.push(draft)
   position
+}
+
+pub fn Yacht.signers_of(self, statement: Size) -> Signers? {
+  for entry in @log {
+    if entry.event is :inspection(signed) and signed.occasion == :handback(statement) {
+      return signed.signers
+    }
+  }
+
+  none
 }
 
 pub fn Yacht.start_clock(edit self, now: Moment) {

@@ -1,4 +1,4 @@
-import ./helpers { day, example_terms, fender_id, fenders_in }
+import ./helpers { day, example_terms, fender_id, fenders_in, signers }
 import ./parts { Grade }
 
 const keel_repair = Repair { part: :keel, is_renewal: false, note: "" }
@@ -11,7 +11,7 @@ fn Yacht.inspect(edit self, keel: Grade, fenders: Int) {
 
 fn Yacht.leave(edit self, keel: Grade = :sound, fenders: Int = 6) {
   @inspect(keel, fenders)
-  @sign_out(day("2026-06-06"), "Eleni", "Jo", 2000)
+  @sign_out(day("2026-06-06"), signers(), 2000)
 }
 
 fn Yacht.shown(self) -> Statement { @draft(day("2026-06-13")) else panic("she's in port") }
@@ -19,7 +19,7 @@ fn Yacht.shown(self) -> Statement { @draft(day("2026-06-13")) else panic("she's 
 // Returns the refund.
 fn Yacht.come_back(edit self, keel: Grade = :sound, fenders: Int = 6) -> Amount {
   @inspect(keel, fenders)
-  position = @sign_back(@shown(), "Eleni")
+  position = @sign_back(@shown(), signers())
   @statements[position].settlement().refund
 }
 
@@ -41,16 +41,20 @@ test "only one crew pays for the same damage, until it's been put right" {
 
 test "nothing is signed half done, without names, or twice" {
   var yacht = new_yacht()
-  expect yacht.sign_out(day("2026-06-06"), "Eleni", "Jo", 2000) fails Refusal.unfinished
+  expect yacht.sign_out(day("2026-06-06"), signers(), 2000) fails Refusal.unfinished
   yacht.inspect(:sound, 6)
-  expect yacht.sign_out(day("2026-06-06"), "Eleni", " ", 2000) fails Refusal.unsigned
+  expect yacht.sign_out(
+    day("2026-06-06"),
+    Signers { checker: "Eleni", skipper: " " },
+    2000,
+  ) fails Refusal.unsigned
   yacht.leave()
-  expect yacht.sign_back(yacht.shown(), "Eleni") fails Refusal.unfinished
+  expect yacht.sign_back(yacht.shown(), signers()) fails Refusal.unfinished
   expect yacht.leave() fails Refusal.on_charter
   shown = yacht.shown()
-  expect yacht.sign_back(shown, "") fails Refusal.unsigned
-  _ = yacht.sign_back(shown, "Eleni")
-  expect yacht.sign_back(shown, "Eleni") fails Refusal.in_port
+  expect yacht.sign_back(shown, Signers { checker: "", skipper: "Jo" }) fails Refusal.unsigned
+  _ = yacht.sign_back(shown, signers())
+  expect yacht.sign_back(shown, signers()) fails Refusal.in_port
 }
 
 test "a statement that has changed since it was shown isn't signed" {
@@ -59,7 +63,7 @@ test "a statement that has changed since it was shown isn't signed" {
   yacht.inspect(:sound, 6)
   shown = yacht.shown()
   yacht.inspect(:light, 6)
-  expect yacht.sign_back(shown, "Eleni") fails Refusal.changed
+  expect yacht.sign_back(shown, signers()) fails Refusal.changed
 }
 
 test "the log and the prices can't be changed while she's away" {

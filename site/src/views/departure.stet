@@ -3,6 +3,7 @@ import icons { Icon }
 import router
 import widgets/toasts
 import ../fleet
+import ../rules/log { Signers }
 import ../rules/money { Price }
 import ../rules/wording { euros }
 import ../rules/yacht { Yacht }
@@ -44,13 +45,13 @@ view SignOut(id: Str, yacht: Yacht, on.close) {
   var deposit: Price? = yacht.terms.deposit
   var problem: Text? = none
 
-  fn sign(checker: Str) {
+  fn sign(signers: Signers) {
     amount = @deposit else {
       @problem = "Enter the deposit that was paid."
       return
     }
 
-    fleet.sign_out(id, checker, @skipper.trim(), amount) catch refusal {
+    fleet.sign_out(id, signers, amount) catch refusal {
       @problem = refusal.message
       return
     }
@@ -61,6 +62,7 @@ view SignOut(id: Str, yacht: Yacht, on.close) {
 
   <SigningDialog
     title="Sign {yacht.name} out"
+    skipper={@skipper}
     problem={@problem}
     on.sign={sign(value)}
     on.close={on.close()}

@@ -2,6 +2,7 @@
 import icons { Icon }
 import router
 import ../fleet
+import ../rules/log { Signers }
 import ../rules/statement { Line, Statement }
 import ../rules/survey
 import ../rules/yacht { Yacht }
@@ -38,8 +39,8 @@ pub view Review(id: Str, yacht: Yacht, draft: Statement) {
 view SignBack(id: Str, statement: Statement, on.close) {
   var problem: Text? = none
 
-  fn sign(checker: Str) {
-    position = fleet.sign_back(id, statement, checker) catch refusal {
+  fn sign(signers: Signers) {
+    position = fleet.sign_back(id, statement, signers) catch refusal {
       @problem = refusal.message
       return
     }
@@ -49,6 +50,7 @@ view SignBack(id: Str, statement: Statement, on.close) {
 
   <SigningDialog
     title="Sign the handback"
+    skipper={statement.skipper}
     problem={@problem}
     on.sign={sign(value)}
     on.close={on.close()}

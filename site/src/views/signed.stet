@@ -7,6 +7,7 @@ import ../rules/money { Price }
 import ../rules/statement { Line }
 import ../rules/wording { euros, full_date }
 import ../rules/yacht { Yacht }
+import ./pad { Signature }
 import ./paper { Paper }
 
 view SignedStatement(id: Text, number: Int) at "/yachts/{id}/statements/{number}" in Layout {
@@ -35,10 +36,15 @@ view Signed(id: Str, yacht: Yacht, position: Size) {
     if not statement.remarks.is_empty() {
       <div><h3>"The skipper's remarks"</h3><p class="words remarks">{statement.remarks}</p></div>
     }
-    <div class="signatures">
-      <p><strong>{statement.checker}</strong><small class="muted">"Checker"</small></p>
-      <p><strong>{statement.skipper}</strong><small class="muted">"Skipper"</small></p>
-    </div>
+    if yacht.signers_of(position) is some(signers) {
+      <div class="signatures">
+        <p><strong>{signers.checker}</strong><small class="muted">"Checker"</small></p>
+        <div>
+          <Signature ink={signers.ink}/>
+          <p><strong>{signers.skipper}</strong><small class="muted">"Skipper"</small></p>
+        </div>
+      </div>
+    }
   </Paper>
 }
 

@@ -1,8 +1,11 @@
 // What signing a departure and signing a return have in common.
 import widgets/dialog
 import ../fleet
+import ../rules/ink { Ink }
+import ../rules/log { Signers }
 import ../rules/survey { check_count }
 import ../rules/yacht { Yacht }
+import ./pad { Pad }
 
 pub view Unfinished(id: Str, yacht: Yacht) {
   live left = check_count - yacht.sheet.checks_done()
@@ -19,14 +22,24 @@ pub view Unfinished(id: Str, yacht: Yacht) {
   }
 }
 
-// `on.sign` is given the checker's name.
-pub view SigningDialog(title: Str, problem: Text?, children: view(), on.sign: Text, on.close) {
+pub view SigningDialog(
+  title: Str,
+  skipper: Str,
+  problem: Text?,
+  children: view(),
+  on.sign: Signers,
+  on.close,
+) {
   var checker = fleet.checker
+  var ink: Ink = []
 
   <dialog.AlertDialog aria-label={title} on.close={on.close()}>
-    <form on.submit={on.sign(@checker.trim())}>
+    <form
+      on.submit={on.sign(Signers { checker: @checker.trim(), skipper: skipper.trim(), ink: @ink })}
+    >
       <h2>{title}</h2>
       children()
+      <Pad ink={edit @ink}/>
       <label>"Checker's name" <input value={edit @checker}/></label>
       if problem is some(message) { <p class="alert danger" role="alert">{message}</p> }
       <footer>
