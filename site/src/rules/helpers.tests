@@ -45,7 +45,13 @@ pub fn fenders_in(places: [(Locker, Count)], shut: [Locker] = []) -> Survey {
 pub fn signers() -> Signers { Signers { checker: "Eleni", skipper: "Jo" } }
 
 pub fn signed(survey: Survey) -> Entry {
-  inspection = Inspection { occasion: :departure, survey, signers: signers() }
+  inspection = Inspection {
+    occasion: :departure,
+    survey,
+    inventory: example_terms().inventory,
+    signers: signers(),
+  }
+
   Entry { day: day("2026-05-30"), event: :inspection(inspection) }
 }
 

@@ -13,7 +13,13 @@ pub data Signers { checker: Text, skipper: Text, ink: Ink = [] }
 
 pub fn Signers.are_named(self) -> Bool { not @checker.is_blank() and not @skipper.is_blank() }
 
-pub data Inspection { occasion: Occasion, survey: Survey, signers: Signers }
+// `inventory` is the list that the gear was counted against, as it stood that day.
+pub data Inspection {
+  occasion: Occasion,
+  survey: Survey,
+  inventory: Map<GearId, Gear>,
+  signers: Signers,
+}
 
 // Any repair leaves the part sound. A renewal also starts its age again.
 pub data Repair { part: Part, is_renewal: Bool, note: Text }

@@ -83,7 +83,7 @@ pub fn Yacht.sign_out(edit self, today: time.Date, signers: Signers, deposit: Pr
   if not @sheet.is_complete() { fail Refusal.unfinished }
   if not signers.are_named() { fail Refusal.unsigned }
   survey = replace(edit @sheet, Survey {})
-  inspection = Inspection { occasion: :departure, survey, signers }
+  inspection = Inspection { occasion: :departure, survey, inventory: @terms.inventory, signers }
   @log.push(Entry { day: today, event: :inspection(inspection) })
   @charter = Charter { skipper: signers.skipper, deposit, left_on: today, departure: survey }
 }
@@ -109,7 +109,13 @@ pub fn Yacht.sign_back(edit self, shown: Statement, signers: Signers) -> Size {
   if draft != shown { fail Refusal.changed }
   position = @statements.size
   survey = replace(edit @sheet, Survey {})
-  inspection = Inspection { occasion: :handback(position), survey, signers }
+  inspection = Inspection {
+    occasion: :handback(position),
+    survey,
+    inventory: @terms.inventory,
+    signers,
+  }
+
   @charter = none
   @log.push(Entry { day: draft.returned_on, event: :inspection(inspection) })
   @statements.push(draft)

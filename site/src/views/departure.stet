@@ -24,7 +24,7 @@ pub view Departure(id: Str, yacht: Yacht) {
         <p class="muted">
           "Her crew can't be charged for anything that's listed here, unless it gets worse."
         </p>
-        <Summary survey={yacht.sheet} terms={yacht.terms}/>
+        <Summary survey={yacht.sheet} inventory={yacht.terms.inventory}/>
         <button
           class="primary"
           disabled={not yacht.sheet.is_complete()}

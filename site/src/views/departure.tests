@@ -48,7 +48,7 @@ test "she can't leave half checked, with no skipper, or with no deposit" {
   tab.type("Deposit in euros", "")
   tab.click("Sign")
   expect tab.texts(role(:alert)) == ["Enter the deposit that was paid."]
-  tab.click("Not yet")
+  tab.click("Cancel")
   tab.click("Quay")
   expect tab.is_visible("Go on checking Kalypso")
 }

@@ -38,7 +38,7 @@ test "a signature doesn't outlast Clear, or going back to the statement" {
   tab.click("Clear")
   expect drawn(tab) == ""
   draw_a_line(tab)
-  tab.click("Not yet")
+  tab.click("Cancel")
   tab.click("Sign the handback")
   expect drawn(tab) == ""
 }

@@ -48,6 +48,9 @@ view Berth(id: Str, yacht: Yacht) {
         <a class="button" class.primary={is_under_way(yacht)} href="/yachts/{id}/check">
           {next_step(yacht)}
         </a>
+        <a class="button ghost end" href="/yachts/{id}" aria-label="{yacht.name}'s logbook">
+          "Logbook"
+        </a>
       </div>
     </div>
   </article>
@@ -61,7 +64,7 @@ fn stage(yacht: Yacht) -> Text {
   if yacht.is_on_charter() { "On charter" } else { "In port" }
 }
 
-fn next_step(yacht: Yacht) -> Text {
+pub fn next_step(yacht: Yacht) -> Text {
   if is_under_way(yacht) { return "Go on checking {yacht.name}" }
   if yacht.is_on_charter() { "Check {yacht.name} in" } else { "Check {yacht.name} out" }
 }

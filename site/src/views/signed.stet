@@ -1,12 +1,12 @@
 // A statement that has been signed. All that's left to do is print it and settle its disputes.
 import icons { Icon }
-import widgets/dialog
 import ../app { Layout, NotFound }
 import ../fleet
 import ../rules/money { Price }
 import ../rules/statement { Line }
 import ../rules/wording { euros, full_date }
 import ../rules/yacht { Yacht }
+import ./form_dialog { FormDialog }
 import ./pad { Signature }
 import ./paper { Paper }
 
@@ -26,6 +26,7 @@ view Signed(id: Str, yacht: Yacht, position: Size) {
     <hgroup>
       <h1>{yacht.name}</h1><p>"Handed back on {full_date(statement.returned_on)}."</p>
     </hgroup>
+    <a class="button" href="/yachts/{id}">"Logbook and repairs"</a>
     <button class="primary" on.click={Window.print()}><Icon name={icons.printer}/>"Print"</button>
   </header>
   <Paper yacht={yacht} statement={statement}>
@@ -101,25 +102,23 @@ view Settle(id: Str, statement: Size, position: Size, line: Line, on.close) {
     }
   }
 
-  <dialog.Dialog aria-label="Settle the dispute" on.close={on.close()}>
-    <form on.submit={settle()}>
-      <h2>"Settle the dispute: {line.title}"</h2>
-      <p>"The base claimed {euros(@claimed)}. Once it's settled, it can't be reopened."</p>
-      <label>"Agreed charge in euros" <input inputmode="decimal" value={edit @agreed}/></label>
-      <div class="row">
-        <button type="button" class="small" on.click={@agreed = 0}>"Nothing"</button>
-        <button type="button" class="small" on.click={@agreed = Price.of(@claimed.div(2, :down))}>
-          "Half"
-        </button>
-        <button type="button" class="small" on.click={@agreed = Price.of(@claimed)}>
-          "All of it"
-        </button>
-      </div>
-      if @problem is some(message) { <p class="alert danger" role="alert">{message}</p> }
-      <footer>
-        <button type="button" on.click={on.close()}>"Cancel"</button>
-        <button class="primary">"Settle"</button>
-      </footer>
-    </form>
-  </dialog.Dialog>
+  <FormDialog
+    title="Settle the dispute: {line.title}"
+    accept="Settle"
+    problem={@problem}
+    on.accept={settle()}
+    on.close={on.close()}
+  >
+    <p>"The base claimed {euros(@claimed)}. Once it's settled, it can't be reopened."</p>
+    <label>"Agreed charge in euros" <input inputmode="decimal" value={edit @agreed}/></label>
+    <div class="row">
+      <button type="button" class="small" on.click={@agreed = 0}>"Nothing"</button>
+      <button type="button" class="small" on.click={@agreed = Price.of(@claimed.div(2, :down))}>
+        "Half"
+      </button>
+      <button type="button" class="small" on.click={@agreed = Price.of(@claimed)}>
+        "All of it"
+      </button>
+    </div>
+  </FormDialog>
 }

@@ -1,10 +1,10 @@
 // What signing a departure and signing a return have in common.
-import widgets/dialog
 import ../fleet
 import ../rules/ink { Ink }
 import ../rules/log { Signers }
 import ../rules/survey { check_count }
 import ../rules/yacht { Yacht }
+import ./form_dialog { FormDialog }
 import ./pad { Pad }
 
 pub view Unfinished(id: Str, yacht: Yacht) {
@@ -33,19 +33,19 @@ pub view SigningDialog(
   var checker = fleet.checker
   var ink: Ink = []
 
-  <dialog.AlertDialog aria-label={title} on.close={on.close()}>
-    <form
-      on.submit={on.sign(Signers { checker: @checker.trim(), skipper: skipper.trim(), ink: @ink })}
-    >
-      <h2>{title}</h2>
-      children()
-      <Pad ink={edit @ink}/>
-      <label>"Checker's name" <input value={edit @checker}/></label>
-      if problem is some(message) { <p class="alert danger" role="alert">{message}</p> }
-      <footer>
-        <button type="button" on.click={on.close()}>"Not yet"</button>
-        <button class="primary">"Sign"</button>
-      </footer>
-    </form>
-  </dialog.AlertDialog>
+  fn sign() {
+    on.sign(Signers { checker: @checker.trim(), skipper: skipper.trim(), ink: @ink })
+  }
+
+  <FormDialog
+    title={title}
+    accept="Sign"
+    problem={problem}
+    on.accept={sign()}
+    on.close={on.close()}
+  >
+    children()
+    <Pad ink={edit @ink}/>
+    <label>"Checker's name" <input value={edit @checker}/></label>
+  </FormDialog>
 }

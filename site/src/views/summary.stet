@@ -1,15 +1,14 @@
 // One inspection in brief: whatever wasn't simply in order.
-import ../rules/gear { Locker }
+import ../rules/gear { Gear, GearId, Locker }
 import ../rules/parts { Part }
 import ../rules/survey { Obstacle, Survey }
-import ../rules/terms { Terms }
 import ../rules/wording { level }
 import ./answers { obstacle_in }
 
-pub view Summary(survey: Survey, terms: Terms) {
+pub view Summary(survey: Survey, inventory: Map<GearId, Gear>) {
   <dl class="summary">
     <Fact name="Damage and wear" items={marks(survey)} otherwise="None"/>
-    <Fact name="Gear short" items={shortages(survey, terms)} otherwise="None"/>
+    <Fact name="Gear short" items={shortages(survey, inventory)} otherwise="None"/>
     <Fact name="Not examined" items={unexamined(survey)} otherwise="Nothing"/>
     <div>
       <dt>"Fuel"</dt><dd>{survey.gauge().map(eighths => level(eighths)) else "Not read"}</dd>
@@ -36,9 +35,9 @@ fn marks(survey: Survey) -> List<Text> {
 }
 
 // Gear that may be in a locker that stayed shut isn't called short.
-fn shortages(survey: Survey, terms: Terms) -> List<Text> {
+fn shortages(survey: Survey, inventory: Map<GearId, Gear>) -> List<Text> {
   var short = List<Text>()
-  for id, gear in terms.inventory {
+  for id, gear in inventory {
     found = survey.count_aboard(id)
     if found < gear.quantity and survey.has_searched_for(gear) {
       short.push("{gear.name}: {found} of {gear.quantity}")

@@ -1,0 +1,62 @@
+// A yacht's whole log, newest first.
+import icons { Icon }
+import ../rules/log { Event, Inspection }
+import ../rules/wording { full_date }
+import ../rules/yacht { Yacht }
+import ./pad { Signature }
+import ./summary { Summary }
+
+pub view Entries(id: Str, yacht: Yacht) {
+  if yacht.log.is_empty() {
+    <p class="empty">"Her log begins when she's first signed out."</p>
+  }
+  <ol class="entries">
+    for at, entry in reverse yacht.log key at {
+      <li>
+        <span class="mark"><Icon name={icon_for(entry.event)}/></span>
+        <div>
+          <div class="row">
+            <strong>{headline(entry.event)}</strong>
+            <span class="muted">{full_date(entry.day)}</span>
+          </div>
+          match entry.event {
+            :inspection(signed) => <Details id={id} signed={signed}/>
+            :repair(repair) => <p class="muted">{repair.note}</p>
+            :restock(_) => {}
+          }
+        </div>
+      </li>
+    }
+  </ol>
+}
+
+view Details(id: Str, signed: Inspection) {
+  <div class="card stack">
+    <Summary survey={signed.survey} inventory={signed.inventory}/>
+    <div class="row">
+      <span class="muted">"Checked by {signed.signers.checker}"</span>
+      if signed.occasion is :handback(position) {
+        <a class="end" href="/yachts/{id}/statements/{position + 1}">"Statement {position + 1}"</a>
+      }
+    </div>
+    <Signature ink={signed.signers.ink}/>
+  </div>
+}
+
+fn headline(event: Event) -> Text {
+  match event {
+    :inspection(signed) if signed.occasion == :departure => "Signed out to {signed.signers.skipper}"
+    :inspection(signed) => "Handed back by {signed.signers.skipper}"
+    :repair(repair) if repair.is_renewal => "{repair.part.label} renewed"
+    :repair(repair) => "{repair.part.label} repaired"
+    :restock(restock) => "{restock.name}: {restock.count} put aboard"
+  }
+}
+
+fn icon_for(event: Event) -> icons.Drawing {
+  match event {
+    :inspection(signed) => if signed.occasion == :departure { icons.sailboat } else { icons.anchor }
+    :repair(_) => icons.wrench
+    :restock(_) => icons.package_plus
+  }
+}
