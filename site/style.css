@@ -36,3 +36,6 @@ main.flow > section { border: 0; padding-top: 0 }
   .beside { grid-template-columns: minmax(0, 1fr) }
   .beside > figure { position: static }
 }
+
+/* Short fields, two to a line. */
+.pairs { display: grid; grid-template-columns: repeat(2, minmax(0, 1fr)); gap: 1rem }

@@ -4,12 +4,16 @@ import ../app { Layout, NotFound }
 import ../fleet
 import ../rules/wording { full_date }
 import ./entries { Entries }
+import ./inventory { Inventory }
+import ./prices { Prices }
 import ./quay { next_step }
 import ./upkeep { Upkeep }
 
 table Section | label: Str {
   upkeep      | "Condition"
   entries     | "Log"
+  inventory   | "Inventory"
+  prices      | "Prices"
 }
 
 view Logbook(id: Text, edit section: Section = :upkeep) at "/yachts/{id}" in Layout {
@@ -43,6 +47,8 @@ view Logbook(id: Text, edit section: Section = :upkeep) at "/yachts/{id}" in Lay
       match @section {
         :upkeep => <Upkeep id={id} yacht={yacht}/>
         :entries => <Entries id={id} yacht={yacht}/>
+        :inventory => <Inventory id={id} yacht={yacht}/>
+        :prices => <Prices id={id} yacht={yacht}/>
       }
     </tabs.Panel>
   } else {

@@ -1,0 +1,22 @@
+import ./expected { in_stock }
+import ./helpers { day, fenders }
+import ./sample { sample_fleet }
+
+test "gear that's added or increased isn't taken for an old shortage" {
+  today = day("2026-06-13")
+  var kalypso = copy sample_fleet(today)[2]
+  paddles = Gear { ..fenders(), name: "Paddles", quantity: 2 }
+  add_gear(edit kalypso, today, paddles)
+  expect in_stock(kalypso, 17, paddles) == 2
+  more = Gear { ..paddles, quantity: 5 }
+  change_gear(edit kalypso, today, 17, more)
+  expect in_stock(kalypso, 17, more) == 5
+}
+
+test "gear that's been removed can't be changed, and its id isn't used again" {
+  today = day("2026-06-13")
+  var kalypso = copy sample_fleet(today)[2]
+  remove_gear(edit kalypso, 16)
+  add_gear(edit kalypso, today, fenders())
+  expect change_gear(edit kalypso, today, 16, fenders()) fails Refusal.unknown_gear
+}

@@ -1,0 +1,68 @@
+import test_tabs { BrowserTab, css, open_tab, role }
+
+with test_tabs
+
+fn first_row(tab: BrowserTab) -> List<Text> {
+  tab.texts(css("tbody td")).filter(it => not it.is_empty())[..6].list()
+}
+
+// Kalypso's gear is 20 months old, which leaves 73% of a fender.
+test "the inventory shows what each piece is worth today" {
+  tab = open_tab("/yachts/kalypso?section=inventory")
+  expect first_row(tab) == ["Fenders", "On deck", "6 of 6", "1 Jul 2025", "€55.00", "€40.15"]
+  tab.click("Edit Fenders")
+  tab.type("How many", "8")
+  tab.type("Euros each, new", "100")
+  tab.click("Save")
+  expect first_row(tab) == ["Fenders", "On deck", "8 of 8", "1 Jul 2025", "€100.00", "€73.00"]
+}
+
+test "new gear has to be described in full, and is then expected in its locker" {
+  tab = open_tab("/yachts/kalypso?section=inventory")
+  tab.click("Add gear")
+  tab.type("Name", "Paddleboard")
+  tab.click("Save")
+  expect tab.texts(role(:alert)) == ["Fill in every field."]
+  tab.type("Euros each, new", "400")
+  tab.type("Bought on", "2999-01-01")
+  tab.click("Save")
+  expect tab.texts(role(:alert)) == ["It can't have been bought in the future."]
+  tab.type("Bought on", "2026-05-01")
+  tab.type("Where it's kept", "Anchor locker")
+  tab.click("Save")
+  tab.visit("/yachts/kalypso/check?step=lockers")
+  expect tab.value("Paddleboard, Anchor locker") == "1"
+}
+
+test "removing gear leaves the old statement and inspection as they were" {
+  tab = open_tab("/yachts/kalypso?section=inventory")
+  tab.click("Edit Boathook")
+  tab.click("Take it off the inventory")
+  tab.click("Remove")
+  expect not tab.is_visible("Edit Boathook") and tab.is_visible("Edit Dinghy")
+  tab.click("Log")
+  expect tab.is_visible("Boathook: 0 of 1")
+  tab.click("Statement 1")
+  expect tab.texts(css(".amount")) == ["€460.80 disputed", "€29.60", "€62.40"]
+}
+
+// Her mainsail is seven years into its eight, which leaves 30%.
+test "a part's price sets all three grades, and a renewal restores its value" {
+  tab = open_tab("/yachts/kalypso?section=prices")
+  tab.type("Price of Mainsail", "1000")
+  tab.press("enter")
+  expect first_row(tab)[..5] == ["Mainsail", "1 Mar 2020", "€150.00", "€400.00", "30%"]
+  tab.click("Condition")
+  tab.click("Log other work")
+  tab.click("Replaced with new, so its age starts again")
+  tab.click("Log it")
+  tab.click("Prices")
+  expect first_row(tab)[..5] == ["Mainsail", "1 Mar 2027", "€150.00", "€400.00", "100%"]
+}
+
+test "the inventory and the prices are locked while she's on charter" {
+  tab = open_tab("/yachts/meltemi?section=inventory")
+  expect tab.is_disabled("Add gear") and tab.is_disabled("Edit Fenders")
+  tab.click("Prices")
+  expect tab.is_disabled("Price of Mainsail")
+}

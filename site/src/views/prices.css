@@ -1,0 +1,1 @@
+.price { display: inline-block; width: 7rem; text-align: end }
