@@ -1,5 +1,6 @@
 // The base's yachts, which are saved in this browser. Each change goes through the rules' methods.
 import locale
+import page
 import storage
 import time
 import ./rules/log { Signers }
@@ -56,3 +57,12 @@ pub fn sign_out(id: Str, signers: Signers, deposit: Price) {
   change(id, yacht => yacht.sign_out(day, signers, deposit))
   @last_checker.set(signers.checker)
 }
+
+// Returns the new yacht's id.
+pub fn add(yacht: Yacht) -> Text {
+  id = page.uuid()
+  @store.set(id, yacht)
+  id
+}
+
+pub fn remove(id: Str) { @store.remove(id) }

@@ -5,6 +5,7 @@ import ../fleet
 import ../rules/wording { full_date }
 import ./entries { Entries }
 import ./inventory { Inventory }
+import ./particulars { EditYacht }
 import ./prices { Prices }
 import ./quay { next_step }
 import ./upkeep { Upkeep }
@@ -17,6 +18,8 @@ table Section | label: Str {
 }
 
 view Logbook(id: Text, edit section: Section = :upkeep) at "/yachts/{id}" in Layout {
+  var is_editing = false
+
   if fleet.yachts.get(id) is some(yacht) {
     <title>"{yacht.name}'s logbook"</title>
     <header>
@@ -27,6 +30,7 @@ view Logbook(id: Text, edit section: Section = :upkeep) at "/yachts/{id}" in Lay
           "Launched on {full_date(yacht.terms.launched)}."
         </p>
       </hgroup>
+      <button on.click={@is_editing = true}>"Particulars"</button>
       <a class="button primary" href="/yachts/{id}/check">{next_step(yacht)}</a>
     </header>
     <tabs.Tabs
@@ -51,6 +55,9 @@ view Logbook(id: Text, edit section: Section = :upkeep) at "/yachts/{id}" in Lay
         :prices => <Prices id={id} yacht={yacht}/>
       }
     </tabs.Panel>
+    if @is_editing {
+      <EditYacht id={id} yacht={yacht} on.close={@is_editing = false}/>
+    }
   } else {
     <NotFound what="yacht"/>
   }

@@ -1,4 +1,5 @@
 // The first screen: every yacht, and what she needs next.
+import icons { Icon }
 import ../app { Layout }
 import ../fleet
 import ../rules/log { worst_on_record }
@@ -7,9 +8,12 @@ import ../rules/survey { check_count }
 import ../rules/wording { short_date }
 import ../rules/yacht { Yacht }
 import ./drawing { Drawing }
+import ./particulars { AddYacht }
 import ./tones { sheet_tones, standing_tones }
 
 view Quay() at "/" in Layout {
+  var is_adding = false
+
   // Those that are out come first, with the inspections that have begun at the very front.
   live berths = fleet.yachts
     .map((id, yacht) => (id, yacht))
@@ -23,7 +27,9 @@ view Quay() at "/" in Layout {
         "Check each yacht back in. Her crew pays only for what the signed record shows is theirs."
       </p>
     </hgroup>
+    <button on.click={@is_adding = true}><Icon name={icons.plus}/>"Add a yacht"</button>
   </header>
+  if @is_adding { <AddYacht on.close={@is_adding = false}/> }
   if @berths.is_empty() {
     <p class="empty">"There are no yachts yet. Add one, and check her out to her first crew."</p>
   }
