@@ -9,6 +9,7 @@ import ./views/check
 import ./views/logbook
 import ./views/quay
 import ./views/signed
+import ./views/statements
 
 pub view Layout(children: view()) {
   <div class="shell">
@@ -17,6 +18,9 @@ pub view Layout(children: view()) {
       <nav>
         <a href="/" aria-current={if router.segments().is_empty() { "page" }}>
           <Icon name={icons.anchor}/>"Quay"
+        </a>
+        <a href="/statements" aria-current={if router.segments() == ["statements"] { "page" }}>
+          <Icon name={icons.receipt_euro}/>"Statements"
         </a>
       </nav>
     </header>

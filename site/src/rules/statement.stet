@@ -67,6 +67,8 @@ pub data Statement {
 
 pub fn Statement.settlement(self) -> Settlement { settle(@deposit, @lines) }
 
+pub fn Statement.has_open_dispute(self) -> Bool { @lines.any(line => line.is_disputed()) }
+
 pub type BadAgreement = not_in_dispute | more_than_claimed
 
 // Ends the dispute over one line. Nothing else on a signed statement can change.

@@ -4,3 +4,4 @@
 .about > .row:first-child { align-items: baseline }
 h2, p { margin: 0 }
 .actions { margin-top: auto; padding-top: .3rem }
+.dispute { color: var(--warning) }

@@ -5,7 +5,7 @@ import ../fleet
 import ../rules/log { worst_on_record }
 import ../rules/parts { Part }
 import ../rules/survey { check_count }
-import ../rules/wording { short_date }
+import ../rules/wording { euros, short_date }
 import ../rules/yacht { Yacht }
 import ./drawing { Drawing }
 import ./particulars { AddYacht }
@@ -50,6 +50,11 @@ view Berth(id: Str, yacht: Yacht) {
         <span class="badge end" class.primary={yacht.is_on_charter()}>{stage(yacht)}</span>
       </div>
       <p class="muted">{news(yacht)}</p>
+      for position, statement in yacht.statements if statement.has_open_dispute() key position {
+        <a class="dispute" href="/yachts/{id}/statements/{position + 1}">
+          "{euros(statement.settlement().held)} is held in dispute with {statement.skipper}"
+        </a>
+      }
       <div class="row actions">
         <a class="button" class.primary={is_under_way(yacht)} href="/yachts/{id}/check">
           {next_step(yacht)}

@@ -1,0 +1,89 @@
+// Every signed statement in the fleet, and the money that's still held.
+import fields
+import time
+import extra/data_table { DataTable }
+import ../app { Layout }
+import ../fleet
+import ../rules/money { Amount }
+import ../rules/wording { euros, full_date }
+import ../rules/yacht { Yacht }
+
+data Row {
+  yacht_id: Text,
+  number: Int,
+  skipper: Text,
+  yacht: Text,
+  returned_on: time.Date,
+  is_disputed: Bool,
+  status: Text,
+  charged: Amount,
+  held: Amount,
+  refund: Amount,
+}
+
+Row is fields.Fields
+
+fn rows_for(yacht_id: Str, yacht: Yacht) -> List<Row> {
+  var rows = List<Row>()
+  for position, statement in yacht.statements {
+    settlement = statement.settlement()
+    rows.push(Row {
+      yacht_id,
+      number: position + 1,
+      skipper: statement.skipper,
+      yacht: yacht.name,
+      returned_on: statement.returned_on,
+      is_disputed: statement.has_open_dispute(),
+      status: if statement.has_open_dispute() { "In dispute" } else { "Settled" },
+      charged: settlement.charged,
+      held: settlement.held,
+      refund: settlement.refund,
+    })
+  }
+
+  rows
+}
+
+view Statements() at "/statements" in Layout {
+  live rows = fleet.yachts.map((id, yacht) => rows_for(id, yacht)).flat_map(it => it)
+  live columns = [
+    data_table.column("skipper", "Skipper"),
+    data_table.column("yacht", "Yacht", filter: true),
+    data_table.column("returned_on", "Returned"),
+    data_table.column("status", "Status", filter: true),
+    data_table.column("charged", "Charged"),
+    data_table.column("held", "Held"),
+    data_table.column("refund", "Refund"),
+  ]
+  live table = data_table.table(
+    @rows,
+    row => "{row.yacht_id}/{row.number}",
+    @columns,
+    default_sort: "-returned_on",
+  )
+
+  <title>"Statements"</title>
+  <header><h1>"Statements"</h1></header>
+  <dl class="stats">
+    <div><dt>"Charged in all"</dt><dd>{euros(@rows.sum(row => row.charged))}</dd></div>
+    <div><dt>"Held in dispute"</dt><dd>{euros(@rows.sum(row => row.held))}</dd></div>
+    <div><dt>"Refunded"</dt><dd>{euros(@rows.sum(row => row.refund))}</dd></div>
+  </dl>
+  <div class="card">
+    <DataTable table={@table} label="Statements" empty="No yacht has been handed back yet.">
+      view cell(row, field) {
+        match field {
+          "skipper" => <a class="row-link" href="/yachts/{row.yacht_id}/statements/{row.number}">
+            {row.skipper}
+          </a>
+          "returned_on" => "{full_date(row.returned_on)}"
+          "status" => <span class="badge" class.warning={row.is_disputed}>{row.status}</span>
+          "charged" => "{euros(row.charged)}"
+          "held" => "{euros(row.held)}"
+          "refund" => "{euros(row.refund)}"
+          else => "{row.yacht}"
+        }
+      }
+    </DataTable>
+  </div>
+}
