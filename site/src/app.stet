@@ -40,7 +40,7 @@ pub view Layout(children: view()) {
   </div>
 }
 
-view NoSuchScreen(error: CallError) at else in Layout { <NotFound what="page"/> }
+view NoSuchScreen(_: CallError) at else in Layout { <NotFound what="page"/> }
 
 pub view NotFound(what: Str) {
   <title>"Not found"</title>

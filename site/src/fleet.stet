@@ -66,3 +66,8 @@ pub fn add(yacht: Yacht) -> Text {
 }
 
 pub fn remove(id: Str) { @store.remove(id) }
+
+// Yachts that aren't in the backup are left as they are.
+pub fn restore(backup: Map<Text, Yacht>) {
+  for id, yacht in backup { @store.set(id, yacht) }
+}

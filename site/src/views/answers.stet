@@ -18,7 +18,7 @@ pub view VerdictBadge(finding: Finding, shows_amount: Bool = true) {
   </span>
 }
 
-pub fn obstacle_in<T>(answer: Answer<T>?) -> Obstacle? {
+pub fn obstacle_in<T>(answer: read Answer<T>?) -> Obstacle? {
   if answer is some(:skipped(obstacle)) { obstacle } else { none }
 }
 

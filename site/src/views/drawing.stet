@@ -9,6 +9,7 @@ pub view Drawing(tones: Tones, is_numbered: Bool = false, selected: Part? = none
     for part in Part.all {
       <path
         class="part"
+        role="presentation"
         class.selected={part == selected}
         d={outline(part)}
         data-part={part}
@@ -25,7 +26,12 @@ pub view Drawing(tones: Tones, is_numbered: Bool = false, selected: Part? = none
     if is_numbered {
       for part in Part.all {
         (x, y) = number_at(part)
-        <g class="pin" class.selected={part == selected} on.click={on.pick(part)}>
+        <g
+          class="pin"
+          role="presentation"
+          class.selected={part == selected}
+          on.click={on.pick(part)}
+        >
           <circle cx={x} cy={y} r="11"/>
           <text x={x} y={y}>"{Int(part) + 1}"</text>
         </g>

@@ -78,7 +78,7 @@ pub view EditYacht(id: Str, yacht: Yacht, on.close) {
 
 view Form(
   title: Str,
-  yacht: Yacht?,
+  yacht: read Yacht?,
   refused: Text? = none,
   children: view(),
   on.save: Particulars,

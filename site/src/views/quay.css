@@ -5,3 +5,7 @@
 h2, p { margin: 0 }
 .actions { margin-top: auto; padding-top: .3rem }
 .dispute { color: var(--warning) }
+
+.promises { display: grid; grid-template-columns: repeat(auto-fit, minmax(min(16rem, 100%), 1fr)); gap: 1.25rem; max-width: none; padding: 0; list-style: none; color: var(--muted-foreground) }
+.promises li { margin: 0; padding-inline: 1.1rem }
+.promises strong { display: block; color: var(--foreground); font-family: var(--font-heading); font-size: 1.1rem }

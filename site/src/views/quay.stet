@@ -7,6 +7,7 @@ import ../rules/parts { Part }
 import ../rules/survey { check_count }
 import ../rules/wording { euros, short_date }
 import ../rules/yacht { Yacht }
+import ./backup { BackupButtons }
 import ./drawing { Drawing }
 import ./particulars { AddYacht }
 import ./tones { sheet_tones, standing_tones }
@@ -36,6 +37,22 @@ view Quay() at "/" in Layout {
   <div class="berths">
     for (id, yacht) in @berths key id { <Berth id={id} yacht={yacht}/> }
   </div>
+  <Promises/>
+  <BackupButtons/>
+}
+
+view Promises() {
+  <ul class="promises">
+    <li>
+      <strong>"Only what's theirs."</strong>
+      " A crew is never charged for what wasn't checked at departure, or was already on record."
+    </li>
+    <li><strong>"Moved isn't missing."</strong>" Gear only has to turn up somewhere aboard."</li>
+    <li>
+      <strong>"It adds up."</strong>
+      " Charges, money held in dispute and the refund come to exactly the deposit."
+    </li>
+  </ul>
 }
 
 fn is_under_way(yacht: Yacht) -> Bool { yacht.sheet.checks_done() > 0 }
