@@ -14,7 +14,9 @@ Backup is Json { is_saved = true }
 
 pub view BackupButtons() {
   <div class="row">
-    <small class="muted">"Everything is kept in this browser alone."</small>
+    <small class="muted">
+      "Everything is kept in this browser alone. A first visit has three sample yachts."
+    </small>
     <button class="small ghost end" on.click={download()}>
       <Icon name={icons.download}/>"Save a backup"
     </button>

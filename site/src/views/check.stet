@@ -19,7 +19,7 @@ table Step  | label: Str {
   condition | "Condition"
   lockers   | "Gear"
   fuel      | "Fuel"
-  signing   | "Review and sign"
+  signing   | "Review"
 }
 
 view Check(id: Text, edit step: Step = :condition) at "/yachts/{id}/check" in Layout {
@@ -51,6 +51,8 @@ view Inspection(id: Str, yacht: Yacht, edit step: Step) {
     </hgroup>
     if @step != :signing and @draft is some(statement) {
       <Split settlement={statement.settlement()}/>
+    } else if not yacht.is_on_charter() {
+      <a class="button" href="/yachts/{id}">"Logbook and repairs"</a>
     }
   </header>
   <tabs.Tabs

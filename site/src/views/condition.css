@@ -1,3 +1,4 @@
+.hint { margin: 0 }
 .area { display: block; padding: 0; overflow: hidden }
 h2 { margin: 0; padding: .7rem 1rem; font-size: 1.15rem }
 

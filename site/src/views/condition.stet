@@ -37,6 +37,7 @@ pub view Condition(id: Str, yacht: Yacht) {
       <Legend entries={@tones.map(tone => (tone, tone.label))}/>
     </figure>
     <div class="stack">
+      <p class="muted hint">"Pick a part on the drawing or in the list to grade it."</p>
       for area in Area.all {
         <section class="card area">
           <h2>{area.label}</h2>

@@ -10,7 +10,7 @@ fn check_all_but_the_keel(tab: BrowserTab) {
   tab.click("I've counted the rest, and they're as listed")
   tab.click("Next: Fuel")
   tab.click("¾")
-  tab.click("Next: Review and sign")
+  tab.click("Next: Review")
 }
 
 test "a departure lists what the crew can't be charged for, and the return holds to it" {
@@ -28,7 +28,7 @@ test "a departure lists what the crew can't be charged for, and the return holds
   tab.click(css("[role=tab]:first-child"))
   tab.click("Keel")
   tab.click("Severe")
-  tab.click("Review and sign")
+  tab.click("Review")
   expect tab.texts(css(".verdict"))
     == ["Not checked at departure", "Already recorded", "Already recorded"]
   expect tab.texts(css("dd")) == ["€0.00", "€0.00", "€1,500.50", "€1,500.50"]

@@ -38,6 +38,7 @@ view LockerCard(id: Str, yacht: Yacht, locker: Locker) {
 
   fn confirm() {
     fleet.fill_in(id, it => it.sheet.lockers[locker] = :seen(shown_contents(it, locker)))
+    Window.focus("locker-{locker.name}")
   }
 
   fn skip(reason: Obstacle?) {
@@ -49,6 +50,7 @@ view LockerCard(id: Str, yacht: Yacht, locker: Locker) {
   }
 
   <section
+    id="locker-{locker.name}"
     class="card locker"
     class.counted={yacht.sheet.has_opened(locker)}
     aria-label={locker.label}

@@ -45,7 +45,7 @@ test "the running figures follow the inspection, and stop at the deposit" {
   tab.click("Keel")
   tab.click("Severe")
   expect tab.texts(css("dd")) == ["€3,000.00", "€0.00", "€0.00", "€3,000.00"]
-  for step in ["Next: Gear", "Next: Fuel", "Next: Review and sign"] { tab.click(step) }
+  for step in ["Next: Gear", "Next: Fuel", "Next: Review"] { tab.click(step) }
   expect tab.texts(css(".waived"))
     == ["A further €720.00 is beyond the deposit, and isn't charged."]
 }
