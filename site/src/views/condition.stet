@@ -3,7 +3,6 @@ import icons { Icon }
 import ../fleet
 import ../rules/damage { judge_part }
 import ../rules/expected { expected_grade, parts_as_expected }
-import ../rules/finding { Finding }
 import ../rules/parts { Area, Grade, Part }
 import ../rules/reasons
 import ../rules/survey { Answer, Obstacle }
@@ -110,7 +109,7 @@ view PartRow(id: Str, yacht: Yacht, part: Part, is_open: Bool, on.toggle) {
       }
     </div>
     if is_open {
-      <Grading id={id} yacht={yacht} part={part} finding={@finding}/>
+      <Grading id={id} yacht={yacht} part={part}/>
     }
   </div>
 }
@@ -133,7 +132,7 @@ fn on_record(yacht: Yacht, part: Part, before: Grade) -> Text {
   known
 }
 
-view Grading(id: Str, yacht: Yacht, part: Part, finding: Finding?) {
+view Grading(id: Str, yacht: Yacht, part: Part) {
   live chosen = yacht.sheet.grade(part)
   live note = yacht.sheet.notes.get(part) else ""
 
@@ -164,16 +163,28 @@ view Grading(id: Str, yacht: Yacht, part: Part, finding: Finding?) {
         on.choose={answer(id, part, value.map(obstacle => :skipped(obstacle)))}
       />
     </div>
-    if @chosen is some(grade) {
-      if yacht.comparison() is some(comparison) and finding is some(found) {
-        <p class="why" role="status">{reasons.reason(comparison, found)}</p>
-      } else if expected_grade(yacht, part).is_worse_than(grade)
-          and expected_grade(yacht, part).is_damage() {
-        <p class="why" role="status">
-          "The log shows worse than this. Unless a repair is logged before she leaves, the old damage stands."
-        </p>
-      }
+    if @chosen is some(grade) and remark(yacht, part, grade) is some(words) {
+      <p class="why" role="status">{words}</p>
     }
     <Trail log={yacht.log} part={part}/>
   </div>
+}
+
+// At a return this is the reason for the verdict. At a departure it's a warning, if there's one.
+fn remark(yacht: Yacht, part: Part, grade: Grade) -> Text? {
+  if yacht.comparison() is some(comparison) {
+    return reasons.reason(comparison, judge_part(comparison, part))
+  }
+
+  logged = expected_grade(yacht, part)
+  if logged.is_damage() and logged.is_worse_than(grade) {
+    return "The log shows worse than this. Unless a repair is logged before she leaves, the old damage stands."
+  }
+
+  has_note = not (yacht.sheet.notes.get(part) else "").is_blank()
+  if has_note and not grade.is_damage() {
+    return "The return is compared by grade, and not by note. If this is damage, grade it so."
+  }
+
+  none
 }

@@ -61,3 +61,13 @@ test "a departure that overlooks old damage is told that it still stands" {
   tab.click("Moderate")
   expect tab.count(css(".why")) == 0
 }
+
+test "a departure is told that a note doesn't stand in for a grade" {
+  tab = open_tab("/yachts/kalypso/check")
+  tab.click("Galley")
+  tab.click("Sound")
+  tab.type("Note", "Burn on the worktop")
+  expect tab.has_text(css(".why"), "If this is damage, grade it so.")
+  tab.click("Light")
+  expect tab.count(css(".why")) == 0
+}

@@ -22,7 +22,7 @@ pub view Departure(id: Str, yacht: Yacht) {
       <section class="card stack">
         <h2>"As she leaves"</h2>
         <p class="muted">
-          "Her crew can't be charged for anything that's listed here, unless it gets worse."
+          "Her crew can be charged only for what was examined, and comes back worse than it's graded here."
         </p>
         <Summary survey={yacht.sheet} inventory={yacht.terms.inventory}/>
         <button

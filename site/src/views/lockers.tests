@@ -52,3 +52,11 @@ test "a departure says what she's short of, and asks for a restock to be logged"
   expect tab.texts(css(".note small"))
     == ["1 counted, but the log shows 0. Log a restock, or the crew will answer for only 0."]
 }
+
+test "a departure doesn't call gear short when its locker stayed shut" {
+  tab = open_tab("/yachts/kalypso/check?step=lockers")
+  tab.type("Why On deck couldn't be examined", "Ran out of time")
+  tab.click(count_the_rest)
+  expect tab.texts(css(".note small"))[0]
+    == "0 of 6 could be seen, and the crew will answer for no more."
+}
