@@ -33,6 +33,13 @@ pub fn assess(comparison: Comparison) -> List<Finding> {
   parts + gear + [judge_fuel(comparison)]
 }
 
+// Whatever her log and her prices are, a crew that changes nothing pays nothing.
+pub proof fn as_she_left_is_free(comparison: Comparison) {
+  claim if identical(comparison.back, comparison.departure) {
+    every finding in assess(comparison) { finding.amount() == 0 }
+  }
+}
+
 // A statement leaves out what's in order. An objection counts only while there's a charge for it to
 // be about.
 pub fn lines_for(comparison: Comparison, objections: Map<Subject, Text>) -> List<Line> {

@@ -79,6 +79,7 @@ pub fn Statement.agree(edit self, position: Size, agreed: Amount) {
       and line.is_disputed()
       and agreed <= line.finding.amount())
   claim if fails { identical(self, old self) }
+  claim @settlement().refund >= (old self).settlement().refund
   claim if succeeds {
     @lines[position].charged() == agreed and not @lines[position].is_disputed()
   }

@@ -54,6 +54,14 @@ pub fn Yacht.new(name: Str, model: Str, terms: Terms) -> Yacht { Yacht { name, m
 pub fn Yacht.is_on_charter(self) -> Bool { @charter is not none }
 
 pub fn Yacht.comparison(self) -> Comparison? {
+  claim (result is none) == (@charter is none)
+  claim if result is some(it) {
+    it.back == @sheet
+      and it.departure == @charter?.departure
+      and it.log == @log
+      and it.terms == @terms
+  }
+
   Charter { left_on, departure, .. } = try @charter
   Comparison { terms: @terms, log: @log, left_on, departure, back: @sheet }
 }
@@ -158,6 +166,7 @@ pub fn Yacht.agree(edit self, statement: Size, line: Size, agreed: Amount) {
 // A half-done departure check may describe the part as it was, so that answer is taken back.
 pub fn Yacht.repair(edit self, today: time.Date, repair: Repair) {
   claim fails == (old self).is_on_charter()
+  claim @log.starts_with(old @log) and @statements == old @statements
 
   @record(today, :repair(repair))
   _ = @sheet.parts.swap_remove(repair.part)
@@ -166,6 +175,8 @@ pub fn Yacht.repair(edit self, today: time.Date, repair: Repair) {
 
 // Likewise, the gear's locker has to be counted again.
 pub fn Yacht.restock(edit self, today: time.Date, id: GearId, count: Quantity) {
+  claim @log.starts_with(old @log) and @statements == old @statements
+
   gear = @terms.inventory.get(id) else fail Refusal.unknown_gear
   @record(today, :restock(Restock { id, name: gear.name, count }))
   _ = @sheet.lockers.swap_remove(gear.home)
