@@ -71,3 +71,10 @@ test "a departure is told that a note doesn't stand in for a grade" {
   tab.click("Light")
   expect tab.count(css(".why")) == 0
 }
+
+test "each row says how the part stood before" {
+  tab = open_tab("/yachts/thalassa/check")
+  rows = [css("#row-mainsail small"), css("#row-keel small"), css("#row-transom small")]
+  expect rows.flat_map(row => tab.texts(row))
+    == ["Sound before", "Not checked at departure", "Light damage on record"]
+}

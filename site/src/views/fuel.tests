@@ -9,6 +9,7 @@ test "a low gauge is charged by the litre, and the dial shows the shortfall" {
   expect tab.texts(css(".verdict")) == ["Fuel short €152.10"]
   expect tab.texts(css(".why")) == ["Full at departure, ⅝ now. 78 litres × €1.95."]
   expect tab.attribute(css(".shortfall"), "stroke-dasharray") == "0 5 3 8"
+  expect tab.attribute(css(".departure"), "transform") == "rotate(80)"
   expect tab.attribute(css(".needle"), "style") == "rotate: 20deg;"
   tab.type("Why the fuel couldn't be examined", "Gauge not working")
   expect tab.texts(css(".verdict")) == ["Not examined"] and tab.count(css(".needle")) == 0

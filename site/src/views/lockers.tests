@@ -10,6 +10,8 @@ test "gear is missing only once every locker is open, and stops being so when it
   tab.click("One fewer: Fenders, On deck")
   tab.click("One fewer: Fenders, On deck")
   expect tab.value("Fenders, On deck") == "4" and tab.count(css(".verdict")) == 0
+  expect tab.texts(css(".counter.short small")) == ["6 expected"]
+  expect tab.texts(css("[role=tab] .badge")) == ["0/19", "1/7", "0/1"]
   tab.click(count_the_rest)
   expect tab.texts(css(".verdict")) == ["Missing €81.40"]
   tab.type("Also found: Cabins and saloon", "Fenders")

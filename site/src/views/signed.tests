@@ -26,6 +26,7 @@ test "a signed statement keeps its figures, objections and remarks" {
   expect tab.texts(figures) == ["€286.25", "€275.00", "€1,938.75", "€2,500.00"]
   expect tab.texts(css(".words"))
     == ["The skipper objects: “It was already going.”", "The fridge never worked."]
+  expect tab.has_text(css(".paper header"), "Anna Lindqvist, 22 Feb 2027 to 1 Mar 2027")
   expect tab.texts(css(".signatures strong")) == ["Nikos", "Anna Lindqvist"]
 }
 
@@ -68,6 +69,7 @@ test "settling a dispute releases what was held" {
   tab.click("Half")
   tab.click(css("dialog .primary"))
   expect tab.texts(figures) == ["€322.40", "€0.00", "€1,677.60", "€2,000.00"]
+  expect tab.texts(css(".amount")) == ["€230.40", "€29.60", "€62.40"]
   expect tab.is_visible("Settled at €230.40, of €460.80 claimed.")
   expect not tab.is_visible("Settle Port quarter")
 }
