@@ -6,10 +6,12 @@ import ../rules/wording { level }
 import ./answers { obstacle_in }
 
 pub view Summary(survey: Survey, inventory: Map<GearId, Gear>) {
+  so_far = if survey.is_complete() { "" } else { " so far" }
+
   <dl class="summary">
-    <Fact name="Damage and wear" items={marks(survey)} otherwise="None"/>
-    <Fact name="Gear short" items={shortages(survey, inventory)} otherwise="None"/>
-    <Fact name="Not examined" items={unexamined(survey)} otherwise="Nothing"/>
+    <Fact name="Damage and wear" items={marks(survey)} otherwise="None{so_far}"/>
+    <Fact name="Gear short" items={shortages(survey, inventory)} otherwise="None{so_far}"/>
+    <Fact name="Not examined" items={unexamined(survey)} otherwise="Nothing{so_far}"/>
     <div>
       <dt>"Fuel"</dt><dd>{survey.gauge().map(eighths => level(eighths)) else "Not read"}</dd>
     </div>
