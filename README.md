@@ -12,6 +12,9 @@ been tried only in Chromium.
     stet prove      # proves the claims
     stet release    # writes the site to site/dist
 
+Serve site/dist at the top of a site, with index.html as the answer to any other path, since each
+screen has its own address.
+
 ## Using it
 
 A first visit has three sample yachts. Thalassa is in the middle of her inspection, so start there.
