@@ -1,0 +1,211 @@
+// Plays drawn seasons through a yacht, beside what really happened aboard and a plain model of
+// README.md's rules. The model keeps running figures, and never reads the log or calls the rules.
+import json
+import time
+import ./finding { Subject }
+import ./gear { Gear, Locker }
+import ./helpers { day, example_terms, fender_id, fenders, signers }
+import ./log { Repair }
+import ./parts { Grade }
+import ./statement { Statement }
+import ./survey { Eighths, Survey }
+import ./yacht { Yacht }
+
+// There's one part, one line of gear and three lockers, so that the weeks often overlap.
+type Place = on_deck | cabins | chart_table
+type Few = Int where 0 <= it <= 3
+
+// A checker who `overlooks` writes down a sound keel and all her fenders, whatever is there.
+data Check { overlooks: Bool, has_diver: Bool, shut: Place?, gauge: Eighths? }
+type Job = repair | renew | restock(Few)
+
+data Week {
+  departure: Check,
+  knock: Grade,
+  overboard: Few,
+  moved_to: Place?,
+  back: Check,
+  objects: Bool,
+  jobs: List<Job>,
+}
+
+type Weeks = List<Week> where it.size <= 8
+
+const deposit_cents = 200_000
+
+fn Place.locker(self) -> Locker { Locker.from_name(@name) else panic("each place is a locker") }
+
+// How much of its price each grade costs.
+fn percent(grade: Grade) -> Int { [0, 0, 15, 40, 100][Int(grade)] }
+
+// What's left of a price in cents, after so many months of a life in years.
+fn aged(cents: Int, months: Int, life: Int) -> Int {
+  cents * (20 + 80 * max(0, life * 12 - months) / (life * 12)) / 100
+}
+
+data Season {
+  yacht: Yacht = Yacht("Thalassa", "Oceanis 40", example_terms()),
+  gear: Gear = fenders(),
+  month: Int = 0,
+
+  // What's really aboard.
+  keel: Grade = :sound,
+  stowed: List<Int> = [6, 0, 0],
+
+  // What the record should say.
+  keel_on_record: Int = 0,
+  keel_fitted: Int = -72,
+  fenders_on_record: Int? = none,
+
+  // What the crews have been asked to pay for. The keel's is a percentage, since its last repair.
+  keel_billed: Int = 0,
+  fenders_billed: Int = 0,
+  fenders_lost: Int = 0,
+}
+
+// The charters are a month apart, so that ages move.
+fn Season.today(self) -> time.Date { day("2026-06-06").plus_months(@month) else panic("too late") }
+
+fn Season.can_hold(self, place: Place) -> Bool {
+  place != :chart_table or not @gear.is_bulky or @gear.home == :chart_table
+}
+
+fn Season.home(self) -> Int {
+  Int(Place.from_name(@gear.home.name) else panic("that's no place"))
+}
+
+// Fills in the sheet, and returns the fenders that were seen in each place.
+fn Season.inspect(edit self, check: Check) -> List<Int> {
+  var counts = copy @stowed, sheet = Survey { fuel: check.gauge.map(level => :seen(level)) }
+  if check.overlooks { counts[@home()] += max(0, @gear.quantity - counts.sum()) }
+  if check.has_diver {
+    sheet.parts[:keel] = :seen(if check.overlooks { :sound } else { @keel })
+  }
+
+  for locker in Locker.all { sheet.lockers[locker] = :seen(Map()) }
+  for place in Place.all {
+    sheet.lockers[place.locker()] = :seen(Map.of([counts[Int(place)]], it => (fender_id, it)))
+  }
+
+  if check.shut is some(place) {
+    sheet.lockers[place.locker()] = :skipped(:jammed)
+    counts[Int(place)] = 0
+  }
+
+  sheet.skip_the_rest()
+  @yacht.sheet = sheet
+  counts
+}
+
+fn Season.put_on_record(edit self, check: Check, found: Int) {
+  if check.has_diver and not check.overlooks {
+    @keel_on_record = max(@keel_on_record, percent(@keel))
+  }
+
+  if check.shut is some(place) and @can_hold(place) { return }
+  @fenders_on_record = min(found, @fenders_on_record else found)
+}
+
+fn Season.sail(edit self, week: Week) {
+  if Int(week.knock) > Int(@keel) { @keel = week.knock }
+  for _ in 0..week.overboard {
+    from = @stowed.find_where(count => count > 0) else break
+    @stowed[from] -= 1
+    @fenders_lost += 1
+  }
+
+  if week.moved_to is some(place) and @can_hold(place) and @stowed[@home()] > 0 {
+    @stowed[@home()] -= 1
+    @stowed[Int(place)] += 1
+  }
+}
+
+// What the keel, the fenders and the fuel should cost this week's crew, in cents.
+fn Season.due(self, week: Week, taken: [Int], found: [Int]) -> List<Int> {
+  (departure, back) = (week.departure, week.back)
+  is_keel_seen = departure.has_diver and back.has_diver and not back.overlooks
+  step = if is_keel_seen { max(0, percent(@keel) - @keel_on_record) } else { 0 }
+  could_hide = back.shut is some(place) and (@can_hold(place) or taken[Int(place)] > 0)
+  owed = min(taken.sum(), @fenders_on_record else taken.sum())
+  missing = if could_hide { 0 } else { max(0, owed - found.sum()) }
+  burnt = if departure.gauge is some(then) and back.gauge is some(now) { then - now } else { 0 }
+  [
+    aged(4000 * step, @month - @keel_fitted, 30),
+    aged(5000 * missing, @month + 24, 4),
+    195 * (150 * max(0, burnt) / 8),
+  ]
+}
+
+const subjects: List<Subject> = [:part(:keel), :gear(fender_id), :fuel]
+
+// Returns the statement that was signed, and what should have been on it.
+fn Season.charter(edit self, week: Week) -> (Statement, List<Int>) {
+  taken = @inspect(week.departure)
+  @yacht.sign_out(@today(), signers(), 2000)
+  @put_on_record(week.departure, taken.sum())
+  @sail(week)
+  found = @inspect(week.back)
+  due = @due(week, taken, found)
+  @month += 1
+  if week.objects { @yacht.object(:part(:keel), "We never touched bottom.") }
+  position = @yacht.sign_back(@yacht.draft(@today()) else panic("she's out"), signers())
+  @put_on_record(week.back, found.sum())
+  statement = copy @yacht.statements[position]
+  @keel_billed += new_price_on(statement, :part(:keel)) / 4000
+  @fenders_billed += new_price_on(statement, :gear(fender_id)) / 5000
+  (statement, due)
+}
+
+fn Season.put_aboard(edit self, count: Int) {
+  @stowed[@home()] += count
+  @fenders_on_record = @fenders_on_record.map(it => it + count)
+}
+
+fn Season.work(edit self, job: Job) {
+  match job {
+    :repair | :renew => {
+      @yacht.repair(@today(), Repair { part: :keel, is_renewal: job == :renew, note: "" })
+      (@keel, @keel_on_record, @keel_billed) = (:sound, 0, 0)
+      if job == :renew { @keel_fitted = @month }
+    }
+    :restock(count) => if count > 0 {
+      @yacht.restock(@today(), fender_id, count)
+      @put_aboard(count)
+    }
+  }
+}
+
+fn new_price_on(statement: Statement, subject: Subject) -> Int {
+  statement.lines.filter(it => it.finding.subject == subject).sum(it => it.finding.cost.units)
+}
+
+fn amount_on(statement: Statement, subject: Subject) -> Int {
+  statement.lines.filter(it => it.finding.subject == subject).sum(it => it.finding.amount().units)
+}
+
+test "two crews never pay for the same loss, whatever the checkers overlook" (weeks: Weeks) {
+  var season = Season {}
+  for week in weeks {
+    _ = season.charter(week)
+    expect season.keel_billed <= percent(season.keel)
+    expect season.fenders_billed <= season.fenders_lost
+    for job in week.jobs { season.work(job) }
+  }
+}
+
+test "every statement of a season comes to what the plain model says" (weeks: Weeks) {
+  var season = Season {}
+  for week in weeks {
+    (statement, due) = season.charter(week)
+    expect subjects.map(subject => amount_on(statement, subject)) == due
+    disputed = if week.objects { due[0] } else { 0 }
+    charged = min(deposit_cents, due.sum() - disputed)
+    held = min(disputed, deposit_cents - charged)
+    settlement = statement.settlement()
+    expect [settlement.charged.units, settlement.held.units, settlement.refund.units]
+      == [charged, held, deposit_cents - charged - held]
+    for job in week.jobs { season.work(job) }
+  }
+
+  expect json.decode<Yacht>(json.encode(season.yacht)) == season.yacht
+}
