@@ -27,9 +27,9 @@ pub fn Comparison.age_of_part(self, part: Part) -> Size {
 }
 
 // How many the crew has to bring back.
-pub fn Comparison.count_owed(self, id: GearId, gear: Gear) -> Int {
+pub fn Comparison.count_owed(self, id: GearId) -> Int {
   taken = @departure.count_aboard(id)
-  min(taken, fewest_on_record(@log, id, gear) else taken)
+  min(taken, fewest_on_record(@log, id) else taken)
 }
 
 // Whether a locker is still shut, and could have this gear in it.

@@ -10,7 +10,7 @@ pub fn expected_grade(yacht: Yacht, part: Part) -> Grade { worst_on_record(yacht
 
 // How many the log shows to be aboard, up to the number that she should carry.
 pub fn in_stock(yacht: Yacht, id: GearId, gear: Gear) -> Count {
-  (fewest_on_record(yacht.log, id, gear) else gear.quantity).clamp(0, gear.quantity)
+  (fewest_on_record(yacht.log, id) else gear.quantity).clamp(0, gear.quantity)
 }
 
 // At a return, that's what the locker held at departure. If it wasn't opened then, or she hasn't

@@ -43,10 +43,16 @@ pub fn Entry.renews(self, part: Part) -> Bool {
   @event is :repair(repair) and repair.part == part and repair.is_renewal
 }
 
-// How many an inspection found, if it looked everywhere that they could be.
-pub fn Entry.full_count(self, id: GearId, gear: Gear) -> Int? {
-  :inspection(inspection) = @event else return none
-  if inspection.survey.has_searched_for(gear) { inspection.survey.count_aboard(id) } else { none }
+// How many an inspection found, if it looked everywhere that they could be. That goes by the gear
+// as it was listed that day, so that no later edit can unmake a shortage. Gear that wasn't listed
+// yet had nowhere to be.
+pub fn Entry.full_count(self, id: GearId) -> Int? {
+  :inspection(signed) = @event else return none
+  if signed.inventory.get(id) is some(gear) and not signed.survey.has_searched_for(gear) {
+    return none
+  }
+
+  signed.survey.count_aboard(id)
 }
 
 pub fn Entry.restocked(self, id: GearId) -> Int {
@@ -82,22 +88,22 @@ pub fn worst_on_record(log: [Entry], part: Part) -> Grade {
 
 // The fewest that the log shows to be aboard: the lowest of the full counts, each with whatever has
 // been restocked since. It's none if there has never been a full count.
-pub fn fewest_on_record(log: [Entry], id: GearId, gear: Gear) -> Int? {
+pub fn fewest_on_record(log: [Entry], id: GearId) -> Int? {
   claim every at in 0..log.size {
-    if log[at].full_count(id, gear) is some(count) {
+    if log[at].full_count(id) is some(count) {
       result is some(fewest) and fewest <= count + restocked_after(log, at, id)
     }
   }
 
   claim if result is some(fewest) {
     any at in 0..log.size {
-      log[at].full_count(id, gear) is some(count) and fewest == count + restocked_after(log, at, id)
+      log[at].full_count(id) is some(count) and fewest == count + restocked_after(log, at, id)
     }
   }
 
   var fewest: Int? = none, restocked = 0
   for entry in reverse log {
-    if entry.full_count(id, gear) is some(count) {
+    if entry.full_count(id) is some(count) {
       fewest = min(count + restocked, fewest else count + restocked)
     }
 

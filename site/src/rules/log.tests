@@ -1,6 +1,6 @@
-import ./helpers { day, fender_id, fenders, fenders_in, keel_graded, repaired, restocked, signed }
+import ./helpers { day, fender_id, fenders_in, keel_graded, repaired, restocked, signed }
 
-fn fewest(log: [Entry]) -> Int? { fewest_on_record(log, fender_id, fenders()) }
+fn fewest(log: [Entry]) -> Int? { fewest_on_record(log, fender_id) }
 
 test "damage stays on record though a later inspection overlooks it" {
   log = [signed(keel_graded(:moderate)), signed(keel_graded(:sound)), signed(Survey {})]

@@ -14,7 +14,7 @@ pub spec fn can_have_lost(comparison: Comparison, id: GearId, gear: Gear, lost: 
   found = Locker.all.sum(locker => back.count_in(locker, id))
   found + lost <= Locker.all.sum(locker => departure.count_in(locker, id))
     and (every at in 0..log.size {
-      if log[at].full_count(id, gear) is some(count) {
+      if log[at].full_count(id) is some(count) {
         found + lost <= count + restocked_after(log, at, id)
       }
     })
@@ -28,7 +28,7 @@ pub fn judge_gear(comparison: Comparison, id: GearId, gear: Gear) -> Finding {
   claim result.verdict.is_chargeable == can_have_lost(comparison, id, gear, 1)
 
   // They pay for as many as they can have lost, and for no more.
-  spec lost = comparison.count_owed(id, gear) - comparison.back.count_aboard(id)
+  spec lost = comparison.count_owed(id) - comparison.back.count_aboard(id)
   claim if result.verdict.is_chargeable {
     can_have_lost(comparison, id, gear, lost)
       and not can_have_lost(comparison, id, gear, lost + 1)
@@ -37,7 +37,7 @@ pub fn judge_gear(comparison: Comparison, id: GearId, gear: Gear) -> Finding {
   }
 
   found = comparison.back.count_aboard(id)
-  owed = comparison.count_owed(id, gear)
+  owed = comparison.count_owed(id)
   is_search_over = not Locker.all.any(locker => comparison.could_hide(locker, id, gear))
   if found < owed and is_search_over {
     share = share_left(comparison.age_of_gear(gear), gear.life)
@@ -51,7 +51,7 @@ pub fn judge_gear(comparison: Comparison, id: GearId, gear: Gear) -> Finding {
 fn excuse(comparison: Comparison, id: GearId, gear: Gear) -> Verdict {
   (departure, back) = (comparison.departure, comparison.back)
   found = back.count_aboard(id)
-  if found < comparison.count_owed(id, gear) { return :not_examined }
+  if found < comparison.count_owed(id) { return :not_examined }
   if found < departure.count_aboard(id) { return :already_recorded }
   if Locker.all.any(it => back.count_in(it, id) < departure.count_in(it, id)) { return :moved }
   if found >= gear.quantity { return :unchanged }

@@ -58,7 +58,7 @@ fn first_record(comparison: Comparison, part: Part) -> Text {
 fn about_gear(comparison: Comparison, id: GearId, finding: Finding) -> List<Text> {
   gear = gear_with(comparison, id)
   (taken, found) = (comparison.departure.count_aboard(id), comparison.back.count_aboard(id))
-  owed = comparison.count_owed(id, gear)
+  owed = comparison.count_owed(id)
   counts = "{taken} at departure, {found} found now."
   strays = strayed(comparison, id)
   old_shortage = if owed < taken {

@@ -7,6 +7,7 @@ import ./gear { Gear, Locker }
 import ./helpers { day, example_terms, fender_id, fenders, signers }
 import ./log { Repair }
 import ./parts { Grade }
+import ./refit { change_gear }
 import ./statement { Statement }
 import ./survey { Eighths, Survey }
 import ./yacht { Yacht }
@@ -17,7 +18,7 @@ type Few = Int where 0 <= it <= 3
 
 // A checker who `overlooks` writes down a sound keel and all her fenders, whatever is there.
 data Check { overlooks: Bool, has_diver: Bool, shut: Place?, gauge: Eighths? }
-type Job = repair | renew | restock(Few)
+type Job = repair | renew | restock(Few) | restow(home: Place, is_bulky: Bool)
 
 data Week {
   departure: Check,
@@ -172,6 +173,12 @@ fn Season.work(edit self, job: Job) {
       @yacht.restock(@today(), fender_id, count)
       @put_aboard(count)
     }
+    :restow(home, is_bulky) => {
+      @gear = Gear { ..@gear, home: home.locker(), is_bulky }
+      change_gear(edit @yacht, @today(), fender_id, @gear)
+      aboard = @stowed.sum()
+      @stowed = Place.all.map(place => if place == home { aboard } else { 0 })
+    }
   }
 }
 
@@ -208,4 +215,26 @@ test "every statement of a season comes to what the plain model says" (weeks: We
   }
 
   expect json.decode<Yacht>(json.encode(season.yacht)) == season.yacht
+}
+
+// Drawn seasons seldom line up a loss, a shut locker and an edit, so this tries them all.
+test "no edit of the gear lets a careless departure bill a paid loss to the next crew" {
+  careful = Check { overlooks: false, has_diver: true, shut: none, gauge: 8 }
+  quiet = Week {
+    departure: careful,
+    knock: :sound,
+    overboard: 0,
+    moved_to: none,
+    back: careful,
+    objects: false,
+    jobs: [],
+  }
+
+  var season = Season {}
+  back = Check { ..careful, shut: each(none, some(Place.chart_table)) }
+  _ = season.charter(Week { ..quiet, overboard: 2, back })
+  expect season.fenders_billed == 2
+  season.work(:restow(Place.all[each(0..3)], each(false, true)))
+  _ = season.charter(Week { ..quiet, departure: Check { ..careful, overlooks: true } })
+  expect season.fenders_billed == 2
 }
