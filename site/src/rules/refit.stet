@@ -1,6 +1,7 @@
 // Changes to a yacht's inventory and prices. Each fails while she's on charter.
 import time
 import ./gear { Gear, GearId, Quantity }
+import ./log { Entry, fewest_on_record }
 import ./money { Price }
 import ./parts { Part }
 import ./yacht { Refusal, Yacht }
@@ -13,13 +14,31 @@ pub fn add_gear(edit yacht: Yacht, today: time.Date, gear: Gear) {
   yacht.restock(today, id, gear.quantity)
 }
 
-// For the same reason, so is any rise in the number that she carries.
+// For the same reason, so is a rise in the number that she carries. But while that gear is short,
+// only a restock that's logged by hand adds to its record. Otherwise a number that was mistyped and
+// then put back would wipe out the shortage.
 pub fn change_gear(edit yacht: Yacht, today: time.Date, id: GearId, gear: Gear) {
   carried = yacht.terms.inventory.get(id)?.quantity else fail Refusal.unknown_gear
+  was_short = is_short(yacht.log, id, carried)
   var terms = copy yacht.terms
   terms.inventory[id] = gear
   yacht.set_terms(terms)
-  if Quantity.of(gear.quantity - carried) is some(more) { yacht.restock(today, id, more) }
+  if not was_short and Quantity.of(gear.quantity - carried) is some(more) {
+    yacht.restock(today, id, more)
+  }
+}
+
+// Whether the log shows fewer than she carries, or than she was listed with at her last inspection.
+fn is_short(log: [Entry], id: GearId, carried: Quantity) -> Bool {
+  aboard = fewest_on_record(log, id) else return false
+  if aboard < carried { return true }
+  for entry in reverse log {
+    if entry.event is :inspection(last) {
+      return last.inventory.get(id) is some(listed) and aboard < listed.quantity
+    }
+  }
+
+  false
 }
 
 pub fn remove_gear(edit yacht: Yacht, id: GearId) {

@@ -20,3 +20,18 @@ test "gear that's been removed can't be changed, and its id isn't used again" {
   add_gear(edit kalypso, today, fenders())
   expect change_gear(edit kalypso, today, 16, fenders()) fails Refusal.unknown_gear
 }
+
+// Kalypso's one boathook was lost, and has been paid for.
+test "a number that's changed and put back leaves a shortage on record, until it's restocked" {
+  today = day("2026-06-13")
+  var kalypso = copy sample_fleet(today)[2]
+  boathook = copy kalypso.terms.inventory[2]
+  three = Gear { ..boathook, quantity: 3 }
+  change_gear(edit kalypso, today, 2, three)
+  expect in_stock(kalypso, 2, three) == 0
+  change_gear(edit kalypso, today, 2, boathook)
+  expect in_stock(kalypso, 2, boathook) == 0
+  kalypso.restock(today, 2, 1)
+  change_gear(edit kalypso, today, 2, three)
+  expect in_stock(kalypso, 2, three) == 3
+}

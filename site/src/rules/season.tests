@@ -15,10 +15,22 @@ import ./yacht { Yacht }
 // There's one part, one line of gear and three lockers, so that the weeks often overlap.
 type Place = on_deck | cabins | chart_table
 type Few = Int where 0 <= it <= 3
+type Number = Int where 3 <= it <= 9
 
 // A checker who `overlooks` writes down a sound keel and all her fenders, whatever is there.
 data Check { overlooks: Bool, has_diver: Bool, shut: Place?, gauge: Eighths? }
-type Job = repair | renew | restock(Few) | restow(home: Place, is_bulky: Bool)
+
+// To `carry` more is to put them aboard. To `mistype` is to save a number and then put it back.
+type Job =
+  | repair
+  | renew
+  | restock(Few)
+  | restow(home: Place, is_bulky: Bool)
+  | carry(Number)
+  | mistype(Number)
+
+// With so few, no locker reaches the 999 that its form allows.
+type Jobs = List<Job> where it.size <= 4
 
 data Week {
   departure: Check,
@@ -27,7 +39,7 @@ data Week {
   moved_to: Place?,
   back: Check,
   objects: Bool,
-  jobs: List<Job>,
+  jobs: Jobs,
 }
 
 type Weeks = List<Week> where it.size <= 8
@@ -57,6 +69,7 @@ data Season {
   keel_on_record: Int = 0,
   keel_fitted: Int = -72,
   fenders_on_record: Int? = none,
+  listed_when_inspected: Int = 6,
 
   // What the crews have been asked to pay for. The keel's is a percentage, since its last repair.
   keel_billed: Int = 0,
@@ -103,6 +116,7 @@ fn Season.put_on_record(edit self, check: Check, found: Int) {
     @keel_on_record = max(@keel_on_record, percent(@keel))
   }
 
+  @listed_when_inspected = @gear.quantity
   if check.shut is some(place) and @can_hold(place) { return }
   @fenders_on_record = min(found, @fenders_on_record else found)
 }
@@ -162,6 +176,15 @@ fn Season.put_aboard(edit self, count: Int) {
   @fenders_on_record = @fenders_on_record.map(it => it + count)
 }
 
+fn Season.renumber(edit self, quantity: Number) {
+  if @fenders_on_record is some(count) and count >= max(@gear.quantity, @listed_when_inspected) {
+    @fenders_on_record = count + max(0, quantity - @gear.quantity)
+  }
+
+  @gear.quantity = quantity
+  change_gear(edit @yacht, @today(), fender_id, @gear)
+}
+
 fn Season.work(edit self, job: Job) {
   match job {
     :repair | :renew => {
@@ -178,6 +201,15 @@ fn Season.work(edit self, job: Job) {
       change_gear(edit @yacht, @today(), fender_id, @gear)
       aboard = @stowed.sum()
       @stowed = Place.all.map(place => if place == home { aboard } else { 0 })
+    }
+    :carry(quantity) => {
+      @stowed[@home()] += max(0, quantity - @gear.quantity)
+      @renumber(quantity)
+    }
+    :mistype(quantity) => {
+      meant = copy @gear.quantity
+      @renumber(quantity)
+      @renumber(meant)
     }
   }
 }
@@ -235,6 +267,7 @@ test "no edit of the gear lets a careless departure bill a paid loss to the next
   _ = season.charter(Week { ..quiet, overboard: 2, back })
   expect season.fenders_billed == 2
   season.work(:restow(Place.all[each(0..3)], each(false, true)))
+  season.work(:mistype(each(3..=9)))
   _ = season.charter(Week { ..quiet, departure: Check { ..careful, overlooks: true } })
   expect season.fenders_billed == 2
 }

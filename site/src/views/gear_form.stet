@@ -82,6 +82,11 @@ pub view GearForm(id: Str, gear_id: GearId?, gear: Gear, on.close) {
       <label>"Bought on" <input type="date" value={edit @bought}/></label>
       <label>"Life in years" <input inputmode="numeric" value={edit @life}/></label>
     </div>
+    if gear_id is not none and @quantity is some(wanted) and wanted > gear.quantity {
+      <p class="muted">
+        "The extra pieces are logged as put aboard, unless some are already short. Then log a restock."
+      </p>
+    }
     <label>
       "Where it's kept"
       <select value={edit @home}>

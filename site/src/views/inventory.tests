@@ -66,3 +66,13 @@ test "the inventory and the prices are locked while she's on charter" {
   tab.click("Prices")
   expect tab.is_disabled("Price of Mainsail")
 }
+
+test "carrying more of something that's short doesn't clear the shortage" {
+  tab = open_tab("/yachts/kalypso?section=inventory")
+  tab.click("Edit Boathook")
+  tab.type("How many", "2")
+  expect tab.has_text(css("dialog"), "unless some are already short")
+  tab.click("Save")
+  tab.click("Condition")
+  expect tab.is_visible("Boathook: 0 of 2")
+}
