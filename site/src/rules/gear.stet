@@ -29,5 +29,9 @@ pub data Gear {
 }
 
 pub fn Gear.fits_in(self, locker: Locker) -> Bool {
+  // Anything can be anywhere, but for bulky gear in a drawer or the chart table that isn't its
+  // home.
+  claim result != (@is_bulky and locker is :chart_table | :galley_drawers and locker != @home)
+
   locker.is_roomy or not @is_bulky or locker == @home
 }

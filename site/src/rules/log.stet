@@ -1,6 +1,6 @@
 // A yacht's log of signed inspections and repairs, and what it says about her condition.
 import time
-import ./gear { Gear, GearId, Quantity }
+import ./gear { Gear, GearId, Locker, Quantity }
 import ./ink { Ink }
 import ./parts { Grade, Part, worse_of }
 import ./survey { Survey }
@@ -34,12 +34,26 @@ pub type Event = inspection(Inspection) | repair(Repair) | restock(Restock)
 pub data Entry { day: time.Date, event: Event }
 
 pub fn Entry.grade(self, part: Part) -> Grade? {
+  claim match @event {
+    :inspection(signed) => result == signed.survey.grade(part)
+    :repair(_) | :restock(_) => result is none
+  }
+
   if @event is :inspection(inspection) { inspection.survey.grade(part) } else { none }
 }
 
-pub fn Entry.repairs(self, part: Part) -> Bool { @event is :repair(repair) and repair.part == part }
+pub fn Entry.repairs(self, part: Part) -> Bool {
+  claim match @event {
+    :repair(done) => result == (done.part == part)
+    :inspection(_) | :restock(_) => not result
+  }
+
+  @event is :repair(repair) and repair.part == part
+}
 
 pub fn Entry.renews(self, part: Part) -> Bool {
+  claim result == (@repairs(part) and @event is :repair(Repair { is_renewal: true, .. }))
+
   @event is :repair(repair) and repair.part == part and repair.is_renewal
 }
 
@@ -47,6 +61,19 @@ pub fn Entry.renews(self, part: Part) -> Bool {
 // as it was listed that day, so that no later edit can unmake a shortage. Gear that wasn't listed
 // yet had nowhere to be.
 pub fn Entry.full_count(self, id: GearId) -> Int? {
+  claim match @event {
+    :inspection(signed) => {
+      could_hide = any locker: Locker {
+        signed.inventory.get(id) is some(gear)
+          and gear.fits_in(locker)
+          and not signed.survey.has_opened(locker)
+      }
+
+      if could_hide { result is none } else { result == signed.survey.count_aboard(id) }
+    }
+    :repair(_) | :restock(_) => result is none
+  }
+
   :inspection(signed) = @event else return none
   if signed.inventory.get(id) is some(gear) and not signed.survey.has_searched_for(gear) {
     return none
@@ -56,6 +83,11 @@ pub fn Entry.full_count(self, id: GearId) -> Int? {
 }
 
 pub fn Entry.restocked(self, id: GearId) -> Int {
+  claim match @event {
+    :restock(added) => result == if added.id == id { added.count } else { 0 }
+    :inspection(_) | :repair(_) => result == 0
+  }
+
   if @event is :restock(restock) and restock.id == id { restock.count } else { 0 }
 }
 

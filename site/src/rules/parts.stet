@@ -40,11 +40,19 @@ pub table Grade | label: Str | share: Percent | meaning: Str {
   severe        | "Severe"   | 100            | "Broken, or unfit to use"
 }
 
+// The rules compare grades by their order here.
+claim Grade.all == [:sound, :wear, :light, :moderate, :severe]
+claim Grade.all.map(grade => grade.share) == [0, 0, 15, 40, 100]
+
 claim every a: Grade {
   every b: Grade { a.is_worse_than(b) or a.share <= b.share }
 }
 
-pub fn Grade.is_worse_than(self, other: Grade) -> Bool { Int(self) > Int(other) }
+pub fn Grade.is_worse_than(self, other: Grade) -> Bool {
+  claim result == (self != other and (@share > other.share or other == :sound))
+
+  Int(self) > Int(other)
+}
 
 pub fn Grade.is_damage(self) -> Bool { @is_worse_than(:wear) }
 

@@ -9,19 +9,27 @@ pub data Objection { text: Text, agreed: Amount? = none }
 // The words are kept with the finding, so that a signed statement always reads the same.
 pub data Line { finding: Finding, title: Text, reason: Text, objection: Objection? = none }
 
-pub fn Line.is_disputed(self) -> Bool { @objection is some(objection) and objection.agreed is none }
+pub fn Line.is_disputed(self) -> Bool {
+  claim result == (@objection is not none and @objection?.agreed is none)
+
+  @objection is some(objection) and objection.agreed is none
+}
 
 // What's owed for this line beyond argument.
 pub fn Line.charged(self) -> Amount {
   claim result <= @finding.amount()
   claim if @is_disputed() { result == 0 }
   claim if @objection is none { result == @finding.amount() }
+  claim if @objection?.agreed is some(agreed) and agreed <= @finding.amount() { result == agreed }
 
   objection = @objection else return @finding.amount()
   min(objection.agreed else 0, @finding.amount())
 }
 
 pub fn Line.disputed(self) -> Amount {
+  // An open dispute is over the whole of its line, and no other line has money held for it.
+  claim if @is_disputed() { result == @finding.amount() } else { result == 0 }
+
   if @is_disputed() { @finding.amount() } else { 0 }
 }
 
@@ -65,7 +73,13 @@ pub data Statement {
   remarks: Text,
 }
 
-pub fn Statement.settlement(self) -> Settlement { settle(@deposit, @lines) }
+pub fn Statement.settlement(self) -> Settlement {
+  claim result.charged + result.held + result.refund == @deposit
+  claim result.charged == min(@lines.sum(line => line.charged()), @deposit)
+  claim result.held == min(@lines.sum(line => line.disputed()), @deposit - result.charged)
+
+  settle(@deposit, @lines)
+}
 
 pub fn Statement.has_open_dispute(self) -> Bool { @lines.any(line => line.is_disputed()) }
 

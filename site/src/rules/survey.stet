@@ -25,26 +25,45 @@ pub data Survey {
 }
 
 pub fn Survey.grade(self, part: Part) -> Grade? {
+  claim every grade: Grade { (result == grade) == (@parts.get(part) == :seen(grade)) }
+
   if @parts.get(part) is some(:seen(grade)) { grade } else { none }
 }
 
 pub fn Survey.gauge(self) -> Eighths? {
+  claim every eighths: Eighths { (result == eighths) == (@fuel == :seen(eighths)) }
+
   if @fuel is some(:seen(eighths)) { eighths } else { none }
 }
 
-pub fn Survey.has_opened(self, locker: Locker) -> Bool { @lockers.get(locker) is some(:seen(_)) }
+pub fn Survey.has_opened(self, locker: Locker) -> Bool {
+  claim result == (@lockers.has(locker) and @lockers[locker] is not :skipped(_))
+
+  @lockers.get(locker) is some(:seen(_))
+}
 
 pub fn Survey.count_in(self, locker: Locker, id: GearId) -> Count {
+  claim match @lockers.get(locker) {
+    some(:seen(contents)) if contents.has(id) => result == contents[id]
+    else => result == 0
+  }
+
   if @lockers.get(locker) is some(:seen(contents)) { contents.get(id) else 0 } else { 0 }
 }
 
 // How many were seen in all the lockers together.
 pub fn Survey.count_aboard(self, id: GearId) -> Int {
+  claim result == Locker.all.map(locker => @count_in(locker, id)).sum()
+
   Locker.all.sum(locker => @count_in(locker, id))
 }
 
 // Whether every locker that could hold this gear was opened.
 pub fn Survey.has_searched_for(self, gear: Gear) -> Bool {
+  claim result == every locker: Locker {
+    if gear.fits_in(locker) { @has_opened(locker) }
+  }
+
   Locker.all.all(locker => @has_opened(locker) or not gear.fits_in(locker))
 }
 
@@ -56,6 +75,11 @@ pub fn Survey.checks_done(self) -> Int {
 }
 
 pub fn Survey.is_complete(self) -> Bool {
+  claim result
+    != (@fuel is none
+      or (any part: Part { @parts.get(part) is none })
+      or (any locker: Locker { @lockers.get(locker) is none }))
+
   Part.all.all(part => @parts.has(part))
     and Locker.all.all(locker => @lockers.has(locker))
     and @fuel is not none

@@ -17,7 +17,11 @@ pub data Terms {
   next_gear_id: GearId = 1,
 }
 
-pub fn Terms.price_of(self, part: Part) -> Price { @part_prices.get(part) else part.usual_price }
+pub fn Terms.price_of(self, part: Part) -> Price {
+  claim result == if @part_prices.has(part) { @part_prices[part] } else { part.usual_price }
+
+  @part_prices.get(part) else part.usual_price
+}
 
 // An id is never used again, since the log may still have counts under it.
 pub fn Terms.add_gear(edit self, gear: Gear) -> ignorable GearId {
