@@ -151,5 +151,11 @@ pub spec fn restocked_after(log: [Entry], at: Int, id: GearId) -> Int {
 
 // The day that a part's age is counted from.
 pub fn fitted_on(log: [Entry], part: Part, launched: time.Date) -> time.Date {
+  claim if not log.any(entry => entry.renews(part)) { result == launched }
+  claim every at in 0..log.size {
+    is_latest = every later in at + 1..log.size { not log[later].renews(part) }
+    if log[at].renews(part) and is_latest { result == log[at].day }
+  }
+
   log.last_where(entry => entry.renews(part))?.day else launched
 }

@@ -34,3 +34,9 @@ test "a renewal starts a part's age again, and a repair doesn't" {
   expect fitted_on([repaired(:mast, is_renewal: true)], :genoa, launched) == launched
   expect fitted_on([repaired(:genoa, is_renewal: true)], :genoa, launched) == day("2026-05-30")
 }
+
+test "a part's age goes by the renewal that was logged last, even if the clock was set back" {
+  renewal = repaired(:genoa, is_renewal: true)
+  log = [Entry { ..renewal, day: day("2999-01-01") }, renewal, repaired(:genoa)]
+  expect fitted_on(log, :genoa, day("2019-04-01")) == day("2026-05-30")
+}

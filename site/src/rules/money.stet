@@ -14,15 +14,20 @@ pub const least_share = 20
 
 // Something that's dated after `today` counts as new.
 pub fn age_in_months(since: time.Date, today: time.Date) -> Size {
+  claim if today < since { result == 0 } else { result == since.months_until(today) }
+
   max(0, since.months_until(today))
 }
 
 // The share of its price that a thing is still worth. That falls in a straight line over its life,
 // and is rounded down, in the crew's favor.
 pub fn share_left(months: Size, life: Years) -> Percent {
-  claim result >= least_share
+  claim result >= 20
   claim if months == 0 { result == 100 }
-  claim if months >= life * 12 { result == least_share }
+  claim if months >= life * 12 { result == 20 }
+
+  // In between, it has lost 80 points times the part of its life that's gone, rounded up.
+  claim if months <= life * 12 { 100 - result == (80 * months).ceil_div(life * 12) }
 
   life_in_months = life * 12
   months_left = max(0, life_in_months - months)

@@ -56,10 +56,13 @@ pub fn Yacht.is_on_charter(self) -> Bool { @charter is not none }
 pub fn Yacht.comparison(self) -> Comparison? {
   claim (result is none) == (@charter is none)
   claim if result is some(it) {
-    it.back == @sheet
-      and it.departure == @charter?.departure
-      and it.log == @log
-      and it.terms == @terms
+    @charter is some(charter) and identical(it, Comparison {
+      terms: @terms,
+      log: @log,
+      left_on: charter.left_on,
+      departure: charter.departure,
+      back: @sheet,
+    })
   }
 
   Charter { left_on, departure, .. } = try @charter
