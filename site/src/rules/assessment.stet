@@ -1,8 +1,8 @@
 // Judges everything aboard, and turns the findings into a statement's lines.
 import ./comparison { Comparison }
-import ./damage { is_crews_damage, judge_part }
+import ./damage { damage_due, is_crews_damage, judge_part }
 import ./finding { Finding, Subject }
-import ./losses { can_have_lost, is_fuel_owed, judge_fuel, judge_gear }
+import ./losses { can_have_lost, fuel_due, gear_due, is_fuel_owed, judge_fuel, judge_gear }
 import ./parts { Part }
 import ./reasons
 import ./statement { Line, Objection }
@@ -16,11 +16,63 @@ pub spec fn is_crews_doing(comparison: Comparison, subject: Subject) -> Bool {
   }
 }
 
+// In cents.
+pub spec fn amount_due(comparison: Comparison, subject: Subject) -> Int {
+  match subject {
+    :part(part) => damage_due(comparison, part)
+    :gear(id) => if comparison.terms.inventory.get(id) is some(gear) {
+      gear_due(comparison, id, gear)
+    } else {
+      0
+    }
+    :fuel => fuel_due(comparison)
+  }
+}
+
+// The lines ask for all that's due, to the cent and once each, and for nothing else. A charge is in
+// dispute just if the skipper has objected to it, and then it has their words.
+pub spec fn are_fair(
+  lines: [Line],
+  comparison: Comparison,
+  objections: Map<Subject, Text>,
+) -> Bool {
+  (every line in lines {
+    subject = line.finding.subject
+    line.finding.amount().units == amount_due(comparison, subject)
+      and line.finding.verdict.is_chargeable == is_crews_doing(comparison, subject)
+      and if line.finding.amount() > 0 and objections.get(subject) is some(text) {
+        line.objection == Objection { text, agreed: none }
+      } else {
+        line.objection is none
+      }
+  })
+    and (every subject: Subject {
+      if is_crews_doing(comparison, subject) {
+        any line in lines { line.finding.subject == subject }
+      }
+    })
+    and every later in 0..lines.size {
+      every earlier in 0..later {
+        lines[earlier].finding.subject != lines[later].finding.subject
+      }
+    }
+}
+
 // One finding for each part, each line of the inventory and the fuel.
 pub fn assess(comparison: Comparison) -> List<Finding> {
   claim result.size == Part.all.size + comparison.terms.inventory.size + 1
   claim every finding in result {
     finding.verdict.is_chargeable == is_crews_doing(comparison, finding.subject)
+  }
+
+  claim every finding in result {
+    finding.amount().units == amount_due(comparison, finding.subject)
+  }
+
+  claim every subject: Subject {
+    if is_crews_doing(comparison, subject) {
+      any finding in result { finding.subject == subject }
+    }
   }
 
   // Nothing is charged twice.
@@ -43,6 +95,7 @@ pub proof fn as_she_left_is_free(comparison: Comparison) {
 // A statement leaves out what's in order. An objection counts only while there's a charge for it to
 // be about.
 pub fn lines_for(comparison: Comparison, objections: Map<Subject, Text>) -> List<Line> {
+  claim are_fair(result, comparison, objections)
   claim result.map(line => line.finding)
     == assess(comparison).filter(it => it.verdict != :unchanged)
   claim every line in result {

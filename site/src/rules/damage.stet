@@ -1,8 +1,8 @@
 // Decides whether the damage to a part is the crew's.
 import ./comparison { Comparison }
 import ./finding { Finding, Verdict }
-import ./log { still_stands }
-import ./money { share_left, share_of }
+import ./log { fitted_on, still_stands, worst_on_record }
+import ./money { age_in_months, share_left, share_of }
 import ./parts { Grade, Part }
 
 // The rule, in the brief's terms. The part was checked at departure, and is now damaged, and worse
@@ -20,9 +20,21 @@ pub spec fn is_crews_damage(comparison: Comparison, part: Part) -> Bool {
     }
 }
 
+// What that comes to in cents: the step from the worst that was signed for, less the part's age on
+// the day that she left.
+pub spec fn damage_due(comparison: Comparison, part: Part) -> Int {
+  Comparison { terms, log, left_on, departure, back } = comparison
+  (some(then), some(now)) = (departure.grade(part), back.grade(part)) else return 0
+  if not is_crews_damage(comparison, part) { return 0 }
+  step = now.share - max(then.share, worst_on_record(log, part).share)
+  months = age_in_months(fitted_on(log, part, terms.launched), left_on)
+  terms.price_of(part).units * step / 100 * share_left(months, part.life) / 100
+}
+
 pub fn judge_part(comparison: Comparison, part: Part) -> Finding {
   claim result.subject == :part(part)
   claim result.verdict.is_chargeable == is_crews_damage(comparison, part)
+  claim result.amount().units == damage_due(comparison, part)
 
   // The crew pays for just the step that they added, and never more than the part's whole price.
   claim if result.verdict.is_chargeable and comparison.back.grade(part) is some(now) {

@@ -2,8 +2,8 @@
 import ./comparison { Comparison }
 import ./finding { Finding, Verdict }
 import ./gear { Gear, GearId, Locker }
-import ./log { restocked_after }
-import ./money { share_left }
+import ./log { fewest_on_record, restocked_after }
+import ./money { age_in_months, share_left }
 import ./survey { Eighths }
 
 // The rule, in the brief's terms. The crew can answer for `lost` pieces if that many more were seen
@@ -23,9 +23,20 @@ pub spec fn can_have_lost(comparison: Comparison, id: GearId, gear: Gear, lost: 
     }
 }
 
+// What that comes to in cents: each piece that's gone, less its age on the day that she left.
+pub spec fn gear_due(comparison: Comparison, id: GearId, gear: Gear) -> Int {
+  if not can_have_lost(comparison, id, gear, 1) { return 0 }
+  taken = comparison.departure.count_aboard(id)
+  lost =
+    min(taken, fewest_on_record(comparison.log, id) else taken) - comparison.back.count_aboard(id)
+  months = age_in_months(gear.bought, comparison.left_on)
+  gear.price.units * lost * share_left(months, gear.life) / 100
+}
+
 pub fn judge_gear(comparison: Comparison, id: GearId, gear: Gear) -> Finding {
   claim result.subject == :gear(id)
   claim result.verdict.is_chargeable == can_have_lost(comparison, id, gear, 1)
+  claim result.amount().units == gear_due(comparison, id, gear)
 
   // They pay for as many as they can have lost, and for no more.
   spec lost = comparison.count_owed(id) - comparison.back.count_aboard(id)
@@ -62,13 +73,17 @@ pub spec fn is_fuel_owed(comparison: Comparison) -> Bool {
   comparison.departure.gauge() is some(then) and comparison.back.gauge() is some(now) and now < then
 }
 
+// What that comes to in cents: the drop, in whole litres.
+pub spec fn fuel_due(comparison: Comparison) -> Int {
+  (some(then), some(now)) = (comparison.departure.gauge(), comparison.back.gauge()) else return 0
+  litres = comparison.terms.tank * max(0, then - now) / 8
+  comparison.terms.fuel_price.units * litres
+}
+
 pub fn judge_fuel(comparison: Comparison) -> Finding {
   claim result.subject == :fuel
   claim result.verdict.is_chargeable == is_fuel_owed(comparison)
-  claim if comparison.departure.gauge() is some(then) and comparison.back.gauge() is some(now) {
-    litres = comparison.terms.tank * max(0, then - now) / 8
-    result.amount().units == comparison.terms.fuel_price.units * litres
-  }
+  claim result.amount().units == fuel_due(comparison)
 
   now = comparison.back.gauge() else return Finding.free(:fuel, :not_examined)
   then = comparison.departure.gauge()

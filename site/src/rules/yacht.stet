@@ -1,7 +1,7 @@
 // A yacht's week: she's checked and signed out, checked and signed back, and then put right.
 import json { Json }
 import time
-import ./assessment { is_crews_doing, lines_for }
+import ./assessment { are_fair, is_crews_doing, lines_for }
 import ./comparison { Comparison }
 import ./finding { Subject }
 import ./gear { GearId, Quantity }
@@ -69,8 +69,24 @@ pub fn Yacht.comparison(self) -> Comparison? {
   Comparison { terms: @terms, log: @log, left_on, departure, back: @sheet }
 }
 
+// Whether a statement is this charter's, and asks for just what the sheet shows to be due.
+pub spec fn Yacht.is_right_statement(self, statement: Statement) -> Bool {
+  @charter is some(charter)
+    and @comparison() is some(comparison)
+    and statement.skipper == charter.skipper
+    and statement.left_on == charter.left_on
+    and statement.deposit == charter.deposit
+    and statement.remarks == charter.remarks.trim()
+    and are_fair(statement.lines, comparison, charter.objections)
+}
+
 // The statement as it would be if the return were signed now.
 pub fn Yacht.draft(self, today: time.Date) -> Statement? {
+  claim (result is none) == (@charter is none)
+  claim if result is some(statement) {
+    @is_right_statement(statement) and statement.returned_on == today
+  }
+
   charter = try @charter
   Statement {
     skipper: charter.skipper,
@@ -106,6 +122,7 @@ pub fn Yacht.sign_back(edit self, shown: Statement, signers: Signers) -> Size {
   claim if succeeds { @statements == old @statements + [shown] }
 
   // What's signed is for this charter's deposit, and charges only for what this crew did.
+  claim if succeeds { (old self).is_right_statement(shown) }
   claim if succeeds {
     (old @charter)?.deposit == shown.deposit
       and (old self).comparison() is some(comparison)
