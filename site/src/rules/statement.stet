@@ -85,22 +85,47 @@ pub fn Statement.has_open_dispute(self) -> Bool { @lines.any(line => line.is_dis
 
 pub type BadAgreement = not_in_dispute | more_than_claimed
 
+pub spec fn Statement.can_agree(self, position: Size, agreed: Amount) -> Bool {
+  @lines.get(position) is some(line) and line.is_disputed() and agreed <= line.finding.amount()
+}
+
+// Whether this is `was` with one dispute settled, and every word and figure otherwise the same.
+pub spec fn Statement.is_agreement_on(
+  self,
+  was: Statement,
+  position: Size,
+  agreed: Amount,
+) -> Bool {
+  @keeps(was)
+    and position < @lines.size
+    and @lines[position].objection?.agreed == agreed
+    and every at in 0..@lines.size { at == position or @lines[at] == was.lines[at] }
+}
+
+// All that can happen to a signed statement is that an open dispute gets an agreed amount.
+pub spec fn Statement.keeps(self, was: Statement) -> Bool {
+  self == Statement { ..was, lines: @lines }
+    and @lines.size == was.lines.size
+    and every at, line in was.lines {
+      now = @lines[at]
+      now == line
+        or (line.is_disputed()
+          and now == Line { ..line, objection: now.objection }
+          and now.objection?.text == line.objection?.text)
+    }
+}
+
+pub spec fn are_kept(before: [Statement], after: [Statement]) -> Bool {
+  after.size >= before.size and every at, was in before { after[at].keeps(was) }
+}
+
 // Ends the dispute over one line. Nothing else on a signed statement can change.
 pub fn Statement.agree(edit self, position: Size, agreed: Amount) {
-  spec before = old @lines
-  claim succeeds
-    == (before.get(position) is some(line)
-      and line.is_disputed()
-      and agreed <= line.finding.amount())
-  claim if fails { identical(self, old self) }
+  claim succeeds == (old self).can_agree(position, agreed)
+  claim if fails { identical(self, old self) } else { @is_agreement_on(old self, position, agreed) }
   claim @settlement().refund >= (old self).settlement().refund
   claim if succeeds {
     @lines[position].charged() == agreed and not @lines[position].is_disputed()
-  }
-
-  claim identical(self, Statement { ..old self, lines: @lines }) and @lines.size == before.size
-  claim every at in 0..before.size {
-    @lines[at].finding == before[at].finding and (at == position or @lines[at] == before[at])
   }
 
   if position >= @lines.size or not @lines[position].is_disputed() {

@@ -5,9 +5,9 @@ import ./assessment { are_fair, is_crews_doing, lines_for }
 import ./comparison { Comparison }
 import ./finding { Subject }
 import ./gear { GearId, Quantity }
-import ./log { Entry, Event, Inspection, Repair, Restock, Signers }
+import ./log { Entry, Event, Inspection, Occasion, Repair, Restock, Signers }
 import ./money { Amount, Price }
-import ./statement { Statement }
+import ./statement { BadAgreement, Statement, are_kept }
 import ./survey { Survey }
 import ./terms { Terms }
 
@@ -37,6 +37,13 @@ pub type Yacht {
   claim if @charter is some(charter) {
     @log.last()?.event is some(:inspection(signed)) and signed.survey == charter.departure
   }
+  // No method rewrites the log or a signed statement, or changes the terms that a crew is out on.
+  claim every method {
+    @log.starts_with(old @log) and are_kept(old @statements, @statements)
+  }
+  claim every method {
+    if old @charter is not none { identical(@terms, old @terms) }
+  }
 
 pub Yacht is Json
 
@@ -51,7 +58,11 @@ pub table Refusal | message: Str {
 
 pub fn Yacht.new(name: Str, model: Str, terms: Terms) -> Yacht { Yacht { name, model, terms } }
 
-pub fn Yacht.is_on_charter(self) -> Bool { @charter is not none }
+pub fn Yacht.is_on_charter(self) -> Bool {
+  claim result != (@charter is none)
+
+  @charter is not none
+}
 
 pub fn Yacht.comparison(self) -> Comparison? {
   claim (result is none) == (@charter is none)
@@ -98,13 +109,34 @@ pub fn Yacht.draft(self, today: time.Date) -> Statement? {
   }
 }
 
-pub fn Yacht.sign_out(edit self, today: time.Date, signers: Signers, deposit: Price) {
-  claim if fails { identical(self, old self) }
-  claim if succeeds {
-    @charter is some(charter) and charter.departure == old @sheet and charter.deposit == deposit
+pub spec fn Yacht.sheet_as_signed(
+  self,
+  day: time.Date,
+  occasion: Occasion,
+  signers: Signers,
+) -> Entry {
+  Entry {
+    day,
+    event: :inspection(Inspection {
+      occasion,
+      survey: @sheet,
+      inventory: @terms.inventory,
+      signers,
+    }),
   }
+}
 
-  claim @log.starts_with(old @log) and @statements == old @statements
+pub fn Yacht.sign_out(edit self, today: time.Date, signers: Signers, deposit: Price) {
+  spec was = old self
+  claim succeeds == (was.charter is none and was.sheet.is_complete() and signers.are_named())
+  claim if fails { identical(self, was) }
+
+  // The sheet goes into the log, and is what this crew is judged by. Their return starts blank.
+  claim if succeeds {
+    charter = Charter { skipper: signers.skipper, deposit, left_on: today, departure: was.sheet }
+    identical(@log, was.log + [was.sheet_as_signed(today, :departure, signers)])
+      and identical(self, Yacht { ..was, log: @log, charter, sheet: Survey {} })
+  }
 
   if @is_on_charter() { fail Refusal.on_charter }
   if not @sheet.is_complete() { fail Refusal.unfinished }
@@ -117,15 +149,31 @@ pub fn Yacht.sign_out(edit self, today: time.Date, signers: Signers, deposit: Pr
 
 // Signs the return, if `shown` is still what it comes to. Returns the statement's position.
 pub fn Yacht.sign_back(edit self, shown: Statement, signers: Signers) -> Size {
-  claim if fails { identical(self, old self) }
-  claim @log.starts_with(old @log) and @statements.starts_with(old @statements)
-  claim if succeeds { @statements == old @statements + [shown] }
+  spec was = old self
+  claim succeeds
+    == (was.draft(shown.returned_on) == shown and was.sheet.is_complete() and signers.are_named())
+  claim if fails { identical(self, was) }
+  claim if succeeds {
+    @statements == was.statements + [shown] and result == was.statements.size
+  }
+
+  // The sheet that was judged goes into the log, and the charter is over.
+  claim if succeeds {
+    identical(@log, was.log + [was.sheet_as_signed(shown.returned_on, :handback(result), signers)])
+      and identical(self, Yacht {
+        ..was,
+        log: @log,
+        statements: @statements,
+        charter: none,
+        sheet: Survey {},
+      })
+  }
 
   // What's signed is for this charter's deposit, and charges only for what this crew did.
-  claim if succeeds { (old self).is_right_statement(shown) }
+  claim if succeeds { was.is_right_statement(shown) }
   claim if succeeds {
-    (old @charter)?.deposit == shown.deposit
-      and (old self).comparison() is some(comparison)
+    was.charter?.deposit == shown.deposit
+      and was.comparison() is some(comparison)
       and every line in shown.lines {
         line.finding.amount() == 0 or is_crews_doing(comparison, line.finding.subject)
       }
@@ -161,11 +209,31 @@ pub fn Yacht.signers_of(self, statement: Size) -> Signers? {
 }
 
 pub fn Yacht.start_clock(edit self, now: Moment) {
+  claim identical(self, Yacht { ..old self, charter: @charter })
+    and (@charter is none) == (old @charter is none)
+  claim if old @charter is some(was) {
+    identical(@charter, some(Charter { ..was, started: was.started else now }))
+  }
+
   if edit @charter is some(charter) and charter.started is none { charter.started = now }
 }
 
 // With no text, this withdraws the objection.
 pub fn Yacht.object(edit self, subject: Subject, text: Str?) {
+  claim identical(self, Yacht { ..old self, charter: @charter })
+    and (@charter is none) == (old @charter is none)
+  claim if old @charter is some(was) and @charter is some(now) {
+    identical(now, Charter { ..was, objections: now.objections })
+      and (if text is some(words) {
+        now.objections.get(subject) == words
+      } else {
+        not now.objections.has(subject)
+      })
+      and every other: Subject {
+        other == subject or now.objections.get(other) == was.objections.get(other)
+      }
+  }
+
   if edit @charter is some(charter) {
     if text is some(words) {
       charter.objections[subject] = words
@@ -176,17 +244,38 @@ pub fn Yacht.object(edit self, subject: Subject, text: Str?) {
 }
 
 pub fn Yacht.set_remarks(edit self, remarks: Str) {
+  claim identical(self, Yacht { ..old self, charter: @charter })
+    and (@charter is none) == (old @charter is none)
+  claim if old @charter is some(was) { identical(@charter, some(Charter { ..was, remarks })) }
+
   if edit @charter is some(charter) { charter.remarks = remarks }
 }
 
 pub fn Yacht.agree(edit self, statement: Size, line: Size, agreed: Amount) {
+  spec before = old @statements
+  claim succeeds == (before.get(statement) is some(signed) and signed.can_agree(line, agreed))
+  claim if fails { identical(self, old self) }
+  claim if succeeds {
+    @statements[statement].is_agreement_on(before[statement], line, agreed)
+  }
+
+  claim identical(self, Yacht { ..old self, statements: @statements })
+    and @statements.size == before.size
+  claim every at in 0..before.size { at == statement or identical(@statements[at], before[at]) }
+
+  if statement >= @statements.size { fail BadAgreement.not_in_dispute }
   @statements[statement].agree(line, agreed)
 }
 
 // A half-done departure check may describe the part as it was, so that answer is taken back.
 pub fn Yacht.repair(edit self, today: time.Date, repair: Repair) {
   claim fails == (old self).is_on_charter()
-  claim @log.starts_with(old @log) and @statements == old @statements
+  claim if fails { identical(self, old self) }
+  claim if succeeds {
+    identical(@log, old @log + [Entry { day: today, event: :repair(repair) }])
+  }
+
+  claim identical(self, Yacht { ..old self, log: @log, sheet: @sheet })
 
   @record(today, :repair(repair))
   _ = @sheet.parts.swap_remove(repair.part)
@@ -195,7 +284,14 @@ pub fn Yacht.repair(edit self, today: time.Date, repair: Repair) {
 
 // Likewise, the gear's locker has to be counted again.
 pub fn Yacht.restock(edit self, today: time.Date, id: GearId, count: Quantity) {
-  claim @log.starts_with(old @log) and @statements == old @statements
+  claim succeeds == (old @charter is none and @terms.inventory.has(id))
+  claim if fails { identical(self, old self) }
+  claim if succeeds {
+    restock = Restock { id, name: @terms.inventory[id].name, count }
+    identical(@log, old @log + [Entry { day: today, event: :restock(restock) }])
+  }
+
+  claim identical(self, Yacht { ..old self, log: @log, sheet: @sheet })
 
   gear = @terms.inventory.get(id) else fail Refusal.unknown_gear
   @record(today, :restock(Restock { id, name: gear.name, count }))
@@ -210,7 +306,7 @@ fn Yacht.record(edit self, day: time.Date, event: Event) {
 // The prices and the inventory that a crew left with are the ones that they're judged by.
 pub fn Yacht.set_terms(edit self, terms: Terms) {
   claim fails == (old self).is_on_charter()
-  claim if fails { identical(self, old self) }
+  claim if fails { identical(self, old self) } else { identical(self, Yacht { ..old self, terms }) }
 
   if @is_on_charter() { fail Refusal.on_charter }
   @terms = terms

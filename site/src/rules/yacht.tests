@@ -92,3 +92,19 @@ test "a yacht is saved and read back whole, with a dispute open" {
   yacht.leave()
   expect json.decode<Yacht>(json.encode(yacht)) == yacht
 }
+
+test "settling a dispute changes its own statement alone, even while the next crew is out" {
+  var yacht = new_yacht()
+  for keel in [Grade.light, :moderate] {
+    yacht.leave()
+    yacht.object(:part(:keel), "We never touched bottom.")
+    _ = yacht.come_back(keel: keel)
+  }
+
+  yacht.leave()
+  line = yacht.statements[1].lines.find_where(it => it.is_disputed()) else panic("they objected")
+  expect yacht.agree(2, line, 100) fails BadAgreement.not_in_dispute
+  yacht.agree(1, line, 100)
+  expect yacht.statements.map(it => "{it.settlement().charged} {it.settlement().held}")
+    == ["0.00 504.00", "100.00 0.00"]
+}
