@@ -22,6 +22,9 @@ pub table Verdict        | label: Str                 | is_chargeable: Bool {
   unchanged              | "In order"                 | false
 }
 
+// The largest tank, run dry at the highest price that the forms take.
+pub const highest_cost: Amount = 100_000_000_000
+
 // `cost` is at the price of new, and `share` is how much of that is left after age.
 pub type Finding {
   pub readonly subject: Subject,
@@ -30,6 +33,7 @@ pub type Finding {
   pub readonly share: Percent,
 }
   claim @verdict.is_chargeable or @cost == 0
+  claim @cost <= highest_cost
 
 pub Finding is Json
 
@@ -38,10 +42,14 @@ pub fn Finding.free(subject: Subject, verdict: Verdict) -> Finding {
 }
 
 pub fn Finding.priced(subject: Subject, verdict: Verdict, cost: Amount, share: Percent) -> Finding {
-  proved require verdict.is_chargeable
+  proved require verdict.is_chargeable and cost <= highest_cost
 
   Finding { subject, verdict, cost, share }
 }
 
 // What the crew is asked to pay.
-pub fn Finding.amount(self) -> Amount { share_of(@cost, @share) }
+pub fn Finding.amount(self) -> Amount {
+  claim never panics
+
+  share_of(@cost, @share)
+}

@@ -33,6 +33,19 @@ pub type Event = inspection(Inspection) | repair(Repair) | restock(Restock)
 // next departure all happen on one Saturday.
 pub data Entry { day: time.Date, event: Event }
 
+pub fn Entry.is_departure(self) -> Bool {
+  @event is :inspection(Inspection { occasion: :departure, .. })
+}
+
+// The position of the statement that was signed with this entry, if it's a return.
+pub fn Entry.statement(self) -> Size? {
+  if @event is :inspection(Inspection { occasion: :handback(position), .. }) {
+    position
+  } else {
+    none
+  }
+}
+
 pub fn Entry.grade(self, part: Part) -> Grade? {
   claim match @event {
     :inspection(signed) => result == signed.survey.grade(part)

@@ -23,6 +23,9 @@ pub fn Terms.price_of(self, part: Part) -> Price {
   @part_prices.get(part) else part.usual_price
 }
 
+// Otherwise new gear would take the place of some that's listed.
+pub fn Terms.is_next_id_free(self) -> Bool { @inventory.all((id, _) => id < @next_gear_id) }
+
 // An id is never used again, since the log may still have counts under it.
 pub fn Terms.add_gear(edit self, gear: Gear) -> ignorable GearId {
   @inventory[@next_gear_id] = gear

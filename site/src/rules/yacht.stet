@@ -5,6 +5,9 @@ import ./assessment { are_fair, is_crews_doing, lines_for }
 import ./comparison { Comparison }
 import ./finding { Subject }
 import ./gear { GearId, Quantity }
+import ./integrity {
+  agreement_keeps_account, fair_is_borne_out, is_accounted_for, return_keeps_account,
+}
 import ./log { Entry, Event, Inspection, Occasion, Repair, Restock, Signers }
 import ./money { Amount, Price }
 import ./statement { BadAgreement, Statement, are_kept }
@@ -34,9 +37,17 @@ pub type Yacht {
   pub readonly statements: List<Statement> = [],
 }
   // Nothing gets into the log between a departure and its return.
+  claim (@charter is not none) == (@log.last() is some(last) and last.is_departure())
   claim if @charter is some(charter) {
-    @log.last()?.event is some(:inspection(signed)) and signed.survey == charter.departure
+    @log.last() is some(last)
+      and last.event is :inspection(signed)
+      and signed.survey == charter.departure
+      and signed.inventory == @terms.inventory
+      and signed.signers.skipper == charter.skipper
+      and last.day == charter.left_on
   }
+  claim is_accounted_for(@log, @statements)
+  claim @terms.is_next_id_free()
   // No method rewrites the log or a signed statement, or changes the terms that a crew is out on.
   claim every method {
     @log.starts_with(old @log) and are_kept(old @statements, @statements)
@@ -56,7 +67,11 @@ pub table Refusal | message: Str {
   unknown_gear    | "That's no longer on the inventory."
 }
 
-pub fn Yacht.new(name: Str, model: Str, terms: Terms) -> Yacht { Yacht { name, model, terms } }
+pub fn Yacht.new(name: Str, model: Str, terms: Terms) -> Yacht {
+  require terms.is_next_id_free()
+
+  Yacht { name, model, terms }
+}
 
 pub fn Yacht.is_on_charter(self) -> Bool {
   claim result != (@charter is none)
@@ -192,9 +207,15 @@ pub fn Yacht.sign_back(edit self, shown: Statement, signers: Signers) -> Size {
     signers,
   }
 
+  entry = Entry { day: draft.returned_on, event: :inspection(inspection) }
+  proof if was.comparison() is some(comparison) and was.charter is some(charter) {
+    fair_is_borne_out(draft, comparison, charter.objections, entry)
+  }
+
   @charter = none
-  @log.push(Entry { day: draft.returned_on, event: :inspection(inspection) })
+  @log.push(entry)
   @statements.push(draft)
+  proof return_keeps_account(was.log, was.statements, @log, @statements)
   position
 }
 
@@ -265,6 +286,7 @@ pub fn Yacht.agree(edit self, statement: Size, line: Size, agreed: Amount) {
 
   if statement >= @statements.size { fail BadAgreement.not_in_dispute }
   @statements[statement].agree(line, agreed)
+  proof agreement_keeps_account(@log, before, @statements, statement, line, agreed)
 }
 
 // A half-done departure check may describe the part as it was, so that answer is taken back.
@@ -299,12 +321,15 @@ pub fn Yacht.restock(edit self, today: time.Date, id: GearId, count: Quantity) {
 }
 
 fn Yacht.record(edit self, day: time.Date, event: Event) {
+  proved require event is not :inspection(_)
+
   if @is_on_charter() { fail Refusal.on_charter }
   @log.push(Entry { day, event })
 }
 
 // The prices and the inventory that a crew left with are the ones that they're judged by.
 pub fn Yacht.set_terms(edit self, terms: Terms) {
+  require terms.is_next_id_free()
   claim fails == (old self).is_on_charter()
   claim if fails { identical(self, old self) } else { identical(self, Yacht { ..old self, terms }) }
 

@@ -41,7 +41,7 @@ action restore(file: File) {
 
   text = await Files.read_text(file) else ""
   backup = json.try_decode<Backup>(text) else {
-    toasts.show("That file isn't a Handback backup.", kind: :error)
+    toasts.show("That file isn't a Handback backup, or it has been altered.", kind: :error)
     return
   }
 

@@ -26,6 +26,25 @@ test "a backup carries a half-done inspection to another device, once that's con
 test "a file that isn't a backup changes nothing" {
   tab = open_tab("/")
   restore_from(tab, `{"yachts": {"meltemi": {"name": "Meltemi"}}}`)
-  expect tab.is_visible("That file isn't a Handback backup.")
+  expect tab.is_visible("That file isn't a Handback backup, or it has been altered.")
   expect tab.count(css(".berth")) == 3
+}
+
+// Kalypso's crew is disputing 640 × 72% for her port quarter.
+test "a backup with one altered yacht restores none of them" {
+  tab = open_tab("/yachts/meltemi/check")
+  tab.click("Keel as before")
+  tab.click("Quay")
+  tab.click("Save a backup")
+  saved = tab.downloads()[0].body
+  altered = each(
+    saved.replace(`"cost":640.00`, `"cost":90000000000000.00`),
+    saved.replace(`"subject":{"part":"port_quarter"}`, `"subject":{"part":"keel"}`),
+  )
+  expect altered != saved
+  phone = open_tab("/", browser: "phone")
+  restore_from(phone, altered)
+  expect phone.is_visible("That file isn't a Handback backup, or it has been altered.")
+  expect phone.is_visible("€460.80 is held in dispute with Claire Dubois")
+  expect not phone.is_visible("1 of 27 checked")
 }

@@ -1,0 +1,103 @@
+// What becomes of a saved yacht that has been edited by hand.
+import json
+import ./helpers { day, example_terms, fenders_in, signers }
+import ./parts { Grade }
+import ./survey { Eighths }
+import ./yacht { Yacht }
+
+fn inspect(edit yacht: Yacht, keel: Grade, fenders: Int, fuel: Eighths) {
+  yacht.sheet = fenders_in([(:on_deck, fenders)])
+  yacht.sheet.parts[:keel] = :seen(keel)
+  yacht.sheet.fuel = :seen(fuel)
+  yacht.sheet.skip_the_rest()
+}
+
+fn sign_back(edit yacht: Yacht, today: Str) {
+  _ = yacht.sign_back(yacht.draft(day(today)) else panic("she's in port"), signers())
+}
+
+// Her first crew is charged for a fender and fuel, and disputes the keel. The second makes the keel
+// worse, and the third is still out. Those two departures overlook the keel.
+fn saved() -> Text {
+  var yacht = Yacht("Thalassa", "Oceanis 40", example_terms())
+  inspect(edit yacht, :wear, 6, 7)
+  yacht.sign_out(day("2026-06-06"), signers(), 2000)
+  inspect(edit yacht, :light, 5, 3)
+  yacht.object(:part(:keel), "We never touched bottom.")
+  sign_back(edit yacht, "2026-06-13")
+  inspect(edit yacht, :sound, 5, 8)
+  yacht.sign_out(day("2026-06-20"), signers(), 2000)
+  inspect(edit yacht, :moderate, 5, 8)
+  sign_back(edit yacht, "2026-06-27")
+  inspect(edit yacht, :sound, 5, 8)
+  yacht.sign_out(day("2026-07-04"), signers(), 2000)
+  json.encode(yacht)
+}
+
+// Changes the first place that has `from`.
+fn is_read_with(from: Str, to: Str) -> Bool {
+  (before, some(after)) = saved().cut_text(from) else panic("there's no {from} to edit")
+  json.try_decode<Yacht>("{before}{to}{after}") is not none
+}
+
+test "a statement that its own inspections don't bear out isn't read" {
+  expect not is_read_with(`{"seen":"wear"}`, `{"skipped":"no_diver"}`)
+  expect not is_read_with(`{"seen":"wear"}`, `{"seen":"light"}`)
+  expect not is_read_with(`{"seen":"light"}`, `{"seen":"wear"}`)
+  expect not is_read_with(`{"seen":"light"}`, `{"seen":"moderate"}`)
+  expect not is_read_with(`[[1,6]]`, `[[1,5]]`)
+  expect not is_read_with(`"fuel":{"seen":7}`, `"fuel":{"skipped":"faulty_gauge"}`)
+  expect not is_read_with(`"fuel":{"seen":3}`, `"fuel":{"seen":7}`)
+  expect not is_read_with(`"verdict":"not_examined","cost":0.00`, `"verdict":"new_damage","cost":9`)
+  expect not is_read_with(`"subject":{"gear":1}`, `"subject":{"gear":2}`)
+  expect not is_read_with(`"returned_on":"2026-06-13"`, `"returned_on":"2026-06-14"`)
+}
+
+test "nor is a line that's repeated, or has an impossible sum" {
+  expect not is_read_with(`"subject":{"gear":1}`, `"subject":"fuel"`)
+  expect not is_read_with(`"cost":0.00`, `"cost":9.00`)
+  expect not is_read_with(`"cost":600.00`, `"cost":-600.00`)
+  expect not is_read_with(`"cost":600.00`, `"cost":46116860184273879.04`)
+  expect not is_read_with(`"share":84`, `"share":101`)
+  expect not is_read_with(`bottom."`, `bottom.","agreed":504.01`)
+  expect not is_read_with(`"title":"Genoa"`, `"objection":{"text":""},"title":"Genoa"`)
+}
+
+test "nor is a log that's out of step with the charter or the statements" {
+  expect not is_read_with(`"charter":`, `"ignored":`)
+  expect not is_read_with(`"statements":`, `"ignored":`)
+  expect not is_read_with(`{"handback":0}`, `{"handback":1}`)
+  expect not is_read_with(`{"handback":1}`, `"departure"`)
+  expect not is_read_with(`"left_on":"2026-07-04"`, `"left_on":"2020-07-04"`)
+  expect not is_read_with(`{"seen":"sound"}`, `{"seen":"severe"}`)
+  expect not is_read_with(`"price":50.00`, `"price":500.00`)
+  expect not is_read_with(`"next_gear_id":2`, `"next_gear_id":1`)
+}
+
+// The log doesn't keep each week's prices, so the last of these can't be told from a true one.
+test "an edit that contradicts nothing is read" {
+  expect is_read_with(`"name":"Thalassa"`, `"name":"Argo"`)
+  expect is_read_with(`bottom."`, `bottom.","agreed":504.00`)
+  expect is_read_with(`"cost":600.00`, `"cost":700.00`)
+}
+
+test "whichever figure is changed, she's either refused or can still be judged and settled" {
+  text = saved()
+  figure = each("0", "-1", "999", "100000000000", "9223372036854775807")
+  digits = ascii_set("0123456789.")
+  var read_count = 0
+  for at in 1..text.size {
+    if not text[at].is_digit() or text[at - 1] is not (':' | ',' | '[') { continue }
+    edited = "{text[..at]}{figure}{text[text.bytes.skip(at, digits)..]}"
+    var yacht = json.try_decode<Yacht>(edited) else continue
+    read_count += 1
+    inspect(edit yacht, :severe, 0, 0)
+    sign_back(edit yacht, "2026-07-11")
+    for statement in yacht.statements {
+      split = statement.settlement()
+      expect split.charged + split.held + split.refund == statement.deposit
+    }
+  }
+
+  expect read_count > 0 or figure == "-1"
+}
