@@ -162,6 +162,27 @@ pub spec fn restocked_after(log: [Entry], at: Int, id: GearId) -> Int {
   log[at + 1..].sum(entry => entry.restocked(id))
 }
 
+// A restock adds what it says to the record of its own gear, and nothing to any other.
+pub proof fn restock_adds_to_record(before: [Entry], after: [Entry]) {
+  require after.size == before.size + 1 and identical(after[..before.size], before)
+  require after[before.size].event is :restock(_)
+
+  claim every id: GearId {
+    match fewest_on_record(before, id) {
+      some(count) =>
+        fewest_on_record(after, id) is some(now) and now == count + after[before.size].restocked(id)
+      none => fewest_on_record(after, id) is none
+    }
+  }
+
+  prove every id: GearId {
+    every at in 0..before.size {
+      restocked_after(after, at, id)
+        == restocked_after(before, at, id) + after[before.size].restocked(id)
+    }
+  }
+}
+
 // The day that a part's age is counted from.
 pub fn fitted_on(log: [Entry], part: Part, launched: time.Date) -> time.Date {
   claim if not log.any(entry => entry.renews(part)) { result == launched }

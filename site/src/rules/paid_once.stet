@@ -1,0 +1,54 @@
+// The harm that the log is there to prevent: two crews paying for one loss.
+//
+// `first` and `second` are any two returns of one yacht, with any number of weeks between them. The
+// second's departure may overlook anything, and her inventory and prices may have been changed.
+import ./comparison { Comparison }
+import ./damage { judge_part }
+import ./gear { Gear, GearId }
+import ./log { restocked_after, still_stands }
+import ./losses { judge_gear }
+import ./parts { Part }
+
+// Whether the first return is in the second's log at `at`, as Yacht.sign_back puts it there.
+spec fn is_logged(first: Comparison, second: Comparison, at: Size) -> Bool {
+  at < second.log.size
+    and second.log[at].event is :inspection(signed)
+    and identical(signed.survey, first.back)
+    and identical(signed.inventory, first.terms.inventory)
+}
+
+// Until the part is repaired, the second crew pays at most for the step beyond what the first left.
+pub proof fn damage_is_paid_once(first: Comparison, second: Comparison, at: Size, part: Part) {
+  require is_logged(first, second, at) and still_stands(second.log, at, part)
+
+  claim if first.back.grade(part) is some(left) and second.back.grade(part) is some(now) {
+    judge_part(second, part).cost.units
+      <= second.terms.price_of(part).units * max(0, now.share - left.share) / 100
+  }
+}
+
+// Once a crew has been charged for gear, no later one answers for more than that crew brought back
+// and the base has restocked since.
+pub proof fn gear_is_paid_once(
+  first: Comparison,
+  second: Comparison,
+  at: Size,
+  id: GearId,
+  gear_now: Gear,
+) {
+  require is_logged(first, second, at)
+
+  claim if first.terms.inventory.get(id) is some(gear)
+      and judge_gear(first, id, gear).verdict.is_chargeable {
+    handed_on = first.back.count_aboard(id) + restocked_after(second.log, at, id)
+    judge_gear(second, id, gear_now).cost.units
+      <= gear_now.price.units * max(0, handed_on - second.back.count_aboard(id))
+  }
+
+  if first.terms.inventory.get(id) is some(gear)
+      and judge_gear(first, id, gear).verdict.is_chargeable {
+    // A crew is only charged after a full count, and so that count is on record.
+    prove second.log[at].full_count(id) == first.back.count_aboard(id)
+    prove second.count_owed(id) <= first.back.count_aboard(id) + restocked_after(second.log, at, id)
+  }
+}
