@@ -82,6 +82,16 @@ pub fn assess(comparison: Comparison) -> List<Finding> {
 
   parts = Part.all.map(part => judge_part(comparison, part))
   gear = comparison.terms.inventory.map((id, listed) => judge_gear(comparison, id, listed))
+
+  // Taking each kind in turn keeps this proof quick.
+  prove every it in parts {
+    it.verdict.is_chargeable == is_crews_doing(comparison, it.subject)
+  }
+
+  prove every it in gear {
+    it.verdict.is_chargeable == is_crews_doing(comparison, it.subject)
+  }
+
   parts + gear + [judge_fuel(comparison)]
 }
 

@@ -1,10 +1,10 @@
 import ./helpers { day }
 
-fn charge(amount: Amount) -> Line {
+fn charge(amount: Price) -> Line {
   Line { finding: Finding.priced(:fuel, :fuel_short, amount, 100), title: "Fuel", reason: "" }
 }
 
-fn disputed(amount: Amount) -> Line {
+fn disputed(amount: Price) -> Line {
   Line { ..charge(amount), objection: Objection { text: "It was like that." } }
 }
 

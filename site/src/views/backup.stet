@@ -36,11 +36,22 @@ fn download() {
   Files.download(File([text], "handback-{fleet.today()}.json"))
 }
 
+fn read_backup(text: Str) -> Backup? {
+  backup = try json.try_decode<Backup>(text)
+  if backup.yachts.all((id, _) => is_plain(id)) { backup } else { none }
+}
+
+// The page's own ids all are. An id is part of an address, and under one such as "" or "../x" a
+// yacht could never be opened or removed.
+fn is_plain(id: Str) -> Bool {
+  not id.is_empty() and id.bytes.all(byte => byte is 'a'..='z' | '0'..='9' | '-')
+}
+
 action restore(file: File) {
   skip if running
 
   text = await Files.read_text(file) else ""
-  backup = json.try_decode<Backup>(text) else {
+  backup = read_backup(text) else {
     toasts.show("That file isn't a Handback backup, or it has been altered.", kind: :error)
     return
   }

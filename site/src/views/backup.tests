@@ -48,3 +48,41 @@ test "a backup with one altered yacht restores none of them" {
   expect phone.is_visible("€460.80 is held in dispute with Claire Dubois")
   expect not phone.is_visible("1 of 27 checked")
 }
+
+test "a yacht that was altered in the browser's storage is set aside, and a backup brings her back" {
+  tab = open_tab("/")
+  tab.click("Save a backup")
+  backup = tab.downloads()[0].body
+  stored = tab.stored_file("yachts/kalypso") else panic("she was saved")
+  tab.store_file("yachts/kalypso", stored.body.replace(`{"handback":0}`, `{"handback":7}`))
+  tab.reload()
+  expect tab.is_visible("1 saved yacht couldn't be read.") and tab.count(css(".berth")) == 2
+  restore_from(tab, backup)
+  tab.click("Restore")
+  expect not tab.is_visible("1 saved yacht couldn't be read.") and tab.count(css(".berth")) == 3
+}
+
+test "a backup is refused if an id isn't one that the page would make" {
+  tab = open_tab("/")
+  tab.click("Save a backup")
+  id = each("", ".", "..", "../x", "a/b?c#d", "%2e", " ")
+  restore_from(tab, tab.downloads()[0].body.replace(`"kalypso":`, "\"{id}\":"))
+  expect tab.is_visible("That file isn't a Handback backup, or it has been altered.")
+  expect tab.count(css(".berth")) == 3
+}
+
+test "a yacht that the base added is restored under her own id" {
+  tab = open_tab("/")
+  tab.click("Add a yacht")
+  tab.type("Name", "Argo")
+  tab.type("Launched on", "2024-04-01")
+  tab.click("Save")
+  address = tab.address()
+  tab.click("Quay")
+  tab.click("Save a backup")
+  phone = open_tab("/", browser: "phone")
+  restore_from(phone, tab.downloads()[0].body)
+  phone.click("Restore")
+  phone.visit(address)
+  expect phone.texts(css("h1")) == ["Argo"]
+}
