@@ -40,49 +40,97 @@ decided:
   three cost 15%, 40% and 100% of the part's price, and worsened damage costs the difference. So a
   second scratch on a scratched part is charged only if it raises the grade.
 - **Old damage and old shortages stand** until a repair or a restock is logged, even if a later
-  inspection overlooks them.
+  inspection overlooks them. Editing the gear doesn't clear a shortage.
+- **Raising the number that she carries** logs the extra pieces as put aboard, unless the log shows
+  fewer than she carries, or than she was listed with at her last inspection. Then the restock has
+  to be logged by hand. Gear that's taken off the inventory and added again is new, with no history.
 - **Nothing is charged or held for what couldn't be examined at the return.** Gear isn't missing
   while a locker that could hold it is shut. Bulky gear can't be in a drawer or the chart table.
 - **Age** takes a price down evenly over the thing's life, to a fifth. It's counted in whole months,
   on the day that she left. Renewing a part starts its age again, and restocking gear doesn't.
-- **Fuel** is owed back to the level that she left with, in whole litres. All rounding is down.
+- **Fuel** is owed back to the level that she left with, in whole litres. It goes by the two
+  readings alone, since refuelling isn't logged. All rounding is down.
 - **The deposit is the limit.** Undisputed charges come out of it first, then what's disputed is
   held, and anything beyond it is waived. A dispute is settled once, for at most what was claimed.
 - **While she's on charter,** her log, inventory and prices are locked.
+- **A backup that contradicts itself** is refused whole. A yacht that does so in the browser's
+  storage is left off the quay, with a warning.
 
 ## What's proved
 
-These hold for every log and every pair of inspections. The claims are in site/src/rules/.
+The claims are in site/src/rules/. The lookups that the brief's rules rest on, such as reading a
+grade from a sheet or which lockers can hold what, each have a claim of their own.
+
+**What's charged,** for every log and every pair of inspections:
 
 - A part is chargeable exactly when it was examined both times, and is now damaged beyond wear, and
-  worse than at departure and than every grade signed for since its last repair. Its charge is never
-  more than its price.
+  worse than at departure and than every grade signed for since its last repair. The charge is that
+  step's share of its price, less its age, and never more than its price.
 - Gear is chargeable exactly when all the lockers together hold fewer than were seen at departure,
   and fewer than at each earlier full count plus the restocks since, and no locker that could hide
-  it is shut. The crew is charged for just that shortfall.
-- Fuel is chargeable exactly when the gauge was read both times and has dropped.
-- No part, line of the inventory or tank is judged twice, and a return that's recorded just as the
-  departure was costs nothing.
-- Charges, money held and the refund add up to the deposit, and none is below zero. A disputed line
-  isn't charged. The crew never loses more than the findings come to, and settling a dispute never
-  lowers the refund.
-- Age never raises a price, or takes it below a fifth.
-- A statement that's signed is for that charter's deposit, and charges only for what's chargeable.
-  That it's the one that was shown is checked at each signing.
-- Signing, repairing and restocking only add to the log. A repair or a change of prices is refused
-  while she's on charter.
+  it is shut. The charge is for just that shortfall, less its age.
+- Fuel is chargeable exactly when the gauge was read both times and has dropped. The charge is for
+  the drop, in whole litres.
+- Age takes a price down evenly to a fifth, in whole percents. It's counted to the day that she
+  left, from the gear's purchase, or from the part's last renewal or else her launch.
+- A return that's recorded just as the departure was costs nothing.
+- Two crews don't pay for one loss. Once a return is in the log, a later crew pays only for damage
+  beyond the grade that it shows, until that part is repaired. After a charge for gear, a later crew
+  answers for no more than was brought back and restocked since. That holds whatever their departure
+  overlooks. It doesn't cover fuel, or a repair or a restock that was logged and never done.
 
-The proofs say nothing of sums too large for 64 bits, which the forms' limits rule out. They also
-don't cover the statements in a backup that has been edited by hand.
+**What's signed:**
+
+- A statement has that charter's skipper, departure day and deposit. It has one line for each thing
+  that's chargeable, for just the amount above, and charges for nothing else. A charge is in dispute
+  exactly when the skipper has objected to it.
+- Charges, money held and the refund add up to the deposit, and none is below zero. A disputed line
+  isn't charged, and is held as far as the deposit goes. The crew never loses more than the findings
+  come to.
+- An open dispute can be settled, once, for at most what was claimed. That never lowers the refund,
+  and nothing else on a signed statement ever changes.
+
+**What's recorded:**
+
+- Signing her out logs the sheet that her crew is then judged by. Signing her back logs the sheet
+  that was judged, keeps its statement and ends the charter. Each goes through exactly when it's her
+  next step, the sheet is complete, both signers are named and, for a return, the statement is still
+  the one that was shown.
+- A repair or a restock logs just the entry that was asked for. Objecting, making remarks, settling
+  and setting prices log nothing. A refusal changes nothing.
+- The log only grows. While she's on charter, her log, inventory and prices stay as they are.
+- A change to one line of the inventory leaves the other lines, and the log's counts of them, as
+  they were. It logs only new gear, or a rise in gear that isn't short, so no edit adds to the count
+  of gear that's short.
+- Whatever the page does to a yacht leaves her passing the checks that are made when she's read.
+
+The proofs are about one yacht, and stop where she's removed or replaced from a backup. They say
+nothing of a number that's too large for 64 bits, which the forms' limits rule out.
+
+## What's checked as it runs
+
+- At each signing of a return, that the statement is the one that was shown.
+- Whenever a yacht is made or her terms are set, that the next id for gear isn't in use.
+- Whenever a yacht is read, from a backup or from storage: that her charter matches her last
+  departure, that each return follows a departure and has its own statement, that no line is
+  repeated or has an impossible sum, and that the two inspections show each loss that's charged.
+  Damage is also set against the earlier log.
+
+An edit that contradicts none of that gets through. So does a changed amount or deposit on an old
+statement, since the log doesn't keep each week's prices, and a charge for gear that an older entry
+already showed short. Such a statement still adds up to its deposit.
 
 ## What's only tested
 
-- The small lookups that the claims share with the code: reading a grade or a count from a sheet,
-  which lockers can hold what, and which entries are repairs, restocks or full counts.
-- Ages, and the amounts that reach a statement, against sums worked out by hand.
-- The words on a statement, and the counts that a locker starts with.
-- All that the page shows and does. Page tests read back its figures, lists and drawings, and try
-  reloads, two tabs at once, mistakes in forms, backups, a phone's width and random use.
+- Whole seasons. Drawn weeks of careless checks, losses, repairs, restocks and edits of the gear are
+  compared with a plain model, to the cent, and with what was really lost.
+- Which name a line gets, such as new or worsened, or wear or found elsewhere, and all of its words.
+- That a name isn't blank, the counts that a locker starts with, and the answers that a repair or a
+  restock takes back from a half-done check.
+- That a yacht reads back as she was saved, and that edited backups are refused.
+- All that the page shows and does, including what it passes to the rules. Page tests read back its
+  figures, lists and drawings, and try reloads, two tabs at once, mistakes in forms, backups, a
+  phone's width and random use.
 
 Printing was only looked at. If two tabs change the same yacht at the same instant, the later save
 wins.
@@ -90,7 +138,9 @@ wins.
 ## The code
 
 site/src/rules/ has plain types and functions, with no page in them. Read damage.stet, losses.stet
-and statement.stet first. site/src/fleet.stet saves the yachts, and site/src/views/ has the screens.
+and statement.stet first. integrity.stet has the checks on a saved yacht, so a change to it, or to a
+rule that it calls, has to go on accepting what's been saved. site/src/fleet.stet saves the yachts,
+and site/src/views/ has the screens.
 
 It uses Stet's look, data tables, dialogs, tabs, toasts, icons and file button. A statement's lines
 aren't a data table, since they're a document in a fixed order, with objections written between
