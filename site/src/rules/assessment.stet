@@ -92,6 +92,8 @@ pub fn assess(comparison: Comparison) -> List<Finding> {
     it.verdict.is_chargeable == is_crews_doing(comparison, it.subject)
   }
 
+  prove every it in parts { it.amount().units == amount_due(comparison, it.subject) }
+  prove every it in gear { it.amount().units == amount_due(comparison, it.subject) }
   parts + gear + [judge_fuel(comparison)]
 }
 
