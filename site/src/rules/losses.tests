@@ -33,6 +33,13 @@ test "the crew answers only for what was seen at departure" {
   expect judged(fenders_in([(:cabins, 2)], shut: [:on_deck]), on_deck(1)) == "Missing 30.00"
 }
 
+test "the crew answers for no more than she carries, whatever the departure counted" {
+  expect judged(on_deck(66), on_deck(6)) == "In order 0.00"
+  expect judged(on_deck(66), on_deck(5)) == "Missing 30.00"
+  counted_twice = fenders_in([(:on_deck, 6), (:cabins, 1)])
+  expect judged(counted_twice, fenders_in([(:on_deck, 5), (:cabins, 1)])) == "In order 0.00"
+}
+
 test "an old shortage that the departure overlooked isn't charged, unless it had been restocked" {
   short = signed(on_deck(5))
   expect judged(on_deck(6), on_deck(5), earlier: [short]) == "Already recorded 0.00"

@@ -1,8 +1,19 @@
-import test_tabs { css, open_tab }
+import test_tabs { BrowserTab, css, open_tab }
 
 with test_tabs
 
 const count_the_rest = "I've counted the rest, and they're as listed"
+
+// This ends at the lockers of her return.
+fn sign_kalypso_out(tab: BrowserTab) {
+  tab.visit("/yachts/kalypso/check?step=signing")
+  tab.click("Mark the rest as not examined")
+  tab.click("Sign her out")
+  tab.type("Skipper's name", "Sam")
+  tab.type("Checker's name", "Nikos")
+  tab.click("Sign")
+  tab.visit("/yachts/kalypso/check?step=lockers")
+}
 
 // Meltemi's fenders cost 55 each, and are still worth 74% of that.
 test "gear is missing only once every locker is open, and stops being so when it turns up" {
@@ -61,4 +72,17 @@ test "a departure doesn't call gear short when its locker stayed shut" {
   tab.click(count_the_rest)
   expect tab.texts(css(".note small"))[0]
     == "0 of 6 could be seen, and the crew will answer for no more."
+}
+
+test "gear that the base takes ashore after the count isn't charged to the crew" {
+  tab = open_tab("/yachts/kalypso/check?step=lockers")
+  tab.click(count_the_rest)
+  tab.visit("/yachts/kalypso?section=inventory")
+  tab.click("Edit Lifejackets")
+  tab.type("How many", "4")
+  tab.click("Save")
+  sign_kalypso_out(tab)
+  tab.type("Lifejackets, Cabins and saloon", "4")
+  tab.click(count_the_rest)
+  expect tab.texts(css(".note strong")) == ["Boathook"]
 }
