@@ -38,6 +38,10 @@ pub fn judge_gear(comparison: Comparison, id: GearId, gear: Gear) -> Finding {
   claim result.verdict.is_chargeable == can_have_lost(comparison, id, gear, 1)
   claim result.amount().units == gear_due(comparison, id, gear)
 
+  // However the departure was counted, they pay at most to bring her back up to her inventory.
+  claim result.cost.units
+    <= gear.price.units * max(0, gear.quantity - comparison.back.count_aboard(id))
+
   // They pay for as many as they can have lost, and for no more.
   spec lost = comparison.count_owed(id) - comparison.back.count_aboard(id)
   claim if result.verdict.is_chargeable {
