@@ -44,6 +44,8 @@ decided:
 - **Raising the number that she carries** logs the extra pieces as put aboard, unless the log shows
   fewer than she carries, or than she was listed with at her last inspection. Then the restock has
   to be logged by hand. Gear that's taken off the inventory and added again is new, with no history.
+- **A crew answers for no more than she carries,** even if their departure counted more. So a spare
+  has to be on the inventory before its loss can be charged.
 - **Nothing is charged or held for what couldn't be examined at the return.** Gear isn't missing
   while a locker that could hold it is shut. Bulky gear can't be in a drawer or the chart table.
 - **Age** takes a price down evenly over the thing's life, to a fifth. It's counted in whole months,
@@ -66,9 +68,10 @@ grade from a sheet or which lockers can hold what, each have a claim of their ow
 - A part is chargeable exactly when it was examined both times, and is now damaged beyond wear, and
   worse than at departure and than every grade signed for since its last repair. The charge is that
   step's share of its price, less its age, and never more than its price.
-- Gear is chargeable exactly when all the lockers together hold fewer than were seen at departure,
-  and fewer than at each earlier full count plus the restocks since, and no locker that could hide
-  it is shut. The charge is for just that shortfall, less its age.
+- Gear is chargeable exactly when all the lockers together hold fewer than she carries, fewer than
+  were seen at departure, and fewer than at each earlier full count plus the restocks since, and no
+  locker that could hide it is shut. The charge is for just that shortfall, less its age, and never
+  for more than would make up her inventory.
 - Fuel is chargeable exactly when the gauge was read both times and has dropped. The charge is for
   the drop, in whole litres.
 - Age takes a price down evenly to a fifth, in whole percents. It's counted to the day that she

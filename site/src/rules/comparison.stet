@@ -26,9 +26,10 @@ pub fn Comparison.age_of_part(self, part: Part) -> Size {
   age_in_months(fitted_on(@log, part, @terms.launched), @left_on)
 }
 
-// How many the crew has to bring back.
-pub fn Comparison.count_owed(self, id: GearId) -> Int {
-  taken = @departure.count_aboard(id)
+// How many the crew has to bring back. The skipper signed for her inventory less what was short, so
+// a higher count at departure adds nothing.
+pub fn Comparison.count_owed(self, id: GearId, gear: Gear) -> Int {
+  taken = min(@departure.count_aboard(id), gear.quantity)
   min(taken, fewest_on_record(@log, id) else taken)
 }
 

@@ -6,13 +6,14 @@ import ./log { fewest_on_record, restocked_after }
 import ./money { age_in_months, share_left }
 import ./survey { Eighths }
 
-// The rule, in the brief's terms. The crew can answer for `lost` pieces if that many more were seen
-// aboard at departure than now, and at every other full count too, allowing for restocks. And no
-// locker that could be hiding them has stayed shut.
+// The rule, in the brief's terms. The crew can answer for `lost` pieces if she carries that many
+// more than are found now, and they were seen aboard at departure, and at every other full count
+// too, allowing for restocks. And no locker that could be hiding them has stayed shut.
 pub spec fn can_have_lost(comparison: Comparison, id: GearId, gear: Gear, lost: Int) -> Bool {
   (log, departure, back) = (comparison.log, comparison.departure, comparison.back)
   found = Locker.all.sum(locker => back.count_in(locker, id))
-  found + lost <= Locker.all.sum(locker => departure.count_in(locker, id))
+  found + lost <= gear.quantity
+    and found + lost <= Locker.all.sum(locker => departure.count_in(locker, id))
     and (every at in 0..log.size {
       if log[at].full_count(id) is some(count) {
         found + lost <= count + restocked_after(log, at, id)
@@ -26,7 +27,7 @@ pub spec fn can_have_lost(comparison: Comparison, id: GearId, gear: Gear, lost: 
 // What that comes to in cents: each piece that's gone, less its age on the day that she left.
 pub spec fn gear_due(comparison: Comparison, id: GearId, gear: Gear) -> Int {
   if not can_have_lost(comparison, id, gear, 1) { return 0 }
-  taken = comparison.departure.count_aboard(id)
+  taken = min(comparison.departure.count_aboard(id), gear.quantity)
   lost =
     min(taken, fewest_on_record(comparison.log, id) else taken) - comparison.back.count_aboard(id)
   months = age_in_months(gear.bought, comparison.left_on)
@@ -43,7 +44,7 @@ pub fn judge_gear(comparison: Comparison, id: GearId, gear: Gear) -> Finding {
     <= gear.price.units * max(0, gear.quantity - comparison.back.count_aboard(id))
 
   // They pay for as many as they can have lost, and for no more.
-  spec lost = comparison.count_owed(id) - comparison.back.count_aboard(id)
+  spec lost = comparison.count_owed(id, gear) - comparison.back.count_aboard(id)
   claim if result.verdict.is_chargeable {
     can_have_lost(comparison, id, gear, lost)
       and not can_have_lost(comparison, id, gear, lost + 1)
@@ -52,7 +53,7 @@ pub fn judge_gear(comparison: Comparison, id: GearId, gear: Gear) -> Finding {
   }
 
   found = comparison.back.count_aboard(id)
-  owed = comparison.count_owed(id)
+  owed = comparison.count_owed(id, gear)
   is_search_over = not Locker.all.any(locker => comparison.could_hide(locker, id, gear))
   if found < owed and is_search_over {
     share = share_left(comparison.age_of_gear(gear), gear.life)
@@ -66,8 +67,11 @@ pub fn judge_gear(comparison: Comparison, id: GearId, gear: Gear) -> Finding {
 fn excuse(comparison: Comparison, id: GearId, gear: Gear) -> Verdict {
   (departure, back) = (comparison.departure, comparison.back)
   found = back.count_aboard(id)
-  if found < comparison.count_owed(id) { return :not_examined }
-  if found < departure.count_aboard(id) { return :already_recorded }
+  if found < comparison.count_owed(id, gear) { return :not_examined }
+  if found < departure.count_aboard(id) {
+    return if found < gear.quantity { :already_recorded } else { :unchanged }
+  }
+
   if Locker.all.any(it => back.count_in(it, id) < departure.count_in(it, id)) { return :moved }
   if found >= gear.quantity { return :unchanged }
   if departure.has_searched_for(gear) { :already_recorded } else { :unchecked_at_departure }

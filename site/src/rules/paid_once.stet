@@ -49,6 +49,7 @@ pub proof fn gear_is_paid_once(
       and judge_gear(first, id, gear).verdict.is_chargeable {
     // A crew is only charged after a full count, and so that count is on record.
     prove second.log[at].full_count(id) == first.back.count_aboard(id)
-    prove second.count_owed(id) <= first.back.count_aboard(id) + restocked_after(second.log, at, id)
+    prove second.count_owed(id, gear_now)
+      <= first.back.count_aboard(id) + restocked_after(second.log, at, id)
   }
 }

@@ -58,11 +58,13 @@ fn first_record(comparison: Comparison, part: Part) -> Text {
 fn about_gear(comparison: Comparison, id: GearId, finding: Finding) -> List<Text> {
   gear = gear_with(comparison, id)
   (taken, found) = (comparison.departure.count_aboard(id), comparison.back.count_aboard(id))
-  owed = comparison.count_owed(id)
+  owed = comparison.count_owed(id, gear)
   counts = "{taken} at departure, {found} found now."
   strays = strayed(comparison, id)
-  old_shortage = if owed < taken {
+  allowance = if owed < min(taken, gear.quantity) {
     "The log already showed only {owed} aboard, with no restock since."
+  } else if owed < taken {
+    "Her inventory lists only {owed}."
   } else {
     ""
   }
@@ -70,10 +72,10 @@ fn about_gear(comparison: Comparison, id: GearId, finding: Finding) -> List<Text
   match finding.verdict {
     :missing => {
       price = "{owed - found} × {euros(gear.price)}"
-      [counts, strays, old_shortage, aging(finding, price, comparison.age_of_gear(gear))]
+      [counts, strays, allowance, aging(finding, price, comparison.age_of_gear(gear))]
     }
     :not_examined => [counts, "Not opened: {labels(it => comparison.could_hide(it, id, gear))}."]
-    :already_recorded if found < taken => [counts, old_shortage]
+    :already_recorded if found < taken => [counts, allowance]
     :already_recorded => [counts, "She left short of her usual {gear.quantity}."]
     :unchecked_at_departure => {
       shut = labels(it => gear.fits_in(it) and not comparison.departure.has_opened(it))

@@ -141,7 +141,7 @@ fn Season.due(self, week: Week, taken: [Int], found: [Int]) -> List<Int> {
   is_keel_seen = departure.has_diver and back.has_diver and not back.overlooks
   step = if is_keel_seen { max(0, percent(@keel) - @keel_on_record) } else { 0 }
   could_hide = back.shut is some(place) and (@can_hold(place) or taken[Int(place)] > 0)
-  owed = min(taken.sum(), @fenders_on_record else taken.sum())
+  owed = min(min(taken.sum(), @gear.quantity), @fenders_on_record else taken.sum())
   missing = if could_hide { 0 } else { max(0, owed - found.sum()) }
   burnt = if departure.gauge is some(then) and back.gauge is some(now) { then - now } else { 0 }
   [

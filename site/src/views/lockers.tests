@@ -81,8 +81,15 @@ test "gear that the base takes ashore after the count isn't charged to the crew"
   tab.click("Edit Lifejackets")
   tab.type("How many", "4")
   tab.click("Save")
+  tab.visit("/yachts/kalypso/check?step=lockers")
+  expect tab.is_visible("8 counted, but the crew will answer for only the 4 that she carries.")
   sign_kalypso_out(tab)
   tab.type("Lifejackets, Cabins and saloon", "4")
   tab.click(count_the_rest)
   expect tab.texts(css(".note strong")) == ["Boathook"]
+  tab.click("One fewer: Lifejackets, Cabins and saloon")
+  expect tab.has_text(
+    css(".note"),
+    "8 at departure, 3 found now. Her inventory lists only 4. 1 × €75.00",
+  )
 }

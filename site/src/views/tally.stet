@@ -66,6 +66,13 @@ fn departure_warnings(yacht: Yacht) -> List<(Text, Text)> {
           "{found} counted, but the log shows {logged}. Log a restock, or the crew will answer for only {logged}.",
         )
       )
+    } else if found > gear.quantity {
+      warnings.push(
+        (
+          gear.name,
+          "{found} counted, but the crew will answer for only the {gear.quantity} that she carries.",
+        )
+      )
     } else if found < gear.quantity and not yacht.sheet.has_searched_for(gear) {
       warnings.push(
         (
