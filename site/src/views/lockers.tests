@@ -93,3 +93,11 @@ test "gear that the base takes ashore after the count isn't charged to the crew"
     "8 at departure, 3 found now. Her inventory lists only 4. 1 × €75.00",
   )
 }
+
+test "gear that a departure finds in another locker isn't listed at home as well" {
+  tab = open_tab("/yachts/kalypso/check?step=lockers")
+  tab.type("Also found: Port cockpit locker", "Outboard motor")
+  tab.click(count_the_rest)
+  expect tab.value("Outboard motor, On deck") == "0"
+  expect tab.texts(css(".note strong")) == ["Boathook"]
+}
