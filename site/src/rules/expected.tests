@@ -35,3 +35,16 @@ test "a return that's marked as before costs nothing" (departure: Survey) {
   lockers_as_expected(edit yacht)
   expect yacht.draft(day("2026-06-13"))?.settlement().refund == 2000
 }
+
+type Few = Int where 0 <= it <= 4
+
+test "at a departure, the rest as listed adds only the gear that hasn't been found yet" (
+  finds: List<(Locker, Few)>,
+) {
+  var yacht = Yacht("Thalassa", "Oceanis 40", example_terms())
+  for (locker, count) in finds { set_count(edit yacht, locker, fender_id, count) }
+  found = yacht.sheet.count_aboard(fender_id)
+  is_home_counted = yacht.sheet.has_opened(:on_deck)
+  lockers_as_expected(edit yacht)
+  expect yacht.sheet.count_aboard(fender_id) == if is_home_counted { found } else { max(found, 6) }
+}
