@@ -1,5 +1,5 @@
-// What a checker should expect to find, so that "as before" takes one press. Nothing here decides
-// a charge.
+// What a checker should expect to find, so that "as before" takes one press. One press also puts it
+// on the sheet, and at a departure that's what the crew is judged by.
 import ./gear { Count, Gear, GearId, Locker }
 import ./log { fewest_on_record, worst_on_record }
 import ./parts { Grade, Part }
@@ -20,10 +20,11 @@ pub fn expected_contents(yacht: Yacht, locker: Locker) -> Contents {
     return held
   }
 
+  departure = if yacht.charter is some(charter) { charter.departure } else { yacht.sheet }
   var contents = Contents()
   for id, gear in yacht.terms.inventory {
     if gear.home != locker { continue }
-    elsewhere = yacht.charter?.departure.count_aboard(id) else 0
+    elsewhere = departure.count_aboard(id) - departure.count_in(locker, id)
     contents[id] = max(0, in_stock(yacht, id, gear) - elsewhere)
   }
 
