@@ -101,3 +101,25 @@ test "gear that a departure finds in another locker isn't listed at home as well
   expect tab.value("Outboard motor, On deck") == "0"
   expect tab.texts(css(".note strong")) == ["Boathook"]
 }
+
+test "a restock asks for its locker again, and keeps the other counts that were entered" {
+  tab = open_tab("/yachts/kalypso/check?step=lockers")
+  tab.click("One fewer: Dinghy, On deck")
+  tab.click("Logbook and repairs")
+  tab.click("Restock Boathook")
+  tab.click("Log it")
+  tab.visit("/yachts/kalypso/check?step=lockers")
+  expect [tab.value("Dinghy, On deck"), tab.value("Boathook, On deck")] == ["0", "1"]
+  expect tab.is_visible("On deck as listed")
+  tab.click(count_the_rest)
+  expect tab.texts(css(".note")) == ["Dinghy She leaves with 0 of 1."]
+}
+
+test "a locker that's marked as not examined, and then taken back, still has its counts" {
+  tab = open_tab("/yachts/thalassa/check?step=lockers")
+  tab.type("Why Anchor locker couldn't be examined", "Locked or jammed")
+  expect not tab.is_visible("Fenders, Anchor locker")
+  tab.type("Why Anchor locker couldn't be examined", "Check it after all")
+  tab.click("Anchor locker as listed")
+  expect tab.texts(css(".verdict")) == ["Missing €40.70", "Found elsewhere", "Already recorded"]
+}
