@@ -3,7 +3,7 @@
 import ./gear { Count, Gear, GearId, Locker }
 import ./log { fewest_on_record, worst_on_record }
 import ./parts { Grade, Part }
-import ./survey { Contents }
+import ./survey { Contents, Obstacle }
 import ./yacht { Yacht }
 
 pub fn expected_grade(yacht: Yacht, part: Part) -> Grade { worst_on_record(yacht.log, part) }
@@ -58,4 +58,13 @@ pub fn set_count(edit yacht: Yacht, locker: Locker, id: GearId, count: Count) {
   var contents = shown_contents(yacht, locker)
   contents[id] = count
   yacht.sheet.lockers[locker] = :seen(contents)
+}
+
+// With no reason, this takes back the locker's answer.
+pub fn skip_locker(edit yacht: Yacht, locker: Locker, reason: Obstacle?) {
+  if reason is some(why) {
+    yacht.sheet.lockers[locker] = :skipped(why)
+  } else {
+    _ = yacht.sheet.lockers.swap_remove(locker)
+  }
 }

@@ -1,4 +1,6 @@
-import ./helpers { day, example_terms, fender_id, fenders_in, signers }
+import ./helpers { day, example_terms, fender_id, fenders, fenders_in, signers }
+import ./log { Repair }
+import ./refit { add_gear, change_gear }
 import ./survey { Survey }
 
 fn gone_with(departure: Survey) -> Yacht {
@@ -47,4 +49,53 @@ test "at a departure, the rest as listed adds only the gear that hasn't been fou
   is_home_counted = yacht.sheet.has_opened(:on_deck)
   lockers_as_expected(edit yacht)
   expect yacht.sheet.count_aboard(fender_id) == if is_home_counted { found } else { max(found, 6) }
+}
+
+// There are two lockers and two lines of gear to begin with, so that the steps often overlap.
+type Place = on_deck | cabins
+type Listed = Int where 1 <= it <= 2
+
+type Step =
+  | enter(Place, Listed, Few)
+  | confirm_the_rest
+  | skip(Place, Obstacle?)
+  | repair
+  | restock(Listed)
+  | add(Place)
+  | change(Listed, home: Place, extra: Few)
+
+fn Place.locker(self) -> Locker { Locker.from_name(@name) else panic("each place is a locker") }
+
+test "a count that's been entered is shown until it's changed, or that gear is restocked there" (
+  steps: List<Step>,
+) {
+  today = day("2026-06-06")
+  var yacht = Yacht("Thalassa", "Oceanis 40", example_terms())
+  add_gear(edit yacht, today, Gear { ..fenders(), name: "Paddles" })
+  var entered = Map<(Locker, GearId), Int>()
+  for at, step in steps {
+    logged = copy yacht.log.size
+    match step {
+      :enter(place, id, count) => {
+        set_count(edit yacht, place.locker(), id, count)
+        entered[(place.locker(), id)] = count
+      }
+      :confirm_the_rest => lockers_as_expected(edit yacht)
+      :skip(place, reason) => skip_locker(edit yacht, place.locker(), reason)
+      :repair => yacht.repair(today, Repair { part: :keel, is_renewal: false, note: "" })
+      :restock(id) => yacht.restock(today, id, 1)
+      :add(place) =>
+        add_gear(edit yacht, today, Gear { ..fenders(), name: "Spare {at}", home: place.locker() })
+      :change(id, home, extra) => {
+        gear = Gear { ..yacht.terms.inventory[id], home: home.locker(), quantity: 6 + extra }
+        change_gear(edit yacht, today, id, gear)
+      }
+    }
+
+    if yacht.log.get(logged)?.event is some(:restock(added)) {
+      _ = entered.swap_remove((yacht.terms.inventory[added.id].home, added.id))
+    }
+
+    for (locker, id), count in entered { expect shown_contents(yacht, locker).get(id) == count }
+  }
 }

@@ -1,7 +1,7 @@
 // The second step of an inspection: counting the gear, a locker at a time.
 import icons { Icon }
 import ../fleet
-import ../rules/expected { expected_contents, lockers_as_expected, set_count, shown_contents }
+import ../rules/expected { expected_contents, lockers_as_expected, set_count, shown_contents, skip_locker }
 import ../rules/gear { Count, GearId, Locker }
 import ../rules/survey { Obstacle }
 import ../rules/yacht { Yacht }
@@ -42,11 +42,7 @@ view LockerCard(id: Str, yacht: Yacht, locker: Locker) {
   }
 
   fn skip(reason: Obstacle?) {
-    fleet.fill_in(id, it => if reason is some(why) {
-      it.sheet.lockers[locker] = :skipped(why)
-    } else {
-      _ = it.sheet.lockers.swap_remove(locker)
-    })
+    fleet.fill_in(id, it => skip_locker(edit it, locker, reason))
   }
 
   <section
