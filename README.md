@@ -41,6 +41,8 @@ decided:
   second scratch on a scratched part is charged only if it raises the grade.
 - **Old damage and old shortages stand** until a repair or a restock is logged, even if a later
   inspection overlooks them. Editing the gear doesn't clear a shortage.
+- **A repair or a restock in the middle of a departure check** takes back the answer for that part,
+  or for that gear's locker. The locker's other counts are still there, to be confirmed.
 - **Raising the number that she carries** logs the extra pieces as put aboard, unless the log shows
   fewer than she carries, or than she was listed with at her last inspection. Then the restock has
   to be logged by hand. Gear that's taken off the inventory and added again is new, with no history.

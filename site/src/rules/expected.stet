@@ -20,15 +20,23 @@ pub fn expected_contents(yacht: Yacht, locker: Locker) -> Contents {
     return held
   }
 
-  departure = if yacht.charter is some(charter) { charter.departure } else { yacht.sheet }
   var contents = Contents()
   for id, gear in yacht.terms.inventory {
     if gear.home != locker { continue }
-    elsewhere = departure.count_aboard(id) - departure.count_in(locker, id)
-    contents[id] = max(0, in_stock(yacht, id, gear) - elsewhere)
+    contents[id] = max(0, in_stock(yacht, id, gear) - seen_elsewhere(yacht, locker, id))
   }
 
   contents
+}
+
+// How many the departure saw in the other lockers, or has seen so far.
+fn seen_elsewhere(yacht: Yacht, locker: Locker, id: GearId) -> Int {
+  others = Locker.all.filter(other => other != locker)
+  if yacht.charter is some(charter) {
+    others.sum(other => charter.departure.count_in(other, id))
+  } else {
+    others.sum(other => yacht.sheet.entered_in(other).get(id) else 0)
+  }
 }
 
 pub fn parts_as_expected(edit yacht: Yacht) {
@@ -41,30 +49,31 @@ pub fn parts_as_expected(edit yacht: Yacht) {
 
 pub fn lockers_as_expected(edit yacht: Yacht) {
   for locker in Locker.all {
-    if not yacht.sheet.lockers.has(locker) {
-      yacht.sheet.lockers[locker] = :seen(expected_contents(yacht, locker))
-    }
+    if not yacht.sheet.lockers.has(locker) { confirm_locker(edit yacht, locker) }
   }
 }
 
 // The counts that a locker shows: those that were entered, or else those that are expected.
 pub fn shown_contents(yacht: Yacht, locker: Locker) -> Contents {
-  if yacht.sheet.lockers.get(locker) is some(:seen(held)) { return held }
-  expected_contents(yacht, locker)
+  entered = yacht.sheet.entered_in(locker)
+  if yacht.sheet.has_opened(locker) { return entered }
+  var contents = expected_contents(yacht, locker)
+  for id, count in entered { contents[id] = count }
+  contents
+}
+
+pub fn confirm_locker(edit yacht: Yacht, locker: Locker) {
+  yacht.sheet.answer_locker(locker, :seen(shown_contents(yacht, locker)))
 }
 
 // Entering one count marks the locker as opened, with the other counts as they were shown.
 pub fn set_count(edit yacht: Yacht, locker: Locker, id: GearId, count: Count) {
   var contents = shown_contents(yacht, locker)
   contents[id] = count
-  yacht.sheet.lockers[locker] = :seen(contents)
+  yacht.sheet.answer_locker(locker, :seen(contents))
 }
 
 // With no reason, this takes back the locker's answer.
 pub fn skip_locker(edit yacht: Yacht, locker: Locker, reason: Obstacle?) {
-  if reason is some(why) {
-    yacht.sheet.lockers[locker] = :skipped(why)
-  } else {
-    _ = yacht.sheet.lockers.swap_remove(locker)
-  }
+  yacht.sheet.answer_locker(locker, reason.map(why => :skipped(why)))
 }

@@ -42,11 +42,13 @@ type Few = Int where 0 <= it <= 4
 
 test "at a departure, the rest as listed adds only the gear that hasn't been found yet" (
   finds: List<(Locker, Few)>,
+  taken_back: List<Locker>,
 ) {
   var yacht = Yacht("Thalassa", "Oceanis 40", example_terms())
   for (locker, count) in finds { set_count(edit yacht, locker, fender_id, count) }
   found = yacht.sheet.count_aboard(fender_id)
   is_home_counted = yacht.sheet.has_opened(:on_deck)
+  for locker in taken_back { skip_locker(edit yacht, locker, none) }
   lockers_as_expected(edit yacht)
   expect yacht.sheet.count_aboard(fender_id) == if is_home_counted { found } else { max(found, 6) }
 }

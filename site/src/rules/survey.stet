@@ -16,12 +16,14 @@ pub type Answer<T> = seen(T) | skipped(Obstacle)
 pub type Eighths = Int where 0 <= it <= 8
 pub type Contents = Map<GearId, Count>
 
-// Whatever has no answer yet is treated just as if it couldn't be examined.
+// Whatever has no answer yet is treated just as if it couldn't be examined. `set_aside` has the
+// counts of lockers whose answer was taken back, which count for nothing until they're confirmed.
 pub data Survey {
   parts: Map<Part, Answer<Grade>> = Map(),
   notes: Map<Part, Text> = Map(),
   lockers: Map<Locker, Answer<Contents>> = Map(),
   fuel: Answer<Eighths>? = none,
+  set_aside: Map<Locker, Contents> = Map(),
 }
 
 pub fn Survey.grade(self, part: Part) -> Grade? {
@@ -65,6 +67,29 @@ pub fn Survey.has_searched_for(self, gear: Gear) -> Bool {
   }
 
   Locker.all.all(locker => @has_opened(locker) or not gear.fits_in(locker))
+}
+
+// The counts that have been entered for a locker, whether or not they're still its answer.
+pub fn Survey.entered_in(self, locker: Locker) -> Contents {
+  if @lockers.get(locker) is some(:seen(held)) { return held }
+  @set_aside.get(locker) else Contents()
+}
+
+// With no answer, this takes the locker's back.
+pub fn Survey.answer_locker(edit self, locker: Locker, answer: Answer<Contents>?) {
+  if answer is some(:seen(_)) {
+    _ = @set_aside.swap_remove(locker)
+  } else if @has_opened(locker) {
+    @set_aside[locker] = @entered_in(locker)
+  }
+
+  if answer is some(given) { @lockers[locker] = given } else { _ = @lockers.swap_remove(locker) }
+}
+
+// The locker has to be answered again, and only this gear's count in it is forgotten.
+pub fn Survey.ask_for_recount(edit self, locker: Locker, id: GearId) {
+  @answer_locker(locker, none)
+  if edit @set_aside.get(locker) is some(counts) { counts.retain((other, _) => other != id) }
 }
 
 // There's a check for each part and each locker, and one for the fuel.

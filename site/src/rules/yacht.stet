@@ -317,7 +317,7 @@ pub fn Yacht.restock(edit self, today: time.Date, id: GearId, count: Quantity) {
 
   gear = @terms.inventory.get(id) else fail Refusal.unknown_gear
   @record(today, :restock(Restock { id, name: gear.name, count }))
-  _ = @sheet.lockers.swap_remove(gear.home)
+  @sheet.ask_for_recount(gear.home, id)
 }
 
 fn Yacht.record(edit self, day: time.Date, event: Event) {

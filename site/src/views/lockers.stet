@@ -1,7 +1,9 @@
 // The second step of an inspection: counting the gear, a locker at a time.
 import icons { Icon }
 import ../fleet
-import ../rules/expected { expected_contents, lockers_as_expected, set_count, shown_contents, skip_locker }
+import ../rules/expected {
+  confirm_locker, expected_contents, lockers_as_expected, set_count, shown_contents, skip_locker,
+}
 import ../rules/gear { Count, GearId, Locker }
 import ../rules/survey { Obstacle }
 import ../rules/yacht { Yacht }
@@ -37,7 +39,7 @@ view LockerCard(id: Str, yacht: Yacht, locker: Locker) {
   }
 
   fn confirm() {
-    fleet.fill_in(id, it => it.sheet.lockers[locker] = :seen(shown_contents(it, locker)))
+    fleet.fill_in(id, it => confirm_locker(edit it, locker))
     Window.focus("locker-{locker.name}")
   }
 
