@@ -76,3 +76,15 @@ test "carrying more of something that's short doesn't clear the shortage" {
   tab.click("Condition")
   expect tab.is_visible("Boathook: 0 of 2")
 }
+
+// A checker couldn't tell the two lines apart, so a fender that had only moved would be missing.
+test "two lines of gear can't have the same name" {
+  tab = open_tab("/yachts/kalypso?section=inventory")
+  tab.click(each("Add gear", "Edit Kedge anchor"))
+  tab.type("Name", "fenders")
+  tab.type("Euros each, new", "55")
+  tab.click("Save")
+  expect tab.texts(role(:alert)) == [
+    "She already has gear of that name. Raise its number, or give this a name that sets it apart.",
+  ]
+}
