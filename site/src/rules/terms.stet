@@ -1,5 +1,6 @@
 // What a base sets for each yacht: her particulars, her inventory and her prices.
 import time
+import unicode
 import ./gear { Gear, GearId }
 import ./money { Price }
 import ./parts { Part }
@@ -25,6 +26,19 @@ pub fn Terms.price_of(self, part: Part) -> Price {
 
 // Otherwise new gear would take the place of some that's listed.
 pub fn Terms.is_next_id_free(self) -> Bool { @inventory.all((id, _) => id < @next_gear_id) }
+
+// Whether a line has been given a name that another has. A checker goes by the name, so gear that
+// had only moved could be counted under the wrong line. A saved yacht may have such a pair already.
+pub fn Terms.repeats_a_name(self, was: Terms) -> Bool {
+  @inventory.any((id, gear) => {
+    was.inventory.get(id)?.name != gear.name
+      and @inventory.any(
+        (other_id, other) => other_id != id and is_same_name(other.name, gear.name)
+      )
+  })
+}
+
+pub fn is_same_name(a: Str, b: Str) -> Bool { unicode.name_key(a) == unicode.name_key(b) }
 
 // An id is never used again, since the log may still have counts under it.
 pub fn Terms.add_gear(edit self, gear: Gear) -> ignorable GearId {

@@ -55,6 +55,8 @@ pub type Yacht {
   claim every method {
     if old @charter is not none { identical(@terms, old @terms) }
   }
+  // Nor does any list the same gear twice.
+  claim every method { not @terms.repeats_a_name(old @terms) }
 
 pub Yacht is Json
 
