@@ -48,6 +48,7 @@ decided:
   to be logged by hand. Gear that's taken off the inventory and added again is new, with no history.
 - **A crew answers for no more than she carries,** even if their departure counted more. So a spare
   has to be on the inventory before its loss can be charged.
+- **No line of gear can be given another's name,** in capitals or not, since a checker goes by it.
 - **Nothing is charged or held for what couldn't be examined at the return.** Gear isn't missing
   while a locker that could hold it is shut. Bulky gear can't be in a drawer or the chart table.
 - **Age** takes a price down evenly over the thing's life, to a fifth. It's counted in whole months,
@@ -107,6 +108,7 @@ grade from a sheet or which lockers can hold what, each have a claim of their ow
 - A change to one line of the inventory leaves the other lines, and the log's counts of them, as
   they were. It logs only new gear, or a rise in gear that isn't short, so no edit adds to the count
   of gear that's short.
+- No change gives a line of gear the name of another. Two that were saved with one name stay so.
 - Whatever the page does to a yacht leaves her passing the checks that are made when she's read.
 
 The proofs are about one yacht, and stop where she's removed or replaced from a backup. They say

@@ -4,7 +4,7 @@ import ./gear { Gear, GearId, Quantity }
 import ./log { Entry, Restock, fewest_on_record, restock_adds_to_record }
 import ./money { Price }
 import ./parts { Part }
-import ./terms { Terms }
+import ./terms { Terms, is_same_name }
 import ./yacht { Refusal, Yacht }
 
 // A refit may touch her terms, her log and a half-done departure check, and nothing else.
@@ -33,10 +33,15 @@ spec fn put_aboard(day: time.Date, id: GearId, gear: Gear, count: Quantity) -> E
   Entry { day, event: :restock(Restock { id, name: gear.name, count }) }
 }
 
+spec fn is_name_free(terms: Terms, id: GearId, name: Str) -> Bool {
+  every other, gear in terms.inventory { other == id or not is_same_name(gear.name, name) }
+}
+
 // New gear is logged as a restock, since the earlier inspections all counted none of it.
 pub fn add_gear(edit yacht: Yacht, today: time.Date, gear: Gear) {
   spec was = old yacht
-  claim fails == was.is_on_charter()
+  claim succeeds
+    == (not was.is_on_charter() and is_name_free(was.terms, was.terms.next_gear_id, gear.name))
   claim if fails { identical(yacht, was) }
   claim if succeeds {
     id = was.terms.next_gear_id
@@ -59,7 +64,10 @@ pub fn add_gear(edit yacht: Yacht, today: time.Date, gear: Gear) {
 // then put back would wipe out the shortage.
 pub fn change_gear(edit yacht: Yacht, today: time.Date, id: GearId, gear: Gear) {
   spec was = old yacht
-  claim succeeds == (not was.is_on_charter() and was.terms.inventory.has(id))
+  claim succeeds
+    == (not was.is_on_charter()
+      and was.terms.inventory.get(id) is some(listed)
+      and (gear.name == listed.name or is_name_free(was.terms, id, gear.name)))
   claim if fails { identical(yacht, was) }
   claim if succeeds {
     yacht.terms.inventory.get(id) == gear

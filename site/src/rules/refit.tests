@@ -1,5 +1,5 @@
 import ./expected { in_stock }
-import ./helpers { day, fenders }
+import ./helpers { day, example_terms, fenders }
 import ./sample { sample_fleet }
 
 test "gear that's added or increased isn't taken for an old shortage" {
@@ -17,7 +17,7 @@ test "gear that's been removed can't be changed, and its id isn't used again" {
   today = day("2026-06-13")
   var kalypso = copy sample_fleet(today)[2]
   remove_gear(edit kalypso, 16)
-  add_gear(edit kalypso, today, fenders())
+  add_gear(edit kalypso, today, Gear { ..fenders(), name: "Towels" })
   expect change_gear(edit kalypso, today, 16, fenders()) fails Refusal.unknown_gear
 }
 
@@ -34,4 +34,16 @@ test "a number that's changed and put back leaves a shortage on record, until it
   kalypso.restock(today, 2, 1)
   change_gear(edit kalypso, today, 2, three)
   expect in_stock(kalypso, 2, three) == 3
+}
+
+test "a yacht that was saved with one name twice can still be refitted, and put right" {
+  today = day("2026-06-13")
+  var terms = example_terms()
+  terms.add_gear(fenders())
+  var yacht = Yacht("Thalassa", "Oceanis 40", terms)
+  set_part_price(edit yacht, :keel, 100)
+  change_gear(edit yacht, today, 2, Gear { ..fenders(), price: 60 })
+  change_gear(edit yacht, today, 2, Gear { ..fenders(), name: "Μπαλόνια" })
+  expect add_gear(edit yacht, today, Gear { ..fenders(), name: "ΜΠΑΛΌΝΙΑ" }) fails Refusal.same_name
+  expect yacht.terms.inventory.map((_, gear) => gear.name) == ["Fenders", "Μπαλόνια"]
 }

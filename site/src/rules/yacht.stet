@@ -67,6 +67,7 @@ pub table Refusal | message: Str {
   unsigned        | "Both the checker and the skipper have to be named."
   changed         | "The statement has just changed. Read it again before signing."
   unknown_gear    | "That's no longer on the inventory."
+  same_name       | "She already has gear of that name. Raise its number, or give this a name that sets it apart."
 }
 
 pub fn Yacht.new(name: Str, model: Str, terms: Terms) -> Yacht {
@@ -332,9 +333,10 @@ fn Yacht.record(edit self, day: time.Date, event: Event) {
 // The prices and the inventory that a crew left with are the ones that they're judged by.
 pub fn Yacht.set_terms(edit self, terms: Terms) {
   require terms.is_next_id_free()
-  claim fails == (old self).is_on_charter()
+  claim fails == ((old self).is_on_charter() or terms.repeats_a_name(old @terms))
   claim if fails { identical(self, old self) } else { identical(self, Yacht { ..old self, terms }) }
 
   if @is_on_charter() { fail Refusal.on_charter }
+  if terms.repeats_a_name(@terms) { fail Refusal.same_name }
   @terms = terms
 }
