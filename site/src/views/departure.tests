@@ -52,3 +52,24 @@ test "she can't leave half checked, with no skipper, or with no deposit" {
   tab.click("Quay")
   expect tab.is_visible("Go on checking Kalypso")
 }
+
+test "an answer that's changed in another tab stops the signing" {
+  tab = open_tab("/yachts/kalypso/check")
+  tab.click("Galley")
+  tab.click("Moderate")
+  check_all_but_the_keel(tab)
+  tab.click("Sign her out")
+  tab.type("Skipper's name", "Sam Reyes")
+  tab.type("Checker's name", "Nikos")
+  other = open_tab("/yachts/kalypso/check")
+  other.click("Galley")
+  other.click("Sound")
+  tab.click("Sign")
+  expect tab.texts(role(:alert)) == ["The check has just changed. Read it again before signing."]
+  tab.click("Cancel")
+  tab.click("Sign her out")
+  tab.type("Skipper's name", "Sam Reyes")
+  tab.type("Checker's name", "Nikos")
+  tab.click("Sign")
+  expect tab.is_visible("Check Kalypso in")
+}
