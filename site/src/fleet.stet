@@ -7,6 +7,7 @@ import ./rules/log { Signers }
 import ./rules/money { Price }
 import ./rules/sample { sample_fleet }
 import ./rules/statement { Statement }
+import ./rules/survey { Survey }
 import ./rules/yacht { Yacht }
 
 live store = storage.records<Yacht>("yachts")
@@ -52,9 +53,9 @@ pub fn sign_back(id: Str, shown: Statement, signers: Signers) -> Size {
   position
 }
 
-pub fn sign_out(id: Str, signers: Signers, deposit: Price) {
+pub fn sign_out(id: Str, shown: Survey, signers: Signers, deposit: Price) {
   day = today()
-  change(id, yacht => yacht.sign_out(day, signers, deposit))
+  change(id, yacht => yacht.sign_out(day, shown, signers, deposit))
   @last_checker.set(signers.checker)
 }
 

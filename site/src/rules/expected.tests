@@ -7,7 +7,7 @@ fn gone_with(departure: Survey) -> Yacht {
   var yacht = Yacht("Thalassa", "Oceanis 40", example_terms())
   yacht.sheet = departure
   yacht.sheet.skip_the_rest()
-  yacht.sign_out(day("2026-06-06"), signers(), 2000)
+  yacht.sign_out(day("2026-06-06"), copy yacht.sheet, signers(), 2000)
   yacht
 }
 

@@ -21,16 +21,16 @@ fn sign_back(edit yacht: Yacht, today: Str) {
 fn saved() -> Text {
   var yacht = Yacht("Thalassa", "Oceanis 40", example_terms())
   inspect(edit yacht, :wear, 6, 7)
-  yacht.sign_out(day("2026-06-06"), signers(), 2000)
+  yacht.sign_out(day("2026-06-06"), copy yacht.sheet, signers(), 2000)
   inspect(edit yacht, :light, 5, 3)
   yacht.object(:part(:keel), "We never touched bottom.")
   sign_back(edit yacht, "2026-06-13")
   inspect(edit yacht, :sound, 5, 8)
-  yacht.sign_out(day("2026-06-20"), signers(), 2000)
+  yacht.sign_out(day("2026-06-20"), copy yacht.sheet, signers(), 2000)
   inspect(edit yacht, :moderate, 5, 8)
   sign_back(edit yacht, "2026-06-27")
   inspect(edit yacht, :sound, 5, 8)
-  yacht.sign_out(day("2026-07-04"), signers(), 2000)
+  yacht.sign_out(day("2026-07-04"), copy yacht.sheet, signers(), 2000)
   json.encode(yacht)
 }
 

@@ -123,7 +123,7 @@ fn finish_sheet(edit yacht: Yacht) {
 
 fn leave(edit yacht: Yacht, day: time.Date, skipper: Str) {
   finish_sheet(edit yacht)
-  yacht.sign_out(day, Signers { checker, skipper }, copy yacht.terms.deposit)
+  yacht.sign_out(day, copy yacht.sheet, Signers { checker, skipper }, copy yacht.terms.deposit)
 }
 
 fn come_back(edit yacht: Yacht, day: time.Date) {

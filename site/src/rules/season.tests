@@ -156,7 +156,7 @@ const subjects: List<Subject> = [:part(:keel), :gear(fender_id), :fuel]
 // Returns the statement that was signed, and what should have been on it.
 fn Season.charter(edit self, week: Week) -> (Statement, List<Int>) {
   taken = @inspect(week.departure)
-  @yacht.sign_out(@today(), signers(), 2000)
+  @yacht.sign_out(@today(), copy @yacht.sheet, signers(), 2000)
   @put_on_record(week.departure, taken.sum())
   @sail(week)
   found = @inspect(week.back)

@@ -144,9 +144,20 @@ pub spec fn Yacht.sheet_as_signed(
   }
 }
 
-pub fn Yacht.sign_out(edit self, today: time.Date, signers: Signers, deposit: Price) {
+// Signs the departure, if `shown` is still what her sheet says.
+pub fn Yacht.sign_out(
+  edit self,
+  today: time.Date,
+  shown: Survey,
+  signers: Signers,
+  deposit: Price,
+) {
   spec was = old self
-  claim succeeds == (was.charter is none and was.sheet.is_complete() and signers.are_named())
+  claim succeeds
+    == (was.charter is none
+      and was.sheet == shown
+      and was.sheet.is_complete()
+      and signers.are_named())
   claim if fails { identical(self, was) }
 
   // The sheet goes into the log, and is what this crew is judged by. Their return starts blank.

@@ -11,7 +11,7 @@ fn Yacht.inspect(edit self, keel: Grade, fenders: Int) {
 
 fn Yacht.leave(edit self, keel: Grade = :sound, fenders: Int = 6) {
   @inspect(keel, fenders)
-  @sign_out(day("2026-06-06"), signers(), 2000)
+  @sign_out(day("2026-06-06"), copy @sheet, signers(), 2000)
 }
 
 fn Yacht.shown(self) -> Statement { @draft(day("2026-06-13")) else panic("she's in port") }
@@ -41,10 +41,11 @@ test "only one crew pays for the same damage, until it's been put right" {
 
 test "nothing is signed half done, without names, or twice" {
   var yacht = new_yacht()
-  expect yacht.sign_out(day("2026-06-06"), signers(), 2000) fails Refusal.unfinished
+  expect yacht.sign_out(day("2026-06-06"), Survey {}, signers(), 2000) fails Refusal.unfinished
   yacht.inspect(:sound, 6)
   expect yacht.sign_out(
     day("2026-06-06"),
+    copy yacht.sheet,
     Signers { checker: "Eleni", skipper: " " },
     2000,
   ) fails Refusal.unsigned

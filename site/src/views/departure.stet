@@ -41,6 +41,8 @@ pub view Departure(id: Str, yacht: Yacht) {
 }
 
 view SignOut(id: Str, yacht: Yacht, on.close) {
+  // What's signed is the sheet as it was when the dialog opened.
+  var shown = yacht.sheet
   var skipper = ""
   var deposit: Price? = yacht.terms.deposit
   var problem: Text? = none
@@ -51,7 +53,7 @@ view SignOut(id: Str, yacht: Yacht, on.close) {
       return
     }
 
-    fleet.sign_out(id, signers, amount) catch refusal {
+    fleet.sign_out(id, @shown, signers, amount) catch refusal {
       @problem = refusal.message
       return
     }
