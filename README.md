@@ -100,8 +100,8 @@ grade from a sheet or which lockers can hold what, each have a claim of their ow
 
 - Signing her out logs the sheet that her crew is then judged by. Signing her back logs the sheet
   that was judged, keeps its statement and ends the charter. Each goes through exactly when it's her
-  next step, the sheet is complete, both signers are named and, for a return, the statement is still
-  the one that was shown.
+  next step, the sheet is complete, both signers are named, and the departure's sheet or the
+  return's statement is still the one that was shown.
 - A repair or a restock logs just the entry that was asked for. Objecting, making remarks, settling
   and setting prices log nothing. A refusal changes nothing.
 - The log only grows. While she's on charter, her log, inventory and prices stay as they are.
@@ -116,7 +116,7 @@ nothing of a number that's too large for 64 bits, which the forms' limits rule o
 
 ## What's checked as it runs
 
-- At each signing of a return, that the statement is the one that was shown.
+- At each signing, that the departure's sheet or the return's statement is the one that was shown.
 - Whenever a yacht is made or her terms are set, that the next id for gear isn't in use.
 - Whenever a yacht is read, from a backup or from storage: that her charter matches her last
   departure, that each return follows a departure and has its own statement, that no line is

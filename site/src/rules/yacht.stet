@@ -66,6 +66,7 @@ pub table Refusal | message: Str {
   unfinished      | "Every check needs an answer before anyone signs."
   unsigned        | "Both the checker and the skipper have to be named."
   changed         | "The statement has just changed. Read it again before signing."
+  sheet_changed   | "The check has just changed. Read it again before signing."
   unknown_gear    | "That's no longer on the inventory."
   same_name       | "She already has gear of that name. Raise its number, or give this a name that sets it apart."
 }
@@ -170,6 +171,7 @@ pub fn Yacht.sign_out(
   if @is_on_charter() { fail Refusal.on_charter }
   if not @sheet.is_complete() { fail Refusal.unfinished }
   if not signers.are_named() { fail Refusal.unsigned }
+  if @sheet != shown { fail Refusal.sheet_changed }
   survey = replace(edit @sheet, Survey {})
   inspection = Inspection { occasion: :departure, survey, inventory: @terms.inventory, signers }
   @log.push(Entry { day: today, event: :inspection(inspection) })
