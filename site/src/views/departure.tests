@@ -73,3 +73,19 @@ test "an answer that's changed in another tab stops the signing" {
   tab.click("Sign")
   expect tab.is_visible("Check Kalypso in")
 }
+
+test "what the skipper signs has each reason for not examining something, and its note" {
+  tab = open_tab("/yachts/kalypso/check")
+  tab.click("Keel")
+  tab.type("Note", "The last crew reported a grounding")
+  tab.click("Keel")
+  check_all_but_the_keel(tab)
+  tab.visit("/yachts/kalypso/check?step=fuel")
+  tab.type("Why the fuel couldn't be examined", "Gauge not working")
+  tab.click("Next: Review")
+  expect tab.texts(css("dd"))[2..] == [
+    "Keel: no diver, “The last crew reported a grounding”",
+    "Fuel: gauge not working",
+    "Not read",
+  ]
+}
