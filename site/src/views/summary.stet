@@ -1,7 +1,7 @@
 // One inspection in brief: whatever wasn't simply in order.
 import ../rules/gear { Gear, GearId, Locker }
 import ../rules/parts { Part }
-import ../rules/survey { Obstacle, Survey }
+import ../rules/survey { Answer, Survey }
 import ../rules/wording { level }
 import ./answers { obstacle_in }
 
@@ -29,10 +29,8 @@ view Fact(name: Str, items: [Text], otherwise: Str) {
 fn marks(survey: Survey) -> List<Text> {
   Part.all.filter_map(part => {
     grade = try survey.grade(part)
-    note = (survey.notes.get(part) else "").trim()
-    if grade == :sound and note.is_empty() { return none }
-    mark = "{part.label}: {grade.label.lower_ascii()}"
-    if note.is_empty() { mark } else { "{mark}, “{note}”" }
+    if grade == :sound and (survey.notes.get(part) else "").is_blank() { return none }
+    with_note("{part.label}: {grade.label.lower_ascii()}", survey, part)
   })
 }
 
@@ -50,9 +48,19 @@ fn shortages(survey: Survey, inventory: Map<GearId, Gear>) -> List<Text> {
 }
 
 fn unexamined(survey: Survey) -> List<Text> {
-  parts = Part.all.filter_map(part => because(part.label, try obstacle_in(survey.parts.get(part))))
-  lockers = Locker.all.filter_map(it => because(it.label, try obstacle_in(survey.lockers.get(it))))
-  parts + lockers
+  parts = Part.all.filter_map(part => {
+    with_note(try why_not(part.label, survey.parts.get(part)), survey, part)
+  })
+
+  lockers = Locker.all.filter_map(locker => why_not(locker.label, survey.lockers.get(locker)))
+  parts + lockers + if why_not("Fuel", survey.fuel) is some(words) { [words] } else { [] }
 }
 
-fn because(what: Str, obstacle: Obstacle) -> Text? { "{what}: {obstacle.label.lower_ascii()}" }
+fn why_not<T>(what: Str, answer: read Answer<T>?) -> Text? {
+  "{what}: {(try obstacle_in(answer)).label.lower_ascii()}"
+}
+
+fn with_note(words: Str, survey: Survey, part: Part) -> Text {
+  note = (survey.notes.get(part) else "").trim()
+  if note.is_empty() { words } else { "{words}, “{note}”" }
+}
