@@ -82,7 +82,9 @@ pub view GearForm(id: Str, gear_id: GearId?, gear: Gear, on.close) {
       <label>"Bought on" <input type="date" value={edit @bought}/></label>
       <label>"Life in years" <input inputmode="numeric" value={edit @life}/></label>
     </div>
-    if gear_id is not none and @quantity is some(wanted) and wanted > gear.quantity {
+    if gear_id is none {
+      <p class="muted">"These are logged as put aboard, so a crew can be charged for them."</p>
+    } else if @quantity is some(wanted) and wanted > gear.quantity {
       <p class="muted">
         "The extra pieces are logged as put aboard, unless some are already short. Then log a restock."
       </p>

@@ -20,6 +20,7 @@ test "the inventory shows what each piece is worth today" {
 test "new gear has to be described in full, and is then expected in its locker" {
   tab = open_tab("/yachts/kalypso?section=inventory")
   tab.click("Add gear")
+  expect tab.has_text(css("dialog"), "These are logged as put aboard")
   tab.type("Name", "Paddleboard")
   tab.click("Save")
   expect tab.texts(role(:alert)) == ["Fill in every field."]
