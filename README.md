@@ -15,6 +15,27 @@ been tried only in Chromium.
 Serve site/dist at the top of a site, with index.html as the answer to any other path, since each
 screen has its own address.
 
+## Questions for the owner
+
+The brief doesn't settle these. In the first four, a crew can pay for something that wasn't theirs.
+
+1. **Should refuelling be logged?** Fuel goes by the two readings alone. If she comes back at ¾,
+   isn't refuelled and is signed out as full, both crews pay for that quarter. Logging it would stop
+   that, at the cost of one more step each Saturday.
+2. **Should gear that's removed and added again keep its history?** It's logged as put aboard. If it
+   wasn't, and the departure overlooks that, a second crew pays for it. It could be matched by name,
+   and stay short until it's restocked.
+3. **Can a signed charge be refunded?** Only a disputed one can be lowered, so gear that turns up
+   aboard after the signing stays charged. A deposit that was mistyped at departure stays too.
+4. **Does a note at departure count as a record of damage?** Only the grade does. The form warns
+   about a note on a part that's graded sound or worn, but damage there is still charged.
+5. **Should a crew answer for spares that aren't on the inventory?** They don't, since the summary
+   that they sign wouldn't show them. It could list them, and then they could be charged.
+6. **Should a statement keep the name that she had then?** Its heading has her present name and
+   model, so renaming her changes that on a reprint.
+7. **Does a backup have to be proof against editing?** It isn't, for amounts and deposits. That would
+   take a key that the person editing it doesn't have, and so a server or a password.
+
 ## Using it
 
 A first visit has three sample yachts. Thalassa is in the middle of her inspection, so start there.
@@ -59,7 +80,8 @@ decided:
   held, and anything beyond it is waived. A dispute is settled once, for at most what was claimed.
 - **While she's on charter,** her log, inventory and prices are locked.
 - **A backup that contradicts itself** is refused whole. A yacht that does so in the browser's
-  storage is left off the quay, with a warning.
+  storage is left off the quay, with a warning. She's left out of new backups too, and restoring one
+  that has her replaces her.
 
 ## What's proved
 
@@ -83,7 +105,8 @@ grade from a sheet or which lockers can hold what, each have a claim of their ow
 - Two crews don't pay for one loss. Once a return is in the log, a later crew pays only for damage
   beyond the grade that it shows, until that part is repaired. After a charge for gear, a later crew
   answers for no more than was brought back and restocked since. That holds whatever their departure
-  overlooks. It doesn't cover fuel, or a repair or a restock that was logged and never done.
+  overlooks. It doesn't cover fuel, gear that's removed and added again, or a repair or a restock
+  that was logged and never done.
 
 **What's signed:**
 
@@ -94,7 +117,7 @@ grade from a sheet or which lockers can hold what, each have a claim of their ow
   isn't charged, and is held as far as the deposit goes. The crew never loses more than the findings
   come to.
 - An open dispute can be settled, once, for at most what was claimed. That never lowers the refund,
-  and nothing else on a signed statement ever changes.
+  and nothing else that's saved with a signed statement ever changes. Her name isn't saved with it.
 
 **What's recorded:**
 
@@ -132,8 +155,10 @@ already showed short. Such a statement still adds up to its deposit.
 - Whole seasons. Drawn weeks of careless checks, losses, repairs, restocks and edits of the gear are
   compared with a plain model, to the cent, and with what was really lost.
 - Which name a line gets, such as new or worsened, or wear or found elsewhere, and all of its words.
-- That a name isn't blank, the counts that a locker starts with, and the answers that a repair or a
-  restock takes back from a half-done check.
+- That a name isn't blank, and which two names of gear count as the same.
+- The counts that a locker starts with, the answers that a repair or a restock takes back from a
+  half-done check, and that the other counts are kept. A departure that's confirmed as listed is
+  judged by those counts.
 - That a yacht reads back as she was saved, and that edited backups are refused.
 - All that the page shows and does, including what it passes to the rules. Page tests read back its
   figures, lists and drawings, and try reloads, two tabs at once, mistakes in forms, backups, a
