@@ -15,27 +15,6 @@ been tried only in Chromium.
 Serve site/dist at the top of a site, with index.html as the answer to any other path, since each
 screen has its own address.
 
-## Questions for the owner
-
-The brief doesn't settle these. In the first four, a crew can pay for something that wasn't theirs.
-
-1. **Should refuelling be logged?** Fuel goes by the two readings alone. If she comes back at ¾,
-   isn't refuelled and is signed out as full, both crews pay for that quarter. Logging it would stop
-   that, at the cost of one more step each Saturday.
-2. **Should gear that's removed and added again keep its history?** It's logged as put aboard. If it
-   wasn't, and the departure overlooks that, a second crew pays for it. It could be matched by name,
-   and stay short until it's restocked.
-3. **Can a signed charge be refunded?** Only a disputed one can be lowered, so gear that turns up
-   aboard after the signing stays charged. A deposit that was mistyped at departure stays too.
-4. **Does a note at departure count as a record of damage?** Only the grade does. The form warns
-   about a note on a part that's graded sound or worn, but damage there is still charged.
-5. **Should a crew answer for spares that aren't on the inventory?** They don't, since the summary
-   that they sign wouldn't show them. It could list them, and then they could be charged.
-6. **Should a statement keep the name that she had then?** Its heading has her present name and
-   model, so renaming her changes that on a reprint.
-7. **Does a backup have to be proof against editing?** It isn't, for amounts and deposits. That would
-   take a key that the person editing it doesn't have, and so a server or a password.
-
 ## Using it
 
 A first visit has three sample yachts. Thalassa is in the middle of her inspection, so start there.
@@ -75,13 +54,15 @@ decided:
 - **Age** takes a price down evenly over the thing's life, to a fifth. It's counted in whole months,
   on the day that she left. Renewing a part starts its age again, and restocking gear doesn't.
 - **Fuel** is owed back to the level that she left with, in whole litres. It goes by the two
-  readings alone, since refuelling isn't logged. All rounding is down.
+  readings alone. Refuelling isn't logged, since the skipper signs for the gauge, so a departure that
+  overreads it bills that crew for the difference. All rounding is down.
 - **The deposit is the limit.** Undisputed charges come out of it first, then what's disputed is
   held, and anything beyond it is waived. A dispute is settled once, for at most what was claimed.
+  An undisputed charge can't be lowered once it's signed, even if the gear turns up.
 - **While she's on charter,** her log, inventory and prices are locked.
 - **A backup that contradicts itself** is refused whole. A yacht that does so in the browser's
   storage is left off the quay, with a warning. She's left out of new backups too, and restoring one
-  that has her replaces her.
+  that has her replaces her. A backup isn't proof against editing.
 
 ## What's proved
 
