@@ -2,6 +2,9 @@ import test_tabs { BrowserTab, css, open_tab }
 
 with test_tabs
 
+// The samples Meltemi and Kalypso, from the last release that couldn't correct a deposit.
+const old_backup: [u8] = embed "backups/before_corrections.json"
+
 fn restore_from(tab: BrowserTab, bytes: [u8]) {
   tab.add_file("backup.json", "application/json", bytes)
   tab.click("Restore a backup")
@@ -85,4 +88,24 @@ test "a yacht that the base added is restored under her own id" {
   phone.click("Restore")
   phone.visit(address)
   expect phone.texts(css("h1")) == ["Argo"]
+}
+
+test "an earlier release's yachts open with their amounts, from a backup or from storage" {
+  tab = open_tab("/")
+  if each(true, false) {
+    restore_from(tab, old_backup)
+    tab.click("Restore")
+    expect tab.is_visible("Restored 2 yachts.")
+  } else {
+    for id in ["meltemi", "kalypso"] {
+      tab.store_file("yachts/{id}", json.parse(old_backup).at("yachts").at(id).json())
+    }
+  }
+
+  tab.visit("/yachts/kalypso/statements/1")
+  expect tab.texts(css(".paper dd")) == ["€92.00", "€460.80", "€1,447.20", "€2,000.00"]
+  tab.visit("/yachts/meltemi/statements/1")
+  expect tab.texts(css(".paper dd")) == ["€162.00", "€0.00", "€2,838.00", "€3,000.00"]
+  tab.visit("/yachts/meltemi/check?step=signing")
+  expect tab.texts(css(".paper dd")) == ["€0.00", "€0.00", "€3,000.00", "€3,000.00"]
 }
