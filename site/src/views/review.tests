@@ -1,9 +1,11 @@
-import test_tabs { css, open_tab }
+import test_tabs { BrowserTab, css, open_tab }
+import ./helpers { count_on_deck, finish_check, sign_handback, sign_out }
 
 with test_tabs
 
 // The figures are charged, held, refund and deposit. sample.tests works out Thalassa's lines.
 const figures = css(".paper dd")
+const corrections = css(".corrections li")
 
 test "the statement lists each charge, and what was let off" {
   tab = open_tab("/yachts/thalassa/check?step=signing")
@@ -48,4 +50,32 @@ test "the running figures follow the inspection, and stop at the deposit" {
   for step in ["Next: Gear", "Next: Fuel", "Next: Review"] { tab.click(step) }
   expect tab.texts(css(".waived"))
     == ["A further €720.00 is beyond the deposit, and isn't charged."]
+}
+
+fn correct(tab: BrowserTab, amount: Str, reason: Str, name: Str = "Nikos") {
+  tab.click("Correct the deposit")
+  tab.type("Deposit in euros", amount)
+  tab.type("Reason", reason)
+  tab.type("Corrected by", name)
+  tab.click("Correct it")
+}
+
+// Kalypso's dinghy is worth 80% of 1,100.
+test "a mistyped deposit can be corrected until the handback is signed" {
+  tab = open_tab("/")
+  sign_out(tab, "kalypso", deposit: "200")
+  count_on_deck(tab, "kalypso", "Dinghy", 0)
+  finish_check(tab, "kalypso")
+  expect tab.texts(figures) == ["€200.00", "€0.00", "€0.00", "€200.00"]
+  expect tab.texts(css(".waived"))
+    == ["A further €680.00 is beyond the deposit, and isn't charged."]
+  correct(tab, "2000", "Typed a zero too few")
+  for is_signed in [false, true] {
+    if is_signed { sign_handback(tab) }
+    expect tab.texts(figures) == ["€880.00", "€0.00", "€1,120.00", "€2,000.00"]
+    expect tab.count(css(".waived")) == 0
+    expect tab.texts(corrections)
+      == ["€200.00 to €2,000.00 1 Mar 2027, by Nikos: “Typed a zero too few”"]
+    expect tab.is_visible("Correct the deposit") == not is_signed
+  }
 }

@@ -1,0 +1,35 @@
+// Steps that the page's tests share.
+import test_tabs { BrowserTab }
+
+// Whatever has no answer yet is as before, or as listed, with a full tank. This ends at the review.
+pub fn finish_check(tab: BrowserTab, id: Str) {
+  tab.visit("/yachts/{id}/check")
+  tab.click("I've seen the rest, and they're as before")
+  tab.click("Next: Gear")
+  tab.click("I've counted the rest, and they're as listed")
+  tab.click("Next: Fuel")
+  tab.click("Full")
+  tab.click("Next: Review")
+}
+
+pub fn sign_out(tab: BrowserTab, id: Str, deposit: Str? = none) {
+  finish_check(tab, id)
+  tab.click("Sign her out")
+  tab.type("Skipper's name", "Sam Reyes")
+  if deposit is some(amount) { tab.type("Deposit in euros", amount) }
+  tab.type("Checker's name", "Eleni")
+  tab.click("Sign")
+}
+
+// From the review, to the signed statement.
+pub fn sign_handback(tab: BrowserTab) {
+  tab.click("Sign the handback")
+  tab.type("Checker's name", "Eleni")
+  tab.click("Sign")
+}
+
+pub fn count_on_deck(tab: BrowserTab, id: Str, gear: Str, count: Int) {
+  tab.visit("/yachts/{id}/check?step=lockers")
+  tab.type("{gear}, On deck", "{count}")
+  tab.press("enter")
+}
