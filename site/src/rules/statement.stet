@@ -1,5 +1,6 @@
 // The deposit statement: its lines, the skipper's objections, and how the deposit is divided.
 import time
+import ./corrections { Correction }
 import ./finding { Finding }
 import ./money { Amount, Price }
 
@@ -64,11 +65,13 @@ pub fn settle(deposit: Price, lines: [Line]) -> Settlement {
   Settlement { deposit, charged, held, refund, waived: owed + in_dispute - charged - held }
 }
 
+// `deposit` is the amount as last corrected.
 pub data Statement {
   skipper: Text,
   left_on: time.Date,
   returned_on: time.Date,
   deposit: Price,
+  corrections: List<Correction> = [],
   lines: List<Line>,
   remarks: Text,
 }

@@ -3,6 +3,7 @@ import json { Json }
 import time
 import ./assessment { are_fair, is_crews_doing, lines_for }
 import ./comparison { Comparison }
+import ./corrections { Correction, lead_to }
 import ./finding { Subject }
 import ./gear { GearId, Quantity }
 import ./integrity {
@@ -14,10 +15,11 @@ import ./statement { BadAgreement, Statement, are_kept }
 import ./survey { Survey }
 import ./terms { Terms }
 
-// `started` is when the return inspection began.
+// `deposit` is the amount as last corrected, and `started` is when the return inspection began.
 pub data Charter {
   skipper: Text,
   deposit: Price,
+  corrections: List<Correction> = [],
   left_on: time.Date,
   departure: Survey,
   objections: Map<Subject, Text> = Map(),
@@ -48,6 +50,8 @@ pub type Yacht {
   }
   claim is_accounted_for(@log, @statements)
   claim @terms.is_next_id_free()
+  claim if @charter is some(charter) { lead_to(charter.corrections, charter.deposit) }
+  claim every statement in @statements { lead_to(statement.corrections, statement.deposit) }
   // No method rewrites the log or a signed statement, or changes the terms that a crew is out on.
   claim every method {
     @log.starts_with(old @log) and are_kept(old @statements, @statements)
@@ -106,6 +110,7 @@ pub spec fn Yacht.is_right_statement(self, statement: Statement) -> Bool {
     and statement.skipper == charter.skipper
     and statement.left_on == charter.left_on
     and statement.deposit == charter.deposit
+    and statement.corrections == charter.corrections
     and statement.remarks == charter.remarks.trim()
     and are_fair(statement.lines, comparison, charter.objections)
 }
@@ -243,6 +248,32 @@ pub fn Yacht.signers_of(self, statement: Size) -> Signers? {
   }
 
   none
+}
+
+pub fn Yacht.correct_deposit(
+  edit self,
+  today: time.Date,
+  deposit: Price,
+  reason: Str,
+  corrected_by: Str,
+) {
+  claim succeeds
+    == (old @charter is some(was)
+      and deposit != was.deposit
+      and not reason.is_blank()
+      and not corrected_by.is_blank())
+  claim if fails { identical(self, old self) }
+
+  // It goes after the earlier corrections, and nothing but the deposit changes with it.
+  claim if succeeds and old @charter is some(was) {
+    made = Correction { day: today, from: was.deposit, to: deposit, reason, corrected_by }
+    @charter is some(now)
+      and identical(now.corrections, was.corrections + [made])
+      and identical(now, Charter { ..was, deposit, corrections: now.corrections })
+      and identical(self, Yacht { ..old self, charter: @charter })
+  }
+
+  fail if @is_on_charter() { Refusal.on_charter } else { Refusal.in_port }
 }
 
 pub fn Yacht.start_clock(edit self, now: Moment) {
