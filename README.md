@@ -22,7 +22,8 @@ A first visit has three sample yachts. Thalassa is in the middle of her inspecti
 1. **Check her in.** Grade each part on the blueprint, count the lockers and read the fuel gauge.
    Say why if something couldn't be examined. The refund follows as you go, and so does the hour.
 2. **Review.** Each line says why it's charged or let off. The skipper can object to any charge,
-   which holds that money. Then sign and print, and settle any dispute later.
+   which holds that money, and the base can correct a mistyped deposit. Then sign and print, and
+   settle any dispute later.
 3. **Log repairs and restocks** in her logbook, which also has her inventory and prices.
 4. **Check her out** to the next crew, on the same form.
 
@@ -59,6 +60,9 @@ decided:
 - **The deposit is the limit.** Undisputed charges come out of it first, then what's disputed is
   held, and anything beyond it is waived. A dispute is settled once, for at most what was claimed.
   An undisputed charge can't be lowered once it's signed, even if the gear turns up.
+- **A deposit can be corrected,** up or down, until the handback is signed. That takes a new amount
+  from 0 to 1,000,000, a reason and a name. The statement uses the latest amount, and lists every
+  correction in order. Her usual deposit stays as it is.
 - **While she's on charter,** her log, inventory and prices are locked.
 - **A backup that contradicts itself** is refused whole. A yacht that does so in the browser's
   storage is left off the quay, with a warning. She's left out of new backups too, and restoring one
@@ -91,9 +95,9 @@ grade from a sheet or which lockers can hold what, each have a claim of their ow
 
 **What's signed:**
 
-- A statement has that charter's skipper, departure day and deposit. It has one line for each thing
-  that's chargeable, for just the amount above, and charges for nothing else. A charge is in dispute
-  exactly when the skipper has objected to it.
+- A statement has that charter's skipper and departure day, its deposit as last corrected, and all
+  of its corrections in order. It has one line for each thing that's chargeable, for just the amount
+  above, and charges for nothing else. A charge is in dispute exactly when the skipper has objected.
 - Charges, money held and the refund add up to the deposit, and none is below zero. A disputed line
   isn't charged, and is held as far as the deposit goes. The crew never loses more than the findings
   come to.
@@ -108,6 +112,8 @@ grade from a sheet or which lockers can hold what, each have a claim of their ow
   return's statement is still the one that was shown.
 - A repair or a restock logs just the entry that was asked for. Objecting, making remarks, settling
   and setting prices log nothing. A refusal changes nothing.
+- A correction goes through exactly when she's on charter, the amount is new, and it has a reason and
+  a name. It's recorded with its day and both amounts, and changes nothing but that crew's deposit.
 - The log only grows. While she's on charter, her log, inventory and prices stay as they are.
 - A change to one line of the inventory leaves the other lines, and the log's counts of them, as
   they were. It logs only new gear, or a rise in gear that isn't short, so no edit adds to the count
@@ -123,9 +129,9 @@ nothing of a number that's too large for 64 bits, which the forms' limits rule o
 - At each signing, that the departure's sheet or the return's statement is the one that was shown.
 - Whenever a yacht is made or her terms are set, that the next id for gear isn't in use.
 - Whenever a yacht is read, from a backup or from storage: that her charter matches her last
-  departure, that each return follows a departure and has its own statement, that no line is
-  repeated or has an impossible sum, and that the two inspections show each loss that's charged.
-  Damage is also set against the earlier log.
+  departure, that each return follows a departure and has its own statement, that any corrections
+  lead to their deposit, that no line is repeated or has an impossible sum, and that the two
+  inspections show each loss that's charged. Damage is also set against the earlier log.
 
 An edit that contradicts none of that gets through. So does a changed amount or deposit on an old
 statement, since the log doesn't keep each week's prices, and a charge for gear that an older entry

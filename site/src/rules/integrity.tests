@@ -74,6 +74,21 @@ test "nor is a log that's out of step with the charter or the statements" {
   expect not is_read_with(`"next_gear_id":2`, `"next_gear_id":1`)
 }
 
+test "nor is a deposit that its corrections don't lead to" {
+  var yacht = json.decode<Yacht>(saved())
+  yacht.correct_deposit(day("2026-07-05"), 300, "Typo", "Nikos")
+  yacht.correct_deposit(day("2026-07-05"), 500, "Another typo", "Nikos")
+  if each(false, true) {
+    inspect(edit yacht, :sound, 5, 8)
+    sign_back(edit yacht, "2026-07-11")
+  }
+
+  text = json.encode(yacht)
+  expect json.try_decode<Yacht>(text) == yacht
+  expect json.try_decode<Yacht>(text.replace(`"deposit":500.00`, `"deposit":50.00`)) is none
+  expect json.try_decode<Yacht>(text.replace(`"from":300.00`, `"from":30.00`)) is none
+}
+
 // The log doesn't keep each week's prices, so the last of these can't be told from a true one.
 test "an edit that contradicts nothing is read" {
   expect is_read_with(`"name":"Thalassa"`, `"name":"Argo"`)

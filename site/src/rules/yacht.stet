@@ -71,6 +71,8 @@ pub table Refusal | message: Str {
   unsigned        | "Both the checker and the skipper have to be named."
   changed         | "The statement has just changed. Read it again before signing."
   sheet_changed   | "The check has just changed. Read it again before signing."
+  same_deposit    | "That's what the deposit is already."
+  unexplained     | "A correction needs a reason, and the name of whoever makes it."
   unknown_gear    | "That's no longer on the inventory."
   same_name       | "She already has gear of that name. Raise its number, or give this a name that sets it apart."
 }
@@ -128,6 +130,7 @@ pub fn Yacht.draft(self, today: time.Date) -> Statement? {
     left_on: charter.left_on,
     returned_on: today,
     deposit: charter.deposit,
+    corrections: charter.corrections,
     lines: lines_for(try @comparison(), charter.objections),
     remarks: charter.remarks.trim(),
   }
@@ -273,7 +276,13 @@ pub fn Yacht.correct_deposit(
       and identical(self, Yacht { ..old self, charter: @charter })
   }
 
-  fail if @is_on_charter() { Refusal.on_charter } else { Refusal.in_port }
+  from = @charter?.deposit else fail Refusal.in_port
+  if deposit == from { fail Refusal.same_deposit }
+  if reason.is_blank() or corrected_by.is_blank() { fail Refusal.unexplained }
+  if edit @charter is some(charter) {
+    charter.corrections.push(Correction { day: today, from, to: deposit, reason, corrected_by })
+    charter.deposit = deposit
+  }
 }
 
 pub fn Yacht.start_clock(edit self, now: Moment) {

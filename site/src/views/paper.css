@@ -21,6 +21,7 @@ h2, p { margin: 0 }
 .paper :global(h3) { margin: 0 0 .5rem; color: var(--muted-foreground); font-family: var(--font-sans); font-size: .78rem; letter-spacing: .1em; text-transform: uppercase }
 
 section { margin: 0 }
+ol { max-width: none; margin: 0; padding: 0; list-style: none }
 .paper :global(label), .paper :global(textarea) { max-width: none }
 
 .item { margin: 0; display: grid; grid-template-columns: minmax(0, 1fr) auto; gap: .25rem 1rem; padding: .7rem 0; border-top: 1px solid var(--border); break-inside: avoid; overflow-wrap: anywhere }

@@ -1,4 +1,5 @@
 // A deposit statement as a document, before it's signed and after.
+import ../rules/corrections { Correction }
 import ../rules/statement { Line, Statement }
 import ../rules/wording { euros, full_date }
 import ../rules/yacht { Yacht }
@@ -33,6 +34,7 @@ pub view Paper(
         "A further {euros(@settlement.waived)} is beyond the deposit, and isn't charged."
       </p>
     }
+    if not statement.corrections.is_empty() { <Corrections corrections={statement.corrections}/> }
     <section class="charges">
       <h3>"Charges"</h3>
       if not statement.lines.any(line => line.finding.verdict.is_chargeable) {
@@ -52,6 +54,22 @@ pub view Paper(
     }
     children()
   </article>
+}
+
+view Corrections(corrections: [Correction]) {
+  <section class="corrections">
+    <h3>"Corrections to the deposit"</h3>
+    <ol>
+      for at, correction in corrections key at {
+        <li class="item">
+          <strong>"{euros(correction.from)} to {euros(correction.to)}"</strong>
+          <p class="muted">
+            "{full_date(correction.day)}, by {correction.corrected_by}: “{correction.reason}”"
+          </p>
+        </li>
+      }
+    </ol>
+  </section>
 }
 
 view Item(line: Line, children: view()) {

@@ -6,6 +6,7 @@ import ../rules/log { Signers }
 import ../rules/statement { Line, Statement }
 import ../rules/survey
 import ../rules/yacht { Yacht }
+import ./correcting { CorrectDeposit }
 import ./paper { Paper }
 import ./signing { SigningDialog, Unfinished }
 import ./split { Split }
@@ -19,6 +20,7 @@ pub view Review(id: Str, yacht: Yacht, draft: Statement) {
     <Paper yacht={yacht} statement={draft} lists_unexamined={yacht.sheet.is_complete()}>
       view response(_, line) { <Objecting id={id} line={line}/> }
 
+      <CorrectDeposit id={id} deposit={draft.deposit}/>
       <label>
         "Anything else that the skipper wants on record"
         <textarea

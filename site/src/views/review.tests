@@ -1,4 +1,4 @@
-import test_tabs { BrowserTab, css, open_tab }
+import test_tabs { BrowserTab, css, open_tab, role, wait }
 import ./helpers { count_on_deck, finish_check, sign_handback, sign_out }
 
 with test_tabs
@@ -78,4 +78,80 @@ test "a mistyped deposit can be corrected until the handback is signed" {
       == ["€200.00 to €2,000.00 1 Mar 2027, by Nikos: “Typed a zero too few”"]
     expect tab.is_visible("Correct the deposit") == not is_signed
   }
+}
+
+// Meltemi's dinghy is worth 891.00, and a fender 40.70.
+test "the latest correction counts, and all are listed in order, on paper too" {
+  tab = open_tab("/yachts/meltemi/check?step=signing")
+  correct(tab, "300", "The card was refused")
+  wait(24h)
+  correct(tab, "500", "They added cash", name: "Eleni")
+  count_on_deck(tab, "meltemi", "Dinghy", 0)
+  count_on_deck(tab, "meltemi", "Fenders", 5)
+  finish_check(tab, "meltemi")
+  tab.click("Object to Dinghy")
+  if each(false, true) { sign_handback(tab) }
+  tab.set_printing(each(false, true))
+  expect tab.texts(figures) == ["€40.70", "€459.30", "€0.00", "€500.00"]
+  expect tab.texts(corrections) == [
+    "€3,000.00 to €300.00 1 Mar 2027, by Nikos: “The card was refused”",
+    "€300.00 to €500.00 2 Mar 2027, by Eleni: “They added cash”",
+  ]
+}
+
+test "a correction doesn't start the hour, or reach the next crew" {
+  tab = open_tab("/yachts/meltemi/check?step=signing")
+  correct(tab, "500", "Paid in part")
+  expect tab.count(css(".hour")) == 0
+  finish_check(tab, "meltemi")
+  expect tab.count(css(".hour")) == 1
+  sign_handback(tab)
+  sign_out(tab, "meltemi")
+  tab.visit("/yachts/meltemi/check?step=signing")
+  expect tab.texts(figures).last() == "€3,000.00" and tab.count(corrections) == 0
+}
+
+test "a correction needs a new amount that a departure would take, a reason and a name" {
+  unexplained = "A correction needs a reason, and the name of whoever makes it."
+  (amount, reason, name, problem) = each(
+    ("3000", "Typo", "Nikos", some("That's what the deposit is already.")),
+    ("2000", " ", "Nikos", some(unexplained)),
+    ("2000", "Typo", " ", some(unexplained)),
+    ("", "Typo", "Nikos", some("Enter the deposit that was paid.")),
+
+    // The field itself stops these.
+    ("-5", "Typo", "Nikos", none),
+    ("1000000.01", "Typo", "Nikos", none),
+    ("20.005", "Typo", "Nikos", none),
+  )
+
+  tab = open_tab("/yachts/meltemi/check?step=signing")
+  saved = tab.stored_file("yachts/meltemi")?.body else panic("she was saved")
+  correct(tab, amount, reason, name: name)
+  expect tab.texts(css("dialog [role=alert]")).first() == problem
+  tab.click("Cancel")
+  expect tab.stored_file("yachts/meltemi")?.body == saved
+}
+
+test "a correction in another tab stops the signing, even if it's then taken back" {
+  tab = open_tab("/")
+  finish_check(tab, "meltemi")
+  tab.click("Sign the handback")
+  other = open_tab("/yachts/meltemi/check?step=signing")
+  correct(other, "2000", "Typo")
+  if each(false, true) { correct(other, "3000", "It was right") }
+  tab.type("Checker's name", "Eleni")
+  tab.click("Sign")
+  expect tab.texts(role(:alert))
+    == ["The statement has just changed. Read it again before signing."]
+}
+
+test "a correction's form closes if another tab signs the handback" {
+  tab = open_tab("/yachts/meltemi/check?step=signing")
+  tab.click("Correct the deposit")
+  other = open_tab("/")
+  finish_check(other, "meltemi")
+  expect tab.is_visible("Correct it")
+  sign_handback(other)
+  expect not tab.is_visible("Correct it")
 }
