@@ -114,6 +114,8 @@ grade from a sheet or which lockers can hold what, each have a claim of their ow
   and setting prices log nothing. A refusal changes nothing.
 - A correction goes through exactly when she's on charter, the amount is new, and it has a reason and
   a name. It's recorded with its day and both amounts, and changes nothing but that crew's deposit.
+- No other method of a yacht changes a crew's deposit or its corrections, from their departure to
+  their statement. That's claimed of the type, so it covers any method that's added later.
 - The log only grows. While she's on charter, her log, inventory and prices stay as they are.
 - A change to one line of the inventory leaves the other lines, and the log's counts of them, as
   they were. It logs only new gear, or a rise in gear that isn't short, so no edit adds to the count

@@ -61,6 +61,16 @@ pub type Yacht {
   }
   // Nor does any list the same gear twice.
   claim every method { not @terms.repeats_a_name(old @terms) }
+  // Only a correction changes a crew's deposit, or its history, on the way to their statement.
+  claim every method except [correct_deposit] {
+    if old @charter is some(was) {
+      if @statements.get(old @statements.size) is some(signed) {
+        signed.deposit == was.deposit and signed.corrections == was.corrections
+      } else {
+        @charter is some(now) and now.deposit == was.deposit and now.corrections == was.corrections
+      }
+    }
+  }
 
 pub Yacht is Json
 
