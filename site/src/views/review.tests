@@ -155,3 +155,33 @@ test "a correction's form closes if another tab signs the handback" {
   sign_handback(other)
   expect not tab.is_visible("Correct it")
 }
+
+fn grade_kalypsos_bow(tab: BrowserTab, grade: Str, note: Str) {
+  tab.visit("/yachts/kalypso/check")
+  tab.click("Starboard bow")
+  tab.click(grade)
+  tab.type("Note", note)
+}
+
+// Kalypso's starboard bow is worth 72% of 1,600.
+test "a charged part's line quotes the departure's note too, and says which is which" {
+  (at_departure, notes) = each(
+    (
+      "Scratch 10 cm by the cleat",
+      "Noted at departure: “Scratch 10 cm by the cleat”. Noted at return: “Scratch by the cleat”.",
+    ),
+    ("", "Noted: “Scratch by the cleat”."),
+  )
+
+  tab = open_tab("/")
+  grade_kalypsos_bow(tab, "Wear", at_departure)
+  sign_out(tab, "kalypso")
+  grade_kalypsos_bow(tab, "Light", "Scratch by the cleat")
+  finish_check(tab, "kalypso")
+  for is_signed in [false, true] {
+    if is_signed { sign_handback(tab) }
+    expect tab.texts(css(".amount")) == ["€172.80"]
+    expect tab.texts(css(".charges p"))
+      == ["Wear at departure, now light damage. {notes} €240.00 × 72% at 7 years old."]
+  }
+}
