@@ -1,5 +1,6 @@
 import ./helpers { compared, fenders_in, keel_graded, repaired, signed }
 import ./log { Entry }
+import ./parts { Grade }
 import ./survey { Survey }
 
 fn reason_for(title: Str, departure: Survey, back: Survey, earlier: List<Entry> = []) -> Text? {
@@ -55,4 +56,26 @@ test "a yacht that comes back as she left costs nothing" (comparison: Comparison
 
 test "every line can be put into words" (comparison: Comparison) {
   expect lines_for(comparison, Map()).all(line => not line.reason.is_empty())
+}
+
+test "a charged part's line has each note on that part, and says when it was written" (
+  part: Part,
+  then: Grade,
+  now: Grade,
+  noted_at_departure: Set<Part>,
+  noted_at_return: Set<Part>,
+) {
+  var departure = Survey {}, back = Survey {}
+  (departure.parts[part], back.parts[part]) = (:seen(then), :seen(now))
+  (departure.notes[part], back.notes[part]) = (each(" ", "old"), each(" ", "new"))
+  for other in noted_at_departure { departure.notes[other] = "old {other.name}" }
+  for other in noted_at_return { back.notes[other] = "new {other.name}" }
+  (before, after) = (departure.notes[part].trim(), back.notes[part].trim())
+  for line in lines_for(compared(departure, back), Map()) {
+    if not line.finding.verdict.is_chargeable { continue }
+    expect line.reason.split_text("“").list().size - 1 == [before, after].count(it => it != "")
+    expect line.reason.contains("at departure: “{before}”") == (before != "")
+    expect line.reason.contains("“{after}”") == (after != "")
+    expect line.reason.contains("at return: “{after}”") == (before != "" and after != "")
+  }
 }
