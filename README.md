@@ -40,6 +40,8 @@ decided:
 - **Damage** is one grade for each of 19 parts: sound, wear, light, moderate or severe. The last
   three cost 15%, 40% and 100% of the part's price, and worsened damage costs the difference. So a
   second scratch on a scratched part is charged only if it raises the grade.
+- **A note doesn't stand in for a grade.** But a charged part's line quotes the departure's note as
+  well as the return's, and says which is which, so that the skipper can object.
 - **Old damage and old shortages stand** until a repair or a restock is logged, even if a later
   inspection overlooks them. Editing the gear doesn't clear a shortage.
 - **A repair or a restock in the middle of a departure check** takes back the answer for that part,

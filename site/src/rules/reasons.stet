@@ -29,8 +29,8 @@ fn gear_with(comparison: Comparison, id: GearId) -> Gear {
 }
 
 fn about_part(comparison: Comparison, part: Part, finding: Finding) -> List<Text> {
-  note = quoted(comparison.back.notes.get(part) else "")
-  now = comparison.back.grade(part) else return [obstacle(comparison.back.parts.get(part)), note]
+  notes = notes_on(comparison, part, finding)
+  now = comparison.back.grade(part) else return [obstacle(comparison.back.parts.get(part))] + notes
   before = comparison.grade_before(part)
   grade = now.label.lower_ascii()
   change = match finding.verdict {
@@ -42,7 +42,15 @@ fn about_part(comparison: Comparison, part: Part, finding: Finding) -> List<Text
     else => "No new damage."
   }
 
-  [change, note, aging(finding, euros(finding.cost), comparison.age_of_part(part))]
+  [change] + notes + [aging(finding, euros(finding.cost), comparison.age_of_part(part))]
+}
+
+// The grade decides a charge, but what the departure wrote may give the skipper cause to object.
+fn notes_on(comparison: Comparison, part: Part, finding: Finding) -> List<Text> {
+  then = comparison.departure.notes.get(part) else ""
+  now = comparison.back.notes.get(part) else ""
+  if then.is_blank() or not finding.verdict.is_chargeable { return [quoted("Noted", now)] }
+  [quoted("Noted at departure", then), quoted("Noted at return", now)]
 }
 
 // Names the inspection that first showed the part as it stood at departure.
@@ -118,6 +126,6 @@ fn obstacle<T>(answer: Answer<T>?) -> Text {
   if answer is some(:skipped(why)) { "{why.label}." } else { "Not checked yet." }
 }
 
-fn quoted(note: Str) -> Text {
-  if note.is_blank() { "" } else { "Noted: “{note.trim()}”." }
+fn quoted(label: Str, note: Str) -> Text {
+  if note.is_blank() { "" } else { "{label}: “{note.trim()}”." }
 }
