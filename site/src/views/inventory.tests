@@ -1,4 +1,5 @@
 import test_tabs { BrowserTab, css, open_tab, role }
+import ./helpers { count_on_deck, finish_check, sign_out }
 
 with test_tabs
 
@@ -88,4 +89,36 @@ test "two lines of gear can't have the same name" {
   expect tab.texts(role(:alert)) == [
     "She already has gear of that name. Raise its number, or give this a name that sets it apart.",
   ]
+}
+
+// This leaves the form open. The gear is worth 73% of its 40.
+fn add_in_place_of_boathook(name: Str, quantity: Int = 1) -> BrowserTab {
+  tab = open_tab("/yachts/kalypso?section=inventory")
+  tab.click("Edit Boathook")
+  tab.click("Take it off the inventory")
+  tab.click("Remove")
+  tab.click("Add gear")
+  tab.type("Name", name)
+  tab.type("How many", "{quantity}")
+  tab.type("Euros each, new", "40")
+  tab.type("Bought on", "2025-07-01")
+  tab
+}
+
+// Claire Dubois has paid for Kalypso's boathook.
+test "short gear that's taken off and added again isn't charged again, until it's restocked" {
+  is_restocked = each(false, true)
+  tab = add_in_place_of_boathook("boathook")
+  tab.click("Save")
+  if is_restocked {
+    tab.click("Condition")
+    tab.click("Restock boathook")
+    tab.click("Log it")
+  }
+
+  count_on_deck(tab, "kalypso", "boathook", 1)
+  sign_out(tab, "kalypso")
+  count_on_deck(tab, "kalypso", "boathook", 0)
+  finish_check(tab, "kalypso")
+  expect tab.texts(css(".amount")) == if is_restocked { ["€29.20"] } else { [] }
 }
