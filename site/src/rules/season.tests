@@ -3,11 +3,11 @@
 import json
 import time
 import ./finding { Subject }
-import ./gear { Gear, Locker }
-import ./helpers { day, example_terms, fender_id, fenders, signers }
+import ./gear { Gear, GearId, Locker }
+import ./helpers { day, example_terms, fender_id, fenders, fenders_in, signers }
 import ./log { Repair }
 import ./parts { Grade }
-import ./refit { change_gear }
+import ./refit { add_gear, change_gear, remove_gear }
 import ./statement { Statement }
 import ./survey { Eighths, Survey }
 import ./yacht { Yacht }
@@ -20,7 +20,8 @@ type Number = Int where 3 <= it <= 9
 // A checker who `overlooks` writes down a sound keel and all her fenders, whatever is there.
 data Check { overlooks: Bool, has_diver: Bool, shut: Place?, gauge: Eighths? }
 
-// To `carry` more is to put them aboard. To `mistype` is to save a number and then put it back.
+// To `carry` more is to put them aboard. To `mistype` is to save a number and then put it back. To
+// `relist` is to take the line off the inventory and add it again, perhaps after a charter.
 type Job =
   | repair
   | renew
@@ -28,6 +29,7 @@ type Job =
   | restow(home: Place, is_bulky: Bool)
   | carry(Number)
   | mistype(Number)
+  | relist(Number, is_after_charter: Bool)
 
 // With so few, no locker reaches the 999 that its form allows.
 type Jobs = List<Job> where it.size <= 4
@@ -59,6 +61,7 @@ fn aged(cents: Int, months: Int, life: Int) -> Int {
 data Season {
   yacht: Yacht = Yacht("Thalassa", "Oceanis 40", example_terms()),
   gear: Gear = fenders(),
+  id: GearId = fender_id,
   month: Int = 0,
 
   // What's really aboard.
@@ -98,7 +101,7 @@ fn Season.inspect(edit self, check: Check) -> List<Int> {
 
   for locker in Locker.all { sheet.lockers[locker] = :seen(Map()) }
   for place in Place.all {
-    sheet.lockers[place.locker()] = :seen(Map.of([counts[Int(place)]], it => (fender_id, it)))
+    sheet.lockers[place.locker()] = :seen(Map.of([counts[Int(place)]], it => (@id, it)))
   }
 
   if check.shut is some(place) {
@@ -151,7 +154,7 @@ fn Season.due(self, week: Week, taken: [Int], found: [Int]) -> List<Int> {
   ]
 }
 
-const subjects: List<Subject> = [:part(:keel), :gear(fender_id), :fuel]
+fn Season.subjects(self) -> List<Subject> { [:part(:keel), :gear(@id), :fuel] }
 
 // Returns the statement that was signed, and what should have been on it.
 fn Season.charter(edit self, week: Week) -> (Statement, List<Int>) {
@@ -167,7 +170,7 @@ fn Season.charter(edit self, week: Week) -> (Statement, List<Int>) {
   @put_on_record(week.back, found.sum())
   statement = copy @yacht.statements[position]
   @keel_billed += new_price_on(statement, :part(:keel)) / 4000
-  @fenders_billed += new_price_on(statement, :gear(fender_id)) / 5000
+  @fenders_billed += new_price_on(statement, :gear(@id)) / 5000
   (statement, due)
 }
 
@@ -182,7 +185,37 @@ fn Season.renumber(edit self, quantity: Number) {
   }
 
   @gear.quantity = quantity
-  change_gear(edit @yacht, @today(), fender_id, @gear)
+  change_gear(edit @yacht, @today(), @id, @gear)
+}
+
+// Gear that wasn't short comes back as new, and the base then puts aboard whatever is lacking.
+fn Season.relist(edit self, quantity: Number, is_after_charter: Bool) {
+  remove_gear(edit @yacht, @id)
+  if is_after_charter { @charter_without_fenders() }
+  was_short =
+    @fenders_on_record is some(count) and count < max(@gear.quantity, @listed_when_inspected)
+  @gear = Gear {
+    ..@gear,
+    quantity,
+    name: if @gear.name == "Fenders" { "FENDERS" } else { "Fenders" },
+  }
+
+  add_gear(edit @yacht, @today(), @gear)
+  @id = @yacht.terms.inventory.keys()[0]
+  if not was_short {
+    @stowed[@home()] += max(0, quantity - @stowed.sum())
+    (@fenders_on_record, @listed_when_inspected) = (quantity, 0)
+  }
+}
+
+// Every locker is opened both times, and nobody counts what isn't listed.
+fn Season.charter_without_fenders(edit self) {
+  var sheet = fenders_in([])
+  sheet.skip_the_rest()
+  @yacht.sheet = sheet
+  @yacht.sign_out(@today(), sheet, signers(), 2000)
+  @yacht.sheet = sheet
+  _ = @yacht.sign_back(@yacht.draft(@today()) else panic("she's out"), signers())
 }
 
 fn Season.work(edit self, job: Job) {
@@ -193,12 +226,12 @@ fn Season.work(edit self, job: Job) {
       if job == :renew { @keel_fitted = @month }
     }
     :restock(count) => if count > 0 {
-      @yacht.restock(@today(), fender_id, count)
+      @yacht.restock(@today(), @id, count)
       @put_aboard(count)
     }
     :restow(home, is_bulky) => {
       @gear = Gear { ..@gear, home: home.locker(), is_bulky }
-      change_gear(edit @yacht, @today(), fender_id, @gear)
+      change_gear(edit @yacht, @today(), @id, @gear)
       aboard = @stowed.sum()
       @stowed = Place.all.map(place => if place == home { aboard } else { 0 })
     }
@@ -211,6 +244,7 @@ fn Season.work(edit self, job: Job) {
       @renumber(quantity)
       @renumber(meant)
     }
+    :relist(quantity, is_after_charter) => @relist(quantity, is_after_charter)
   }
 }
 
@@ -236,7 +270,7 @@ test "every statement of a season comes to what the plain model says" (weeks: We
   var season = Season {}
   for week in weeks {
     (statement, due) = season.charter(week)
-    expect subjects.map(subject => amount_on(statement, subject)) == due
+    expect season.subjects().map(subject => amount_on(statement, subject)) == due
     disputed = if week.objects { due[0] } else { 0 }
     charged = min(deposit_cents, due.sum() - disputed)
     held = min(disputed, deposit_cents - charged)
@@ -249,19 +283,20 @@ test "every statement of a season comes to what the plain model says" (weeks: We
   expect json.decode<Yacht>(json.encode(season.yacht)) == season.yacht
 }
 
+const careful = Check { overlooks: false, has_diver: true, shut: none, gauge: 8 }
+
+const quiet = Week {
+  departure: careful,
+  knock: :sound,
+  overboard: 0,
+  moved_to: none,
+  back: careful,
+  objects: false,
+  jobs: [],
+}
+
 // Drawn seasons seldom line up a loss, a shut locker and an edit, so this tries them all.
 test "no edit of the gear lets a careless departure bill a paid loss to the next crew" {
-  careful = Check { overlooks: false, has_diver: true, shut: none, gauge: 8 }
-  quiet = Week {
-    departure: careful,
-    knock: :sound,
-    overboard: 0,
-    moved_to: none,
-    back: careful,
-    objects: false,
-    jobs: [],
-  }
-
   var season = Season {}
   back = Check { ..careful, shut: each(none, some(Place.chart_table)) }
   _ = season.charter(Week { ..quiet, overboard: 2, back })
@@ -270,4 +305,18 @@ test "no edit of the gear lets a careless departure bill a paid loss to the next
   season.work(:mistype(each(3..=9)))
   _ = season.charter(Week { ..quiet, departure: Check { ..careful, overlooks: true } })
   expect season.fenders_billed == 2
+}
+
+// Two of her six are paid for. The numbers are below, at and above the four that are left.
+test "nor does taking it off and adding it again, and the rest can still be charged for" {
+  var season = Season {}
+  _ = season.charter(Week { ..quiet, overboard: 2 })
+  season.renumber(each(3, 4, 6))
+  for _ in 0..2 { season.relist(each(3, 4, 6), each(false, true)) }
+  season.renumber(6)
+  careless = Week { ..quiet, departure: Check { ..careful, overlooks: true } }
+  _ = season.charter(careless)
+  expect season.fenders_billed == 2
+  _ = season.charter(Week { ..careless, overboard: 1 })
+  expect season.fenders_billed == 3
 }
