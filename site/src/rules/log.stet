@@ -71,28 +71,36 @@ pub fn Entry.renews(self, part: Part) -> Bool {
 }
 
 // How many an inspection found, if it looked everywhere that they could be. That goes by the gear
-// as it was listed that day, so that no later edit can unmake a shortage. Gear that wasn't listed
-// yet had nowhere to be.
+// as it was listed that day, so that no later edit can unmake a shortage. Nobody looked for gear
+// that wasn't listed.
 pub fn Entry.full_count(self, id: GearId) -> Int? {
   claim match @event {
     :inspection(signed) => {
-      could_hide = any locker: Locker {
-        signed.inventory.get(id) is some(gear)
-          and gear.fits_in(locker)
-          and not signed.survey.has_opened(locker)
+      was_searched_for = signed.inventory.get(id) is some(gear) and every locker: Locker {
+        if gear.fits_in(locker) { signed.survey.has_opened(locker) }
       }
 
-      if could_hide { result is none } else { result == signed.survey.count_aboard(id) }
+      if was_searched_for { result == signed.survey.count_aboard(id) } else { result is none }
     }
     :repair(_) | :restock(_) => result is none
   }
 
   :inspection(signed) = @event else return none
-  if signed.inventory.get(id) is some(gear) and not signed.survey.has_searched_for(gear) {
-    return none
+  if signed.survey.has_searched_for(try @listing(id)) {
+    signed.survey.count_aboard(id)
+  } else {
+    none
+  }
+}
+
+// The gear as an inspection listed it.
+pub fn Entry.listing(self, id: GearId) -> read Gear? {
+  claim match @event {
+    :inspection(signed) => result == signed.inventory.get(id)
+    :repair(_) | :restock(_) => result is none
   }
 
-  signed.survey.count_aboard(id)
+  if @event is :inspection(signed) { signed.inventory.get(id) } else { none }
 }
 
 pub fn Entry.restocked(self, id: GearId) -> Int {
@@ -180,6 +188,20 @@ pub proof fn restock_adds_to_record(before: [Entry], after: [Entry]) {
       restocked_after(after, at, id)
         == restocked_after(before, at, id) + after[before.size].restocked(id)
     }
+  }
+}
+
+// While gear is off the inventory, no entry lists it or restocks it, and so its record stands.
+pub proof fn unlisted_gear_keeps_record(before: [Entry], after: [Entry], id: GearId) {
+  require after.size >= before.size and identical(after[..before.size], before)
+  require every entry in after[before.size..] {
+    entry.listing(id) is none and entry.restocked(id) == 0
+  }
+
+  claim fewest_on_record(after, id) == fewest_on_record(before, id)
+
+  prove every at in 0..before.size {
+    restocked_after(after, at, id) == restocked_after(before, at, id)
   }
 }
 

@@ -28,6 +28,13 @@ test "a count only shows a shortage if every locker that could hold the gear was
   expect fewest([signed(fenders_in([(:on_deck, 4)], shut: [:chart_table]))]) == 4
 }
 
+test "an inspection that didn't list the gear says nothing about it" {
+  var unlisted = signed(fenders_in([]))
+  if edit unlisted.event is :inspection(inspection) { inspection.inventory = Map() }
+  expect fewest([unlisted]) is none
+  expect fewest([signed(fenders_in([(:on_deck, 4)])), unlisted]) == 4
+}
+
 test "a renewal starts a part's age again, and a repair doesn't" {
   launched = day("2019-04-01")
   expect fitted_on([repaired(:genoa)], :genoa, launched) == launched

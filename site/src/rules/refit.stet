@@ -37,7 +37,7 @@ spec fn is_name_free(terms: Terms, id: GearId, name: Str) -> Bool {
   every other, gear in terms.inventory { other == id or not is_same_name(gear.name, name) }
 }
 
-// New gear is logged as a restock, since the earlier inspections all counted none of it.
+// New gear is logged as put aboard.
 pub fn add_gear(edit yacht: Yacht, today: time.Date, gear: Gear) {
   spec was = old yacht
   claim succeeds
@@ -59,7 +59,7 @@ pub fn add_gear(edit yacht: Yacht, today: time.Date, gear: Gear) {
   proof restock_adds_to_record(was.log, yacht.log)
 }
 
-// For the same reason, so is a rise in the number that she carries. But while that gear is short,
+// So is a rise in the number that she carries. But while that gear is short,
 // only a restock that's logged by hand adds to its record. Otherwise a number that was mistyped and
 // then put back would wipe out the shortage.
 pub fn change_gear(edit yacht: Yacht, today: time.Date, id: GearId, gear: Gear) {
@@ -101,23 +101,20 @@ pub fn change_gear(edit yacht: Yacht, today: time.Date, id: GearId, gear: Gear) 
   }
 }
 
-// Whether the log shows fewer than she carries, or than she was listed with at her last inspection.
+// Whether the log shows fewer than she carries, or than she carried when it was last inspected.
 fn is_short(log: [Entry], id: GearId, carried: Quantity) -> Bool {
   claim result
     == (fewest_on_record(log, id) is some(aboard)
       and (aboard < carried or any at in 0..log.size {
-        log[at].event is :inspection(signed)
-          and signed.inventory.get(id) is some(listed)
+        log[at].listing(id) is some(listed)
           and aboard < listed.quantity
-          and every later in at + 1..log.size { log[later].event is not :inspection(_) }
+          and every later in at + 1..log.size { log[later].listing(id) is none }
       }))
 
   aboard = fewest_on_record(log, id) else return false
   if aboard < carried { return true }
   for entry in reverse log {
-    if entry.event is :inspection(last) {
-      return last.inventory.get(id) is some(listed) and aboard < listed.quantity
-    }
+    if entry.listing(id) is some(listed) { return aboard < listed.quantity }
   }
 
   false
