@@ -44,11 +44,18 @@ decided:
   well as the return's, and says which is which, so that the skipper can object.
 - **Old damage and old shortages stand** until a repair or a restock is logged, even if a later
   inspection overlooks them. Editing the gear doesn't clear a shortage.
-- **A repair or a restock in the middle of a departure check** takes back the answer for that part,
-  or for that gear's locker. The locker's other counts are still there, to be confirmed.
+- **A repair, a restock or added gear in the middle of a departure check** takes back the answer for
+  that part, or for that gear's locker. The locker's other counts are still there, to be confirmed.
 - **Raising the number that she carries** logs the extra pieces as put aboard, unless the log shows
-  fewer than she carries, or than she was listed with at her last inspection. Then the restock has
-  to be logged by hand. Gear that's taken off the inventory and added again is new, with no history.
+  fewer than she carries, or than she carried when that gear was last inspected. Then it's short,
+  and the restock has to be logged by hand.
+- **Short gear that's taken off and added again** under its name, in capitals or not, comes back with
+  the count that the log showed. Nothing is logged as put aboard, and the form says so. If several
+  short lines had that name, the one with the fewest comes back.
+- **Gear under any other name, or that wasn't short, is new,** and is logged as put aboard. So a lost
+  boathook that's added again as "Pole" can be charged to a second crew, even if it's then renamed.
+  A line that an earlier release took off goes by the name that it had at its last inspection, and
+  doesn't come back if gear of that name has been put aboard since.
 - **A crew answers for no more than she carries,** even if their departure counted more. So a spare
   has to be on the inventory before its loss can be charged.
 - **No line of gear can be given another's name,** in capitals or not, since a checker goes by it.
@@ -92,8 +99,8 @@ grade from a sheet or which lockers can hold what, each have a claim of their ow
 - Two crews don't pay for one loss. Once a return is in the log, a later crew pays only for damage
   beyond the grade that it shows, until that part is repaired. After a charge for gear, a later crew
   answers for no more than was brought back and restocked since. That holds whatever their departure
-  overlooks. It doesn't cover fuel, gear that's removed and added again, or a repair or a restock
-  that was logged and never done.
+  overlooks. It doesn't cover fuel, gear that's added again under another name, or a repair or a
+  restock that was logged and never done.
 
 **What's signed:**
 
@@ -122,6 +129,9 @@ grade from a sheet or which lockers can hold what, each have a claim of their ow
 - A change to one line of the inventory leaves the other lines, and the log's counts of them, as
   they were. It logs only new gear, or a rise in gear that isn't short, so no edit adds to the count
   of gear that's short.
+- Taking gear off keeps its line, and inspections that don't list it leave its count as it was.
+  Adding gear under the name of such a line that's short logs nothing, and brings back a short line
+  of that name with no higher a count.
 - No change gives a line of gear the name of another. Two that were saved with one name stay so.
 - Whatever the page does to a yacht leaves her passing the checks that are made when she's read.
 
@@ -143,13 +153,15 @@ already showed short. Such a statement still adds up to its deposit.
 
 ## What's only tested
 
-- Whole seasons. Drawn weeks of careless checks, losses, repairs, restocks and edits of the gear are
-  compared with a plain model, to the cent, and with what was really lost.
+- Whole seasons. Drawn weeks of careless checks, losses, repairs, restocks, edits of the gear, and
+  taking it off and adding it again, are compared with a plain model, to the cent, and with what was
+  really lost.
+- Finding the gear that an earlier release took off.
 - Which name a line gets, such as new or worsened, or wear or found elsewhere, and all of its words.
 - That a name isn't blank, and which two names of gear count as the same.
-- The counts that a locker starts with, the answers that a repair or a restock takes back from a
-  half-done check, and that the other counts are kept. A departure that's confirmed as listed is
-  judged by those counts.
+- The counts that a locker starts with, the answers that a repair, a restock or added gear takes
+  back from a half-done check, and that the other counts are kept. A departure that's confirmed as
+  listed is judged by those counts.
 - That a yacht reads back as she was saved, and that edited backups are refused.
 - All that the page shows and does, including what it passes to the rules. Page tests read back its
   figures, lists and drawings, and try reloads, two tabs at once, mistakes in forms, backups, a

@@ -4,6 +4,7 @@ import ./gear { Gear, GearId, Quantity }
 import ./log { Entry, Restock, fewest_on_record, restock_adds_to_record }
 import ./money { Price }
 import ./parts { Part }
+import ./shortages { has_no_more, is_short, line_to_bring_back }
 import ./terms { Terms, is_same_name }
 import ./yacht { Refusal, Yacht }
 
@@ -21,10 +22,12 @@ spec fn touches_only(id: GearId, was: Yacht, now: Yacht) -> Bool {
       ..was.terms,
       inventory: now.terms.inventory,
       next_gear_id: now.terms.next_gear_id,
+      taken_off: now.terms.taken_off,
     })
     and every other: GearId {
       other == id
         or (now.terms.inventory.get(other) == was.terms.inventory.get(other)
+          and now.terms.taken_off.get(other) == was.terms.taken_off.get(other)
           and fewest_on_record(now.log, other) == fewest_on_record(was.log, other))
     }
 }
@@ -37,13 +40,14 @@ spec fn is_name_free(terms: Terms, id: GearId, name: Str) -> Bool {
   every other, gear in terms.inventory { other == id or not is_same_name(gear.name, name) }
 }
 
-// New gear is logged as put aboard.
+// New gear is logged as put aboard. A line that was taken off while short comes back under its own
+// id, and so with its record, and nothing is logged.
 pub fn add_gear(edit yacht: Yacht, today: time.Date, gear: Gear) {
   spec was = old yacht
   claim succeeds
     == (not was.is_on_charter() and is_name_free(was.terms, was.terms.next_gear_id, gear.name))
   claim if fails { identical(yacht, was) }
-  claim if succeeds {
+  claim if succeeds and line_to_bring_back(was, gear.name) is none {
     id = was.terms.next_gear_id
     not was.terms.inventory.has(id)
       and yacht.terms.inventory.get(id) == gear
@@ -52,7 +56,34 @@ pub fn add_gear(edit yacht: Yacht, today: time.Date, gear: Gear) {
       and touches_only(id, was, yacht)
   }
 
+  claim if succeeds and line_to_bring_back(was, gear.name) is some(id) {
+    yacht.terms.inventory.get(id) == gear
+      and yacht.terms.next_gear_id == was.terms.next_gear_id
+      and identical(yacht.log, was.log)
+      and touches_only(id, was, yacht)
+  }
+
+  // Taking short gear off and adding it again makes up none of its shortage.
+  claim every gone, line in was.terms.taken_off {
+    if not was.terms.inventory.has(gone)
+        and is_same_name(line.name, gear.name)
+        and is_short(was.log, gone, line.quantity) {
+      identical(yacht.log, was.log) and every id, _ in yacht.terms.inventory {
+        was.terms.inventory.has(id) or has_no_more(was.log, id, gone)
+      }
+    }
+  }
+
   var terms = copy yacht.terms
+  if line_to_bring_back(yacht, gear.name) is some(former) {
+    terms.inventory[former] = gear
+    yacht.set_terms(terms)
+
+    // A half-done departure check may have counted its locker without it.
+    yacht.sheet.answer_locker(gear.home, none)
+    return
+  }
+
   id = terms.add_gear(gear)
   yacht.set_terms(terms)
   yacht.restock(today, id, gear.quantity)
@@ -101,33 +132,18 @@ pub fn change_gear(edit yacht: Yacht, today: time.Date, id: GearId, gear: Gear) 
   }
 }
 
-// Whether the log shows fewer than she carries, or than she carried when it was last inspected.
-fn is_short(log: [Entry], id: GearId, carried: Quantity) -> Bool {
-  claim result
-    == (fewest_on_record(log, id) is some(aboard)
-      and (aboard < carried or any at in 0..log.size {
-        log[at].listing(id) is some(listed)
-          and aboard < listed.quantity
-          and every later in at + 1..log.size { log[later].listing(id) is none }
-      }))
-
-  aboard = fewest_on_record(log, id) else return false
-  if aboard < carried { return true }
-  for entry in reverse log {
-    if entry.listing(id) is some(listed) { return aboard < listed.quantity }
-  }
-
-  false
-}
-
 pub fn remove_gear(edit yacht: Yacht, id: GearId) {
   spec was = old yacht
   claim fails == was.is_on_charter()
   claim if fails { identical(yacht, was) } else { not yacht.terms.inventory.has(id) }
   claim touches_only(id, was, yacht) and identical(yacht.log, was.log)
   claim yacht.terms.next_gear_id == was.terms.next_gear_id
+  claim if succeeds and was.terms.inventory.get(id) is some(gear) {
+    yacht.terms.taken_off.get(id) == gear
+  }
 
   var terms = copy yacht.terms
+  if yacht.terms.inventory.get(id) is some(gear) { terms.taken_off[id] = gear }
   terms.inventory.retain((other, _) => other != id)
   yacht.set_terms(terms)
 }

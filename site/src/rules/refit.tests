@@ -1,9 +1,11 @@
-import ./expected { in_stock }
+import ./expected { in_stock, lockers_as_expected, set_count }
 import ./helpers { day, example_terms, fenders }
+import ./log { Signers }
 import ./sample { sample_fleet }
 
+const today = day("2026-06-13")
+
 test "gear that's added or increased isn't taken for an old shortage" {
-  today = day("2026-06-13")
   var kalypso = copy sample_fleet(today)[2]
   paddles = Gear { ..fenders(), name: "Paddles", quantity: 2 }
   add_gear(edit kalypso, today, paddles)
@@ -14,7 +16,6 @@ test "gear that's added or increased isn't taken for an old shortage" {
 }
 
 test "gear that's been removed can't be changed, and its id isn't used again" {
-  today = day("2026-06-13")
   var kalypso = copy sample_fleet(today)[2]
   remove_gear(edit kalypso, 16)
   add_gear(edit kalypso, today, Gear { ..fenders(), name: "Towels" })
@@ -23,7 +24,6 @@ test "gear that's been removed can't be changed, and its id isn't used again" {
 
 // Kalypso's one boathook was lost, and has been paid for.
 test "a number that's changed and put back leaves a shortage on record, until it's restocked" {
-  today = day("2026-06-13")
   var kalypso = copy sample_fleet(today)[2]
   boathook = copy kalypso.terms.inventory[2]
   three = Gear { ..boathook, quantity: 3 }
@@ -37,7 +37,6 @@ test "a number that's changed and put back leaves a shortage on record, until it
 }
 
 test "a yacht that was saved with one name twice can still be refitted, and put right" {
-  today = day("2026-06-13")
   var terms = example_terms()
   terms.add_gear(fenders())
   var yacht = Yacht("Thalassa", "Oceanis 40", terms)
@@ -46,4 +45,81 @@ test "a yacht that was saved with one name twice can still be refitted, and put 
   change_gear(edit yacht, today, 2, Gear { ..fenders(), name: "Μπαλόνια" })
   expect add_gear(edit yacht, today, Gear { ..fenders(), name: "ΜΠΑΛΌΝΙΑ" }) fails Refusal.same_name
   expect yacht.terms.inventory.map((_, gear) => gear.name) == ["Fenders", "Μπαλόνια"]
+}
+
+// Her crew has paid for one of her six fenders, which are line 1.
+fn short_of_a_fender() -> Yacht {
+  var thalassa = copy sample_fleet(today)[0]
+  thalassa.sheet.skip_the_rest()
+  draft = thalassa.draft(today) else panic("she's on charter")
+  _ = thalassa.sign_back(draft, Signers { checker: "Eleni", skipper: draft.skipper })
+  thalassa
+}
+
+// Adds six under this name, and returns their line and how many the log shows aboard.
+fn add_six(edit yacht: Yacht, name: Str) -> (GearId, Int) {
+  gear = Gear { ..fenders(), name }
+  add_gear(edit yacht, today, gear)
+  id = yacht.terms.inventory.keys().last() else panic("it was added")
+  (id, in_stock(yacht, id, gear))
+}
+
+fn remove_as_earlier_releases_did(edit yacht: Yacht, id: GearId) {
+  var terms = copy yacht.terms
+  terms.inventory.retain((other, _) => other != id)
+  yacht.set_terms(terms)
+}
+
+test "short gear comes back under the name that it had when it was taken off" {
+  var yacht = short_of_a_fender()
+  change_gear(edit yacht, today, 1, Gear { ..fenders(), name: "Μπαλόνια" })
+  remove_gear(edit yacht, 1)
+  expect add_six(edit yacht, "Fenders") == (17, 6)
+  expect add_six(edit yacht, "ΜΠΑΛΌΝΙΑ") == (1, 5)
+}
+
+test "gear that came back is new the next time, if it has been restocked" {
+  var yacht = short_of_a_fender()
+  remove_gear(edit yacht, 1)
+  expect add_six(edit yacht, "Fenders") == (1, 5)
+  yacht.restock(today, 1, 1)
+  remove_gear(edit yacht, 1)
+  expect add_six(edit yacht, "Fenders") == (17, 6)
+}
+
+test "a short line isn't hidden by another of its name that's taken off after it" {
+  var yacht = short_of_a_fender()
+  remove_gear(edit yacht, 1)
+  change_gear(edit yacht, today, 16, Gear { ..fenders(), quantity: each(8, 9) })
+  remove_gear(edit yacht, 16)
+  expect add_six(edit yacht, "Fenders") == (1, 5)
+}
+
+test "short gear that an earlier release took off comes back short too" {
+  var yacht = short_of_a_fender()
+  remove_as_earlier_releases_did(edit yacht, 1)
+  expect add_six(edit yacht, "fenders") == (1, 5)
+}
+
+test "but not if that release has already added it again" {
+  var yacht = short_of_a_fender()
+  remove_as_earlier_releases_did(edit yacht, 1)
+  var terms = copy yacht.terms
+  id = terms.add_gear(fenders())
+  yacht.set_terms(terms)
+  yacht.restock(today, id, 6)
+  remove_gear(edit yacht, id)
+  expect add_six(edit yacht, "Fenders") == (18, 6)
+}
+
+test "a half-done departure is asked about gear that comes back, and keeps a count of it" {
+  var yacht = short_of_a_fender()
+  was_counted = each(false, true)
+  if was_counted { set_count(edit yacht, :on_deck, 1, 4) }
+  remove_gear(edit yacht, 1)
+  set_count(edit yacht, :on_deck, 3, 0)
+  _ = add_six(edit yacht, "Fenders")
+  expect not yacht.sheet.has_opened(:on_deck)
+  lockers_as_expected(edit yacht)
+  expect [1, 3].map(id => yacht.sheet.count_aboard(id)) == [if was_counted { 4 } else { 5 }, 0]
 }

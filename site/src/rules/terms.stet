@@ -7,7 +7,8 @@ import ./parts { Part }
 
 pub type Litres = Int where 1 <= it <= 100_000, "Enter a whole number from 1 to 100,000."
 
-// `fuel_price` is for a litre, and `deposit` is what a new charter starts with.
+// `fuel_price` is for a litre, and `deposit` is what a new charter starts with. `taken_off` has
+// each line of gear as it stood when it last left the inventory.
 pub data Terms {
   launched: time.Date,
   deposit: Price,
@@ -16,6 +17,7 @@ pub data Terms {
   inventory: Map<GearId, Gear> = Map(),
   part_prices: Map<Part, Price> = Map(),
   next_gear_id: GearId = 1,
+  taken_off: Map<GearId, Gear> = Map(),
 }
 
 pub fn Terms.price_of(self, part: Part) -> Price {
@@ -40,7 +42,7 @@ pub fn Terms.repeats_a_name(self, was: Terms) -> Bool {
 
 pub fn is_same_name(a: Str, b: Str) -> Bool { unicode.name_key(a) == unicode.name_key(b) }
 
-// An id is never used again, since the log may still have counts under it.
+// An id is never given to other gear, since the log may still have counts under it.
 pub fn Terms.add_gear(edit self, gear: Gear) -> ignorable GearId {
   @inventory[@next_gear_id] = gear
   @next_gear_id += 1

@@ -3,11 +3,14 @@ import time
 import widgets/dialog
 import ../fleet
 import ../rules/gear { Gear, GearId, Locker, Quantity }
+import ../rules/log { fewest_on_record }
 import ../rules/money { Price, Years }
 import ../rules/refit { add_gear, change_gear, remove_gear }
+import ../rules/shortages { line_to_bring_back }
+import ../rules/yacht { Yacht }
 import ./form_dialog { FormDialog }
 
-pub view GearForm(id: Str, gear_id: GearId?, gear: Gear, on.close) {
+pub view GearForm(id: Str, yacht: Yacht, gear_id: GearId?, gear: Gear, on.close) {
   var name = gear.name
   var quantity: Quantity? = gear.quantity
   var home = gear.home
@@ -83,7 +86,7 @@ pub view GearForm(id: Str, gear_id: GearId?, gear: Gear, on.close) {
       <label>"Life in years" <input inputmode="numeric" value={edit @life}/></label>
     </div>
     if gear_id is none {
-      <p class="muted">"These are logged as put aboard, so a crew can be charged for them."</p>
+      <Adding yacht={yacht} name={@name}/>
     } else if @quantity is some(wanted) and wanted > gear.quantity {
       <p class="muted">
         "The extra pieces are logged as put aboard, unless some are already short. Then log a restock."
@@ -104,4 +107,18 @@ pub view GearForm(id: Str, gear_id: GearId?, gear: Gear, on.close) {
       </button>
     }
   </FormDialog>
+}
+
+// Says what adding gear of this name will do to her log.
+view Adding(yacht: Yacht, name: Str) {
+  <div role="status">
+    if line_to_bring_back(yacht, name) is some(id)
+        and fewest_on_record(yacht.log, id) is some(aboard) {
+      <p class="alert warning">
+        "This was short when it was taken off, so it comes back with {aboard} aboard. Nothing is logged as put aboard, and it stays short until a restock is logged."
+      </p>
+    } else {
+      <p class="muted">"These are logged as put aboard, so a crew can be charged for them."</p>
+    }
+  </div>
 }

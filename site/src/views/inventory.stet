@@ -73,12 +73,13 @@ pub view Inventory(id: Str, yacht: Yacht) {
   match @editing {
     some(:new) => <GearForm
       id={id}
+      yacht={yacht}
       gear_id={none}
       gear={blank_gear(@today)}
       on.close={@editing = none}
     />
     some(:existing(gear_id)) if yacht.terms.inventory.get(gear_id) is some(gear) => {
-      <GearForm id={id} gear_id={gear_id} gear={gear} on.close={@editing = none}/>
+      <GearForm id={id} yacht={yacht} gear_id={gear_id} gear={gear} on.close={@editing = none}/>
     }
     else => {}
   }

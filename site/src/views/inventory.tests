@@ -122,3 +122,24 @@ test "short gear that's taken off and added again isn't charged again, until it'
   finish_check(tab, "kalypso")
   expect tab.texts(css(".amount")) == if is_restocked { ["€29.20"] } else { [] }
 }
+
+test "the form says whether gear comes back short, and the log agrees" {
+  (name, quantity, aboard) =
+    each(("boathook", 1, "0 of 1"), (" BOATHOOK ", 2, "0 of 2"), ("Deck brush", 1, "1 of 1"))
+  is_new = name == "Deck brush"
+  tab = add_in_place_of_boathook(name, quantity: quantity)
+  expect tab.texts(css("dialog [role=status]")) == [
+    if is_new {
+      "These are logged as put aboard, so a crew can be charged for them."
+    } else {
+      "This was short when it was taken off, so it comes back with 0 aboard. Nothing is logged as put aboard, and it stays short until a restock is logged."
+    },
+  ]
+
+  tab.click("Save")
+  expect tab.texts(css("tbody tr", showing: name.trim()))
+    == ["{name.trim()} On deck {aboard} 1 Jul 2025 €40.00 €29.20"]
+  tab.click("Log")
+  expect tab.texts(css(".entries strong"))[0]
+    == if is_new { "Deck brush: 1 put aboard" } else { "Handed back by Claire Dubois" }
+}

@@ -1,0 +1,84 @@
+// Which gear is short, whether it's on the inventory or has been taken off.
+import ./gear { Gear, GearId, Quantity }
+import ./log { Entry, fewest_on_record }
+import ./terms { is_same_name }
+import ./yacht { Yacht }
+
+// Whether the log shows fewer than she carries, or than she carried when it was last inspected.
+pub fn is_short(log: [Entry], id: GearId, carried: Quantity) -> Bool {
+  claim result
+    == (fewest_on_record(log, id) is some(aboard)
+      and (aboard < carried or any at in 0..log.size {
+        log[at].listing(id) is some(listed)
+          and aboard < listed.quantity
+          and every later in at + 1..log.size { log[later].listing(id) is none }
+      }))
+
+  aboard = fewest_on_record(log, id) else return false
+  if aboard < carried { return true }
+  for entry in reverse log {
+    if entry.listing(id) is some(listed) { return aboard < listed.quantity }
+  }
+
+  false
+}
+
+// The line that gear of this name would bring back: one that was taken off while it was short. Of
+// several, it's the one with the fewest, so that no crew answers for another's loss.
+pub fn line_to_bring_back(yacht: Yacht, name: Str) -> GearId? {
+  claim if result is some(id) {
+    not yacht.terms.inventory.has(id)
+      and former_lines(yacht).get(id) is some(gear)
+      and is_same_name(gear.name, name)
+      and is_short(yacht.log, id, gear.quantity)
+  }
+
+  claim every id, gear in former_lines(yacht) {
+    if is_same_name(gear.name, name) and is_short(yacht.log, id, gear.quantity) {
+      result is some(chosen) and has_no_more(yacht.log, chosen, id)
+    }
+  }
+
+  var lines = former_lines(yacht)
+  lines.retain(
+    (id, gear) => is_same_name(gear.name, name) and is_short(yacht.log, id, gear.quantity)
+  )
+  lines.keys().min_by(id => fewest_on_record(yacht.log, id) else panic("short gear has a record"))
+}
+
+pub spec fn has_no_more(log: [Entry], id: GearId, other: GearId) -> Bool {
+  fewest_on_record(log, id) is some(count)
+    and fewest_on_record(log, other) is some(others)
+    and count <= others
+}
+
+// The lines that are off the inventory, as each last stood.
+fn former_lines(yacht: Yacht) -> Map<GearId, Gear> {
+  claim every id, _ in result { not yacht.terms.inventory.has(id) }
+  claim every id, gear in yacht.terms.taken_off {
+    yacht.terms.inventory.has(id) or result.get(id) == gear
+  }
+
+  var lines = unlisted_in_log(yacht)
+  for id, gear in yacht.terms.taken_off { lines[id] = gear }
+  lines.retain((id, _) => not yacht.terms.inventory.has(id))
+  lines
+}
+
+// Earlier releases didn't keep what they took off, so that's read from the inspections. They also
+// added it again as a new line, which then took the old one's place.
+fn unlisted_in_log(yacht: Yacht) -> Map<GearId, Gear> {
+  var lines = Map<GearId, Gear>()
+  for entry in yacht.log {
+    match entry.event {
+      :inspection(signed) => for id, gear in signed.inventory {
+        if not yacht.terms.inventory.has(id) { lines[id] = gear }
+      }
+      :restock(added) =>
+        lines.retain((id, gear) => id == added.id or not is_same_name(gear.name, added.name))
+      :repair(_) => {}
+    }
+  }
+
+  lines
+}
