@@ -36,6 +36,17 @@ test "a number that's changed and put back leaves a shortage on record, until it
   expect in_stock(kalypso, 2, three) == 3
 }
 
+test "and leaves the rest of a shortage that has been restocked in part" {
+  var kalypso = copy sample_fleet(today)[2]
+  boathook = copy kalypso.terms.inventory[2]
+  three = Gear { ..boathook, quantity: 3 }
+  change_gear(edit kalypso, today, 2, three)
+  kalypso.restock(today, 2, 1)
+  change_gear(edit kalypso, today, 2, boathook)
+  change_gear(edit kalypso, today, 2, three)
+  expect in_stock(kalypso, 2, three) == 1
+}
+
 test "a yacht that was saved with one name twice can still be refitted, and put right" {
   var terms = example_terms()
   terms.add_gear(fenders())
