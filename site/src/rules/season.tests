@@ -320,3 +320,14 @@ test "nor does taking it off and adding it again, and the rest can still be char
   _ = season.charter(Week { ..careless, overboard: 1 })
   expect season.fenders_billed == 3
 }
+
+// The base orders more while she's short, and only those that are restocked ever come aboard.
+test "no crew pays for gear that was listed and never put aboard" {
+  var season = Season {}
+  _ = season.charter(Week { ..quiet, overboard: 2 })
+  if each(false, true) { season.relist(8, false) } else { season.renumber(8) }
+  season.work(:restock(each(0..=3)))
+  season.work(:mistype(each(3..=9)))
+  _ = season.charter(Week { ..quiet, departure: Check { ..careful, overlooks: true } })
+  expect season.fenders_billed == 2
+}
