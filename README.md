@@ -47,8 +47,8 @@ decided:
 - **A repair, a restock or added gear in the middle of a departure check** takes back the answer for
   that part, or for that gear's locker. The locker's other counts are still there, to be confirmed.
 - **Raising the number that she carries** logs the extra pieces as put aboard, unless the log shows
-  fewer than she carries, or than she carried when that gear was last inspected. Then it's short,
-  and the restock has to be logged by hand.
+  fewer than she carries, or than she carried at that gear's last inspection or any restock since.
+  Then it's short, and the restock has to be logged by hand.
 - **Short gear that's taken off and added again** under its name, in capitals or not, comes back with
   the count that the log showed. Nothing is logged as put aboard, and the form says so. If several
   short lines had that name, the one with the fewest comes back.

@@ -24,8 +24,9 @@ pub data Inspection {
 // Any repair leaves the part sound. A renewal also starts its age again.
 pub data Repair { part: Part, is_renewal: Bool, note: Text }
 
-// The name is kept because the gear may later be taken off the inventory.
-pub data Restock { id: GearId, name: Text, count: Quantity }
+// The gear's name and the number that she carried are kept, because either may later be changed.
+// Earlier releases didn't keep the number.
+pub data Restock { id: GearId, name: Text, count: Quantity, carried: Quantity? = none }
 
 pub type Event = inspection(Inspection) | repair(Repair) | restock(Restock)
 
@@ -101,6 +102,18 @@ pub fn Entry.listing(self, id: GearId) -> read Gear? {
   }
 
   if @event is :inspection(signed) { signed.inventory.get(id) } else { none }
+}
+
+// How many of this gear she was meant to have that day, if the entry says.
+pub fn Entry.carried(self, id: GearId) -> Quantity? {
+  claim match @event {
+    :inspection(signed) => result == signed.inventory.get(id)?.quantity
+    :restock(added) => if added.id == id { result == added.carried } else { result is none }
+    :repair(_) => result is none
+  }
+
+  if @event is :restock(restock) and restock.id == id { return restock.carried }
+  @listing(id)?.quantity
 }
 
 pub fn Entry.restocked(self, id: GearId) -> Int {

@@ -33,7 +33,7 @@ spec fn touches_only(id: GearId, was: Yacht, now: Yacht) -> Bool {
 }
 
 spec fn put_aboard(day: time.Date, id: GearId, gear: Gear, count: Quantity) -> Entry {
-  Entry { day, event: :restock(Restock { id, name: gear.name, count }) }
+  Entry { day, event: :restock(Restock { id, name: gear.name, count, carried: gear.quantity }) }
 }
 
 spec fn is_name_free(terms: Terms, id: GearId, name: Str) -> Bool {

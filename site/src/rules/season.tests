@@ -72,7 +72,7 @@ data Season {
   keel_on_record: Int = 0,
   keel_fitted: Int = -72,
   fenders_on_record: Int? = none,
-  listed_when_inspected: Int = 6,
+  carried_on_record: Int = 6,
 
   // What the crews have been asked to pay for. The keel's is a percentage, since its last repair.
   keel_billed: Int = 0,
@@ -119,7 +119,7 @@ fn Season.put_on_record(edit self, check: Check, found: Int) {
     @keel_on_record = max(@keel_on_record, percent(@keel))
   }
 
-  @listed_when_inspected = @gear.quantity
+  @carried_on_record = @gear.quantity
   if check.shut is some(place) and @can_hold(place) { return }
   @fenders_on_record = min(found, @fenders_on_record else found)
 }
@@ -176,11 +176,12 @@ fn Season.charter(edit self, week: Week) -> (Statement, List<Int>) {
 
 fn Season.put_aboard(edit self, count: Int) {
   @stowed[@home()] += count
+  @carried_on_record = max(@carried_on_record, @gear.quantity)
   @fenders_on_record = @fenders_on_record.map(it => it + count)
 }
 
 fn Season.renumber(edit self, quantity: Number) {
-  if @fenders_on_record is some(count) and count >= max(@gear.quantity, @listed_when_inspected) {
+  if @fenders_on_record is some(count) and count >= max(@gear.quantity, @carried_on_record) {
     @fenders_on_record = count + max(0, quantity - @gear.quantity)
   }
 
@@ -192,8 +193,7 @@ fn Season.renumber(edit self, quantity: Number) {
 fn Season.relist(edit self, quantity: Number, is_after_charter: Bool) {
   remove_gear(edit @yacht, @id)
   if is_after_charter { @charter_without_fenders() }
-  was_short =
-    @fenders_on_record is some(count) and count < max(@gear.quantity, @listed_when_inspected)
+  was_short = @fenders_on_record is some(count) and count < max(@gear.quantity, @carried_on_record)
   @gear = Gear {
     ..@gear,
     quantity,
@@ -204,7 +204,7 @@ fn Season.relist(edit self, quantity: Number, is_after_charter: Bool) {
   @id = @yacht.terms.inventory.keys()[0]
   if not was_short {
     @stowed[@home()] += max(0, quantity - @stowed.sum())
-    (@fenders_on_record, @listed_when_inspected) = (quantity, 0)
+    (@fenders_on_record, @carried_on_record) = (quantity, 0)
   }
 }
 

@@ -4,20 +4,22 @@ import ./log { Entry, fewest_on_record }
 import ./terms { is_same_name }
 import ./yacht { Yacht }
 
-// Whether the log shows fewer than she carries, or than she carried when it was last inspected.
+// Whether the log shows fewer than she carries, or than she carried at this gear's last inspection
+// or at any restock since.
 pub fn is_short(log: [Entry], id: GearId, carried: Quantity) -> Bool {
   claim result
     == (fewest_on_record(log, id) is some(aboard)
       and (aboard < carried or any at in 0..log.size {
-        log[at].listing(id) is some(listed)
-          and aboard < listed.quantity
+        log[at].carried(id) is some(then)
+          and aboard < then
           and every later in at + 1..log.size { log[later].listing(id) is none }
       }))
 
   aboard = fewest_on_record(log, id) else return false
   if aboard < carried { return true }
   for entry in reverse log {
-    if entry.listing(id) is some(listed) { return aboard < listed.quantity }
+    if entry.carried(id) is some(then) and aboard < then { return true }
+    if entry.listing(id) is not none { break }
   }
 
   false

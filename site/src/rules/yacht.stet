@@ -375,14 +375,15 @@ pub fn Yacht.restock(edit self, today: time.Date, id: GearId, count: Quantity) {
   claim succeeds == (old @charter is none and @terms.inventory.has(id))
   claim if fails { identical(self, old self) }
   claim if succeeds {
-    restock = Restock { id, name: @terms.inventory[id].name, count }
+    listed = @terms.inventory[id]
+    restock = Restock { id, name: listed.name, count, carried: listed.quantity }
     identical(@log, old @log + [Entry { day: today, event: :restock(restock) }])
   }
 
   claim identical(self, Yacht { ..old self, log: @log, sheet: @sheet })
 
   gear = @terms.inventory.get(id) else fail Refusal.unknown_gear
-  @record(today, :restock(Restock { id, name: gear.name, count }))
+  @record(today, :restock(Restock { id, name: gear.name, count, carried: gear.quantity }))
   @sheet.ask_for_recount(gear.home, id)
 }
 
