@@ -123,3 +123,18 @@ test "a locker that's marked as not examined, and then taken back, still has its
   tab.click("Anchor locker as listed")
   expect tab.texts(css(".verdict")) == ["Missing €40.70", "Found elsewhere", "Already recorded"]
 }
+
+test "moving through what else was found records nothing, until an item is chosen" {
+  tab = open_tab("/yachts/meltemi/check?step=lockers")
+  tab.click("One fewer: Fenders, On deck")
+  tab.click(count_the_rest)
+  tab.press_in("Also found: Anchor locker", "down")
+  tab.press("down")
+  expect tab.texts(css(".verdict")) == ["Missing €40.70"]
+  expect tab.count(css("#locker-anchor_locker .counter")) == 2
+  tab.press("end")
+  tab.press("enter")
+  expect tab.value("Towels, Anchor locker") == "1"
+  expect tab.count(css("#locker-anchor_locker .counter")) == 3
+  expect tab.texts(css(".verdict")) == ["Missing €40.70"]
+}
