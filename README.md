@@ -61,6 +61,8 @@ decided:
 - **No line of gear can be given another's name,** in capitals or not, since a checker goes by it.
 - **Nothing is charged or held for what couldn't be examined at the return.** Gear isn't missing
   while a locker that could hold it is shut. Bulky gear can't be in a drawer or the chart table.
+- **Moving through a list records nothing,** whether it's "Also found here" or a reason for not
+  examining something. That takes a click, a tap or Enter on an item.
 - **Age** takes a price down evenly over the thing's life, to a fifth. It's counted in whole months,
   on the day that she left. Renewing a part starts its age again, and restocking gear doesn't.
 - **Fuel** is owed back to the level that she left with, in whole litres. It goes by the two
@@ -164,8 +166,8 @@ already showed short. Such a statement still adds up to its deposit.
   listed is judged by those counts.
 - That a yacht reads back as she was saved, and that edited backups are refused.
 - All that the page shows and does, including what it passes to the rules. Page tests read back its
-  figures, lists and drawings, and try reloads, two tabs at once, mistakes in forms, backups, a
-  phone's width and random use.
+  figures, lists and drawings, and try reloads, two tabs at once, mistakes in forms, backups, the
+  arrow keys on each control of an inspection, a phone's width and random use.
 
 Printing was only looked at. If two tabs change the same yacht at the same instant, the later save
 wins.
@@ -177,7 +179,7 @@ and statement.stet first. integrity.stet has the checks on a saved yacht, so a c
 rule that it calls, has to go on accepting what's been saved. site/src/fleet.stet saves the yachts,
 and site/src/views/ has the screens.
 
-It uses Stet's look, data tables, dialogs, tabs, toasts, icons and file button. A statement's lines
-aren't a data table, since they're a document in a fixed order, with objections written between
-them. "Also found here" is a plain select and not a combobox, since its list is short and a phone's
-own picker is quicker than typing.
+It uses Stet's look, data tables, dialogs, menus, tabs, toasts, icons and file button. A statement's
+lines and corrections aren't a data table, since they're a document in a fixed order, with objections
+written between them. A list that saves its choice at once is a menus.Select, since a plain select
+changes at each arrow key. It isn't a combobox, since two taps are quicker than typing on a phone.

@@ -39,3 +39,6 @@ main.flow > section { border: 0; padding-top: 0 }
 
 /* Short fields, two to a line. */
 .pairs { display: grid; grid-template-columns: repeat(2, minmax(0, 1fr)); gap: 1rem }
+
+/* A list's label, which stops short of its arrow on a phone. */
+.clipped { min-width: 0; overflow: hidden; text-overflow: ellipsis }

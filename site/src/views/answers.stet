@@ -1,4 +1,5 @@
 // Small pieces that every step of an inspection uses.
+import widgets/menus
 import ../rules/finding { Finding }
 import ../rules/survey { Answer, Obstacle }
 import ../rules/wording { euros }
@@ -22,16 +23,21 @@ pub fn obstacle_in<T>(answer: read Answer<T>?) -> Obstacle? {
   if answer is some(:skipped(obstacle)) { obstacle } else { none }
 }
 
-// Says why something couldn't be examined. Choosing no reason takes that back.
+// Says why something couldn't be examined. Choosing no reason takes that back. A plain select would
+// choose at each arrow key, and so wipe out the answer.
 pub view ObstacleField(what: Str, obstacle: Obstacle?, choices: [Obstacle], on.choose: Obstacle?) {
-  <select
-    aria-label="Why {what} couldn't be examined"
-    value={obstacle}
-    on.change={on.choose(value)}
-  >
-    <option value="">
-      if obstacle is none { "Couldn't examine it…" } else { "Check it after all" }
-    </option>
-    for choice in choices { <option value={choice.name}>{choice.label}</option> }
-  </select>
+  <menus.Select aria-label="Why {what} couldn't be examined">
+    view label() {
+      <span class="clipped">{obstacle?.label else "Couldn't examine it…"}</span>
+    }
+
+    if obstacle is not none {
+      <menus.Option selected={false} on.click={on.choose(none)}>"Check it after all"</menus.Option>
+    }
+    for choice in choices {
+      <menus.Option selected={choice == obstacle} on.click={on.choose(choice)}>
+        {choice.label}
+      </menus.Option>
+    }
+  </menus.Select>
 }

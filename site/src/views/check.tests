@@ -22,4 +22,5 @@ test "no key that only moves records anything, on any control of an inspection" 
   }
 
   expect visited >= 8
+  if Step.all.get(Int(step) + 1) is some(next) { expect tab.is_focused("Next: {next.label}") }
 }

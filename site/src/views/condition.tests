@@ -1,4 +1,5 @@
 import test_tabs { css, open_tab }
+import ./helpers { choose }
 
 with test_tabs
 
@@ -28,9 +29,9 @@ test "as before keeps old damage on the sheet, and free" {
 test "a part can be marked as not examined, and that can be taken back" {
   tab = open_tab("/yachts/meltemi/check")
   tab.click("Keel")
-  tab.type("Why Keel couldn't be examined", "No diver")
+  choose(tab, "Why Keel couldn't be examined", "No diver")
   expect tab.texts(css(".verdict")) == ["Not examined"]
-  tab.type("Why Keel couldn't be examined", "Check it after all")
+  choose(tab, "Why Keel couldn't be examined", "Check it after all")
   expect tab.count(css(".verdict")) == 0 and tab.is_visible("Keel as before")
 }
 

@@ -1,10 +1,11 @@
 import test_tabs { BrowserTab, css, open_tab, role }
+import ./helpers { choose }
 
 with test_tabs
 
 fn check_all_but_the_keel(tab: BrowserTab) {
   tab.click("Keel")
-  tab.type("Why Keel couldn't be examined", "No diver")
+  choose(tab, "Why Keel couldn't be examined", "No diver")
   tab.click("I've seen the rest, and they're as before")
   tab.click("Next: Gear")
   tab.click("I've counted the rest, and they're as listed")
@@ -81,7 +82,7 @@ test "what the skipper signs has each reason for not examining something, and it
   tab.click("Keel")
   check_all_but_the_keel(tab)
   tab.visit("/yachts/kalypso/check?step=fuel")
-  tab.type("Why the fuel couldn't be examined", "Gauge not working")
+  choose(tab, "Why the fuel couldn't be examined", "Gauge not working")
   tab.click("Next: Review")
   expect tab.texts(css("dd"))[2..] == [
     "Keel: no diver, “The last crew reported a grounding”",

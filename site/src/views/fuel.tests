@@ -1,4 +1,5 @@
 import test_tabs { css, open_tab }
+import ./helpers { choose }
 
 with test_tabs
 
@@ -11,6 +12,6 @@ test "a low gauge is charged by the litre, and the dial shows the shortfall" {
   expect tab.attribute(css(".shortfall"), "stroke-dasharray") == "0 5 3 8"
   expect tab.attribute(css(".departure"), "transform") == "rotate(80)"
   expect tab.attribute(css(".needle"), "style") == "rotate: 20deg;"
-  tab.type("Why the fuel couldn't be examined", "Gauge not working")
+  choose(tab, "Why the fuel couldn't be examined", "Gauge not working")
   expect tab.texts(css(".verdict")) == ["Not examined"] and tab.count(css(".needle")) == 0
 }

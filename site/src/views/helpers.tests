@@ -1,5 +1,5 @@
 // Steps that the page's tests share.
-import test_tabs { BrowserTab }
+import test_tabs { BrowserTab, role }
 
 // Whatever has no answer yet is as before, or as listed, with a full tank. This ends at the review.
 pub fn finish_check(tab: BrowserTab, id: Str) {
@@ -32,4 +32,9 @@ pub fn count_on_deck(tab: BrowserTab, id: Str, gear: Str, count: Int) {
   tab.visit("/yachts/{id}/check?step=lockers")
   tab.type("{gear}, On deck", "{count}")
   tab.press("enter")
+}
+
+pub fn choose(tab: BrowserTab, list: Str, option: Str) {
+  tab.click(list)
+  tab.click(role(:option, option))
 }

@@ -1,5 +1,6 @@
 // The second step of an inspection: counting the gear, a locker at a time.
 import icons { Icon }
+import widgets/menus
 import ../fleet
 import ../rules/expected {
   confirm_locker, expected_contents, lockers_as_expected, set_count, shown_contents, skip_locker,
@@ -119,13 +120,15 @@ view Counter(name: Str, place: Str, count: Count, expected: Count, on.count: Cou
   </div>
 }
 
+// A plain select would record a find at each arrow key.
 view OtherGear(yacht: Yacht, place: Str, choices: [GearId], on.find: GearId) {
-  nothing: GearId? = none
+  <menus.Select aria-label="Also found: {place}" disabled={choices.is_empty()}>
+    view label() { <span class="clipped">"Also found here…"</span> }
 
-  <select aria-label="Also found: {place}" value={nothing} on.change={on.find(value else return)}>
-    <option value="">"Also found here…"</option>
     for gear_id in choices {
-      <option value={gear_id}>{yacht.terms.inventory.get(gear_id)?.name else ""}</option>
+      <menus.Option selected={false} on.click={on.find(gear_id)}>
+        {yacht.terms.inventory.get(gear_id)?.name else ""}
+      </menus.Option>
     }
-  </select>
+  </menus.Select>
 }

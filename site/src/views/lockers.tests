@@ -1,4 +1,5 @@
-import test_tabs { BrowserTab, css, open_tab }
+import test_tabs { BrowserTab, css, open_blank_tab, open_tab, role }
+import ./helpers { choose }
 
 with test_tabs
 
@@ -25,9 +26,9 @@ test "gear is missing only once every locker is open, and stops being so when it
   expect tab.texts(css("[role=tab] .badge")) == ["0/19", "1/7", "0/1"]
   tab.click(count_the_rest)
   expect tab.texts(css(".verdict")) == ["Missing €81.40"]
-  tab.type("Also found: Cabins and saloon", "Fenders")
+  choose(tab, "Also found: Cabins and saloon", "Fenders")
   expect tab.texts(css(".verdict")) == ["Missing €40.70"]
-  expect tab.value("Also found: Cabins and saloon") == ""
+  expect tab.texts("Also found: Cabins and saloon") == ["Also found here…"]
   tab.click("One more: Fenders, Cabins and saloon")
   expect tab.texts(css(".verdict")) == ["Found elsewhere"]
   expect tab.is_visible("6 at departure, 6 found now. Turned up: cabins and saloon (2).")
@@ -37,7 +38,7 @@ test "a jammed drawer excuses a winch handle, but not a dinghy" {
   tab = open_tab("/yachts/meltemi/check?step=lockers")
   tab.click("One fewer: Dinghy, On deck")
   tab.click("One fewer: Winch handles, Starboard cockpit locker")
-  tab.type("Why Galley drawers couldn't be examined", "Locked or jammed")
+  choose(tab, "Why Galley drawers couldn't be examined", "Locked or jammed")
   tab.click(count_the_rest)
   expect tab.texts(css(".note strong"))
     == ["Dinghy", "Winch handles", "Wine glasses", "Briki coffee pot"]
@@ -68,7 +69,7 @@ test "a departure says what she's short of, and asks for a restock to be logged"
 
 test "a departure doesn't call gear short when its locker stayed shut" {
   tab = open_tab("/yachts/kalypso/check?step=lockers")
-  tab.type("Why On deck couldn't be examined", "Ran out of time")
+  choose(tab, "Why On deck couldn't be examined", "Ran out of time")
   tab.click(count_the_rest)
   expect tab.texts(css(".note small"))[0]
     == "0 of 6 could be seen, and the crew will answer for no more."
@@ -96,7 +97,7 @@ test "gear that the base takes ashore after the count isn't charged to the crew"
 
 test "gear that a departure finds in another locker isn't listed at home as well" {
   tab = open_tab("/yachts/kalypso/check?step=lockers")
-  tab.type("Also found: Port cockpit locker", "Outboard motor")
+  choose(tab, "Also found: Port cockpit locker", "Outboard motor")
   tab.click(count_the_rest)
   expect tab.value("Outboard motor, On deck") == "0"
   expect tab.texts(css(".note strong")) == ["Boathook"]
@@ -117,9 +118,9 @@ test "a restock asks for its locker again, and keeps the other counts that were 
 
 test "a locker that's marked as not examined, and then taken back, still has its counts" {
   tab = open_tab("/yachts/thalassa/check?step=lockers")
-  tab.type("Why Anchor locker couldn't be examined", "Locked or jammed")
+  choose(tab, "Why Anchor locker couldn't be examined", "Locked or jammed")
   expect not tab.is_visible("Fenders, Anchor locker")
-  tab.type("Why Anchor locker couldn't be examined", "Check it after all")
+  choose(tab, "Why Anchor locker couldn't be examined", "Check it after all")
   tab.click("Anchor locker as listed")
   expect tab.texts(css(".verdict")) == ["Missing €40.70", "Found elsewhere", "Already recorded"]
 }
@@ -137,4 +138,21 @@ test "moving through what else was found records nothing, until an item is chose
   expect tab.value("Towels, Anchor locker") == "1"
   expect tab.count(css("#locker-anchor_locker .counter")) == 3
   expect tab.texts(css(".verdict")) == ["Missing €40.70"]
+}
+
+test "nor does typing a name's first letters, or leaving the list" {
+  tab = open_tab("/yachts/meltemi/check?step=lockers")
+  tab.press_in("Also found: Anchor locker", "t")
+  tab.press(each("escape", "tab"))
+  expect tab.count(css("#locker-anchor_locker .counter")) == 2
+}
+
+test "on a phone, a find takes two taps" {
+  tab = open_blank_tab()
+  tab.add_touch_screen()
+  tab.resize(360, 740)
+  tab.visit("/yachts/meltemi/check?step=lockers")
+  tab.tap("Also found: Anchor locker")
+  tab.tap(role(:option, "Towels"))
+  expect tab.value("Towels, Anchor locker") == "1"
 }
