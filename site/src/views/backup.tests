@@ -1,4 +1,5 @@
 import test_tabs { BrowserTab, css, open_tab }
+import ./helpers { finish_check, rename, sign_handback, sign_out }
 
 with test_tabs
 
@@ -108,4 +109,24 @@ test "an earlier release's yachts open with their amounts, from a backup or from
   expect tab.texts(css(".paper dd")) == ["€162.00", "€0.00", "€2,838.00", "€3,000.00"]
   tab.visit("/yachts/meltemi/check?step=signing")
   expect tab.texts(css(".paper dd")) == ["€0.00", "€0.00", "€3,000.00", "€3,000.00"]
+}
+
+test "a statement keeps the name and model that it was signed under, even from an old backup" {
+  tab = open_tab("/")
+  restore_from(tab, old_backup)
+  tab.click("Restore")
+  rename(tab, "kalypso", "Nausikaa", "Sun Odyssey 410")
+  sign_out(tab, "kalypso")
+  finish_check(tab, "kalypso")
+  expect tab.has_text(css(".paper header"), "Nausikaa Sun Odyssey 410")
+  sign_handback(tab)
+  if each(false, true) { rename(tab, "kalypso", "Kirke", "Sun Odyssey 440") }
+  tab.visit("/yachts/kalypso/statements/1")
+  expect tab.texts(css(".paper header p"))
+    == ["Kalypso Sun Odyssey 380 Claire Dubois, 22 Feb 2027 to 1 Mar 2027"]
+  expect tab.texts(css("h1")) == ["Kalypso"]
+    and tab.title() == "Kalypso's statement for Claire Dubois"
+  expect tab.texts(css(".paper dd")) == ["€92.00", "€460.80", "€1,447.20", "€2,000.00"]
+  tab.visit("/yachts/kalypso/statements/2")
+  expect tab.has_text(css(".paper header"), "Nausikaa Sun Odyssey 410")
 }

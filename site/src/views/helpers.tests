@@ -38,3 +38,11 @@ pub fn choose(tab: BrowserTab, list: Str, option: Str) {
   tab.click(list)
   tab.click(role(:option, option))
 }
+
+pub fn rename(tab: BrowserTab, id: Str, name: Str, model: Str) {
+  tab.visit("/yachts/{id}")
+  tab.click("Particulars")
+  tab.type("Name", name)
+  tab.type("Model", model)
+  tab.click("Save")
+}
