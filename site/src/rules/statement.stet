@@ -65,6 +65,9 @@ pub fn settle(deposit: Price, lines: [Line]) -> Settlement {
   Settlement { deposit, charged, held, refund, waived: owed + in_dispute - charged - held }
 }
 
+// The yacht, as a statement names her.
+pub data Heading { name: Text, model: Text }
+
 // `deposit` is the amount as last corrected.
 pub data Statement {
   skipper: Text,

@@ -11,7 +11,7 @@ import ./integrity {
 }
 import ./log { Entry, Event, Inspection, Occasion, Repair, Restock, Signers }
 import ./money { Amount, Price }
-import ./statement { BadAgreement, Statement, are_kept }
+import ./statement { BadAgreement, Heading, Statement, are_kept }
 import ./survey { Survey }
 import ./terms { Terms }
 
@@ -28,15 +28,17 @@ pub data Charter {
 }
 
 // `sheet` is the inspection that's being filled in: her return if she's on charter, and otherwise
-// her next departure. It counts for nothing until it's signed.
+// her next departure. It counts for nothing until it's signed. `past_headings` has one for each
+// statement that was signed before she was last renamed.
 pub type Yacht {
-  pub name: Text,
-  pub model: Text,
+  pub readonly name: Text,
+  pub readonly model: Text,
   pub sheet: Survey = Survey {},
   pub readonly terms: Terms,
   pub readonly charter: Charter? = none,
   pub readonly log: List<Entry> = [],
   pub readonly statements: List<Statement> = [],
+  past_headings: List<Heading> = [],
 }
   // Nothing gets into the log between a departure and its return.
   claim (@charter is not none) == (@log.last() is some(last) and last.is_departure())
@@ -52,9 +54,16 @@ pub type Yacht {
   claim @terms.is_next_id_free()
   claim if @charter is some(charter) { lead_to(charter.corrections, charter.deposit) }
   claim every statement in @statements { lead_to(statement.corrections, statement.deposit) }
+  claim @past_headings.size <= @statements.size
   // No method rewrites the log or a signed statement, or changes the terms that a crew is out on.
   claim every method {
     @log.starts_with(old @log) and are_kept(old @statements, @statements)
+  }
+  claim every method {
+    every at in 0..old @statements.size {
+      heading_at(at, @past_headings, @name, @model)
+        == heading_at(at, old @past_headings, old @name, old @model)
+    }
   }
   claim every method {
     if old @charter is not none { identical(@terms, old @terms) }
@@ -91,6 +100,24 @@ pub fn Yacht.new(name: Str, model: Str, terms: Terms) -> Yacht {
   require terms.is_next_id_free()
 
   Yacht { name, model, terms }
+}
+
+fn heading_at(position: Size, past: [Heading], name: Str, model: Str) -> Heading {
+  past.get(position) else Heading { name, model }
+}
+
+// The heading of the statement at this position. One that's still to be signed has her present
+// name.
+pub fn Yacht.heading_of(self, statement: Size) -> Heading {
+  claim if statement >= @statements.size { result == Heading { name: @name, model: @model } }
+
+  heading_at(statement, @past_headings, @name, @model)
+}
+
+pub fn Yacht.rename(edit self, name: Str, model: Str) {
+  claim identical(self, Yacht { ..old self, name, model, past_headings: @past_headings })
+
+  (@name, @model) = (name, model)
 }
 
 pub fn Yacht.is_on_charter(self) -> Bool {
@@ -204,6 +231,10 @@ pub fn Yacht.sign_back(edit self, shown: Statement, signers: Signers) -> Size {
   claim if fails { identical(self, was) }
   claim if succeeds {
     @statements == was.statements + [shown] and result == was.statements.size
+  }
+
+  claim if succeeds {
+    @heading_of(result) == Heading { name: was.name, model: was.model }
   }
 
   // The sheet that was judged goes into the log, and the charter is over.

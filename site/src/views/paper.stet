@@ -1,14 +1,13 @@
 // A deposit statement as a document, before it's signed and after.
 import ../rules/corrections { Correction }
-import ../rules/statement { Line, Statement }
+import ../rules/statement { Heading, Line, Statement }
 import ../rules/wording { euros, full_date }
-import ../rules/yacht { Yacht }
 import ./answers { VerdictBadge }
 import ./split { Split }
 
 // `response` draws the skipper's side of a charge, given the line and its position.
 pub view Paper(
-  yacht: Yacht,
+  heading: Heading,
   statement: Statement,
   lists_unexamined: Bool = true,
   response: view(Size, Line),
@@ -24,7 +23,7 @@ pub view Paper(
     <header>
       <h2>"Deposit statement"</h2>
       <p class="muted">
-        <strong>{yacht.name}</strong>" {yacht.model}"<br/>
+        <strong>{heading.name}</strong>" {heading.model}"<br/>
         "{statement.skipper}, {full_date(statement.left_on)} to {full_date(statement.returned_on)}"
       </p>
     </header>

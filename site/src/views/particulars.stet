@@ -41,7 +41,7 @@ pub view EditYacht(id: Str, yacht: Yacht, on.close) {
     fleet.change(id, it => {
       terms = Terms { ..it.terms, launched, deposit, tank, fuel_price }
       if terms != it.terms { it.set_terms(terms) }
-      (it.name, it.model) = (name, model)
+      it.rename(name, model)
     }) catch refusal {
       @refused = refusal.message
       return

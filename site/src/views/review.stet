@@ -17,7 +17,11 @@ pub view Review(id: Str, yacht: Yacht, draft: Statement) {
 
   <div class="stack">
     <Unfinished id={id} yacht={yacht}/>
-    <Paper yacht={yacht} statement={draft} lists_unexamined={yacht.sheet.is_complete()}>
+    <Paper
+      heading={yacht.heading_of(yacht.statements.size)}
+      statement={draft}
+      lists_unexamined={yacht.sheet.is_complete()}
+    >
       view response(_, line) { <Objecting id={id} line={line}/> }
 
       <CorrectDeposit id={id} deposit={draft.deposit}/>

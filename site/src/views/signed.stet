@@ -20,16 +20,17 @@ view SignedStatement(id: Text, number: Int) at "/yachts/{id}/statements/{number}
 
 view Signed(id: Str, yacht: Yacht, position: Size) {
   statement = yacht.statements.get(position) else return
+  heading = yacht.heading_of(position)
 
-  <title>"{yacht.name}'s statement for {statement.skipper}"</title>
+  <title>"{heading.name}'s statement for {statement.skipper}"</title>
   <header class="no-print">
     <hgroup>
-      <h1>{yacht.name}</h1><p>"Handed back on {full_date(statement.returned_on)}."</p>
+      <h1>{heading.name}</h1><p>"Handed back on {full_date(statement.returned_on)}."</p>
     </hgroup>
     <a class="button" href="/yachts/{id}">"Logbook and repairs"</a>
     <button class="primary" on.click={Window.print()}><Icon name={icons.printer}/>"Print"</button>
   </header>
-  <Paper yacht={yacht} statement={statement}>
+  <Paper heading={heading} statement={statement}>
     view response(at, line) {
       <Dispute id={id} statement={position} position={at} line={line}/>
     }
