@@ -74,6 +74,8 @@ decided:
 - **A deposit can be corrected,** up or down, until the handback is signed. That takes a new amount
   from 0 to 1,000,000, a reason and a name. The statement uses the latest amount, and lists every
   correction in order. Her usual deposit stays as it is.
+- **A statement keeps the name and model** that she had when it was signed. One from an earlier
+  release keeps those that she was last saved with. The list of statements has her present name.
 - **While she's on charter,** her log, inventory and prices are locked.
 - **A backup that contradicts itself** is refused whole. A yacht that does so in the browser's
   storage is left off the quay, with a warning. She's left out of new backups too, and restoring one
@@ -113,7 +115,9 @@ grade from a sheet or which lockers can hold what, each have a claim of their ow
   isn't charged, and is held as far as the deposit goes. The crew never loses more than the findings
   come to.
 - An open dispute can be settled, once, for at most what was claimed. That never lowers the refund,
-  and nothing else that's saved with a signed statement ever changes. Her name isn't saved with it.
+  and nothing else that's saved with a signed statement ever changes.
+- A statement is headed with the name and model that she has as it's signed, and no method changes
+  that afterward. A new name doesn't stop a signing that's under way.
 
 **What's recorded:**
 

@@ -117,6 +117,11 @@ pub fn Yacht.heading_of(self, statement: Size) -> Heading {
 pub fn Yacht.rename(edit self, name: Str, model: Str) {
   claim identical(self, Yacht { ..old self, name, model, past_headings: @past_headings })
 
+  @past_headings.grow_by(@statements.size - @past_headings.size, Heading {
+    name: @name,
+    model: @model,
+  })
+
   (@name, @model) = (name, model)
 }
 
