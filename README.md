@@ -49,13 +49,13 @@ decided:
 - **Raising the number that she carries** logs the extra pieces as put aboard, unless the log shows
   fewer than she carries, or than she carried at that gear's last inspection or any restock since.
   Then it's short, and the restock has to be logged by hand.
-- **Short gear that's taken off and added again** under its name, in capitals or not, comes back with
-  the count that the log showed. Nothing is logged as put aboard, and the form says so. If several
-  short lines had that name, the one with the fewest comes back.
-- **Gear under any other name, or that wasn't short, is new,** and is logged as put aboard. So a lost
-  boathook that's added again as "Pole" can be charged to a second crew, even if it's then renamed.
-  A line that an earlier release took off goes by the name that it had at its last inspection, and
-  doesn't come back if gear of that name has been put aboard since.
+- **Short gear that's taken off and added again** under its name, in capitals or not, comes back
+  with the count that the log showed. Nothing is logged as put aboard, and the form says so. If
+  several short lines had that name, the one with the fewest comes back.
+- **Gear under any other name, or that wasn't short, is new,** and is logged as put aboard. So a
+  lost boathook that's added again as "Pole" can be charged to a second crew, even if it's then
+  renamed. A line that an earlier release took off goes by the name that it had at its last
+  inspection, and doesn't come back if gear of that name has been put aboard since.
 - **A crew answers for no more than she carries,** even if their departure counted more. So a spare
   has to be on the inventory before its loss can be charged.
 - **No line of gear can be given another's name,** in capitals or not, since a checker goes by it.
@@ -66,8 +66,8 @@ decided:
 - **Age** takes a price down evenly over the thing's life, to a fifth. It's counted in whole months,
   on the day that she left. Renewing a part starts its age again, and restocking gear doesn't.
 - **Fuel** is owed back to the level that she left with, in whole litres. It goes by the two
-  readings alone. Refuelling isn't logged, since the skipper signs for the gauge, so a departure that
-  overreads it bills that crew for the difference. All rounding is down.
+  readings alone. Refuelling isn't logged, since the skipper signs for the gauge, so a departure
+  that overreads it bills that crew for the difference. All rounding is down.
 - **The deposit is the limit.** Undisputed charges come out of it first, then what's disputed is
   held, and anything beyond it is waived. A dispute is settled once, for at most what was claimed.
   An undisputed charge can't be lowered once it's signed, even if the gear turns up.
@@ -103,8 +103,9 @@ grade from a sheet or which lockers can hold what, each have a claim of their ow
 - Two crews don't pay for one loss. Once a return is in the log, a later crew pays only for damage
   beyond the grade that it shows, until that part is repaired. After a charge for gear, a later crew
   answers for no more than was brought back and restocked since. That holds whatever their departure
-  overlooks. It doesn't cover fuel, gear that's added again under another name, or a repair or a
-  restock that was logged and never done.
+  overlooks. It goes by the line of the inventory, so it covers short gear that has come back, and
+  not gear that's added as new. Nor does it cover fuel, or a repair or a restock that was logged and
+  never done.
 
 **What's signed:**
 
@@ -127,10 +128,12 @@ grade from a sheet or which lockers can hold what, each have a claim of their ow
   return's statement is still the one that was shown.
 - A repair or a restock logs just the entry that was asked for. Objecting, making remarks, settling
   and setting prices log nothing. A refusal changes nothing.
-- A correction goes through exactly when she's on charter, the amount is new, and it has a reason and
-  a name. It's recorded with its day and both amounts, and changes nothing but that crew's deposit.
+- A correction goes through exactly when she's on charter, the amount is new, and it has a reason
+  and a name. It's recorded with its day and both amounts, and changes nothing but that crew's
+  deposit.
 - No other method of a yacht changes a crew's deposit or its corrections, from their departure to
-  their statement. That's claimed of the type, so it covers any method that's added later.
+  their statement. That's claimed of the type, so it covers any method that's added later. Other
+  files can't write to a charter at all.
 - The log only grows. While she's on charter, her log, inventory and prices stay as they are.
 - A change to one line of the inventory leaves the other lines, and the log's counts of them, as
   they were. It logs only new gear, or a rise in gear that isn't short, so no edit adds to the count
@@ -162,7 +165,8 @@ already showed short. Such a statement still adds up to its deposit.
 - Whole seasons. Drawn weeks of careless checks, losses, repairs, restocks, edits of the gear, and
   taking it off and adding it again, are compared with a plain model, to the cent, and with what was
   really lost.
-- Finding the gear that an earlier release took off.
+- That a line which was short when it was taken off still counts as short some charters later, and
+  finding the lines that an earlier release took off.
 - Which name a line gets, such as new or worsened, or wear or found elsewhere, and all of its words.
 - That a name isn't blank, and which two names of gear count as the same.
 - The counts that a locker starts with, the answers that a repair, a restock or added gear takes
@@ -173,8 +177,8 @@ already showed short. Such a statement still adds up to its deposit.
   figures, lists and drawings, and try reloads, two tabs at once, mistakes in forms, backups, the
   arrow keys on each control of an inspection, a phone's width and random use.
 
-Printing was only looked at. If two tabs change the same yacht at the same instant, the later save
-wins.
+A test reads a statement's figures and corrections under the print styles, and the rest of printing
+was only looked at. If two tabs change the same yacht at the same instant, the later save wins.
 
 ## The code
 
@@ -184,6 +188,7 @@ rule that it calls, has to go on accepting what's been saved. site/src/fleet.ste
 and site/src/views/ has the screens.
 
 It uses Stet's look, data tables, dialogs, menus, tabs, toasts, icons and file button. A statement's
-lines and corrections aren't a data table, since they're a document in a fixed order, with objections
-written between them. A list that saves its choice at once is a menus.Select, since a plain select
-changes at each arrow key. It isn't a combobox, since two taps are quicker than typing on a phone.
+lines and corrections aren't a data table, since they're a document in a fixed order, with
+objections written between them. A list that saves its choice at once is a menus.Select, since a
+plain select changes at each arrow key. It isn't a combobox, since two taps are quicker than typing
+on a phone.

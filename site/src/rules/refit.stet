@@ -90,7 +90,7 @@ pub fn add_gear(edit yacht: Yacht, today: time.Date, gear: Gear) {
   proof restock_adds_to_record(was.log, yacht.log)
 }
 
-// So is a rise in the number that she carries. But while that gear is short,
+// A rise in the number that she carries is logged as put aboard too. But while that gear is short,
 // only a restock that's logged by hand adds to its record. Otherwise a number that was mistyped and
 // then put back would wipe out the shortage.
 pub fn change_gear(edit yacht: Yacht, today: time.Date, id: GearId, gear: Gear) {
