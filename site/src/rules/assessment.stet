@@ -117,9 +117,22 @@ pub fn lines_for(comparison: Comparison, objections: Map<Subject, Text>) -> List
     }
   }
 
-  assess(comparison)
-    .filter(finding => finding.verdict != :unchanged)
-    .map(finding => line_for(comparison, finding, objections.get(finding.subject)))
+  findings = assess(comparison).filter(finding => finding.verdict != :unchanged)
+  lines = findings.map(finding => line_for(comparison, finding, objections.get(finding.subject)))
+
+  // Going by way of the findings keeps this proof quick.
+  prove every later in 0..findings.size {
+    every earlier in 0..later { findings[earlier].subject != findings[later].subject }
+  }
+
+  prove every at in 0..lines.size { lines[at].finding == findings[at] }
+  prove every later in 0..lines.size {
+    every earlier in 0..later {
+      lines[earlier].finding.subject != lines[later].finding.subject
+    }
+  }
+
+  lines
 }
 
 fn line_for(comparison: Comparison, finding: Finding, objected: Text?) -> Line {
