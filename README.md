@@ -59,8 +59,9 @@ decided:
 - **A crew answers for no more than she carries,** even if their departure counted more. So a spare
   has to be on the inventory before its loss can be charged.
 - **No line of gear can be given another's name,** in capitals or not, since a checker goes by it.
-- **Nothing is charged or held for what couldn't be examined at the return.** Gear isn't missing
-  while a locker that could hold it is shut. Bulky gear can't be in a drawer or the chart table.
+- **Nothing is charged at the return for what couldn't be examined,** or held unless the base asks.
+  Gear isn't missing while a locker that could hold it is shut. Bulky gear can't be in a drawer or
+  the chart table.
 - **Moving through a list records nothing,** whether it's "Also found here" or a reason for not
   examining something. That takes a click, a tap or Enter on an item.
 - **Age** takes a price down evenly over the thing's life, to a fifth. It's counted in whole months,
@@ -68,9 +69,8 @@ decided:
 - **Fuel** is owed back to the level that she left with, in whole litres. It goes by the two
   readings alone. Refuelling isn't logged, since the skipper signs for the gauge, so a departure
   that overreads it bills that crew for the difference. All rounding is down.
-- **The deposit is the limit.** Undisputed charges come out of it first, then what's disputed is
-  held, and anything beyond it is waived. A dispute is settled once, for at most what was claimed.
-  An undisputed charge can't be lowered once it's signed, even if the gear turns up.
+- **The deposit is the limit.** It covers undisputed charges, then disputes, then holds, and
+  anything beyond it is waived. A dispute is settled once, for at most what was claimed.
 - **A deposit can be corrected,** up or down, until the handback is signed. That takes a new amount
   from 0 to 1,000,000, a reason and a name. The statement uses the latest amount, and lists every
   correction in order. Her usual deposit stays as it is.
@@ -80,6 +80,37 @@ decided:
 - **A backup that contradicts itself** is refused whole. A yacht that does so in the browser's
   storage is left off the quay, with a warning. She's left out of new backups too, and restoring one
   that has her replaces her. A backup isn't proof against editing.
+
+### After the crew has gone
+
+Once a handback is signed its refund never falls. Nothing is held or claimed for what wasn't checked
+at departure or was already on record, and no later crew pays for what a later check found.
+
+- **A hold** is asked for at the return's review, against a part or the fuel that couldn't be
+  examined, or gear that's unfound while a locker is shut. It's above zero, and at most what the
+  worst finding would cost this crew. Until signing it can be changed or dropped. It shrinks or goes
+  with its limit, and doesn't grow back if the limit does.
+- **A later check** records any part, locker or gauge that the return couldn't examine, held for or
+  not. Each is recorded once, over any number of visits, and counts when the checker signs. It's
+  judged as the return would have been, with that charter's prices, ages and inventory, and counts
+  for later crews as if the return had seen it.
+- **Gear is decided** once it has all turned up, or every locker that could hold it has been opened.
+  Until then its whole hold stays, even if some of it has turned up.
+- **A loss is claimed** up to its own hold, and the rest of that hold is released. With no hold,
+  nothing is claimed. A claim starts as a dispute, and is settled like any other.
+- **The chance to check ends,** and the holds are released, when her next departure is signed or
+  the seventh day after the handback has passed. A repair does the same for its part. Both forms
+  warn with the amount. A hold can also be released by hand, with a name, and then the check can
+  still be made. Claims that were already made stand.
+- **The seven days go by the device's date.** The release is saved as soon as the page sees that
+  they've passed, so setting the clock back doesn't undo it.
+- **Gear that a later check could still find missing counts as short** when it's edited. So raising
+  its number logs nothing, and if it's taken off and added again it comes back as the same line.
+- **A charge can be lowered** at any time after signing, unless it's in dispute. That takes a
+  smaller amount, a reason and a name, and leaves her log as it is. Gear that was charged for and
+  turns up is refunded this way, and never by itself.
+- **A statement leads with its figures as they stand,** and once they differ it also gives those
+  that were signed for. It lists every later check, release and lowering in order.
 
 ## What's proved
 
