@@ -6,6 +6,10 @@ with test_tabs
 // The samples Meltemi and Kalypso, from the last release that couldn't correct a deposit.
 const old_backup: [u8] = embed "backups/before_corrections.json"
 
+// The same two, from the last release that had no follow-ups. Meltemi came back on 1 Mar with no
+// diver for her keel, and her €204.75 for fuel was settled at €100.
+const later_backup: [u8] = embed "backups/before_follow_ups.json"
+
 fn restore_from(tab: BrowserTab, bytes: [u8]) {
   tab.add_file("backup.json", "application/json", bytes)
   tab.click("Restore a backup")
@@ -129,4 +133,15 @@ test "a statement keeps the name and model that it was signed under, even from a
   expect tab.texts(css(".paper dd")) == ["€92.00", "€460.80", "€1,447.20", "€2,000.00"]
   tab.visit("/yachts/kalypso/statements/2")
   expect tab.has_text(css(".paper header"), "Nausikaa Sun Odyssey 410")
+}
+
+test "a backup from before follow-ups opens with every amount as it was" {
+  tab = open_tab("/")
+  restore_from(tab, later_backup)
+  tab.click("Restore")
+  expect tab.is_visible("Restored 2 yachts.")
+  tab.visit("/yachts/kalypso/statements/1")
+  expect tab.texts(css(".paper dd")) == ["€92.00", "€460.80", "€1,447.20", "€2,000.00"]
+  tab.visit("/yachts/meltemi/statements/2")
+  expect tab.texts(css(".paper dd")) == ["€100.00", "€0.00", "€2,900.00", "€3,000.00"]
 }
