@@ -2,13 +2,20 @@
 import time
 import ./corrections { Correction }
 import ./finding { Finding }
+import ./follow_ups { Denial, FollowUp, Lowering }
 import ./money { Amount, Price }
 
 // `agreed` is what the two sides settled on afterward. Until then the money is held.
 pub data Objection { text: Text, agreed: Amount? = none }
 
 // The words are kept with the finding, so that a signed statement always reads the same.
-pub data Line { finding: Finding, title: Text, reason: Text, objection: Objection? = none }
+pub data Line {
+  finding: Finding,
+  title: Text,
+  reason: Text,
+  objection: Objection? = none,
+  lowered_to: Amount? = none,
+}
 
 pub fn Line.is_disputed(self) -> Bool {
   claim result == (@objection is not none and @objection?.agreed is none)
@@ -20,11 +27,17 @@ pub fn Line.is_disputed(self) -> Bool {
 pub fn Line.charged(self) -> Amount {
   claim result <= @finding.amount()
   claim if @is_disputed() { result == 0 }
-  claim if @objection is none { result == @finding.amount() }
-  claim if @objection?.agreed is some(agreed) and agreed <= @finding.amount() { result == agreed }
+  claim if @objection is none {
+    result == min(@finding.amount(), @lowered_to else @finding.amount())
+  }
 
-  objection = @objection else return @finding.amount()
-  min(objection.agreed else 0, @finding.amount())
+  claim if @objection?.agreed is some(agreed) and agreed <= @finding.amount() {
+    result == min(agreed, @lowered_to else agreed)
+  }
+
+  ceiling = min(@finding.amount(), @lowered_to else @finding.amount())
+  objection = @objection else return ceiling
+  min(objection.agreed else 0, ceiling)
 }
 
 pub fn Line.disputed(self) -> Amount {
@@ -68,7 +81,7 @@ pub fn settle(deposit: Price, lines: [Line]) -> Settlement {
 // The yacht, as a statement names her.
 pub data Heading { name: Text, model: Text }
 
-// `deposit` is the amount as last corrected.
+// `deposit` is the amount as last corrected. `follow_ups` are in the order that they happened.
 pub data Statement {
   skipper: Text,
   left_on: time.Date,
@@ -77,6 +90,7 @@ pub data Statement {
   corrections: List<Correction> = [],
   lines: List<Line>,
   remarks: Text,
+  follow_ups: List<FollowUp> = [],
 }
 
 pub fn Statement.settlement(self) -> Settlement {
@@ -85,6 +99,15 @@ pub fn Statement.settlement(self) -> Settlement {
   claim result.held == min(@lines.sum(line => line.disputed()), @deposit - result.charged)
 
   settle(@deposit, @lines)
+}
+
+// The statement as the skipper signed it.
+pub fn Statement.as_signed(self) -> Statement {
+  Statement { ..self, lines: @lines.map(line => line.as_signed()), follow_ups: [] }
+}
+
+fn Line.as_signed(self) -> Line {
+  Line { ..self, objection: @objection.map(it => Objection { text: it.text }), lowered_to: none }
 }
 
 pub fn Statement.has_open_dispute(self) -> Bool { @lines.any(line => line.is_disputed()) }
@@ -103,29 +126,34 @@ pub spec fn Statement.is_agreement_on(
   agreed: Amount,
 ) -> Bool {
   @keeps(was)
+    and self == Statement { ..was, lines: @lines }
     and position < @lines.size
     and @lines[position].objection?.agreed == agreed
+    and @lines[position].lowered_to == was.lines[position].lowered_to
     and every at in 0..@lines.size { at == position or @lines[at] == was.lines[at] }
 }
 
-// All that can happen to a signed statement is that an open dispute gets an agreed amount.
+// All that can happen to a line is that an open dispute gets an agreed amount, or a charge falls.
+spec fn Line.keeps(self, was: Line) -> Bool {
+  self == Line { ..was, objection: @objection, lowered_to: @lowered_to }
+    and @objection?.text == was.objection?.text
+    and (was.is_disputed() or (@objection == was.objection and @charged() <= was.charged()))
+}
+
+// What was signed stays, and so does each follow-up. The refund never falls.
 pub spec fn Statement.keeps(self, was: Statement) -> Bool {
-  self == Statement { ..was, lines: @lines }
+  self == Statement { ..was, lines: @lines, follow_ups: @follow_ups }
     and @lines.size == was.lines.size
-    and every at, line in was.lines {
-      now = @lines[at]
-      now == line
-        or (line.is_disputed()
-          and now == Line { ..line, objection: now.objection }
-          and now.objection?.text == line.objection?.text)
-    }
+    and (every at, line in was.lines { @lines[at].keeps(line) })
+    and @follow_ups.starts_with(was.follow_ups)
+    and @settlement().refund >= was.settlement().refund
 }
 
 pub spec fn are_kept(before: [Statement], after: [Statement]) -> Bool {
   after.size >= before.size and every at, was in before { after[at].keeps(was) }
 }
 
-// Ends the dispute over one line. Nothing else on a signed statement can change.
+// Ends the dispute over one line.
 pub fn Statement.agree(edit self, position: Size, agreed: Amount) {
   claim succeeds == (old self).can_agree(position, agreed)
   claim if fails { identical(self, old self) } else { @is_agreement_on(old self, position, agreed) }
@@ -140,4 +168,26 @@ pub fn Statement.agree(edit self, position: Size, agreed: Amount) {
 
   if agreed > @lines[position].finding.amount() { fail BadAgreement.more_than_claimed }
   if edit @lines[position].objection is some(objection) { objection.agreed = agreed }
+}
+
+pub fn Statement.lower(
+  edit self,
+  today: time.Date,
+  position: Size,
+  to: Amount,
+  reason: Str,
+  lowered_by: Str,
+) {
+  line = @lines.get(position) else fail Denial.no_such_charge
+  if line.is_disputed() { fail Denial.in_dispute }
+  if to >= line.charged() { fail Denial.not_lower }
+  if reason.is_blank() or lowered_by.is_blank() { fail Denial.unexplained }
+  lowering = Lowering { title: line.title, from: line.charged(), to, reason, lowered_by }
+  refund = @settlement().refund
+  @lines[position].lowered_to = to
+  @follow_ups.push(FollowUp {
+    day: today,
+    act: :lowering(lowering),
+    refunded: @settlement().refund - refund,
+  })
 }

@@ -35,6 +35,7 @@ test "a dispute is ended once, for no more than was claimed" {
   }
 
   expect statement.agree(0, 50) fails BadAgreement.not_in_dispute
+  expect statement.lower(day("2026-06-14"), 1, 50, "Goodwill", "Nikos") fails Denial.in_dispute
   expect statement.agree(1, 500.01) fails BadAgreement.more_than_claimed
   statement.agree(1, 200)
   expect figures(statement.settlement()) == "300.00 0.00 1700.00 0.00"

@@ -15,6 +15,8 @@ import ./statement { BadAgreement, Heading, Statement, are_kept }
 import ./survey { Survey }
 import ./terms { Terms }
 
+part afterward
+
 // `deposit` is the amount as last corrected, and `started` is when the return inspection began.
 pub data Charter {
   skipper: Text,

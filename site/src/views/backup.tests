@@ -1,5 +1,5 @@
-import test_tabs { BrowserTab, css, open_tab }
-import ./helpers { finish_check, rename, sign_handback, sign_out }
+import test_tabs { css, open_tab }
+import ./helpers { finish_check, rename, restore_from, sign_handback, sign_out }
 
 with test_tabs
 
@@ -9,12 +9,6 @@ const old_backup: [u8] = embed "backups/before_corrections.json"
 // The same two, from the last release that had no follow-ups. Meltemi came back on 1 Mar with no
 // diver for her keel, and her €204.75 for fuel was settled at €100.
 const later_backup: [u8] = embed "backups/before_follow_ups.json"
-
-fn restore_from(tab: BrowserTab, bytes: [u8]) {
-  tab.add_file("backup.json", "application/json", bytes)
-  tab.click("Restore a backup")
-  tab.type(css("input[type=file]"), "backup.json")
-}
 
 test "a backup carries a half-done inspection to another device, once that's confirmed" {
   tab = open_tab("/yachts/meltemi/check")

@@ -1,5 +1,5 @@
 // Steps that the page's tests share.
-import test_tabs { BrowserTab, role }
+import test_tabs { BrowserTab, css, role }
 
 // Whatever has no answer yet is as before, or as listed, with a full tank. This ends at the review.
 pub fn finish_check(tab: BrowserTab, id: Str) {
@@ -45,4 +45,29 @@ pub fn rename(tab: BrowserTab, id: Str, name: Str, model: Str) {
   tab.type("Name", name)
   tab.type("Model", model)
   tab.click("Save")
+}
+
+pub fn restore_from(tab: BrowserTab, bytes: [u8]) {
+  tab.add_file("backup.json", "application/json", bytes)
+  tab.click("Restore a backup")
+  tab.type(css("input[type=file]"), "backup.json")
+}
+
+// What's charged, held and refunded.
+pub fn figures(tab: BrowserTab) -> List<Text> { tab.texts(css(".paper dd"))[..3] }
+
+pub fn follow_ups(tab: BrowserTab) -> List<Text> { tab.texts(css(".follow-ups li")) }
+
+pub fn settle(tab: BrowserTab, title: Str, amount: Str) {
+  tab.click("Settle {title}")
+  tab.type("Agreed charge in euros", amount)
+  tab.click(css("dialog .primary"))
+}
+
+pub fn lower(tab: BrowserTab, title: Str, amount: Str, reason: Str, name: Str = "Nikos") {
+  tab.click("Lower {title}")
+  tab.type("New charge in euros", amount)
+  tab.type("Reason", reason)
+  tab.type("Lowered by", name)
+  tab.click("Lower it")
 }

@@ -28,6 +28,7 @@ ol { max-width: none; margin: 0; padding: 0; list-style: none }
 .item > p { grid-column: 1 }
 .amount { font-weight: 600; text-align: end; font-variant-numeric: tabular-nums }
 .amount.disputed { color: var(--warning) }
+.refunded { grid-area: 1 / 2; color: var(--success); font-weight: 600; font-variant-numeric: tabular-nums }
 
 .item :global(.respond) { grid-column: 2; align-self: start; justify-self: end }
 .item :global(.objection) { display: grid; grid-column: 1 / -1; gap: .4rem; margin-top: .3rem; padding: .7rem .85rem; border-inline-start: 3px solid var(--held); background: var(--warning-soft) }

@@ -1,5 +1,6 @@
 // A deposit statement as a document, before it's signed and after.
 import ../rules/corrections { Correction }
+import ../rules/follow_ups { FollowUp }
 import ../rules/statement { Heading, Line, Statement }
 import ../rules/wording { euros, full_date }
 import ./answers { VerdictBadge }
@@ -14,6 +15,7 @@ pub view Paper(
   children: view(),
 ) {
   live settlement = statement.settlement()
+  live signed = statement.as_signed().settlement()
   live excused = statement.lines.filter(line => {
     not line.finding.verdict.is_chargeable
       and (lists_unexamined or line.finding.verdict != :not_examined)
@@ -28,6 +30,11 @@ pub view Paper(
       </p>
     </header>
     <Split settlement={@settlement}/>
+    if (@signed.charged, @signed.held) != (@settlement.charged, @settlement.held) {
+      <p class="signed-for">
+        "{statement.skipper} signed for {euros(@signed.charged)} charged, {euros(@signed.held)} held and a refund of {euros(@signed.refund)}."
+      </p>
+    }
     if @settlement.waived > 0 {
       <p class="alert waived">
         "A further {euros(@settlement.waived)} is beyond the deposit, and isn't charged."
@@ -45,6 +52,7 @@ pub view Paper(
         <Item line={line}>response(position, line)</Item>
       }
     </section>
+    if not statement.follow_ups.is_empty() { <FollowUps follow_ups={statement.follow_ups}/> }
     if not @excused.is_empty() {
       <section class="excused">
         <h3>"Noted, and not charged"</h3>
@@ -71,6 +79,28 @@ view Corrections(corrections: [Correction]) {
   </section>
 }
 
+view FollowUps(follow_ups: [FollowUp]) {
+  <section class="follow-ups">
+    <h3>"Since the handback was signed"</h3>
+    <ol>
+      for at, follow_up in follow_ups key at {
+        day = full_date(follow_up.day)
+        <li class="item">
+          match follow_up.act {
+            :lowering(it) => {
+              <strong>"{it.title} lowered from {euros(it.from)} to {euros(it.to)}"</strong>
+              <p class="muted">"{day}, by {it.lowered_by}: “{it.reason}”"</p>
+            }
+          }
+          if follow_up.refunded > 0 {
+            <span class="refunded">"{euros(follow_up.refunded)} back"</span>
+          }
+        </li>
+      }
+    </ol>
+  </section>
+}
+
 view Item(line: Line, children: view()) {
   <div class="item">
     <div class="row">
@@ -85,7 +115,10 @@ view Item(line: Line, children: view()) {
         }
       </span>
     }
-    <p class="muted">{line.reason}</p>
+    <p class="muted">
+      {line.reason}
+      if line.lowered_to is some(lowered) { " Since lowered to {euros(lowered)}." }
+    </p>
     children()
   </div>
 }

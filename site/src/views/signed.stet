@@ -1,4 +1,4 @@
-// A statement that has been signed. All that's left to do is print it and settle its disputes.
+// A statement that has been signed. It can be printed, and followed up.
 import icons { Icon }
 import ../app { Layout, NotFound }
 import ../fleet
@@ -7,6 +7,7 @@ import ../rules/statement { Line }
 import ../rules/wording { euros, full_date }
 import ../rules/yacht { Yacht }
 import ./form_dialog { FormDialog }
+import ./lowering { LowerCharge }
 import ./pad { Signature }
 import ./paper { Paper }
 
@@ -32,6 +33,7 @@ view Signed(id: Str, yacht: Yacht, position: Size) {
   </header>
   <Paper heading={heading} statement={statement}>
     view response(at, line) {
+      <LowerCharge id={id} statement={position} position={at} line={line}/>
       <Dispute id={id} statement={position} position={at} line={line}/>
     }
 
