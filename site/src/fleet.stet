@@ -41,6 +41,7 @@ pub fn fill_in(id: Str, write: fn(edit Yacht)) {
   change(id, yacht => {
     yacht.start_clock(now)
     write(edit yacht)
+    yacht.shrink_holds()
   })
 }
 

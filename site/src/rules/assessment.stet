@@ -58,6 +58,22 @@ pub spec fn are_fair(
     }
 }
 
+// All that a return is judged on, in a statement's order.
+pub fn subjects(comparison: Comparison) -> List<Subject> {
+  Part.all.map(part => Subject.part(part))
+    + comparison.terms.inventory.map((id, _) => Subject.gear(id))
+    + [Subject.fuel]
+}
+
+// Gear that isn't on the inventory has no finding.
+pub fn judge(comparison: Comparison, subject: Subject) -> Finding? {
+  match subject {
+    :part(part) => judge_part(comparison, part)
+    :gear(id) => judge_gear(comparison, id, try comparison.terms.inventory.get(id))
+    :fuel => judge_fuel(comparison)
+  }
+}
+
 // One finding for each part, each line of the inventory and the fuel.
 pub fn assess(comparison: Comparison) -> List<Finding> {
   claim result.size == Part.all.size + comparison.terms.inventory.size + 1

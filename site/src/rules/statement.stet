@@ -1,7 +1,7 @@
 // The deposit statement: its lines, the skipper's objections, and how the deposit is divided.
 import time
 import ./corrections { Correction }
-import ./finding { Finding }
+import ./finding { Finding, Subject }
 import ./follow_ups { Denial, FollowUp, Lowering }
 import ./money { Amount, Price }
 
@@ -47,35 +47,60 @@ pub fn Line.disputed(self) -> Amount {
   if @is_disputed() { @finding.amount() } else { 0 }
 }
 
-// `waived` is whatever the lines come to beyond the deposit. The crew doesn't owe that.
+// Money that's kept back until something has been examined. A hold that has ended stays on the
+// statement, since the skipper signed for it.
+pub data Hold { subject: Subject, title: Text, amount: Amount, is_open: Bool = true }
+
+pub fn Hold.awaiting(self) -> Amount {
+  if @is_open { @amount } else { 0 }
+}
+
+// What's `held` is either `disputed` or `awaiting` a check. `waived` is whatever the lines come to
+// beyond the deposit. The crew doesn't owe that.
 pub type Settlement {
   pub readonly deposit: Price,
   pub readonly charged: Amount,
   pub readonly held: Amount,
+  pub readonly disputed: Amount,
+  pub readonly awaiting: Amount,
   pub readonly refund: Amount,
   pub readonly waived: Amount,
 }
   claim @charged + @held + @refund == @deposit
+  claim @held == @disputed + @awaiting
 
-// Undisputed charges come out of the deposit first, and then as much as is left can be held.
-pub fn settle(deposit: Price, lines: [Line]) -> Settlement {
+// The deposit covers undisputed charges, then disputes, and then holds.
+pub fn settle(deposit: Price, lines: [Line], holds: [Hold] = []) -> Settlement {
   spec undisputed = lines.sum(line => line.charged())
-  spec disputed = lines.sum(line => line.disputed())
+  spec objected = lines.sum(line => line.disputed())
+  spec kept_back = holds.sum(hold => hold.awaiting())
   claim result.deposit == deposit
   claim result.charged == min(undisputed, deposit)
-  claim result.held <= disputed
-  claim result.charged + result.held + result.waived == undisputed + disputed
-  claim result.waived == 0 or result.refund == 0
+  claim result.disputed <= objected
+  claim result.awaiting == min(kept_back, deposit - result.charged - result.disputed)
+  claim result.charged + result.disputed + result.waived == undisputed + objected
+  claim result.waived == 0 or result.refund + result.awaiting == 0
 
-  // Whatever is objected to or agreed, the crew never loses more than the findings come to.
-  claim result.refund >= deposit - lines.sum(line => line.finding.amount())
+  // Whatever is objected to or agreed, the crew is never out by more than the findings and the open
+  // holds come to.
+  claim result.refund >= deposit - lines.sum(line => line.finding.amount()) - kept_back
 
   owed = lines.sum(line => line.charged())
   in_dispute = lines.sum(line => line.disputed())
   charged = min(owed, deposit)
-  held = min(in_dispute, deposit - charged)
-  refund = deposit - charged - held
-  Settlement { deposit, charged, held, refund, waived: owed + in_dispute - charged - held }
+  disputed = min(in_dispute, deposit - charged)
+  awaiting = min(holds.sum(hold => hold.awaiting()), deposit - charged - disputed)
+  held = disputed + awaiting
+  waived = owed + in_dispute - charged - disputed
+  Settlement {
+    deposit,
+    charged,
+    held,
+    disputed,
+    awaiting,
+    refund: deposit - charged - held,
+    waived,
+  }
 }
 
 // The yacht, as a statement names her.
@@ -89,6 +114,7 @@ pub data Statement {
   deposit: Price,
   corrections: List<Correction> = [],
   lines: List<Line>,
+  holds: List<Hold> = [],
   remarks: Text,
   follow_ups: List<FollowUp> = [],
 }
@@ -96,9 +122,18 @@ pub data Statement {
 pub fn Statement.settlement(self) -> Settlement {
   claim result.charged + result.held + result.refund == @deposit
   claim result.charged == min(@lines.sum(line => line.charged()), @deposit)
-  claim result.held == min(@lines.sum(line => line.disputed()), @deposit - result.charged)
+  claim result.disputed == min(@lines.sum(line => line.disputed()), @deposit - result.charged)
+  claim result.awaiting
+    == min(@holds.sum(hold => hold.awaiting()), @deposit - result.charged - result.disputed)
 
-  settle(@deposit, @lines)
+  settle(@deposit, @lines, holds: @holds)
+}
+
+pub fn Statement.open_holds(self) -> List<Hold> { @holds.filter(hold => hold.is_open) }
+
+// The seventh day after the handback, unless the calendar ends first.
+pub fn Statement.last_day_to_check(self) -> time.Date {
+  @returned_on.plus_days(7) else @returned_on
 }
 
 // The statement as the skipper signed it.

@@ -24,6 +24,16 @@ test "nothing is taken beyond the deposit, and undisputed charges come first" {
   expect figures(settle(0, [charge(1)])) == "0.00 0.00 0.00 1.00"
 }
 
+test "holds get only what charges and disputes leave, and none of that is waived" {
+  keel = Hold { subject: :part(:keel), title: "Keel", amount: 900 }
+  expect figures(settle(2000, [charge(500), disputed(400)], holds: [keel]))
+    == "500.00 1300.00 200.00 0.00"
+  tight = settle(2000, [charge(1500), disputed(400)], holds: [keel])
+  expect figures(tight) == "1500.00 500.00 0.00 0.00" and tight.awaiting == 100
+  expect figures(settle(2000, [], holds: [Hold { ..keel, is_open: false }]))
+    == "0.00 0.00 2000.00 0.00"
+}
+
 test "a dispute is ended once, for no more than was claimed" {
   var statement = Statement {
     skipper: "Jo",

@@ -6,6 +6,7 @@ import ./comparison { Comparison }
 import ./corrections { Correction, lead_to }
 import ./finding { Subject }
 import ./gear { GearId, Quantity }
+import ./holds { hold_limit, holds_for }
 import ./integrity {
   agreement_keeps_account, fair_is_borne_out, is_accounted_for, return_keeps_account,
 }
@@ -25,6 +26,7 @@ pub data Charter {
   left_on: time.Date,
   departure: Survey,
   objections: Map<Subject, Text> = Map(),
+  holds: Map<Subject, Amount> = Map(),
   remarks: Text = "",
   started: Moment? = none,
 }
@@ -94,6 +96,8 @@ pub table Refusal | message: Str {
   sheet_changed   | "The check has just changed. Read it again before signing."
   same_deposit    | "That's what the deposit is already."
   unexplained     | "A correction needs a reason, and the name of whoever makes it."
+  nothing_held    | "A hold has to be above zero."
+  over_limit      | "That's more than the worst finding would cost this crew."
   unknown_gear    | "That's no longer on the inventory."
   same_name       | "She already has gear of that name. Raise its number, or give this a name that sets it apart."
 }
@@ -168,14 +172,15 @@ pub fn Yacht.draft(self, today: time.Date) -> Statement? {
     @is_right_statement(statement) and statement.returned_on == today
   }
 
-  charter = try @charter
+  (charter, comparison) = (try @charter, try @comparison())
   Statement {
     skipper: charter.skipper,
     left_on: charter.left_on,
     returned_on: today,
     deposit: charter.deposit,
     corrections: charter.corrections,
-    lines: lines_for(try @comparison(), charter.objections),
+    lines: lines_for(comparison, charter.objections),
+    holds: holds_for(comparison, charter.holds),
     remarks: charter.remarks.trim(),
   }
 }
@@ -366,6 +371,26 @@ pub fn Yacht.object(edit self, subject: Subject, text: Str?) {
       _ = charter.objections.swap_remove(subject)
     }
   }
+}
+
+pub fn Yacht.hold(edit self, subject: Subject, amount: Amount) {
+  limit = hold_limit(@comparison() else fail Refusal.in_port, subject)
+  if amount == 0 { fail Refusal.nothing_held }
+  if amount > limit { fail Refusal.over_limit }
+  if edit @charter is some(charter) { charter.holds[subject] = amount }
+}
+
+pub fn Yacht.drop_hold(edit self, subject: Subject) {
+  if edit @charter is some(charter) { _ = charter.holds.swap_remove(subject) }
+}
+
+// A draft never holds more than the limit. This is for after each change to the sheet, so that a
+// hold which has shrunk doesn't grow back unasked.
+pub fn Yacht.shrink_holds(edit self) {
+  asked = @charter?.holds else return
+  if asked.is_empty() { return }
+  shrunk = Map.of(holds_for(@comparison() else return, asked), hold => (hold.subject, hold.amount))
+  if edit @charter is some(charter) { charter.holds = shrunk }
 }
 
 pub fn Yacht.set_remarks(edit self, remarks: Str) {

@@ -71,3 +71,29 @@ pub fn lower(tab: BrowserTab, title: Str, amount: Str, reason: Str, name: Str = 
   tab.type("Lowered by", name)
   tab.click("Lower it")
 }
+
+pub fn skip_part(tab: BrowserTab, id: Str, part: Str, why: Str = "No diver") {
+  tab.visit("/yachts/{id}/check")
+  tab.click(part)
+  choose(tab, "Why {part} couldn't be examined", why)
+}
+
+pub fn jam(tab: BrowserTab, id: Str, locker: Str) {
+  tab.visit("/yachts/{id}/check?step=lockers")
+  choose(tab, "Why {locker} couldn't be examined", "Locked or jammed")
+}
+
+// With no amount, this takes what's offered.
+pub fn hold(tab: BrowserTab, title: Str, amount: Str? = none) {
+  tab.click("Hold money for {title}")
+  if amount is some(euros) { tab.type("Euros to hold", euros) }
+  tab.click("Hold it")
+}
+
+// Meltemi is signed back with no diver for her keel, and €1,000 held for it.
+pub fn sign_with_keel_held(tab: BrowserTab) {
+  skip_part(tab, "meltemi", "Keel")
+  finish_check(tab, "meltemi")
+  hold(tab, "Keel", amount: "1000")
+  sign_handback(tab)
+}

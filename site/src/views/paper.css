@@ -26,6 +26,7 @@ ol { max-width: none; margin: 0; padding: 0; list-style: none }
 
 .item { margin: 0; display: grid; grid-template-columns: minmax(0, 1fr) auto; gap: .25rem 1rem; padding: .7rem 0; border-top: 1px solid var(--border); break-inside: avoid; overflow-wrap: anywhere }
 .item > p { grid-column: 1 }
+.awaiting { margin-bottom: .7rem }
 .amount { font-weight: 600; text-align: end; font-variant-numeric: tabular-nums }
 .amount.disputed { color: var(--warning) }
 .refunded { grid-area: 1 / 2; color: var(--success); font-weight: 600; font-variant-numeric: tabular-nums }

@@ -1,17 +1,19 @@
 // A deposit statement as a document, before it's signed and after.
 import ../rules/corrections { Correction }
 import ../rules/follow_ups { FollowUp }
-import ../rules/statement { Heading, Line, Statement }
+import ../rules/statement { Heading, Hold, Line, Statement }
 import ../rules/wording { euros, full_date }
 import ./answers { VerdictBadge }
 import ./split { Split }
 
 // `response` draws the skipper's side of a charge, given the line and its position.
+// `hold_response` draws what can be done about an open hold.
 pub view Paper(
   heading: Heading,
   statement: Statement,
   lists_unexamined: Bool = true,
   response: view(Size, Line),
+  hold_response: view(Hold),
   children: view(),
 ) {
   live settlement = statement.settlement()
@@ -52,6 +54,22 @@ pub view Paper(
         <Item line={line}>response(position, line)</Item>
       }
     </section>
+    if not statement.open_holds().is_empty() {
+      <section class="holds">
+        <h3>"Awaiting a check"</h3>
+        <p class="awaiting">{about_holds(statement)}</p>
+        for hold in statement.open_holds() key hold.subject {
+          <div class="item">
+            <strong>{hold.title}</strong>
+            <span class="amount disputed">"{euros(hold.amount)} hold"</span>
+            if statement.lines.first_where(it => it.finding.subject == hold.subject) is some(line) {
+              <p class="muted">{line.reason}</p>
+            }
+            hold_response(hold)
+          </div>
+        }
+      </section>
+    }
     if not statement.follow_ups.is_empty() { <FollowUps follow_ups={statement.follow_ups}/> }
     if not @excused.is_empty() {
       <section class="excused">
@@ -61,6 +79,19 @@ pub view Paper(
     }
     children()
   </article>
+}
+
+fn about_holds(statement: Statement) -> Text {
+  (awaiting, asked) =
+    (statement.settlement().awaiting, statement.holds.sum(hold => hold.awaiting()))
+  cover = if awaiting < asked {
+    " That's all that the deposit has left for holds of {euros(asked)}."
+  } else {
+    ""
+  }
+
+  last_day = full_date(statement.last_day_to_check())
+  "{euros(awaiting)} of what's held awaits a check by {last_day}.{cover} What isn't claimed by then, or by her next departure, is released."
 }
 
 view Corrections(corrections: [Correction]) {

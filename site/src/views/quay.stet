@@ -50,7 +50,7 @@ view Promises() {
     <li><strong>"Moved isn't missing."</strong>" Gear only has to turn up somewhere aboard."</li>
     <li>
       <strong>"It adds up."</strong>
-      " Charges, money held in dispute and the refund come to exactly the deposit."
+      " Charges, money held and the refund come to exactly the deposit."
     </li>
   </ul>
 }
@@ -69,7 +69,7 @@ view Berth(id: Str, yacht: Yacht) {
       <p class="muted">{news(yacht)}</p>
       for position, statement in yacht.statements if statement.has_open_dispute() key position {
         <a class="dispute" href="/yachts/{id}/statements/{position + 1}">
-          "{euros(statement.settlement().held)} is held in dispute with {statement.skipper}"
+          "{euros(statement.settlement().disputed)} is held in dispute with {statement.skipper}"
         </a>
       }
       <div class="row actions">

@@ -3,10 +3,11 @@ import icons { Icon }
 import router
 import ../fleet
 import ../rules/log { Signers }
-import ../rules/statement { Line, Statement }
+import ../rules/statement { Hold, Line, Statement }
 import ../rules/survey
 import ../rules/yacht { Yacht }
 import ./correcting { CorrectDeposit }
+import ./holding { HoldButtons, HoldForm, Offers }
 import ./paper { Paper }
 import ./signing { SigningDialog, Unfinished }
 import ./split { Split }
@@ -14,6 +15,7 @@ import ./split { Split }
 pub view Review(id: Str, yacht: Yacht, draft: Statement) {
   // What's signed is the statement as it was when the dialog opened.
   var shown: Statement? = none
+  var holding: Hold? = none
 
   <div class="stack">
     <Unfinished id={id} yacht={yacht}/>
@@ -23,7 +25,11 @@ pub view Review(id: Str, yacht: Yacht, draft: Statement) {
       lists_unexamined={yacht.sheet.is_complete()}
     >
       view response(_, line) { <Objecting id={id} line={line}/> }
+      view hold_response(hold) {
+        <HoldButtons id={id} hold={hold} on.change={@holding = hold}/>
+      }
 
+      <Offers yacht={yacht} draft={draft} on.choose={@holding = value}/>
       <CorrectDeposit id={id} deposit={draft.deposit}/>
       <label>
         "Anything else that the skipper wants on record"
@@ -37,6 +43,9 @@ pub view Review(id: Str, yacht: Yacht, draft: Statement) {
       </button>
     </Paper>
   </div>
+  if @holding is some(hold) {
+    <HoldForm id={id} yacht={yacht} hold={hold} on.close={@holding = none}/>
+  }
   if @shown is some(statement) {
     <SignBack id={id} statement={statement} on.close={@shown = none}/>
   }

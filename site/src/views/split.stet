@@ -12,7 +12,7 @@ pub view Split(settlement: Settlement) {
     </div>
     <dl>
       <div class="charged"><dt>"Charged"</dt><dd>{euros(settlement.charged)}</dd></div>
-      <div class="held"><dt>"Held in dispute"</dt><dd>{euros(settlement.held)}</dd></div>
+      <div class="held"><dt>"Held"</dt><dd>{euros(settlement.held)}</dd></div>
       <div class="refund"><dt>"Refund"</dt><dd>{euros(settlement.refund)}</dd></div>
       <div class="whole"><dt>"Deposit"</dt><dd>{euros(settlement.deposit)}</dd></div>
     </dl>
