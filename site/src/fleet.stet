@@ -29,6 +29,31 @@ task add_samples_on_first_visit {
   @has_visited.set(true)
 }
 
+// Today's date, for markup, which can't read the clock.
+pub var date = today()
+
+task follow_the_date {
+  loop {
+    await sleep(1m - Duration.from_ms(Clock.now().ms().floor_mod(60_000)))
+
+    // A tab that has just woken takes in other tabs' saves before it releases anything.
+    if today() != @date {
+      await sleep(2s)
+      @date = today()
+    }
+  }
+}
+
+live overdue = @store.all.keys().filter(id => @store.all[id].has_overdue_hold(@date))
+
+// The release is saved, so that a clock that's set back can't lower a refund.
+task expire_holds {
+  restart on @overdue
+
+  now = today()
+  for id in copy @overdue { change(id, yacht => yacht.expire_holds(now)) }
+}
+
 pub fn today() -> time.Date { locale.local_date(Clock.now()) else time.date(Clock.now()) }
 
 pub fn change<E>(id: Str, make_change: fn(edit Yacht) fails E) fails E {

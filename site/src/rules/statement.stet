@@ -2,7 +2,7 @@
 import time
 import ./corrections { Correction }
 import ./finding { Finding, Subject }
-import ./follow_ups { Denial, FollowUp, Lowering }
+import ./follow_ups { Act, Cause, Denial, FollowUp, Lowering, Release }
 import ./money { Amount, Price }
 
 // `agreed` is what the two sides settled on afterward. Until then the money is held.
@@ -129,6 +129,8 @@ pub fn Statement.settlement(self) -> Settlement {
   settle(@deposit, @lines, holds: @holds)
 }
 
+pub fn Statement.has_open_hold(self) -> Bool { @holds.any(hold => hold.is_open) }
+
 pub fn Statement.open_holds(self) -> List<Hold> { @holds.filter(hold => hold.is_open) }
 
 // The seventh day after the handback, unless the calendar ends first.
@@ -136,9 +138,16 @@ pub fn Statement.last_day_to_check(self) -> time.Date {
   @returned_on.plus_days(7) else @returned_on
 }
 
+pub fn Statement.is_overdue(self, today: time.Date) -> Bool { today > @last_day_to_check() }
+
 // The statement as the skipper signed it.
 pub fn Statement.as_signed(self) -> Statement {
-  Statement { ..self, lines: @lines.map(line => line.as_signed()), follow_ups: [] }
+  Statement {
+    ..self,
+    lines: @lines.map(line => line.as_signed()),
+    holds: @holds.map(hold => Hold { ..hold, is_open: true }),
+    follow_ups: [],
+  }
 }
 
 fn Line.as_signed(self) -> Line {
@@ -177,9 +186,13 @@ spec fn Line.keeps(self, was: Line) -> Bool {
 
 // What was signed stays, and so does each follow-up. The refund never falls.
 pub spec fn Statement.keeps(self, was: Statement) -> Bool {
-  self == Statement { ..was, lines: @lines, follow_ups: @follow_ups }
+  self == Statement { ..was, lines: @lines, holds: @holds, follow_ups: @follow_ups }
     and @lines.size == was.lines.size
     and (every at, line in was.lines { @lines[at].keeps(line) })
+    and @holds.size == was.holds.size
+    and (every at, hold in was.holds {
+      @holds[at] == hold or @holds[at] == Hold { ..hold, is_open: false }
+    })
     and @follow_ups.starts_with(was.follow_ups)
     and @settlement().refund >= was.settlement().refund
 }
@@ -218,11 +231,49 @@ pub fn Statement.lower(
   if to >= line.charged() { fail Denial.not_lower }
   if reason.is_blank() or lowered_by.is_blank() { fail Denial.unexplained }
   lowering = Lowering { title: line.title, from: line.charged(), to, reason, lowered_by }
+  @expire_holds(today)
   refund = @settlement().refund
   @lines[position].lowered_to = to
-  @follow_ups.push(FollowUp {
-    day: today,
-    act: :lowering(lowering),
-    refunded: @settlement().refund - refund,
-  })
+  @note(today, :lowering(lowering), refund)
+}
+
+// `refund` is what it was before the act.
+fn Statement.note(edit self, day: time.Date, act: Act, refund: Amount) {
+  @follow_ups.push(FollowUp { day, act, refunded: @settlement().refund - refund })
+}
+
+// The release is dated the day that it fell due, however late it's noticed.
+pub fn Statement.expire_holds(edit self, today: time.Date) {
+  if @is_overdue(today) {
+    @end_holds(@last_day_to_check().plus_days(1) else panic("today is later still"), :time, none)
+  }
+}
+
+// Releases the hold on `only`, or else every hold, unless time already has.
+pub fn Statement.release(edit self, today: time.Date, cause: Cause, only: Subject?) {
+  @expire_holds(today)
+  @end_holds(today, cause, only)
+}
+
+fn Statement.end_holds(edit self, day: time.Date, cause: Cause, only: Subject?) {
+  for at in 0..@holds.size {
+    if not @holds[at].is_ended_by(only) { continue }
+    refund = @settlement().refund
+    @holds[at].is_open = false
+    @note(
+      day,
+      :release(Release { title: @holds[at].title, amount: @holds[at].amount, cause }),
+      refund,
+    )
+  }
+}
+
+pub fn Hold.is_ended_by(self, only: Subject?) -> Bool {
+  @is_open and (only is none or only == @subject)
+}
+
+// What a release would add to the refund.
+pub fn Statement.freed_by(self, only: Subject?) -> Amount {
+  left = @holds.filter(hold => not hold.is_ended_by(only))
+  settle(@deposit, @lines, holds: left).refund - @settlement().refund
 }

@@ -229,6 +229,7 @@ pub fn Yacht.sign_out(
   if not @sheet.is_complete() { fail Refusal.unfinished }
   if not signers.are_named() { fail Refusal.unsigned }
   if @sheet != shown { fail Refusal.sheet_changed }
+  @release_holds(today, :departure, none)
   survey = replace(edit @sheet, Survey {})
   inspection = Inspection { occasion: :departure, survey, inventory: @terms.inventory, signers }
   @log.push(Entry { day: today, event: :inspection(inspection) })
@@ -429,6 +430,7 @@ pub fn Yacht.repair(edit self, today: time.Date, repair: Repair) {
   claim identical(self, Yacht { ..old self, log: @log, sheet: @sheet })
 
   @record(today, :repair(repair))
+  @release_holds(today, :repair, :part(repair.part))
   _ = @sheet.parts.swap_remove(repair.part)
   _ = @sheet.notes.swap_remove(repair.part)
 }

@@ -8,6 +8,7 @@ import ../rules/money { Price }
 import ../rules/wording { euros }
 import ../rules/yacht { Yacht }
 import ./drawing { Drawing }
+import ./releasing { ReleaseWarning }
 import ./signing { SigningDialog, Unfinished }
 import ./summary { Summary }
 import ./tones { sheet_tones }
@@ -69,6 +70,7 @@ view SignOut(id: Str, yacht: Yacht, on.close) {
     on.sign={sign(value)}
     on.close={on.close()}
   >
+    <ReleaseWarning yacht={yacht}/>
     <label>"Skipper's name" <input value={edit @skipper}/></label>
     <label>"Deposit in euros" <input inputmode="decimal" value={edit @deposit}/></label>
   </SigningDialog>

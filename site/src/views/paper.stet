@@ -1,6 +1,6 @@
 // A deposit statement as a document, before it's signed and after.
 import ../rules/corrections { Correction }
-import ../rules/follow_ups { FollowUp }
+import ../rules/follow_ups { Cause, FollowUp }
 import ../rules/statement { Heading, Hold, Line, Statement }
 import ../rules/wording { euros, full_date }
 import ./answers { VerdictBadge }
@@ -54,7 +54,7 @@ pub view Paper(
         <Item line={line}>response(position, line)</Item>
       }
     </section>
-    if not statement.open_holds().is_empty() {
+    if statement.has_open_hold() {
       <section class="holds">
         <h3>"Awaiting a check"</h3>
         <p class="awaiting">{about_holds(statement)}</p>
@@ -122,6 +122,10 @@ view FollowUps(follow_ups: [FollowUp]) {
               <strong>"{it.title} lowered from {euros(it.from)} to {euros(it.to)}"</strong>
               <p class="muted">"{day}, by {it.lowered_by}: “{it.reason}”"</p>
             }
+            :release(it) => {
+              <strong>"{it.title}: {euros(it.amount)} hold released"</strong>
+              <p class="muted">"{day}, {because(it.cause)}"</p>
+            }
           }
           if follow_up.refunded > 0 {
             <span class="refunded">"{euros(follow_up.refunded)} back"</span>
@@ -130,6 +134,15 @@ view FollowUps(follow_ups: [FollowUp]) {
       }
     </ol>
   </section>
+}
+
+fn because(cause: Cause) -> Text {
+  match cause {
+    :time => "as the seven days for a check had passed"
+    :departure => "as her next departure was signed"
+    :repair => "as its repair was logged"
+    :by_hand(name) => "by {name}"
+  }
 }
 
 view Item(line: Line, children: view()) {

@@ -53,7 +53,7 @@ pub view EditYacht(id: Str, yacht: Yacht, on.close) {
   action remove() {
     skip if running
 
-    detail = "Her log and her statements go too, along with any dispute that's still open. This can't be undone."
+    detail = "Her log and her statements go too, along with any dispute or hold that's still open. This can't be undone."
     if await dialog.confirm(
       "Remove {yacht.name}?",
       detail: detail,

@@ -72,6 +72,11 @@ view Berth(id: Str, yacht: Yacht) {
           "{euros(statement.settlement().disputed)} is held in dispute with {statement.skipper}"
         </a>
       }
+      for position, statement in yacht.statements if statement.has_open_hold() key position {
+        <a class="dispute" href="/yachts/{id}/statements/{position + 1}">
+          "{euros(statement.settlement().awaiting)} of {statement.skipper}'s awaits a check by {short_date(statement.last_day_to_check())}: {statement.open_holds().map(hold => hold.title).join(", ")}"
+        </a>
+      }
       <div class="row actions">
         <a class="button" class.primary={is_under_way(yacht)} href="/yachts/{id}/check">
           {next_step(yacht)}

@@ -10,6 +10,7 @@ import ./form_dialog { FormDialog }
 import ./lowering { LowerCharge }
 import ./pad { Signature }
 import ./paper { Paper }
+import ./releasing { ReleaseHold }
 
 view SignedStatement(id: Text, number: Int) at "/yachts/{id}/statements/{number}" in Layout {
   if fleet.yachts.get(id) is some(yacht) and 1 <= number <= yacht.statements.size {
@@ -35,6 +36,9 @@ view Signed(id: Str, yacht: Yacht, position: Size) {
     view response(at, line) {
       <LowerCharge id={id} statement={position} position={at} line={line}/>
       <Dispute id={id} statement={position} position={at} line={line}/>
+    }
+    view hold_response(hold) {
+      <ReleaseHold id={id} statement={position} hold={hold}/>
     }
 
     if not statement.remarks.is_empty() {

@@ -5,7 +5,7 @@ import extra/data_table { DataTable }
 import ../app { Layout }
 import ../fleet
 import ../rules/money { Amount }
-import ../rules/wording { euros, full_date }
+import ../rules/wording { euros, full_date, short_date }
 import ../rules/yacht { Yacht }
 
 data Row {
@@ -14,14 +14,23 @@ data Row {
   skipper: Text,
   yacht: Text,
   returned_on: time.Date,
-  is_disputed: Bool,
+  is_open: Bool,
   status: Text,
   charged: Amount,
   held: Amount,
+  awaiting: Amount,
+  check_by: time.Date?,
   refund: Amount,
 }
 
 Row is fields.Fields
+
+table status(is_disputed: Bool, is_awaiting: Bool) -> Str {
+  false | false => "Settled"
+  false | true  => "Awaiting a check"
+  true  | false => "In dispute"
+  true  | true  => "In dispute, and awaiting a check"
+}
 
 fn rows_for(yacht_id: Str, yacht: Yacht) -> List<Row> {
   var rows = List<Row>()
@@ -33,10 +42,12 @@ fn rows_for(yacht_id: Str, yacht: Yacht) -> List<Row> {
       skipper: statement.skipper,
       yacht: yacht.name,
       returned_on: statement.returned_on,
-      is_disputed: statement.has_open_dispute(),
-      status: if statement.has_open_dispute() { "In dispute" } else { "Settled" },
+      is_open: statement.has_open_dispute() or statement.has_open_hold(),
+      status: status(statement.has_open_dispute(), statement.has_open_hold()),
       charged: settlement.charged,
       held: settlement.held,
+      awaiting: settlement.awaiting,
+      check_by: if statement.has_open_hold() { statement.last_day_to_check() } else { none },
       refund: settlement.refund,
     })
   }
@@ -66,7 +77,10 @@ view Statements() at "/statements" in Layout {
   <header><h1>"Statements"</h1></header>
   <dl class="stats">
     <div><dt>"Charged in all"</dt><dd>{euros(@rows.sum(row => row.charged))}</dd></div>
-    <div><dt>"Held in dispute"</dt><dd>{euros(@rows.sum(row => row.held))}</dd></div>
+    <div><dt>"Held in dispute"</dt><dd>{euros(@rows.sum(row => row.held - row.awaiting))}</dd></div>
+    if @rows.any(row => row.check_by is not none) {
+      <div><dt>"Awaiting a check"</dt><dd>{euros(@rows.sum(row => row.awaiting))}</dd></div>
+    }
     <div><dt>"Refunded"</dt><dd>{euros(@rows.sum(row => row.refund))}</dd></div>
   </dl>
   <div class="card">
@@ -77,9 +91,19 @@ view Statements() at "/statements" in Layout {
             {row.skipper}
           </a>
           "returned_on" => "{full_date(row.returned_on)}"
-          "status" => <span class="badge" class.warning={row.is_disputed}>{row.status}</span>
+          "status" => <span class="badge" class.warning={row.is_open}>{row.status}</span>
           "charged" => "{euros(row.charged)}"
-          "held" => "{euros(row.held)}"
+          "held" => {
+            <span>
+              "{euros(row.held)}"
+              if row.check_by is some(day) {
+                <br/>
+                <small class="muted">
+                  "{euros(row.awaiting)} awaits a check by {short_date(day)}"
+                </small>
+              }
+            </span>
+          }
           "refund" => "{euros(row.refund)}"
           else => "{row.yacht}"
         }

@@ -8,6 +8,7 @@ import ../rules/parts { Part }
 import ../rules/yacht { Yacht }
 import ./drawing { Drawing, Legend }
 import ./form_dialog { FormDialog }
+import ./releasing { ReleaseWarning }
 import ./tones { standing_tones }
 import ./trail { Trail }
 
@@ -70,7 +71,12 @@ pub view Upkeep(id: Str, yacht: Yacht) {
     </section>
   </div>
   match @job {
-    some(:repair(part)) => <RepairForm id={id} first_choice={part} on.close={@job = none}/>
+    some(:repair(part)) => <RepairForm
+      id={id}
+      yacht={yacht}
+      first_choice={part}
+      on.close={@job = none}
+    />
     some(:restock(gear_id, short_by)) => <RestockForm
       id={id}
       gear_id={gear_id}
@@ -81,7 +87,7 @@ pub view Upkeep(id: Str, yacht: Yacht) {
   }
 }
 
-view RepairForm(id: Str, first_choice: Part, on.close) {
+view RepairForm(id: Str, yacht: Yacht, first_choice: Part, on.close) {
   var part = first_choice
   var is_renewal = false
   var note = ""
@@ -114,6 +120,7 @@ view RepairForm(id: Str, first_choice: Part, on.close) {
         for choice in Part.all { <option value={choice.name}>{choice.label}</option> }
       </select>
     </label>
+    <ReleaseWarning yacht={yacht} only={:part(@part)}/>
     <label>"What was done" <input value={edit @note}/></label>
     <label>
       <input type="checkbox" checked={edit @is_renewal}/>
