@@ -28,7 +28,14 @@ pub data Repair { part: Part, is_renewal: Bool, note: Text }
 // Earlier releases didn't keep the number.
 pub data Restock { id: GearId, name: Text, count: Quantity, carried: Quantity? = none }
 
-pub type Event = inspection(Inspection) | repair(Repair) | restock(Restock)
+// One visit to what a return couldn't examine. `statement` is that return's.
+pub data LaterCheck { statement: Size, checker: Text, found: Survey }
+
+pub type Event =
+  | inspection(Inspection)
+  | repair(Repair)
+  | restock(Restock)
+  | later_check(LaterCheck)
 
 // The rules go by an entry's place in the log and not by its day, since a return, a repair and the
 // next departure all happen on one Saturday.
@@ -47,19 +54,35 @@ pub fn Entry.statement(self) -> Size? {
   }
 }
 
+pub fn later_checks(log: [Entry]) -> List<LaterCheck> {
+  log.filter_map(entry => if entry.event is :later_check(check) { check } else { none })
+}
+
+// An inspection's survey, as if it had seen whatever its own later checks did.
+pub fn Inspection.as_seen(self, checks: [LaterCheck]) -> Survey {
+  var seen = @survey
+  for check in checks {
+    if @occasion == :handback(check.statement) { seen = seen.with_later(check.found) }
+  }
+
+  seen
+}
+
 pub fn Entry.grade(self, part: Part) -> Grade? {
   claim match @event {
     :inspection(signed) => result == signed.survey.grade(part)
+    :later_check(check) => result == check.found.grade(part)
     :repair(_) | :restock(_) => result is none
   }
 
+  if @event is :later_check(check) { return check.found.grade(part) }
   if @event is :inspection(inspection) { inspection.survey.grade(part) } else { none }
 }
 
 pub fn Entry.repairs(self, part: Part) -> Bool {
   claim match @event {
     :repair(done) => result == (done.part == part)
-    :inspection(_) | :restock(_) => not result
+    :inspection(_) | :restock(_) | :later_check(_) => not result
   }
 
   @event is :repair(repair) and repair.part == part
@@ -73,32 +96,31 @@ pub fn Entry.renews(self, part: Part) -> Bool {
 
 // How many an inspection found, if it looked everywhere that they could be. That goes by the gear
 // as it was listed that day, so that no later edit can unmake a shortage. Nobody looked for gear
-// that wasn't listed.
-pub fn Entry.full_count(self, id: GearId) -> Int? {
+// that wasn't listed. What later `checks` found is counted here, at their return, so that a restock
+// between the two is added to it.
+pub fn Entry.full_count(self, id: GearId, checks: [LaterCheck]) -> Int? {
   claim match @event {
     :inspection(signed) => {
+      seen = signed.as_seen(checks)
       was_searched_for = signed.inventory.get(id) is some(gear) and every locker: Locker {
-        if gear.fits_in(locker) { signed.survey.has_opened(locker) }
+        if gear.fits_in(locker) { seen.has_opened(locker) }
       }
 
-      if was_searched_for { result == signed.survey.count_aboard(id) } else { result is none }
+      if was_searched_for { result == seen.count_aboard(id) } else { result is none }
     }
-    :repair(_) | :restock(_) => result is none
+    :repair(_) | :restock(_) | :later_check(_) => result is none
   }
 
   :inspection(signed) = @event else return none
-  if signed.survey.has_searched_for(try @listing(id)) {
-    signed.survey.count_aboard(id)
-  } else {
-    none
-  }
+  survey = signed.as_seen(checks)
+  if survey.has_searched_for(try @listing(id)) { survey.count_aboard(id) } else { none }
 }
 
 // The gear as an inspection listed it.
 pub fn Entry.listing(self, id: GearId) -> read Gear? {
   claim match @event {
     :inspection(signed) => result == signed.inventory.get(id)
-    :repair(_) | :restock(_) => result is none
+    :repair(_) | :restock(_) | :later_check(_) => result is none
   }
 
   if @event is :inspection(signed) { signed.inventory.get(id) } else { none }
@@ -109,7 +131,7 @@ pub fn Entry.carried(self, id: GearId) -> Quantity? {
   claim match @event {
     :inspection(signed) => result == signed.inventory.get(id)?.quantity
     :restock(added) => if added.id == id { result == added.carried } else { result is none }
-    :repair(_) => result is none
+    :repair(_) | :later_check(_) => result is none
   }
 
   if @event is :restock(restock) and restock.id == id { return restock.carried }
@@ -119,7 +141,7 @@ pub fn Entry.carried(self, id: GearId) -> Quantity? {
 pub fn Entry.restocked(self, id: GearId) -> Int {
   claim match @event {
     :restock(added) => result == if added.id == id { added.count } else { 0 }
-    :inspection(_) | :repair(_) => result == 0
+    :inspection(_) | :repair(_) | :later_check(_) => result == 0
   }
 
   if @event is :restock(restock) and restock.id == id { restock.count } else { 0 }
@@ -156,20 +178,22 @@ pub fn worst_on_record(log: [Entry], part: Part) -> Grade {
 // been restocked since. It's none if there has never been a full count.
 pub fn fewest_on_record(log: [Entry], id: GearId) -> Int? {
   claim every at in 0..log.size {
-    if log[at].full_count(id) is some(count) {
+    if log[at].full_count(id, later_checks(log)) is some(count) {
       result is some(fewest) and fewest <= count + restocked_after(log, at, id)
     }
   }
 
   claim if result is some(fewest) {
     any at in 0..log.size {
-      log[at].full_count(id) is some(count) and fewest == count + restocked_after(log, at, id)
+      log[at].full_count(id, later_checks(log)) is some(count)
+        and fewest == count + restocked_after(log, at, id)
     }
   }
 
+  checks = later_checks(log)
   var fewest: Int? = none, restocked = 0
   for entry in reverse log {
-    if entry.full_count(id) is some(count) {
+    if entry.full_count(id, checks) is some(count) {
       fewest = min(count + restocked, fewest else count + restocked)
     }
 

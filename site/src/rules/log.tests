@@ -47,3 +47,41 @@ test "a part's age goes by the renewal that was logged last, even if the clock w
   log = [Entry { ..renewal, day: day("2999-01-01") }, renewal, repaired(:genoa)]
   expect fitted_on(log, :genoa, day("2019-04-01")) == day("2026-05-30")
 }
+
+fn handed_back(survey: Survey, statement: Size = 0) -> Entry {
+  var entry = signed(survey)
+  if edit entry.event is :inspection(inspection) { inspection.occasion = :handback(statement) }
+  entry
+}
+
+fn checked(found: Survey, statement: Size = 0) -> Entry {
+  Entry {
+    day: day("2026-05-30"),
+    event: :later_check(LaterCheck { statement, checker: "Nikos", found }),
+  }
+}
+
+fn opened(locker: Locker, fenders: Int) -> Survey {
+  fenders_in([(locker, fenders)], shut: Locker.all.filter(other => other != locker))
+}
+
+test "damage that a later check found is on record until it's repaired" {
+  log = [handed_back(Survey {}), checked(keel_graded(:moderate)), signed(keel_graded(:sound))]
+  expect worst_on_record(log, :keel) == :moderate
+  expect worst_on_record(log + [repaired(:keel)], :keel) == :sound
+}
+
+test "a later check's counts are added to its own return's, and come before any restock since" {
+  back = handed_back(fenders_in([(:on_deck, 3)], shut: [:port_locker, :cabins]))
+  (port, cabins) = (checked(opened(:port_locker, 1)), checked(opened(:cabins, 0)))
+  expect fewest([back, port]) is none
+  expect fewest([back, port, cabins]) == 4
+  expect fewest([back, port, restocked(1), cabins]) == 5
+  expect fewest([back, port, checked(opened(:cabins, 0), statement: 1)]) is none
+}
+
+test "gear that turns up where it doesn't fit counts as if the return had seen it there" {
+  back = handed_back(fenders_in([(:on_deck, 5)], shut: [:chart_table]))
+  expect fewest([back]) == 5
+  expect fewest([back, checked(opened(:chart_table, 1))]) == 6
+}

@@ -2,7 +2,7 @@
 import ./comparison { Comparison }
 import ./finding { Finding, Verdict }
 import ./gear { Gear, GearId, Locker }
-import ./log { fewest_on_record, restocked_after }
+import ./log { fewest_on_record, later_checks, restocked_after }
 import ./money { age_in_months, share_left }
 import ./survey { Eighths }
 
@@ -15,7 +15,7 @@ pub spec fn can_have_lost(comparison: Comparison, id: GearId, gear: Gear, lost: 
   found + lost <= gear.quantity
     and found + lost <= Locker.all.sum(locker => departure.count_in(locker, id))
     and (every at in 0..log.size {
-      if log[at].full_count(id) is some(count) {
+      if log[at].full_count(id, later_checks(log)) is some(count) {
         found + lost <= count + restocked_after(log, at, id)
       }
     })

@@ -5,7 +5,7 @@
 import ./comparison { Comparison }
 import ./damage { judge_part }
 import ./gear { Gear, GearId }
-import ./log { restocked_after, still_stands }
+import ./log { later_checks, restocked_after, still_stands }
 import ./losses { judge_gear }
 import ./parts { Part }
 
@@ -48,7 +48,7 @@ pub proof fn gear_is_paid_once(
   if first.terms.inventory.get(id) is some(gear)
       and judge_gear(first, id, gear).verdict.is_chargeable {
     // A crew is only charged after a full count, and so that count is on record.
-    prove second.log[at].full_count(id) == first.back.count_aboard(id)
+    prove second.log[at].full_count(id, later_checks(second.log)) == first.back.count_aboard(id)
     prove second.count_owed(id, gear_now)
       <= first.back.count_aboard(id) + restocked_after(second.log, at, id)
   }

@@ -69,6 +69,49 @@ pub fn Survey.has_searched_for(self, gear: Gear) -> Bool {
   Locker.all.all(locker => @has_opened(locker) or not gear.fits_in(locker))
 }
 
+// One thing to examine.
+pub type Spot = part(Part) | locker(Locker) | gauge
+
+pub fn all_spots() -> List<Spot> {
+  Part.all.map(part => Spot.part(part)) + Locker.all.map(locker => Spot.locker(locker)) + [Spot.gauge]
+}
+
+pub fn Spot.label(self) -> Str {
+  match self {
+    :part(part) => part.label
+    :locker(locker) => locker.label
+    :gauge => "Fuel gauge"
+  }
+}
+
+pub fn Survey.has_seen(self, spot: Spot) -> Bool {
+  match spot {
+    :part(part) => @grade(part) is not none
+    :locker(locker) => @has_opened(locker)
+    :gauge => @gauge() is not none
+  }
+}
+
+// Takes what `other` saw at one spot, if this survey hasn't seen it.
+pub fn Survey.take_in(edit self, other: Survey, spot: Spot) {
+  if @has_seen(spot) or not other.has_seen(spot) { return }
+  match spot {
+    :part(part) => {
+      @parts[part] = other.parts[part]
+      @notes[part] = other.notes.get(part) else ""
+    }
+    :locker(locker) => @lockers[locker] = other.lockers[locker]
+    :gauge => @fuel = other.fuel
+  }
+}
+
+// As if this survey had seen what a later one did. What it saw for itself stands.
+pub fn Survey.with_later(self, later: Survey) -> Survey {
+  var both = self
+  for spot in all_spots() { both.take_in(later, spot) }
+  both
+}
+
 // The counts that have been entered for a locker, whether or not they're still its answer.
 pub fn Survey.entered_in(self, locker: Locker) -> Contents {
   if @lockers.get(locker) is some(:seen(held)) { return held }

@@ -297,10 +297,11 @@ pub fn Yacht.sign_back(edit self, shown: Statement, signers: Signers) -> Size {
   position
 }
 
-pub fn Yacht.signers_of(self, statement: Size) -> Signers? {
+// The inspection that this statement was signed with.
+pub fn Yacht.return_of(self, statement: Size) -> Inspection? {
   for entry in @log {
     if entry.event is :inspection(signed) and signed.occasion == :handback(statement) {
-      return signed.signers
+      return signed
     }
   }
 

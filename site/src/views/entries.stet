@@ -1,10 +1,10 @@
 // A yacht's whole log, newest first.
 import icons { Icon }
-import ../rules/log { Event, Inspection }
+import ../rules/log { Event, Inspection, LaterCheck }
 import ../rules/wording { full_date }
 import ../rules/yacht { Yacht }
 import ./pad { Signature }
-import ./summary { Summary }
+import ./summary { LaterSummary, Summary }
 
 pub view Entries(id: Str, yacht: Yacht) {
   if yacht.log.is_empty() {
@@ -21,6 +21,7 @@ pub view Entries(id: Str, yacht: Yacht) {
           </div>
           match entry.event {
             :inspection(signed) => <Details id={id} signed={signed}/>
+            :later_check(check) => <LaterDetails id={id} yacht={yacht} check={check}/>
             :repair(repair) => <p class="muted">{repair.note}</p>
             :restock(_) => {}
           }
@@ -43,6 +44,18 @@ view Details(id: Str, signed: Inspection) {
   </div>
 }
 
+view LaterDetails(id: Str, yacht: Yacht, check: LaterCheck) {
+  signed = yacht.return_of(check.statement) else return
+
+  <div class="card stack">
+    <LaterSummary found={check.found} inventory={signed.inventory}/>
+    <div class="row">
+      <span class="muted">"Checked by {check.checker}"</span>
+      <a class="end" href="/yachts/{id}/statements/{check.statement + 1}">"Statement {check.statement + 1}"</a>
+    </div>
+  </div>
+}
+
 fn headline(event: Event) -> Text {
   match event {
     :inspection(signed) if signed.occasion == :departure => "Signed out to {signed.signers.skipper}"
@@ -50,6 +63,7 @@ fn headline(event: Event) -> Text {
     :repair(repair) if repair.is_renewal => "{repair.part.label} renewed"
     :repair(repair) => "{repair.part.label} repaired"
     :restock(restock) => "{restock.name}: {restock.count} put aboard"
+    :later_check(_) => "Later check"
   }
 }
 
@@ -58,5 +72,6 @@ fn icon_for(event: Event) -> icons.Drawing {
     :inspection(signed) => if signed.occasion == :departure { icons.sailboat } else { icons.anchor }
     :repair(_) => icons.wrench
     :restock(_) => icons.package_plus
+    :later_check(_) => icons.search_check
   }
 }

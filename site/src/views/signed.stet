@@ -44,7 +44,7 @@ view Signed(id: Str, yacht: Yacht, position: Size) {
     if not statement.remarks.is_empty() {
       <div><h3>"The skipper's remarks"</h3><p class="words remarks">{statement.remarks}</p></div>
     }
-    if yacht.signers_of(position) is some(signers) {
+    if yacht.return_of(position)?.signers is some(signers) {
       <div class="signatures">
         <p><strong>{signers.checker}</strong><small class="muted">"Checker"</small></p>
         <div>

@@ -1,7 +1,7 @@
 // One inspection in brief: whatever wasn't simply in order.
 import ../rules/gear { Gear, GearId, Locker }
 import ../rules/parts { Part }
-import ../rules/survey { Answer, Survey }
+import ../rules/survey { Answer, Spot, Survey, all_spots }
 import ../rules/wording { level }
 import ./answers { obstacle_in }
 
@@ -16,6 +16,25 @@ pub view Summary(survey: Survey, inventory: Map<GearId, Gear>) {
       <dt>"Fuel"</dt><dd>{survey.gauge().map(eighths => level(eighths)) else "Not read"}</dd>
     </div>
   </dl>
+}
+
+// A later check is short, so all that it saw is listed.
+pub view LaterSummary(found: Survey, inventory: Map<GearId, Gear>) {
+  <dl class="summary">
+    for spot in all_spots() if found.has_seen(spot) key spot {
+      <Fact name={spot.label()} items={seen_at(found, spot, inventory)} otherwise="Empty"/>
+    }
+  </dl>
+}
+
+fn seen_at(found: Survey, spot: Spot, inventory: Map<GearId, Gear>) -> List<Text> {
+  match spot {
+    :part(part) => if found.grade(part) is some(grade) { [with_note(grade.label, found, part)] } else { [] }
+    :locker(locker) => found.entered_in(locker).keys().filter_map(id => {
+      "{(try inventory.get(id)).name}: {found.count_in(locker, id)}"
+    })
+    :gauge => if found.gauge() is some(eighths) { [level(eighths)] } else { [] }
+  }
 }
 
 view Fact(name: Str, items: [Text], otherwise: Str) {

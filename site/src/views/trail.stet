@@ -42,6 +42,12 @@ fn mention_in(entry: Entry, part: Part) -> Mention? {
       words: signed.survey.grade(part)?.label else "Not examined",
       note: signed.survey.notes.get(part) else "",
     }
+    :later_check(check) => Mention {
+      day,
+      occasion: "later check",
+      words: (try check.found.grade(part)).label,
+      note: check.found.notes.get(part) else "",
+    }
     :repair(repair) if repair.part == part => Mention {
       day,
       occasion: "in port",
