@@ -17,6 +17,11 @@ pub data Comparison {
   back: Survey,
 }
 
+// As if the return had seen what a later check found.
+pub fn Comparison.with_later(self, found: Survey) -> Comparison {
+  Comparison { ..self, back: @back.with_later(found) }
+}
+
 // The condition that the crew took the part in, as far as anyone has signed for it.
 pub fn Comparison.grade_before(self, part: Part) -> Grade {
   worse_of(worst_on_record(@log, part), @departure.grade(part) else :sound)

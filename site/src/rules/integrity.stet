@@ -2,7 +2,8 @@
 // page does, and checked whenever she's read from storage or from a backup.
 //
 // A yacht that fails here can't be read, so ask only for what every release has kept to.
-import ./finding { Subject }
+import ./finding { Subject, highest_cost }
+import ./gear { Locker }
 import ./log { Entry, Inspection, worst_on_record }
 import ./statement { Line, Statement }
 
@@ -34,19 +35,41 @@ fn is_borne_out(statement: Statement, earlier: [Entry], returned: Entry) -> Bool
   statement.left_on == left.day
     and statement.returned_on == returned.day
     and statement.skipper == departure.signers.skipper
-    and (every later in 0..lines.size {
-      every at in 0..later { lines[at].finding.subject != lines[later].finding.subject }
-    })
-    and lines.all(line => is_objection_in_bounds(line))
     and lines.all(line => {
       not line.finding.verdict.is_chargeable
+        or line.is_found_later()
         or shows_loss(earlier, departure, back, line.finding.subject)
+    })
+    and statement.holds.all(hold => could_show_loss(departure, back, hold.subject))
+}
+
+// Nothing is charged, held or claimed twice, no sum is impossible, and each claim has its own hold.
+pub fn is_in_order(statement: Statement) -> Bool {
+  (lines, holds) = (statement.lines, statement.holds)
+  (every later in 0..lines.size {
+    every at in 0..later {
+      lines[at].finding.subject != lines[later].finding.subject
+        or lines[at].is_found_later() != lines[later].is_found_later()
+    }
+  })
+    and (every later in 0..holds.size {
+      every at in 0..later { holds[at].subject != holds[later].subject }
+    })
+    and holds.all(hold => 0 < hold.amount <= highest_cost)
+    and lines.all(line => is_objection_in_bounds(line))
+    and lines.all(line => {
+      not line.is_found_later()
+        or (line.objection is not none and holds.any(hold => {
+          not hold.is_open and hold.subject == line.finding.subject and line.hold == hold.amount
+        }))
     })
 }
 
 fn is_objection_in_bounds(line: Line) -> Bool {
   objection = line.objection else return true
-  line.finding.amount() > 0 and (objection.agreed else 0) <= line.finding.amount()
+  line.claimed() > 0
+    and (objection.agreed else 0) <= line.claimed()
+    and (objection.agreed is not none or line.lowered_to is none)
 }
 
 // Amounts can't be checked, since the log doesn't keep each week's prices. Nor is gear set against
@@ -62,5 +85,16 @@ fn shows_loss(earlier: [Entry], departure: Inspection, back: Inspection, subject
       and after.has_searched_for(gear)
       and after.count_aboard(id) < before.count_aboard(id)
     :fuel => before.gauge() is some(then) and after.gauge() is some(now) and now < then
+  }
+}
+
+// The departure saw it, and the return left it open.
+fn could_show_loss(departure: Inspection, back: Inspection, subject: Subject) -> Bool {
+  (before, after) = (departure.survey, back.survey)
+  match subject {
+    :part(part) => before.grade(part) is not none and after.grade(part) is none
+    :gear(id) => after.count_aboard(id) < before.count_aboard(id)
+      and not Locker.all.all(locker => after.has_opened(locker))
+    :fuel => before.gauge() is not none and after.gauge() is none
   }
 }

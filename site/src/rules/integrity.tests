@@ -89,6 +89,34 @@ test "nor is a deposit that its corrections don't lead to" {
   expect json.try_decode<Yacht>(text.replace(`"from":300.00`, `"from":30.00`)) is none
 }
 
+// A fender and the keel were held for, and the keel has been claimed.
+test "nor is a hold or a claim that contradicts the rest" {
+  var yacht = json.decode<Yacht>(saved())
+  yacht.sheet = fenders_in([(:on_deck, 4)], shut: [:cabins])
+  yacht.sheet.skip_the_rest()
+  yacht.hold(:part(:keel), 700)
+  yacht.hold(:gear(1), 20)
+  sign_back(edit yacht, "2026-07-11")
+  yacht.later_sheet.parts[:keel] = :seen(:severe)
+  yacht.sign_check(day("2026-07-12"), 2, yacht.visit(2, day("2026-07-12")), "Nikos")
+  text = json.encode(yacht)
+  expect json.try_decode<Yacht>(text) == yacht
+  (from, to) = each(
+    (`"amount":20.00`, `"amount":0.00`),
+    (`"amount":20.00`, `"amount":92233720368547758.07`),
+    (`"amount":700.00`, `"amount":70.00`),
+    (`"is_open":false`, `"is_open":true`),
+    (`"subject":{"gear":1},"title"`, `"subject":{"part":"keel"},"title"`),
+    (`"subject":{"gear":1},"title"`, `"subject":{"part":"mast"},"title"`),
+    (`"objection":{"text":""}`, `"objection":{"text":"","agreed":700.01}`),
+    (`"objection":{"text":""},`, ""),
+    (`"claimed":700.00`, `"claimed":700.01`),
+    (`"statement":2`, `"statement":3`),
+  )
+
+  expect text.contains(from) and json.try_decode<Yacht>(text.replace(from, to)) is none
+}
+
 // The log doesn't keep each week's prices, so the last of these can't be told from a true one.
 test "an edit that contradicts nothing is read" {
   expect is_read_with(`"name":"Thalassa"`, `"name":"Argo"`)

@@ -14,9 +14,19 @@ pub fn title(comparison: Comparison, subject: Subject) -> Text {
   }
 }
 
-pub fn reason(comparison: Comparison, finding: Finding) -> Text {
+// What was seen, in a few words.
+pub fn in_brief(comparison: Comparison, subject: Subject) -> Text {
+  back = comparison.back
+  match subject {
+    :part(part) => (back.grade(part)?.label else "Not examined").lower_ascii()
+    :gear(id) => "{back.count_aboard(id)} of {gear_with(comparison, id).quantity} found"
+    :fuel => (back.gauge().map(eighths => level(eighths)) else "Not read").lower_ascii()
+  }
+}
+
+pub fn reason(comparison: Comparison, finding: Finding, seen_at: Str = "return") -> Text {
   sentences = match finding.subject {
-    :part(part) => about_part(comparison, part, finding)
+    :part(part) => about_part(comparison, part, finding, seen_at)
     :gear(id) => about_gear(comparison, id, finding)
     :fuel => [about_fuel(comparison, finding)]
   }
@@ -28,8 +38,8 @@ fn gear_with(comparison: Comparison, id: GearId) -> Gear {
   comparison.terms.inventory.get(id) else panic("findings are only made for the inventory")
 }
 
-fn about_part(comparison: Comparison, part: Part, finding: Finding) -> List<Text> {
-  notes = notes_on(comparison, part, finding)
+fn about_part(comparison: Comparison, part: Part, finding: Finding, seen_at: Str) -> List<Text> {
+  notes = notes_on(comparison, part, finding, seen_at)
   now = comparison.back.grade(part) else return [obstacle(comparison.back.parts.get(part))] + notes
   before = comparison.grade_before(part)
   grade = now.label.lower_ascii()
@@ -46,11 +56,11 @@ fn about_part(comparison: Comparison, part: Part, finding: Finding) -> List<Text
 }
 
 // The grade decides a charge, but what the departure wrote may give the skipper cause to object.
-fn notes_on(comparison: Comparison, part: Part, finding: Finding) -> List<Text> {
+fn notes_on(comparison: Comparison, part: Part, finding: Finding, seen_at: Str) -> List<Text> {
   then = comparison.departure.notes.get(part) else ""
   now = comparison.back.notes.get(part) else ""
   if then.is_blank() or not finding.verdict.is_chargeable { return [quoted("Noted", now)] }
-  [quoted("Noted at departure", then), quoted("Noted at return", now)]
+  [quoted("Noted at departure", then), quoted("Noted at {seen_at}", now)]
 }
 
 // Names the inspection that first showed the part as it stood at departure.

@@ -2,20 +2,32 @@
 import time
 import ./corrections { Correction }
 import ./finding { Finding, Subject }
-import ./follow_ups { Act, Cause, Denial, FollowUp, Lowering, Release }
+import ./follow_ups { Act, Cause, Decision, Denial, FollowUp, Lowering, Outcome, Release, Visit }
 import ./money { Amount, Price }
 
 // `agreed` is what the two sides settled on afterward. Until then the money is held.
 pub data Objection { text: Text, agreed: Amount? = none }
 
-// The words are kept with the finding, so that a signed statement always reads the same.
+// The words are kept with the finding, so that a signed statement always reads the same. A line
+// that a later check added has the amount of its `hold`, and an objection with no words.
 pub data Line {
   finding: Finding,
   title: Text,
   reason: Text,
   objection: Objection? = none,
   lowered_to: Amount? = none,
+  hold: Amount? = none,
 }
+
+// What the base asks for. A loss that was found later is claimed only up to its hold.
+pub fn Line.claimed(self) -> Amount {
+  claim result <= @finding.amount()
+  claim if @hold is none { result == @finding.amount() }
+
+  min(@finding.amount(), @hold else @finding.amount())
+}
+
+pub fn Line.is_found_later(self) -> Bool { @hold is not none }
 
 pub fn Line.is_disputed(self) -> Bool {
   claim result == (@objection is not none and @objection?.agreed is none)
@@ -25,26 +37,26 @@ pub fn Line.is_disputed(self) -> Bool {
 
 // What's owed for this line beyond argument.
 pub fn Line.charged(self) -> Amount {
-  claim result <= @finding.amount()
+  claim result <= @claimed()
   claim if @is_disputed() { result == 0 }
   claim if @objection is none {
-    result == min(@finding.amount(), @lowered_to else @finding.amount())
+    result == min(@claimed(), @lowered_to else @claimed())
   }
 
-  claim if @objection?.agreed is some(agreed) and agreed <= @finding.amount() {
+  claim if @objection?.agreed is some(agreed) and agreed <= @claimed() {
     result == min(agreed, @lowered_to else agreed)
   }
 
-  ceiling = min(@finding.amount(), @lowered_to else @finding.amount())
+  ceiling = min(@claimed(), @lowered_to else @claimed())
   objection = @objection else return ceiling
   min(objection.agreed else 0, ceiling)
 }
 
 pub fn Line.disputed(self) -> Amount {
   // An open dispute is over the whole of its line, and no other line has money held for it.
-  claim if @is_disputed() { result == @finding.amount() } else { result == 0 }
+  claim if @is_disputed() { result == @claimed() } else { result == 0 }
 
-  if @is_disputed() { @finding.amount() } else { 0 }
+  if @is_disputed() { @claimed() } else { 0 }
 }
 
 // Money that's kept back until something has been examined. A hold that has ended stays on the
@@ -83,7 +95,7 @@ pub fn settle(deposit: Price, lines: [Line], holds: [Hold] = []) -> Settlement {
 
   // Whatever is objected to or agreed, the crew is never out by more than the findings and the open
   // holds come to.
-  claim result.refund >= deposit - lines.sum(line => line.finding.amount()) - kept_back
+  claim result.refund >= deposit - lines.sum(line => line.claimed()) - kept_back
 
   owed = lines.sum(line => line.charged())
   in_dispute = lines.sum(line => line.disputed())
@@ -144,7 +156,7 @@ pub fn Statement.is_overdue(self, today: time.Date) -> Bool { today > @last_day_
 pub fn Statement.as_signed(self) -> Statement {
   Statement {
     ..self,
-    lines: @lines.map(line => line.as_signed()),
+    lines: @lines.filter(line => not line.is_found_later()).map(line => line.as_signed()),
     holds: @holds.map(hold => Hold { ..hold, is_open: true }),
     follow_ups: [],
   }
@@ -159,7 +171,7 @@ pub fn Statement.has_open_dispute(self) -> Bool { @lines.any(line => line.is_dis
 pub type BadAgreement = not_in_dispute | more_than_claimed
 
 pub spec fn Statement.can_agree(self, position: Size, agreed: Amount) -> Bool {
-  @lines.get(position) is some(line) and line.is_disputed() and agreed <= line.finding.amount()
+  @lines.get(position) is some(line) and line.is_disputed() and agreed <= line.claimed()
 }
 
 // Whether this is `was` with one dispute settled, and every word and figure otherwise the same.
@@ -171,6 +183,7 @@ pub spec fn Statement.is_agreement_on(
 ) -> Bool {
   @keeps(was)
     and self == Statement { ..was, lines: @lines }
+    and @lines.size == was.lines.size
     and position < @lines.size
     and @lines[position].objection?.agreed == agreed
     and @lines[position].lowered_to == was.lines[position].lowered_to
@@ -187,8 +200,9 @@ spec fn Line.keeps(self, was: Line) -> Bool {
 // What was signed stays, and so does each follow-up. The refund never falls.
 pub spec fn Statement.keeps(self, was: Statement) -> Bool {
   self == Statement { ..was, lines: @lines, holds: @holds, follow_ups: @follow_ups }
-    and @lines.size == was.lines.size
+    and @lines.size >= was.lines.size
     and (every at, line in was.lines { @lines[at].keeps(line) })
+    and (every at in was.lines.size..@lines.size { @lines[at].is_found_later() })
     and @holds.size == was.holds.size
     and (every at, hold in was.holds {
       @holds[at] == hold or @holds[at] == Hold { ..hold, is_open: false }
@@ -214,7 +228,7 @@ pub fn Statement.agree(edit self, position: Size, agreed: Amount) {
     fail BadAgreement.not_in_dispute
   }
 
-  if agreed > @lines[position].finding.amount() { fail BadAgreement.more_than_claimed }
+  if agreed > @lines[position].claimed() { fail BadAgreement.more_than_claimed }
   if edit @lines[position].objection is some(objection) { objection.agreed = agreed }
 }
 
@@ -276,4 +290,33 @@ pub fn Hold.is_ended_by(self, only: Subject?) -> Bool {
 pub fn Statement.freed_by(self, only: Subject?) -> Amount {
   left = @holds.filter(hold => not hold.is_ended_by(only))
   settle(@deposit, @lines, holds: left).refund - @settlement().refund
+}
+
+// Ends the hold on each thing that's been decided, and claims its loss out of that hold.
+pub fn Statement.take_in(
+  edit self,
+  today: time.Date,
+  checker: Str,
+  examined: [Text],
+  decisions: [Decision],
+) {
+  outcomes = decisions.map(it => {
+    hold = @holds.first_where(hold => hold.is_ended_by(it.finding.subject))?.amount else 0
+    Outcome { title: it.title, seen: it.seen, hold, claimed: min(hold, it.finding.amount()) }
+  })
+
+  refund = @settlement().refund
+  for at in 0..@holds.size {
+    decision = decisions.first_where(it => @holds[at].is_ended_by(it.finding.subject)) else continue
+    @holds[at].is_open = false
+    if decision.finding.amount() > 0 { @lines.push(claim_for(decision, @holds[at].amount)) }
+  }
+
+  @note(today, :check(Visit { checker, examined, outcomes }), refund)
+}
+
+// The skipper hasn't signed for a claim, so it starts as a dispute.
+fn claim_for(decision: Decision, hold: Amount) -> Line {
+  Decision { finding, title, reason, .. } = decision
+  Line { finding, title, reason, objection: Objection { text: "" }, hold }
 }

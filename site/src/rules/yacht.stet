@@ -8,7 +8,7 @@ import ./finding { Subject }
 import ./gear { GearId, Quantity }
 import ./holds { hold_limit, holds_for }
 import ./integrity {
-  agreement_keeps_account, fair_is_borne_out, is_accounted_for, return_keeps_account,
+  agreement_keeps_account, fair_is_borne_out, is_accounted_for, is_in_order, return_keeps_account,
 }
 import ./log { Entry, Event, Inspection, Occasion, Repair, Restock, Signers }
 import ./money { Amount, Price }
@@ -33,7 +33,8 @@ pub data Charter {
 
 // `sheet` is the inspection that's being filled in: her return if she's on charter, and otherwise
 // her next departure. It counts for nothing until it's signed. `past_headings` has one for each
-// statement that was signed before she was last renamed.
+// statement that was signed before she was last renamed. `later_sheet` is the later check that's
+// being filled in, and `last_terms` are those that her last crew was judged by.
 pub type Yacht {
   pub readonly name: Text,
   pub readonly model: Text,
@@ -43,6 +44,8 @@ pub type Yacht {
   pub readonly log: List<Entry> = [],
   pub readonly statements: List<Statement> = [],
   past_headings: List<Heading> = [],
+  pub later_sheet: Survey = Survey {},
+  last_terms: Terms? = none,
 }
   // Nothing gets into the log between a departure and its return.
   claim (@charter is not none) == (@log.last() is some(last) and last.is_departure())
@@ -55,6 +58,10 @@ pub type Yacht {
       and last.day == charter.left_on
   }
   claim is_accounted_for(@log, @statements)
+  claim every statement in @statements { is_in_order(statement) }
+  claim every entry in @log {
+    if entry.event is :later_check(check) { check.statement < @statements.size }
+  }
   claim @terms.is_next_id_free()
   claim if @charter is some(charter) { lead_to(charter.corrections, charter.deposit) }
   claim every statement in @statements { lead_to(statement.corrections, statement.deposit) }
@@ -259,6 +266,8 @@ pub fn Yacht.sign_back(edit self, shown: Statement, signers: Signers) -> Size {
         statements: @statements,
         charter: none,
         sheet: Survey {},
+        later_sheet: Survey {},
+        last_terms: was.terms,
       })
   }
 
@@ -291,6 +300,7 @@ pub fn Yacht.sign_back(edit self, shown: Statement, signers: Signers) -> Size {
   }
 
   @charter = none
+  (@later_sheet, @last_terms) = (Survey {}, @terms)
   @log.push(entry)
   @statements.push(draft)
   proof return_keeps_account(was.log, was.statements, @log, @statements)

@@ -1,6 +1,6 @@
 // A deposit statement as a document, before it's signed and after.
 import ../rules/corrections { Correction }
-import ../rules/follow_ups { Cause, FollowUp }
+import ../rules/follow_ups { Cause, FollowUp, Outcome }
 import ../rules/statement { Heading, Hold, Line, Statement }
 import ../rules/wording { euros, full_date }
 import ./answers { VerdictBadge }
@@ -126,6 +126,11 @@ view FollowUps(follow_ups: [FollowUp]) {
               <strong>"{it.title}: {euros(it.amount)} hold released"</strong>
               <p class="muted">"{day}, {because(it.cause)}"</p>
             }
+            :check(visit) => {
+              <strong>"Later check: {visit.examined.join(", ")}"</strong>
+              <p class="muted">"{day}, by {visit.checker}"</p>
+              for row, outcome in visit.outcomes key row { <p>{in_words(outcome)}</p> }
+            }
           }
           if follow_up.refunded > 0 {
             <span class="refunded">"{euros(follow_up.refunded)} back"</span>
@@ -134,6 +139,12 @@ view FollowUps(follow_ups: [FollowUp]) {
       }
     </ol>
   </section>
+}
+
+pub fn in_words(outcome: Outcome) -> Text {
+  Outcome { title, seen, hold, claimed } = outcome
+  if hold == 0 { return "{title}: {seen}. With no hold, nothing is claimed." }
+  "{title}: {seen}. Of its {euros(hold)} hold, {euros(claimed)} is claimed and {euros(hold - claimed)} released."
 }
 
 fn because(cause: Cause) -> Text {
