@@ -81,6 +81,11 @@ pub fn Yacht.left_to_check(self, statement: Size, today: time.Date) -> List<Spot
   })
 }
 
+pub fn Yacht.is_restocked_since_return(self) -> Bool {
+  at = @returned_at() else return false
+  @log[at..].any(entry => entry.event is :restock(_))
+}
+
 // What signing the later sheet would record.
 pub fn Yacht.visit(self, statement: Size, today: time.Date) -> Survey {
   var found = Survey {}

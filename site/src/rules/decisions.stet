@@ -23,7 +23,11 @@ fn decision_on(subject: Subject, before: Comparison, after: Comparison) -> Decis
   Decision {
     finding,
     title: reasons.title(after, subject),
-    seen: if has_turned_up { "{seen}, which is more than when it was judged missing" } else { seen },
+    seen: if has_turned_up {
+      "{seen}, which is more than when it was judged missing"
+    } else {
+      seen
+    },
     reason: reasons.reason(after, finding, seen_at: "the later check"),
   }
 }

@@ -1,7 +1,8 @@
 // What a checker should expect to find, so that "as before" takes one press. One press also puts it
 // on the sheet, and at a departure that's what the crew is judged by.
+import ./comparison { Comparison }
 import ./gear { Count, Gear, GearId, Locker }
-import ./log { fewest_on_record, worst_on_record }
+import ./log { Entry, fewest_on_record, worst_on_record }
 import ./parts { Grade, Part }
 import ./survey { Contents, Obstacle }
 import ./yacht { Yacht }
@@ -9,8 +10,10 @@ import ./yacht { Yacht }
 pub fn expected_grade(yacht: Yacht, part: Part) -> Grade { worst_on_record(yacht.log, part) }
 
 // How many the log shows to be aboard, up to the number that she should carry.
-pub fn in_stock(yacht: Yacht, id: GearId, gear: Gear) -> Count {
-  (fewest_on_record(yacht.log, id) else gear.quantity).clamp(0, gear.quantity)
+pub fn in_stock(yacht: Yacht, id: GearId, gear: Gear) -> Count { stock_in(yacht.log, id, gear) }
+
+fn stock_in(log: [Entry], id: GearId, gear: Gear) -> Count {
+  (fewest_on_record(log, id) else gear.quantity).clamp(0, gear.quantity)
 }
 
 // At a return, that's what the locker held at departure. If it wasn't opened then, or she hasn't
@@ -76,4 +79,27 @@ pub fn set_count(edit yacht: Yacht, locker: Locker, id: GearId, count: Count) {
 // With no reason, this takes back the locker's answer.
 pub fn skip_locker(edit yacht: Yacht, locker: Locker, reason: Obstacle?) {
   yacht.sheet.answer_locker(locker, reason.map(why => :skipped(why)))
+}
+
+// What a later check expects in a locker is what the return would have. Gear that has gone from
+// somewhere else is listed too, at none, since that's what the checker is looking for.
+pub fn expected_later(judged: Comparison, locker: Locker) -> Contents {
+  (departure, back) = (judged.departure, judged.back)
+  var contents = if departure.has_opened(locker) {
+    departure.entered_in(locker)
+  } else {
+    Contents()
+  }
+
+  for id, gear in judged.terms.inventory {
+    if gear.home == locker and not departure.has_opened(locker) {
+      contents[id] = max(0, stock_in(judged.log, id, gear) - departure.count_aboard(id))
+    }
+
+    shut_in = Locker.all.filter(it => not back.has_opened(it)).sum(it => departure.count_in(it, id))
+    has_gone = back.count_aboard(id) + shut_in < judged.count_owed(id, gear)
+    if has_gone and gear.fits_in(locker) and not contents.has(id) { contents[id] = 0 }
+  }
+
+  contents
 }

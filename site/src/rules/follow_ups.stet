@@ -1,6 +1,6 @@
 // What's done about a statement after it has been signed.
 import time
-import ./finding { Finding }
+import ./finding { Finding, Subject }
 import ./money { Amount }
 
 pub data Lowering { title: Text, from: Amount, to: Amount, reason: Text, lowered_by: Text }
@@ -12,7 +12,8 @@ pub data Release { title: Text, amount: Amount, cause: Cause }
 
 // What a later check decided about one thing. `hold` is what was still held for it, if anything,
 // and whatever of that isn't `claimed` is released.
-pub data Outcome { title: Text, seen: Text, hold: Amount, claimed: Amount } where @claimed <= @hold
+pub data Outcome { subject: Subject, title: Text, seen: Text, hold: Amount, claimed: Amount }
+  where @claimed <= @hold
 
 pub data Visit { checker: Text, examined: List<Text>, outcomes: List<Outcome> }
 
@@ -32,7 +33,7 @@ pub table Denial | message: Str {
   unexplained    | "Lowering a charge needs a reason, and the name of whoever does it."
   not_held       | "That hold has already ended."
   unnamed        | "Enter your name."
-  too_late | "It's too late for that check, so nothing has been recorded."
-  nothing_seen | "Record at least one thing before signing."
-  changed | "The check has just changed. Read it again before signing."
+  too_late       | "It's too late for that check, so nothing has been recorded."
+  nothing_seen   | "Record at least one thing before signing."
+  changed        | "The check has just changed. Read it again before signing."
 }

@@ -39,9 +39,7 @@ pub fn Line.is_disputed(self) -> Bool {
 pub fn Line.charged(self) -> Amount {
   claim result <= @claimed()
   claim if @is_disputed() { result == 0 }
-  claim if @objection is none {
-    result == min(@claimed(), @lowered_to else @claimed())
-  }
+  claim if @objection is none { result == min(@claimed(), @lowered_to else @claimed()) }
 
   claim if @objection?.agreed is some(agreed) and agreed <= @claimed() {
     result == min(agreed, @lowered_to else agreed)
@@ -302,7 +300,13 @@ pub fn Statement.take_in(
 ) {
   outcomes = decisions.map(it => {
     hold = @holds.first_where(hold => hold.is_ended_by(it.finding.subject))?.amount else 0
-    Outcome { title: it.title, seen: it.seen, hold, claimed: min(hold, it.finding.amount()) }
+    Outcome {
+      subject: it.finding.subject,
+      title: it.title,
+      seen: it.seen,
+      hold,
+      claimed: min(hold, it.finding.amount()),
+    }
   })
 
   refund = @settlement().refund

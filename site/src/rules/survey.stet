@@ -73,7 +73,9 @@ pub fn Survey.has_searched_for(self, gear: Gear) -> Bool {
 pub type Spot = part(Part) | locker(Locker) | gauge
 
 pub fn all_spots() -> List<Spot> {
-  Part.all.map(part => Spot.part(part)) + Locker.all.map(locker => Spot.locker(locker)) + [Spot.gauge]
+  Part.all.map(part => Spot.part(part))
+    + Locker.all.map(locker => Spot.locker(locker))
+    + [Spot.gauge]
 }
 
 pub fn Spot.label(self) -> Str {

@@ -32,8 +32,7 @@ view Check(id: Text, edit step: Step = :condition) at "/yachts/{id}/check" in La
 }
 
 view Inspection(id: Str, yacht: Yacht, edit step: Step) {
-  var today = fleet.today()
-  live draft = yacht.draft(@today)
+  live draft = yacht.draft(fleet.date)
 
   fn go_to(next: Step) {
     @step = next

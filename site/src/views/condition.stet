@@ -137,18 +137,7 @@ view Grading(id: Str, yacht: Yacht, part: Part) {
   live note = yacht.sheet.notes.get(part) else ""
 
   <div class="stack grading">
-    <div class="grades" role="group" aria-label="Grade">
-      for grade in Grade.all {
-        <button
-          aria-pressed={@chosen == grade}
-          title={grade.meaning}
-          on.click={answer(id, part, :seen(grade))}
-        >
-          {grade.label}
-        </button>
-      }
-    </div>
-    if @chosen is some(grade) { <small class="muted">"{grade.meaning}."</small> }
+    <Grades chosen={@chosen} on.choose={answer(id, part, :seen(value))}/>
     <div class="details">
       <input
         aria-label="Note"
@@ -168,6 +157,17 @@ view Grading(id: Str, yacht: Yacht, part: Part) {
     }
     <Trail log={yacht.log} part={part}/>
   </div>
+}
+
+pub view Grades(chosen: Grade?, on.choose: Grade) {
+  <div class="grades" role="group" aria-label="Grade">
+    for grade in Grade.all {
+      <button aria-pressed={chosen == grade} title={grade.meaning} on.click={on.choose(grade)}>
+        {grade.label}
+      </button>
+    }
+  </div>
+  if chosen is some(grade) { <small class="muted">"{grade.meaning}."</small> }
 }
 
 // At a return this is the reason for the verdict. At a departure it's a warning, if there's one.

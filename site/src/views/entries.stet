@@ -51,7 +51,9 @@ view LaterDetails(id: Str, yacht: Yacht, check: LaterCheck) {
     <LaterSummary found={check.found} inventory={signed.inventory}/>
     <div class="row">
       <span class="muted">"Checked by {check.checker}"</span>
-      <a class="end" href="/yachts/{id}/statements/{check.statement + 1}">"Statement {check.statement + 1}"</a>
+      <a class="end" href="/yachts/{id}/statements/{check.statement + 1}">
+        "Statement {check.statement + 1}"
+      </a>
     </div>
   </div>
 }

@@ -21,13 +21,7 @@ pub view Fuel(id: Str, yacht: Yacht) {
       <p class="muted">
         "Her tank holds {yacht.terms.tank} litres, at {euros(yacht.terms.fuel_price)} a litre."
       </p>
-      <div class="levels" role="group" aria-label="Fuel level">
-        for eighths in 0..=8 {
-          <button aria-pressed={@reading == eighths} on.click={answer(:seen(eighths))}>
-            {level(eighths)}
-          </button>
-        }
-      </div>
+      <Levels reading={@reading} on.choose={answer(:seen(value))}/>
       <ObstacleField
         what="the fuel"
         obstacle={obstacle_in(yacht.sheet.fuel)}
@@ -42,6 +36,16 @@ pub view Fuel(id: Str, yacht: Yacht) {
         </p>
       }
     </section>
+  </div>
+}
+
+pub view Levels(reading: Eighths?, on.choose: Eighths) {
+  <div class="levels" role="group" aria-label="Fuel level">
+    for eighths in 0..=8 {
+      <button aria-pressed={reading == eighths} on.click={on.choose(eighths)}>
+        {level(eighths)}
+      </button>
+    }
   </div>
 }
 

@@ -5,7 +5,7 @@ import ../fleet
 import ../rules/expected {
   confirm_locker, expected_contents, lockers_as_expected, set_count, shown_contents, skip_locker,
 }
-import ../rules/gear { Count, GearId, Locker }
+import ../rules/gear { Count, Gear, GearId, Locker }
 import ../rules/survey { Obstacle }
 import ../rules/yacht { Yacht }
 import ./answers { ObstacleField, obstacle_in }
@@ -83,7 +83,12 @@ view LockerCard(id: Str, yacht: Yacht, locker: Locker) {
     }
     <footer>
       if @obstacle is none {
-        <OtherGear yacht={yacht} place={locker.label} choices={@others} on.find={enter(value, 1)}/>
+        <OtherGear
+          inventory={yacht.terms.inventory}
+          place={locker.label}
+          choices={@others}
+          on.find={enter(value, 1)}
+        />
       }
       <ObstacleField
         what={locker.label}
@@ -95,7 +100,7 @@ view LockerCard(id: Str, yacht: Yacht, locker: Locker) {
   </section>
 }
 
-view Counter(name: Str, place: Str, count: Count, expected: Count, on.count: Count) {
+pub view Counter(name: Str, place: Str, count: Count, expected: Count, on.count: Count) {
   fn step(change: Int) { on.count(Count.of(count + change) else return) }
 
   <div class="counter" class.short={count < expected}>
@@ -121,13 +126,13 @@ view Counter(name: Str, place: Str, count: Count, expected: Count, on.count: Cou
 }
 
 // A plain select would record a find at each arrow key.
-view OtherGear(yacht: Yacht, place: Str, choices: [GearId], on.find: GearId) {
+pub view OtherGear(inventory: Map<GearId, Gear>, place: Str, choices: [GearId], on.find: GearId) {
   <menus.Select aria-label="Also found: {place}" disabled={choices.is_empty()}>
     view label() { <span class="clipped">"Also found here…"</span> }
 
     for gear_id in choices {
       <menus.Option selected={false} on.click={on.find(gear_id)}>
-        {yacht.terms.inventory.get(gear_id)?.name else ""}
+        {inventory.get(gear_id)?.name else ""}
       </menus.Option>
     }
   </menus.Select>

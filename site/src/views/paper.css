@@ -29,6 +29,7 @@ ol { max-width: none; margin: 0; padding: 0; list-style: none }
 .awaiting { margin-bottom: .7rem }
 .amount { font-weight: 600; text-align: end; font-variant-numeric: tabular-nums }
 .amount.disputed { color: var(--warning) }
+.follow-ups .item > p { grid-column: 1 / -1 }
 .refunded { grid-area: 1 / 2; color: var(--success); font-weight: 600; font-variant-numeric: tabular-nums }
 
 .item :global(.respond) { grid-column: 2; align-self: start; justify-self: end }

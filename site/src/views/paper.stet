@@ -1,5 +1,6 @@
 // A deposit statement as a document, before it's signed and after.
 import ../rules/corrections { Correction }
+import ../rules/finding { Subject }
 import ../rules/follow_ups { Cause, FollowUp, Outcome }
 import ../rules/statement { Heading, Hold, Line, Statement }
 import ../rules/wording { euros, full_date }
@@ -20,7 +21,8 @@ pub view Paper(
   live signed = statement.as_signed().settlement()
   live excused = statement.lines.filter(line => {
     not line.finding.verdict.is_chargeable
-      and (lists_unexamined or line.finding.verdict != :not_examined)
+      and (line.finding.verdict != :not_examined
+        or (lists_unexamined and not is_shown_above(statement, line.finding.subject)))
   })
 
   <article class="paper">
@@ -63,7 +65,7 @@ pub view Paper(
             <strong>{hold.title}</strong>
             <span class="amount disputed">"{euros(hold.amount)} hold"</span>
             if statement.lines.first_where(it => it.finding.subject == hold.subject) is some(line) {
-              <p class="muted">{line.reason}</p>
+              <p class="muted">"At the return: {line.reason}"</p>
             }
             hold_response(hold)
           </div>
@@ -79,6 +81,14 @@ pub view Paper(
     }
     children()
   </article>
+}
+
+// What wasn't examined is listed with its hold, and then with the later check that decides it.
+fn is_shown_above(statement: Statement, subject: Subject) -> Bool {
+  statement.open_holds().any(hold => hold.subject == subject)
+    or statement.follow_ups.any(
+      it => it.act is :check(visit) and visit.outcomes.any(outcome => outcome.subject == subject)
+    )
 }
 
 fn about_holds(statement: Statement) -> Text {
@@ -142,7 +152,7 @@ view FollowUps(follow_ups: [FollowUp]) {
 }
 
 pub fn in_words(outcome: Outcome) -> Text {
-  Outcome { title, seen, hold, claimed } = outcome
+  Outcome { title, seen, hold, claimed, .. } = outcome
   if hold == 0 { return "{title}: {seen}. With no hold, nothing is claimed." }
   "{title}: {seen}. Of its {euros(hold)} hold, {euros(claimed)} is claimed and {euros(hold - claimed)} released."
 }
@@ -172,6 +182,9 @@ view Item(line: Line, children: view()) {
     }
     <p class="muted">
       {line.reason}
+      if line.claimed() < line.finding.amount() {
+        " That's {euros(line.finding.amount())}, but only the {euros(line.claimed())} that was held is claimed."
+      }
       if line.lowered_to is some(lowered) { " Since lowered to {euros(lowered)}." }
     </p>
     children()

@@ -77,6 +77,12 @@ view Berth(id: Str, yacht: Yacht) {
           "{euros(statement.settlement().awaiting)} of {statement.skipper}'s awaits a check by {short_date(statement.last_day_to_check())}: {statement.open_holds().map(hold => hold.title).join(", ")}"
         </a>
       }
+      if yacht.statements.size > 0
+          and not yacht.left_to_check(yacht.statements.size - 1, fleet.date).is_empty() {
+        <a class="button" href="/yachts/{id}/statements/{yacht.statements.size}/check">
+          "Make a later check of {yacht.name}"
+        </a>
+      }
       <div class="row actions">
         <a class="button" class.primary={is_under_way(yacht)} href="/yachts/{id}/check">
           {next_step(yacht)}

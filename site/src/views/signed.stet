@@ -32,6 +32,17 @@ view Signed(id: Str, yacht: Yacht, position: Size) {
     <a class="button" href="/yachts/{id}">"Logbook and repairs"</a>
     <button class="primary" on.click={Window.print()}><Icon name={icons.printer}/>"Print"</button>
   </header>
+
+  left = yacht.left_to_check(position, fleet.date)
+
+  if not left.is_empty() {
+    <div class="alert row unchecked no-print">
+      <span>"Still to examine: {left.map(spot => Text(spot.label())).join(", ")}."</span>
+      <a class="button end" href="/yachts/{id}/statements/{position + 1}/check">
+        "Make a later check"
+      </a>
+    </div>
+  }
   <Paper heading={heading} statement={statement}>
     view response(at, line) {
       <LowerCharge id={id} statement={position} position={at} line={line}/>
@@ -81,14 +92,16 @@ view Dispute(id: Str, statement: Size, position: Size, line: Line) {
   }
   <div class="objection">
     <p class="words">
-      if objection.text.is_blank() {
+      if line.is_found_later() {
+        "This was found later, so the skipper hasn't signed for it."
+      } else if objection.text.is_blank() {
         "The skipper objects."
       } else {
         "The skipper objects: “{objection.text.trim()}”"
       }
     </p>
     if objection.agreed is some(agreed) {
-      <strong>"Settled at {euros(agreed)}, of {euros(line.finding.amount())} claimed."</strong>
+      <strong>"Settled at {euros(agreed)}, of {euros(line.claimed())} claimed."</strong>
     }
   </div>
 }
@@ -96,7 +109,7 @@ view Dispute(id: Str, statement: Size, position: Size, line: Line) {
 view Settle(id: Str, statement: Size, position: Size, line: Line, on.close) {
   var agreed: Price? = none
   var problem: Text? = none
-  live claimed = line.finding.amount()
+  live claimed = line.claimed()
 
   fn settle() {
     amount = @agreed else {

@@ -29,7 +29,11 @@ pub view LaterSummary(found: Survey, inventory: Map<GearId, Gear>) {
 
 fn seen_at(found: Survey, spot: Spot, inventory: Map<GearId, Gear>) -> List<Text> {
   match spot {
-    :part(part) => if found.grade(part) is some(grade) { [with_note(grade.label, found, part)] } else { [] }
+    :part(part) => if found.grade(part) is some(grade) {
+      [with_note(grade.label, found, part)]
+    } else {
+      []
+    }
     :locker(locker) => found.entered_in(locker).keys().filter_map(id => {
       "{(try inventory.get(id)).name}: {found.count_in(locker, id)}"
     })

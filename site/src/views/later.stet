@@ -1,0 +1,218 @@
+// The screen for a later check: one card for each thing that the return couldn't examine.
+import icons { Icon }
+import router
+import ../app { Layout, NotFound }
+import ../fleet
+import ../rules/comparison { Comparison }
+import ../rules/expected { expected_later }
+import ../rules/gear { Count, GearId, Locker }
+import ../rules/parts { Part }
+import ../rules/survey { Spot, Survey }
+import ../rules/wording { full_date, level }
+import ../rules/yacht { Yacht }
+import ./condition { Grades }
+import ./fuel { Levels }
+import ./lockers { Counter, OtherGear }
+import ./paper { in_words }
+import ./split { Split }
+
+view Later(id: Text, number: Int) at "/yachts/{id}/statements/{number}/check" in Layout {
+  if fleet.yachts.get(id) is some(yacht) and 1 <= number <= yacht.statements.size {
+    <Visit id={id} yacht={yacht} position={number - 1}/>
+  } else {
+    <NotFound what="statement"/>
+  }
+}
+
+view Visit(id: Str, yacht: Yacht, position: Size) {
+  live left = yacht.left_to_check(position, fleet.date)
+  live found = yacht.visit(position, fleet.date)
+  live judged = yacht.last_return()
+
+  statement = yacht.statements.get(position) else return
+
+  <title>"Later check of {yacht.name}"</title>
+  <header>
+    <hgroup>
+      <h1>"Later check of {yacht.name}"</h1>
+      <p>"What couldn't be examined when {statement.skipper} handed her back."</p>
+    </hgroup>
+    <a class="button" href="/yachts/{id}/statements/{position + 1}">"Statement"</a>
+  </header>
+  if not @left.is_empty() and @judged is some(comparison) {
+    <div class="stack visit">
+      <p class="muted">
+        "Record what you can get at. The rest can wait for another visit, until {full_date(statement.last_day_to_check())} or her next departure."
+      </p>
+      if yacht.is_restocked_since_return() and @left.any(spot => spot is :locker(_)) {
+        <p class="alert warning">
+          "Gear has been put aboard since. Count only what the crew left."
+        </p>
+      }
+      for spot in @left key spot {
+        <section
+          class="card stack"
+          class.waiting={not @found.has_seen(spot)}
+          id={card_id(spot)}
+          aria-label={spot.label()}
+          tabindex="-1"
+        >
+          <div class="row">
+            <h2>{spot.label()}</h2>
+            if @found.has_seen(spot) {
+              <button
+                class="small ghost end"
+                aria-label="Leave {spot.label()} for another visit"
+                on.click={take_back(id, spot)}
+              >
+                "Not this visit"
+              </button>
+            }
+          </div>
+          match spot {
+            :part(part) => <PartCheck id={id} judged={comparison} found={@found} part={part}/>
+            :locker(locker) => <LockerCheck
+              id={id}
+              judged={comparison}
+              found={@found}
+              locker={locker}
+            />
+            :gauge => <GaugeCheck id={id} judged={comparison} found={@found}/>
+          }
+        </section>
+      }
+      <SignCheck id={id} yacht={yacht} position={position} found={@found}/>
+    </div>
+  } else {
+    <p class="alert" role="alert">
+      "Nothing more can be recorded. Each thing is checked once, within seven days of the handback, and before it's repaired or she leaves again."
+    </p>
+  }
+}
+
+fn card_id(spot: Spot) -> HtmlName { "spot-{spot.label().replace(" ", "-")}" }
+
+fn write(id: Str, change: fn(edit Survey)) {
+  fleet.change(id, yacht => change(edit yacht.later_sheet))
+}
+
+fn take_back(id: Str, spot: Spot) {
+  write(id, sheet => match spot {
+    :part(part) => {
+      _ = sheet.parts.swap_remove(part)
+      _ = sheet.notes.swap_remove(part)
+    }
+    :locker(locker) => _ = sheet.lockers.swap_remove(locker)
+    :gauge => sheet.fuel = none
+  })
+
+  Window.focus(card_id(spot))
+}
+
+view PartCheck(id: Str, judged: Comparison, found: Survey, part: Part) {
+  before = judged.grade_before(part).label
+
+  <p class="muted">
+    if judged.departure.grade(part) is none {
+      "Not checked at departure."
+    } else {
+      "{before} before this charter."
+    }
+  </p>
+  <Grades
+    chosen={found.grade(part)}
+    on.choose={write(id, sheet => sheet.parts[part] = :seen(value))}
+  />
+  if found.grade(part) is not none {
+    <input
+      aria-label="Note on {part.label}"
+      placeholder="What and where, exactly?"
+      value={found.notes.get(part) else ""}
+      on.input={write(id, sheet => sheet.notes[part] = copy value)}
+    />
+  }
+}
+
+view LockerCheck(id: Str, judged: Comparison, found: Survey, locker: Locker) {
+  live expected = expected_later(judged, locker)
+  live shown = if found.has_opened(locker) { found.entered_in(locker) } else { @expected }
+
+  // Entering one count marks the locker as opened, with the other counts as they were shown.
+  fn enter(change: (GearId, Count)?) {
+    listed = copy @expected
+    write(id, sheet => {
+      var contents = if sheet.has_opened(locker) { sheet.entered_in(locker) } else { copy listed }
+      if change is some((gear_id, count)) { contents[gear_id] = count }
+      sheet.lockers[locker] = :seen(contents)
+    })
+  }
+
+  fn confirm() {
+    enter(none)
+    Window.focus(card_id(:locker(locker)))
+  }
+
+  for gear_id, count in @shown key gear_id {
+    gear = judged.terms.inventory.get(gear_id) else continue
+    <Counter
+      name={gear.name}
+      place={locker.label}
+      count={count}
+      expected={@expected.get(gear_id) else 0}
+      on.count={enter((gear_id, value))}
+    />
+  }
+  <div class="pairs">
+    <OtherGear
+      inventory={judged.terms.inventory}
+      place={locker.label}
+      choices={judged.terms.inventory.keys().filter(gear_id => not @shown.has(gear_id))}
+      on.find={enter((value, 1))}
+    />
+    if found.has_opened(locker) {
+      <span class="badge success">"Counted"</span>
+    } else {
+      <button aria-label="{locker.label} as listed" on.click={confirm()}>"As listed"</button>
+    }
+  </div>
+}
+
+view GaugeCheck(id: Str, judged: Comparison, found: Survey) {
+  <p class="muted">
+    if judged.departure.gauge() is some(then) {
+      "{level(then)} at departure."
+    } else {
+      "Not read at departure."
+    }
+  </p>
+  <Levels reading={found.gauge()} on.choose={write(id, sheet => sheet.fuel = :seen(value))}/>
+}
+
+view SignCheck(id: Str, yacht: Yacht, position: Size, found: Survey) {
+  var checker = fleet.checker
+  var problem: Text? = none
+  live after = yacht.after_visit(position, fleet.date, "")
+
+  fn sign() {
+    fleet.sign_check(id, position, found, copy @checker.trim()) catch denial {
+      @problem = denial.message
+      return
+    }
+
+    router.replace("/yachts/{id}/statements/{position + 1}")
+  }
+
+  <form class="card stack" on.submit={sign()}>
+    <h2>"Once it's signed"</h2>
+    if @after is some(statement) {
+      if statement.follow_ups.last()?.act is some(:check(visit)) {
+        for at, outcome in visit.outcomes key at { <p class="outcome">{in_words(outcome)}</p> }
+      }
+      <Split settlement={statement.settlement()}/>
+    }
+    <label>"Checker's name" <input value={edit @checker}/></label>
+    if @problem is some(message) { <p class="alert danger" role="alert">{message}</p> }
+    <small class="muted">"Nothing counts until you sign, and then it can't be changed."</small>
+    <button class="primary"><Icon name={icons.pen_line}/>"Sign the check"</button>
+  </form>
+}
