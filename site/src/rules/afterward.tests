@@ -224,3 +224,11 @@ test "a departure after the seventh day isn't given as the cause of a release" {
   [follow_up] = yacht.statements[1].follow_ups else panic("there's one release")
   expect follow_up.day == day("2027-03-09") and follow_up.act is :release(it) and it.cause == :time
 }
+
+test "once it's too late to check, more of some unfound gear is logged as put aboard again" {
+  (today, aboard) = each((day("2027-03-08"), 6), (day("2027-03-09"), 8))
+  var yacht = with_two_lockers_jammed()
+  eight = Gear { ..yacht.terms.inventory[id_of(:fenders)], quantity: 8 }
+  change_gear(edit yacht, today, id_of(:fenders), eight)
+  expect yacht.aboard(:fenders) == aboard
+}

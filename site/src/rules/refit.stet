@@ -4,7 +4,7 @@ import ./gear { Gear, GearId, Quantity }
 import ./log { Entry, Restock, fewest_on_record, restock_adds_to_record }
 import ./money { Price }
 import ./parts { Part }
-import ./shortages { has_no_more, is_short, line_to_bring_back }
+import ./shortages { has_no_more, is_in_doubt, is_short, line_to_bring_back }
 import ./terms { Terms, is_same_name }
 import ./yacht { Refusal, Yacht }
 
@@ -47,7 +47,7 @@ pub fn add_gear(edit yacht: Yacht, today: time.Date, gear: Gear) {
   claim succeeds
     == (not was.is_on_charter() and is_name_free(was.terms, was.terms.next_gear_id, gear.name))
   claim if fails { identical(yacht, was) }
-  claim if succeeds and line_to_bring_back(was, gear.name) is none {
+  claim if succeeds and line_to_bring_back(was, today, gear.name) is none {
     id = was.terms.next_gear_id
     not was.terms.inventory.has(id)
       and yacht.terms.inventory.get(id) == gear
@@ -56,7 +56,7 @@ pub fn add_gear(edit yacht: Yacht, today: time.Date, gear: Gear) {
       and touches_only(id, was, yacht)
   }
 
-  claim if succeeds and line_to_bring_back(was, gear.name) is some(id) {
+  claim if succeeds and line_to_bring_back(was, today, gear.name) is some(id) {
     yacht.terms.inventory.get(id) == gear
       and yacht.terms.next_gear_id == was.terms.next_gear_id
       and identical(yacht.log, was.log)
@@ -75,7 +75,7 @@ pub fn add_gear(edit yacht: Yacht, today: time.Date, gear: Gear) {
   }
 
   var terms = copy yacht.terms
-  if line_to_bring_back(yacht, gear.name) is some(former) {
+  if line_to_bring_back(yacht, today, gear.name) is some(former) {
     terms.inventory[former] = gear
     yacht.set_terms(terms)
 
@@ -107,7 +107,9 @@ pub fn change_gear(edit yacht: Yacht, today: time.Date, id: GearId, gear: Gear) 
   }
 
   claim if succeeds and was.terms.inventory.get(id) is some(listed) {
-    if gear.quantity > listed.quantity and not is_short(was.log, id, listed.quantity) {
+    if gear.quantity > listed.quantity
+        and not is_short(was.log, id, listed.quantity)
+        and not is_in_doubt(was, today, id) {
       identical(yacht.log, was.log + [put_aboard(today, id, gear, gear.quantity - listed.quantity)])
     } else {
       identical(yacht.log, was.log)
@@ -122,7 +124,7 @@ pub fn change_gear(edit yacht: Yacht, today: time.Date, id: GearId, gear: Gear) 
   }
 
   carried = yacht.terms.inventory.get(id)?.quantity else fail Refusal.unknown_gear
-  was_short = is_short(yacht.log, id, carried)
+  was_short = is_short(yacht.log, id, carried) or is_in_doubt(yacht, today, id)
   var terms = copy yacht.terms
   terms.inventory[id] = gear
   yacht.set_terms(terms)

@@ -6,11 +6,12 @@ import ./finding { Subject }
 import ./gear { Gear, GearId, Locker }
 import ./helpers { day, example_terms, fender_id, fenders, fenders_in, signers }
 import ./log { Repair }
+import ./money { Euros }
 import ./parts { Grade }
 import ./refit { add_gear, change_gear, remove_gear }
 import ./statement { Statement }
 import ./survey { Eighths, Survey }
-import ./yacht { Yacht }
+import ./yacht { Refusal, Yacht }
 
 // There's one part, one line of gear and three lockers, so that the weeks often overlap.
 type Place = on_deck | cabins | chart_table
@@ -34,6 +35,12 @@ type Job =
 // With so few, no locker reaches the 999 that its form allows.
 type Jobs = List<Job> where it.size <= 4
 
+// The base holds so many quarters of each limit, does some jobs, and then makes its visits.
+data Later { quarters: Quarters, jobs: Jobs, visits: Visits }
+type Quarters = Int where 0 <= it <= 4
+data Visit { has_diver: Bool, opens: Bool, gauge: Eighths? }
+type Visits = List<Visit> where it.size <= 3
+
 data Week {
   departure: Check,
   knock: Grade,
@@ -41,6 +48,7 @@ data Week {
   moved_to: Place?,
   back: Check,
   objects: Bool,
+  later: Later,
   jobs: Jobs,
 }
 
@@ -58,6 +66,22 @@ fn aged(cents: Int, months: Int, life: Int) -> Int {
   cents * (20 + 80 * max(0, life * 12 - months) / (life * 12)) / 100
 }
 
+// What the last return left open. `dues` has what the keel would cost at each grade, the fenders
+// with each number found in all, and the fuel at each level.
+data Open {
+  has_keel: Bool = false,
+  shut: Place? = none,
+  has_gauge: Bool = false,
+  id: GearId = fender_id,
+  found: Int = 0,
+  shut_in: Int = 0,
+  restocked: Int = 0,
+  is_in_doubt: Bool = false,
+  dues: List<List<Int>> = [],
+  holds: List<Int> = [0, 0, 0],
+  claims: List<Int> = [0, 0, 0],
+}
+
 data Season {
   yacht: Yacht = Yacht("Thalassa", "Oceanis 40", example_terms()),
   gear: Gear = fenders(),
@@ -73,6 +97,7 @@ data Season {
   keel_fitted: Int = -72,
   fenders_on_record: Int? = none,
   carried_on_record: Int = 6,
+  open: Open = Open {},
 
   // What the crews have been asked to pay for. The keel's is a percentage, since its last repair.
   keel_billed: Int = 0,
@@ -154,6 +179,99 @@ fn Season.due(self, week: Week, taken: [Int], found: [Int]) -> List<Int> {
   ]
 }
 
+// Whatever a later check finds is judged as the return would have judged it.
+fn Season.left_open(self, week: Week, taken: [Int], found: [Int]) -> Open {
+  back = week.back
+  seen = Week { ..week, back: Check { ..careful, gauge: none } }
+  has_hiding_place = back.shut is some(place) and @can_hold(place)
+  keel = Grade.all.map(grade => Season { ..self, keel: grade }.due(seen, taken, found)[0])
+  gear = List.filled_by(taken.sum() + 1, count => @due(seen, taken, [count])[1])
+  fuel = List.filled_by(
+    9,
+    level => @due(Week { ..seen, back: Check { ..careful, gauge: level } }, taken, found)[2],
+  )
+  limits = [
+    if back.has_diver { 0 } else { keel[4] },
+    if has_hiding_place { gear[min(found.sum(), taken.sum())] } else { 0 },
+    if back.gauge is none { fuel[0] } else { 0 },
+  ]
+
+  Open {
+    has_keel: not back.has_diver,
+    shut: back.shut,
+    has_gauge: back.gauge is none,
+    id: @id,
+    found: found.sum(),
+    shut_in: if back.shut is some(place) { @stowed[Int(place)] } else { 0 },
+    is_in_doubt: has_hiding_place and found.sum() < @gear.quantity,
+    dues: [keel, gear, fuel],
+    holds: limits.map(limit => limit * week.later.quarters / 4),
+  }
+}
+
+// Asks for the model's holds, and for a cent over each limit.
+fn Season.hold(edit self, quarters: Quarters) {
+  for at, subject in @subjects() {
+    cents = @open.holds[at]
+    if cents > 0 { @yacht.hold(subject, Euros.units(cents)) }
+    if quarters == 4 {
+      expect @yacht.hold(subject, Euros.units(cents + 1)) fails Refusal.over_limit
+    }
+  }
+}
+
+fn Season.decide(edit self, at: Int, finding: Int) {
+  dues = @open.dues[at]
+  @open.claims[at] = min(@open.holds[at], dues[min(finding, dues.size - 1)])
+  @open.holds[at] = 0
+}
+
+// The checker counts what the crew left, and writes down even what can no longer be recorded.
+fn Season.visit(edit self, visit: Visit, position: Size) {
+  was = copy @open
+  var sheet = Survey { fuel: visit.gauge.map(level => :seen(level)) }
+  if visit.has_diver { sheet.parts[:keel] = :seen(@keel) }
+  if visit.has_diver and @open.has_keel {
+    @decide(0, Int(@keel))
+    (@open.has_keel, @keel_on_record) = (false, max(@keel_on_record, percent(@keel)))
+  }
+
+  if visit.opens and was.shut is some(place) {
+    sheet.lockers[place.locker()] = :seen(Map.of([was.shut_in], it => (was.id, it)))
+    @decide(1, was.found + was.shut_in)
+    (@open.shut, @open.is_in_doubt) = (none, false)
+    aboard = was.found + was.shut_in + was.restocked
+    if @id == was.id {
+      @fenders_on_record = min(aboard, @fenders_on_record else aboard)
+    }
+  }
+
+  if visit.gauge is some(level) and @open.has_gauge {
+    @decide(2, level)
+    @open.has_gauge = false
+  }
+
+  @yacht.later_sheet = sheet
+  found = @yacht.visit(position, @today())
+  if @open == was {
+    expect @yacht.sign_check(@today(), position, found, "Nikos") fails _
+  } else {
+    @yacht.sign_check(@today(), position, found, "Nikos")
+  }
+}
+
+// Returns the last statement as it then stands.
+fn Season.follow_up(edit self, later: Later) -> Statement {
+  position = @yacht.statements.size - 1
+  for job in later.jobs { @work(job) }
+  for visit in later.visits { @visit(visit, position) }
+  statement = copy @yacht.statements[position]
+  claims = Statement { ..statement, lines: statement.lines.filter(line => line.is_found_later()) }
+  @keel_billed += new_price_on(claims, :part(:keel)) / 4000
+  @fenders_billed += new_price_on(claims, :gear(@open.id)) / 5000
+  statement
+}
+
 fn Season.subjects(self) -> List<Subject> { [:part(:keel), :gear(@id), :fuel] }
 
 // Returns the statement that was signed, and what should have been on it.
@@ -164,6 +282,8 @@ fn Season.charter(edit self, week: Week) -> (Statement, List<Int>) {
   @sail(week)
   found = @inspect(week.back)
   due = @due(week, taken, found)
+  @open = @left_open(week, taken, found)
+  @hold(week.later.quarters)
   @month += 1
   if week.objects { @yacht.object(:part(:keel), "We never touched bottom.") }
   position = @yacht.sign_back(@yacht.draft(@today()) else panic("she's out"), signers())
@@ -176,24 +296,34 @@ fn Season.charter(edit self, week: Week) -> (Statement, List<Int>) {
 
 fn Season.put_aboard(edit self, count: Int) {
   @stowed[@home()] += count
+  @open.restocked += count
   @carried_on_record = max(@carried_on_record, @gear.quantity)
   @fenders_on_record = @fenders_on_record.map(it => it + count)
 }
 
+fn Season.is_short(self) -> Bool {
+  @open.is_in_doubt
+    or (@fenders_on_record is some(count) and count < max(@gear.quantity, @carried_on_record))
+}
+
 fn Season.renumber(edit self, quantity: Number) {
-  if @fenders_on_record is some(count) and count >= max(@gear.quantity, @carried_on_record) {
-    @fenders_on_record = count + max(0, quantity - @gear.quantity)
+  if not @is_short() {
+    more = max(0, quantity - @gear.quantity)
+    @fenders_on_record = @fenders_on_record.map(it => it + more)
+    @open.restocked += more
   }
 
   @gear.quantity = quantity
   change_gear(edit @yacht, @today(), @id, @gear)
 }
 
-// Gear that wasn't short comes back as new, and the base then puts aboard whatever is lacking.
+// Gear that wasn't short comes back as new, and the base then puts aboard whatever is lacking. If
+// it's in doubt, the base puts aboard only what it adds to the number.
 fn Season.relist(edit self, quantity: Number, is_after_charter: Bool) {
   remove_gear(edit @yacht, @id)
   if is_after_charter { @charter_without_fenders() }
-  was_short = @fenders_on_record is some(count) and count < max(@gear.quantity, @carried_on_record)
+  was_short = @is_short()
+  if @open.is_in_doubt { @stowed[@home()] += max(0, quantity - @gear.quantity) }
   @gear = Gear {
     ..@gear,
     quantity,
@@ -204,12 +334,13 @@ fn Season.relist(edit self, quantity: Number, is_after_charter: Bool) {
   @id = @yacht.terms.inventory.keys()[0]
   if not was_short {
     @stowed[@home()] += max(0, quantity - @stowed.sum())
-    (@fenders_on_record, @carried_on_record) = (quantity, 0)
+    (@fenders_on_record, @carried_on_record) = (none, 0)
   }
 }
 
 // Every locker is opened both times, and nobody counts what isn't listed.
 fn Season.charter_without_fenders(edit self) {
+  @open = Open { claims: @open.claims }
   var sheet = fenders_in([])
   sheet.skip_the_rest()
   @yacht.sheet = sheet
@@ -223,6 +354,7 @@ fn Season.work(edit self, job: Job) {
     :repair | :renew => {
       @yacht.repair(@today(), Repair { part: :keel, is_renewal: job == :renew, note: "" })
       (@keel, @keel_on_record, @keel_billed) = (:sound, 0, 0)
+      (@open.has_keel, @open.holds[0]) = (false, 0)
       if job == :renew { @keel_fitted = @month }
     }
     :restock(count) => if count > 0 {
@@ -256,10 +388,16 @@ fn amount_on(statement: Statement, subject: Subject) -> Int {
   statement.lines.filter(it => it.finding.subject == subject).sum(it => it.finding.amount().units)
 }
 
+fn in_cents(statement: Statement) -> List<Int> {
+  settlement = statement.settlement()
+  [settlement.charged.units, settlement.held.units, settlement.refund.units]
+}
+
 test "two crews never pay for the same loss, whatever the checkers overlook" (weeks: Weeks) {
   var season = Season {}
   for week in weeks {
     _ = season.charter(week)
+    _ = season.follow_up(week.later)
     expect season.keel_billed <= percent(season.keel)
     expect season.fenders_billed <= season.fenders_lost
     for job in week.jobs { season.work(job) }
@@ -273,10 +411,14 @@ test "every statement of a season comes to what the plain model says" (weeks: We
     expect season.subjects().map(subject => amount_on(statement, subject)) == due
     disputed = if week.objects { due[0] } else { 0 }
     charged = min(deposit_cents, due.sum() - disputed)
-    held = min(disputed, deposit_cents - charged)
-    settlement = statement.settlement()
-    expect [settlement.charged.units, settlement.held.units, settlement.refund.units]
-      == [charged, held, deposit_cents - charged - held]
+    held = min(disputed + season.open.holds.sum(), deposit_cents - charged)
+    expect in_cents(statement) == [charged, held, deposit_cents - charged - held]
+    followed_up = season.follow_up(week.later)
+    still_held =
+      min(disputed + season.open.claims.sum() + season.open.holds.sum(), deposit_cents - charged)
+    expect in_cents(followed_up) == [charged, still_held, deposit_cents - charged - still_held]
+    expect followed_up.as_signed() == statement
+    expect followed_up.follow_ups.sum(it => it.refunded.units) == held - still_held
     for job in week.jobs { season.work(job) }
   }
 
@@ -292,6 +434,7 @@ const quiet = Week {
   moved_to: none,
   back: careful,
   objects: false,
+  later: Later { quarters: 0, jobs: [], visits: [] },
   jobs: [],
 }
 
@@ -328,6 +471,25 @@ test "no crew pays for gear that was listed and never put aboard" {
   if each(false, true) { season.relist(8, false) } else { season.renumber(8) }
   season.work(:restock(each(0..=3)))
   season.work(:mistype(each(3..=9)))
+  _ = season.charter(Week { ..quiet, departure: Check { ..careful, overlooks: true } })
+  expect season.fenders_billed == 2
+}
+
+// Two fenders are lost, and the gear is edited while a locker that could hold them is still shut.
+test "no edit before a later check lets the next crew be billed for what that check finds" {
+  var season = Season {}
+  job = each(Job.mistype(3), Job.mistype(9), Job.relist(6, false), Job.restock(0))
+  visits: Visits = [Visit { has_diver: false, opens: true, gauge: none }]
+  later = Later { quarters: 4, jobs: [job], visits }
+  _ = season.charter(Week {
+    ..quiet,
+    overboard: 2,
+    back: Check { ..careful, shut: :cabins },
+    later,
+  })
+
+  _ = season.follow_up(later)
+  expect season.fenders_billed == 2
   _ = season.charter(Week { ..quiet, departure: Check { ..careful, overlooks: true } })
   expect season.fenders_billed == 2
 }

@@ -1,4 +1,5 @@
 // Which gear is short, whether it's on the inventory or has been taken off.
+import time
 import ./gear { Gear, GearId, Quantity }
 import ./log { Entry, fewest_on_record }
 import ./terms { is_same_name }
@@ -25,9 +26,26 @@ pub fn is_short(log: [Entry], id: GearId, carried: Quantity) -> Bool {
   false
 }
 
-// The line that gear of this name would bring back: one that was taken off while it was short. Of
-// several, it's the one with the fewest, so that no crew answers for another's loss.
-pub fn line_to_bring_back(yacht: Yacht, name: Str) -> GearId? {
+// Whether her last return left some of this gear unfound, and a later check could still show it to
+// be missing. An edit then treats it as short, or the next crew could pay for what that check finds.
+pub fn is_in_doubt(yacht: Yacht, today: time.Date, id: GearId) -> Bool {
+  (some(statement), some(judged)) = (yacht.statements.last(), yacht.last_return()) else return false
+  gear = judged.terms.inventory.get(id) else return false
+  judged.back.count_aboard(id) < gear.quantity
+    and not judged.back.has_searched_for(gear)
+    and not statement.is_overdue(today)
+}
+
+// The line that gear of this name would bring back: one that was taken off, and is short or in
+// doubt.
+pub fn line_to_bring_back(yacht: Yacht, today: time.Date, name: Str) -> GearId? {
+  if short_line_named(yacht, name) is some(id) { return id }
+  lines = former_lines(yacht)
+  lines.keys().first_where(id => is_same_name(lines[id].name, name) and is_in_doubt(yacht, today, id))
+}
+
+// Of several, it's the one with the fewest, so that no crew answers for another's loss.
+fn short_line_named(yacht: Yacht, name: Str) -> GearId? {
   claim if result is some(id) {
     not yacht.terms.inventory.has(id)
       and former_lines(yacht).get(id) is some(gear)

@@ -1,5 +1,5 @@
 import test_tabs { BrowserTab, css, open_tab, role }
-import ./helpers { count_on_deck, finish_check, sign_out }
+import ./helpers { count_on_deck, jam, sign_handback, finish_check, sign_out }
 
 with test_tabs
 
@@ -142,4 +142,28 @@ test "the form says whether gear comes back short, and the log agrees" {
   tab.click("Log")
   expect tab.texts(css(".entries strong"))[0]
     == if is_new { "Deck brush: 1 put aboard" } else { "Handed back by Claire Dubois" }
+}
+
+test "gear that a later check may find missing comes back as it was, and the form says so" {
+  tab = open_tab("/")
+  jam(tab, "meltemi", "Anchor locker")
+  finish_check(tab, "meltemi")
+  sign_handback(tab)
+  tab.visit("/yachts/meltemi?section=inventory")
+  for step in ["Edit Kedge anchor", "Take it off the inventory", "Remove", "Add gear"] {
+    tab.click(step)
+  }
+
+  tab.type("Name", "Kedge anchor")
+  tab.type("Euros each, new", "240")
+  expect tab.texts(css("dialog [role=status]")) == [
+    "Some of this wasn't found at her return, and a later check is still open. So it comes back as it was, and nothing is logged as put aboard.",
+  ]
+
+  tab.click("Save")
+  tab.visit("/yachts/meltemi/statements/2/check")
+  tab.click("One fewer: Kedge anchor, Anchor locker")
+  tab.click("Sign the check")
+  tab.click("Logbook and repairs")
+  expect tab.texts(css(".job > strong"))[1..] == ["Kedge anchor: 0 of 1"]
 }
