@@ -1,10 +1,27 @@
 // What can be done about a handback once the crew has gone.
 part of yacht
 
-import ./decisions { decisions }
+import ./decisions { checked, follows_check }
 import ./follow_ups { Cause, Denial }
-import ./log { LaterCheck, later_checks }
+import ./integrity { last_return_has_last_statement }
+import ./log { LaterCheck, later_checks, still_stands }
 import ./survey { Spot, all_spots }
+
+// Her log and everything else are as they were, but for one statement.
+spec fn Yacht.changes_only(self, statement: Size, was: Yacht) -> Bool {
+  identical(self, Yacht { ..was, statements: @statements })
+    and @statements.size == was.statements.size
+    and every at, signed in was.statements { at == statement or identical(@statements[at], signed) }
+}
+
+spec fn are_released(
+  before: [Statement],
+  after: [Statement],
+  day: time.Date,
+  only: Subject?,
+) -> Bool {
+  after.size == before.size and every at, was in before { after[at].is_release_on(was, day, only) }
+}
 
 // This can be done at any time, even while she's on charter.
 pub fn Yacht.lower(
@@ -16,8 +33,22 @@ pub fn Yacht.lower(
   reason: Str,
   lowered_by: Str,
 ) {
+  spec before = old @statements
+  claim succeeds
+    == (before.get(statement) is some(signed)
+      and signed.can_lower(line, to)
+      and not reason.is_blank()
+      and not lowered_by.is_blank())
+  claim if fails { identical(self, old self) }
+  claim if succeeds {
+    @statements[statement].is_lowering_on(before[statement], today, line, to, reason, lowered_by)
+  }
+
+  claim @changes_only(statement, old self)
+
   if statement >= @statements.size { fail Denial.no_such_charge }
   @statements[statement].lower(today, line, to, reason, lowered_by)
+  proof keeping_keeps_account(@log, before, @statements)
 }
 
 pub fn Yacht.has_overdue_hold(self, today: time.Date) -> Bool {
@@ -25,11 +56,28 @@ pub fn Yacht.has_overdue_hold(self, today: time.Date) -> Bool {
 }
 
 pub fn Yacht.expire_holds(edit self, today: time.Date) {
+  spec before = old @statements
+  claim identical(self, Yacht { ..old self, statements: @statements })
+    and @statements.size == before.size
+  claim every at, was in before {
+    if was.is_overdue(today) {
+      @statements[at].is_release_of(was, none)
+    } else {
+      identical(@statements[at], was)
+    }
+  }
+
   for edit statement in @statements { statement.expire_holds(today) }
+  proof keeping_keeps_account(@log, before, @statements)
 }
 
 fn Yacht.release_holds(edit self, today: time.Date, cause: Cause, only: Subject?) {
+  spec before = old @statements
+  claim identical(self, Yacht { ..old self, statements: @statements })
+  claim are_released(before, @statements, today, only)
+
   for edit statement in @statements { statement.release(today, cause, only) }
+  proof keeping_keeps_account(@log, before, @statements)
 }
 
 pub fn Yacht.release_by_hand(
@@ -39,6 +87,20 @@ pub fn Yacht.release_by_hand(
   subject: Subject,
   name: Str,
 ) {
+  spec before = old @statements
+  claim succeeds
+    == (before.get(statement) is some(it)
+      and not it.is_overdue(today)
+      and (any hold in it.holds { hold.is_open and hold.subject == subject })
+      and not name.is_blank())
+  claim if fails {
+    identical(self, old self)
+  } else {
+    @statements[statement].is_release_of(before[statement], subject)
+  }
+
+  claim @changes_only(statement, old self)
+
   signed = @statements.get(statement) else fail Denial.not_held
   if signed.is_overdue(today) or not signed.holds.any(hold => hold.is_ended_by(subject)) {
     fail Denial.not_held
@@ -46,6 +108,7 @@ pub fn Yacht.release_by_hand(
 
   if name.is_blank() { fail Denial.unnamed }
   @statements[statement].release(today, :by_hand(name), subject)
+  proof keeping_keeps_account(@log, before, @statements)
 }
 
 // Where her last return is in the log, unless she has left since.
@@ -71,8 +134,22 @@ pub fn Yacht.last_return(self) -> Comparison? {
   }
 }
 
+// It's her last statement, and still in time. Nobody has seen the spot, and it hasn't been
+// repaired.
+spec fn Yacht.can_check(self, statement: Size, today: time.Date, spot: Spot) -> Bool {
+  statement + 1 == @statements.size
+    and not @statements[statement].is_overdue(today)
+    and @charter is none
+    and @returned_at() is some(at)
+    and @last_return() is some(judged)
+    and not judged.back.has_seen(spot)
+    and if spot is :part(part) { still_stands(@log, at, part) }
+}
+
 // What a later check of this statement can still record.
 pub fn Yacht.left_to_check(self, statement: Size, today: time.Date) -> List<Spot> {
+  claim every spot: Spot { result.has(spot) == @can_check(statement, today, spot) }
+
   if statement + 1 != @statements.size or @statements[statement].is_overdue(today) { return [] }
   (some(at), some(judged)) = (@returned_at(), @last_return()) else return []
   all_spots().filter(spot => {
@@ -88,29 +165,97 @@ pub fn Yacht.is_restocked_since_return(self) -> Bool {
 
 // What signing the later sheet would record.
 pub fn Yacht.visit(self, statement: Size, today: time.Date) -> Survey {
+  claim every spot: Spot {
+    result.has_seen(spot) == (@later_sheet.has_seen(spot) and @can_check(statement, today, spot))
+      and (not result.has_seen(spot) or result.agrees_with(@later_sheet, spot))
+  }
+
   var found = Survey {}
-  for spot in @left_to_check(statement, today) { found.take_in(@later_sheet, spot) }
+  left = @left_to_check(statement, today)
+  for at, spot in left {
+    invariant every it: Spot {
+      found.has_seen(it) == (@later_sheet.has_seen(it) and left[..at].has(it))
+        and (not found.has_seen(it) or found.agrees_with(@later_sheet, it))
+    }
+
+    found.take_in(@later_sheet, spot)
+  }
+
   found
 }
 
 // The statement as it would be if the later sheet were signed now.
 pub fn Yacht.after_visit(self, statement: Size, today: time.Date, checker: Str) -> Statement? {
-  var checked = try @statements.get(statement)
-  found = @visit(statement, today)
-  examined = all_spots().filter(spot => found.has_seen(spot)).map(spot => Text(spot.label()))
-  checked.take_in(today, checker, examined, decisions(try @last_return(), found))
-  checked
+  checked(
+    try @statements.get(statement),
+    try @last_return(),
+    @visit(statement, today),
+    today,
+    checker,
+  )
 }
 
 // Signs a later check, if `shown` is still what it would record.
 pub fn Yacht.sign_check(edit self, today: time.Date, statement: Size, shown: Survey, checker: Str) {
+  spec was = old self
+  spec seen = was.visit(statement, today)
+  claim succeeds
+    == (seen == shown and (any spot: Spot { seen.has_seen(spot) }) and not checker.is_blank())
+  claim if fails { identical(self, was) }
+  claim if succeeds {
+    identical(
+      @log,
+      was.log + [
+        Entry { day: today, event: :later_check(LaterCheck { statement, checker, found: seen }) },
+      ],
+    )
+      and identical(self, Yacht {
+        ..was,
+        log: @log,
+        statements: @statements,
+        later_sheet: Survey {},
+      })
+      and @statements.size == was.statements.size
+      and every at in 0..statement { identical(@statements[at], was.statements[at]) }
+  }
+
+  claim if succeeds { was.last_return() is not none }
+  claim if succeeds and was.last_return() is some(judged) {
+    if judged.with_later(seen) returns after {
+      follows_check(@statements[statement], was.statements[statement], judged, after)
+    }
+  }
+
+  // Each thing is recorded once.
+  claim if succeeds {
+    every spot: Spot {
+      if seen.has_seen(spot) { not @can_check(statement, today, spot) }
+    }
+  }
+
   if @left_to_check(statement, today).is_empty() { fail Denial.too_late }
   found = @visit(statement, today)
   if found != shown { fail Denial.changed }
-  if found.checks_done() == 0 { fail Denial.nothing_seen }
+  if not all_spots().any(spot => found.has_seen(spot)) { fail Denial.nothing_seen }
   if checker.is_blank() { fail Denial.unnamed }
-  @statements[statement] =
-    @after_visit(statement, today, checker) else panic("she has a return to check")
+  proof if @returned_at() is some(at) { last_return_has_last_statement(@log, @statements, at) }
+  before = @last_return() else panic("she has a return to check")
+  @statements[statement] = checked(@statements[statement], before, found, today, checker)
+  proof keeping_keeps_account(@log, was.statements, @statements)
   @log.push(Entry { day: today, event: :later_check(LaterCheck { statement, checker, found }) })
   @later_sheet = Survey {}
+  prove @returned_at() == was.returned_at()
+  prove @returned_at() is some(at) and @log[at].statement() == statement
+  prove later_checks(@log).last() is some(check)
+    and check.statement == statement
+    and identical(check.found, seen)
+  prove @returned_at() is some(at) and @log[at].event is :inspection(back) and every spot: Spot {
+    if seen.has_seen(spot) { back.witness(spot, later_checks(@log)).has_seen(spot) }
+  }
+
+  prove if @last_return() is some(judged) {
+    every spot: Spot {
+      if seen.has_seen(spot) { judged.back.has_seen(spot) }
+    }
+  }
 }

@@ -3,6 +3,51 @@ part of statement
 
 import ./follow_ups { Act, Cause, Decision, Denial, Lowering, Outcome, Release, Visit }
 
+pub spec fn Statement.can_lower(self, position: Size, to: Amount) -> Bool {
+  @lines.get(position) is some(line) and not line.is_disputed() and to < line.charged()
+}
+
+// Whether this is `was` with one charge lowered and that listed, and its other lines the same.
+pub spec fn Statement.is_lowering_on(
+  self,
+  was: Statement,
+  day: time.Date,
+  position: Size,
+  to: Amount,
+  reason: Str,
+  lowered_by: Str,
+) -> Bool {
+  @keeps(was)
+    and @lines.size == was.lines.size
+    and position < @lines.size
+    and @lines[position].charged() == to
+    and (every at in 0..@lines.size { at == position or @lines[at] == was.lines[at] })
+    and (was.is_overdue(day) or identical(@holds, was.holds))
+    and @follow_ups.size > was.follow_ups.size
+    and @follow_ups.last() is some(last)
+    and last.day == day
+    and last.act is :lowering(listed)
+    and (listed.from, listed.to) == (was.lines[position].charged(), to)
+    and listed.reason == reason
+    and listed.lowered_by == lowered_by
+}
+
+// Whether this is `was` with its lines the same, and with the holds that `only` takes in released.
+// Each release is listed.
+pub spec fn Statement.is_release_of(self, was: Statement, only: Subject?) -> Bool {
+  @keeps(was)
+    and identical(@lines, was.lines)
+    and (every at, hold in was.holds {
+      @holds[at].is_open == (hold.is_open and not hold.is_ended_by(only))
+    })
+    and @follow_ups.size == was.follow_ups.size + was.holds.count(hold => hold.is_ended_by(only))
+}
+
+// Once the time is up, any release is of every hold.
+pub spec fn Statement.is_release_on(self, was: Statement, day: time.Date, only: Subject?) -> Bool {
+  @is_release_of(was, if was.is_overdue(day) { none } else { only })
+}
+
 pub fn Statement.lower(
   edit self,
   today: time.Date,
@@ -11,6 +56,15 @@ pub fn Statement.lower(
   reason: Str,
   lowered_by: Str,
 ) {
+  spec was = old self
+  claim succeeds
+    == (was.can_lower(position, to) and not reason.is_blank() and not lowered_by.is_blank())
+  claim if fails {
+    identical(self, was)
+  } else {
+    @is_lowering_on(was, today, position, to, reason, lowered_by)
+  }
+
   line = @lines.get(position) else fail Denial.no_such_charge
   if line.is_disputed() { fail Denial.in_dispute }
   if to >= line.charged() { fail Denial.not_lower }
@@ -29,6 +83,12 @@ fn Statement.note(edit self, day: time.Date, act: Act, refund: Amount) {
 
 // The release is dated the day that it fell due, however late it's noticed.
 pub fn Statement.expire_holds(edit self, today: time.Date) {
+  claim if (old self).is_overdue(today) {
+    @is_release_of(old self, none)
+  } else {
+    identical(self, old self)
+  }
+
   if @is_overdue(today) {
     @end_holds(@last_day_to_check().plus_days(1) else panic("today is later still"), :time, none)
   }
@@ -36,12 +96,24 @@ pub fn Statement.expire_holds(edit self, today: time.Date) {
 
 // Releases the hold on `only`, or else every hold, unless time already has.
 pub fn Statement.release(edit self, today: time.Date, cause: Cause, only: Subject?) {
-  @expire_holds(today)
-  @end_holds(today, cause, only)
+  claim @is_release_on(old self, today, only)
+
+  if @is_overdue(today) { @expire_holds(today) } else { @end_holds(today, cause, only) }
 }
 
 fn Statement.end_holds(edit self, day: time.Date, cause: Cause, only: Subject?) {
+  spec was = old self
+  claim @is_release_of(was, only)
+
   for at in 0..@holds.size {
+    invariant @keeps(was) and identical(@lines, was.lines)
+    invariant every it, hold in was.holds {
+      @holds[it].is_open == (hold.is_open and not (it < at and hold.is_ended_by(only)))
+    }
+
+    invariant @follow_ups.size
+      == was.follow_ups.size + was.holds[..at].count(hold => hold.is_ended_by(only))
+
     if not @holds[at].is_ended_by(only) { continue }
     refund = @settlement().refund
     @holds[at].is_open = false
@@ -59,6 +131,38 @@ pub fn Statement.freed_by(self, only: Subject?) -> Amount {
   settle(@deposit, @lines, holds: left).refund - @settlement().refund
 }
 
+// Of the first `count` holds, just those that were decided have ended. Each of those that found a
+// loss has its claim, and there are no other claims.
+pub spec fn Statement.has_taken_in(
+  self,
+  was: Statement,
+  decisions: [Decision],
+  count: Size,
+) -> Bool {
+  (every at, hold in was.holds {
+    @holds[at].is_open
+      == (hold.is_open and not (at < count and decision_for(decisions, hold) is not none))
+  })
+    and (every at, hold in was.holds {
+      if at < count
+          and decision_for(decisions, hold) is some(decision)
+          and decision.finding.amount() > 0 {
+        any it in was.lines.size..@lines.size { @lines[it] == claim_for(decision, hold.amount) }
+      }
+    })
+    and every it in was.lines.size..@lines.size {
+      any at in 0..count {
+        decision_for(decisions, was.holds[at]) is some(decision)
+          and decision.finding.amount() > 0
+          and @lines[it] == claim_for(decision, was.holds[at].amount)
+      }
+    }
+}
+
+pub fn decision_for(decisions: [Decision], hold: Hold) -> Decision? {
+  decisions.first_where(it => hold.is_ended_by(it.finding.subject))
+}
+
 // Ends the hold on each thing that's been decided, and claims its loss out of that hold.
 pub fn Statement.take_in(
   edit self,
@@ -67,6 +171,12 @@ pub fn Statement.take_in(
   examined: [Text],
   decisions: [Decision],
 ) {
+  spec was = old self
+  claim @keeps(was)
+    and @lines.starts_with(was.lines)
+    and @follow_ups.size == was.follow_ups.size + 1
+  claim @has_taken_in(was, decisions, was.holds.size)
+
   outcomes = decisions.map(it => {
     hold = @holds.first_where(hold => hold.is_ended_by(it.finding.subject))?.amount else 0
     Outcome {
@@ -80,7 +190,12 @@ pub fn Statement.take_in(
 
   refund = @settlement().refund
   for at in 0..@holds.size {
-    decision = decisions.first_where(it => @holds[at].is_ended_by(it.finding.subject)) else continue
+    invariant @keeps(was)
+      and @lines.starts_with(was.lines)
+      and identical(@follow_ups, was.follow_ups)
+    invariant @has_taken_in(was, decisions, at)
+
+    decision = decision_for(decisions, @holds[at]) else continue
     @holds[at].is_open = false
     if decision.finding.amount() > 0 { @lines.push(claim_for(decision, @holds[at].amount)) }
   }

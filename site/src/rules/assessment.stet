@@ -2,6 +2,7 @@
 import ./comparison { Comparison }
 import ./damage { damage_due, is_crews_damage, judge_part }
 import ./finding { Finding, Subject }
+import ./gear { Locker }
 import ./losses { can_have_lost, fuel_due, gear_due, is_fuel_owed, judge_fuel, judge_gear }
 import ./parts { Part }
 import ./reasons
@@ -13,6 +14,17 @@ pub spec fn is_crews_doing(comparison: Comparison, subject: Subject) -> Bool {
     :gear(id) =>
       comparison.terms.inventory.get(id) is some(gear) and can_have_lost(comparison, id, gear, 1)
     :fuel => is_fuel_owed(comparison)
+  }
+}
+
+// A part or the fuel that hasn't been seen, or gear that's unfound while a locker could hide it.
+pub spec fn is_undecided(comparison: Comparison, subject: Subject) -> Bool {
+  match subject {
+    :part(part) => comparison.back.grade(part) is none
+    :gear(id) => comparison.terms.inventory.get(id) is some(gear)
+      and comparison.back.count_aboard(id) < comparison.count_owed(id, gear)
+      and any locker: Locker { comparison.could_hide(locker, id, gear) }
+    :fuel => comparison.back.gauge() is none
   }
 }
 
@@ -40,6 +52,8 @@ pub spec fn are_fair(
     subject = line.finding.subject
     line.finding.amount().units == amount_due(comparison, subject)
       and line.finding.verdict.is_chargeable == is_crews_doing(comparison, subject)
+      and line.lowered_to is none
+      and not line.is_found_later()
       and if line.finding.amount() > 0 and objections.get(subject) is some(text) {
         line.objection == Objection { text, agreed: none }
       } else {
@@ -60,6 +74,14 @@ pub spec fn are_fair(
 
 // All that a return is judged on, in a statement's order.
 pub fn subjects(comparison: Comparison) -> List<Subject> {
+  claim every subject: Subject {
+    result.has(subject) == (if subject is :gear(id) { comparison.terms.inventory.has(id) })
+  }
+
+  claim every later in 0..result.size {
+    every earlier in 0..later { result[earlier] != result[later] }
+  }
+
   Part.all.map(part => Subject.part(part))
     + comparison.terms.inventory.map((id, _) => Subject.gear(id))
     + [Subject.fuel]
@@ -67,6 +89,14 @@ pub fn subjects(comparison: Comparison) -> List<Subject> {
 
 // Gear that isn't on the inventory has no finding.
 pub fn judge(comparison: Comparison, subject: Subject) -> Finding? {
+  claim (result is none) == (subject is :gear(id) and not comparison.terms.inventory.has(id))
+  claim if result is some(finding) {
+    finding.subject == subject
+      and finding.amount().units == amount_due(comparison, subject)
+      and finding.verdict.is_chargeable == is_crews_doing(comparison, subject)
+      and (finding.verdict == :not_examined) == is_undecided(comparison, subject)
+  }
+
   match subject {
     :part(part) => judge_part(comparison, part)
     :gear(id) => judge_gear(comparison, id, try comparison.terms.inventory.get(id))

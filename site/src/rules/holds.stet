@@ -1,15 +1,58 @@
 // Money that's held against what the return couldn't examine.
-import ./assessment { judge, subjects }
+import ./assessment { is_undecided, judge, subjects }
 import ./comparison { Comparison }
-import ./finding { Subject }
+import ./finding { Subject, highest_cost }
 import ./gear { Locker }
-import ./money { Amount }
+import ./log { fewest_on_record, worst_on_record }
+import ./money { Amount, share_left }
 import ./reasons
 import ./statement { Hold }
 import ./survey { Contents, Survey }
 
+// In cents: the step up to severe damage, every unfound piece, or all the fuel that she left with.
+spec fn worst_due(comparison: Comparison, subject: Subject) -> Int {
+  terms = comparison.terms
+  match subject {
+    :part(part) => if comparison.departure.grade(part) is none {
+      0
+    } else {
+      step = 100 - comparison.grade_before(part).share
+      terms.price_of(part).units * step / 100 * share_left(comparison.age_of_part(part), part.life)
+        / 100
+    }
+    :gear(id) => {
+      gear = terms.inventory.get(id) else return 0
+      unfound = comparison.count_owed(id, gear) - comparison.back.count_aboard(id)
+      gear.price.units * unfound * share_left(comparison.age_of_gear(gear), gear.life) / 100
+    }
+    :fuel => terms.fuel_price.units * (terms.tank * (comparison.departure.gauge() else 0) / 8)
+  }
+}
+
+// The departure saw it, and the log doesn't already show the worst that could be found.
+pub spec fn could_be_crews(comparison: Comparison, subject: Subject) -> Bool {
+  (log, departure) = (comparison.log, comparison.departure)
+  match subject {
+    :part(part) => departure.grade(part) is some(then)
+      and then != :severe
+      and worst_on_record(log, part) != :severe
+    :gear(id) => {
+      found = comparison.back.count_aboard(id)
+      found < departure.count_aboard(id) and found < (fewest_on_record(log, id) else found + 1)
+    }
+    :fuel => departure.gauge() is some(then) and then > 0
+  }
+}
+
 // What the worst finding would cost this crew, if there's still one to be made.
 pub fn hold_limit(comparison: Comparison, subject: Subject) -> Amount {
+  claim result.units
+    == if is_undecided(comparison, subject) { worst_due(comparison, subject) } else { 0 }
+  claim result <= highest_cost
+
+  // Nothing can be held for what wasn't checked at departure, or was already on record.
+  claim result == 0 or could_be_crews(comparison, subject)
+
   if judge(comparison, subject)?.verdict != :not_examined { return 0 }
   worst = Comparison { ..comparison, back: at_worst(comparison.back, subject) }
   judge(worst, subject)?.amount() else 0
@@ -17,11 +60,24 @@ pub fn hold_limit(comparison: Comparison, subject: Subject) -> Amount {
 
 // Severe damage, an empty tank, or nothing in any locker that's still shut.
 fn at_worst(back: Survey, subject: Subject) -> Survey {
+  claim match subject {
+    :part(part) => result.grade(part) == :severe
+    :fuel => result.gauge() == 0
+    :gear(id) => every locker: Locker {
+      result.has_opened(locker) and result.count_in(locker, id) == back.count_in(locker, id)
+    }
+  }
+
   var worst = back
   match subject {
     :part(part) => worst.parts[part] = :seen(:severe)
     :fuel => worst.fuel = :seen(0)
-    :gear(_) => for locker in Locker.all {
+    :gear(id) => for at, locker in Locker.all {
+      invariant every it: Locker {
+        worst.has_opened(it) == (back.has_opened(it) or Int(it) < at)
+          and worst.count_in(it, id) == back.count_in(it, id)
+      }
+
       if not back.has_opened(locker) { worst.lockers[locker] = :seen(Contents()) }
     }
   }
@@ -29,8 +85,32 @@ fn at_worst(back: Survey, subject: Subject) -> Survey {
   worst
 }
 
-// The holds that were asked for, each cut down to its limit.
+// There's one open hold for each that was asked for, cut down to its limit, and there are no
+// others.
+pub spec fn are_as_asked(
+  holds: [Hold],
+  comparison: Comparison,
+  asked: Map<Subject, Amount>,
+) -> Bool {
+  (every hold in holds {
+    asked.get(hold.subject) is some(amount)
+      and hold.amount == min(amount, hold_limit(comparison, hold.subject))
+      and hold.amount > 0
+      and hold.is_open
+  })
+    and (every subject, amount in asked {
+      if amount > 0 and hold_limit(comparison, subject) > 0 {
+        any hold in holds { hold.subject == subject }
+      }
+    })
+    and every later in 0..holds.size {
+      every earlier in 0..later { holds[earlier].subject != holds[later].subject }
+    }
+}
+
 pub fn holds_for(comparison: Comparison, asked: Map<Subject, Amount>) -> List<Hold> {
+  claim are_as_asked(result, comparison, asked)
+
   subjects(comparison).filter_map(subject => {
     amount = min(try asked.get(subject), hold_limit(comparison, subject))
     if amount == 0 { return none }

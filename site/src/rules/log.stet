@@ -3,7 +3,7 @@ import time
 import ./gear { Gear, GearId, Locker, Quantity }
 import ./ink { Ink }
 import ./parts { Grade, Part, worse_of }
-import ./survey { Survey }
+import ./survey { Spot, Survey, all_spots }
 
 // A return has the position of its deposit statement in the yacht's list of them.
 pub type Occasion = departure | handback(statement: Size)
@@ -58,11 +58,51 @@ pub fn later_checks(log: [Entry]) -> List<LaterCheck> {
   log.filter_map(entry => if entry.event is :later_check(check) { check } else { none })
 }
 
-// An inspection's survey, as if it had seen whatever its own later checks did.
+// The survey that saw this spot: the inspection's own, or else that of one of its later checks.
+pub fn Inspection.witness(self, spot: Spot, checks: [LaterCheck]) -> read Survey {
+  claim if @survey.has_seen(spot) or not result.has_seen(spot) { identical(result, @survey) }
+  claim result.has_seen(spot)
+    == (@survey.has_seen(spot) or any check in checks { @is_seen_by(check, spot) })
+  claim identical(result, @survey)
+    or any check in checks { @is_seen_by(check, spot) and identical(result, check.found) }
+
+  if @survey.has_seen(spot) { return @survey }
+  at = checks.find_where(check => @is_seen_by(check, spot)) else return @survey
+  checks[at].found
+}
+
+fn Inspection.is_seen_by(self, check: LaterCheck, spot: Spot) -> Bool {
+  @occasion == :handback(check.statement) and check.found.has_seen(spot)
+}
+
+// How many were seen in all the lockers together, by an inspection and its later checks.
+pub fn Inspection.count_aboard(self, id: GearId, checks: [LaterCheck]) -> Int {
+  Locker.all.sum(locker => @witness(:locker(locker), checks).count_in(locker, id))
+}
+
+// An inspection's survey, as if it had seen whatever its later checks did.
 pub fn Inspection.as_seen(self, checks: [LaterCheck]) -> Survey {
-  var seen = @survey
-  for check in checks {
-    if @occasion == :handback(check.statement) { seen = seen.with_later(check.found) }
+  claim every spot: Spot { result.agrees_with(@witness(spot, checks), spot) }
+  claim if not checks.any(check => @occasion == :handback(check.statement)) {
+    identical(result, @survey)
+  }
+
+  var seen = copy @survey
+  spots = all_spots()
+  for at, spot in spots {
+    invariant every it: Spot {
+      if spots[..at].has(it) {
+        seen.agrees_with(@witness(it, checks), it)
+      } else {
+        seen.agrees_with(@survey, it)
+      }
+    }
+
+    invariant if not checks.any(check => @occasion == :handback(check.statement)) {
+      identical(seen, @survey)
+    }
+
+    seen.take_in(@witness(spot, checks), spot)
   }
 
   seen
@@ -101,19 +141,22 @@ pub fn Entry.renews(self, part: Part) -> Bool {
 pub fn Entry.full_count(self, id: GearId, checks: [LaterCheck]) -> Int? {
   claim match @event {
     :inspection(signed) => {
-      seen = signed.as_seen(checks)
       was_searched_for = signed.inventory.get(id) is some(gear) and every locker: Locker {
-        if gear.fits_in(locker) { seen.has_opened(locker) }
+        if gear.fits_in(locker) { signed.witness(:locker(locker), checks).has_opened(locker) }
       }
 
-      if was_searched_for { result == seen.count_aboard(id) } else { result is none }
+      if was_searched_for { result == signed.count_aboard(id, checks) } else { result is none }
     }
     :repair(_) | :restock(_) | :later_check(_) => result is none
   }
 
   :inspection(signed) = @event else return none
-  survey = signed.as_seen(checks)
-  if survey.has_searched_for(try @listing(id)) { survey.count_aboard(id) } else { none }
+  gear = try @listing(id)
+  is_any_shut = Locker.all.any(locker => {
+    gear.fits_in(locker) and not signed.witness(:locker(locker), checks).has_opened(locker)
+  })
+
+  if is_any_shut { none } else { signed.count_aboard(id, checks) }
 }
 
 // The gear as an inspection listed it.
@@ -228,17 +271,55 @@ pub proof fn restock_adds_to_record(before: [Entry], after: [Entry]) {
   }
 }
 
-// While gear is off the inventory, no entry lists it or restocks it, and so its record stands.
+// While gear is off the inventory, no entry lists it or restocks it, and so its record stands,
+// but for what a later check adds to a return that did list it.
 pub proof fn unlisted_gear_keeps_record(before: [Entry], after: [Entry], id: GearId) {
   require after.size >= before.size and identical(after[..before.size], before)
   require every entry in after[before.size..] {
     entry.listing(id) is none and entry.restocked(id) == 0
   }
 
+  require every check in later_checks(after[before.size..]) {
+    every entry in before { entry.statement() != check.statement }
+  }
+
   claim fewest_on_record(after, id) == fewest_on_record(before, id)
+
+  (checks, more) = (later_checks(before), later_checks(after[before.size..]))
+  prove identical(later_checks(after), checks + more)
+  prove every entry in before {
+    entry.full_count(id, later_checks(after)) == entry.full_count(id, checks)
+  } by {
+    other_checks_count_for_nothing(entry, id, checks, later_checks(after))
+  }
 
   prove every at in 0..before.size {
     restocked_after(after, at, id) == restocked_after(before, at, id)
+  }
+}
+
+proof fn other_checks_count_for_nothing(
+  entry: Entry,
+  id: GearId,
+  checks: [LaterCheck],
+  all: [LaterCheck],
+) {
+  require all.size >= checks.size and identical(all[..checks.size], checks)
+  require every check in all[checks.size..] { entry.statement() != check.statement }
+
+  claim entry.full_count(id, all) == entry.full_count(id, checks)
+
+  if entry.event is :inspection(signed) {
+    prove every spot: Spot {
+      identical(signed.witness(spot, all), signed.witness(spot, checks))
+    }
+
+    prove every locker: Locker {
+      signed.witness(:locker(locker), all).count_in(locker, id)
+        == signed.witness(:locker(locker), checks).count_in(locker, id)
+    }
+
+    prove signed.count_aboard(id, all) == signed.count_aboard(id, checks)
   }
 }
 

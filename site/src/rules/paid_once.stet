@@ -4,7 +4,7 @@
 // second's departure may overlook anything, and her inventory and prices may have been changed.
 import ./comparison { Comparison }
 import ./damage { judge_part }
-import ./gear { Gear, GearId }
+import ./gear { Gear, GearId, Locker }
 import ./log { later_checks, restocked_after, still_stands }
 import ./losses { judge_gear }
 import ./parts { Part }
@@ -27,8 +27,20 @@ pub proof fn damage_is_paid_once(first: Comparison, second: Comparison, at: Size
   }
 }
 
+// Nor does any later crew pay for damage that a later check found, whether or not it was claimed.
+pub proof fn later_damage_is_not_passed_on(second: Comparison, at: Size, part: Part) {
+  require at < second.log.size and still_stands(second.log, at, part)
+
+  claim if second.log[at].event is :later_check(check)
+      and check.found.grade(part) is some(left)
+      and second.back.grade(part) is some(now) {
+    judge_part(second, part).cost.units
+      <= second.terms.price_of(part).units * max(0, now.share - left.share) / 100
+  }
+}
+
 // Once a crew has been charged for gear, no later one answers for more than that crew brought back
-// and the base has restocked since.
+// and the base has restocked since. What they brought back includes what a later check found.
 pub proof fn gear_is_paid_once(
   first: Comparison,
   second: Comparison,
@@ -40,16 +52,51 @@ pub proof fn gear_is_paid_once(
 
   claim if first.terms.inventory.get(id) is some(gear)
       and judge_gear(first, id, gear).verdict.is_chargeable {
-    handed_on = first.back.count_aboard(id) + restocked_after(second.log, at, id)
-    judge_gear(second, id, gear_now).cost.units
-      <= gear_now.price.units * max(0, handed_on - second.back.count_aboard(id))
+    pays_only_for_own_loss(second, at, id, gear_now)
   }
 
   if first.terms.inventory.get(id) is some(gear)
       and judge_gear(first, id, gear).verdict.is_chargeable {
     // A crew is only charged after a full count, and so that count is on record.
-    prove second.log[at].full_count(id, later_checks(second.log)) == first.back.count_aboard(id)
-    prove second.count_owed(id, gear_now)
-      <= first.back.count_aboard(id) + restocked_after(second.log, at, id)
+    prove every locker: Locker {
+      if gear.fits_in(locker) { first.back.has_seen(:locker(locker)) }
+    }
+
+    counted_gear_is_not_passed_on(second, at, id, gear_now)
   }
+}
+
+// The same goes once a return and its later checks have opened every locker that could hold the
+// gear, whether or not anything was claimed.
+pub proof fn counted_gear_is_not_passed_on(
+  second: Comparison,
+  at: Size,
+  id: GearId,
+  gear_now: Gear,
+) {
+  require at < second.log.size
+  require second.log[at].event is :inspection(signed)
+    and signed.inventory.get(id) is some(gear)
+    and every locker: Locker {
+      if gear.fits_in(locker) {
+        signed.witness(:locker(locker), later_checks(second.log)).has_opened(locker)
+      }
+    }
+
+  claim pays_only_for_own_loss(second, at, id, gear_now)
+
+  if second.log[at].event is :inspection(signed) {
+    checks = later_checks(second.log)
+    prove second.log[at].full_count(id, checks) == signed.count_aboard(id, checks)
+    prove second.count_owed(id, gear_now)
+      <= signed.count_aboard(id, checks) + restocked_after(second.log, at, id)
+  }
+}
+
+spec fn pays_only_for_own_loss(second: Comparison, at: Size, id: GearId, gear_now: Gear) -> Bool {
+  :inspection(signed) = second.log[at].event else return false
+  handed_on =
+    signed.count_aboard(id, later_checks(second.log)) + restocked_after(second.log, at, id)
+  judge_gear(second, id, gear_now).cost.units
+    <= gear_now.price.units * max(0, handed_on - second.back.count_aboard(id))
 }

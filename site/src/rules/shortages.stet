@@ -27,9 +27,11 @@ pub fn is_short(log: [Entry], id: GearId, carried: Quantity) -> Bool {
 }
 
 // Whether her last return left some of this gear unfound, and a later check could still show it to
-// be missing. An edit then treats it as short, or the next crew could pay for what that check finds.
+// be missing. An edit then treats it as short, or the next crew could pay for what that check
+// finds.
 pub fn is_in_doubt(yacht: Yacht, today: time.Date, id: GearId) -> Bool {
-  (some(statement), some(judged)) = (yacht.statements.last(), yacht.last_return()) else return false
+  statement = yacht.statements.last() else return false
+  judged = yacht.last_return() else return false
   gear = judged.terms.inventory.get(id) else return false
   judged.back.count_aboard(id) < gear.quantity
     and not judged.back.has_searched_for(gear)
@@ -41,7 +43,8 @@ pub fn is_in_doubt(yacht: Yacht, today: time.Date, id: GearId) -> Bool {
 pub fn line_to_bring_back(yacht: Yacht, today: time.Date, name: Str) -> GearId? {
   if short_line_named(yacht, name) is some(id) { return id }
   lines = former_lines(yacht)
-  lines.keys().first_where(id => is_same_name(lines[id].name, name) and is_in_doubt(yacht, today, id))
+  lines.keys()
+    .first_where(id => is_same_name(lines[id].name, name) and is_in_doubt(yacht, today, id))
 }
 
 // Of several, it's the one with the fewest, so that no crew answers for another's loss.

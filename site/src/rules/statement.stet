@@ -3,6 +3,7 @@ import time
 import ./corrections { Correction }
 import ./finding { Finding, Subject }
 import ./follow_ups { FollowUp }
+import ./integrity { is_in_order }
 import ./money { Amount, Price }
 
 part amendments
@@ -24,7 +25,8 @@ pub data Line {
 // What the base asks for. A loss that was found later is claimed only up to its hold.
 pub fn Line.claimed(self) -> Amount {
   claim result <= @finding.amount()
-  claim if @hold is none { result == @finding.amount() }
+  claim result == @finding.amount() or result == @hold
+  claim if @hold is some(hold) { result <= hold }
 
   min(@finding.amount(), @hold else @finding.amount())
 }
@@ -140,6 +142,7 @@ pub fn Statement.settlement(self) -> Settlement {
   claim result.charged + result.held + result.refund == @deposit
   claim result.charged == min(@lines.sum(line => line.charged()), @deposit)
   claim result.disputed == min(@lines.sum(line => line.disputed()), @deposit - result.charged)
+  claim result.refund.units == max(0, @deposit.units - @at_stake())
   claim result.awaiting
     == min(@holds.sum(hold => hold.awaiting()), @deposit - result.charged - result.disputed)
 
@@ -155,7 +158,13 @@ pub fn Statement.last_day_to_check(self) -> time.Date {
   @returned_on.plus_days(7) else @returned_on
 }
 
-pub fn Statement.is_overdue(self, today: time.Date) -> Bool { today > @last_day_to_check() }
+pub fn Statement.is_overdue(self, today: time.Date) -> Bool {
+  claim if @returned_on.plus_days(7) is not none {
+    result == (today.day_number() - @returned_on.day_number() > 7)
+  }
+
+  today > @last_day_to_check()
+}
 
 // The statement as the skipper signed it.
 pub fn Statement.as_signed(self) -> Statement {
@@ -187,7 +196,7 @@ pub spec fn Statement.is_agreement_on(
   agreed: Amount,
 ) -> Bool {
   @keeps(was)
-    and self == Statement { ..was, lines: @lines }
+    and identical(self, Statement { ..was, lines: @lines })
     and @lines.size == was.lines.size
     and position < @lines.size
     and @lines[position].objection?.agreed == agreed
@@ -202,7 +211,7 @@ spec fn Line.keeps(self, was: Line) -> Bool {
     and (was.is_disputed() or (@objection == was.objection and @charged() <= was.charged()))
 }
 
-// What was signed stays, and so does each follow-up. The refund never falls.
+// What was signed stays, and so does each follow-up. No more is ever at stake.
 pub spec fn Statement.keeps(self, was: Statement) -> Bool {
   self == Statement { ..was, lines: @lines, holds: @holds, follow_ups: @follow_ups }
     and @lines.size >= was.lines.size
@@ -213,7 +222,15 @@ pub spec fn Statement.keeps(self, was: Statement) -> Bool {
       @holds[at] == hold or @holds[at] == Hold { ..hold, is_open: false }
     })
     and @follow_ups.starts_with(was.follow_ups)
-    and @settlement().refund >= was.settlement().refund
+    and @at_stake() <= was.at_stake()
+    and (is_in_order(self) or not is_in_order(was))
+}
+
+// All that's charged, disputed or held, in cents, before the deposit limits it.
+pub spec fn Statement.at_stake(self) -> Int {
+  @lines.sum(line => line.charged()).units
+    + @lines.sum(line => line.disputed()).units
+    + @holds.sum(hold => hold.awaiting()).units
 }
 
 pub spec fn are_kept(before: [Statement], after: [Statement]) -> Bool {
@@ -225,7 +242,7 @@ pub fn Statement.agree(edit self, position: Size, agreed: Amount) {
   claim succeeds == (old self).can_agree(position, agreed)
   claim if fails { identical(self, old self) } else { @is_agreement_on(old self, position, agreed) }
   claim @settlement().refund >= (old self).settlement().refund
-  claim if succeeds {
+  claim if succeeds and is_in_order(old self) {
     @lines[position].charged() == agreed and not @lines[position].is_disputed()
   }
 

@@ -73,6 +73,8 @@ pub fn Survey.has_searched_for(self, gear: Gear) -> Bool {
 pub type Spot = part(Part) | locker(Locker) | gauge
 
 pub fn all_spots() -> List<Spot> {
+  claim every spot: Spot { result.has(spot) }
+
   Part.all.map(part => Spot.part(part))
     + Locker.all.map(locker => Spot.locker(locker))
     + [Spot.gauge]
@@ -94,8 +96,26 @@ pub fn Survey.has_seen(self, spot: Spot) -> Bool {
   }
 }
 
+// Whether both have the same answer for this spot.
+pub spec fn Survey.agrees_with(self, other: Survey, spot: Spot) -> Bool {
+  match spot {
+    :part(part) => identical(@parts.get(part), other.parts.get(part))
+    :locker(locker) => identical(@lockers.get(locker), other.lockers.get(locker))
+    :gauge => identical(@fuel, other.fuel)
+  }
+}
+
 // Takes what `other` saw at one spot, if this survey hasn't seen it.
 pub fn Survey.take_in(edit self, other: Survey, spot: Spot) {
+  claim if (old self).has_seen(spot) or not other.has_seen(spot) { identical(self, old self) }
+  claim every it: Spot {
+    if it == spot and other.has_seen(spot) and not (old self).has_seen(spot) {
+      @agrees_with(other, it)
+    } else {
+      @agrees_with(old self, it)
+    }
+  }
+
   if @has_seen(spot) or not other.has_seen(spot) { return }
   match spot {
     :part(part) => {
@@ -109,8 +129,28 @@ pub fn Survey.take_in(edit self, other: Survey, spot: Spot) {
 
 // As if this survey had seen what a later one did. What it saw for itself stands.
 pub fn Survey.with_later(self, later: Survey) -> Survey {
-  var both = self
-  for spot in all_spots() { both.take_in(later, spot) }
+  claim every spot: Spot {
+    if later.has_seen(spot) and not @has_seen(spot) {
+      result.agrees_with(later, spot)
+    } else {
+      result.agrees_with(self, spot)
+    }
+  }
+
+  var both = copy self
+  spots = all_spots()
+  for at, spot in spots {
+    invariant every it: Spot {
+      if spots[..at].has(it) and later.has_seen(it) and not @has_seen(it) {
+        both.agrees_with(later, it)
+      } else {
+        both.agrees_with(self, it)
+      }
+    }
+
+    both.take_in(later, spot)
+  }
+
   both
 }
 

@@ -6,9 +6,9 @@ import ./comparison { Comparison }
 import ./corrections { Correction, lead_to }
 import ./finding { Subject }
 import ./gear { GearId, Quantity }
-import ./holds { hold_limit, holds_for }
+import ./holds { are_as_asked, hold_limit, holds_for }
 import ./integrity {
-  agreement_keeps_account, fair_is_borne_out, is_accounted_for, is_in_order, return_keeps_account,
+  keeping_keeps_account, fair_is_borne_out, is_accounted_for, is_in_order, return_keeps_account,
 }
 import ./log { Entry, Event, Inspection, Occasion, Repair, Restock, Signers }
 import ./money { Amount, Price }
@@ -70,6 +70,18 @@ pub type Yacht {
   claim every method {
     @log.starts_with(old @log) and are_kept(old @statements, @statements)
   }
+  // Once a handback is signed, its refund never falls.
+  claim every method {
+    every at, was in old @statements {
+      @statements[at].settlement().refund >= was.settlement().refund
+    }
+  }
+  // Only a later check adds a line to a signed statement.
+  claim every method except [sign_check] {
+    every at, was in old @statements { @statements[at].lines.size == was.lines.size }
+  }
+  // A later check goes by the terms that her last crew was judged by.
+  claim every method except [sign_back] { identical(@last_terms, old @last_terms) }
   claim every method {
     every at in 0..old @statements.size {
       heading_at(at, @past_headings, @name, @model)
@@ -81,6 +93,14 @@ pub type Yacht {
   }
   // Nor does any list the same gear twice.
   claim every method { not @terms.repeats_a_name(old @terms) }
+  // Nothing is held unless the base asks, and no hold grows by itself.
+  claim every method except [hold] {
+    if @charter is some(now) {
+      every subject, amount in now.holds {
+        old @charter is some(was) and was.holds.get(subject) is some(asked) and amount <= asked
+      }
+    }
+  }
   // Only a correction changes a crew's deposit, or its history, on the way to their statement.
   claim every method except [correct_deposit] {
     if old @charter is some(was) {
@@ -170,6 +190,8 @@ pub spec fn Yacht.is_right_statement(self, statement: Statement) -> Bool {
     and statement.corrections == charter.corrections
     and statement.remarks == charter.remarks.trim()
     and are_fair(statement.lines, comparison, charter.objections)
+    and are_as_asked(statement.holds, comparison, charter.holds)
+    and statement.follow_ups.is_empty()
 }
 
 // The statement as it would be if the return were signed now.
@@ -229,8 +251,17 @@ pub fn Yacht.sign_out(
   claim if succeeds {
     charter = Charter { skipper: signers.skipper, deposit, left_on: today, departure: was.sheet }
     identical(@log, was.log + [was.sheet_as_signed(today, :departure, signers)])
-      and identical(self, Yacht { ..was, log: @log, charter, sheet: Survey {} })
+      and identical(self, Yacht {
+        ..was,
+        log: @log,
+        statements: @statements,
+        charter,
+        sheet: Survey {},
+      })
   }
+
+  // Every hold is released, and the claims that were made stand.
+  claim if succeeds { are_released(was.statements, @statements, today, none) }
 
   if @is_on_charter() { fail Refusal.on_charter }
   if not @sheet.is_complete() { fail Refusal.unfinished }
@@ -271,6 +302,14 @@ pub fn Yacht.sign_back(edit self, shown: Statement, signers: Signers) -> Size {
       })
   }
 
+  // A later check starts from just what the return was judged by.
+  claim if succeeds {
+    @last_return() is some(now)
+      and was.comparison() is some(then)
+      and now.departure == then.departure
+      and identical(now, Comparison { ..then, departure: now.departure })
+  }
+
   // What's signed is for this charter's deposit, and charges only for what this crew did.
   claim if succeeds { was.is_right_statement(shown) }
   claim if succeeds {
@@ -296,7 +335,7 @@ pub fn Yacht.sign_back(edit self, shown: Statement, signers: Signers) -> Size {
 
   entry = Entry { day: draft.returned_on, event: :inspection(inspection) }
   proof if was.comparison() is some(comparison) and was.charter is some(charter) {
-    fair_is_borne_out(draft, comparison, charter.objections, entry)
+    fair_is_borne_out(draft, comparison, charter.objections, charter.holds, entry)
   }
 
   @charter = none
@@ -304,6 +343,11 @@ pub fn Yacht.sign_back(edit self, shown: Statement, signers: Signers) -> Size {
   @log.push(entry)
   @statements.push(draft)
   proof return_keeps_account(was.log, was.statements, @log, @statements)
+  prove @returned_at() == was.log.size
+  prove identical(@log[..was.log.size], was.log)
+  prove every check in later_checks(@log) { check.statement < position }
+  prove @log[was.log.size].event is :inspection(back)
+    and identical(back.as_seen(later_checks(@log)), was.sheet)
   position
 }
 
@@ -385,7 +429,21 @@ pub fn Yacht.object(edit self, subject: Subject, text: Str?) {
   }
 }
 
+// Whether this is `was` with that much asked for one thing, and nothing else changed.
+spec fn Yacht.asks_for(self, was: Yacht, subject: Subject, amount: Amount?) -> Bool {
+  identical(self, Yacht { ..was, charter: @charter })
+    and @charter is some(now)
+    and was.charter is some(then)
+    and identical(now, Charter { ..then, holds: now.holds })
+    and every it: Subject {
+      now.holds.get(it) == if it == subject { amount } else { then.holds.get(it) }
+    }
+}
+
 pub fn Yacht.hold(edit self, subject: Subject, amount: Amount) {
+  claim succeeds == ((old self).comparison() is some(it) and 0 < amount <= hold_limit(it, subject))
+  claim if fails { identical(self, old self) } else { @asks_for(old self, subject, amount) }
+
   limit = hold_limit(@comparison() else fail Refusal.in_port, subject)
   if amount == 0 { fail Refusal.nothing_held }
   if amount > limit { fail Refusal.over_limit }
@@ -393,12 +451,27 @@ pub fn Yacht.hold(edit self, subject: Subject, amount: Amount) {
 }
 
 pub fn Yacht.drop_hold(edit self, subject: Subject) {
+  claim if old @charter is none {
+    identical(self, old self)
+  } else {
+    @asks_for(old self, subject, none)
+  }
+
   if edit @charter is some(charter) { _ = charter.holds.swap_remove(subject) }
 }
 
 // A draft never holds more than the limit. This is for after each change to the sheet, so that a
 // hold which has shrunk doesn't grow back unasked.
 pub fn Yacht.shrink_holds(edit self) {
+  claim identical(self, Yacht { ..old self, charter: @charter })
+  claim if old @charter is some(was) and (old self).comparison() is some(comparison) {
+    @charter is some(now)
+      and identical(now, Charter { ..was, holds: now.holds })
+      and every subject, asked in was.holds {
+        (now.holds.get(subject) else 0) == min(asked, hold_limit(comparison, subject))
+      }
+  }
+
   asked = @charter?.holds else return
   if asked.is_empty() { return }
   shrunk = Map.of(holds_for(@comparison() else return, asked), hold => (hold.subject, hold.amount))
@@ -427,7 +500,7 @@ pub fn Yacht.agree(edit self, statement: Size, line: Size, agreed: Amount) {
 
   if statement >= @statements.size { fail BadAgreement.not_in_dispute }
   @statements[statement].agree(line, agreed)
-  proof agreement_keeps_account(@log, before, @statements, statement, line, agreed)
+  proof keeping_keeps_account(@log, before, @statements)
 }
 
 // A half-done departure check may describe the part as it was, so that answer is taken back.
@@ -438,7 +511,10 @@ pub fn Yacht.repair(edit self, today: time.Date, repair: Repair) {
     identical(@log, old @log + [Entry { day: today, event: :repair(repair) }])
   }
 
-  claim identical(self, Yacht { ..old self, log: @log, sheet: @sheet })
+  claim identical(self, Yacht { ..old self, log: @log, statements: @statements, sheet: @sheet })
+  claim if succeeds {
+    are_released(old @statements, @statements, today, :part(repair.part))
+  }
 
   @record(today, :repair(repair))
   @release_holds(today, :repair, :part(repair.part))
@@ -464,7 +540,7 @@ pub fn Yacht.restock(edit self, today: time.Date, id: GearId, count: Quantity) {
 }
 
 fn Yacht.record(edit self, day: time.Date, event: Event) {
-  proved require event is not :inspection(_)
+  proved require event is :repair(_) | :restock(_)
 
   if @is_on_charter() { fail Refusal.on_charter }
   @log.push(Entry { day, event })

@@ -1,21 +1,25 @@
-// Why signing a return and settling a dispute keep a yacht accounted for.
+// Why signing a return and following it up keep a yacht accounted for.
 part of integrity
 
-import ../assessment { are_fair, is_crews_doing }
+import ../assessment { are_fair, is_crews_doing, is_undecided }
 import ../comparison { Comparison }
 import ../gear { GearId, Locker }
+import ../holds { are_as_asked, could_be_crews }
 import ../losses { can_have_lost }
 import ../money { Amount }
 import ../parts { Part }
+import ../statement { are_kept }
 import ../survey { Survey }
 
 pub proof fn fair_is_borne_out(
   statement: Statement,
   comparison: Comparison,
   objections: Map<Subject, Text>,
+  asked: Map<Subject, Amount>,
   returned: Entry,
 ) {
   require are_fair(statement.lines, comparison, objections)
+  require are_as_asked(statement.holds, comparison, asked)
   require comparison.log.last() is some(left)
     and left.event is :inspection(signed)
     and signed.survey == comparison.departure
@@ -26,7 +30,7 @@ pub proof fn fair_is_borne_out(
     and identical(signed.inventory, comparison.terms.inventory)
   require statement.returned_on == returned.day
 
-  claim is_borne_out(statement, comparison.log, returned)
+  claim is_borne_out(statement, comparison.log, returned) and is_in_order(statement)
 
   log = comparison.log
   if log[log.size - 1].event is :inspection(departure) and returned.event is :inspection(back) {
@@ -62,6 +66,17 @@ pub proof fn fair_is_borne_out(
     }
 
     prove statement.lines.all(it => is_objection_in_bounds(it))
+    prove every hold in statement.holds {
+      is_undecided(comparison, hold.subject) and could_be_crews(comparison, hold.subject)
+    }
+
+    prove every subject: Subject {
+      if is_undecided(comparison, subject) and could_be_crews(comparison, subject) {
+        could_show_loss(departure, back, subject)
+      }
+    }
+
+    prove statement.holds.all(hold => could_show_loss(departure, back, hold.subject))
   }
 }
 
@@ -90,28 +105,40 @@ pub proof fn return_keeps_account(
   claim is_accounted_for(new_log, new_statements)
 }
 
-pub proof fn agreement_keeps_account(
-  log: [Entry],
-  before: [Statement],
-  after: [Statement],
-  statement: Size,
-  line: Size,
-  agreed: Amount,
-) {
-  require is_accounted_for(log, before) and statement < before.size and after.size == before.size
-  require before[statement].can_agree(line, agreed)
-  require after[statement].is_agreement_on(before[statement], line, agreed)
-  require every at in 0..before.size { at == statement or identical(after[at], before[at]) }
+pub proof fn keeping_keeps_account(log: [Entry], before: [Statement], after: [Statement]) {
+  require is_accounted_for(log, before) and after.size == before.size and are_kept(before, after)
 
   claim is_accounted_for(log, after)
 
-  (was, now) = (before[statement], after[statement])
-  prove every at in 0..was.lines.size { now.lines[at].finding == was.lines[at].finding }
-  prove if was.lines.all(it => is_objection_in_bounds(it)) {
-    now.lines.all(it => is_objection_in_bounds(it))
+  prove every at, entry in log {
+    if entry.statement() is some(number) { is_borne_out(after[number], log[..at], entry) }
+  } by {
+    if entry.statement() is some(number) {
+      kept_is_borne_out(before[number], after[number], log[..at], entry)
+    }
+  }
+}
+
+proof fn kept_is_borne_out(was: Statement, now: Statement, earlier: [Entry], returned: Entry) {
+  require now.keeps(was) and is_borne_out(was, earlier, returned)
+
+  claim is_borne_out(now, earlier, returned)
+
+  prove every at in 0..was.lines.size {
+    now.lines[at].finding == was.lines[at].finding and now.lines[at].hold == was.lines[at].hold
   }
 
-  prove every at, entry in log {
-    if is_borne_out(was, log[..at], entry) { is_borne_out(now, log[..at], entry) }
-  }
+  prove every at in 0..was.holds.size { now.holds[at].subject == was.holds[at].subject }
+}
+
+pub proof fn last_return_has_last_statement(log: [Entry], statements: [Statement], at: Size) {
+  require is_accounted_for(log, statements) and at < log.size and log[at].statement() is not none
+  require every entry in log[at + 1..] { entry.statement() is none }
+
+  claim log[at].statement() == statements.size - 1
+
+  prove log[at + 1..].filter_map(entry => entry.statement()).size == 0
+  prove log.filter_map(entry => entry.statement())
+    == log[..at + 1].filter_map(entry => entry.statement())
+  prove log[..at + 1].filter_map(entry => entry.statement()).last() == log[at].statement()
 }
