@@ -147,14 +147,16 @@ pub spec fn Statement.has_taken_in(
       if at < count
           and decision_for(decisions, hold) is some(decision)
           and decision.finding.amount() > 0 {
-        any it in was.lines.size..@lines.size { @lines[it] == claim_for(decision, hold.amount) }
+        any it in was.lines.size..@lines.size {
+          identical(@lines[it], claim_for(decision, hold.amount))
+        }
       }
     })
     and every it in was.lines.size..@lines.size {
       any at in 0..count {
         decision_for(decisions, was.holds[at]) is some(decision)
           and decision.finding.amount() > 0
-          and @lines[it] == claim_for(decision, was.holds[at].amount)
+          and identical(@lines[it], claim_for(decision, was.holds[at].amount))
       }
     }
 }
@@ -204,7 +206,7 @@ pub fn Statement.take_in(
 }
 
 // The skipper hasn't signed for a claim, so it starts as a dispute.
-fn claim_for(decision: Decision, hold: Amount) -> Line {
+pub fn claim_for(decision: Decision, hold: Amount) -> Line {
   Decision { finding, title, reason, .. } = decision
   Line { finding, title, reason, objection: Objection { text: "" }, hold }
 }

@@ -19,6 +19,8 @@ pub spec fn is_crews_doing(comparison: Comparison, subject: Subject) -> Bool {
 
 // A part or the fuel that hasn't been seen, or gear that's unfound while a locker could hide it.
 pub spec fn is_undecided(comparison: Comparison, subject: Subject) -> Bool {
+  opaque
+
   match subject {
     :part(part) => comparison.back.grade(part) is none
     :gear(id) => comparison.terms.inventory.get(id) is some(gear)

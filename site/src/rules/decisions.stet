@@ -5,7 +5,7 @@ import ./comparison { Comparison }
 import ./finding { Subject }
 import ./follow_ups { Decision }
 import ./reasons
-import ./statement { Statement, decision_for }
+import ./statement { Hold, Line, Statement, claim_for, decision_for }
 import ./survey { Survey, all_spots }
 
 // Each new line is a dispute, for what the return would have charged, up to a hold that was open
@@ -23,23 +23,26 @@ pub spec fn follows_check(
     and now.lines.starts_with(was.lines)
     and now.follow_ups.size == was.follow_ups.size + 1
     and (every at in was.lines.size..now.lines.size {
-      line = now.lines[at]
-      line.is_disputed() and is_crews_doing(after, line.finding.subject) and any hold in was.holds {
-        hold.is_open
-          and hold.subject == line.finding.subject
-          and line.claimed().units == min(hold.amount.units, amount_due(after, hold.subject))
-      }
+      any hold in was.holds { is_claim_on(now.lines[at], hold, after) }
     })
     and every at, hold in was.holds {
       if hold.is_open and is_undecided(before, hold.subject) {
         now.holds[at].is_open == is_undecided(after, hold.subject)
           and if amount_due(after, hold.subject) > 0 {
-            any it in was.lines.size..now.lines.size {
-              now.lines[it].finding.subject == hold.subject
-            }
+            any it in was.lines.size..now.lines.size { is_claim_on(now.lines[it], hold, after) }
           }
       }
     }
+}
+
+spec fn is_claim_on(line: Line, hold: Hold, after: Comparison) -> Bool {
+  opaque
+
+  hold.is_open
+    and line.is_disputed()
+    and line.finding.subject == hold.subject
+    and is_crews_doing(after, hold.subject)
+    and line.claimed().units == min(hold.amount.units, amount_due(after, hold.subject))
 }
 
 // The statement, once a later check has `found` more than the return that's judged in `before`.
@@ -76,23 +79,58 @@ proof fn taking_in_follows_check(
 
   claim follows_check(now, was, before, after)
 
-  prove every subject: Subject {
-    if amount_due(after, subject) > 0 {
-      is_crews_doing(after, subject) and not is_undecided(after, subject)
-    }
+  prove every hold in was.holds { is_decided_rightly(hold, decided, before, after) } by {
+    decision_is_right(hold, decided, before, after)
   }
 
-  prove every hold in was.holds {
-    if decision_for(decided, hold) is some(decision) {
-      hold.is_open and decision.finding.subject == hold.subject and is_right(decision, after)
-    }
-  }
-
-  prove every hold in was.holds {
+  prove every at, hold in was.holds {
     if hold.is_open and is_undecided(before, hold.subject) {
-      (decision_for(decided, hold) is none) == is_undecided(after, hold.subject)
+      now.holds[at].is_open == is_undecided(after, hold.subject)
     }
   }
+
+  prove every at in was.lines.size..now.lines.size {
+    any hold in was.holds { is_claim_on(now.lines[at], hold, after) }
+  }
+
+  prove every hold in was.holds {
+    if hold.is_open and is_undecided(before, hold.subject) and amount_due(after, hold.subject) > 0 {
+      any it in was.lines.size..now.lines.size { is_claim_on(now.lines[it], hold, after) }
+    }
+  } by {
+    if decision_for(decided, hold) is some(decision) and decision.finding.amount() > 0 {
+      prove is_claim_on(claim_for(decision, hold.amount), hold, after)
+      prove any it in was.lines.size..now.lines.size {
+        identical(now.lines[it], claim_for(decision, hold.amount))
+      }
+    }
+  }
+}
+
+spec fn is_decided_rightly(
+  hold: Hold,
+  decided: [Decision],
+  before: Comparison,
+  after: Comparison,
+) -> Bool {
+  match decision_for(decided, hold) {
+    some(decision) => not is_undecided(after, hold.subject)
+      and (decision.finding.amount() > 0) == (amount_due(after, hold.subject) > 0)
+      and if decision.finding.amount() > 0 {
+        is_claim_on(claim_for(decision, hold.amount), hold, after)
+      }
+    none => if hold.is_open and is_undecided(before, hold.subject) {
+      is_undecided(after, hold.subject) and amount_due(after, hold.subject) == 0
+    }
+  }
+}
+
+proof fn decision_is_right(hold: Hold, decided: [Decision], before: Comparison, after: Comparison) {
+  require are_right(decided, before, after)
+
+  claim is_decided_rightly(hold, decided, before, after)
+
+  prove if is_undecided(after, hold.subject) { amount_due(after, hold.subject) == 0 }
 }
 
 spec fn is_right(decision: Decision, judged: Comparison) -> Bool {

@@ -1,9 +1,11 @@
 // Money that's held against what the return couldn't examine.
-import ./assessment { is_undecided, judge, subjects }
+import ./assessment { amount_due, is_undecided, judge, subjects }
 import ./comparison { Comparison }
+import ./damage { is_crews_damage }
 import ./finding { Subject, highest_cost }
 import ./gear { Locker }
 import ./log { fewest_on_record, worst_on_record }
+import ./losses { can_have_lost }
 import ./money { Amount, share_left }
 import ./reasons
 import ./statement { Hold }
@@ -55,18 +57,44 @@ pub fn hold_limit(comparison: Comparison, subject: Subject) -> Amount {
 
   if judge(comparison, subject)?.verdict != :not_examined { return 0 }
   worst = Comparison { ..comparison, back: at_worst(comparison.back, subject) }
+  proof worst_is_due(comparison, worst, subject)
   judge(worst, subject)?.amount() else 0
 }
 
+proof fn worst_is_due(comparison: Comparison, worst: Comparison, subject: Subject) {
+  require is_undecided(comparison, subject) and is_at_worst(worst.back, comparison.back, subject)
+  require identical(worst, Comparison { ..comparison, back: worst.back })
+
+  claim amount_due(worst, subject) == worst_due(comparison, subject)
+
+  match subject {
+    :part(part) => if comparison.departure.grade(part) is some(then) {
+      prove max(then.share, worst_on_record(comparison.log, part).share)
+        == comparison.grade_before(part).share
+      prove is_crews_damage(worst, part) == (comparison.grade_before(part) != :severe)
+    }
+    :gear(id) => if comparison.terms.inventory.get(id) is some(gear) {
+      prove worst.back.count_aboard(id) == comparison.back.count_aboard(id)
+      prove worst.count_owed(id, gear) == comparison.count_owed(id, gear)
+      prove can_have_lost(worst, id, gear, 1)
+    }
+    :fuel => {}
+  }
+}
+
 // Severe damage, an empty tank, or nothing in any locker that's still shut.
-fn at_worst(back: Survey, subject: Subject) -> Survey {
-  claim match subject {
-    :part(part) => result.grade(part) == :severe
-    :fuel => result.gauge() == 0
+spec fn is_at_worst(worst: Survey, back: Survey, subject: Subject) -> Bool {
+  match subject {
+    :part(part) => worst.grade(part) == :severe
+    :fuel => worst.gauge() == 0
     :gear(id) => every locker: Locker {
-      result.has_opened(locker) and result.count_in(locker, id) == back.count_in(locker, id)
+      worst.has_opened(locker) and worst.count_in(locker, id) == back.count_in(locker, id)
     }
   }
+}
+
+fn at_worst(back: Survey, subject: Subject) -> Survey {
+  claim is_at_worst(result, back, subject)
 
   var worst = back
   match subject {
@@ -111,11 +139,29 @@ pub spec fn are_as_asked(
 pub fn holds_for(comparison: Comparison, asked: Map<Subject, Amount>) -> List<Hold> {
   claim are_as_asked(result, comparison, asked)
 
-  subjects(comparison).filter_map(subject => {
-    amount = min(try asked.get(subject), hold_limit(comparison, subject))
-    if amount == 0 { return none }
-    Hold { subject, title: reasons.title(comparison, subject), amount }
+  held = subjects(comparison).filter(subject => allowed(comparison, asked, subject) > 0)
+  holds = held.map(subject => Hold {
+    subject,
+    title: reasons.title(comparison, subject),
+    amount: allowed(comparison, asked, subject),
   })
+
+  // Going by way of the subjects keeps this proof quick.
+  prove every later in 0..held.size {
+    every earlier in 0..later { held[earlier] != held[later] }
+  }
+
+  prove every at in 0..holds.size { holds[at].subject == held[at] }
+  prove every subject, amount in asked {
+    if amount > 0 and hold_limit(comparison, subject) > 0 { held.has(subject) }
+  }
+
+  holds
+}
+
+fn allowed(comparison: Comparison, asked: Map<Subject, Amount>, subject: Subject) -> Amount {
+  amount = asked.get(subject) else return 0
+  min(amount, hold_limit(comparison, subject))
 }
 
 // Each hold that could be asked for, at its limit. What the checker hasn't come to yet is left out.

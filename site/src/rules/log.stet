@@ -263,6 +263,7 @@ pub proof fn restock_adds_to_record(before: [Entry], after: [Entry]) {
     }
   }
 
+  prove identical(later_checks(after), later_checks(before))
   prove every id: GearId {
     every at in 0..before.size {
       restocked_after(after, at, id)

@@ -15,7 +15,7 @@ spec fn is_otherwise_same(was: Yacht, now: Yacht) -> Bool {
     and identical(now.statements, was.statements)
 }
 
-// Every other line of the inventory stays as it was, and so does the log's count of it.
+// Every other line of the inventory stays as it was.
 spec fn touches_only(id: GearId, was: Yacht, now: Yacht) -> Bool {
   is_otherwise_same(was, now)
     and identical(now.terms, Terms {
@@ -27,8 +27,7 @@ spec fn touches_only(id: GearId, was: Yacht, now: Yacht) -> Bool {
     and every other: GearId {
       other == id
         or (now.terms.inventory.get(other) == was.terms.inventory.get(other)
-          and now.terms.taken_off.get(other) == was.terms.taken_off.get(other)
-          and fewest_on_record(now.log, other) == fewest_on_record(was.log, other))
+          and now.terms.taken_off.get(other) == was.terms.taken_off.get(other))
     }
 }
 
@@ -61,6 +60,12 @@ pub fn add_gear(edit yacht: Yacht, today: time.Date, gear: Gear) {
       and yacht.terms.next_gear_id == was.terms.next_gear_id
       and identical(yacht.log, was.log)
       and touches_only(id, was, yacht)
+  }
+
+  // The log's count of every other line stays as it was.
+  claim every other: GearId {
+    other == was.terms.next_gear_id
+      or fewest_on_record(yacht.log, other) == fewest_on_record(was.log, other)
   }
 
   // Taking short gear off and adding it again makes up none of its shortage.
@@ -114,6 +119,10 @@ pub fn change_gear(edit yacht: Yacht, today: time.Date, id: GearId, gear: Gear) 
     } else {
       identical(yacht.log, was.log)
     }
+  }
+
+  claim every other: GearId {
+    other == id or fewest_on_record(yacht.log, other) == fewest_on_record(was.log, other)
   }
 
   // No edit makes up a shortage, even in part.
