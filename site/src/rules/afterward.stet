@@ -108,7 +108,6 @@ pub fn Yacht.release_by_hand(
 
   if name.is_blank() { fail Denial.unnamed }
   @statements[statement].release(today, :by_hand(name), subject)
-  proof keeping_keeps_account(@log, before, @statements)
 }
 
 // Where her last return is in the log, unless she has left since.

@@ -106,6 +106,7 @@ fn Statement.end_holds(edit self, day: time.Date, cause: Cause, only: Subject?) 
   claim @is_release_of(was, only)
 
   for at in 0..@holds.size {
+    // The holds before `at` have been dealt with, and the rest are as they were.
     invariant @keeps(was) and identical(@lines, was.lines)
     invariant every it, hold in was.holds {
       @holds[it].is_open == (hold.is_open and not (it < at and hold.is_ended_by(only)))

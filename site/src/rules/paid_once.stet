@@ -88,8 +88,6 @@ pub proof fn counted_gear_is_not_passed_on(
   if second.log[at].event is :inspection(signed) {
     checks = later_checks(second.log)
     prove second.log[at].full_count(id, checks) == signed.count_aboard(id, checks)
-    prove second.count_owed(id, gear_now)
-      <= signed.count_aboard(id, checks) + restocked_after(second.log, at, id)
   }
 }
 

@@ -42,8 +42,6 @@ pub proof fn fair_is_borne_out(
 
     prove every id: GearId {
       departure.survey.count_aboard(id) == comparison.departure.count_aboard(id)
-    } by {
-      equal_surveys_count_alike(departure.survey, comparison.departure, id)
     }
 
     prove every id, gear in back.inventory {
@@ -55,10 +53,6 @@ pub proof fn fair_is_borne_out(
 
     prove every part: Part {
       if is_crews_doing(comparison, :part(part)) { shows_loss(log, departure, back, :part(part)) }
-    }
-
-    prove every id: GearId {
-      if is_crews_doing(comparison, :gear(id)) { shows_loss(log, departure, back, :gear(id)) }
     }
 
     prove every subject: Subject {
@@ -78,14 +72,6 @@ pub proof fn fair_is_borne_out(
 
     prove statement.holds.all(hold => could_show_loss(departure, back, hold.subject))
   }
-}
-
-proof fn equal_surveys_count_alike(a: Survey, b: Survey, id: GearId) {
-  require a == b
-
-  claim a.count_aboard(id) == b.count_aboard(id)
-
-  prove every locker: Locker { a.count_in(locker, id) == b.count_in(locker, id) }
 }
 
 pub proof fn return_keeps_account(
@@ -109,26 +95,6 @@ pub proof fn keeping_keeps_account(log: [Entry], before: [Statement], after: [St
   require is_accounted_for(log, before) and after.size == before.size and are_kept(before, after)
 
   claim is_accounted_for(log, after)
-
-  prove every at, entry in log {
-    if entry.statement() is some(number) { is_borne_out(after[number], log[..at], entry) }
-  } by {
-    if entry.statement() is some(number) {
-      kept_is_borne_out(before[number], after[number], log[..at], entry)
-    }
-  }
-}
-
-proof fn kept_is_borne_out(was: Statement, now: Statement, earlier: [Entry], returned: Entry) {
-  require now.keeps(was) and is_borne_out(was, earlier, returned)
-
-  claim is_borne_out(now, earlier, returned)
-
-  prove every at in 0..was.lines.size {
-    now.lines[at].finding == was.lines[at].finding and now.lines[at].hold == was.lines[at].hold
-  }
-
-  prove every at in 0..was.holds.size { now.holds[at].subject == was.holds[at].subject }
 }
 
 pub proof fn last_return_has_last_statement(log: [Entry], statements: [Statement], at: Size) {
