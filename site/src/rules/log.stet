@@ -152,6 +152,17 @@ pub fn Entry.full_count(self, id: GearId, checks: [LaterCheck]) -> Int? {
 
   :inspection(signed) = @event else return none
   gear = try @listing(id)
+
+  // Most inspections have no later check, and this is run on the whole log at every tap.
+  if not (signed.occasion is :handback(number) and checks.any(check => check.statement == number)) {
+    prove every locker: Locker {
+      identical(signed.witness(:locker(locker), checks), signed.survey)
+    }
+
+    prove signed.count_aboard(id, checks) == signed.survey.count_aboard(id)
+    return if signed.survey.has_searched_for(gear) { signed.survey.count_aboard(id) } else { none }
+  }
+
   is_any_shut = Locker.all.any(locker => {
     gear.fits_in(locker) and not signed.witness(:locker(locker), checks).has_opened(locker)
   })

@@ -41,6 +41,18 @@ pub fn is_in_doubt(yacht: Yacht, today: time.Date, id: GearId) -> Bool {
 // The line that gear of this name would bring back: one that was taken off, and is short or in
 // doubt.
 pub fn line_to_bring_back(yacht: Yacht, today: time.Date, name: Str) -> GearId? {
+  claim if result is some(id) {
+    not yacht.terms.inventory.has(id)
+      and former_lines(yacht).get(id) is some(gear)
+      and is_same_name(gear.name, name)
+      and (is_short(yacht.log, id, gear.quantity) or is_in_doubt(yacht, today, id))
+  }
+
+  claim if short_line_named(yacht, name) is some(id) { result == id }
+  claim every id, gear in former_lines(yacht) {
+    if is_same_name(gear.name, name) and is_in_doubt(yacht, today, id) { result is not none }
+  }
+
   if short_line_named(yacht, name) is some(id) { return id }
   lines = former_lines(yacht)
   lines.keys()
