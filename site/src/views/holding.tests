@@ -102,3 +102,10 @@ test "a hold that's changed in another tab stops the signing" {
   expect tab.texts(role(:alert))
     == ["The statement has just changed. Read it again before signing."]
 }
+
+test "the warning about unanswered checks says that money can be held, at a return alone" {
+  tab = open_tab(review)
+  expect tab.has_text(css(".unfinished"), "charged for, unless money is held for a later check.")
+  tab.visit("/yachts/kalypso/check?step=signing")
+  expect tab.has_text(css(".unfinished"), "can't be charged for.")
+}

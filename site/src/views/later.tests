@@ -90,7 +90,11 @@ test "lockers and the gauge are checked over two visits, on a phone" {
   tab.visit("/")
   sign_with_lockers_jammed(tab)
   expect not tab.overflows_horizontally(css("html"))
-  tab.visit("/")
+  for address in ["/statements", "/"] {
+    tab.visit(address)
+    expect not tab.overflows_horizontally(css("html"))
+  }
+
   tab.tap("Make a later check of Meltemi")
   expect not tab.overflows_horizontally(css("html"))
   tab.tap("Anchor locker as listed")

@@ -13,7 +13,8 @@ pub view Unfinished(id: Str, yacht: Yacht) {
   if @left > 0 {
     <div class="alert warning row unfinished">
       <span>
-        "{@left.with_noun("check has", "checks have")} no answer yet. Whatever isn't examined can't be charged for."
+        "{@left.with_noun("check has", "checks have")} no answer yet. Whatever isn't examined can't be charged for"
+        if yacht.is_on_charter() { ", unless money is held for a later check." } else { "." }
       </span>
       <button class="small end" on.click={fleet.fill_in(id, it => it.sheet.skip_the_rest())}>
         "Mark the rest as not examined"
