@@ -232,3 +232,16 @@ test "once it's too late to check, more of some unfound gear is logged as put ab
   change_gear(edit yacht, today, id_of(:fenders), eight)
   expect yacht.aboard(:fenders) == aboard
 }
+
+// Fenders don't fit in the chart table, so the return charged for this one.
+test "gear that turns up after it was charged for is pointed out, and its charge stays" {
+  var yacht = meltemi()
+  set_count(edit yacht, :on_deck, id_of(:fenders), 5)
+  skip_locker(edit yacht, :chart_table, :jammed)
+  yacht.hand_back()
+  yacht.find_in(:chart_table, [(:fenders, 1), (:binoculars, 1), (:radio, 1)])
+  yacht.check()
+  expect yacht.figures() == "40.70 0.00 2959.30" and yacht.aboard(:fenders) == 6
+  expect yacht.statements[1].follow_ups[0].act is :check(visit)
+    and visit.outcomes[0].seen == "6 of 6 found, which is more than when it was judged missing"
+}

@@ -177,3 +177,29 @@ test "neither the later check nor its statement breaks under random use" {
   tab.visit(each(form, toms))
   tab.run_random_steps(25)
 }
+
+// Kalypso's boathook is short, so it can be restocked before the check.
+test "a locker that neither inspection opened lists what belongs there, and warns of a restock" {
+  tab = open_tab("/")
+  jam(tab, "kalypso", "Anchor locker")
+  sign_out(tab, "kalypso")
+  jam(tab, "kalypso", "Anchor locker")
+  finish_check(tab, "kalypso")
+  expect tab.count(css(".offer")) == 0
+  sign_handback(tab)
+  tab.click("Make a later check")
+  expect tab.texts(css(".counter > span"))
+    == ["Kedge anchor 1 expected", "Long shore line 1 expected"]
+  restocked = "Gear has been put aboard since. Count only what the crew left."
+  expect not tab.is_visible(restocked)
+  other = open_tab("/yachts/kalypso")
+  other.click("Restock Boathook")
+  other.click("Log it")
+  expect tab.is_visible(restocked)
+  choose(tab, "Also found: Anchor locker", "Towels")
+  tab.click("One fewer: Kedge anchor, Anchor locker")
+  sign_check(tab)
+  expect figures(tab) == ["€0.00", "€0.00", "€2,000.00"]
+  tab.visit("/yachts/kalypso")
+  expect tab.texts(css(".job > strong"))[1..] == ["Kedge anchor: 0 of 1"]
+}

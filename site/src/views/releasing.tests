@@ -1,5 +1,8 @@
 import test_tabs { BrowserTab, css, open_blank_tab, open_tab, role, wait }
-import ./helpers { figures, finish_check, follow_ups, restore_from, sign_with_keel_held }
+import ./helpers {
+  figures, finish_check, follow_ups, hold, restore_from, sign_handback, sign_with_keel_held,
+  skip_part,
+}
 
 with test_tabs
 
@@ -111,4 +114,18 @@ test "the quay and the list of statements show what's waiting, apart from what's
   tab.click("Quay")
   wait(8 * 24h)
   expect not tab.is_visible(waiting)
+}
+
+// Meltemi's keel is worth more than her deposit.
+test "a warning names the money that goes back, where the deposit didn't cover the hold" {
+  tab = open_tab("/")
+  skip_part(tab, "meltemi", "Keel")
+  finish_check(tab, "meltemi")
+  hold(tab, "Keel")
+  sign_handback(tab)
+  finish_check(tab, "meltemi")
+  tab.click("Sign her out")
+  expect tab.texts(css("dialog .releases")) == [
+    "This releases €3,000.00 to Tom Okafor. Nothing can then be claimed for: Keel (€3,720.00 hold).",
+  ]
 }
