@@ -22,10 +22,12 @@ A first visit has three sample yachts. Thalassa is in the middle of her inspecti
 1. **Check her in.** Grade each part on the blueprint, count the lockers and read the fuel gauge.
    Say why if something couldn't be examined. The refund follows as you go, and so does the hour.
 2. **Review.** Each line says why it's charged or let off. The skipper can object to any charge,
-   which holds that money, and the base can correct a mistyped deposit. Then sign and print, and
-   settle any dispute later.
-3. **Log repairs and restocks** in her logbook, which also has her inventory and prices.
-4. **Check her out** to the next crew, on the same form.
+   which holds that money. The base can hold money for what couldn't be examined, and correct a
+   mistyped deposit. Then sign and print.
+3. **Follow up** from the statement: make a later check, settle a dispute, release a hold or lower a
+   charge. The quay and the list of statements show what's waiting.
+4. **Log repairs and restocks** in her logbook, which also has her inventory and prices.
+5. **Check her out** to the next crew, on the same form.
 
 Everything is kept in the browser, as it's entered. The quay has buttons to save and restore a
 backup. A signature is a typed name and an optional drawing, and doesn't prove who made it.
@@ -93,7 +95,8 @@ at departure or was already on record, and no later crew pays for what a later c
 - **A later check** records any part, locker or gauge that the return couldn't examine, held for or
   not. Each is recorded once, over any number of visits, and counts when the checker signs. It's
   judged as the return would have been, with that charter's prices, ages and inventory, and counts
-  for later crews as if the return had seen it.
+  for later crews as if the return had seen it. So its counts come before any restock since the
+  return, and the form asks for only what the crew left.
 - **Gear is decided** once it has all turned up, or every locker that could hold it has been opened.
   Until then its whole hold stays, even if some of it has turned up.
 - **A loss is claimed** up to its own hold, and the rest of that hold is released. With no hold,
@@ -104,8 +107,9 @@ at departure or was already on record, and no later crew pays for what a later c
   still be made. Claims that were already made stand.
 - **The seven days go by the device's date.** The release is saved as soon as the page sees that
   they've passed, so setting the clock back doesn't undo it.
-- **Gear that a later check could still find missing counts as short** when it's edited. So raising
-  its number logs nothing, and if it's taken off and added again it comes back as the same line.
+- **Gear that a later check could still find missing is in doubt,** and counts as short when it's
+  edited. So raising its number logs nothing, and if it's taken off and added again it comes back as
+  the same line. Otherwise the next crew could pay for what that check finds.
 - **A charge can be lowered** at any time after signing, unless it's in dispute. That takes a
   smaller amount, a reason and a name, and leaves her log as it is. Gear that was charged for and
   turns up is refunded this way, and never by itself.
@@ -133,23 +137,45 @@ grade from a sheet or which lockers can hold what, each have a claim of their ow
 - A return that's recorded just as the departure was costs nothing.
 - Two crews don't pay for one loss. Once a return is in the log, a later crew pays only for damage
   beyond the grade that it shows, until that part is repaired. After a charge for gear, a later crew
-  answers for no more than was brought back and restocked since. That holds whatever their departure
-  overlooks. It goes by the line of the inventory, so it covers short gear that has come back, and
-  not gear that's added as new. Nor does it cover fuel, or a repair or a restock that was logged and
-  never done.
+  answers for no more than was brought back and restocked since. The same goes for damage that a
+  later check found, and for gear once it has opened the last locker, claimed for or not. That holds
+  whatever their departure overlooks. It goes by the line of the inventory, so it covers short gear
+  that has come back, and not gear that's added as new. Nor does it cover fuel, or a repair or a
+  restock that was logged and never done.
 
 **What's signed:**
 
 - A statement has that charter's skipper and departure day, its deposit as last corrected, and all
   of its corrections in order. It has one line for each thing that's chargeable, for just the amount
   above, and charges for nothing else. A charge is in dispute exactly when the skipper has objected.
+- A hold is accepted exactly when it's above zero and within its limit. The limit is what the worst
+  finding would cost, and is nothing for what has been decided, wasn't checked at departure or is
+  already on record at its worst. A statement has just the holds that were asked for, each cut down
+  to its limit, and nothing but asking adds or raises one.
 - Charges, money held and the refund add up to the deposit, and none is below zero. A disputed line
-  isn't charged, and is held as far as the deposit goes. The crew never loses more than the findings
-  come to.
-- An open dispute can be settled, once, for at most what was claimed. That never lowers the refund,
-  and nothing else that's saved with a signed statement ever changes.
+  isn't charged. The deposit covers charges, then disputes, then holds. The crew is never out by
+  more than the lines and the open holds come to.
+- An open dispute can be settled, once, for at most what was claimed.
 - A statement is headed with the name and model that she has as it's signed, and no method changes
   that afterward. A new name doesn't stop a signing that's under way.
+
+**What follows:**
+
+- No method of a yacht lowers a signed statement's refund, including any that's added later. Its
+  findings and words stay, a hold that has ended stays ended, and its list of follow-ups only grows.
+- A later check goes through exactly when it has a name, records something, and is still what was
+  shown. It records only what her last return and its earlier checks didn't see, until the seventh
+  day has passed, she has left, or that part has been repaired. It's logged as it was shown.
+- As the handback is signed, a later check starts from just what the return was judged by, and no
+  method changes those prices until the next handback.
+- A later check ends the hold on each thing that it decides, and leaves those on what's undecided.
+  It claims what the return would have charged, up to that hold, as a dispute. It claims nothing
+  else, and nothing else adds a line to a signed statement.
+- A departure releases every hold, a repair that part's, and a release by hand the one that's named.
+  Once the seventh day has passed, a departure or a repair releases them all, and so does the step
+  that the page takes when it sees the date. No release changes a line, and each adds one follow-up.
+- A charge is lowered exactly when it isn't in dispute, the amount is smaller, and there's a reason
+  and a name. Those are listed with the day and both amounts. Her log and the other lines stay.
 
 **What's recorded:**
 
@@ -157,8 +183,8 @@ grade from a sheet or which lockers can hold what, each have a claim of their ow
   that was judged, keeps its statement and ends the charter. Each goes through exactly when it's her
   next step, the sheet is complete, both signers are named, and the departure's sheet or the
   return's statement is still the one that was shown.
-- A repair or a restock logs just the entry that was asked for. Objecting, making remarks, settling
-  and setting prices log nothing. A refusal changes nothing.
+- A repair or a restock logs just the entry that was asked for. Objecting, holding, releasing,
+  making remarks, settling and setting prices log nothing. A refusal changes nothing.
 - A correction goes through exactly when she's on charter, the amount is new, and it has a reason
   and a name. It's recorded with its day and both amounts, and changes nothing but that crew's
   deposit.
@@ -167,35 +193,45 @@ grade from a sheet or which lockers can hold what, each have a claim of their ow
   files can't write to a charter at all.
 - The log only grows. While she's on charter, her log, inventory and prices stay as they are.
 - A change to one line of the inventory leaves the other lines, and the log's counts of them, as
-  they were. It logs only new gear, or a rise in gear that isn't short, so no edit adds to the count
-  of gear that's short.
+  they were. It logs only new gear, or a rise in gear that isn't short or in doubt, so no edit adds
+  to the count of gear that's short.
 - Taking gear off keeps its line, and inspections that don't list it leave its count as it was.
   Adding gear under the name of such a line that's short logs nothing, and brings back a short line
   of that name with no higher a count.
 - No change gives a line of gear the name of another. Two that were saved with one name stay so.
 - Whatever the page does to a yacht leaves her passing the checks that are made when she's read.
 
-The proofs are about one yacht, and stop where she's removed or replaced from a backup. They say
-nothing of a number that's too large for 64 bits, which the forms' limits rule out.
+The proofs are about one yacht, and stop where she's removed or replaced from a backup. So restoring
+an older backup takes back any refund that was made since. They say nothing of a number that's too
+large for 64 bits, which the forms' limits rule out.
 
 ## What's checked as it runs
 
-- At each signing, that the departure's sheet or the return's statement is the one that was shown.
+- At each signing, that the departure's sheet, the return's statement or the later check is the one
+  that was shown.
 - Whenever a yacht is made or her terms are set, that the next id for gear isn't in use.
 - Whenever a yacht is read, from a backup or from storage: that her charter matches her last
   departure, that each return follows a departure and has its own statement, that any corrections
   lead to their deposit, that no line is repeated or has an impossible sum, and that the two
-  inspections show each loss that's charged. Damage is also set against the earlier log.
+  inspections show each loss that's charged and leave open each thing that's held for. Damage is
+  also set against the earlier log, and each claim against its own hold.
 
 An edit that contradicts none of that gets through. So does a changed amount or deposit on an old
-statement, since the log doesn't keep each week's prices, and a charge for gear that an older entry
-already showed short. Such a statement still adds up to its deposit.
+statement, since the log doesn't keep each week's prices, a charge for gear that an older entry
+already showed short, or a claim or a follow-up that differs from its later check in the log. Such a
+statement still adds up to its deposit.
 
 ## What's only tested
 
-- Whole seasons. Drawn weeks of careless checks, losses, repairs, restocks, edits of the gear, and
-  taking it off and adding it again, are compared with a plain model, to the cent, and with what was
-  really lost.
+- Whole seasons. Drawn weeks of careless checks, losses, holds, later checks, repairs, restocks,
+  edits of the gear, and taking it off and adding it again, are compared with a plain model, to the
+  cent, and with what was really lost.
+- That a later check still goes by its own charter after repairs, edits and earlier visits, and
+  which gear is in doubt.
+- The figures that a statement gives as signed for, what it lists for a check or a release, and the
+  amount in a warning.
+- That the page releases holds when the seventh day has passed, and shrinks them as the sheet
+  changes.
 - That a line which was short when it was taken off still counts as short some charters later, and
   finding the lines that an earlier release took off.
 - Which name a line gets, such as new or worsened, or wear or found elsewhere, and all of its words.
@@ -208,18 +244,19 @@ already showed short. Such a statement still adds up to its deposit.
   figures, lists and drawings, and try reloads, two tabs at once, mistakes in forms, backups, the
   arrow keys on each control of an inspection, a phone's width and random use.
 
-A test reads a statement's figures and corrections under the print styles, and the rest of printing
-was only looked at. If two tabs change the same yacht at the same instant, the later save wins.
+Tests read a statement's figures, corrections, holds and follow-ups under the print styles, and the
+rest of printing was only looked at. If two tabs change the same yacht at the same instant, the
+later save wins.
 
 ## The code
 
 site/src/rules/ has plain types and functions, with no page in them. Read damage.stet, losses.stet
-and statement.stet first. integrity.stet has the checks on a saved yacht, so a change to it, or to a
-rule that it calls, has to go on accepting what's been saved. site/src/fleet.stet saves the yachts,
-and site/src/views/ has the screens.
+and statement.stet first, and then holds.stet, decisions.stet and afterward.stet. integrity.stet has
+the checks on a saved yacht, so a change to it, or to a rule that it calls, has to go on accepting
+what's been saved. site/src/fleet.stet saves the yachts, and site/src/views/ has the screens.
 
 It uses Stet's look, data tables, dialogs, menus, tabs, toasts, icons and file button. A statement's
-lines and corrections aren't a data table, since they're a document in a fixed order, with
-objections written between them. A list that saves its choice at once is a menus.Select, since a
-plain select changes at each arrow key. It isn't a combobox, since two taps are quicker than typing
-on a phone.
+lines, holds, corrections and follow-ups aren't a data table, since they're a document in a fixed
+order, with objections written between them. A list that saves its choice at once is a menus.Select,
+since a plain select changes at each arrow key. It isn't a combobox, since two taps are quicker than
+typing on a phone.
