@@ -26,7 +26,8 @@ A first visit has three sample yachts. Thalassa is in the middle of her inspecti
    mistyped deposit. Then sign and print.
 3. **Follow up** from the statement: make a later check, settle a dispute, release a hold or lower a
    charge. The quay and the list of statements show what's waiting.
-4. **Log repairs and restocks** in her logbook, which also has her inventory and prices.
+4. **Log repairs and restocks** in her logbook, which also has her inventory and prices. A repair
+   that was logged by mistake is taken back under Log.
 5. **Check her out** to the next crew, on the same form.
 
 Everything is kept in the browser, as it's entered. The quay has buttons to save and restore a
@@ -115,6 +116,19 @@ at departure or was already on record, and no later crew pays for what a later c
   turns up is refunded this way, and never by itself.
 - **A statement leads with its figures as they stand,** and once they differ it also gives those
   that were signed for. It lists every later check, release and lowering in order.
+
+### A repair that was logged by mistake
+
+- **A repair can be taken back** once, with a reason and a name, until her next departure is signed.
+  Repairs can be taken back in any order, and nothing else in her log can be.
+- **It then counts for nothing,** so no later crew pays more than if it hadn't been logged. The
+  part's damage and age are as they were, and a later check of it can be made if there's still time.
+  Any other repair still counts.
+- **It stays in her log,** marked with the day, the name and the reason, and is left out of the
+  part's history. A half-done departure check loses that part's answer and note.
+- **A hold that the repair released stays released,** and the statement goes on listing that. It's
+  the one thing that isn't undone, since a signed refund never falls and a hold that has ended stays
+  ended. The form says so. A later check then puts the damage on record, and claims nothing.
 
 ## What's proved
 
