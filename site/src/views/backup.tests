@@ -10,6 +10,9 @@ const old_backup: [u8] = embed "backups/before_corrections.json"
 // diver for her keel, and her €204.75 for fuel was settled at €100.
 const later_backup: [u8] = embed "backups/before_follow_ups.json"
 
+// Kalypso with her port quarter repaired, from the last release that couldn't take a repair back.
+const repaired_backup: [u8] = embed "backups/before_taking_back.json"
+
 test "a backup carries a half-done inspection to another device, once that's confirmed" {
   tab = open_tab("/yachts/meltemi/check")
   tab.click("Keel as before")
@@ -138,4 +141,19 @@ test "a backup from before follow-ups opens with every amount as it was" {
   expect tab.texts(css(".paper dd")) == ["€92.00", "€460.80", "€1,447.20", "€2,000.00"]
   tab.visit("/yachts/meltemi/statements/2")
   expect tab.texts(css(".paper dd")) == ["€100.00", "€0.00", "€2,900.00", "€3,000.00"]
+}
+
+test "a backup from before repairs could be taken back opens with its repair and its amounts" {
+  tab = open_tab("/")
+  if each(true, false) {
+    restore_from(tab, repaired_backup)
+    tab.click("Restore")
+  } else {
+    tab.store_file("yachts/kalypso", json.parse(repaired_backup).at("yachts").at("kalypso").json())
+  }
+
+  tab.visit("/yachts/kalypso")
+  expect tab.texts(css(".job > strong")) == ["Boathook: 0 of 1"]
+  tab.visit("/yachts/kalypso/statements/1")
+  expect tab.texts(css(".paper dd")) == ["€92.00", "€460.80", "€1,447.20", "€2,000.00"]
 }
