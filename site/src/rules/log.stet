@@ -24,6 +24,9 @@ pub data Inspection {
 // Any repair leaves the part sound. A renewal also starts its age again.
 pub data Repair { part: Part, is_renewal: Bool, note: Text }
 
+// A repair that was logged by mistake. `day` is when it was taken back.
+pub data TakenBack { repair: Repair, day: time.Date, reason: Text, taken_back_by: Text }
+
 // The gear's name and the number that she carried are kept, because either may later be changed.
 // Earlier releases didn't keep the number.
 pub data Restock { id: GearId, name: Text, count: Quantity, carried: Quantity? = none }
@@ -31,11 +34,13 @@ pub data Restock { id: GearId, name: Text, count: Quantity, carried: Quantity? =
 // One visit to what a return couldn't examine. `statement` is that return's.
 pub data LaterCheck { statement: Size, checker: Text, found: Survey }
 
+// A repair that has been taken back keeps its place in the log, and says nothing about her.
 pub type Event =
   | inspection(Inspection)
   | repair(Repair)
   | restock(Restock)
   | later_check(LaterCheck)
+  | taken_back(TakenBack)
 
 // The rules go by an entry's place in the log and not by its day, since a return, a repair and the
 // next departure all happen on one Saturday.
@@ -112,7 +117,7 @@ pub fn Entry.grade(self, part: Part) -> Grade? {
   claim match @event {
     :inspection(signed) => result == signed.survey.grade(part)
     :later_check(check) => result == check.found.grade(part)
-    :repair(_) | :restock(_) => result is none
+    :repair(_) | :restock(_) | :taken_back(_) => result is none
   }
 
   if @event is :later_check(check) { return check.found.grade(part) }
@@ -122,7 +127,7 @@ pub fn Entry.grade(self, part: Part) -> Grade? {
 pub fn Entry.repairs(self, part: Part) -> Bool {
   claim match @event {
     :repair(done) => result == (done.part == part)
-    :inspection(_) | :restock(_) | :later_check(_) => not result
+    :inspection(_) | :restock(_) | :later_check(_) | :taken_back(_) => not result
   }
 
   @event is :repair(repair) and repair.part == part
@@ -147,7 +152,7 @@ pub fn Entry.full_count(self, id: GearId, checks: [LaterCheck]) -> Int? {
 
       if was_searched_for { result == signed.count_aboard(id, checks) } else { result is none }
     }
-    :repair(_) | :restock(_) | :later_check(_) => result is none
+    :repair(_) | :restock(_) | :later_check(_) | :taken_back(_) => result is none
   }
 
   :inspection(signed) = @event else return none
@@ -174,7 +179,7 @@ pub fn Entry.full_count(self, id: GearId, checks: [LaterCheck]) -> Int? {
 pub fn Entry.listing(self, id: GearId) -> read Gear? {
   claim match @event {
     :inspection(signed) => result == signed.inventory.get(id)
-    :repair(_) | :restock(_) | :later_check(_) => result is none
+    :repair(_) | :restock(_) | :later_check(_) | :taken_back(_) => result is none
   }
 
   if @event is :inspection(signed) { signed.inventory.get(id) } else { none }
@@ -185,7 +190,7 @@ pub fn Entry.carried(self, id: GearId) -> Quantity? {
   claim match @event {
     :inspection(signed) => result == signed.inventory.get(id)?.quantity
     :restock(added) => if added.id == id { result == added.carried } else { result is none }
-    :repair(_) | :later_check(_) => result is none
+    :repair(_) | :later_check(_) | :taken_back(_) => result is none
   }
 
   if @event is :restock(restock) and restock.id == id { return restock.carried }
@@ -195,7 +200,7 @@ pub fn Entry.carried(self, id: GearId) -> Quantity? {
 pub fn Entry.restocked(self, id: GearId) -> Int {
   claim match @event {
     :restock(added) => result == if added.id == id { added.count } else { 0 }
-    :inspection(_) | :repair(_) | :later_check(_) => result == 0
+    :inspection(_) | :repair(_) | :later_check(_) | :taken_back(_) => result == 0
   }
 
   if @event is :restock(restock) and restock.id == id { restock.count } else { 0 }

@@ -111,7 +111,7 @@ fn unlisted_in_log(yacht: Yacht) -> Map<GearId, Gear> {
       }
       :restock(added) =>
         lines.retain((id, gear) => id == added.id or not is_same_name(gear.name, added.name))
-      :repair(_) | :later_check(_) => {}
+      :repair(_) | :later_check(_) | :taken_back(_) => {}
     }
   }
 

@@ -171,6 +171,24 @@ pub fn Survey.answer_locker(edit self, locker: Locker, answer: Answer<Contents>?
   if answer is some(given) { @lockers[locker] = given } else { _ = @lockers.swap_remove(locker) }
 }
 
+// Whether this is `was` with no answer or note for one part, and all else the same.
+pub spec fn Survey.is_without(self, was: Survey, part: Part) -> Bool {
+  identical(self, Survey { ..was, parts: @parts, notes: @notes }) and every it: Part {
+    if it == part {
+      not @parts.has(it) and not @notes.has(it)
+    } else {
+      @parts.get(it) == was.parts.get(it) and @notes.get(it) == was.notes.get(it)
+    }
+  }
+}
+
+pub fn Survey.ask_for_regrade(edit self, part: Part) {
+  claim @is_without(old self, part)
+
+  _ = @parts.swap_remove(part)
+  _ = @notes.swap_remove(part)
+}
+
 // The locker has to be answered again, and only this gear's count in it is forgotten.
 pub fn Survey.ask_for_recount(edit self, locker: Locker, id: GearId) {
   @answer_locker(locker, none)

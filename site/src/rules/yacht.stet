@@ -17,6 +17,7 @@ import ./survey { Survey }
 import ./terms { Terms }
 
 part afterward
+part taking_back
 
 // `deposit` is the amount as last corrected, and `started` is when the return inspection began.
 pub data Charter {
@@ -66,10 +67,10 @@ pub type Yacht {
   claim if @charter is some(charter) { lead_to(charter.corrections, charter.deposit) }
   claim every statement in @statements { lead_to(statement.corrections, statement.deposit) }
   claim @past_headings.size <= @statements.size
-  // No method rewrites the log or a signed statement, or changes the terms that a crew is out on.
-  claim every method {
-    @log.starts_with(old @log) and are_kept(old @statements, @statements)
-  }
+  // The log only grows, but for the mark on a repair that's taken back.
+  claim every method except [take_back] { @log.starts_with(old @log) }
+  // No method rewrites a signed statement, or changes the terms that a crew is out on.
+  claim every method { are_kept(old @statements, @statements) }
   // Once a handback is signed, its refund never falls.
   claim every method {
     every at, was in old @statements {
@@ -127,6 +128,10 @@ pub table Refusal | message: Str {
   over_limit      | "That's more than the worst finding would cost this crew."
   unknown_gear    | "That's no longer on the inventory."
   same_name       | "She already has gear of that name. Raise its number, or give this a name that sets it apart."
+  unknown_repair  | "That repair is no longer in her log."
+  taken_back      | "That repair has already been taken back."
+  repair_stands   | "She has been signed out since that repair, so it can't be taken back."
+  unaccounted     | "Taking a repair back needs a reason, and the name of whoever does it."
 }
 
 pub fn Yacht.new(name: Str, model: Str, terms: Terms) -> Yacht {
@@ -513,8 +518,7 @@ pub fn Yacht.repair(edit self, today: time.Date, repair: Repair) {
 
   @record(today, :repair(repair))
   @release_holds(today, :repair, :part(repair.part))
-  _ = @sheet.parts.swap_remove(repair.part)
-  _ = @sheet.notes.swap_remove(repair.part)
+  @sheet.ask_for_regrade(repair.part)
 }
 
 // Likewise, the gear's locker has to be counted again.

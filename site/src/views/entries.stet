@@ -1,6 +1,6 @@
 // A yacht's whole log, newest first.
 import icons { Icon }
-import ../rules/log { Event, Inspection, LaterCheck }
+import ../rules/log { Event, Inspection, LaterCheck, TakenBack }
 import ../rules/wording { full_date }
 import ../rules/yacht { Yacht }
 import ./pad { Signature }
@@ -23,6 +23,7 @@ pub view Entries(id: Str, yacht: Yacht) {
             :inspection(signed) => <Details id={id} signed={signed}/>
             :later_check(check) => <LaterDetails id={id} yacht={yacht} check={check}/>
             :repair(repair) => <p class="muted">{repair.note}</p>
+            :taken_back(it) => <Mistake it={it}/>
             :restock(_) => {}
           }
         </div>
@@ -58,6 +59,11 @@ view LaterDetails(id: Str, yacht: Yacht, check: LaterCheck) {
   </div>
 }
 
+view Mistake(it: TakenBack) {
+  <p class="muted"><s>{it.repair.note}</s></p>
+  <p>"Taken back on {full_date(it.day)} by {it.taken_back_by}: “{it.reason}”"</p>
+}
+
 fn headline(event: Event) -> Text {
   match event {
     :inspection(signed) if signed.occasion == :departure => "Signed out to {signed.signers.skipper}"
@@ -66,6 +72,7 @@ fn headline(event: Event) -> Text {
     :repair(repair) => "{repair.part.label} repaired"
     :restock(restock) => "{restock.name}: {restock.count} put aboard"
     :later_check(_) => "Later check"
+    :taken_back(it) => "{headline(:repair(it.repair))} (taken back)"
   }
 }
 
@@ -75,5 +82,6 @@ fn icon_for(event: Event) -> icons.Drawing {
     :repair(_) => icons.wrench
     :restock(_) => icons.package_plus
     :later_check(_) => icons.search_check
+    :taken_back(_) => icons.undo_2
   }
 }
