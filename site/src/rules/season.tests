@@ -22,10 +22,12 @@ type Number = Int where 3 <= it <= 9
 data Check { overlooks: Bool, has_diver: Bool, shut: Place?, gauge: Eighths? }
 
 // To `carry` more is to put them aboard. To `mistype` is to save a number and then put it back. To
-// `relist` is to take the line off the inventory and add it again, perhaps after a charter.
+// `relist` is to take the line off the inventory and add it again, perhaps after a charter. A
+// repair that's taken back was never really done.
 type Job =
   | repair
   | renew
+  | take_back(Few)
   | restock(Few)
   | restow(home: Place, is_bulky: Bool)
   | carry(Number)
@@ -82,6 +84,11 @@ data Open {
   claims: List<Int> = [0, 0, 0],
 }
 
+data Logged { at: Size, repair: Repair }
+
+// The keel's figures, from before the repairs that can still be taken back.
+data Unrepaired { keel: Grade, on_record: Int, billed: Int, fitted: Int, is_open: Bool }
+
 data Season {
   yacht: Yacht = Yacht("Thalassa", "Oceanis 40", example_terms()),
   gear: Gear = fenders(),
@@ -98,6 +105,11 @@ data Season {
   fenders_on_record: Int? = none,
   carried_on_record: Int = 6,
   open: Open = Open {},
+
+  // The repairs that can be taken back, and those that no longer can.
+  repairs: List<Logged> = [],
+  closed: List<Logged> = [],
+  unrepaired: Unrepaired? = none,
 
   // What the crews have been asked to pay for. The keel's is a percentage, since its last repair.
   keel_billed: Int = 0,
@@ -278,6 +290,7 @@ fn Season.subjects(self) -> List<Subject> { [:part(:keel), :gear(@id), :fuel] }
 fn Season.charter(edit self, week: Week) -> (Statement, List<Int>) {
   taken = @inspect(week.departure)
   @yacht.sign_out(@today(), copy @yacht.sheet, signers(), 2000)
+  @closed.append(replace(edit @repairs, []))
   @put_on_record(week.departure, taken.sum())
   @sail(week)
   found = @inspect(week.back)
@@ -345,18 +358,53 @@ fn Season.charter_without_fenders(edit self) {
   sheet.skip_the_rest()
   @yacht.sheet = sheet
   @yacht.sign_out(@today(), sheet, signers(), 2000)
+  @closed.append(replace(edit @repairs, []))
   @yacht.sheet = sheet
   _ = @yacht.sign_back(@yacht.draft(@today()) else panic("she's out"), signers())
 }
 
+fn Season.mend(edit self, repair: Repair) {
+  (@keel, @keel_on_record, @keel_billed) = (:sound, 0, 0)
+  (@open.has_keel, @open.holds[0]) = (false, 0)
+  if repair.is_renewal { @keel_fitted = @month }
+}
+
+fn Season.repair(edit self, repair: Repair) {
+  if @repairs.is_empty() {
+    @unrepaired = Unrepaired {
+      keel: @keel,
+      on_record: @keel_on_record,
+      billed: @keel_billed,
+      fitted: @keel_fitted,
+      is_open: @open.has_keel,
+    }
+  }
+
+  @repairs.push(Logged { at: @yacht.log.size, repair })
+  @yacht.repair(@today(), repair)
+  @mend(repair)
+}
+
+// Goes back to before the repairs, and does the others again. The keel's hold stays released.
+fn Season.take_back(edit self, choice: Few) {
+  for it in copy @closed {
+    expect @yacht.take_back(@today(), it.at, it.repair, "Wrong yacht", "Nikos") fails _
+  }
+
+  if @repairs.is_empty() { return }
+  mistake = @repairs.remove(choice % @repairs.size)
+  @yacht.take_back(@today(), mistake.at, mistake.repair, "Wrong yacht", "Nikos")
+  @closed.push(mistake)
+  was = @unrepaired else panic("the first repair kept it")
+  (@keel, @keel_on_record, @keel_billed) = (was.keel, was.on_record, was.billed)
+  (@keel_fitted, @open.has_keel) = (was.fitted, was.is_open)
+  for other in copy @repairs { @mend(other.repair) }
+}
+
 fn Season.work(edit self, job: Job) {
   match job {
-    :repair | :renew => {
-      @yacht.repair(@today(), Repair { part: :keel, is_renewal: job == :renew, note: "" })
-      (@keel, @keel_on_record, @keel_billed) = (:sound, 0, 0)
-      (@open.has_keel, @open.holds[0]) = (false, 0)
-      if job == :renew { @keel_fitted = @month }
-    }
+    :repair | :renew => @repair(Repair { part: :keel, is_renewal: job == :renew, note: "" })
+    :take_back(choice) => @take_back(choice)
     :restock(count) => if count > 0 {
       @yacht.restock(@today(), @id, count)
       @put_aboard(count)
@@ -405,6 +453,10 @@ test "two crews never pay for the same loss, whatever the checkers overlook" (we
 }
 
 test "every statement of a season comes to what the plain model says" (weeks: Weeks) {
+  expect_as_modelled(weeks)
+}
+
+fn expect_as_modelled(weeks: [Week]) {
   var season = Season {}
   for week in weeks {
     (statement, due) = season.charter(week)
@@ -492,4 +544,23 @@ test "no edit before a later check lets the next crew be billed for what that ch
   expect season.fenders_billed == 2
   _ = season.charter(Week { ..quiet, departure: Check { ..careful, overlooks: true } })
   expect season.fenders_billed == 2
+}
+
+// Drawn seasons seldom take back one of several repairs, so this tries each run of four such jobs,
+// on either side of a later check of a keel that was held for.
+test "repairs that are taken back in any order leave what the plain model says" {
+  choices = [Job.repair, :renew, :take_back(0), :take_back(1)]
+  jobs = [choices[each(0..2)], choices[each(0..4)], choices[each(0..4)], choices[each(0..4)]]
+  visits: Visits = [Visit { has_diver: true, opens: false, gauge: none }]
+  checked_at = each(0, 2, 4)
+  first = Week {
+    ..quiet,
+    knock: :light,
+    back: Check { ..careful, has_diver: false },
+    later: Later { quarters: 4, jobs: jobs[..checked_at], visits },
+    jobs: jobs[checked_at..],
+  }
+
+  departure = Check { ..careful, overlooks: true }
+  expect_as_modelled([first, Week { ..quiet, departure, knock: :moderate, jobs: [:take_back(0)] }])
 }
