@@ -1,18 +1,22 @@
 // A yacht's whole log, newest first.
 import icons { Icon }
-import ../rules/log { Event, Inspection, LaterCheck, TakenBack }
+import ../rules/log { Event, Inspection, LaterCheck, Repair, TakenBack }
 import ../rules/wording { full_date }
 import ../rules/yacht { Yacht }
 import ./pad { Signature }
 import ./summary { LaterSummary, Summary }
+import ./taking_back { TakeBackForm }
 
 pub view Entries(id: Str, yacht: Yacht) {
+  // The form outlasts its button, so that it can say why it's too late.
+  var taking_back: (Size, Repair)? = none
+
   if yacht.log.is_empty() {
     <p class="empty">"Her log begins when she's first signed out."</p>
   }
   <ol class="entries">
     for at, entry in reverse yacht.log key at {
-      <li>
+      <li class.taken-back={entry.event is :taken_back(_)}>
         <span class="mark"><Icon name={icon_for(entry.event)}/></span>
         <div>
           <div class="row">
@@ -22,7 +26,17 @@ pub view Entries(id: Str, yacht: Yacht) {
           match entry.event {
             :inspection(signed) => <Details id={id} signed={signed}/>
             :later_check(check) => <LaterDetails id={id} yacht={yacht} check={check}/>
-            :repair(repair) => <p class="muted">{repair.note}</p>
+            :repair(repair) => {
+              <p class="muted">{repair.note}</p>
+              if yacht.can_take_back(at) {
+                <button
+                  aria-label="Take back the repair of {repair.part.label}"
+                  on.click={@taking_back = (at, repair)}
+                >
+                  <Icon name={icons.undo_2}/>"Take back"
+                </button>
+              }
+            }
             :taken_back(it) => <Mistake it={it}/>
             :restock(_) => {}
           }
@@ -30,6 +44,9 @@ pub view Entries(id: Str, yacht: Yacht) {
       </li>
     }
   </ol>
+  if @taking_back is some((at, repair)) {
+    <TakeBackForm id={id} yacht={yacht} at={at} repair={repair} on.close={@taking_back = none}/>
+  }
 }
 
 view Details(id: Str, signed: Inspection) {

@@ -1,6 +1,7 @@
-// Releasing a hold by hand, and the warning before something else releases one.
+// Releasing a hold by hand, and the warnings about what else releases one.
 import ../fleet
 import ../rules/finding { Subject }
+import ../rules/parts { Part }
 import ../rules/statement { Hold }
 import ../rules/wording { euros }
 import ../rules/yacht { Yacht }
@@ -15,6 +16,19 @@ pub view ReleaseWarning(yacht: Yacht, only: Subject? = none) {
     <p class="alert warning releases" role="status">
       "This releases {euros(statement.freed_by(only))} to {statement.skipper}. Nothing can then be claimed for: {ended.map(hold => "{hold.title} ({euros(hold.amount)} hold)").join(", ")}."
     </p>
+  }
+}
+
+// Taking a repair back doesn't bring back the hold that it released.
+pub view StaysReleased(yacht: Yacht, part: Part) {
+  statement = yacht.statements.last() else return
+
+  for at, follow_up in statement.follow_ups key at {
+    if follow_up.act is :release(it) and it.cause == :repair and it.title == part.label {
+      <p class="alert warning releases" role="status">
+        "The {euros(it.amount)} hold for {it.title} stays released, since {statement.skipper}'s refund can't fall. Nothing can be claimed for it."
+      </p>
+    }
   }
 }
 
