@@ -60,8 +60,8 @@ proof fn gear_is_as_it_was(marked: [Entry], unlogged: [Entry], at: Size, id: Gea
 
   claim fewest_on_record(marked, id) == fewest_on_record(unlogged, id)
 
+  // Each other entry has the same later checks, and the same restocks after it.
   prove identical(later_checks(marked), later_checks(marked[..at]) + later_checks(marked[at + 1..]))
-  prove identical(later_checks(marked), later_checks(unlogged))
   prove every it in 0..at {
     identical(marked[it], unlogged[it])
       and restocked_after(marked, it, id) == restocked_after(unlogged, it, id)
@@ -70,10 +70,5 @@ proof fn gear_is_as_it_was(marked: [Entry], unlogged: [Entry], at: Size, id: Gea
   prove every it in at + 1..marked.size {
     identical(marked[it], unlogged[it - 1])
       and restocked_after(marked, it, id) == restocked_after(unlogged, it - 1, id)
-  }
-
-  prove every it in at..unlogged.size {
-    identical(marked[it + 1], unlogged[it])
-      and restocked_after(marked, it + 1, id) == restocked_after(unlogged, it, id)
   }
 }
