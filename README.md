@@ -123,7 +123,8 @@ at departure or was already on record, and no later crew pays for what a later c
   Repairs can be taken back in any order, and nothing else in her log can be.
 - **It then counts for nothing,** so no later crew pays more than if it hadn't been logged. The
   part's damage and age are as they were, and a later check of it can be made if there's still time.
-  Any other repair still counts.
+  Any other repair still counts. If a later check was signed meanwhile, that part's unsigned answer
+  has to be entered again.
 - **It stays in her log,** marked with the day, the name and the reason, and is left out of the
   part's history. A half-done departure check loses that part's answer and note.
 - **A hold that the repair released stays released,** and the statement goes on listing that. It's
@@ -155,7 +156,9 @@ grade from a sheet or which lockers can hold what, each have a claim of their ow
   later check found, and for gear once it has opened the last locker, claimed for or not. That holds
   whatever their departure overlooks. It goes by the line of the inventory, so it covers short gear
   that has come back, and not gear that's added as new. Nor does it cover fuel, or a repair or a
-  restock that was logged and never done.
+  restock that was logged and never done, unless the repair is taken back.
+- A return whose log has a repair that was taken back has the same charges and the same limits on
+  its holds, to the cent, as if that entry weren't there.
 
 **What's signed:**
 
@@ -179,7 +182,8 @@ grade from a sheet or which lockers can hold what, each have a claim of their ow
   findings and words stay, a hold that has ended stays ended, and its list of follow-ups only grows.
 - A later check goes through exactly when it has a name, records something, and is still what was
   shown. It records only what her last return and its earlier checks didn't see, until the seventh
-  day has passed, she has left, or that part has been repaired. It's logged as it was shown.
+  day has passed or she has left, and not while a repair of that part counts. It's logged as it was
+  shown.
 - As the handback is signed, a later check starts from just what the return was judged by, and no
   method changes those prices until the next handback.
 - A later check ends the hold on each thing that it decides, and leaves those on what's undecided.
@@ -199,13 +203,18 @@ grade from a sheet or which lockers can hold what, each have a claim of their ow
   return's statement is still the one that was shown.
 - A repair or a restock logs just the entry that was asked for. Objecting, holding, releasing,
   making remarks, settling and setting prices log nothing. A refusal changes nothing.
+- A repair is taken back exactly when it still counts, is the one that was shown, has no departure
+  after it, and there's a reason and a name. Its entry keeps its place and its day, and is marked
+  with those and the day that it was taken back. Her sheet loses that part's answer and note.
+  Nothing else changes, so her statements and their holds stay as they are.
 - A correction goes through exactly when she's on charter, the amount is new, and it has a reason
   and a name. It's recorded with its day and both amounts, and changes nothing but that crew's
   deposit.
 - No other method of a yacht changes a crew's deposit or its corrections, from their departure to
   their statement. That's claimed of the type, so it covers any method that's added later. Other
   files can't write to a charter at all.
-- The log only grows. While she's on charter, her log, inventory and prices stay as they are.
+- But for that mark, the log only grows. While she's on charter, her log, inventory and prices stay
+  as they are.
 - A change to one line of the inventory leaves the other lines, and the log's counts of them, as
   they were. It logs only new gear, or a rise in gear that isn't short or in doubt, so no edit adds
   to the count of gear that's short.
@@ -237,11 +246,12 @@ statement still adds up to its deposit.
 
 ## What's only tested
 
-- Whole seasons. Drawn weeks of careless checks, losses, holds, later checks, repairs, restocks,
-  edits of the gear, and taking it off and adding it again, are compared with a plain model, to the
-  cent, and with what was really lost.
+- Whole seasons. Drawn weeks of careless checks, losses, holds, later checks, repairs and taking
+  them back, restocks, edits of the gear, and taking it off and adding it again, are compared with a
+  plain model, to the cent, and with what was really lost.
 - That a later check still goes by its own charter after repairs, edits and earlier visits, and
   which gear is in doubt.
+- That a repair which was taken back is left out of a part's history and a statement's words.
 - The figures that a statement gives as signed for, what it lists for a check or a release, and the
   amount in a warning.
 - That the page releases holds when the seventh day has passed, and shrinks them as the sheet
@@ -253,7 +263,8 @@ statement still adds up to its deposit.
 - The counts that a locker starts with, the answers that a repair, a restock or added gear takes
   back from a half-done check, and that the other counts are kept. A departure that's confirmed as
   listed is judged by those counts.
-- That a yacht reads back as she was saved, and that edited backups are refused.
+- That a yacht reads back as she was saved, that earlier releases' yachts open with their amounts,
+  and that edited backups are refused.
 - All that the page shows and does, including what it passes to the rules. Page tests read back its
   figures, lists and drawings, and try reloads, two tabs at once, mistakes in forms, backups, the
   arrow keys on each control of an inspection, a phone's width and random use.
