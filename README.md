@@ -133,65 +133,62 @@ at departure or was already on record, and no later crew pays for what a later c
 
 ## What's proved
 
-The claims are in site/src/rules/. The lookups that the brief's rules rest on, such as reading a
-grade from a sheet or which lockers can hold what, each have a claim of their own.
+The claims are in site/src/rules/. They're about the rules for one yacht, and not about the screens.
+They go by what was signed, whether or not it was true. They stop where she's removed or replaced
+from a backup, so restoring an older backup takes back any refund that was made since. They say
+nothing of a number that's too large for 64 bits, which the forms' limits rule out.
 
 **What's charged,** for every log and every pair of inspections:
 
 - A part is chargeable exactly when it was examined both times, and is now damaged beyond wear, and
   worse than at departure and than every grade signed for since its last repair. The charge is that
   step's share of its price, less its age, and never more than its price.
-- Gear is chargeable exactly when all the lockers together hold fewer than she carries, fewer than
-  were seen at departure, and fewer than at each earlier full count plus the restocks since, and no
-  locker that could hide it is shut. The charge is for just that shortfall, less its age, and never
-  for more than would make up her inventory.
+- Gear is chargeable exactly when every locker that could hide it was opened, and all the lockers
+  together hold too few. That's fewer than she carries, fewer than were seen at departure, and fewer
+  than at each earlier full count plus the restocks since. The charge is for just that shortfall,
+  less its age, and never for more than would make up her inventory.
 - Fuel is chargeable exactly when the gauge was read both times and has dropped. The charge is for
   the drop, in whole litres.
 - Age takes a price down evenly to a fifth, in whole percents. It's counted to the day that she
   left, from the gear's purchase, or from the part's last renewal or else her launch.
 - A return that's recorded just as the departure was costs nothing.
-- Two crews don't pay for one loss. Once a return is in the log, a later crew pays only for damage
-  beyond the grade that it shows, until that part is repaired. After a charge for gear, a later crew
-  answers for no more than was brought back and restocked since. The same goes for damage that a
-  later check found, and for gear once it has opened the last locker, claimed for or not. That holds
-  whatever their departure overlooks. It goes by the line of the inventory, so it covers short gear
-  that has come back, and not gear that's added as new. Nor does it cover fuel, or a repair or a
-  restock that was logged and never done, unless the repair is taken back.
-- A return whose log has a repair that was taken back has the same charges and the same limits on
-  its holds, to the cent, as if that entry weren't there.
+- Two crews don't pay for one loss, whatever the second crew's departure overlooks. They pay only
+  for damage beyond what a return or a later check has recorded, until that part is repaired. Once a
+  return and its later checks have searched for some gear everywhere, they answer for no more than
+  was found and has been restocked since. This doesn't cover fuel, gear that's added again as new,
+  or a repair or a restock that's in the log and was never done.
+- Given the same signed inspections and later checks, a repair that was taken back changes no charge
+  and no hold's limit. That doesn't cover a grade that was lost, or a later check that was missed,
+  while the repair stood.
 
 **What's signed:**
 
 - A statement has that charter's skipper and departure day, its deposit as last corrected, and all
   of its corrections in order. It has one line for each thing that's chargeable, for just the amount
   above, and charges for nothing else. A charge is in dispute exactly when the skipper has objected.
-- A hold is accepted exactly when it's above zero and within its limit. The limit is what the worst
-  finding would cost, and is nothing for what has been decided, wasn't checked at departure or is
-  already on record at its worst. A statement has just the holds that were asked for, each cut down
-  to its limit, and nothing but asking adds or raises one.
+- A hold is accepted exactly when it's above zero and no more than the worst finding would cost.
+  Nothing can be held for what the return has already decided, what wasn't checked at departure, or
+  what's on record at its worst. A statement has just the holds that were asked for, each cut down
+  to its limit.
 - Charges, money held and the refund add up to the deposit, and none is below zero. A disputed line
-  isn't charged. The deposit covers charges, then disputes, then holds. The crew is never out by
-  more than the lines and the open holds come to.
+  isn't charged. The deposit covers charges, then disputes, then holds, and the rest is refunded.
 - An open dispute can be settled, once, for at most what was claimed.
-- A statement is headed with the name and model that she has as it's signed, and no method changes
-  that afterward. A new name doesn't stop a signing that's under way.
+- A statement keeps the name and model that she had when it was signed. Renaming her doesn't stop a
+  signing that's under way.
 
-**What follows:**
+**After the crew has gone:**
 
-- No method of a yacht lowers a signed statement's refund, including any that's added later. Its
-  findings and words stay, a hold that has ended stays ended, and its list of follow-ups only grows.
+- A signed statement's refund never falls. Its findings and words stay, a hold that has ended stays
+  ended, and its list of follow-ups only grows.
 - A later check goes through exactly when it has a name, records something, and is still what was
-  shown. It records only what her last return and its earlier checks didn't see, until the seventh
-  day has passed or she has left, and not while a repair of that part counts. It's logged as it was
-  shown.
-- As the handback is signed, a later check starts from just what the return was judged by, and no
-  method changes those prices until the next handback.
-- A later check ends the hold on each thing that it decides, and leaves those on what's undecided.
-  It claims what the return would have charged, up to that hold, as a dispute. It claims nothing
-  else, and nothing else adds a line to a signed statement.
-- A departure releases every hold, a repair that part's, and a release by hand the one that's named.
-  Once the seventh day has passed, a departure or a repair releases them all, and so does the step
-  that the page takes when it sees the date. No release changes a line, and each adds one follow-up.
+  shown. It's logged as it was shown. It records only what nobody has seen since she came back, and
+  no part that has been repaired. It's refused once the seventh day has passed or she has left.
+- Signing a handback keeps the prices and inspections that it was judged by, for a later check.
+  Those prices don't change until the next handback.
+- A later check ends the hold on each thing that it decides, and leaves the others. It claims a loss
+  as a dispute, and for no more than its own hold. Nothing else adds a line to a signed statement.
+- A repair releases that part's hold, and a release by hand the one that's named. No release changes
+  a charge, and each adds one follow-up.
 - A charge is lowered exactly when it isn't in dispute, the amount is smaller, and there's a reason
   and a name. Those are listed with the day and both amounts. Her log and the other lines stay.
 
@@ -204,29 +201,31 @@ grade from a sheet or which lockers can hold what, each have a claim of their ow
 - A repair or a restock logs just the entry that was asked for. Objecting, holding, releasing,
   making remarks, settling and setting prices log nothing. A refusal changes nothing.
 - A repair is taken back exactly when it still counts, is the one that was shown, has no departure
-  after it, and there's a reason and a name. Its entry keeps its place and its day, and is marked
-  with those and the day that it was taken back. Her sheet loses that part's answer and note.
-  Nothing else changes, so her statements and their holds stay as they are.
-- A correction goes through exactly when she's on charter, the amount is new, and it has a reason
-  and a name. It's recorded with its day and both amounts, and changes nothing but that crew's
-  deposit.
-- No other method of a yacht changes a crew's deposit or its corrections, from their departure to
-  their statement. That's claimed of the type, so it covers any method that's added later. Other
-  files can't write to a charter at all.
+  after it, and there's a reason and a name. Its entry stays, marked with those and with the day. A
+  half-done departure check loses that part's answer and note. Nothing else changes, so a hold that
+  the repair released stays released.
 - But for that mark, the log only grows. While she's on charter, her log, inventory and prices stay
   as they are.
-- A change to one line of the inventory leaves the other lines, and the log's counts of them, as
-  they were. It logs only new gear, or a rise in gear that isn't short or in doubt, so no edit adds
-  to the count of gear that's short.
-- Taking gear off keeps its line, and inspections that don't list it leave its count as it was.
-  Adding gear under the name of such a line that's short logs nothing, and brings back a short line
-  of that name with no higher a count.
+- A deposit is corrected exactly when she's on charter, the amount is new, and there's a reason and
+  a name. That's recorded with its day and both amounts, and changes nothing but that crew's
+  deposit. Nothing else changes a crew's deposit or its corrections.
+- Editing one line of the inventory leaves the other lines, and the log's counts of them, as they
+  were. It logs only new gear, or a rise in gear that isn't short or in doubt. So no edit makes up a
+  shortage.
+- Inspections don't change the count of gear that's off the inventory. If it's short and is added
+  again under its name, nothing is logged as put aboard, and it comes back with no higher a count.
 - No change gives a line of gear the name of another. Two that were saved with one name stay so.
 - Whatever the page does to a yacht leaves her passing the checks that are made when she's read.
 
-The proofs are about one yacht, and stop where she's removed or replaced from a backup. So restoring
-an older backup takes back any refund that was made since. They say nothing of a number that's too
-large for 64 bits, which the forms' limits rule out.
+**These parts of those rules are only tested,** since a slip in them would leave every claim true:
+
+- That an open hold keeps back just its own amount, and that a departure or the end of the seventh
+  day releases every hold.
+- That a later check is judged as its return would have been, even after repairs, edits and earlier
+  visits. So it's only tested that it claims the right amount, and nothing for what was on record.
+- That a later check's counts are added up rightly for later crews, and which gear is in doubt.
+- That both signers are named, and which two names of gear count as the same. Accents count, so
+  "Γάντζος" and "ΓΑΝΤΖΟΣ" are taken for different gear.
 
 ## What's checked as it runs
 
@@ -244,13 +243,11 @@ statement, since the log doesn't keep each week's prices, a charge for gear that
 already showed short, or a claim or a follow-up that differs from its later check in the log. Such a
 statement still adds up to its deposit.
 
-## What's only tested
+## What else is only tested
 
 - Whole seasons. Drawn weeks of careless checks, losses, holds, later checks, repairs and taking
   them back, restocks, edits of the gear, and taking it off and adding it again, are compared with a
   plain model, to the cent, and with what was really lost.
-- That a later check still goes by its own charter after repairs, edits and earlier visits, and
-  which gear is in doubt.
 - That a repair which was taken back is left out of a part's history and a statement's words.
 - The figures that a statement gives as signed for, what it lists for a check or a release, and the
   amount in a warning.
@@ -259,7 +256,6 @@ statement still adds up to its deposit.
 - That a line which was short when it was taken off still counts as short some charters later, and
   finding the lines that an earlier release took off.
 - Which name a line gets, such as new or worsened, or wear or found elsewhere, and all of its words.
-- That a name isn't blank, and which two names of gear count as the same.
 - The counts that a locker starts with, the answers that a repair, a restock or added gear takes
   back from a half-done check, and that the other counts are kept. A departure that's confirmed as
   listed is judged by those counts.
