@@ -13,6 +13,10 @@ const later_backup: [u8] = embed "backups/before_follow_ups.json"
 // Kalypso with her port quarter repaired, from the last release that couldn't take a repair back.
 const repaired_backup: [u8] = embed "backups/before_taking_back.json"
 
+// From the last release that took any fuel price. Kalypso's is €1,689.00, and her crew came back
+// with ⅞ of a tank. Meltemi's crew paid for two lifejackets while her fore cabin was locked.
+const dear_backup: [u8] = embed "backups/before_price_limit.json"
+
 test "a backup carries a half-done inspection to another device, once that's confirmed" {
   tab = open_tab("/yachts/meltemi/check")
   tab.click("Keel as before")
@@ -156,4 +160,22 @@ test "a backup from before repairs could be taken back opens with its repair and
   expect tab.texts(css(".job > strong")) == ["Boathook: 0 of 1"]
   tab.visit("/yachts/kalypso/statements/1")
   expect tab.texts(css(".paper dd")) == ["€92.00", "€460.80", "€1,447.20", "€2,000.00"]
+}
+
+test "a fuel price of €1,689.00, and a charge beside a locked cabin, open as they were signed" {
+  tab = open_tab("/")
+  if each(true, false) {
+    restore_from(tab, dear_backup)
+    tab.click("Restore")
+  } else {
+    for id in ["meltemi", "kalypso"] {
+      tab.store_file("yachts/{id}", json.parse(dear_backup).at("yachts").at(id).json())
+    }
+  }
+
+  tab.visit("/yachts/kalypso/statements/2")
+  expect tab.texts(css(".paper dd")) == ["€2,000.00", "€0.00", "€0.00", "€2,000.00"]
+  expect tab.has_text(css(".charges"), "16 litres × €1,689.00.")
+  tab.visit("/yachts/meltemi/statements/2")
+  expect tab.texts(css(".paper dd")) == ["€130.50", "€0.00", "€2,869.50", "€3,000.00"]
 }
