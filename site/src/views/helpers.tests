@@ -97,3 +97,9 @@ pub fn sign_with_keel_held(tab: BrowserTab) {
   hold(tab, "Keel", amount: "1000")
   sign_handback(tab)
 }
+
+// From a later check's form, to its statement.
+pub fn sign_check(tab: BrowserTab, name: Str = "Nikos") {
+  tab.type("Checker's name", name)
+  tab.click("Sign the check")
+}

@@ -1,7 +1,7 @@
 import test_tabs { BrowserTab, css, open_blank_tab, open_tab, role, wait }
 import ./helpers {
   choose, count_on_deck, figures, finish_check, follow_ups, hold, jam, restore_from, settle,
-  sign_handback, sign_out, sign_with_keel_held,
+  sign_check, sign_handback, sign_out, sign_with_keel_held,
 }
 
 with test_tabs
@@ -17,11 +17,6 @@ fn grading_keel(grade: Str) -> BrowserTab {
   tab.click("Make a later check")
   tab.click(grade)
   tab
-}
-
-fn sign_check(tab: BrowserTab, name: Str = "Nikos") {
-  tab.type("Checker's name", name)
-  tab.click("Sign the check")
 }
 
 test "a claim starts as a dispute, says that it was found later, and is settled like any other" {
