@@ -65,6 +65,12 @@ decided:
 - **Nothing is charged at the return for what couldn't be examined,** or held unless the base asks.
   Gear isn't missing while a locker that could hold it is shut. Bulky gear can't be in a drawer or
   the chart table.
+- **Gear is unfound** once it has been looked for where it was last seen, and hasn't turned up
+  anywhere else. It isn't listed as aboard until it's found or restocked, however many charters go
+  by. If a departure counts it by hand, that crew answers for it. Gear that was last seen in a locker
+  that stayed shut is listed as usual.
+- **A departure looks for gear** only if it opens the locker where that's kept. Where a piece could
+  have come from a shut locker or be an unfound one, it's taken to have come from the locker.
 - **Moving through a list records nothing,** whether it's "Also found here" or a reason for not
   examining something. That takes a click, a tap or Enter on an item.
 - **Age** takes a price down evenly over the thing's life, to a fifth. It's counted in whole months,
@@ -108,9 +114,11 @@ at departure or was already on record, and no later crew pays for what a later c
   still be made. Claims that were already made stand.
 - **The seven days go by the device's date.** The release is saved as soon as the page sees that
   they've passed, so setting the clock back doesn't undo it.
-- **Gear that a later check could still find missing is in doubt,** and counts as short when it's
-  edited. So raising its number logs nothing, and if it's taken off and added again it comes back as
-  the same line. Otherwise the next crew could pay for what that check finds.
+- **Gear that's unfound, or that a later check could still find missing, is in doubt,** and counts
+  as short when it's edited. So raising its number logs nothing, and if it's taken off and added
+  again it comes back as the same line. Otherwise the next crew could pay for it.
+- **A later check that changes how many are listed** takes back a half-done departure check's answer
+  for that gear's locker, unless it had already counted that many, or fewer than either number.
 - **A charge can be lowered** at any time after signing, unless it's in dispute. That takes a
   smaller amount, a reason and a name, and leaves her log as it is. Gear that was charged for and
   turns up is refunded this way, and never by itself.

@@ -6,6 +6,7 @@ import ./follow_ups { Cause, Denial }
 import ./integrity { last_return_has_last_statement }
 import ./log { LaterCheck, later_checks, still_stands }
 import ./survey { Spot, all_spots }
+import ./unfound { recount_what_changed }
 
 // Her log and everything else are as they were, but for one statement.
 spec fn Yacht.changes_only(self, statement: Size, was: Yacht) -> Bool {
@@ -212,6 +213,7 @@ pub fn Yacht.sign_check(edit self, today: time.Date, statement: Size, shown: Sur
         ..was,
         log: @log,
         statements: @statements,
+        sheet: Survey { ..was.sheet, lockers: @sheet.lockers, set_aside: @sheet.set_aside },
         later_sheet: Survey {},
       })
       and @statements.size == was.statements.size
@@ -243,6 +245,7 @@ pub fn Yacht.sign_check(edit self, today: time.Date, statement: Size, shown: Sur
   proof keeping_keeps_account(@log, was.statements, @statements)
   @log.push(Entry { day: today, event: :later_check(LaterCheck { statement, checker, found }) })
   @later_sheet = Survey {}
+  recount_what_changed(edit @sheet, @terms.inventory, @log[..@log.size - 1], @log)
   prove @returned_at() == was.returned_at()
   prove @returned_at() is some(at) and @log[at].statement() == statement
   prove later_checks(@log).last() is some(check)

@@ -225,12 +225,15 @@ test "a departure after the seventh day isn't given as the cause of a release" {
   expect follow_up.day == day("2027-03-09") and follow_up.act is :release(it) and it.cause == :time
 }
 
-test "once it's too late to check, more of some unfound gear is logged as put aboard again" {
-  (today, aboard) = each((day("2027-03-08"), 6), (day("2027-03-09"), 8))
+// The mooring lines are in a jammed locker, and a fender has gone from the deck.
+test "once it's too late to check, more gear is logged as put aboard again, unless it's unfound" {
+  (today, lines) = each((day("2027-03-08"), 4), (day("2027-03-09"), 8))
   var yacht = with_two_lockers_jammed()
-  eight = Gear { ..yacht.terms.inventory[id_of(:fenders)], quantity: 8 }
-  change_gear(edit yacht, today, id_of(:fenders), eight)
-  expect yacht.aboard(:fenders) == aboard
+  for id in [id_of(:mooring_lines), id_of(:fenders)] {
+    change_gear(edit yacht, today, id, Gear { ..yacht.terms.inventory[id], quantity: 8 })
+  }
+
+  expect [yacht.aboard(:mooring_lines), yacht.aboard(:fenders)] == [lines, 6]
 }
 
 // Fenders don't fit in the chart table, so the return charged for this one.

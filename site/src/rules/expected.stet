@@ -2,9 +2,10 @@
 // on the sheet, and at a departure that's what the crew is judged by.
 import ./comparison { Comparison }
 import ./gear { Count, Gear, GearId, Locker }
-import ./log { Entry, fewest_on_record, worst_on_record }
+import ./log { worst_on_record }
 import ./parts { Grade, Part }
 import ./survey { Contents, Obstacle }
+import ./unfound { count_to_list, stock_in }
 import ./yacht { Yacht }
 
 pub fn expected_grade(yacht: Yacht, part: Part) -> Grade { worst_on_record(yacht.log, part) }
@@ -12,12 +13,8 @@ pub fn expected_grade(yacht: Yacht, part: Part) -> Grade { worst_on_record(yacht
 // How many the log shows to be aboard, up to the number that she should carry.
 pub fn in_stock(yacht: Yacht, id: GearId, gear: Gear) -> Count { stock_in(yacht.log, id, gear) }
 
-fn stock_in(log: [Entry], id: GearId, gear: Gear) -> Count {
-  (fewest_on_record(log, id) else gear.quantity).clamp(0, gear.quantity)
-}
-
 // At a return, that's what the locker held at departure. If it wasn't opened then, or she hasn't
-// left yet, it's whatever belongs there and hasn't been seen elsewhere.
+// left yet, it's whatever belongs there, and is neither unfound nor seen elsewhere.
 pub fn expected_contents(yacht: Yacht, locker: Locker) -> Contents {
   if yacht.charter is some(charter) and charter.departure.lockers.get(locker) is some(:seen(held)) {
     return held
@@ -26,7 +23,7 @@ pub fn expected_contents(yacht: Yacht, locker: Locker) -> Contents {
   var contents = Contents()
   for id, gear in yacht.terms.inventory {
     if gear.home != locker { continue }
-    contents[id] = max(0, in_stock(yacht, id, gear) - seen_elsewhere(yacht, locker, id))
+    contents[id] = max(0, count_to_list(yacht.log, id, gear) - seen_elsewhere(yacht, locker, id))
   }
 
   contents
@@ -93,7 +90,7 @@ pub fn expected_later(judged: Comparison, locker: Locker) -> Contents {
 
   for id, gear in judged.terms.inventory {
     if gear.home == locker and not departure.has_opened(locker) {
-      contents[id] = max(0, stock_in(judged.log, id, gear) - departure.count_aboard(id))
+      contents[id] = max(0, count_to_list(judged.log, id, gear) - departure.count_aboard(id))
     }
 
     shut_in = Locker.all.filter(it => not back.has_opened(it)).sum(it => departure.count_in(it, id))

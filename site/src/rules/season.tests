@@ -2,6 +2,7 @@
 // README.md's rules. The model keeps running figures, and never reads the log or calls the rules.
 import json
 import time
+import ./expected { expected_contents }
 import ./finding { Subject }
 import ./gear { Gear, GearId, Locker }
 import ./helpers { day, example_terms, fender_id, fenders, fenders_in, signers }
@@ -106,6 +107,10 @@ data Season {
   carried_on_record: Int = 6,
   open: Open = Open {},
 
+  // How many fenders were last seen in each place, and how many have been put aboard since.
+  last_seen: List<Int>? = none,
+  unplaced: Int = 0,
+
   // The repairs that can be taken back, and those that no longer can.
   repairs: List<Logged> = [],
   closed: List<Logged> = [],
@@ -159,6 +164,29 @@ fn Season.put_on_record(edit self, check: Check, found: Int) {
   @carried_on_record = @gear.quantity
   if check.shut is some(place) and @can_hold(place) { return }
   @fenders_on_record = min(found, @fenders_on_record else found)
+}
+
+// Fenders that don't turn up stay where they were last seen, unless they were looked for there.
+fn Season.look(edit self, counts: [Int], looked_in: fn(Place) -> Bool) {
+  var before = copy @last_seen else List.filled(3, 0)
+  before[@home()] += if @last_seen is none { @gear.quantity } else { @unplaced }
+  var after: List<Int> = counts
+  for place in [Place.on_deck, :chart_table, :cabins] {
+    if looked_in(place) { continue }
+    while after[Int(place)] < before[Int(place)]
+        and after.sum() < min(before.sum(), @gear.quantity) {
+      after[Int(place)] += 1
+    }
+  }
+
+  (@last_seen, @unplaced) = (after, 0)
+}
+
+fn Season.accounted_for(self) -> Int? { (try @last_seen).sum() + @unplaced }
+
+// What her next departure should list.
+fn Season.listed(self) -> Int {
+  min(@gear.quantity, min(@fenders_on_record else 999, @accounted_for() else 999))
 }
 
 fn Season.sail(edit self, week: Week) {
@@ -254,6 +282,7 @@ fn Season.visit(edit self, visit: Visit, position: Size) {
     (@open.shut, @open.is_in_doubt) = (none, false)
     aboard = was.found + was.shut_in + was.restocked
     if @id == was.id {
+      if edit @last_seen is some(seen) { seen[Int(place)] = was.shut_in }
       @fenders_on_record = min(aboard, @fenders_on_record else aboard)
     }
   }
@@ -292,6 +321,8 @@ fn Season.charter(edit self, week: Week) -> (Statement, List<Int>) {
   @yacht.sign_out(@today(), copy @yacht.sheet, signers(), 2000)
   @closed.append(replace(edit @repairs, []))
   @put_on_record(week.departure, taken.sum())
+  is_home_open = week.departure.shut != Place.all[@home()]
+  @look(taken, place => is_home_open and week.departure.shut != place)
   @sail(week)
   found = @inspect(week.back)
   due = @due(week, taken, found)
@@ -301,6 +332,7 @@ fn Season.charter(edit self, week: Week) -> (Statement, List<Int>) {
   if week.objects { @yacht.object(:part(:keel), "We never touched bottom.") }
   position = @yacht.sign_back(@yacht.draft(@today()) else panic("she's out"), signers())
   @put_on_record(week.back, found.sum())
+  @look(found, place => week.back.shut != place)
   statement = copy @yacht.statements[position]
   @keel_billed += new_price_on(statement, :part(:keel)) / 4000
   @fenders_billed += new_price_on(statement, :gear(@id)) / 5000
@@ -310,12 +342,19 @@ fn Season.charter(edit self, week: Week) -> (Statement, List<Int>) {
 fn Season.put_aboard(edit self, count: Int) {
   @stowed[@home()] += count
   @open.restocked += count
+  @unplaced += count
   @carried_on_record = max(@carried_on_record, @gear.quantity)
   @fenders_on_record = @fenders_on_record.map(it => it + count)
 }
 
-fn Season.is_short(self) -> Bool {
+fn Season.is_in_doubt(self) -> Bool {
   @open.is_in_doubt
+    or (@accounted_for() is some(count)
+      and count < min(@carried_on_record, @fenders_on_record else 999))
+}
+
+fn Season.is_short(self) -> Bool {
+  @is_in_doubt()
     or (@fenders_on_record is some(count) and count < max(@gear.quantity, @carried_on_record))
 }
 
@@ -324,6 +363,8 @@ fn Season.renumber(edit self, quantity: Number) {
     more = max(0, quantity - @gear.quantity)
     @fenders_on_record = @fenders_on_record.map(it => it + more)
     @open.restocked += more
+    @unplaced += more
+    if more > 0 { @carried_on_record = max(@carried_on_record, quantity) }
   }
 
   @gear.quantity = quantity
@@ -336,7 +377,7 @@ fn Season.relist(edit self, quantity: Number, is_after_charter: Bool) {
   remove_gear(edit @yacht, @id)
   if is_after_charter { @charter_without_fenders() }
   was_short = @is_short()
-  if @open.is_in_doubt { @stowed[@home()] += max(0, quantity - @gear.quantity) }
+  if @is_in_doubt() { @stowed[@home()] += max(0, quantity - @gear.quantity) }
   @gear = Gear {
     ..@gear,
     quantity,
@@ -347,7 +388,7 @@ fn Season.relist(edit self, quantity: Number, is_after_charter: Bool) {
   @id = @yacht.terms.inventory.keys()[0]
   if not was_short {
     @stowed[@home()] += max(0, quantity - @stowed.sum())
-    (@fenders_on_record, @carried_on_record) = (none, 0)
+    (@fenders_on_record, @carried_on_record, @last_seen) = (none, 0, none)
   }
 }
 
@@ -472,6 +513,7 @@ fn expect_as_modelled(weeks: [Week]) {
     expect followed_up.as_signed() == statement
     expect followed_up.follow_ups.sum(it => it.refunded.units) == held - still_held
     for job in week.jobs { season.work(job) }
+    expect expected_contents(season.yacht, season.gear.home).get(season.id) == season.listed()
   }
 
   expect json.decode<Yacht>(json.encode(season.yacht)) == season.yacht

@@ -3,6 +3,7 @@ import time
 import ./gear { Gear, GearId, Quantity }
 import ./log { Entry, fewest_on_record }
 import ./terms { is_same_name }
+import ./unfound { accounted_for }
 import ./yacht { Yacht }
 
 // Whether the log shows fewer than she carries, or than she carried at this gear's last inspection
@@ -17,7 +18,11 @@ pub fn is_short(log: [Entry], id: GearId, carried: Quantity) -> Bool {
       }))
 
   aboard = fewest_on_record(log, id) else return false
-  if aboard < carried { return true }
+  aboard < carried or lately_carried_more(log, id, aboard)
+}
+
+// This goes by the log, so lowering the number that she carries doesn't hide a loss.
+fn lately_carried_more(log: [Entry], id: GearId, aboard: Int) -> Bool {
   for entry in reverse log {
     if entry.carried(id) is some(then) and aboard < then { return true }
     if entry.listing(id) is not none { break }
@@ -26,10 +31,20 @@ pub fn is_short(log: [Entry], id: GearId, carried: Quantity) -> Bool {
   false
 }
 
-// Whether her last return left some of this gear unfound, and a later check could still show it to
-// be missing. An edit then treats it as short, or the next crew could pay for what that check
-// finds.
+// An edit treats such gear as short, or the next crew could pay for what was gone before they left.
 pub fn is_in_doubt(yacht: Yacht, today: time.Date, id: GearId) -> Bool {
+  awaits_check(yacht, today, id) or is_unfound(yacht.log, id)
+}
+
+// Whether some weren't where they were last seen, and haven't been found or restocked since.
+pub fn is_unfound(log: [Entry], id: GearId) -> Bool {
+  aboard = accounted_for(log, id) else return false
+  aboard < (fewest_on_record(log, id) else aboard + 1) and lately_carried_more(log, id, aboard)
+}
+
+// Whether her last return didn't see all of this gear, and a later check could still show it to be
+// missing.
+pub fn awaits_check(yacht: Yacht, today: time.Date, id: GearId) -> Bool {
   statement = yacht.statements.last() else return false
   judged = yacht.last_return() else return false
   gear = judged.terms.inventory.get(id) else return false

@@ -6,7 +6,7 @@ import ../rules/gear { Gear, GearId, Locker, Quantity }
 import ../rules/log { fewest_on_record }
 import ../rules/money { Price, Years }
 import ../rules/refit { add_gear, change_gear, remove_gear }
-import ../rules/shortages { is_in_doubt, line_to_bring_back }
+import ../rules/shortages { awaits_check, is_unfound, line_to_bring_back }
 import ../rules/yacht { Yacht }
 import ./form_dialog { FormDialog }
 
@@ -89,7 +89,7 @@ pub view GearForm(id: Str, yacht: Yacht, gear_id: GearId?, gear: Gear, on.close)
       <Adding yacht={yacht} name={@name}/>
     } else if @quantity is some(wanted) and wanted > gear.quantity {
       <p class="muted">
-        "The extra pieces are logged as put aboard, unless some are already short or await a later check. Then log a restock."
+        "The extra pieces are logged as put aboard, unless some are already short, weren't found or await a later check. Then log a restock."
       </p>
     }
     <label>
@@ -113,9 +113,13 @@ pub view GearForm(id: Str, yacht: Yacht, gear_id: GearId?, gear: Gear, on.close)
 view Adding(yacht: Yacht, name: Str) {
   <div role="status">
     former = line_to_bring_back(yacht, fleet.date, name)
-    if former is some(id) and is_in_doubt(yacht, fleet.date, id) {
+    if former is some(id) and awaits_check(yacht, fleet.date, id) {
       <p class="alert warning">
         "Some of this wasn't found at her return, and a later check is still open. So it comes back as it was, and nothing is logged as put aboard."
+      </p>
+    } else if former is some(id) and is_unfound(yacht.log, id) {
+      <p class="alert warning">
+        "Some of this wasn't found when it was last looked for. So it comes back as it was, and nothing is logged as put aboard."
       </p>
     } else if former is some(id) and fewest_on_record(yacht.log, id) is some(aboard) {
       <p class="alert warning">

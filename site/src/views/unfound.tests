@@ -1,7 +1,5 @@
-import test_tabs { BrowserTab, css, open_tab }
-import ./helpers {
-  choose, count_on_deck, figures, finish_check, jam, sign_check, sign_handback, sign_out,
-}
+import test_tabs { BrowserTab, css, open_tab, wait }
+import ./helpers { count_on_deck, figures, finish_check, jam, sign_check, sign_handback, sign_out }
 
 with test_tabs
 
@@ -37,7 +35,7 @@ fn miss_the_kedge(tab: BrowserTab) {
 
 fn find_the_kedge(tab: BrowserTab) {
   tab.visit(later_check)
-  choose(tab, "Also found: Port cockpit locker", "Kedge anchor")
+  tab.click("One more: Kedge anchor, Port cockpit locker")
   sign_check(tab)
 }
 
@@ -70,4 +68,46 @@ test "nor is a kedge that a later check didn't find, until another check finds i
   hand_back(tab)
   expect figures(tab)
     == if is_found { ["€218.40", "€0.00", "€2,781.60"] } else { ["€0.00", "€0.00", "€3,000.00"] }
+}
+
+test "a half-done departure counts a locker again when a later check changes what's listed in it" {
+  tab = back_with_two_lockers_jammed()
+  for is_found in [false, true] {
+    tab.visit(lockers)
+    tab.click("I've counted the rest, and they're as listed")
+    if is_found { find_the_kedge(tab) } else { miss_the_kedge(tab) }
+    tab.visit(lockers)
+    expect tab.value(kedge) == if is_found { "1" } else { "0" }
+    expect tab.texts(css("[role=tab] .badge"))[1] == "6/7"
+  }
+}
+
+test "but a count that it made by hand stands, if that's no higher" {
+  tab = back_with_two_lockers_jammed()
+  lines = "Mooring lines, Port cockpit locker"
+  tab.visit(lockers)
+  counted = each("1", "3")
+  tab.type(lines, counted)
+  tab.press("enter")
+  tab.visit(later_check)
+  tab.click("One fewer: {lines}")
+  sign_check(tab)
+  tab.visit(lockers)
+  expect tab.value(lines) == counted and tab.texts(css("[role=tab] .badge"))[1] == "1/7"
+}
+
+test "unfound gear that's taken off and added again is still unfound, even after the seven days" {
+  back_with_no_dinghy().close()
+  wait(8 * 24h)
+  tab = open_tab("/yachts/meltemi?section=inventory")
+  for step in ["Edit Dinghy", "Take it off the inventory", "Remove", "Add gear"] { tab.click(step) }
+  tab.type("Name", "Dinghy")
+  tab.type("Euros each, new", "1100")
+  expect tab.texts(css("dialog [role=status]")) == [
+    "Some of this wasn't found when it was last looked for. So it comes back as it was, and nothing is logged as put aboard.",
+  ]
+
+  tab.click("Save")
+  tab.visit(lockers)
+  expect tab.value("Dinghy, On deck") == "0"
 }
