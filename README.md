@@ -68,7 +68,8 @@ decided:
 - **Gear is unfound** once it has been looked for where it was last seen, and hasn't turned up
   anywhere else. It isn't listed as aboard until it's found or restocked, however many charters go
   by. If a departure counts it by hand, that crew answers for it. Gear that was last seen in a locker
-  that stayed shut is listed as usual.
+  that stayed shut is listed as usual. Her departure and her log say what wasn't found, and it can be
+  restocked from her logbook.
 - **A departure looks for gear** only if it opens the locker where that's kept. Where a piece could
   have come from a shut locker or be an unfound one, it's taken to have come from the locker.
 - **Moving through a list records nothing,** whether it's "Also found here" or a reason for not

@@ -15,6 +15,21 @@ pub fn count_to_list(log: [Entry], id: GearId, gear: Gear) -> Count {
   min(stock, accounted_for(log, id) else stock)
 }
 
+// How many are unfound of each line that has any.
+pub fn unfound_gear(log: [Entry], inventory: Map<GearId, Gear>) -> Map<GearId, Int> {
+  var unfound = Map<GearId, Int>()
+  for id, gear in inventory {
+    aboard = accounted_for(log, id) else continue
+
+    // Her log asks this at every entry, and reading her stock takes a pass over all of them.
+    if aboard >= gear.quantity { continue }
+    count = stock_in(log, id, gear) - aboard
+    if count > 0 { unfound[id] = count }
+  }
+
+  unfound
+}
+
 // How many pieces were seen when they were last looked for, or have been restocked since. It's none
 // if no inspection has listed this gear.
 pub fn accounted_for(log: [Entry], id: GearId) -> Int? {

@@ -24,6 +24,8 @@ pub fn age(in_months: Size) -> Text {
   if in_months < 12 { rest } else if in_months % 12 == 0 { years } else { "{years} {rest}" }
 }
 
+pub fn not_found(count: Int) -> Text { count.with_noun("wasn't found", "weren't found") }
+
 pub table level(eighths: Eighths) -> Str {
   0    => "Empty"
   1    => "⅛"

@@ -8,7 +8,7 @@ import ../rules/parts { Part }
 import ../rules/wording { short_date }
 import ../rules/yacht { Yacht }
 import ./condition { Condition }
-import ./departure { Departure }
+import ./departure { Departure, LeftOpen }
 import ./fuel { Fuel }
 import ./hour { Hour }
 import ./lockers { Lockers }
@@ -54,6 +54,7 @@ view Inspection(id: Str, yacht: Yacht, edit step: Step) {
       <a class="button" href="/yachts/{id}">"Logbook and repairs"</a>
     }
   </header>
+  if not yacht.is_on_charter() { <LeftOpen yacht={yacht}/> }
   <tabs.Tabs
     id="steps"
     class="no-print"

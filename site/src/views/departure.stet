@@ -5,16 +5,32 @@ import widgets/toasts
 import ../fleet
 import ../rules/log { Signers }
 import ../rules/money { Price }
+import ../rules/unfound { unfound_gear }
 import ../rules/wording { euros }
 import ../rules/yacht { Yacht }
 import ./drawing { Drawing }
 import ./releasing { ReleaseWarning }
 import ./signing { SigningDialog, Unfinished }
-import ./summary { Summary }
+import ./summary { Summary, unfound_lines }
 import ./tones { sheet_tones }
+
+// What her last return left open, above each step of a departure.
+pub view LeftOpen(yacht: Yacht) {
+  live unfound = unfound_gear(yacht.log, yacht.terms.inventory)
+
+  if not @unfound.is_empty() {
+    <div class="alert warning unfound">
+      for at, line in unfound_lines(yacht.terms.inventory, @unfound) key at {
+        <strong>"{line}. "</strong>
+      }
+      "Such gear isn't listed as aboard. If you count it, this crew answers for it."
+    </div>
+  }
+}
 
 pub view Departure(id: Str, yacht: Yacht) {
   var is_signing = false
+  live unfound = unfound_gear(yacht.log, yacht.terms.inventory)
 
   <div class="beside">
     <figure><Drawing tones={sheet_tones(yacht)}/></figure>
@@ -25,7 +41,7 @@ pub view Departure(id: Str, yacht: Yacht) {
         <p class="muted">
           "Her crew can be charged only for what was examined, and comes back worse than it's graded here."
         </p>
-        <Summary survey={yacht.sheet} inventory={yacht.terms.inventory}/>
+        <Summary survey={yacht.sheet} inventory={yacht.terms.inventory} unfound={@unfound}/>
         <button
           class="primary"
           disabled={not yacht.sheet.is_complete()}

@@ -1,6 +1,7 @@
 // A yacht's whole log, newest first.
 import icons { Icon }
 import ../rules/log { Event, Inspection, LaterCheck, Repair, TakenBack }
+import ../rules/unfound { unfound_gear }
 import ../rules/wording { full_date }
 import ../rules/yacht { Yacht }
 import ./pad { Signature }
@@ -24,8 +25,8 @@ pub view Entries(id: Str, yacht: Yacht) {
             <span class="muted">{full_date(entry.day)}</span>
           </div>
           match entry.event {
-            :inspection(signed) => <Details id={id} signed={signed}/>
-            :later_check(check) => <LaterDetails id={id} yacht={yacht} check={check}/>
+            :inspection(signed) => <Details id={id} yacht={yacht} signed={signed} at={at}/>
+            :later_check(check) => <LaterDetails id={id} yacht={yacht} check={check} at={at}/>
             :repair(repair) => {
               <p class="muted">{repair.note}</p>
               if yacht.can_take_back(at) {
@@ -49,9 +50,12 @@ pub view Entries(id: Str, yacht: Yacht) {
   }
 }
 
-view Details(id: Str, signed: Inspection) {
+// `at` is its place in her log. It shows what was unfound then, whatever has turned up since.
+view Details(id: Str, yacht: Yacht, signed: Inspection, at: Size) {
+  unfound = unfound_gear(yacht.log[..at + 1], signed.inventory)
+
   <div class="card stack">
-    <Summary survey={signed.survey} inventory={signed.inventory}/>
+    <Summary survey={signed.survey} inventory={signed.inventory} unfound={unfound}/>
     <div class="row">
       <span class="muted">"Checked by {signed.signers.checker}"</span>
       if signed.occasion is :handback(position) {
@@ -62,11 +66,12 @@ view Details(id: Str, signed: Inspection) {
   </div>
 }
 
-view LaterDetails(id: Str, yacht: Yacht, check: LaterCheck) {
+view LaterDetails(id: Str, yacht: Yacht, check: LaterCheck, at: Size) {
   signed = yacht.return_of(check.statement) else return
+  unfound = unfound_gear(yacht.log[..at + 1], signed.inventory)
 
   <div class="card stack">
-    <LaterSummary found={check.found} inventory={signed.inventory}/>
+    <LaterSummary found={check.found} inventory={signed.inventory} unfound={unfound}/>
     <div class="row">
       <span class="muted">"Checked by {check.checker}"</span>
       <a class="end" href="/yachts/{id}/statements/{check.statement + 1}">

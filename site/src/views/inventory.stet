@@ -4,9 +4,9 @@ import icons { Icon }
 import time
 import extra/data_table
 import ../fleet
-import ../rules/expected { in_stock }
 import ../rules/gear { Gear, GearId }
 import ../rules/money { Euros, age_in_months, share_left, share_of }
+import ../rules/unfound { count_to_list }
 import ../rules/wording { euros, full_date }
 import ../rules/yacht { Yacht }
 import ./gear_form { GearForm }
@@ -90,7 +90,7 @@ fn row_for(yacht: Yacht, id: GearId, gear: Gear, today: time.Date) -> Row {
     id,
     name: gear.name,
     home: gear.home.label,
-    aboard: in_stock(yacht, id, gear),
+    aboard: count_to_list(yacht.log, id, gear),
     quantity: gear.quantity,
     bought: gear.bought,
     price: gear.price,

@@ -2,15 +2,15 @@
 import ../rules/gear { Gear, GearId, Locker }
 import ../rules/parts { Part }
 import ../rules/survey { Answer, Spot, Survey, all_spots }
-import ../rules/wording { level }
+import ../rules/wording { level, not_found }
 import ./answers { obstacle_in }
 
-pub view Summary(survey: Survey, inventory: Map<GearId, Gear>) {
+pub view Summary(survey: Survey, inventory: Map<GearId, Gear>, unfound: Map<GearId, Int>) {
   so_far = if survey.is_complete() { "" } else { " so far" }
 
   <dl class="summary">
     <Fact name="Damage and wear" items={marks(survey)} otherwise="None{so_far}"/>
-    <Fact name="Gear short" items={shortages(survey, inventory)} otherwise="None{so_far}"/>
+    <Fact name="Gear short" items={shortages(survey, inventory, unfound)} otherwise="None{so_far}"/>
     <Fact name="Not examined" items={unexamined(survey)} otherwise="Nothing{so_far}"/>
     <div>
       <dt>"Fuel"</dt><dd>{survey.gauge().map(eighths => level(eighths)) else "Not read"}</dd>
@@ -19,10 +19,13 @@ pub view Summary(survey: Survey, inventory: Map<GearId, Gear>) {
 }
 
 // A later check is short, so all that it saw is listed.
-pub view LaterSummary(found: Survey, inventory: Map<GearId, Gear>) {
+pub view LaterSummary(found: Survey, inventory: Map<GearId, Gear>, unfound: Map<GearId, Int>) {
   <dl class="summary">
     for spot in all_spots() if found.has_seen(spot) key spot {
       <Fact name={spot.label()} items={seen_at(found, spot, inventory)} otherwise="Empty"/>
+    }
+    if not unfound.is_empty() {
+      <Fact name="Gear short" items={unfound_lines(inventory, unfound)} otherwise=""/>
     }
   </dl>
 }
@@ -57,13 +60,23 @@ fn marks(survey: Survey) -> List<Text> {
   })
 }
 
-// Gear that may be in a locker that stayed shut isn't called short.
-fn shortages(survey: Survey, inventory: Map<GearId, Gear>) -> List<Text> {
+pub fn unfound_lines(inventory: Map<GearId, Gear>, unfound: Map<GearId, Int>) -> List<Text> {
+  unfound.map((id, count) => "{inventory[id].name}: {not_found(count)}")
+}
+
+// Gear that may be in a locker that stayed shut isn't called short, unless it's unfound.
+fn shortages(
+  survey: Survey,
+  inventory: Map<GearId, Gear>,
+  unfound: Map<GearId, Int>,
+) -> List<Text> {
   var short = List<Text>()
   for id, gear in inventory {
     found = survey.count_aboard(id)
     if found < gear.quantity and survey.has_searched_for(gear) {
       short.push("{gear.name}: {found} of {gear.quantity}")
+    } else if found < gear.quantity and unfound.get(id) is some(count) {
+      short.push("{gear.name}: {not_found(min(count, gear.quantity - found))}")
     }
   }
 

@@ -111,3 +111,56 @@ test "unfound gear that's taken off and added again is still unfound, even after
   tab.visit(lockers)
   expect tab.value("Dinghy, On deck") == "0"
 }
+
+const notice = "Such gear isn't listed as aboard. If you count it, this crew answers for it."
+
+fn newest_entry(tab: BrowserTab) -> List<Text> {
+  tab.visit("/yachts/meltemi?section=entries")
+  tab.texts(css(".entries > li:first-child dd"))
+}
+
+test "her log and her departure say that the dinghy wasn't found" {
+  tab = back_with_no_dinghy()
+  expect newest_entry(tab)[2..4] == ["Dinghy: 1 wasn't found", "Anchor locker: locked or jammed"]
+  tab.click("Inventory")
+  expect tab.has_text(css("tbody tr", showing: "Dinghy"), "0 of 1")
+  is_jammed = each(false, true)
+  if is_jammed { jam(tab, "meltemi", "Anchor locker") }
+  finish_check(tab, "meltemi")
+  expect tab.texts(css("dd"))[2]
+    == if is_jammed { "Dinghy: 1 wasn't found" } else { "Dinghy: 0 of 1" }
+  tab.visit(lockers)
+  expect tab.texts(css(".unfound")) == ["Dinghy: 1 wasn't found. {notice}"]
+  expect tab.texts(css(".note strong"))[0] == "Dinghy"
+}
+
+test "a later check's entry says so too, and goes on saying it once the kedge has turned up" {
+  tab = back_with_two_lockers_jammed()
+  expect newest_entry(tab)[2] == "None"
+  miss_the_kedge(tab)
+  missed: List<Text> = ["Kedge anchor: 0", "Long shore line: 1", "Kedge anchor: 1 wasn't found"]
+  expect newest_entry(tab) == missed
+  tab.visit(lockers)
+  expect tab.texts(css(".unfound")) == ["Kedge anchor: 1 wasn't found. {notice}"]
+  find_the_kedge(tab)
+  expect newest_entry(tab) == ["Mooring lines: 4", "Shore power cable: 1", "Kedge anchor: 1"]
+  expect tab.texts(css(".entries > li:nth-child(2) dd")) == missed
+  tab.visit(lockers)
+  expect tab.count(css(".unfound")) == 0
+}
+
+test "unfound gear is there to put right, and is listed again as it's restocked" {
+  tab = open_tab("/")
+  count_on_deck(tab, "meltemi", "Fenders", 4)
+  jam(tab, "meltemi", "Anchor locker")
+  hand_back(tab)
+  tab.click("Logbook and repairs")
+  expect tab.texts(css(".job > strong"))[1..] == ["Fenders: 4 of 6"]
+  expect tab.has_text(css(".job > small"), "2 weren't found")
+  tab.click("Restock Fenders")
+  (added, listed, notices) = each(("1", "5", 1), ("2", "6", 0))
+  tab.type("How many were put aboard?", added)
+  tab.click("Log it")
+  tab.visit(lockers)
+  expect tab.value("Fenders, On deck") == listed and tab.count(css(".unfound")) == notices
+}

@@ -1,10 +1,11 @@
 // What's wrong with a yacht according to her log, and the forms for putting it right.
 import icons { Icon }
 import ../fleet
-import ../rules/expected { in_stock }
 import ../rules/gear { GearId, Quantity }
 import ../rules/log { Repair, worst_on_record }
 import ../rules/parts { Part }
+import ../rules/unfound { count_to_list, unfound_gear }
+import ../rules/wording { not_found }
 import ../rules/yacht { Yacht }
 import ./drawing { Drawing, Legend }
 import ./form_dialog { FormDialog }
@@ -18,8 +19,9 @@ pub view Upkeep(id: Str, yacht: Yacht) {
   var job: Job? = none
   live damaged = Part.all.filter(part => worst_on_record(yacht.log, part).is_damage())
   live short = yacht.terms.inventory
-    .map((gear_id, gear) => (gear_id, gear, in_stock(yacht, gear_id, gear)))
+    .map((gear_id, gear) => (gear_id, gear, count_to_list(yacht.log, gear_id, gear)))
     .filter(((_, gear, aboard)) => aboard < gear.quantity)
+  live unfound = unfound_gear(yacht.log, yacht.terms.inventory)
   live is_locked = yacht.is_on_charter()
 
   <div class="beside">
@@ -63,6 +65,11 @@ pub view Upkeep(id: Str, yacht: Yacht) {
           >
             "Restock"
           </button>
+          if @unfound.get(gear_id) is some(count) {
+            <small class="muted">
+              "{not_found(count)}, and may be in a locker that stayed shut. A crew answers for what's counted at their departure."
+            </small>
+          }
         </div>
       }
       <button disabled={@is_locked} on.click={@job = :repair(:mainsail)}>
