@@ -1,5 +1,5 @@
-import test_tabs { BrowserTab, css, open_tab, role }
-import ./helpers { choose }
+import test_tabs { BrowserTab, css, open_tab, role, wait }
+import ./helpers { choose, finish_check, sign_handback, skip_part }
 
 with test_tabs
 
@@ -89,4 +89,40 @@ test "what the skipper signs has each reason for not examining something, and it
     "Fuel: gauge not working",
     "Not read",
   ]
+}
+
+const waiting = "A later check has answers that aren't signed. Sign them, or leave them for another visit, before she's signed out."
+
+fn start_signing_out(tab: BrowserTab) {
+  tab.click("Sign her out")
+  tab.type("Skipper's name", "Sam Reyes")
+}
+
+test "she can't leave while a later check is unsigned, even from a form that was already open" {
+  set_time_limit(120s)
+  tab = open_tab("/")
+  skip_part(tab, "meltemi", "Keel")
+  finish_check(tab, "meltemi")
+  sign_handback(tab)
+  finish_check(tab, "meltemi")
+  start_signing_out(tab)
+  open_tab("/yachts/meltemi/statements/2/check").click("Moderate")
+  tab.click("Sign")
+  expect tab.texts(role(:alert)) == [waiting]
+  tab.click(css("dialog a", text: "Go to the later check"))
+  expect tab.texts(css("[aria-pressed=true]")) == ["Moderate"]
+  if each(false, true) {
+    tab.click("Leave Keel for another visit")
+  } else {
+    wait(7 * 24h)
+    tab.visit("/yachts/meltemi/check?step=signing")
+    expect tab.is_visible(waiting) and tab.is_disabled("Sign her out")
+    wait(24h)
+  }
+
+  tab.visit("/yachts/meltemi/check?step=signing")
+  expect not tab.is_visible(waiting)
+  start_signing_out(tab)
+  tab.click("Sign")
+  expect tab.is_visible("Check Meltemi in")
 }

@@ -1,7 +1,7 @@
 import test_tabs { BrowserTab, css, open_blank_tab, open_tab, role, wait }
 import ./helpers {
-  figures, finish_check, follow_ups, restore_from, sign_handback, sign_out, sign_with_keel_held,
-  skip_part,
+  figures, finish_check, follow_ups, jam, restore_from, sign_check, sign_handback, sign_out,
+  sign_with_keel_held, skip_part,
 }
 
 with test_tabs
@@ -232,6 +232,49 @@ test "a later check is offered again, and the refund doesn't fall even if there 
     == "Later check: Keel 1 Mar 2027, by Nikos Keel: light. With no hold, nothing is claimed."
   tab.visit("/yachts/meltemi")
   expect tab.texts(css(".job > strong")) == ["Keel: light damage", "Bow and anchor: light damage"]
+}
+
+// The keel's grade can't be signed while its repair stands, so the check is for the locker alone.
+fn sign_check_beside_repair() -> BrowserTab {
+  tab = open_tab("/")
+  skip_part(tab, "meltemi", "Keel")
+  jam(tab, "meltemi", "Anchor locker")
+  finish_check(tab, "meltemi")
+  sign_handback(tab)
+  for step in ["Make a later check", "Moderate", "Anchor locker as listed"] { tab.click(step) }
+  tab.type("Note on Keel", "Gouged")
+  log_repair(tab, "meltemi", "Keel")
+  tab.visit("{toms}/check")
+  sign_check(tab)
+  tab
+}
+
+test "a later check's unsigned grade is there again, and is signed before she leaves" {
+  set_time_limit(120s)
+  tab = sign_check_beside_repair()
+  take_back(tab, "meltemi", row: 2)
+  tab.visit("{toms}/check")
+  expect tab.texts(css("[aria-pressed=true]")) == ["Moderate"]
+  expect tab.value("Note on Keel") == "Gouged"
+  finish_check(tab, "meltemi")
+  expect tab.is_disabled("Sign her out")
+  tab.click("Go to the later check")
+  sign_check(tab)
+  tab.visit("/yachts/meltemi/check?step=signing")
+  tab.click("Sign her out")
+  tab.type("Skipper's name", "Sam Reyes")
+  tab.click("Sign")
+  for step in ["Check Meltemi in", "Keel", "Moderate"] { tab.click(step) }
+  finish_check(tab, "meltemi")
+  sign_handback(tab)
+  expect figures(tab) == ["€0.00", "€0.00", "€3,000.00"]
+  expect tab.has_text(css(".excused"), "Moderate damage was signed for on 1 Mar 2027")
+}
+
+test "while the repair stands, that grade doesn't keep her in port" {
+  tab = sign_check_beside_repair()
+  sign_out(tab, "meltemi")
+  expect tab.is_visible("Check Meltemi in")
 }
 
 test "taking back a repair of another part says nothing of the hold" {
