@@ -214,7 +214,7 @@ pub fn Yacht.sign_check(edit self, today: time.Date, statement: Size, shown: Sur
         log: @log,
         statements: @statements,
         sheet: Survey { ..was.sheet, lockers: @sheet.lockers, set_aside: @sheet.set_aside },
-        later_sheet: Survey {},
+        later_sheet: @later_sheet,
       })
       and @statements.size == was.statements.size
       and every at in 0..statement { identical(@statements[at], was.statements[at]) }
@@ -224,6 +224,17 @@ pub fn Yacht.sign_check(edit self, today: time.Date, statement: Size, shown: Sur
   claim if succeeds and was.last_return() is some(judged) {
     if judged.with_later(seen) returns after {
       follows_check(@statements[statement], was.statements[statement], judged, after)
+    }
+  }
+
+  // No answer is lost. It has gone into her log, or it's still on the later sheet with its note.
+  claim if succeeds {
+    every spot: Spot {
+      if seen.has_seen(spot) {
+        not @later_sheet.has_seen(spot)
+      } else {
+        @later_sheet.is_same_at(was.later_sheet, spot)
+      }
     }
   }
 

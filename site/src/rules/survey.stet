@@ -105,6 +105,11 @@ pub spec fn Survey.agrees_with(self, other: Survey, spot: Spot) -> Bool {
   }
 }
 
+// And the same note, if it's a part.
+pub spec fn Survey.is_same_at(self, other: Survey, spot: Spot) -> Bool {
+  @agrees_with(other, spot) and if spot is :part(part) { @notes.get(part) == other.notes.get(part) }
+}
+
 // Takes what `other` saw at one spot, if this survey hasn't seen it.
 pub fn Survey.take_in(edit self, other: Survey, spot: Spot) {
   claim if (old self).has_seen(spot) or not other.has_seen(spot) { identical(self, old self) }

@@ -265,6 +265,15 @@ pub fn Yacht.sign_out(
       })
   }
 
+  // She never leaves behind an answer that a later check could still have put on record.
+  claim if succeeds {
+    every statement in 0..was.statements.size {
+      every spot: Spot {
+        not (was.later_sheet.has_seen(spot) and was.can_check(statement, today, spot))
+      }
+    }
+  }
+
   // Every hold is released, and the claims that were made stand.
   claim if succeeds { are_released(was.statements, @statements, today, none) }
 
