@@ -105,6 +105,8 @@ at departure or was already on record, and no later crew pays for what a later c
   judged as the return would have been, with that charter's prices, ages and inventory, and counts
   for later crews as if the return had seen it. So its counts come before any restock since the
   return, and the form asks for only what the crew left.
+- **She can't be signed out** while a later check has an answer that could still be signed. Her
+  departure leads to that check, where the answer is signed or dropped.
 - **Gear is decided** once it has all turned up, or every locker that could hold it has been opened.
   Until then its whole hold stays, even if some of it has turned up.
 - **A loss is claimed** up to its own hold, and the rest of that hold is released. With no hold,
@@ -132,8 +134,8 @@ at departure or was already on record, and no later crew pays for what a later c
   Repairs can be taken back in any order, and nothing else in her log can be.
 - **It then counts for nothing,** so no later crew pays more than if it hadn't been logged. The
   part's damage and age are as they were, and a later check of it can be made if there's still time.
-  Any other repair still counts. If a later check was signed meanwhile, that part's unsigned answer
-  has to be entered again.
+  Any other repair still counts. A grade and a note that were entered in a later check are there
+  again, unsigned, even if the rest of that check has been signed.
 - **It stays in her log,** marked with the day, the name and the reason, and is left out of the
   part's history. A half-done departure check loses that part's answer and note.
 - **A hold that the repair released stays released,** and the statement goes on listing that. It's

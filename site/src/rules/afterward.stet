@@ -158,6 +158,18 @@ pub fn Yacht.left_to_check(self, statement: Size, today: time.Date) -> List<Spot
   })
 }
 
+// Whether the later sheet has an answer that could still be signed.
+pub fn Yacht.has_unsigned_check(self, today: time.Date) -> Bool {
+  claim result == any statement in 0..@statements.size {
+    any spot: Spot {
+      @later_sheet.has_seen(spot) and @can_check(statement, today, spot)
+    }
+  }
+
+  not @statements.is_empty()
+    and @left_to_check(@statements.size - 1, today).any(spot => @later_sheet.has_seen(spot))
+}
+
 pub fn Yacht.is_restocked_since_return(self) -> Bool {
   at = @returned_at() else return false
   @log[at..].any(entry => entry.event is :restock(_))
@@ -195,7 +207,8 @@ pub fn Yacht.after_visit(self, statement: Size, today: time.Date, checker: Str) 
   )
 }
 
-// Signs a later check, if `shown` is still what it would record.
+// Signs a later check, if `shown` is still what it would record. The grade of a part that has been
+// repaired stays on the later sheet, since that repair may be taken back.
 pub fn Yacht.sign_check(edit self, today: time.Date, statement: Size, shown: Survey, checker: Str) {
   spec was = old self
   spec seen = was.visit(statement, today)
@@ -255,7 +268,7 @@ pub fn Yacht.sign_check(edit self, today: time.Date, statement: Size, shown: Sur
   @statements[statement] = checked(@statements[statement], before, found, today, checker)
   proof keeping_keeps_account(@log, was.statements, @statements)
   @log.push(Entry { day: today, event: :later_check(LaterCheck { statement, checker, found }) })
-  @later_sheet = Survey {}
+  @later_sheet.forget_what_was_seen(found)
   recount_what_changed(edit @sheet, @terms.inventory, @log[..@log.size - 1], @log)
   prove @returned_at() == was.returned_at()
   prove @returned_at() is some(at) and @log[at].statement() == statement

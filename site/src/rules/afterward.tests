@@ -194,7 +194,12 @@ test "the chance to check ends after the seventh day, at a departure, or with a 
   yacht.find(:keel, :light)
   expect yacht.check(today: day("2027-03-09")) fails Denial.too_late
   match each("in time", "departure", "repair") {
-    "departure" => yacht.hand_over()
+    "departure" => {
+      expect yacht.hand_over() fails Refusal.unsigned_check
+      yacht.later_sheet.forget(:part(:keel))
+      yacht.hand_over()
+      yacht.find(:keel, :light)
+    }
     "repair" => yacht.repair(march_1, Repair { part: :keel, is_renewal: false, note: "" })
     else => {
       yacht.check(today: day("2027-03-08"))

@@ -106,6 +106,7 @@ data Season {
   fenders_on_record: Int? = none,
   carried_on_record: Int = 6,
   open: Open = Open {},
+  has_unsigned_grade: Bool = false,
 
   // How many fenders were last seen in each place, and how many have been put aboard since.
   last_seen: List<Int>? = none,
@@ -271,6 +272,7 @@ fn Season.visit(edit self, visit: Visit, position: Size) {
   was = copy @open
   var sheet = Survey { fuel: visit.gauge.map(level => :seen(level)) }
   if visit.has_diver { sheet.parts[:keel] = :seen(@keel) }
+  @has_unsigned_grade = visit.has_diver and not @open.has_keel
   if visit.has_diver and @open.has_keel {
     @decide(0, Int(@keel))
     (@open.has_keel, @keel_on_record) = (false, max(@keel_on_record, percent(@keel)))
@@ -299,6 +301,9 @@ fn Season.visit(edit self, visit: Visit, position: Size) {
   } else {
     @yacht.sign_check(@today(), position, found, "Nikos")
   }
+
+  // If she has been out again, these answers would be taken for a check of the newer return.
+  if position + 1 < @yacht.statements.size { @yacht.later_sheet = Survey {} }
 }
 
 // Returns the last statement as it then stands.
@@ -315,11 +320,27 @@ fn Season.follow_up(edit self, later: Later) -> Statement {
 
 fn Season.subjects(self) -> List<Subject> { [:part(:keel), :gear(@id), :fuel] }
 
+// A grade that was entered while a repair stood keeps her in port once that's been taken back.
+fn Season.leave(edit self) {
+  if @has_unsigned_grade and @open.has_keel {
+    expect @yacht.sign_out(
+      @today(),
+      copy @yacht.sheet,
+      signers(),
+      2000,
+    ) fails Refusal.unsigned_check
+    @yacht.later_sheet.forget(:part(:keel))
+  }
+
+  @yacht.sign_out(@today(), copy @yacht.sheet, signers(), 2000)
+  @closed.append(replace(edit @repairs, []))
+  @has_unsigned_grade = false
+}
+
 // Returns the statement that was signed, and what should have been on it.
 fn Season.charter(edit self, week: Week) -> (Statement, List<Int>) {
   taken = @inspect(week.departure)
-  @yacht.sign_out(@today(), copy @yacht.sheet, signers(), 2000)
-  @closed.append(replace(edit @repairs, []))
+  @leave()
   @put_on_record(week.departure, taken.sum())
   is_home_open = week.departure.shut != Place.all[@home()]
   @look(taken, place => is_home_open and week.departure.shut != place)
@@ -394,12 +415,11 @@ fn Season.relist(edit self, quantity: Number, is_after_charter: Bool) {
 
 // Every locker is opened both times, and nobody counts what isn't listed.
 fn Season.charter_without_fenders(edit self) {
-  @open = Open { claims: @open.claims }
   var sheet = fenders_in([])
   sheet.skip_the_rest()
   @yacht.sheet = sheet
-  @yacht.sign_out(@today(), sheet, signers(), 2000)
-  @closed.append(replace(edit @repairs, []))
+  @leave()
+  @open = Open { claims: @open.claims }
   @yacht.sheet = sheet
   _ = @yacht.sign_back(@yacht.draft(@today()) else panic("she's out"), signers())
 }

@@ -194,6 +194,36 @@ pub fn Survey.ask_for_regrade(edit self, part: Part) {
   _ = @notes.swap_remove(part)
 }
 
+// Leaves nothing of the answer for one spot.
+pub fn Survey.forget(edit self, spot: Spot) {
+  claim not @has_seen(spot) and every it: Spot { it == spot or @is_same_at(old self, it) }
+
+  match spot {
+    :part(part) => @ask_for_regrade(part)
+    :locker(locker) => _ = @lockers.swap_remove(locker)
+    :gauge => @fuel = none
+  }
+}
+
+pub fn Survey.forget_what_was_seen(edit self, other: Survey) {
+  claim every spot: Spot {
+    if other.has_seen(spot) { not @has_seen(spot) } else { @is_same_at(old self, spot) }
+  }
+
+  spots = all_spots()
+  for at, spot in spots {
+    invariant every it: Spot {
+      if spots[..at].has(it) and other.has_seen(it) {
+        not @has_seen(it)
+      } else {
+        @is_same_at(old self, it)
+      }
+    }
+
+    if other.has_seen(spot) { @forget(spot) }
+  }
+}
+
 // The locker has to be answered again, and only this gear's count in it is forgotten.
 pub fn Survey.ask_for_recount(edit self, locker: Locker, id: GearId) {
   @answer_locker(locker, none)

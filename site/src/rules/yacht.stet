@@ -120,6 +120,7 @@ pub table Refusal | message: Str {
   in_port         | "She isn't on charter."
   unfinished      | "Every check needs an answer before anyone signs."
   unsigned        | "Both the checker and the skipper have to be named."
+  unsigned_check  | "She can't be signed out until that later check is signed, or its answers are dropped."
   changed         | "The statement has just changed. Read it again before signing."
   sheet_changed   | "The check has just changed. Read it again before signing."
   same_deposit    | "That's what the deposit is already."
@@ -249,6 +250,7 @@ pub fn Yacht.sign_out(
     == (was.charter is none
       and was.sheet == shown
       and was.sheet.is_complete()
+      and not was.has_unsigned_check(today)
       and signers.are_named())
   claim if fails { identical(self, was) }
 
@@ -278,6 +280,7 @@ pub fn Yacht.sign_out(
   claim if succeeds { are_released(was.statements, @statements, today, none) }
 
   if @is_on_charter() { fail Refusal.on_charter }
+  if @has_unsigned_check(today) { fail Refusal.unsigned_check }
   if not @sheet.is_complete() { fail Refusal.unfinished }
   if not signers.are_named() { fail Refusal.unsigned }
   if @sheet != shown { fail Refusal.sheet_changed }

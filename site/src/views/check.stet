@@ -54,7 +54,7 @@ view Inspection(id: Str, yacht: Yacht, edit step: Step) {
       <a class="button" href="/yachts/{id}">"Logbook and repairs"</a>
     }
   </header>
-  if not yacht.is_on_charter() { <LeftOpen yacht={yacht}/> }
+  if not yacht.is_on_charter() { <LeftOpen id={id} yacht={yacht}/> }
   <tabs.Tabs
     id="steps"
     class="no-print"

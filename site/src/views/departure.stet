@@ -15,15 +15,29 @@ import ./summary { Summary, unfound_lines }
 import ./tones { sheet_tones }
 
 // What her last return left open, above each step of a departure.
-pub view LeftOpen(yacht: Yacht) {
+pub view LeftOpen(id: Str, yacht: Yacht) {
   live unfound = unfound_gear(yacht.log, yacht.terms.inventory)
 
+  <UnsignedCheck id={id} yacht={yacht}/>
   if not @unfound.is_empty() {
     <div class="alert warning unfound">
       for at, line in unfound_lines(yacht.terms.inventory, @unfound) key at {
         <strong>"{line}. "</strong>
       }
       "Such gear isn't listed as aboard. If you count it, this crew answers for it."
+    </div>
+  }
+}
+
+view UnsignedCheck(id: Str, yacht: Yacht) {
+  if yacht.has_unsigned_check(fleet.date) {
+    <div class="alert warning row">
+      <span>
+        "A later check has answers that aren't signed. Sign them, or leave them for another visit, before she's signed out."
+      </span>
+      <a class="button end" href="/yachts/{id}/statements/{yacht.statements.size}/check">
+        "Go to the later check"
+      </a>
     </div>
   }
 }
@@ -44,7 +58,7 @@ pub view Departure(id: Str, yacht: Yacht) {
         <Summary survey={yacht.sheet} inventory={yacht.terms.inventory} unfound={@unfound}/>
         <button
           class="primary"
-          disabled={not yacht.sheet.is_complete()}
+          disabled={not yacht.sheet.is_complete() or yacht.has_unsigned_check(fleet.date)}
           on.click={@is_signing = true}
         >
           <Icon name={icons.pen_line}/>"Sign her out"
@@ -86,6 +100,7 @@ view SignOut(id: Str, yacht: Yacht, on.close) {
     on.sign={sign(value)}
     on.close={on.close()}
   >
+    <UnsignedCheck id={id} yacht={yacht}/>
     <ReleaseWarning yacht={yacht}/>
     <label>"Skipper's name" <input value={edit @skipper}/></label>
     <label>"Deposit in euros" <input inputmode="decimal" value={edit @deposit}/></label>

@@ -108,7 +108,8 @@ test "she can't leave while a later check is unsigned, even from a form that was
   start_signing_out(tab)
   open_tab("/yachts/meltemi/statements/2/check").click("Moderate")
   tab.click("Sign")
-  expect tab.texts(role(:alert)) == [waiting]
+  expect tab.texts(role(:alert))
+    == ["She can't be signed out until that later check is signed, or its answers are dropped."]
   tab.click(css("dialog a", text: "Go to the later check"))
   expect tab.texts(css("[aria-pressed=true]")) == ["Moderate"]
   if each(false, true) {

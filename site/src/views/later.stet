@@ -97,15 +97,7 @@ fn write(id: Str, change: fn(edit Survey)) {
 }
 
 fn take_back(id: Str, spot: Spot) {
-  write(id, sheet => match spot {
-    :part(part) => {
-      _ = sheet.parts.swap_remove(part)
-      _ = sheet.notes.swap_remove(part)
-    }
-    :locker(locker) => _ = sheet.lockers.swap_remove(locker)
-    :gauge => sheet.fuel = none
-  })
-
+  write(id, sheet => sheet.forget(spot))
   Window.focus(card_id(spot))
 }
 

@@ -127,7 +127,10 @@ test "a form that was left open records nothing once it's too late, or has been 
   other = open_tab(form)
   match each("time", "departure", "repair", "check") {
     "time" => wait(24h)
-    "departure" => sign_out(other, "meltemi")
+    "departure" => {
+      other.click("Leave Keel for another visit")
+      sign_out(other, "meltemi")
+    }
     "repair" => {
       other.visit("/yachts/meltemi")
       other.click("Log other work")
