@@ -1,0 +1,72 @@
+import test_tabs { BrowserTab, css, open_tab, role }
+import ./helpers { figures, finish_check, hold, jam, sign_check, sign_handback }
+
+with test_tabs
+
+const kedge = "Kedge anchor, Anchor locker"
+const dinghy = "Dinghy, On deck"
+const advice = "Enter a whole number from 0 to 999."
+
+fn checking_anchor_locker() -> BrowserTab {
+  tab = open_tab("/")
+  jam(tab, "meltemi", "Anchor locker")
+  finish_check(tab, "meltemi")
+  hold(tab, "Kedge anchor")
+  sign_handback(tab)
+  tab.click("Make a later check")
+  tab.click("Anchor locker as listed")
+  tab
+}
+
+// Every other check has its answer. This ends at the lockers.
+fn with_lockers_as_listed(id: Str) -> BrowserTab {
+  tab = open_tab("/")
+  finish_check(tab, id)
+  tab.visit("/yachts/{id}/check?step=lockers")
+  tab
+}
+
+test "a later check isn't signed on a count that's been rubbed out or mistyped" {
+  tab = checking_anchor_locker()
+  for typed in ["", "o", "1000"] {
+    tab.type(kedge, typed)
+    sign_check(tab)
+    expect tab.is_visible("Sign the check") and tab.value(kedge) == typed
+    expect tab.texts(role(:alert))
+      == [advice, "Every count has to be a whole number from 0 to 999 before you sign."]
+    expect figures(open_tab("/yachts/meltemi/statements/2")) == ["€0.00", "€218.40", "€2,781.60"]
+  }
+
+  tab.type(kedge, "0")
+  sign_check(tab)
+  expect figures(tab) == ["€0.00", "€218.40", "€2,781.60"]
+  expect tab.texts(css(".amount")) == ["€218.40 disputed"]
+}
+
+test "a count is kept through a reload, though its field was never left" {
+  tab = with_lockers_as_listed("meltemi")
+  tab.type(dinghy, "0")
+  tab.reload()
+  expect tab.value(dinghy) == "0"
+  tab.click("Review")
+  sign_handback(tab)
+  expect figures(tab) == ["€891.00", "€0.00", "€2,109.00"]
+}
+
+test "neither a return nor a departure is signed while a count is empty" {
+  (id, sign) = each(("meltemi", "Sign the handback"), ("kalypso", "Sign her out"))
+  tab = with_lockers_as_listed(id)
+  tab.type(dinghy, "")
+  tab.press("tab")
+  expect tab.value(dinghy) == "" and tab.texts(role(:alert)) == [advice]
+  expect tab.texts(css("[role=tab] .badge"))[1] == "6/7"
+  tab.click("Review")
+  expect tab.is_disabled(sign)
+  expect tab.texts(css(".miscounted span"))
+    == ["Nothing can be signed until these have a count from 0 to 999: Dinghy (on deck)."]
+  tab.click("Go to the gear")
+  tab.type(dinghy, "1")
+  expect tab.count(role(:alert)) == 0
+  tab.click("Review")
+  expect not tab.is_disabled(sign) and tab.count(css(".miscounted")) == 0
+}
