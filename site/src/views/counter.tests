@@ -1,4 +1,7 @@
+import json
 import test_tabs { BrowserTab, css, open_tab, role }
+import ../rules/log { Entry }
+import ../rules/yacht { Yacht }
 import ./helpers { figures, finish_check, hold, jam, sign_check, sign_handback }
 
 with test_tabs
@@ -69,4 +72,67 @@ test "neither a return nor a departure is signed while a count is empty" {
   expect tab.count(role(:alert)) == 0
   tab.click("Review")
   expect not tab.is_disabled(sign) and tab.count(css(".miscounted")) == 0
+}
+
+type Form = departure | handback | later_check
+type Ending = stay | leave | reload
+
+table Key | text: Str {
+  zero    | "0"
+  two     | "2"
+  nine    | "9"
+  letter  | "o"
+  comma   | ","
+}
+
+type Keys = List<Key> where it.size <= 4
+type Typings = List<Keys> where 1 <= it.size <= 2
+
+fn last_entry(tab: BrowserTab, id: Str) -> Entry {
+  stored = tab.stored_file("yachts/{id}") else panic("she was saved")
+  json.decode<Yacht>(stored.body).log.last() else panic("she has been out")
+}
+
+fn try_to_sign(tab: BrowserTab, form: Form) {
+  if form == :later_check { return sign_check(tab) }
+  tab.click("Review")
+  button = if form == :departure { "Sign her out" } else { "Sign the handback" }
+  if tab.is_disabled(button) { return }
+  tab.click(button)
+  if form == :departure { tab.type("Skipper's name", "Sam Reyes") }
+  tab.type("Checker's name", "Eleni")
+  tab.click("Sign")
+}
+
+test "what's signed is the count that was last typed, and if that's no count, nothing is" (
+  form: Form,
+  typings: Typings,
+  ending: Ending,
+) {
+  set_time_limit(120s)
+  id = if form == :departure { "kalypso" } else { "meltemi" }
+  tab = if form == :later_check { checking_anchor_locker() } else { with_lockers_as_listed(id) }
+  before = last_entry(tab, id)
+  var typed = ""
+  for keys in typings {
+    typed = keys.map(key => Text(key.text)).join("")
+    tab.type(kedge, typed)
+  }
+
+  if ending == :leave { tab.press("tab") } else if ending == :reload { tab.reload() }
+  expect tab.value(kedge) == typed
+  try_to_sign(tab, form)
+  after = last_entry(tab, id)
+  count = typed.to_int() else 1000
+  if count > 999 {
+    expect after == before
+    return
+  }
+
+  // The kedge is the fifth line of the usual gear.
+  expect after != before and match after.event {
+    :inspection(signed) => signed.survey.count_aboard(5) == count
+    :later_check(check) => check.found.count_aboard(5) == count
+    else => false
+  }
 }
