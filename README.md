@@ -72,6 +72,9 @@ decided:
   restocked from her logbook.
 - **A departure looks for gear** only if it opens the locker where that's kept. Where a piece could
   have come from a shut locker or be an unfound one, it's taken to have come from the locker.
+- **A count is kept as it's typed,** even if it's empty or isn't a whole number from 0 to 999. Nothing
+  can then be signed until it's put right, or its locker is given as not examined or left for another
+  visit. A hold shrinks only once a count is finished.
 - **Moving through a list records nothing,** whether it's "Also found here" or a reason for not
   examining something. That takes a click, a tap or Enter on an item.
 - **Age** takes a price down evenly over the thing's life, to a fifth. It's counted in whole months,

@@ -60,13 +60,21 @@ pub fn change<E>(id: Str, make_change: fn(edit Yacht) fails E) fails E {
   @store.change(id, make_change)
 }
 
-// Changes the inspection that's being filled in. The first answer starts a return's hour.
+// Changes the inspection that's being filled in. No hold shrinks while a count is mistyped.
 pub fn fill_in(id: Str, write: fn(edit Yacht)) {
+  type_in(id, yacht => {
+    write(edit yacht)
+    if yacht.miscounts().is_empty() { yacht.shrink_holds() }
+  })
+}
+
+// The same, for each key of a count. It leaves the holds, since "54" may be on the way from 5 to 4.
+// The first answer starts a return's hour.
+pub fn type_in(id: Str, write: fn(edit Yacht)) {
   now = Clock.now()
   change(id, yacht => {
     yacht.start_clock(now)
     write(edit yacht)
-    yacht.shrink_holds()
   })
 }
 

@@ -196,6 +196,17 @@ pub fn Yacht.visit(self, statement: Size, today: time.Date) -> Survey {
   found
 }
 
+// Whether a count in what's `found` has been rubbed out or mistyped on the later sheet.
+pub fn Yacht.has_later_miscount(self, found: Survey) -> Bool {
+  claim result == any field: Field {
+    found.has_opened(field.locker) and @later_sheet.is_miscounted(field)
+  }
+
+  @later_sheet.typed.any(
+    (field, _) => found.has_opened(field.locker) and @later_sheet.is_miscounted(field)
+  )
+}
+
 // The statement as it would be if the later sheet were signed now.
 pub fn Yacht.after_visit(self, statement: Size, today: time.Date, checker: Str) -> Statement? {
   checked(
@@ -213,7 +224,10 @@ pub fn Yacht.sign_check(edit self, today: time.Date, statement: Size, shown: Sur
   spec was = old self
   spec seen = was.visit(statement, today)
   claim succeeds
-    == (seen == shown and (any spot: Spot { seen.has_seen(spot) }) and not checker.is_blank())
+    == (seen == shown
+      and (any spot: Spot { seen.has_seen(spot) })
+      and not was.has_later_miscount(seen)
+      and not checker.is_blank())
   claim if fails { identical(self, was) }
   claim if succeeds {
     identical(
@@ -226,7 +240,12 @@ pub fn Yacht.sign_check(edit self, today: time.Date, statement: Size, shown: Sur
         ..was,
         log: @log,
         statements: @statements,
-        sheet: Survey { ..was.sheet, lockers: @sheet.lockers, set_aside: @sheet.set_aside },
+        sheet: Survey {
+          ..@sheet,
+          parts: was.sheet.parts,
+          notes: was.sheet.notes,
+          fuel: was.sheet.fuel,
+        },
         later_sheet: @later_sheet,
       })
       and @statements.size == was.statements.size
@@ -262,6 +281,7 @@ pub fn Yacht.sign_check(edit self, today: time.Date, statement: Size, shown: Sur
   found = @visit(statement, today)
   if found != shown { fail Denial.changed }
   if not all_spots().any(spot => found.has_seen(spot)) { fail Denial.nothing_seen }
+  if @has_later_miscount(found) { fail Denial.miscounted }
   if checker.is_blank() { fail Denial.unnamed }
   proof if @returned_at() is some(at) { last_return_has_last_statement(@log, @statements, at) }
   before = @last_return() else panic("she has a return to check")

@@ -4,7 +4,7 @@ import ./comparison { Comparison }
 import ./gear { Count, Gear, GearId, Locker }
 import ./log { worst_on_record }
 import ./parts { Grade, Part }
-import ./survey { Contents, Obstacle }
+import ./survey { Contents, Field, Obstacle }
 import ./unfound { count_to_list, stock_in }
 import ./yacht { Yacht }
 
@@ -66,11 +66,12 @@ pub fn confirm_locker(edit yacht: Yacht, locker: Locker) {
   yacht.sheet.answer_locker(locker, :seen(shown_contents(yacht, locker)))
 }
 
-// Entering one count marks the locker as opened, with the other counts as they were shown.
+pub fn type_count(edit yacht: Yacht, locker: Locker, id: GearId, text: Str) {
+  yacht.sheet.type_count(Field { locker, id }, text, shown_contents(yacht, locker))
+}
+
 pub fn set_count(edit yacht: Yacht, locker: Locker, id: GearId, count: Count) {
-  var contents = shown_contents(yacht, locker)
-  contents[id] = count
-  yacht.sheet.answer_locker(locker, :seen(contents))
+  type_count(edit yacht, locker, id, "{count}")
 }
 
 // With no reason, this takes back the locker's answer.

@@ -7,6 +7,9 @@ fn gone_with(departure: Survey) -> Yacht {
   var yacht = Yacht("Thalassa", "Oceanis 40", example_terms())
   yacht.sheet = departure
   yacht.sheet.skip_the_rest()
+
+  // She can't leave with a count mistyped.
+  for field in yacht.miscounts() { set_count(edit yacht, field.locker, field.id, 1) }
   yacht.sign_out(day("2026-06-06"), copy yacht.sheet, signers(), 2000)
   yacht
 }

@@ -35,5 +35,6 @@ pub table Denial | message: Str {
   unnamed        | "Enter your name."
   too_late       | "It's too late for that check, so nothing has been recorded."
   nothing_seen   | "Record at least one thing before signing."
+  miscounted     | "Every count has to be a whole number from 0 to 999 before you sign."
   changed        | "The check has just changed. Read it again before signing."
 }

@@ -1,5 +1,6 @@
 // A yacht's loose equipment, and the lockers that it's kept in.
 import time
+import unicode
 import ./money { Price, Years }
 
 // Bulky gear only fits where it's roomy.
@@ -16,6 +17,8 @@ pub table Locker   | label: Str                 | is_roomy: Bool {
 pub type GearId = Int
 pub type Count = Int where 0 <= it <= 999, "Enter a whole number from 0 to 999."
 pub type Quantity = Int where 1 <= it <= 999, "Enter a whole number from 1 to 999."
+
+pub fn read_count(text: Str) -> Count? { Count.of(try unicode.trim(text).to_int()) }
 
 // One line of the inventory. `price` is for one new piece.
 pub data Gear {

@@ -1,5 +1,5 @@
 // What a checker has written down on one walk round a yacht.
-import ./gear { Count, Gear, GearId, Locker }
+import ./gear { Count, Gear, GearId, Locker, read_count }
 import ./parts { Grade, Part }
 
 pub table Obstacle | label: Str {
@@ -16,14 +16,19 @@ pub type Answer<T> = seen(T) | skipped(Obstacle)
 pub type Eighths = Int where 0 <= it <= 8
 pub type Contents = Map<GearId, Count>
 
+// Where one count is typed.
+pub data Field { locker: Locker, id: GearId }
+
 // Whatever has no answer yet is treated just as if it couldn't be examined. `set_aside` has the
 // counts of lockers whose answer was taken back, which count for nothing until they're confirmed.
+// `typed` has the text of each field that doesn't show just its count, as when it's been emptied.
 pub data Survey {
   parts: Map<Part, Answer<Grade>> = Map(),
   notes: Map<Part, Text> = Map(),
   lockers: Map<Locker, Answer<Contents>> = Map(),
   fuel: Answer<Eighths>? = none,
   set_aside: Map<Locker, Contents> = Map(),
+  typed: Map<Field, Text> = Map(),
 }
 
 pub fn Survey.grade(self, part: Part) -> Grade? {
@@ -176,6 +181,31 @@ pub fn Survey.answer_locker(edit self, locker: Locker, answer: Answer<Contents>?
   if answer is some(given) { @lockers[locker] = given } else { _ = @lockers.swap_remove(locker) }
 }
 
+// Typing one count marks the locker as opened, with the other counts as they were `shown`.
+pub fn Survey.type_count(edit self, field: Field, text: Str, shown: Contents) {
+  claim @has_opened(field.locker)
+  claim match read_count(text) {
+    some(count) => @count_in(field.locker, field.id) == count and not @is_miscounted(field)
+    none => @typed.get(field) == text and @is_miscounted(field)
+  }
+
+  var contents = copy shown
+  contents[field.id] = read_count(text) else shown.get(field.id) else 0
+  @answer_locker(field.locker, :seen(contents))
+  if read_count(text) is some(count) and text == "{count}" {
+    _ = @typed.swap_remove(field)
+  } else {
+    @typed[field] = text
+  }
+}
+
+// Whether a locker's answer has a count that isn't what its field shows.
+pub fn Survey.is_miscounted(self, field: Field) -> Bool {
+  @has_opened(field.locker)
+    and @typed.get(field) is some(text)
+    and read_count(text) != @count_in(field.locker, field.id)
+}
+
 // Whether this is `was` with no answer or note for one part, and all else the same.
 pub spec fn Survey.is_without(self, was: Survey, part: Part) -> Bool {
   identical(self, Survey { ..was, parts: @parts, notes: @notes }) and every it: Part {
@@ -200,7 +230,10 @@ pub fn Survey.forget(edit self, spot: Spot) {
 
   match spot {
     :part(part) => @ask_for_regrade(part)
-    :locker(locker) => _ = @lockers.swap_remove(locker)
+    :locker(locker) => {
+      _ = @lockers.swap_remove(locker)
+      @typed.retain((field, _) => field.locker != locker)
+    }
     :gauge => @fuel = none
   }
 }
@@ -227,6 +260,7 @@ pub fn Survey.forget_what_was_seen(edit self, other: Survey) {
 // The locker has to be answered again, and only this gear's count in it is forgotten.
 pub fn Survey.ask_for_recount(edit self, locker: Locker, id: GearId) {
   @answer_locker(locker, none)
+  _ = @typed.swap_remove(Field { locker, id })
   if edit @set_aside.get(locker) is some(counts) { counts.retain((other, _) => other != id) }
 }
 

@@ -13,7 +13,7 @@ import ./integrity {
 import ./log { Entry, Event, Inspection, Occasion, Repair, Restock, Signers }
 import ./money { Amount, Price }
 import ./statement { BadAgreement, Heading, Statement, are_kept }
-import ./survey { Survey }
+import ./survey { Field, Survey }
 import ./terms { Terms }
 
 part afterward
@@ -119,6 +119,7 @@ pub table Refusal | message: Str {
   on_charter      | "She's on charter. That has to wait until her return is signed."
   in_port         | "She isn't on charter."
   unfinished      | "Every check needs an answer before anyone signs."
+  miscounted      | "Every count has to be a whole number from 0 to 999 before anyone signs."
   unsigned        | "Both the checker and the skipper have to be named."
   unsigned_check  | "She can't be signed out until that later check is signed, or its answers are dropped."
   changed         | "The statement has just changed. Read it again before signing."
@@ -168,6 +169,17 @@ pub fn Yacht.is_on_charter(self) -> Bool {
   claim result != (@charter is none)
 
   @charter is not none
+}
+
+// The counts on her sheet that have been rubbed out or mistyped. Gear that has been taken off the
+// inventory has no field to put right, and counts for nothing.
+pub fn Yacht.miscounts(self) -> List<Field> {
+  claim every field: Field {
+    result.has(field) == (@sheet.is_miscounted(field) and @terms.inventory.has(field.id))
+  }
+
+  @sheet.typed.keys()
+    .filter(field => @sheet.is_miscounted(field) and @terms.inventory.has(field.id))
 }
 
 pub fn Yacht.comparison(self) -> Comparison? {
@@ -250,6 +262,7 @@ pub fn Yacht.sign_out(
     == (was.charter is none
       and was.sheet == shown
       and was.sheet.is_complete()
+      and was.miscounts().is_empty()
       and not was.has_unsigned_check(today)
       and signers.are_named())
   claim if fails { identical(self, was) }
@@ -282,6 +295,7 @@ pub fn Yacht.sign_out(
   if @is_on_charter() { fail Refusal.on_charter }
   if @has_unsigned_check(today) { fail Refusal.unsigned_check }
   if not @sheet.is_complete() { fail Refusal.unfinished }
+  if not @miscounts().is_empty() { fail Refusal.miscounted }
   if not signers.are_named() { fail Refusal.unsigned }
   if @sheet != shown { fail Refusal.sheet_changed }
   @release_holds(today, :departure, none)
@@ -295,7 +309,10 @@ pub fn Yacht.sign_out(
 pub fn Yacht.sign_back(edit self, shown: Statement, signers: Signers) -> Size {
   spec was = old self
   claim succeeds
-    == (was.draft(shown.returned_on) == shown and was.sheet.is_complete() and signers.are_named())
+    == (was.draft(shown.returned_on) == shown
+      and was.sheet.is_complete()
+      and was.miscounts().is_empty()
+      and signers.are_named())
   claim if fails { identical(self, was) }
   claim if succeeds {
     @statements == was.statements + [shown] and result == was.statements.size
@@ -339,6 +356,7 @@ pub fn Yacht.sign_back(edit self, shown: Statement, signers: Signers) -> Size {
 
   draft = @draft(shown.returned_on) else fail Refusal.in_port
   if not @sheet.is_complete() { fail Refusal.unfinished }
+  if not @miscounts().is_empty() { fail Refusal.miscounted }
   if not signers.are_named() { fail Refusal.unsigned }
   if draft != shown { fail Refusal.changed }
   position = @statements.size

@@ -97,7 +97,10 @@ fn occasion(yacht: Yacht) -> Text {
 fn progress(yacht: Yacht, step: Step) -> (Int, Int)? {
   match step {
     :condition => (yacht.sheet.parts.size, Part.all.size)
-    :lockers => (yacht.sheet.lockers.size, Locker.all.size)
+    :lockers => {
+      miscounted = Set.of(yacht.miscounts().map(field => field.locker))
+      (yacht.sheet.lockers.size - miscounted.size, Locker.all.size)
+    }
     :fuel => (if yacht.sheet.fuel is none { 0 } else { 1 }, 1)
     :signing => none
   }

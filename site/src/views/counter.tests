@@ -2,7 +2,9 @@ import json
 import test_tabs { BrowserTab, css, open_tab, role }
 import ../rules/log { Entry }
 import ../rules/yacht { Yacht }
-import ./helpers { figures, finish_check, hold, jam, sign_check, sign_handback }
+import ./helpers {
+  choose, count_on_deck, figures, finish_check, hold, jam, sign_check, sign_handback,
+}
 
 with test_tabs
 
@@ -72,6 +74,65 @@ test "neither a return nor a departure is signed while a count is empty" {
   expect tab.count(role(:alert)) == 0
   tab.click("Review")
   expect not tab.is_disabled(sign) and tab.count(css(".miscounted")) == 0
+}
+
+test "nor from a form that was already open, when another tab empties one" {
+  (id, sign) = each(("meltemi", "Sign the handback"), ("kalypso", "Sign her out"))
+  tab = with_lockers_as_listed(id)
+  tab.click("Review")
+  tab.click(sign)
+  open_tab("/yachts/{id}/check?step=lockers").type(dinghy, "")
+  tab.click("Sign")
+  expect tab.texts(role(:alert))
+    == ["Every count has to be a whole number from 0 to 999 before anyone signs."]
+}
+
+test "an empty count starts again from none" {
+  tab = with_lockers_as_listed("meltemi")
+  tab.type("Fenders, On deck", "")
+  expect tab.is_disabled("One fewer: Fenders, On deck")
+  tab.click("One more: Fenders, On deck")
+  expect tab.value("Fenders, On deck") == "1" and tab.count(role(:alert)) == 0
+}
+
+test "it doesn't matter in a locker that isn't examined, and is still empty if that's taken back" {
+  tab = with_lockers_as_listed("meltemi")
+  tab.type(dinghy, "")
+  jam(tab, "meltemi", "On deck")
+  expect tab.texts(css("[role=tab] .badge"))[1] == "7/7"
+  choose(tab, "Why On deck couldn't be examined", "Check it after all")
+  tab.click("On deck as listed")
+  expect tab.value(dinghy) == "" and tab.texts(css("[role=tab] .badge"))[1] == "6/7"
+}
+
+test "nor for gear that's then taken off the inventory" {
+  tab = with_lockers_as_listed("kalypso")
+  tab.type(dinghy, "")
+  tab.visit("/yachts/kalypso?section=inventory")
+  for step in ["Edit Dinghy", "Take it off the inventory", "Remove"] { tab.click(step) }
+  tab.visit("/yachts/kalypso/check?step=signing")
+  expect not tab.is_disabled("Sign her out")
+}
+
+test "a locker that's left for another visit starts afresh" {
+  tab = checking_anchor_locker()
+  tab.type(kedge, "o")
+  tab.click("Leave Anchor locker for another visit")
+  expect tab.value(kedge) == "1" and tab.is_visible("Anchor locker as listed")
+}
+
+test "a hold doesn't shrink for a number that was only on the way to a count" {
+  tab = open_tab("/")
+  count_on_deck(tab, "meltemi", "Fenders", 5)
+  jam(tab, "meltemi", "Anchor locker")
+  finish_check(tab, "meltemi")
+  hold(tab, "Fenders")
+  tab.visit("/yachts/meltemi/check?step=lockers")
+  for typed in ["54", "54o"] { tab.type("Fenders, On deck", typed) }
+  tab.press("tab")
+  count_on_deck(tab, "meltemi", "Fenders", 4)
+  tab.click("Review")
+  expect tab.texts(css(".holds .amount")) == ["€40.70 hold"]
 }
 
 type Form = departure | handback | later_check

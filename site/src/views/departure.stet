@@ -10,7 +10,7 @@ import ../rules/wording { euros }
 import ../rules/yacht { Yacht }
 import ./drawing { Drawing }
 import ./releasing { ReleaseWarning }
-import ./signing { SigningDialog, Unfinished }
+import ./signing { Miscounted, SigningDialog, Unfinished }
 import ./summary { Summary, unfound_lines }
 import ./tones { sheet_tones }
 
@@ -50,6 +50,7 @@ pub view Departure(id: Str, yacht: Yacht) {
     <figure><Drawing tones={sheet_tones(yacht)}/></figure>
     <div class="stack">
       <Unfinished id={id} yacht={yacht}/>
+      <Miscounted id={id} yacht={yacht}/>
       <section class="card stack">
         <h2>"As she leaves"</h2>
         <p class="muted">
@@ -58,7 +59,11 @@ pub view Departure(id: Str, yacht: Yacht) {
         <Summary survey={yacht.sheet} inventory={yacht.terms.inventory} unfound={@unfound}/>
         <button
           class="primary"
-          disabled={not yacht.sheet.is_complete() or yacht.has_unsigned_check(fleet.date)}
+          disabled={
+            not yacht.sheet.is_complete()
+              or not yacht.miscounts().is_empty()
+              or yacht.has_unsigned_check(fleet.date)
+          }
           on.click={@is_signing = true}
         >
           <Icon name={icons.pen_line}/>"Sign her out"

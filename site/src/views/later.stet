@@ -5,14 +5,15 @@ import ../app { Layout, NotFound }
 import ../fleet
 import ../rules/comparison { Comparison }
 import ../rules/expected { expected_later }
-import ../rules/gear { Count, GearId, Locker }
+import ../rules/gear { GearId, Locker }
 import ../rules/parts { Part }
-import ../rules/survey { Spot, Survey }
+import ../rules/survey { Contents, Field, Spot, Survey }
 import ../rules/wording { full_date, level }
 import ../rules/yacht { Yacht }
 import ./condition { Grades }
+import ./counter { Counter }
 import ./fuel { Levels }
-import ./lockers { Counter, OtherGear }
+import ./lockers { OtherGear }
 import ./paper { in_words }
 import ./split { Split }
 
@@ -74,7 +75,7 @@ view Visit(id: Str, yacht: Yacht, position: Size) {
             :locker(locker) => <LockerCheck
               id={id}
               judged={comparison}
-              found={@found}
+              sheet={yacht.later_sheet}
               locker={locker}
             />
             :gauge => <GaugeCheck id={id} judged={comparison} found={@found}/>
@@ -125,22 +126,25 @@ view PartCheck(id: Str, judged: Comparison, found: Survey, part: Part) {
   }
 }
 
-view LockerCheck(id: Str, judged: Comparison, found: Survey, locker: Locker) {
-  live expected = expected_later(judged, locker)
-  live shown = if found.has_opened(locker) { found.entered_in(locker) } else { @expected }
+fn shown_in(sheet: Survey, locker: Locker, listed: Contents) -> Contents {
+  if sheet.has_opened(locker) { sheet.entered_in(locker) } else { listed }
+}
 
-  // Entering one count marks the locker as opened, with the other counts as they were shown.
-  fn enter(change: (GearId, Count)?) {
+view LockerCheck(id: Str, judged: Comparison, sheet: Survey, locker: Locker) {
+  live expected = expected_later(judged, locker)
+  live shown = shown_in(sheet, locker, @expected)
+
+  fn enter(gear_id: GearId, text: Str) {
     listed = copy @expected
-    write(id, sheet => {
-      var contents = if sheet.has_opened(locker) { sheet.entered_in(locker) } else { copy listed }
-      if change is some((gear_id, count)) { contents[gear_id] = count }
-      sheet.lockers[locker] = :seen(contents)
-    })
+    write(
+      id,
+      it => it.type_count(Field { locker, id: gear_id }, text, shown_in(it, locker, listed)),
+    )
   }
 
   fn confirm() {
-    enter(none)
+    listed = copy @expected
+    write(id, it => it.answer_locker(locker, :seen(shown_in(it, locker, listed))))
     Window.focus(card_id(:locker(locker)))
   }
 
@@ -149,9 +153,10 @@ view LockerCheck(id: Str, judged: Comparison, found: Survey, locker: Locker) {
     <Counter
       name={gear.name}
       place={locker.label}
-      count={count}
+      text={sheet.typed.get(Field { locker, id: gear_id }) else "{count}"}
       expected={@expected.get(gear_id) else 0}
-      on.count={enter((gear_id, value))}
+      on.type={enter(gear_id, value)}
+      on.enter={enter(gear_id, value)}
     />
   }
   <div class="pairs">
@@ -159,9 +164,11 @@ view LockerCheck(id: Str, judged: Comparison, found: Survey, locker: Locker) {
       inventory={judged.terms.inventory}
       place={locker.label}
       choices={judged.terms.inventory.keys().filter(gear_id => not @shown.has(gear_id))}
-      on.find={enter((value, 1))}
+      on.find={enter(value, "1")}
     />
-    if found.has_opened(locker) {
+    if sheet.typed.any((field, _) => field.locker == locker and sheet.is_miscounted(field)) {
+      <span class="badge danger">"Needs a count"</span>
+    } else if sheet.has_opened(locker) {
       <span class="badge success">"Counted"</span>
     } else {
       <button aria-label="{locker.label} as listed" on.click={confirm()}>"As listed"</button>
@@ -196,7 +203,9 @@ view SignCheck(id: Str, yacht: Yacht, position: Size, found: Survey) {
 
   <form class="card stack" on.submit={sign()}>
     <h2>"Once it's signed"</h2>
-    if @after is some(statement) {
+    if yacht.has_later_miscount(found) {
+      <p class="muted">"That depends on a count that's still to be put right."</p>
+    } else if @after is some(statement) {
       if statement.follow_ups.last()?.act is some(:check(visit)) {
         for at, outcome in visit.outcomes key at { <p class="outcome">{in_words(outcome)}</p> }
       }

@@ -7,12 +7,7 @@ header { display: flex; align-items: center; justify-content: space-between; min
 h2 { margin: 0; font-size: 1.15rem }
 .locker > footer { display: grid; grid-auto-flow: column; grid-auto-columns: minmax(0, 1fr); gap: .5rem; margin-top: auto; padding-top: .5rem; font-size: .85rem }
 
-.counter { display: flex; align-items: center; gap: .3rem }
-.counter > span { flex: 1; min-width: 0; overflow-wrap: anywhere }
-.counter small { display: block }
-.counter input { width: 3.2rem; text-align: center; font-weight: 600 }
-.locker:not(.counted) input { border-style: dashed; color: var(--muted-foreground); font-weight: 400 }
-.counter.short input { background: var(--warning-soft); color: var(--warning) }
+.locker:not(.counted) :global(input) { border-style: dashed; color: var(--muted-foreground); font-weight: 400 }
 
 @media (max-width: 52rem) {
   .counting { grid-template-columns: minmax(0, 1fr) }

@@ -3,12 +3,13 @@ import icons { Icon }
 import widgets/menus
 import ../fleet
 import ../rules/expected {
-  confirm_locker, expected_contents, lockers_as_expected, set_count, shown_contents, skip_locker,
+  confirm_locker, expected_contents, lockers_as_expected, shown_contents, skip_locker, type_count,
 }
-import ../rules/gear { Count, Gear, GearId, Locker }
-import ../rules/survey { Obstacle }
+import ../rules/gear { Gear, GearId, Locker }
+import ../rules/survey { Field, Obstacle }
 import ../rules/yacht { Yacht }
 import ./answers { ObstacleField, obstacle_in }
+import ./counter { Counter }
 import ./tally { Tally }
 
 const obstacles: List<Obstacle> = [:jammed, :no_access, :no_time]
@@ -35,8 +36,12 @@ view LockerCard(id: Str, yacht: Yacht, locker: Locker) {
   live obstacle = obstacle_in(yacht.sheet.lockers.get(locker))
   live others = yacht.terms.inventory.keys().filter(gear_id => not @shown.has(gear_id))
 
-  fn enter(gear_id: GearId, count: Count) {
-    fleet.fill_in(id, it => set_count(edit it, locker, gear_id, count))
+  fn keep(gear_id: GearId, text: Str) {
+    fleet.type_in(id, it => type_count(edit it, locker, gear_id, text))
+  }
+
+  fn enter(gear_id: GearId, text: Str) {
+    fleet.fill_in(id, it => type_count(edit it, locker, gear_id, text))
   }
 
   fn confirm() {
@@ -57,7 +62,9 @@ view LockerCard(id: Str, yacht: Yacht, locker: Locker) {
   >
     <header>
       <h2>{locker.label}</h2>
-      if yacht.sheet.has_opened(locker) {
+      if yacht.miscounts().any(field => field.locker == locker) {
+        <span class="badge danger">"Needs a count"</span>
+      } else if yacht.sheet.has_opened(locker) {
         <span class="badge success">"Counted"</span>
       } else if @obstacle is not none {
         <span class="badge">"Not examined"</span>
@@ -73,9 +80,10 @@ view LockerCard(id: Str, yacht: Yacht, locker: Locker) {
         <Counter
           name={gear.name}
           place={locker.label}
-          count={count}
+          text={yacht.sheet.typed.get(Field { locker, id: gear_id }) else "{count}"}
           expected={@expected.get(gear_id) else 0}
-          on.count={enter(gear_id, value)}
+          on.type={keep(gear_id, value)}
+          on.enter={enter(gear_id, value)}
         />
       }
     } else {
@@ -87,7 +95,7 @@ view LockerCard(id: Str, yacht: Yacht, locker: Locker) {
           inventory={yacht.terms.inventory}
           place={locker.label}
           choices={@others}
-          on.find={enter(value, 1)}
+          on.find={enter(value, "1")}
         />
       }
       <ObstacleField
@@ -98,31 +106,6 @@ view LockerCard(id: Str, yacht: Yacht, locker: Locker) {
       />
     </footer>
   </section>
-}
-
-pub view Counter(name: Str, place: Str, count: Count, expected: Count, on.count: Count) {
-  fn step(change: Int) { on.count(Count.of(count + change) else return) }
-
-  <div class="counter" class.short={count < expected}>
-    <span>{name}<small class="muted">" {expected} expected"</small></span>
-    <button
-      class="icon"
-      aria-label="One fewer: {name}, {place}"
-      disabled={count == 0}
-      on.click={step(-1)}
-    >
-      <Icon name={icons.minus}/>
-    </button>
-    <input
-      inputmode="numeric"
-      aria-label="{name}, {place}"
-      value={count}
-      on.change={on.count(value)}
-    />
-    <button class="icon" aria-label="One more: {name}, {place}" on.click={step(1)}>
-      <Icon name={icons.plus}/>
-    </button>
-  </div>
 }
 
 // A plain select would record a find at each arrow key.

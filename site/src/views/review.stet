@@ -9,7 +9,7 @@ import ../rules/yacht { Yacht }
 import ./correcting { CorrectDeposit }
 import ./holding { HoldButtons, HoldForm, Offers }
 import ./paper { Paper }
-import ./signing { SigningDialog, Unfinished }
+import ./signing { Miscounted, SigningDialog, Unfinished }
 import ./split { Split }
 
 pub view Review(id: Str, yacht: Yacht, draft: Statement) {
@@ -19,6 +19,7 @@ pub view Review(id: Str, yacht: Yacht, draft: Statement) {
 
   <div class="stack">
     <Unfinished id={id} yacht={yacht}/>
+    <Miscounted id={id} yacht={yacht}/>
     <Paper
       heading={yacht.heading_of(yacht.statements.size)}
       statement={draft}
@@ -38,7 +39,11 @@ pub view Review(id: Str, yacht: Yacht, draft: Statement) {
           on.input={fleet.fill_in(id, it => it.set_remarks(value))}
         ></textarea>
       </label>
-      <button class="primary" disabled={not yacht.sheet.is_complete()} on.click={@shown = draft}>
+      <button
+        class="primary"
+        disabled={not yacht.sheet.is_complete() or not yacht.miscounts().is_empty()}
+        on.click={@shown = draft}
+      >
         <Icon name={icons.pen_line}/>"Sign the handback"
       </button>
     </Paper>

@@ -23,6 +23,21 @@ pub view Unfinished(id: Str, yacht: Yacht) {
   }
 }
 
+pub view Miscounted(id: Str, yacht: Yacht) {
+  live counts = yacht.miscounts().map(field => {
+    "{yacht.terms.inventory[field.id].name} ({field.locker.label.lower_ascii()})"
+  })
+
+  if not @counts.is_empty() {
+    <div class="alert danger row unfinished miscounted">
+      <span>
+        "Nothing can be signed until these have a count from 0 to 999: {@counts.join(", ")}."
+      </span>
+      <a class="button small end" href="/yachts/{id}/check?step=lockers">"Go to the gear"</a>
+    </div>
+  }
+}
+
 pub view SigningDialog(
   title: Str,
   skipper: Str,

@@ -8,6 +8,7 @@ import ./answers { VerdictBadge }
 
 pub view Tally(yacht: Yacht) {
   live left = Locker.all.size - yacht.sheet.lockers.size
+  live is_done = @left == 0 and yacht.miscounts().is_empty()
 
   <aside class="card stack tally" aria-label="All aboard">
     <h2>"All aboard"</h2>
@@ -17,9 +18,9 @@ pub view Tally(yacht: Yacht) {
       </p>
     }
     if yacht.is_on_charter() {
-      <AtReturn yacht={yacht} is_done={@left == 0}/>
+      <AtReturn yacht={yacht} is_done={@is_done}/>
     } else {
-      <AtDeparture yacht={yacht} is_done={@left == 0}/>
+      <AtDeparture yacht={yacht} is_done={@is_done}/>
     }
   </aside>
 }
