@@ -1,6 +1,9 @@
-import test_tabs { css, open_tab, role }
+import test_tabs { BrowserTab, css, open_blank_tab, open_tab, role }
+import ./helpers { figures, finish_check, rename, restore_from, sign_handback, sign_out }
 
 with test_tabs
+
+const dear_backup: [u8] = embed "backups/before_price_limit.json"
 
 test "a yacht is added with the usual gear, once her form is filled in" {
   tab = open_tab("/")
@@ -35,6 +38,65 @@ test "in port her tank and fuel price can be changed" {
   tab.click("Save")
   tab.visit("/yachts/kalypso/check?step=fuel")
   expect tab.is_visible("Her tank holds 140 litres, at €2.10 a litre.")
+}
+
+fn advice(example: Str) -> List<Text> {
+  ["Enter the price of a litre in euros and cents, such as {example}. It can't be above €10.00."]
+}
+
+fn price_fuel(tab: BrowserTab, typed: Str) {
+  tab.visit("/yachts/kalypso")
+  tab.click("Particulars")
+  tab.type("Euros a litre", typed)
+  tab.click("Save")
+}
+
+fn expect_fuel_price(tab: BrowserTab, price: Str) {
+  tab.visit("/yachts/kalypso/check?step=fuel")
+  expect tab.is_visible("Her tank holds 130 litres, at {price} a litre.")
+}
+
+test "a price as the pump shows it is refused, with an example that can be typed" {
+  (language, example) = each(("en", "1.69"), ("el", "1,69"))
+  tab = open_blank_tab()
+  tab.set_language(language)
+  for typed in ["1,689", "1.689", "10.01"] {
+    price_fuel(tab, typed)
+    expect tab.texts(role(:alert)) == advice(example)
+    expect_fuel_price(tab, "€1.95")
+  }
+
+  price_fuel(tab, "10")
+  expect_fuel_price(tab, "€10.00")
+  price_fuel(tab, example)
+  expect_fuel_price(tab, "€1.69")
+  sign_out(tab, "kalypso")
+  finish_check(tab, "kalypso")
+  for step in ["Fuel 1/1", "⅞", "Next: Review"] { tab.click(step) }
+  sign_handback(tab)
+  expect figures(tab) == ["€27.04", "€0.00", "€1,972.96"]
+}
+
+test "so it is for a new yacht" {
+  tab = open_tab("/")
+  tab.click("Add a yacht")
+  tab.type("Name", "Nefeli")
+  tab.type("Launched on", "2025-04-01")
+  tab.type("Euros a litre", "1,689")
+  tab.click("Save")
+  expect tab.texts(role(:alert)) == advice("1.69")
+}
+
+test "a higher price from an earlier release has to be put right, unless she's on charter" {
+  tab = open_tab("/")
+  restore_from(tab, dear_backup)
+  tab.click("Restore")
+  rename(tab, "kalypso", "Nausikaa", "")
+  expect tab.texts(role(:alert)) == advice("1.69")
+  sign_out(tab, "kalypso")
+  rename(tab, "kalypso", "Nausikaa", "")
+  expect tab.texts(css("h1")) == ["Nausikaa"]
+  expect_fuel_price(tab, "€1,689.00")
 }
 
 test "the samples stay gone once they've been removed" {
