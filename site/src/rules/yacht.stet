@@ -94,6 +94,10 @@ pub type Yacht {
   }
   // Nor does any list the same gear twice.
   claim every method { not @terms.repeats_a_name(old @terms) }
+  // Nor does any put her fuel above €10 a litre, though an earlier release may have.
+  claim every method {
+    @terms.fuel_price == old @terms.fuel_price or @terms.fuel_price <= 10
+  }
   // Nothing is held unless the base asks, and no hold grows by itself.
   claim every method except [hold] {
     if @charter is some(now) {
@@ -138,6 +142,7 @@ pub table Refusal | message: Str {
 
 pub fn Yacht.new(name: Str, model: Str, terms: Terms) -> Yacht {
   require terms.is_next_id_free()
+  claim result.terms.fuel_price <= 10
 
   Yacht { name, model, terms }
 }
