@@ -82,6 +82,8 @@ decided:
 - **Fuel** is owed back to the level that she left with, in whole litres. It goes by the two
   readings alone. Refuelling isn't logged, since the skipper signs for the gauge, so a departure
   that overreads it bills that crew for the difference. All rounding is down.
+- **A litre's price** is at most €10.00, with at most two decimals after a point or a comma, in any
+  language. A higher one from an earlier release stays until her particulars are next saved in port.
 - **The deposit is the limit.** It covers undisputed charges, then disputes, then holds, and
   anything beyond it is waived. A dispute is settled once, for at most what was claimed.
 - **A deposit can be corrected,** up or down, until the handback is signed. That takes a new amount

@@ -2,10 +2,28 @@
 import time
 import unicode
 import ./gear { Gear, GearId }
-import ./money { Price }
+import ./money { Euros, Price }
 import ./parts { Part }
 
 pub type Litres = Int where 1 <= it <= 100_000, "Enter a whole number from 1 to 100,000."
+
+// An earlier release took any price for a litre, so a saved yacht's may be higher.
+pub const highest_fuel_price: Price = 10
+
+// A pump shows three decimals, and a browser can take its "1,689" for a whole number. So in any
+// language, a point or a comma here comes before the cents.
+pub fn read_fuel_price(typed: Str) -> Price? {
+  claim if result is some(price) { price <= highest_fuel_price }
+
+  text = unicode.trim(typed).replace(",", ".")
+  (_, cents) = text.cut('.')
+  if (cents else "").size > 2 or not text.bytes.all(it => it.is_digit() or it == '.') {
+    return none
+  }
+
+  price = try Price.of(try Euros.read(text))
+  if price > highest_fuel_price { none } else { price }
+}
 
 // `fuel_price` is for a litre, and `deposit` is what a new charter starts with. `taken_off` has
 // each line of gear as it stood when it last left the inventory.

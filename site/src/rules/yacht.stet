@@ -14,7 +14,7 @@ import ./log { Entry, Event, Inspection, Occasion, Repair, Restock, Signers }
 import ./money { Amount, Price }
 import ./statement { BadAgreement, Heading, Statement, are_kept }
 import ./survey { Field, Survey }
-import ./terms { Terms }
+import ./terms { Terms, highest_fuel_price }
 
 part afterward
 part taking_back
@@ -134,6 +134,7 @@ pub table Refusal | message: Str {
   over_limit      | "That's more than the worst finding would cost this crew."
   unknown_gear    | "That's no longer on the inventory."
   same_name       | "She already has gear of that name. Raise its number, or give this a name that sets it apart."
+  dear_fuel       | "A litre of fuel can't be above €10.00."
   unknown_repair  | "That repair is no longer in her log."
   taken_back      | "That repair has already been taken back."
   repair_stands   | "She has been signed out since that repair, so it can't be taken back."
@@ -141,7 +142,7 @@ pub table Refusal | message: Str {
 }
 
 pub fn Yacht.new(name: Str, model: Str, terms: Terms) -> Yacht {
-  require terms.is_next_id_free()
+  require terms.is_next_id_free() and terms.fuel_price <= highest_fuel_price
   claim result.terms.fuel_price <= 10
 
   Yacht { name, model, terms }
@@ -583,10 +584,17 @@ fn Yacht.record(edit self, day: time.Date, event: Event) {
 // The prices and the inventory that a crew left with are the ones that they're judged by.
 pub fn Yacht.set_terms(edit self, terms: Terms) {
   require terms.is_next_id_free()
-  claim fails == ((old self).is_on_charter() or terms.repeats_a_name(old @terms))
+  claim fails
+    == ((old self).is_on_charter()
+      or terms.repeats_a_name(old @terms)
+      or (terms.fuel_price > 10 and terms.fuel_price != old @terms.fuel_price))
   claim if fails { identical(self, old self) } else { identical(self, Yacht { ..old self, terms }) }
 
   if @is_on_charter() { fail Refusal.on_charter }
   if terms.repeats_a_name(@terms) { fail Refusal.same_name }
+  if terms.fuel_price > highest_fuel_price and terms.fuel_price != @terms.fuel_price {
+    fail Refusal.dear_fuel
+  }
+
   @terms = terms
 }

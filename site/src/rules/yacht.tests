@@ -75,6 +75,12 @@ test "the log and the prices can't be changed while she's away" {
   expect yacht.set_terms(example_terms()) fails Refusal.on_charter
 }
 
+test "her fuel can't be priced above €10 a litre" {
+  var yacht = new_yacht()
+  yacht.set_terms(Terms { ..example_terms(), fuel_price: 10 })
+  expect yacht.set_terms(Terms { ..example_terms(), fuel_price: 10.01 }) fails Refusal.dear_fuel
+}
+
 test "a repair or a restock takes back what a half-done departure check said about it" {
   var yacht = new_yacht()
   yacht.inspect(:severe, 4)

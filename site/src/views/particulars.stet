@@ -4,8 +4,9 @@ import time
 import widgets/dialog
 import ../fleet
 import ../rules/money { Price }
-import ../rules/terms { Litres, Terms }
+import ../rules/terms { Litres, Terms, highest_fuel_price, read_fuel_price }
 import ../rules/usual_gear { add_usual_gear }
+import ../rules/wording { euros }
 import ../rules/yacht { Yacht }
 import ./form_dialog { FormDialog }
 
@@ -76,6 +77,11 @@ pub view EditYacht(id: Str, yacht: Yacht, on.close) {
   </Form>
 }
 
+// It has both examples, since a Greek phone's keypad may have no point.
+fn fuel_price_advice() -> Text {
+  "Enter the price of a litre in euros and cents, such as 1.69 or 1,69. It can't be above {euros(highest_fuel_price)}."
+}
+
 view Form(
   title: Str,
   yacht: read Yacht?,
@@ -89,9 +95,18 @@ view Form(
   var launched = yacht?.terms.launched
   var deposit: Price? = yacht?.terms.deposit else 2500
   var tank: Litres? = yacht?.terms.tank else 200
-  var fuel_price: Price? = yacht?.terms.fuel_price else 1.95
+  var fuel_price = "{yacht?.terms.fuel_price else 1.95}"
   var problem: Text? = none
   live is_locked = yacht?.is_on_charter() else false
+
+  // A price that's locked can't be put right, so she can be renamed whatever it is.
+  fn entered_fuel_price() -> Price? {
+    if @is_locked and yacht?.terms.fuel_price is some(saved) and @fuel_price == "{saved}" {
+      return saved
+    }
+
+    read_fuel_price(@fuel_price)
+  }
 
   fn entered() -> Particulars? {
     if @name.is_blank() { return none }
@@ -101,13 +116,15 @@ view Form(
       launched: try @launched,
       deposit: try @deposit,
       tank: try @tank,
-      fuel_price: try @fuel_price,
+      fuel_price: try entered_fuel_price(),
     }
   }
 
   fn save() {
     @problem = none
     match entered() {
+      none if not @fuel_price.is_blank() and entered_fuel_price() is none =>
+        @problem = fuel_price_advice()
       none => @problem = "Only the model can be left blank."
       some(it) if it.launched > fleet.today() =>
         @problem = "She can't have been launched in the future."

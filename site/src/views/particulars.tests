@@ -40,9 +40,8 @@ test "in port her tank and fuel price can be changed" {
   expect tab.is_visible("Her tank holds 140 litres, at €2.10 a litre.")
 }
 
-fn advice(example: Str) -> List<Text> {
-  ["Enter the price of a litre in euros and cents, such as {example}. It can't be above €10.00."]
-}
+const advice =
+  "Enter the price of a litre in euros and cents, such as 1.69 or 1,69. It can't be above €10.00."
 
 fn price_fuel(tab: BrowserTab, typed: Str) {
   tab.visit("/yachts/kalypso")
@@ -57,18 +56,18 @@ fn expect_fuel_price(tab: BrowserTab, price: Str) {
 }
 
 test "a price as the pump shows it is refused, with an example that can be typed" {
-  (language, example) = each(("en", "1.69"), ("el", "1,69"))
+  set_time_limit(120s)
   tab = open_blank_tab()
-  tab.set_language(language)
+  tab.set_language(each("en", "el"))
   for typed in ["1,689", "1.689", "10.01"] {
     price_fuel(tab, typed)
-    expect tab.texts(role(:alert)) == advice(example)
+    expect tab.texts(role(:alert)) == [advice]
     expect_fuel_price(tab, "€1.95")
   }
 
   price_fuel(tab, "10")
   expect_fuel_price(tab, "€10.00")
-  price_fuel(tab, example)
+  price_fuel(tab, each("1.69", "1,69"))
   expect_fuel_price(tab, "€1.69")
   sign_out(tab, "kalypso")
   finish_check(tab, "kalypso")
@@ -84,7 +83,7 @@ test "so it is for a new yacht" {
   tab.type("Launched on", "2025-04-01")
   tab.type("Euros a litre", "1,689")
   tab.click("Save")
-  expect tab.texts(role(:alert)) == advice("1.69")
+  expect tab.texts(role(:alert)) == [advice]
 }
 
 test "a higher price from an earlier release has to be put right, unless she's on charter" {
@@ -92,7 +91,7 @@ test "a higher price from an earlier release has to be put right, unless she's o
   restore_from(tab, dear_backup)
   tab.click("Restore")
   rename(tab, "kalypso", "Nausikaa", "")
-  expect tab.texts(role(:alert)) == advice("1.69")
+  expect tab.texts(role(:alert)) == [advice]
   sign_out(tab, "kalypso")
   rename(tab, "kalypso", "Nausikaa", "")
   expect tab.texts(css("h1")) == ["Nausikaa"]
