@@ -12,6 +12,7 @@ import ./integrity {
 }
 import ./log { Entry, Event, Inspection, Occasion, Repair, Restock, Signers }
 import ./money { Amount, Price }
+import ./parts { Part }
 import ./statement { BadAgreement, Heading, Statement, are_kept }
 import ./survey { Field, Survey }
 import ./terms { Terms, highest_fuel_price }
@@ -358,6 +359,17 @@ pub fn Yacht.sign_back(edit self, shown: Statement, signers: Signers) -> Size {
       and every line in shown.lines {
         line.finding.amount() == 0 or is_crews_doing(comparison, line.finding.subject)
       }
+  }
+
+  // No gear is charged for while it could be behind a door that nobody could open.
+  claim if succeeds {
+    every part in [Part.fore_cabin, :aft_cabins, :saloon] {
+      if was.sheet.parts.get(part) is some(:skipped(:jammed | :no_access)) {
+        every line in shown.lines {
+          if line.finding.subject is :gear(_) { line.finding.amount() == 0 }
+        }
+      }
+    }
   }
 
   draft = @draft(shown.returned_on) else fail Refusal.in_port
