@@ -65,6 +65,9 @@ decided:
 - **Nothing is charged at the return for what couldn't be examined,** or held unless the base asks.
   Gear isn't missing while a locker that could hold it is shut. Bulky gear can't be in a drawer or
   the chart table.
+- **A handback can't be signed** while "Cabins and saloon" is counted and the fore cabin, the aft
+  cabins or the saloon is locked, jammed or couldn't be got at. Either answer can be changed. That
+  doesn't stop a departure or a later check.
 - **Gear is unfound** once it has been looked for where it was last seen, and hasn't turned up
   anywhere else. It isn't listed as aboard until it's found or restocked, however many charters go
   by. If a departure counts it by hand, that crew answers for it. Gear that was last seen in a locker

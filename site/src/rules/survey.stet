@@ -74,6 +74,21 @@ pub fn Survey.has_searched_for(self, gear: Gear) -> Bool {
   Locker.all.all(locker => @has_opened(locker) or not gear.fits_in(locker))
 }
 
+// The rooms that nobody could get into, though the gear in "Cabins and saloon" is given as counted.
+pub fn Survey.counted_but_shut(self) -> List<Part> {
+  claim every part: Part {
+    result.has(part)
+      == (@has_opened(:cabins)
+        and part is :fore_cabin | :saloon | :aft_cabins
+        and @parts.get(part) is some(:skipped(:jammed | :no_access)))
+  }
+
+  if not @has_opened(:cabins) { return [] }
+  [Part.fore_cabin, :saloon, :aft_cabins].filter(part => {
+    @parts.get(part) is some(:skipped(:jammed | :no_access))
+  })
+}
+
 // One thing to examine.
 pub type Spot = part(Part) | locker(Locker) | gauge
 

@@ -125,6 +125,7 @@ pub table Refusal | message: Str {
   in_port         | "She isn't on charter."
   unfinished      | "Every check needs an answer before anyone signs."
   miscounted      | "Every count has to be a whole number from 0 to 999 before anyone signs."
+  shut_cabin      | "“Cabins and saloon” can't be signed as counted while one of them couldn't be opened."
   unsigned        | "Both the checker and the skipper have to be named."
   unsigned_check  | "She can't be signed out until that later check is signed, or its answers are dropped."
   changed         | "The statement has just changed. Read it again before signing."
@@ -319,6 +320,7 @@ pub fn Yacht.sign_back(edit self, shown: Statement, signers: Signers) -> Size {
     == (was.draft(shown.returned_on) == shown
       and was.sheet.is_complete()
       and was.miscounts().is_empty()
+      and was.sheet.counted_but_shut().is_empty()
       and signers.are_named())
   claim if fails { identical(self, was) }
   claim if succeeds {
@@ -375,6 +377,7 @@ pub fn Yacht.sign_back(edit self, shown: Statement, signers: Signers) -> Size {
   draft = @draft(shown.returned_on) else fail Refusal.in_port
   if not @sheet.is_complete() { fail Refusal.unfinished }
   if not @miscounts().is_empty() { fail Refusal.miscounted }
+  if not @sheet.counted_but_shut().is_empty() { fail Refusal.shut_cabin }
   if not signers.are_named() { fail Refusal.unsigned }
   if draft != shown { fail Refusal.changed }
   position = @statements.size

@@ -9,17 +9,21 @@ import ../rules/yacht { Yacht }
 import ./correcting { CorrectDeposit }
 import ./holding { HoldButtons, HoldForm, Offers }
 import ./paper { Paper }
-import ./signing { Miscounted, SigningDialog, Unfinished }
+import ./signing { Miscounted, ShutCabins, SigningDialog, Unfinished }
 import ./split { Split }
 
 pub view Review(id: Str, yacht: Yacht, draft: Statement) {
   // What's signed is the statement as it was when the dialog opened.
   var shown: Statement? = none
   var holding: Hold? = none
+  live is_ready = yacht.sheet.is_complete()
+    and yacht.miscounts().is_empty()
+    and yacht.sheet.counted_but_shut().is_empty()
 
   <div class="stack">
     <Unfinished id={id} yacht={yacht}/>
     <Miscounted id={id} yacht={yacht}/>
+    <ShutCabins sheet={yacht.sheet}/>
     <Paper
       heading={yacht.heading_of(yacht.statements.size)}
       statement={draft}
@@ -39,11 +43,7 @@ pub view Review(id: Str, yacht: Yacht, draft: Statement) {
           on.input={fleet.fill_in(id, it => it.set_remarks(value))}
         ></textarea>
       </label>
-      <button
-        class="primary"
-        disabled={not yacht.sheet.is_complete() or not yacht.miscounts().is_empty()}
-        on.click={@shown = draft}
-      >
+      <button class="primary" disabled={not @is_ready} on.click={@shown = draft}>
         <Icon name={icons.pen_line}/>"Sign the handback"
       </button>
     </Paper>

@@ -2,8 +2,9 @@
 import ../fleet
 import ../rules/ink { Ink }
 import ../rules/log { Signers }
-import ../rules/survey { check_count }
+import ../rules/survey { Survey, check_count }
 import ../rules/yacht { Yacht }
+import ./answers { obstacle_in }
 import ./form_dialog { FormDialog }
 import ./pad { Pad }
 
@@ -35,6 +36,18 @@ pub view Miscounted(id: Str, yacht: Yacht) {
       </span>
       <a class="button small end" href="/yachts/{id}/check?step=lockers">"Go to the gear"</a>
     </div>
+  }
+}
+
+pub view ShutCabins(sheet: Survey) {
+  live reasons = sheet.counted_but_shut().filter_map(part => {
+    "{part.label}: {(try obstacle_in(sheet.parts.get(part))).label.lower_ascii()}."
+  })
+
+  if not @reasons.is_empty() {
+    <p class="alert danger unfinished shut-cabins">
+      "{@reasons.join(" ")} But “Cabins and saloon” is counted, and gear could be in there. Before signing, change that answer under Condition, or give “Cabins and saloon” as not examined under Gear."
+    </p>
   }
 }
 
