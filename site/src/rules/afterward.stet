@@ -289,7 +289,10 @@ pub fn Yacht.sign_check(edit self, today: time.Date, statement: Size, shown: Sur
   proof keeping_keeps_account(@log, was.statements, @statements)
   @log.push(Entry { day: today, event: :later_check(LaterCheck { statement, checker, found }) })
   @later_sheet.forget_what_was_seen(found)
-  recount_what_changed(edit @sheet, @terms.inventory, @log[..@log.size - 1], @log)
+
+  // Gear may have been moved or taken off since her return, and still be on the sheet as it was.
+  recount_what_changed(edit @sheet, @terms.inventory, @log)
+  recount_what_changed(edit @sheet, before.terms.inventory, @log)
   prove @returned_at() == was.returned_at()
   prove @returned_at() is some(at) and @log[at].statement() == statement
   prove later_checks(@log).last() is some(check)

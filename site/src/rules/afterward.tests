@@ -6,7 +6,7 @@ import ./helpers { day, signers }
 import ./holds { offers }
 import ./log { worst_on_record }
 import ./parts { Grade, Part }
-import ./refit { change_gear }
+import ./refit { add_gear, change_gear, remove_gear }
 import ./sample { sample_fleet }
 import ./usual_gear { UsualGear }
 
@@ -252,4 +252,22 @@ test "gear that turns up after it was charged for is pointed out, and its charge
   expect yacht.figures() == "40.70 0.00 2959.30" and yacht.aboard(:fenders) == 6
   expect yacht.statements[1].follow_ups[0].act is :check(visit)
     and visit.outcomes[0].seen == "6 of 6 found, which is more than when it was judged missing"
+}
+
+test "a half-done departure stops listing what a later check misses, however that gear was edited" {
+  var yacht = with_two_lockers_jammed()
+  yacht.fill_the_rest()
+  (id, kedge) = (id_of(:kedge), copy yacht.terms.inventory[id_of(:kedge)])
+  is_taken_off = each(false, true)
+  if is_taken_off {
+    remove_gear(edit yacht, id)
+  } else {
+    change_gear(edit yacht, march_1, id, Gear { ..kedge, home: :on_deck })
+  }
+
+  yacht.find_in(:anchor_locker, [(:kedge, 0), (:shore_line, 1)])
+  yacht.check()
+  if is_taken_off { add_gear(edit yacht, march_1, kedge) }
+  yacht.fill_the_rest()
+  expect yacht.sheet.count_aboard(id) == 0
 }

@@ -84,16 +84,11 @@ fn after_inspection(
   after
 }
 
-// A half-done departure check may have taken gear as the log listed it `before` a later check. A
-// count that's lower than either listing was made by hand, and stands.
-pub fn recount_what_changed(
-  edit sheet: Survey,
-  inventory: Map<GearId, Gear>,
-  before: [Entry],
-  after: [Entry],
-) {
+// A half-done departure check may have taken gear as it was listed before the later check that ends
+// `log`. A count that's lower than either listing was made by hand, and stands.
+pub fn recount_what_changed(edit sheet: Survey, inventory: Map<GearId, Gear>, log: [Entry]) {
   for id, gear in inventory {
-    (was, now) = (count_to_list(before, id, gear), count_to_list(after, id, gear))
+    (was, now) = (count_to_list(log[..log.size - 1], id, gear), count_to_list(log, id, gear))
     entered = Locker.all.sum(locker => sheet.entered_in(locker).get(id) else 0)
     if was != now and entered != now and entered >= min(was, now) {
       sheet.ask_for_recount(gear.home, id)
