@@ -65,6 +65,7 @@ test "neither a return nor a departure is signed while a count is empty" {
   tab.press("tab")
   expect tab.value(dinghy) == "" and tab.texts(role(:alert)) == [advice]
   expect tab.texts(css("[role=tab] .badge"))[1] == "6/7"
+  expect tab.texts(css(".tally p")) == ["A count is still to be put right."]
   tab.click("Review")
   expect tab.is_disabled(sign)
   expect tab.texts(css(".miscounted span"))

@@ -21,10 +21,10 @@ pub view LeftOpen(id: Str, yacht: Yacht) {
   <UnsignedCheck id={id} yacht={yacht}/>
   if not @unfound.is_empty() {
     <div class="alert warning unfound">
-      for at, line in unfound_lines(yacht.terms.inventory, @unfound) key at {
-        <strong>"{line}. "</strong>
-      }
-      "Such gear isn't listed as aboard. If you count it, this crew answers for it."
+      <span>
+        <strong>"{unfound_lines(yacht.terms.inventory, @unfound).join(". ")}."</strong>
+        " Such gear isn't listed as aboard. If you count it, this crew answers for it."
+      </span>
     </div>
   }
 }

@@ -16,6 +16,8 @@ pub view Tally(yacht: Yacht) {
       <p class="muted">
         "{@left.with_noun("locker", "lockers")} still to open. Gear is totalled across the whole yacht, so it only has to turn up somewhere."
       </p>
+    } else if not @is_done {
+      <p class="muted">"A count is still to be put right."</p>
     }
     if yacht.is_on_charter() {
       <AtReturn yacht={yacht} is_done={@is_done}/>

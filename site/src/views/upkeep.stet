@@ -67,7 +67,7 @@ pub view Upkeep(id: Str, yacht: Yacht) {
           </button>
           if @unfound.get(gear_id) is some(count) {
             <small class="muted">
-              "{not_found(count)}, and may be in a locker that stayed shut. A crew answers for what's counted at their departure."
+              "{not_found(count)}, and may be in a locker that stayed shut. But a crew answers for any that their departure counts."
             </small>
           }
         </div>
