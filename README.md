@@ -70,14 +70,14 @@ decided:
   doesn't stop a departure or a later check.
 - **Gear is unfound** once it has been looked for where it was last seen, and hasn't turned up
   anywhere else. It isn't listed as aboard until it's found or restocked, however many charters go
-  by. If a departure counts it by hand, that crew answers for it. Gear that was last seen in a locker
-  that stayed shut is listed as usual. Her departure and her log say what wasn't found, and it can be
-  restocked from her logbook.
+  by. If a departure counts it by hand, that crew answers for it. Gear that was last seen in a
+  locker that stayed shut is listed as usual. Her departure and her log say what wasn't found, and
+  it can be restocked from her logbook.
 - **A departure looks for gear** only if it opens the locker where that's kept. Where a piece could
   have come from a shut locker or be an unfound one, it's taken to have come from the locker.
-- **A count is kept as it's typed,** even if it's empty or isn't a whole number from 0 to 999. Nothing
-  can then be signed until it's put right, or its locker is given as not examined or left for another
-  visit. A hold shrinks only once a count is finished.
+- **A count is kept as it's typed,** even if it's empty or isn't a whole number from 0 to 999.
+  Nothing can then be signed until it's put right, or its locker is given as not examined or left
+  for another visit. A hold shrinks only once a count is finished.
 - **Moving through a list records nothing,** whether it's "Also found here" or a reason for not
   examining something. That takes a click, a tap or Enter on an item.
 - **Age** takes a price down evenly over the thing's life, to a fifth. It's counted in whole months,
@@ -177,14 +177,15 @@ nothing of a number that's too large for 64 bits, which the forms' limits rule o
   was found and has been restocked since. This doesn't cover fuel, gear that's added again as new,
   or a repair or a restock that's in the log and was never done.
 - Given the same signed inspections and later checks, a repair that was taken back changes no charge
-  and no hold's limit. That doesn't cover a grade that was lost, or a later check that was missed,
-  while the repair stood.
+  and no hold's limit. That doesn't cover a later check that was missed while the repair stood.
 
 **What's signed:**
 
 - A statement has that charter's skipper and departure day, its deposit as last corrected, and all
   of its corrections in order. It has one line for each thing that's chargeable, for just the amount
   above, and charges for nothing else. A charge is in dispute exactly when the skipper has objected.
+- No handback charges for gear while it gives the fore cabin, the aft cabins or the saloon as
+  locked, jammed or not to be got at. That doesn't cover a later check's claims.
 - A hold is accepted exactly when it's above zero and no more than the worst finding would cost.
   Nothing can be held for what the return has already decided, what wasn't checked at departure, or
   what's on record at its worst. A statement has just the holds that were asked for, each cut down
@@ -199,9 +200,13 @@ nothing of a number that's too large for 64 bits, which the forms' limits rule o
 
 - A signed statement's refund never falls. Its findings and words stay, a hold that has ended stays
   ended, and its list of follow-ups only grows.
-- A later check goes through exactly when it has a name, records something, and is still what was
-  shown. It's logged as it was shown. It records only what nobody has seen since she came back, and
-  no part that has been repaired. It's refused once the seventh day has passed or she has left.
+- A later check goes through exactly when it has a name, records something, has no mistyped count,
+  and is still what was shown. It's logged as it was shown. It records only what nobody has seen
+  since she came back, and no part that has been repaired. It's refused once the seventh day has
+  passed or she has left.
+- An answer that a later check doesn't record stays on its form, with its note. Logging a repair or
+  taking one back leaves that form as it is. She isn't signed out while it has an answer that could
+  still be signed.
 - Signing a handback keeps the prices and inspections that it was judged by, for a later check.
   Those prices don't change until the next handback.
 - A later check ends the hold on each thing that it decides, and leaves the others. It claims a loss
@@ -215,8 +220,11 @@ nothing of a number that's too large for 64 bits, which the forms' limits rule o
 
 - Signing her out logs the sheet that her crew is then judged by. Signing her back logs the sheet
   that was judged, keeps its statement and ends the charter. Each goes through exactly when it's her
-  next step, the sheet is complete, both signers are named, and the departure's sheet or the
-  return's statement is still the one that was shown.
+  next step, the sheet is complete with no mistyped count, both signers are named, and the
+  departure's sheet or the return's statement is still the one that was shown. A departure also
+  waits for an unsigned later check, and a handback for cabins that are counted while one is shut.
+- Typing a count puts that number on the sheet, and typing anything else marks it as mistyped.
+- No change puts her fuel above €10.00 a litre. A higher price that was already saved may stay.
 - A repair or a restock logs just the entry that was asked for. Objecting, holding, releasing,
   making remarks, settling and setting prices log nothing. A refusal changes nothing.
 - A repair is taken back exactly when it still counts, is the one that was shown, has no departure
@@ -243,6 +251,7 @@ nothing of a number that's too large for 64 bits, which the forms' limits rule o
 - That a later check is judged as its return would have been, even after repairs, edits and earlier
   visits. So it's only tested that it claims the right amount, and nothing for what was on record.
 - That a later check's counts are added up rightly for later crews, and which gear is in doubt.
+- Which text reads as a count, and that a mistyped one stays marked until it's put right.
 - That both signers are named, and which two names of gear count as the same. Accents count, so
   "Γάντζος" and "ΓΑΝΤΖΟΣ" are taken for different gear.
 
@@ -250,7 +259,8 @@ nothing of a number that's too large for 64 bits, which the forms' limits rule o
 
 - At each signing, that the departure's sheet, the return's statement or the later check is the one
   that was shown.
-- Whenever a yacht is made or her terms are set, that the next id for gear isn't in use.
+- Whenever a yacht is made or her terms are set, that the next id for gear isn't in use. When she's
+  made, also that her fuel is at most €10.00 a litre.
 - Whenever a yacht is read, from a backup or from storage: that her charter matches her last
   departure, that each return follows a departure and has its own statement, that any corrections
   lead to their deposit, that no line is repeated or has an impossible sum, and that the two
@@ -267,6 +277,11 @@ statement still adds up to its deposit.
 - Whole seasons. Drawn weeks of careless checks, losses, holds, later checks, repairs and taking
   them back, restocks, edits of the gear, and taking it off and adding it again, are compared with a
   plain model, to the cent, and with what was really lost.
+- Which gear is unfound, and so that a departure which is taken as listed never bills a crew for it.
+  One piece is followed through drawn charters, and the seasons' model says what each departure
+  lists.
+- That the page keeps a count at each key. Drawn text is typed into each form, which is then signed.
+- How a fuel price is read, and that a third decimal is refused.
 - That a repair which was taken back is left out of a part's history and a statement's words.
 - The figures that a statement gives as signed for, what it lists for a check or a release, and the
   amount in a warning.
@@ -275,9 +290,9 @@ statement still adds up to its deposit.
 - That a line which was short when it was taken off still counts as short some charters later, and
   finding the lines that an earlier release took off.
 - Which name a line gets, such as new or worsened, or wear or found elsewhere, and all of its words.
-- The counts that a locker starts with, the answers that a repair, a restock or added gear takes
-  back from a half-done check, and that the other counts are kept. A departure that's confirmed as
-  listed is judged by those counts.
+- The counts that a locker starts with, the answers that a repair, a restock, added gear or a later
+  check takes back from a half-done check, and that the other counts are kept. A departure that's
+  confirmed as listed is judged by those counts.
 - That a yacht reads back as she was saved, that earlier releases' yachts open with their amounts,
   and that edited backups are refused.
 - All that the page shows and does, including what it passes to the rules. Page tests read back its
@@ -291,9 +306,10 @@ later save wins.
 ## The code
 
 site/src/rules/ has plain types and functions, with no page in them. Read damage.stet, losses.stet
-and statement.stet first, and then holds.stet, decisions.stet and afterward.stet. integrity.stet has
-the checks on a saved yacht, so a change to it, or to a rule that it calls, has to go on accepting
-what's been saved. site/src/fleet.stet saves the yachts, and site/src/views/ has the screens.
+and statement.stet first, and then holds.stet, decisions.stet and afterward.stet. expected.stet and
+unfound.stet say what a checker is told to expect. integrity.stet has the checks on a saved yacht,
+so a change to it, or to a rule that it calls, has to go on accepting what's been saved.
+site/src/fleet.stet saves the yachts, and site/src/views/ has the screens.
 
 It uses Stet's look, data tables, dialogs, menus, tabs, toasts, icons and file button. A statement's
 lines, holds, corrections and follow-ups aren't a data table, since they're a document in a fixed
