@@ -280,7 +280,7 @@ statement still adds up to its deposit.
 - Which gear is unfound, and so that a departure which is taken as listed never bills a crew for it.
   One piece is followed through drawn charters, and the seasons' model says what each departure
   lists.
-- That the page keeps a count at each key. Drawn text is typed into each form, which is then signed.
+- That each form keeps a count at every key, whether or not its field is left.
 - How a fuel price is read, and that a third decimal is refused.
 - That a repair which was taken back is left out of a part's history and a statement's words.
 - The figures that a statement gives as signed for, what it lists for a check or a release, and the

@@ -115,3 +115,57 @@ test "settling a dispute changes its own statement alone, even while the next cr
   expect yacht.statements.map(it => "{it.settlement().charged} {it.settlement().held}")
     == ["0.00 504.00", "100.00 0.00"]
 }
+
+table Key | text: Str {
+  zero    | "0"
+  two     | "2"
+  nine    | "9"
+  letter  | "o"
+  comma   | ","
+}
+
+type Keys = List<Key> where it.size <= 4
+type Typings = List<Keys> where it.size >= 1
+type Form = departure | handback | later_check
+
+fn Yacht.sign(edit self, form: Form) {
+  today = day("2026-06-13")
+  match form {
+    :departure => @sign_out(today, copy @sheet, signers(), 2000)
+    :handback => _ = @sign_back(@shown(), signers())
+    :later_check => @sign_check(today, 0, @visit(0, today), "Nikos")
+  }
+}
+
+test "whatever is typed into a count, only the last is signed, and only if it's a count" (
+  form: Form,
+  typings: Typings,
+) {
+  var yacht = new_yacht()
+  if form != :departure { yacht.leave() }
+  yacht.inspect(:sound, 6)
+  if form == :later_check {
+    yacht.sheet.answer_locker(:on_deck, :skipped(:jammed))
+    yacht.sign(:handback)
+  }
+
+  var count = 0
+  for keys in typings {
+    text = keys.map(key => Text(key.text)).join("")
+    edit sheet = if form == :later_check { yacht.later_sheet } else { yacht.sheet }
+    sheet.type_count(Field { locker: :on_deck, id: fender_id }, text, sheet.entered_in(:on_deck))
+    count = text.to_int() else 1000
+  }
+
+  if count > 999 {
+    expect yacht.sign(form) fails _
+    return
+  }
+
+  yacht.sign(form)
+  expect match yacht.log[yacht.log.size - 1].event {
+    :inspection(signed) => signed.survey.count_aboard(fender_id) == count
+    :later_check(check) => check.found.count_aboard(fender_id) == count
+    else => false
+  }
+}

@@ -139,17 +139,6 @@ test "a hold doesn't shrink for a number that was only on the way to a count" {
 type Form = departure | handback | later_check
 type Ending = stay | leave | reload
 
-table Key | text: Str {
-  zero    | "0"
-  two     | "2"
-  nine    | "9"
-  letter  | "o"
-  comma   | ","
-}
-
-type Keys = List<Key> where it.size <= 4
-type Typings = List<Keys> where 1 <= it.size <= 2
-
 fn last_entry(tab: BrowserTab, id: Str) -> Entry {
   stored = tab.stored_file("yachts/{id}") else panic("she was saved")
   json.decode<Yacht>(stored.body).log.last() else panic("she has been out")
@@ -166,21 +155,13 @@ fn try_to_sign(tab: BrowserTab, form: Form) {
   tab.click("Sign")
 }
 
-test "what's signed is the count that was last typed, and if that's no count, nothing is" (
-  form: Form,
-  typings: Typings,
-  ending: Ending,
-) {
+test "what's signed is the count that was last typed, and if that's no count, nothing is" {
   set_time_limit(120s)
+  (form, ending, typed) = (each(Form.all), each(Ending.all), each("", "o", "1000", "02"))
   id = if form == :departure { "kalypso" } else { "meltemi" }
   tab = if form == :later_check { checking_anchor_locker() } else { with_lockers_as_listed(id) }
   before = last_entry(tab, id)
-  var typed = ""
-  for keys in typings {
-    typed = keys.map(key => Text(key.text)).join("")
-    tab.type(kedge, typed)
-  }
-
+  for text in ["9", typed] { tab.type(kedge, text) }
   if ending == :leave { tab.press("tab") } else if ending == :reload { tab.reload() }
   expect tab.value(kedge) == typed
   try_to_sign(tab, form)
