@@ -1,39 +1,21 @@
-// The ticket's cases for a later check, played through the sample yachts.
+// Later checks of the sample yachts, and the holds that they end.
 import json
-import ./expected { in_stock, lockers_as_expected, parts_as_expected, set_count, skip_locker }
+import ./expected { in_stock, set_count, skip_locker }
 import ./gear { Count, Gear, Locker }
-import ./helpers { day, signers }
+import ./helpers { day }
 import ./holds { offers }
 import ./log { worst_on_record }
 import ./parts { Grade, Part }
 import ./refit { add_gear, change_gear, remove_gear }
-import ./sample { sample_fleet }
+import ./sample { come_back, finish_sheet, id_of, leave, sample_fleet }
 import ./usual_gear { UsualGear }
 
 const march_1 = day("2027-03-01")
 
 fn meltemi() -> Yacht { sample_fleet(march_1)[1] }
 
-fn id_of(gear: UsualGear) -> GearId { Int(gear) + 1 }
-
-fn Yacht.fill_the_rest(edit self) {
-  parts_as_expected(edit self)
-  lockers_as_expected(edit self)
-  if @sheet.fuel is none { @sheet.fuel = :seen(8) }
-}
-
 fn Yacht.offered(self) -> List<Text> {
   offers(@comparison() else panic("she's in port")).map(it => "{it.title} {it.amount}")
-}
-
-fn Yacht.hand_back(edit self) {
-  @fill_the_rest()
-  _ = @sign_back(@draft(march_1) else panic("she's in port"), signers())
-}
-
-fn Yacht.hand_over(edit self) {
-  @fill_the_rest()
-  @sign_out(march_1, copy @sheet, signers(), 3000)
 }
 
 fn Yacht.find_in(edit self, locker: Locker, counts: [(UsualGear, Count)]) {
@@ -64,7 +46,7 @@ fn with_keel_held() -> Yacht {
   var yacht = meltemi()
   yacht.sheet.parts[:keel] = :skipped(:no_diver)
   yacht.hold(:part(:keel), 1000)
-  yacht.hand_back()
+  come_back(edit yacht, march_1)
   yacht
 }
 
@@ -105,14 +87,14 @@ test "gear is judged at that charter's prices, and the next crew doesn't pay for
   set_count(edit yacht, :on_deck, id_of(:fenders), 5)
   set_count(edit yacht, :on_deck, id_of(:dinghy), 0)
   skip_locker(edit yacht, :anchor_locker, :jammed)
-  yacht.fill_the_rest()
+  finish_sheet(edit yacht)
   expect yacht.offered()
     == ["Fenders 40.70", "Dinghy 891.00", "Kedge anchor 218.40", "Long shore line 88.80"]
   for offer in offers(yacht.comparison() else panic("she's out")) {
     yacht.hold(offer.subject, offer.amount)
   }
 
-  yacht.hand_back()
+  come_back(edit yacht, march_1)
   expect yacht.figures() == "0.00 1238.90 1761.10"
 
   // The hold would hide a rise in the price, so a fall is tried too.
@@ -123,9 +105,9 @@ test "gear is judged at that charter's prices, and the next crew doesn't pay for
   expect yacht.figures() == "0.00 891.00 2109.00"
   expect [yacht.aboard(:fenders), yacht.aboard(:dinghy)] == [6, 0]
   set_count(edit yacht, :on_deck, id_of(:dinghy), 1)
-  yacht.hand_over()
+  leave(edit yacht, march_1, "Jo")
   set_count(edit yacht, :on_deck, id_of(:dinghy), 0)
-  yacht.hand_back()
+  come_back(edit yacht, march_1)
   expect yacht.figures() == "0.00 0.00 3000.00"
   expect yacht.statements[1].settlement().disputed == 891
 }
@@ -138,7 +120,7 @@ fn with_two_lockers_jammed() -> Yacht {
   expect yacht.offered() == ["Fuel 409.50"]
   yacht.hold(:gear(id_of(:fenders)), 40.70)
   yacht.hold(:fuel, 300)
-  yacht.hand_back()
+  come_back(edit yacht, march_1)
   expect yacht.figures() == "0.00 340.70 2659.30"
   yacht
 }
@@ -170,12 +152,12 @@ test "gear is decided as soon as it has all turned up" {
 test "nothing is held or claimed for what the departure didn't check, though it goes on record" {
   var yacht = copy sample_fleet(march_1)[0]
   yacht.sheet.parts[:keel] = :skipped(:no_diver)
-  yacht.fill_the_rest()
+  finish_sheet(edit yacht)
   expect yacht.offered() == ["Rudder and propeller 2132.00"]
   expect yacht.hold(:part(:keel), 0.01) fails Refusal.over_limit
   yacht.hold(:part(:rudder), 2132)
   yacht.object(:part(:genoa), "It was already going.")
-  yacht.hand_back()
+  come_back(edit yacht, march_1)
   expect yacht.figures() == "286.25 2213.75 0.00"
     and yacht.statements[2].settlement().awaiting == 1938.75
   expect yacht.statements[2].freed_by(none) == 1938.75
@@ -195,16 +177,16 @@ test "the chance to check ends after the seventh day, at a departure, or with a 
   expect yacht.check(today: day("2027-03-09")) fails Denial.too_late
   match each("in time", "departure", "repair") {
     "departure" => {
-      expect yacht.hand_over() fails Refusal.unsigned_check
+      expect leave(edit yacht, march_1, "Jo") fails Refusal.unsigned_check
       yacht.later_sheet.forget(:part(:keel))
-      yacht.hand_over()
+      leave(edit yacht, march_1, "Jo")
       yacht.find(:keel, :light)
     }
     "repair" => yacht.repair(march_1, Repair { part: :keel, is_renewal: false, note: "" })
     else => {
       yacht.check(today: day("2027-03-08"))
       yacht.expire_holds(day("2027-03-09"))
-      yacht.hand_over()
+      leave(edit yacht, march_1, "Jo")
       expect yacht.figures() == "0.00 558.00 2442.00"
       return
     }
@@ -224,8 +206,7 @@ test "after a release by hand the check can still be made, and nothing is claime
 
 test "a departure after the seventh day isn't given as the cause of a release" {
   var yacht = with_keel_held()
-  yacht.fill_the_rest()
-  yacht.sign_out(day("2027-03-20"), copy yacht.sheet, signers(), 3000)
+  leave(edit yacht, day("2027-03-20"), "Jo")
   [follow_up] = yacht.statements[1].follow_ups else panic("there's one release")
   expect follow_up.day == day("2027-03-09") and follow_up.act is :release(it) and it.cause == :time
 }
@@ -246,7 +227,7 @@ test "gear that turns up after it was charged for is pointed out, and its charge
   var yacht = meltemi()
   set_count(edit yacht, :on_deck, id_of(:fenders), 5)
   skip_locker(edit yacht, :chart_table, :jammed)
-  yacht.hand_back()
+  come_back(edit yacht, march_1)
   yacht.find_in(:chart_table, [(:fenders, 1), (:binoculars, 1), (:radio, 1)])
   yacht.check()
   expect yacht.figures() == "40.70 0.00 2959.30" and yacht.aboard(:fenders) == 6
@@ -256,7 +237,7 @@ test "gear that turns up after it was charged for is pointed out, and its charge
 
 test "a half-done departure stops listing what a later check misses, however that gear was edited" {
   var yacht = with_two_lockers_jammed()
-  yacht.fill_the_rest()
+  finish_sheet(edit yacht)
   (id, kedge) = (id_of(:kedge), copy yacht.terms.inventory[id_of(:kedge)])
   is_taken_off = each(false, true)
   if is_taken_off {
@@ -268,6 +249,6 @@ test "a half-done departure stops listing what a later check misses, however tha
   yacht.find_in(:anchor_locker, [(:kedge, 0), (:shore_line, 1)])
   yacht.check()
   if is_taken_off { add_gear(edit yacht, march_1, kedge) }
-  yacht.fill_the_rest()
+  finish_sheet(edit yacht)
   expect yacht.sheet.count_aboard(id) == 0
 }

@@ -1,16 +1,17 @@
-import ./helpers { day, example_terms, fender_id, fenders, fenders_in, signers }
+import ./helpers { day, fender_id, fenders, fenders_in, new_yacht }
 import ./log { Repair }
 import ./refit { add_gear, change_gear }
+import ./sample { leave }
 import ./survey { Survey }
 
 fn gone_with(departure: Survey) -> Yacht {
-  var yacht = Yacht("Thalassa", "Oceanis 40", example_terms())
+  var yacht = new_yacht()
   yacht.sheet = departure
   yacht.sheet.skip_the_rest()
 
   // She can't leave with a count mistyped.
   for field in yacht.miscounts() { set_count(edit yacht, field.locker, field.id, 1) }
-  yacht.sign_out(day("2026-06-06"), copy yacht.sheet, signers(), 2000)
+  leave(edit yacht, day("2026-06-06"), "Jo")
   yacht
 }
 
@@ -19,7 +20,7 @@ fn fenders_expected(yacht: Yacht) -> List<Int> {
 }
 
 test "gear is expected where it was at departure, or else where it belongs" {
-  expect fenders_expected(Yacht("Thalassa", "Oceanis 40", example_terms())) == [6, 0]
+  expect fenders_expected(new_yacht()) == [6, 0]
   expect fenders_expected(gone_with(fenders_in([(:on_deck, 3), (:cabins, 2)]))) == [3, 2]
   expect fenders_expected(gone_with(fenders_in([(:cabins, 2)], shut: [:on_deck]))) == [4, 2]
 }
@@ -47,7 +48,7 @@ test "at a departure, the rest as listed adds only the gear that hasn't been fou
   finds: List<(Locker, Few)>,
   taken_back: List<Locker>,
 ) {
-  var yacht = Yacht("Thalassa", "Oceanis 40", example_terms())
+  var yacht = new_yacht()
   for (locker, count) in finds { set_count(edit yacht, locker, fender_id, count) }
   found = yacht.sheet.count_aboard(fender_id)
   is_home_counted = yacht.sheet.has_opened(:on_deck)
@@ -57,7 +58,7 @@ test "at a departure, the rest as listed adds only the gear that hasn't been fou
 }
 
 // There are two lockers and two lines of gear to begin with, so that the steps often overlap.
-type Place = on_deck | cabins
+type Place = Locker where it is :on_deck | :cabins
 type Listed = Int where 1 <= it <= 2
 
 type Step =
@@ -69,30 +70,28 @@ type Step =
   | add(Place)
   | change(Listed, home: Place, extra: Few)
 
-fn Place.locker(self) -> Locker { Locker.from_name(@name) else panic("each place is a locker") }
-
 test "a count that's been entered is shown until it's changed, or that gear is restocked there" (
   steps: List<Step>,
 ) {
   today = day("2026-06-06")
-  var yacht = Yacht("Thalassa", "Oceanis 40", example_terms())
+  var yacht = new_yacht()
   add_gear(edit yacht, today, Gear { ..fenders(), name: "Paddles" })
   var entered = Map<(Locker, GearId), Int>()
   for at, step in steps {
     logged = copy yacht.log.size
     match step {
       :enter(place, id, count) => {
-        set_count(edit yacht, place.locker(), id, count)
-        entered[(place.locker(), id)] = count
+        set_count(edit yacht, place, id, count)
+        entered[(place, id)] = count
       }
       :confirm_the_rest => lockers_as_expected(edit yacht)
-      :skip(place, reason) => skip_locker(edit yacht, place.locker(), reason)
+      :skip(place, reason) => skip_locker(edit yacht, place, reason)
       :repair => yacht.repair(today, Repair { part: :keel, is_renewal: false, note: "" })
       :restock(id) => yacht.restock(today, id, 1)
       :add(place) =>
-        add_gear(edit yacht, today, Gear { ..fenders(), name: "Spare {at}", home: place.locker() })
+        add_gear(edit yacht, today, Gear { ..fenders(), name: "Spare {at}", home: place })
       :change(id, home, extra) => {
-        gear = Gear { ..yacht.terms.inventory[id], home: home.locker(), quantity: 6 + extra }
+        gear = Gear { ..yacht.terms.inventory[id], home, quantity: 6 + extra }
         change_gear(edit yacht, today, id, gear)
       }
     }

@@ -1,11 +1,13 @@
-// Short ways to build surveys and logs, for the rules' tests.
+// Short ways to build surveys, logs and yachts, for the rules' tests. sample.stet has the steps
+// that sign a yacht out and back.
 import time
 import ./comparison { Comparison }
 import ./gear { Count, Gear, Locker, Quantity }
 import ./log { Entry, Inspection, Repair, Restock, Signers }
 import ./parts { Grade, Part }
-import ./survey { Survey }
+import ./survey { Eighths, Survey }
 import ./terms { Terms }
+import ./yacht { Yacht }
 
 pub fn day(text: Str) -> time.Date { time.Date.parse(text) else panic("that isn't a date") }
 
@@ -76,4 +78,20 @@ pub fn example_terms() -> Terms {
 pub fn compared(departure: Survey, back: Survey, earlier: List<Entry> = []) -> Comparison {
   log = earlier + [signed(departure)]
   Comparison { terms: example_terms(), log, left_on: day("2026-06-06"), departure, back }
+}
+
+pub fn new_yacht() -> Yacht { Yacht("Thalassa", "Oceanis 40", example_terms()) }
+
+// Fills in her sheet. Every locker is opened, and no part is examined but the keel.
+pub fn inspect(edit yacht: Yacht, keel: Grade = :sound, fenders: Count = 6, fuel: Eighths? = none) {
+  yacht.sheet = fenders_in([(:on_deck, fenders)])
+  yacht.sheet.parts[:keel] = :seen(keel)
+  yacht.sheet.fuel = fuel.map(eighths => :seen(eighths))
+  yacht.sheet.skip_the_rest()
+}
+
+// Signs a later check of her last return, as its form shows it today.
+pub fn sign_later_check(edit yacht: Yacht, today: time.Date) {
+  position = yacht.statements.size - 1
+  yacht.sign_check(today, position, yacht.visit(position, today), "Nikos")
 }

@@ -1,36 +1,24 @@
 // What becomes of a saved yacht that has been edited by hand.
 import json
-import ./helpers { day, example_terms, fenders_in, signers }
-import ./parts { Grade }
-import ./survey { Eighths }
+import ./helpers { day, fenders_in, inspect, new_yacht, sign_later_check }
+import ./sample { come_back, leave }
 import ./yacht { Yacht }
-
-fn inspect(edit yacht: Yacht, keel: Grade, fenders: Int, fuel: Eighths) {
-  yacht.sheet = fenders_in([(:on_deck, fenders)])
-  yacht.sheet.parts[:keel] = :seen(keel)
-  yacht.sheet.fuel = :seen(fuel)
-  yacht.sheet.skip_the_rest()
-}
-
-fn sign_back(edit yacht: Yacht, today: Str) {
-  _ = yacht.sign_back(yacht.draft(day(today)) else panic("she's in port"), signers())
-}
 
 // Her first crew is charged for a fender and fuel, and disputes the keel. The second makes the keel
 // worse, and the third is still out. Those two departures overlook the keel.
 fn saved() -> Text {
-  var yacht = Yacht("Thalassa", "Oceanis 40", example_terms())
-  inspect(edit yacht, :wear, 6, 7)
-  yacht.sign_out(day("2026-06-06"), copy yacht.sheet, signers(), 2000)
-  inspect(edit yacht, :light, 5, 3)
+  var yacht = new_yacht()
+  inspect(edit yacht, keel: :wear, fenders: 6, fuel: 7)
+  leave(edit yacht, day("2026-06-06"), "Jo")
+  inspect(edit yacht, keel: :light, fenders: 5, fuel: 3)
   yacht.object(:part(:keel), "We never touched bottom.")
-  sign_back(edit yacht, "2026-06-13")
-  inspect(edit yacht, :sound, 5, 8)
-  yacht.sign_out(day("2026-06-20"), copy yacht.sheet, signers(), 2000)
-  inspect(edit yacht, :moderate, 5, 8)
-  sign_back(edit yacht, "2026-06-27")
-  inspect(edit yacht, :sound, 5, 8)
-  yacht.sign_out(day("2026-07-04"), copy yacht.sheet, signers(), 2000)
+  come_back(edit yacht, day("2026-06-13"))
+  inspect(edit yacht, keel: :sound, fenders: 5, fuel: 8)
+  leave(edit yacht, day("2026-06-20"), "Jo")
+  inspect(edit yacht, keel: :moderate, fenders: 5, fuel: 8)
+  come_back(edit yacht, day("2026-06-27"))
+  inspect(edit yacht, keel: :sound, fenders: 5, fuel: 8)
+  leave(edit yacht, day("2026-07-04"), "Jo")
   json.encode(yacht)
 }
 
@@ -79,8 +67,8 @@ test "nor is a deposit that its corrections don't lead to" {
   yacht.correct_deposit(day("2026-07-05"), 300, "Typo", "Nikos")
   yacht.correct_deposit(day("2026-07-05"), 500, "Another typo", "Nikos")
   if each(false, true) {
-    inspect(edit yacht, :sound, 5, 8)
-    sign_back(edit yacht, "2026-07-11")
+    inspect(edit yacht, keel: :sound, fenders: 5, fuel: 8)
+    come_back(edit yacht, day("2026-07-11"))
   }
 
   text = json.encode(yacht)
@@ -96,9 +84,9 @@ test "nor is a hold or a claim that contradicts the rest" {
   yacht.sheet.skip_the_rest()
   yacht.hold(:part(:keel), 700)
   yacht.hold(:gear(1), 20)
-  sign_back(edit yacht, "2026-07-11")
+  come_back(edit yacht, day("2026-07-11"))
   yacht.later_sheet.parts[:keel] = :seen(:severe)
-  yacht.sign_check(day("2026-07-12"), 2, yacht.visit(2, day("2026-07-12")), "Nikos")
+  sign_later_check(edit yacht, day("2026-07-12"))
   text = json.encode(yacht)
   expect json.try_decode<Yacht>(text) == yacht
   (from, to) = each(
@@ -134,8 +122,8 @@ test "whichever figure is changed, she's either refused or can still be judged a
     edited = "{text[..at]}{figure}{text[text.bytes.skip(at, digits)..]}"
     var yacht = json.try_decode<Yacht>(edited) else continue
     read_count += 1
-    inspect(edit yacht, :severe, 0, 0)
-    sign_back(edit yacht, "2026-07-11")
+    inspect(edit yacht, keel: :severe, fenders: 0, fuel: 0)
+    come_back(edit yacht, day("2026-07-11"))
     for statement in yacht.statements {
       split = statement.settlement()
       expect split.charged + split.held + split.refund == statement.deposit

@@ -1,7 +1,6 @@
 import ./expected { in_stock, lockers_as_expected, set_count }
 import ./helpers { day, example_terms, fenders }
-import ./log { Signers }
-import ./sample { sample_fleet }
+import ./sample { come_back, sample_fleet }
 
 const today = day("2026-06-13")
 
@@ -62,8 +61,7 @@ test "a yacht that was saved with one name twice can still be refitted, and put 
 fn short_of_a_fender() -> Yacht {
   var thalassa = copy sample_fleet(today)[0]
   thalassa.sheet.skip_the_rest()
-  draft = thalassa.draft(today) else panic("she's on charter")
-  _ = thalassa.sign_back(draft, Signers { checker: "Eleni", skipper: draft.skipper })
+  come_back(edit thalassa, today)
   thalassa
 }
 

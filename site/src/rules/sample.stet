@@ -1,10 +1,12 @@
-// Three yachts for a first visit. Their weeks are played through the real rules.
+// Three yachts for a first visit. Their weeks are played through the real rules, by steps that the
+// rules' tests use too.
 import time
 import ./expected { lockers_as_expected, parts_as_expected, set_count }
-import ./gear { Count, Locker }
+import ./gear { Count, GearId, Locker }
 import ./log { Repair, Signers }
 import ./money { Price }
 import ./parts { Grade, Part }
+import ./statement { Statement }
 import ./terms { Litres, Terms }
 import ./usual_gear { UsualGear, add_usual_gear }
 import ./yacht { Yacht }
@@ -110,24 +112,30 @@ fn grade(edit yacht: Yacht, part: Part, found: Grade, note: Str = "") {
   yacht.sheet.notes[part] = note
 }
 
-// The usual gear is added first, so its ids count up from 1.
 fn count(edit yacht: Yacht, locker: Locker, gear: UsualGear, found: Count) {
-  set_count(edit yacht, locker, Int(gear) + 1, found)
+  set_count(edit yacht, locker, id_of(gear), found)
 }
 
-fn finish_sheet(edit yacht: Yacht) {
+// The usual gear is added first, so its ids count up from 1.
+pub fn id_of(gear: UsualGear) -> GearId { Int(gear) + 1 }
+
+// Whatever has no answer yet is as before, or as listed, with a full tank.
+pub fn finish_sheet(edit yacht: Yacht) {
   parts_as_expected(edit yacht)
   lockers_as_expected(edit yacht)
   if yacht.sheet.fuel is none { yacht.sheet.fuel = :seen(8) }
 }
 
-fn leave(edit yacht: Yacht, day: time.Date, skipper: Str) {
+// Finishes her sheet, and signs her out on her usual deposit.
+pub fn leave(edit yacht: Yacht, day: time.Date, skipper: Str) {
   finish_sheet(edit yacht)
   yacht.sign_out(day, copy yacht.sheet, Signers { checker, skipper }, copy yacht.terms.deposit)
 }
 
-fn come_back(edit yacht: Yacht, day: time.Date) {
+// Finishes her sheet, and signs her back.
+pub fn come_back(edit yacht: Yacht, day: time.Date) -> ignorable Statement {
   finish_sheet(edit yacht)
-  draft = yacht.draft(day) else panic("she has just left")
-  _ = yacht.sign_back(draft, Signers { checker, skipper: draft.skipper })
+  draft = yacht.draft(day) else panic("she's in port")
+  position = yacht.sign_back(draft, Signers { checker, skipper: draft.skipper })
+  yacht.statements[position]
 }

@@ -5,17 +5,23 @@ import time
 import ./expected { expected_contents }
 import ./finding { Subject }
 import ./gear { Gear, GearId, Locker }
-import ./helpers { day, example_terms, fender_id, fenders, fenders_in, signers }
+import ./helpers { day, fender_id, fenders, fenders_in, new_yacht }
 import ./log { Repair }
 import ./money { Euros }
 import ./parts { Grade }
 import ./refit { add_gear, change_gear, remove_gear }
+import ./sample { come_back, leave }
 import ./statement { Statement }
 import ./survey { Eighths, Survey }
 import ./yacht { Refusal, Yacht }
 
 // There's one part, one line of gear and three lockers, so that the weeks often overlap.
-type Place = on_deck | cabins | chart_table
+table Place   | locker: Locker {
+  on_deck     | :on_deck
+  cabins      | :cabins
+  chart_table | :chart_table
+}
+
 type Few = Int where 0 <= it <= 3
 type Number = Int where 3 <= it <= 9
 
@@ -59,8 +65,6 @@ type Weeks = List<Week> where it.size <= 8
 
 const deposit_cents = 200_000
 
-fn Place.locker(self) -> Locker { Locker.from_name(@name) else panic("each place is a locker") }
-
 // How much of its price each grade costs.
 fn percent(grade: Grade) -> Int { [0, 0, 15, 40, 100][Int(grade)] }
 
@@ -91,7 +95,7 @@ data Logged { at: Size, repair: Repair }
 data Unrepaired { keel: Grade, on_record: Int, billed: Int, fitted: Int, is_open: Bool }
 
 data Season {
-  yacht: Yacht = Yacht("Thalassa", "Oceanis 40", example_terms()),
+  yacht: Yacht = new_yacht(),
   gear: Gear = fenders(),
   id: GearId = fender_id,
   month: Int = 0,
@@ -144,11 +148,11 @@ fn Season.inspect(edit self, check: Check) -> List<Int> {
 
   for locker in Locker.all { sheet.lockers[locker] = :seen(Map()) }
   for place in Place.all {
-    sheet.lockers[place.locker()] = :seen(Map.of([counts[Int(place)]], it => (@id, it)))
+    sheet.lockers[place.locker] = :seen(Map.of([counts[Int(place)]], it => (@id, it)))
   }
 
   if check.shut is some(place) {
-    sheet.lockers[place.locker()] = :skipped(:jammed)
+    sheet.lockers[place.locker] = :skipped(:jammed)
     counts[Int(place)] = 0
   }
 
@@ -279,7 +283,7 @@ fn Season.visit(edit self, visit: Visit, position: Size) {
   }
 
   if visit.opens and was.shut is some(place) {
-    sheet.lockers[place.locker()] = :seen(Map.of([was.shut_in], it => (was.id, it)))
+    sheet.lockers[place.locker] = :seen(Map.of([was.shut_in], it => (was.id, it)))
     @decide(1, was.found + was.shut_in)
     (@open.shut, @open.is_in_doubt) = (none, false)
     aboard = was.found + was.shut_in + was.restocked
@@ -323,16 +327,11 @@ fn Season.subjects(self) -> List<Subject> { [:part(:keel), :gear(@id), :fuel] }
 // A grade that was entered while a repair stood keeps her in port once that's been taken back.
 fn Season.leave(edit self) {
   if @has_unsigned_grade and @open.has_keel {
-    expect @yacht.sign_out(
-      @today(),
-      copy @yacht.sheet,
-      signers(),
-      2000,
-    ) fails Refusal.unsigned_check
+    expect leave(edit @yacht, @today(), "Jo") fails Refusal.unsigned_check
     @yacht.later_sheet.forget(:part(:keel))
   }
 
-  @yacht.sign_out(@today(), copy @yacht.sheet, signers(), 2000)
+  leave(edit @yacht, @today(), "Jo")
   @closed.append(replace(edit @repairs, []))
   @has_unsigned_grade = false
 }
@@ -351,10 +350,9 @@ fn Season.charter(edit self, week: Week) -> (Statement, List<Int>) {
   @hold(week.later.quarters)
   @month += 1
   if week.objects { @yacht.object(:part(:keel), "We never touched bottom.") }
-  position = @yacht.sign_back(@yacht.draft(@today()) else panic("she's out"), signers())
+  statement = come_back(edit @yacht, @today())
   @put_on_record(week.back, found.sum())
   @look(found, place => week.back.shut != place)
-  statement = copy @yacht.statements[position]
   @keel_billed += new_price_on(statement, :part(:keel)) / 4000
   @fenders_billed += new_price_on(statement, :gear(@id)) / 5000
   (statement, due)
@@ -421,7 +419,7 @@ fn Season.charter_without_fenders(edit self) {
   @leave()
   @open = Open { claims: @open.claims }
   @yacht.sheet = sheet
-  _ = @yacht.sign_back(@yacht.draft(@today()) else panic("she's out"), signers())
+  come_back(edit @yacht, @today())
 }
 
 fn Season.mend(edit self, repair: Repair) {
@@ -471,7 +469,7 @@ fn Season.work(edit self, job: Job) {
       @put_aboard(count)
     }
     :restow(home, is_bulky) => {
-      @gear = Gear { ..@gear, home: home.locker(), is_bulky }
+      @gear = Gear { ..@gear, home: home.locker, is_bulky }
       change_gear(edit @yacht, @today(), @id, @gear)
       aboard = @stowed.sum()
       @stowed = Place.all.map(place => if place == home { aboard } else { 0 })

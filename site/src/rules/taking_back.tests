@@ -1,9 +1,9 @@
-// The ticket's cases for taking a repair back, played through the sample yachts.
+// Repairs of the sample yachts that are taken back.
 import json
-import ./expected { expected_grade, lockers_as_expected, parts_as_expected }
-import ./helpers { day, signers }
+import ./expected { expected_grade }
+import ./helpers { day, sign_later_check }
 import ./parts { Grade }
-import ./sample { sample_fleet }
+import ./sample { come_back, finish_sheet, leave, sample_fleet }
 
 const saturday = day("2027-03-01")
 const patch = Repair { part: :port_quarter, is_renewal: false, note: "" }
@@ -23,29 +23,16 @@ fn Yacht.undo(edit self, at: Size, shown: Repair, today: time.Date = saturday) {
   expect json.decode<Yacht>(json.encode(self)) == self
 }
 
-fn Yacht.answer_the_rest(edit self) {
-  parts_as_expected(edit self)
-  lockers_as_expected(edit self)
-  @sheet.fuel = :seen(8)
-}
-
 // This departure sees nothing wrong with her port quarter.
 fn Yacht.send_out(edit self) {
   @sheet.parts[:port_quarter] = :seen(:sound)
-  @answer_the_rest()
-  @sign_out(saturday, copy @sheet, signers(), 2000)
-}
-
-fn Yacht.take_in(edit self) -> Statement {
-  @answer_the_rest()
-  position = @sign_back(@draft(saturday) else panic("she's in port"), signers())
-  @statements[position]
+  leave(edit self, saturday, "Jo")
 }
 
 fn Yacht.week_ending(edit self, port_quarter: Grade) -> Statement {
   @send_out()
   @sheet.parts[:port_quarter] = :seen(port_quarter)
-  @take_in()
+  come_back(edit self, saturday)
 }
 
 test "the next crew's statement is the one that they'd have had with no repair logged" {
@@ -105,7 +92,7 @@ test "it takes a reason and a name, and ends with her next departure" {
   expect yacht == was
   yacht.send_out()
   expect yacht.undo(at, patch) fails Refusal.repair_stands
-  _ = yacht.take_in()
+  come_back(edit yacht, saturday)
   expect yacht.undo(at, patch) fails Refusal.repair_stands
 }
 
@@ -125,7 +112,7 @@ test "a yacht that has never been out can have a repair taken back" {
 test "a half-done departure check loses that part's answer and note, and no other" {
   var yacht = kalypso()
   at = yacht.log_repair(patch)
-  yacht.answer_the_rest()
+  finish_sheet(edit yacht)
   (yacht.sheet.notes[:port_quarter], yacht.sheet.notes[:keel]) = ("Like new", "Weedy")
   yacht.undo(at, patch)
   expect yacht.sheet.checks_done() == 26 and not yacht.sheet.parts.has(:port_quarter)
@@ -136,7 +123,7 @@ fn back_with_no_diver(hold: Amount) -> Yacht {
   var yacht = sample_fleet(saturday)[1]
   yacht.sheet.parts[:keel] = :skipped(:no_diver)
   if hold > 0 { yacht.hold(:part(:keel), hold) }
-  _ = yacht.take_in()
+  come_back(edit yacht, saturday)
   yacht
 }
 
@@ -148,7 +135,7 @@ test "a later check can be made again, but a hold that was released stays releas
   yacht.undo(at, keel_patch)
   expect yacht.left_to_check(1, saturday) == [:part(:keel)] and yacht.statements == statements
   yacht.later_sheet.parts[:keel] = :seen(:light)
-  yacht.sign_check(saturday, 1, yacht.visit(1, saturday), "Nikos")
+  sign_later_check(edit yacht, saturday)
   expect expected_grade(yacht, :keel) == :light
   expect yacht.statements[1].settlement().refund == 3000
 }

@@ -2,12 +2,15 @@
 import time
 import ./expected { expected_later, lockers_as_expected, set_count, skip_locker }
 import ./gear { Gear, Locker }
-import ./helpers { day, example_terms, fenders, signers }
+import ./helpers { day, example_terms, fenders, sign_later_check }
 import ./refit { add_gear, change_gear, remove_gear }
+import ./sample { come_back, leave }
 import ./yacht { Yacht }
 
 // It's kept on deck.
-type Place = on_deck | anchor_locker | cabins
+const places: List<Locker> = [:on_deck, :anchor_locker, :cabins]
+
+type Place = Locker where places.has(it)
 type Places = List<Place> where it.size <= 3
 
 // A checker takes the lockers as listed, or counts by hand what lies in one of them, or in none.
@@ -35,8 +38,6 @@ const id = 1
 
 fn dinghy() -> Gear { Gear { ..fenders(), name: "Dinghy", quantity: 1 } }
 
-fn Place.locker(self) -> Locker { Locker.from_name(@name) else panic("each place is a locker") }
-
 data Model {
   yacht: Yacht,
   today: time.Date = day("2026-06-06"),
@@ -62,12 +63,12 @@ fn Model.note(edit self, lies_in: Place?, shut: [Place]) {
 fn Model.inspect(edit self, check: Check, listed_in: Place?) -> Place? {
   lies_in = if check.look is :by_hand(place) { place } else { listed_in }
   if check.look is :by_hand(_) {
-    for place in Place.all {
-      set_count(edit @yacht, place.locker(), id, if lies_in == place { 1 } else { 0 })
+    for place in places {
+      set_count(edit @yacht, place, id, if lies_in == place { 1 } else { 0 })
     }
   }
 
-  for place in check.shut { skip_locker(edit @yacht, place.locker(), :jammed) }
+  for place in check.shut { skip_locker(edit @yacht, place, :jammed) }
   lockers_as_expected(edit @yacht)
   @yacht.sheet.skip_the_rest()
   is_seen = lies_in is some(place) and not check.shut.has(place)
@@ -76,14 +77,13 @@ fn Model.inspect(edit self, check: Check, listed_in: Place?) -> Place? {
 }
 
 fn Model.visit(edit self, place: Place, look: Look, lies_in: Place?) {
-  position = @yacht.statements.size - 1
-  var contents = expected_later(@yacht.last_return() else panic("she's back"), place.locker())
+  var contents = expected_later(@yacht.last_return() else panic("she's back"), place)
   if look is :by_hand(_) {
     contents[id] = if lies_in == place { 1 } else { 0 }
   }
 
-  @yacht.later_sheet.lockers[place.locker()] = :seen(contents)
-  @yacht.sign_check(@today, position, @yacht.visit(position, @today), "Nikos")
+  @yacht.later_sheet.lockers[place] = :seen(contents)
+  sign_later_check(edit @yacht, @today)
 }
 
 fn Model.work(edit self, job: Job) {
@@ -105,7 +105,7 @@ fn Model.work(edit self, job: Job) {
 fn Model.play(edit self, week: Week) {
   (departure, back) = (week.departure, week.back)
   left_in = @inspect(departure, if @is_listed() { :on_deck } else { none })
-  @yacht.sign_out(@today, copy @yacht.sheet, signers(), 2000)
+  leave(edit @yacht, @today, "Jo")
   is_taken = left_in is some(place) and not departure.shut.has(place)
   is_home_shut = departure.shut.has(:on_deck)
   if is_taken or not is_home_shut { @note(left_in, departure.shut) }
@@ -113,10 +113,9 @@ fn Model.play(edit self, week: Week) {
   is_presumed_home = is_home_shut and @is_listed()
   lies_in =
     @inspect(back, if is_taken { left_in } else if is_presumed_home { :on_deck } else { none })
-  statement = @yacht.draft(@today) else panic("she's out")
+  statement = come_back(edit @yacht, @today)
   is_lost = is_taken and not @is_short and lies_in is none and back.shut.is_empty()
   expect statement.settlement().charged == if is_lost { 30 } else { 0 }
-  _ = @yacht.sign_back(statement, signers())
   @note(lies_in, back.shut)
 
   if week.is_listed_early { lockers_as_expected(edit @yacht) }

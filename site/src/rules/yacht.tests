@@ -1,57 +1,51 @@
-import ./helpers { day, example_terms, fender_id, fenders_in, signers }
+import ./helpers { day, example_terms, fender_id, inspect, new_yacht, sign_later_check, signers }
 import ./parts { Grade }
+import ./sample { come_back, leave }
 
 const keel_repair = Repair { part: :keel, is_renewal: false, note: "" }
+const left_on = day("2026-06-06")
+const back_on = day("2026-06-13")
 
-fn Yacht.inspect(edit self, keel: Grade, fenders: Int) {
-  @sheet = fenders_in([(:on_deck, fenders)])
-  @sheet.parts[:keel] = :seen(keel)
-  @sheet.skip_the_rest()
+fn Yacht.shown(self) -> Statement { @draft(back_on) else panic("she's in port") }
+
+// She leaves with a sound keel and six fenders.
+fn Yacht.leave_in_order(edit self) {
+  inspect(edit self)
+  leave(edit self, left_on, "Jo")
 }
 
-fn Yacht.leave(edit self, keel: Grade = :sound, fenders: Int = 6) {
-  @inspect(keel, fenders)
-  @sign_out(day("2026-06-06"), copy @sheet, signers(), 2000)
+fn Yacht.refund_with(edit self, keel: Grade, fenders: Int = 6) -> Amount {
+  inspect(edit self, keel: keel, fenders: fenders)
+  come_back(edit self, back_on).settlement().refund
 }
-
-fn Yacht.shown(self) -> Statement { @draft(day("2026-06-13")) else panic("she's in port") }
-
-// Returns the refund.
-fn Yacht.come_back(edit self, keel: Grade = :sound, fenders: Int = 6) -> Amount {
-  @inspect(keel, fenders)
-  position = @sign_back(@shown(), signers())
-  @statements[position].settlement().refund
-}
-
-fn new_yacht() -> Yacht { Yacht("Thalassa", "Oceanis 40", example_terms()) }
 
 test "only one crew pays for the same damage, until it's been put right" {
   var yacht = new_yacht()
-  yacht.leave()
-  expect yacht.come_back(keel: :light, fenders: 5) == 1466
+  yacht.leave_in_order()
+  expect yacht.refund_with(:light, fenders: 5) == 1466
 
   // The next departure overlooks both.
-  yacht.leave()
-  expect yacht.come_back(keel: :light, fenders: 5) == 2000
-  yacht.repair(day("2026-06-06"), keel_repair)
-  yacht.restock(day("2026-06-06"), fender_id, 1)
-  yacht.leave()
-  expect yacht.come_back(keel: :light, fenders: 5) == 1466
+  yacht.leave_in_order()
+  expect yacht.refund_with(:light, fenders: 5) == 2000
+  yacht.repair(left_on, keel_repair)
+  yacht.restock(left_on, fender_id, 1)
+  yacht.leave_in_order()
+  expect yacht.refund_with(:light, fenders: 5) == 1466
 }
 
 test "nothing is signed half done, without names, or twice" {
   var yacht = new_yacht()
-  expect yacht.sign_out(day("2026-06-06"), Survey {}, signers(), 2000) fails Refusal.unfinished
-  yacht.inspect(:sound, 6)
+  expect yacht.sign_out(left_on, Survey {}, signers(), 2000) fails Refusal.unfinished
+  inspect(edit yacht)
   expect yacht.sign_out(
-    day("2026-06-06"),
+    left_on,
     copy yacht.sheet,
     Signers { checker: "Eleni", skipper: " " },
     2000,
   ) fails Refusal.unsigned
-  yacht.leave()
+  yacht.leave_in_order()
   expect yacht.sign_back(yacht.shown(), signers()) fails Refusal.unfinished
-  expect yacht.leave() fails Refusal.on_charter
+  expect yacht.leave_in_order() fails Refusal.on_charter
   shown = yacht.shown()
   expect yacht.sign_back(shown, Signers { checker: "", skipper: "Jo" }) fails Refusal.unsigned
   _ = yacht.sign_back(shown, signers())
@@ -60,16 +54,16 @@ test "nothing is signed half done, without names, or twice" {
 
 test "a statement that has changed since it was shown isn't signed" {
   var yacht = new_yacht()
-  yacht.leave()
-  yacht.inspect(:sound, 6)
+  yacht.leave_in_order()
+  inspect(edit yacht)
   shown = yacht.shown()
-  yacht.inspect(:light, 6)
+  inspect(edit yacht, keel: :light)
   expect yacht.sign_back(shown, signers()) fails Refusal.changed
 }
 
 test "the log and the prices can't be changed while she's away" {
   var yacht = new_yacht()
-  yacht.leave()
+  yacht.leave_in_order()
   expect yacht.repair(day("2026-06-08"), keel_repair) fails Refusal.on_charter
   expect yacht.restock(day("2026-06-08"), fender_id, 1) fails Refusal.on_charter
   expect yacht.set_terms(example_terms()) fails Refusal.on_charter
@@ -83,32 +77,32 @@ test "her fuel can't be priced above €10 a litre" {
 
 test "a repair or a restock takes back what a half-done departure check said about it" {
   var yacht = new_yacht()
-  yacht.inspect(:severe, 4)
-  yacht.repair(day("2026-06-06"), keel_repair)
-  yacht.restock(day("2026-06-06"), fender_id, 2)
+  inspect(edit yacht, keel: :severe, fenders: 4)
+  yacht.repair(left_on, keel_repair)
+  yacht.restock(left_on, fender_id, 2)
   expect not yacht.sheet.parts.has(:keel) and not yacht.sheet.lockers.has(:on_deck)
   expect yacht.sheet.checks_done() == 25
 }
 
 test "a yacht is saved and read back whole, with a dispute open" {
   var yacht = new_yacht()
-  yacht.leave()
+  yacht.leave_in_order()
   yacht.object(:part(:keel), "We never touched bottom.")
-  _ = yacht.come_back(keel: :light)
+  _ = yacht.refund_with(:light)
   expect yacht.statements[0].settlement().held == 504
-  yacht.leave()
+  yacht.leave_in_order()
   expect json.decode<Yacht>(json.encode(yacht)) == yacht
 }
 
 test "settling a dispute changes its own statement alone, even while the next crew is out" {
   var yacht = new_yacht()
   for keel in [Grade.light, :moderate] {
-    yacht.leave()
+    yacht.leave_in_order()
     yacht.object(:part(:keel), "We never touched bottom.")
-    _ = yacht.come_back(keel: keel)
+    _ = yacht.refund_with(keel)
   }
 
-  yacht.leave()
+  yacht.leave_in_order()
   line = yacht.statements[1].lines.find_where(it => it.is_disputed()) else panic("they objected")
   expect yacht.agree(2, line, 100) fails BadAgreement.not_in_dispute
   yacht.agree(1, line, 100)
@@ -129,11 +123,10 @@ type Typings = List<Keys> where it.size >= 1
 type Form = departure | handback | later_check
 
 fn Yacht.sign(edit self, form: Form) {
-  today = day("2026-06-13")
   match form {
-    :departure => @sign_out(today, copy @sheet, signers(), 2000)
-    :handback => _ = @sign_back(@shown(), signers())
-    :later_check => @sign_check(today, 0, @visit(0, today), "Nikos")
+    :departure => leave(edit self, back_on, "Jo")
+    :handback => come_back(edit self, back_on)
+    :later_check => sign_later_check(edit self, back_on)
   }
 }
 
@@ -142,8 +135,8 @@ test "whatever is typed into a count, only the last is signed, and only if it's 
   typings: Typings,
 ) {
   var yacht = new_yacht()
-  if form != :departure { yacht.leave() }
-  yacht.inspect(:sound, 6)
+  if form != :departure { yacht.leave_in_order() }
+  inspect(edit yacht)
   if form == :later_check {
     yacht.sheet.answer_locker(:on_deck, :skipped(:jammed))
     yacht.sign(:handback)
