@@ -1,11 +1,10 @@
 import test_tabs { BrowserTab, css, open_tab, role }
 import ./helpers {
-  figures, finish_check, hold, jam, sign_check, sign_handback, sign_out, skip_part,
+  figures, finish_check, hold, jam, sign_check, sign_handback, sign_out, skip_part, toms_review,
 }
 
 with test_tabs
 
-const review = "/yachts/meltemi/check?step=signing"
 const lifejackets = "Lifejackets, Cabins and saloon"
 
 // This ends at the review.
@@ -24,7 +23,7 @@ test "the cabins can't be signed as counted while one is locked, and a later che
     "Fore cabin: locked or jammed. But “Cabins and saloon” is counted, and gear could be in there. Before signing, change that answer under Condition, or give “Cabins and saloon” as not examined under Gear.",
   ]
   jam(tab, "meltemi", "Cabins and saloon")
-  tab.visit(review)
+  tab.visit(toms_review)
   expect tab.count(css(".shut-cabins")) == 0
   hold(tab, "Lifejackets")
   sign_handback(tab)
@@ -44,7 +43,7 @@ test "they can once that cabin is graded, or there was only no time for it" {
     for step in ["Condition 19/19", "Fore cabin", "Sound"] { tab.click(step) }
   }
 
-  tab.visit(review)
+  tab.visit(toms_review)
   sign_handback(tab)
   expect figures(tab) == ["€130.50", "€0.00", "€2,869.50"]
 }

@@ -3,7 +3,8 @@ import test_tabs { BrowserTab, css, open_tab, role }
 import ../rules/log { Entry }
 import ../rules/yacht { Yacht }
 import ./helpers {
-  choose, count_on_deck, figures, finish_check, hold, jam, sign_check, sign_handback,
+  choose, count_on_deck, figures, finish_check, hold, jam, sign_check, sign_departure,
+  sign_handback, take_off, toms_statement,
 }
 
 with test_tabs
@@ -39,7 +40,7 @@ test "a later check isn't signed on a count that's been rubbed out or mistyped" 
     expect tab.is_visible("Sign the check") and tab.value(kedge) == typed
     expect tab.texts(role(:alert))
       == [advice, "Every count has to be a whole number from 0 to 999 before you sign."]
-    expect figures(open_tab("/yachts/meltemi/statements/2")) == ["€0.00", "€218.40", "€2,781.60"]
+    expect figures(open_tab(toms_statement)) == ["€0.00", "€218.40", "€2,781.60"]
   }
 
   tab.type(kedge, "0")
@@ -109,8 +110,7 @@ test "it doesn't matter in a locker that isn't examined, and is still empty if t
 test "nor for gear that's then taken off the inventory" {
   tab = with_lockers_as_listed("kalypso")
   tab.type(dinghy, "")
-  tab.visit("/yachts/kalypso?section=inventory")
-  for step in ["Edit Dinghy", "Take it off the inventory", "Remove"] { tab.click(step) }
+  take_off(tab, "kalypso", "Dinghy")
   tab.visit("/yachts/kalypso/check?step=signing")
   expect not tab.is_disabled("Sign her out")
 }
@@ -149,10 +149,7 @@ fn try_to_sign(tab: BrowserTab, form: Form) {
   tab.click("Review")
   button = if form == :departure { "Sign her out" } else { "Sign the handback" }
   if tab.is_disabled(button) { return }
-  tab.click(button)
-  if form == :departure { tab.type("Skipper's name", "Sam Reyes") }
-  tab.type("Checker's name", "Eleni")
-  tab.click("Sign")
+  if form == :departure { sign_departure(tab) } else { sign_handback(tab) }
 }
 
 test "what's signed is the count that was last typed, and if that's no count, nothing is" {

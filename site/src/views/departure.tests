@@ -1,5 +1,8 @@
 import test_tabs { BrowserTab, css, open_tab, role, wait }
-import ./helpers { choose, finish_check, sign_handback, skip_part }
+import ./helpers {
+  choose, finish_check, sign_back, sign_departure, skip_gauge, skip_part, start_signing_out,
+  toms_later_check,
+}
 
 with test_tabs
 
@@ -19,11 +22,7 @@ test "a departure lists what the crew can't be charged for, and the return holds
   check_all_but_the_keel(tab)
   expect tab.texts(css("dd"))
     == ["Port quarter: moderate", "Boathook: 0 of 1", "Keel: no diver", "¾"]
-  tab.click("Sign her out")
-  tab.type("Skipper's name", "Sam Reyes")
-  tab.type("Deposit in euros", "1500.50")
-  tab.type("Checker's name", "Nikos")
-  tab.click("Sign")
+  sign_departure(tab, deposit: "1500.50", checker: "Nikos")
   tab.click("Check Kalypso in")
   check_all_but_the_keel(tab)
   tab.click(css("[role=tab]:first-child"))
@@ -59,19 +58,14 @@ test "an answer that's changed in another tab stops the signing" {
   tab.click("Galley")
   tab.click("Moderate")
   check_all_but_the_keel(tab)
-  tab.click("Sign her out")
-  tab.type("Skipper's name", "Sam Reyes")
-  tab.type("Checker's name", "Nikos")
+  start_signing_out(tab)
   other = open_tab("/yachts/kalypso/check")
   other.click("Galley")
   other.click("Sound")
   tab.click("Sign")
   expect tab.texts(role(:alert)) == ["The check has just changed. Read it again before signing."]
   tab.click("Cancel")
-  tab.click("Sign her out")
-  tab.type("Skipper's name", "Sam Reyes")
-  tab.type("Checker's name", "Nikos")
-  tab.click("Sign")
+  sign_departure(tab)
   expect tab.is_visible("Check Kalypso in")
 }
 
@@ -81,8 +75,7 @@ test "what the skipper signs has each reason for not examining something, and it
   tab.type("Note", "The last crew reported a grounding")
   tab.click("Keel")
   check_all_but_the_keel(tab)
-  tab.visit("/yachts/kalypso/check?step=fuel")
-  choose(tab, "Why the fuel couldn't be examined", "Gauge not working")
+  skip_gauge(tab, "kalypso")
   tab.click("Next: Review")
   expect tab.texts(css("dd"))[2..] == [
     "Keel: no diver, “The last crew reported a grounding”",
@@ -93,20 +86,14 @@ test "what the skipper signs has each reason for not examining something, and it
 
 const waiting = "A later check has answers that aren't signed. Sign them, or leave them for another visit, before she's signed out."
 
-fn start_signing_out(tab: BrowserTab) {
-  tab.click("Sign her out")
-  tab.type("Skipper's name", "Sam Reyes")
-}
-
 test "she can't leave while a later check is unsigned, even from a form that was already open" {
   set_time_limit(120s)
   tab = open_tab("/")
   skip_part(tab, "meltemi", "Keel")
-  finish_check(tab, "meltemi")
-  sign_handback(tab)
+  sign_back(tab, "meltemi")
   finish_check(tab, "meltemi")
   start_signing_out(tab)
-  open_tab("/yachts/meltemi/statements/2/check").click("Moderate")
+  open_tab(toms_later_check).click("Moderate")
   tab.click("Sign")
   expect tab.texts(role(:alert))
     == ["She can't be signed out until that later check is signed, or its answers are dropped."]
@@ -123,7 +110,6 @@ test "she can't leave while a later check is unsigned, even from a form that was
 
   tab.visit("/yachts/meltemi/check?step=signing")
   expect not tab.is_visible(waiting)
-  start_signing_out(tab)
-  tab.click("Sign")
+  sign_departure(tab)
   expect tab.is_visible("Check Meltemi in")
 }

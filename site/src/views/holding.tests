@@ -1,11 +1,11 @@
 import test_tabs { BrowserTab, css, open_tab, role }
 import ./helpers {
   choose, count_on_deck, figures, finish_check, hold, jam, sign_with_keel_held, skip_part,
+  toms_review,
 }
 
 with test_tabs
 
-const review = "/yachts/meltemi/check?step=signing"
 const offered = css(".offer > span")
 const held = css(".holds .amount")
 
@@ -80,7 +80,7 @@ test "a hold shrinks with its limit, and doesn't grow back" {
   expect tab.texts(held) == ["€81.40 hold"]
   for count in [5, 4] {
     count_on_deck(tab, "meltemi", "Fenders", count)
-    tab.visit(review)
+    tab.visit(toms_review)
     expect tab.texts(held) == ["€40.70 hold"]
   }
 }
@@ -89,14 +89,14 @@ test "a hold shrinks with its limit, and doesn't grow back" {
 test "the limit leaves out what's on record, and nothing is offered for what's still to check" {
   tab = open_tab("/")
   skip_part(tab, "meltemi", "Bow and anchor", why: "Couldn't get at it")
-  tab.visit(review)
+  tab.visit(toms_review)
   expect tab.texts(offered) == ["Bow and anchor up to €918.00"]
 }
 
 test "a hold that's changed in another tab stops the signing" {
   tab = without_diver()
   tab.click("Sign the handback")
-  hold(open_tab(review), "Keel")
+  hold(open_tab(toms_review), "Keel")
   tab.type("Checker's name", "Eleni")
   tab.click("Sign")
   expect tab.texts(role(:alert))
@@ -104,7 +104,7 @@ test "a hold that's changed in another tab stops the signing" {
 }
 
 test "the warning about unanswered checks says that money can be held, at a return alone" {
-  tab = open_tab(review)
+  tab = open_tab(toms_review)
   expect tab.has_text(css(".unfinished"), "charged for, unless money is held for a later check.")
   tab.visit("/yachts/kalypso/check?step=signing")
   expect tab.has_text(css(".unfinished"), "can't be charged for.")

@@ -1,5 +1,8 @@
 import test_tabs { BrowserTab, css, open_tab, role }
-import ./helpers { count_on_deck, jam, sign_handback, finish_check, sign_out }
+import ./helpers {
+  count_on_deck, finish_check, jam, log_repair, restock, sign_back, sign_out, take_off,
+  toms_later_check,
+}
 
 with test_tabs
 
@@ -37,10 +40,8 @@ test "new gear has to be described in full, and is then expected in its locker" 
 }
 
 test "removing gear leaves the old statement and inspection as they were" {
-  tab = open_tab("/yachts/kalypso?section=inventory")
-  tab.click("Edit Boathook")
-  tab.click("Take it off the inventory")
-  tab.click("Remove")
+  tab = open_tab("/")
+  take_off(tab, "kalypso", "Boathook")
   expect not tab.is_visible("Edit Boathook") and tab.is_visible("Edit Dinghy")
   tab.click("Log")
   expect tab.is_visible("Boathook: 0 of 1")
@@ -54,10 +55,7 @@ test "a part's price sets all three grades, and a renewal restores its value" {
   tab.type("Price of Mainsail", "1000")
   tab.press("enter")
   expect first_row(tab)[..5] == ["Mainsail", "1 Mar 2020", "€150.00", "€400.00", "30%"]
-  tab.click("Condition")
-  tab.click("Log other work")
-  tab.click("Replaced with new, so its age starts again")
-  tab.click("Log it")
+  log_repair(tab, "kalypso", "Mainsail", is_renewal: true)
   tab.click("Prices")
   expect first_row(tab)[..5] == ["Mainsail", "1 Mar 2027", "€150.00", "€400.00", "100%"]
 }
@@ -93,10 +91,8 @@ test "two lines of gear can't have the same name" {
 
 // This leaves the form open. The gear is worth 73% of its 40.
 fn add_in_place_of_boathook(name: Str, quantity: Int = 1) -> BrowserTab {
-  tab = open_tab("/yachts/kalypso?section=inventory")
-  tab.click("Edit Boathook")
-  tab.click("Take it off the inventory")
-  tab.click("Remove")
+  tab = open_tab("/")
+  take_off(tab, "kalypso", "Boathook")
   tab.click("Add gear")
   tab.type("Name", name)
   tab.type("How many", "{quantity}")
@@ -110,12 +106,7 @@ test "short gear that's taken off and added again isn't charged again, until it'
   is_restocked = each(false, true)
   tab = add_in_place_of_boathook("boathook")
   tab.click("Save")
-  if is_restocked {
-    tab.click("Condition")
-    tab.click("Restock boathook")
-    tab.click("Log it")
-  }
-
+  if is_restocked { restock(tab, "kalypso", "boathook") }
   count_on_deck(tab, "kalypso", "boathook", 1)
   sign_out(tab, "kalypso")
   count_on_deck(tab, "kalypso", "boathook", 0)
@@ -147,13 +138,9 @@ test "the form says whether gear comes back short, and the log agrees" {
 test "gear that a later check may find missing comes back as it was, and the form says so" {
   tab = open_tab("/")
   jam(tab, "meltemi", "Anchor locker")
-  finish_check(tab, "meltemi")
-  sign_handback(tab)
-  tab.visit("/yachts/meltemi?section=inventory")
-  for step in ["Edit Kedge anchor", "Take it off the inventory", "Remove", "Add gear"] {
-    tab.click(step)
-  }
-
+  sign_back(tab, "meltemi")
+  take_off(tab, "meltemi", "Kedge anchor")
+  tab.click("Add gear")
   tab.type("Name", "Kedge anchor")
   tab.type("Euros each, new", "240")
   expect tab.texts(css("dialog [role=status]")) == [
@@ -161,7 +148,7 @@ test "gear that a later check may find missing comes back as it was, and the for
   ]
 
   tab.click("Save")
-  tab.visit("/yachts/meltemi/statements/2/check")
+  tab.visit(toms_later_check)
   tab.click("One fewer: Kedge anchor, Anchor locker")
   tab.click("Sign the check")
   tab.click("Logbook and repairs")

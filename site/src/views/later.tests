@@ -1,15 +1,13 @@
 import test_tabs { BrowserTab, css, open_blank_tab, open_tab, role, wait }
 import ./helpers {
-  choose, count_on_deck, figures, finish_check, follow_ups, hold, jam, restore_from, settle,
-  sign_check, sign_handback, sign_out, sign_with_keel_held,
+  backup_before_follow_ups, choose, count_on_deck, figures, finish_check, follow_ups, hold, jam,
+  log_repair, restock, restore_backup, settle, sign_check, sign_handback, sign_out,
+  sign_with_keel_held, skip_gauge, toms_later_check, toms_statement,
 }
 
 with test_tabs
 
-const toms = "/yachts/meltemi/statements/2"
-const form = "/yachts/meltemi/statements/2/check"
 const closed = "Nothing more can be recorded. Each thing is checked once, within seven days of the handback, and before it's repaired or she leaves again."
-const old_backup: [u8] = embed "backups/before_follow_ups.json"
 
 fn grading_keel(grade: Str) -> BrowserTab {
   tab = open_tab("/")
@@ -26,7 +24,7 @@ test "a claim starts as a dispute, says that it was found later, and is settled 
   tab.reload()
   outcome = "Keel: light. Of its €1,000.00 hold, €558.00 is claimed and €442.00 released."
   expect tab.texts(css(".outcome")) == [outcome]
-  expect figures(open_tab(toms)) == ["€0.00", "€1,000.00", "€2,000.00"]
+  expect figures(open_tab(toms_statement)) == ["€0.00", "€1,000.00", "€2,000.00"]
   sign_check(tab, name: " ")
   expect tab.texts(role(:alert)) == ["Enter your name."]
   sign_check(tab)
@@ -69,8 +67,7 @@ fn sign_with_lockers_jammed(tab: BrowserTab) {
   count_on_deck(tab, "meltemi", "Fenders", 5)
   for locker in ["Anchor locker", "Port cockpit locker"] { jam(tab, "meltemi", locker) }
   finish_check(tab, "meltemi")
-  tab.visit("/yachts/meltemi/check?step=fuel")
-  choose(tab, "Why the fuel couldn't be examined", "Gauge not working")
+  skip_gauge(tab, "meltemi")
   tab.click("Next: Review")
   hold(tab, "Fenders")
   hold(tab, "Fuel", amount: "300")
@@ -124,19 +121,14 @@ test "a form that was left open records nothing once it's too late, or has been 
   tab = grading_keel("Severe")
   wait(7 * 24h)
   expect tab.is_visible("Sign the check")
-  other = open_tab(form)
+  other = open_tab(toms_later_check)
   match each("time", "departure", "repair", "check") {
     "time" => wait(24h)
     "departure" => {
       other.click("Leave Keel for another visit")
       sign_out(other, "meltemi")
     }
-    "repair" => {
-      other.visit("/yachts/meltemi")
-      other.click("Log other work")
-      other.type("Part", "Keel")
-      other.click("Log it")
-    }
+    "repair" => log_repair(other, "meltemi", "Keel")
     else => {
       other.click("Wear")
       sign_check(other)
@@ -158,8 +150,7 @@ test "nor does one that's signed before the page has noticed the date" {
 
 test "a handback that an earlier release signed can be checked, and nothing is claimed" {
   tab = open_tab("/")
-  restore_from(tab, old_backup)
-  tab.click("Restore")
+  restore_backup(tab, backup_before_follow_ups)
   tab.click("Make a later check of Meltemi")
   tab.click("Severe")
   sign_check(tab)
@@ -172,7 +163,7 @@ test "neither the later check nor its statement breaks under random use" {
   set_time_limit(120s)
   tab = open_tab("/")
   sign_with_lockers_jammed(tab)
-  tab.visit(each(form, toms))
+  tab.visit(each(toms_later_check, toms_statement))
   tab.run_random_steps(25)
 }
 
@@ -190,9 +181,7 @@ test "a locker that neither inspection opened lists what belongs there, and warn
     == ["Kedge anchor 1 expected", "Long shore line 1 expected"]
   restocked = "Gear has been put aboard since. Count only what the crew left."
   expect not tab.is_visible(restocked)
-  other = open_tab("/yachts/kalypso")
-  other.click("Restock Boathook")
-  other.click("Log it")
+  restock(open_tab("/"), "kalypso", "Boathook")
   expect tab.is_visible(restocked)
   choose(tab, "Also found: Anchor locker", "Towels")
   tab.click("One fewer: Kedge anchor, Anchor locker")

@@ -1,20 +1,9 @@
 import test_tabs { BrowserTab, css, open_blank_tab, open_tab, role }
-import ./helpers { choose }
+import ./helpers { carry, choose, sign_departure, skip_the_rest }
 
 with test_tabs
 
 const count_the_rest = "I've counted the rest, and they're as listed"
-
-// This ends at the lockers of her return.
-fn sign_kalypso_out(tab: BrowserTab) {
-  tab.visit("/yachts/kalypso/check?step=signing")
-  tab.click("Mark the rest as not examined")
-  tab.click("Sign her out")
-  tab.type("Skipper's name", "Sam")
-  tab.type("Checker's name", "Nikos")
-  tab.click("Sign")
-  tab.visit("/yachts/kalypso/check?step=lockers")
-}
 
 // Meltemi's fenders cost 55 each, and are still worth 74% of that.
 test "gear is missing only once every locker is open, and stops being so when it turns up" {
@@ -46,13 +35,14 @@ test "a jammed drawer excuses a winch handle, but not a dinghy" {
     == ["Missing €891.00", "Not examined", "Not examined", "Not examined"]
 }
 
-test "a count can be typed, and one that isn't a count is turned down" {
+test "a count can be typed, and text that isn't one is kept but leaves the tally as it was" {
   tab = open_tab("/yachts/meltemi/check?step=lockers")
   tab.click(count_the_rest)
   expect tab.is_visible("Everything is where it was.")
   for typed in ["5", "-2", "lots"] {
     tab.type("Towels, Cabins and saloon", typed)
     tab.press("enter")
+    expect tab.value("Towels, Cabins and saloon") == typed
     expect tab.has_text(css(".note"), "8 at departure, 5 found now.")
   }
 }
@@ -78,13 +68,12 @@ test "a departure doesn't call gear short when its locker stayed shut" {
 test "gear that the base takes ashore after the count isn't charged to the crew" {
   tab = open_tab("/yachts/kalypso/check?step=lockers")
   tab.click(count_the_rest)
-  tab.visit("/yachts/kalypso?section=inventory")
-  tab.click("Edit Lifejackets")
-  tab.type("How many", "4")
-  tab.click("Save")
+  carry(tab, "kalypso", "Lifejackets", 4)
   tab.visit("/yachts/kalypso/check?step=lockers")
   expect tab.is_visible("8 counted, but the crew will answer for only the 4 that she carries.")
-  sign_kalypso_out(tab)
+  skip_the_rest(tab, "kalypso")
+  sign_departure(tab)
+  tab.visit("/yachts/kalypso/check?step=lockers")
   tab.type("Lifejackets, Cabins and saloon", "4")
   tab.click(count_the_rest)
   expect tab.texts(css(".note strong")) == ["Boathook"]

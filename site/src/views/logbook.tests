@@ -1,4 +1,5 @@
 import test_tabs { css, open_tab, role }
+import ./helpers { sign_out }
 
 with test_tabs
 
@@ -39,12 +40,7 @@ test "nothing can be logged while she's on charter" {
 test "a repair is refused if she's signed out while its form is open" {
   tab = open_tab("/yachts/kalypso")
   tab.click("Repair Port quarter")
-  other = open_tab("/yachts/kalypso/check?step=signing")
-  other.click("Mark the rest as not examined")
-  other.click("Sign her out")
-  other.type("Skipper's name", "Sam")
-  other.type("Checker's name", "Nikos")
-  other.click("Sign")
+  sign_out(open_tab("/"), "kalypso")
   tab.click("Log it")
   expect tab.texts(role(:alert))
     == ["She's on charter. That has to wait until her return is signed."]

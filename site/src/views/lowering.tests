@@ -1,20 +1,16 @@
 import test_tabs { css, open_tab, role, wait }
 import ./helpers {
-  count_on_deck, figures, finish_check, follow_ups, lower, restore_from, settle, sign_handback,
-  sign_out,
+  backup_before_follow_ups, correct_deposit, count_on_deck, figures, follow_ups, lower,
+  restore_backup, settle, sign_back, sign_out, toms_review,
 }
 
 with test_tabs
 
 const claires = "/yachts/kalypso/statements/1"
-const old_backup: [u8] = embed "backups/before_follow_ups.json"
 
 test "a charge is lowered at any time, and the statement still shows what was signed for" {
   tab = open_tab("/")
-  if each(false, true) {
-    restore_from(tab, old_backup)
-    tab.click("Restore")
-  }
+  if each(false, true) { restore_backup(tab, backup_before_follow_ups) }
 
   tab.visit(claires)
   expect tab.count(css(".signed-for")) == 0
@@ -76,15 +72,10 @@ test "a form that was left open can't raise what another tab has lowered" {
 
 // Meltemi's dinghy is worth 891.00.
 test "a charge that's beyond the deposit gives nothing back until it's lowered below it" {
-  tab = open_tab("/yachts/meltemi/check?step=signing")
-  tab.click("Correct the deposit")
-  tab.type("Deposit in euros", "500")
-  tab.type("Reason", "Paid in part")
-  tab.type("Corrected by", "Nikos")
-  tab.click("Correct it")
+  tab = open_tab(toms_review)
+  correct_deposit(tab, "500", "Paid in part")
   count_on_deck(tab, "meltemi", "Dinghy", 0)
-  finish_check(tab, "meltemi")
-  sign_handback(tab)
+  sign_back(tab, "meltemi")
   expect figures(tab) == ["€500.00", "€0.00", "€0.00"]
   lower(tab, "Dinghy", "600", "It was old")
   expect figures(tab) == ["€500.00", "€0.00", "€0.00"] and tab.count(css(".signed-for")) == 0

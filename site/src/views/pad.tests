@@ -1,11 +1,12 @@
 import test_tabs { BrowserTab, css, open_tab }
+import ./helpers { toms_review }
 
 with test_tabs
 
 const pad = css(".pad svg")
 
 fn at_the_pad() -> BrowserTab {
-  tab = open_tab("/yachts/meltemi/check?step=signing")
+  tab = open_tab(toms_review)
   tab.click("Mark the rest as not examined")
   tab.click("Sign the handback")
   tab

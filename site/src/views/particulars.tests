@@ -1,9 +1,9 @@
 import test_tabs { BrowserTab, css, open_blank_tab, open_tab, role }
-import ./helpers { figures, finish_check, rename, restore_from, sign_handback, sign_out }
+import ./helpers {
+  backup_before_price_limit, figures, finish_check, rename, restore_backup, sign_handback, sign_out,
+}
 
 with test_tabs
-
-const dear_backup: [u8] = embed "backups/before_price_limit.json"
 
 test "a yacht is added with the usual gear, once her form is filled in" {
   tab = open_tab("/")
@@ -88,8 +88,7 @@ test "so it is for a new yacht" {
 
 test "a higher price from an earlier release has to be put right, unless she's on charter" {
   tab = open_tab("/")
-  restore_from(tab, dear_backup)
-  tab.click("Restore")
+  restore_backup(tab, backup_before_price_limit)
   rename(tab, "kalypso", "Nausikaa", "")
   expect tab.texts(role(:alert)) == [advice]
   sign_out(tab, "kalypso")

@@ -1,12 +1,10 @@
 import test_tabs { BrowserTab, css, open_blank_tab, open_tab, role, wait }
 import ./helpers {
-  figures, finish_check, follow_ups, hold, restore_from, sign_handback, sign_with_keel_held,
-  skip_part,
+  figures, finish_check, follow_ups, hold, restore_backup, sign_handback, sign_with_keel_held,
+  skip_part, start_repair, start_signing_out, toms_statement,
 }
 
 with test_tabs
-
-const toms = "/yachts/meltemi/statements/2"
 
 const warning =
   "This releases €1,000.00 to Tom Okafor. Nothing can then be claimed for: Keel (€1,000.00 hold)."
@@ -42,12 +40,9 @@ test "a release that's noticed late has the day that it fell due, even from a ba
   tab.close()
   wait(30 * 24h)
   later = open_tab("/")
-  if each(false, true) {
-    restore_from(later, backup)
-    later.click("Restore")
-  }
+  if each(false, true) { restore_backup(later, backup) }
 
-  later.visit(toms)
+  later.visit(toms_statement)
   expect_released(later, "9 Mar 2027, as the seven days for a check had passed")
 }
 
@@ -59,18 +54,17 @@ test "a clock that's set back doesn't take the refund away again" {
   wait(8 * 24h)
   behind = open_blank_tab()
   behind.set_time_zone("Pacific/Pago_Pago")
-  behind.visit(toms)
+  behind.visit(toms_statement)
   expect figures(behind)[2] == if is_seen_late { "€3,000.00" } else { "€2,000.00" }
 }
 
 test "her next departure releases a hold, after a warning" {
   tab = holding_keel()
   finish_check(tab, "meltemi")
-  tab.click("Sign her out")
+  start_signing_out(tab)
   expect tab.texts(css("dialog .releases")) == [warning]
-  tab.type("Skipper's name", "Sam Reyes")
   tab.click("Sign")
-  tab.visit(toms)
+  tab.visit(toms_statement)
   expect_released(tab, "1 Mar 2027, as her next departure was signed")
 }
 
@@ -80,17 +74,16 @@ test "so does a repair of that part, and not of any other" {
   tab.click("Repair Bow and anchor")
   expect tab.count(css(".releases")) == 0
   tab.click("Log it")
-  tab.click("Log other work")
-  tab.type("Part", "Keel")
+  start_repair(tab, "meltemi", "Keel")
   expect tab.texts(css("dialog .releases")) == [warning]
   tab.click("Log it")
-  tab.visit(toms)
+  tab.visit(toms_statement)
   expect_released(tab, "1 Mar 2027, as its repair was logged")
 }
 
 test "a hold is released by hand with a name, and only once" {
   tab = holding_keel()
-  other = open_tab(toms)
+  other = open_tab(toms_statement)
   for each_tab in [tab, other] { each_tab.click("Release Keel") }
   tab.click("Release it")
   expect tab.texts(role(:alert)) == ["Enter your name."]
@@ -110,7 +103,7 @@ test "the quay and the list of statements show what's waiting, apart from what's
   tab.click("Quay")
   expect tab.texts(css("[aria-label=Meltemi] .dispute")) == [waiting]
   tab.click(waiting)
-  expect tab.address() == toms
+  expect tab.address() == toms_statement
   tab.click("Quay")
   wait(8 * 24h)
   expect not tab.is_visible(waiting)

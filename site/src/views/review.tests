@@ -1,22 +1,24 @@
 import test_tabs { BrowserTab, css, open_tab, role, wait }
-import ./helpers { count_on_deck, finish_check, sign_handback, sign_out }
+import ./helpers {
+  correct_deposit, count_on_deck, figures_and_deposit, finish_check, grade_part, sign_handback,
+  sign_out, toms_review,
+}
 
 with test_tabs
 
-// The figures are charged, held, refund and deposit. sample.tests works out Thalassa's lines.
-const figures = css(".paper dd")
 const corrections = css(".corrections li")
 
+// sample.tests works out Thalassa's lines.
 test "the statement lists each charge, and what was let off" {
   tab = open_tab("/yachts/thalassa/check?step=signing")
   expect tab.texts(css(".charges strong")) == ["Genoa", "Starboard quarter", "Fenders", "Fuel"]
   expect tab.texts(css(".amount")) == ["€275.00", "€196.80", "€40.70", "€48.75"]
   expect tab.texts(css(".excused strong"))
     == ["Keel", "Transom", "Cockpit", "Winch handles", "Wine glasses"]
-  expect tab.texts(figures) == ["€561.25", "€0.00", "€1,938.75", "€2,500.00"]
+  expect figures_and_deposit(tab) == ["€561.25", "€0.00", "€1,938.75", "€2,500.00"]
   tab.click("Mark the rest as not examined")
   expect tab.count(css(".excused .verdict", text: "Not examined")) == 5
-  expect tab.texts(figures) == ["€561.25", "€0.00", "€1,938.75", "€2,500.00"]
+  expect figures_and_deposit(tab) == ["€561.25", "€0.00", "€1,938.75", "€2,500.00"]
 }
 
 test "an objection holds the money, leaves the refund alone, and can be withdrawn" {
@@ -26,9 +28,9 @@ test "an objection holds the money, leaves the refund alone, and can be withdraw
   tab.type("Objection to Genoa", "It was already going.")
   tab.reload()
   expect tab.value("Objection to Genoa") == "It was already going."
-  expect tab.texts(figures) == ["€286.25", "€275.00", "€1,938.75", "€2,500.00"]
+  expect figures_and_deposit(tab) == ["€286.25", "€275.00", "€1,938.75", "€2,500.00"]
   tab.click("Withdraw the objection to Genoa")
-  expect tab.texts(figures) == ["€561.25", "€0.00", "€1,938.75", "€2,500.00"]
+  expect figures_and_deposit(tab) == ["€561.25", "€0.00", "€1,938.75", "€2,500.00"]
 }
 
 test "the bar is drawn in proportion" {
@@ -52,27 +54,19 @@ test "the running figures follow the inspection, and stop at the deposit" {
     == ["A further €720.00 is beyond the deposit, and isn't charged."]
 }
 
-fn correct(tab: BrowserTab, amount: Str, reason: Str, name: Str = "Nikos") {
-  tab.click("Correct the deposit")
-  tab.type("Deposit in euros", amount)
-  tab.type("Reason", reason)
-  tab.type("Corrected by", name)
-  tab.click("Correct it")
-}
-
 // Kalypso's dinghy is worth 80% of 1,100.
 test "a mistyped deposit can be corrected until the handback is signed" {
   tab = open_tab("/")
   sign_out(tab, "kalypso", deposit: "200")
   count_on_deck(tab, "kalypso", "Dinghy", 0)
   finish_check(tab, "kalypso")
-  expect tab.texts(figures) == ["€200.00", "€0.00", "€0.00", "€200.00"]
+  expect figures_and_deposit(tab) == ["€200.00", "€0.00", "€0.00", "€200.00"]
   expect tab.texts(css(".waived"))
     == ["A further €680.00 is beyond the deposit, and isn't charged."]
-  correct(tab, "2000", "Typed a zero too few")
+  correct_deposit(tab, "2000", "Typed a zero too few")
   for is_signed in [false, true] {
     if is_signed { sign_handback(tab) }
-    expect tab.texts(figures) == ["€880.00", "€0.00", "€1,120.00", "€2,000.00"]
+    expect figures_and_deposit(tab) == ["€880.00", "€0.00", "€1,120.00", "€2,000.00"]
     expect tab.count(css(".waived")) == 0
     expect tab.texts(corrections)
       == ["€200.00 to €2,000.00 1 Mar 2027, by Nikos: “Typed a zero too few”"]
@@ -82,17 +76,17 @@ test "a mistyped deposit can be corrected until the handback is signed" {
 
 // Meltemi's dinghy is worth 891.00, and a fender 40.70.
 test "the latest correction counts, and all are listed in order, on paper too" {
-  tab = open_tab("/yachts/meltemi/check?step=signing")
-  correct(tab, "300", "The card was refused")
+  tab = open_tab(toms_review)
+  correct_deposit(tab, "300", "The card was refused")
   wait(24h)
-  correct(tab, "500", "They added cash", name: "Eleni")
+  correct_deposit(tab, "500", "They added cash", name: "Eleni")
   count_on_deck(tab, "meltemi", "Dinghy", 0)
   count_on_deck(tab, "meltemi", "Fenders", 5)
   finish_check(tab, "meltemi")
   tab.click("Object to Dinghy")
   if each(false, true) { sign_handback(tab) }
   tab.set_printing(each(false, true))
-  expect tab.texts(figures) == ["€40.70", "€459.30", "€0.00", "€500.00"]
+  expect figures_and_deposit(tab) == ["€40.70", "€459.30", "€0.00", "€500.00"]
   expect tab.texts(corrections) == [
     "€3,000.00 to €300.00 1 Mar 2027, by Nikos: “The card was refused”",
     "€300.00 to €500.00 2 Mar 2027, by Eleni: “They added cash”",
@@ -100,15 +94,15 @@ test "the latest correction counts, and all are listed in order, on paper too" {
 }
 
 test "a correction doesn't start the hour, or reach the next crew" {
-  tab = open_tab("/yachts/meltemi/check?step=signing")
-  correct(tab, "500", "Paid in part")
+  tab = open_tab(toms_review)
+  correct_deposit(tab, "500", "Paid in part")
   expect tab.count(css(".hour")) == 0
   finish_check(tab, "meltemi")
   expect tab.count(css(".hour")) == 1
   sign_handback(tab)
   sign_out(tab, "meltemi")
-  tab.visit("/yachts/meltemi/check?step=signing")
-  expect tab.texts(figures).last() == "€3,000.00" and tab.count(corrections) == 0
+  tab.visit(toms_review)
+  expect figures_and_deposit(tab).last() == "€3,000.00" and tab.count(corrections) == 0
 }
 
 test "a correction needs a new amount that a departure would take, a reason and a name" {
@@ -125,9 +119,9 @@ test "a correction needs a new amount that a departure would take, a reason and 
     ("20.005", "Typo", "Nikos", none),
   )
 
-  tab = open_tab("/yachts/meltemi/check?step=signing")
+  tab = open_tab(toms_review)
   saved = tab.stored_file("yachts/meltemi")?.body else panic("she was saved")
-  correct(tab, amount, reason, name: name)
+  correct_deposit(tab, amount, reason, name: name)
   expect tab.texts(css("dialog [role=alert]")).first() == problem
   tab.click("Cancel")
   expect tab.stored_file("yachts/meltemi")?.body == saved
@@ -137,9 +131,9 @@ test "a correction in another tab stops the signing, even if it's then taken bac
   tab = open_tab("/")
   finish_check(tab, "meltemi")
   tab.click("Sign the handback")
-  other = open_tab("/yachts/meltemi/check?step=signing")
-  correct(other, "2000", "Typo")
-  if each(false, true) { correct(other, "3000", "It was right") }
+  other = open_tab(toms_review)
+  correct_deposit(other, "2000", "Typo")
+  if each(false, true) { correct_deposit(other, "3000", "It was right") }
   tab.type("Checker's name", "Eleni")
   tab.click("Sign")
   expect tab.texts(role(:alert))
@@ -147,7 +141,7 @@ test "a correction in another tab stops the signing, even if it's then taken bac
 }
 
 test "a correction's form closes if another tab signs the handback" {
-  tab = open_tab("/yachts/meltemi/check?step=signing")
+  tab = open_tab(toms_review)
   tab.click("Correct the deposit")
   other = open_tab("/")
   finish_check(other, "meltemi")
@@ -157,9 +151,7 @@ test "a correction's form closes if another tab signs the handback" {
 }
 
 fn grade_kalypsos_bow(tab: BrowserTab, grade: Str, note: Str) {
-  tab.visit("/yachts/kalypso/check")
-  tab.click("Starboard bow")
-  tab.click(grade)
+  grade_part(tab, "kalypso", "Starboard bow", grade)
   tab.type("Note", note)
 }
 

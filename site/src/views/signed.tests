@@ -1,8 +1,7 @@
 import test_tabs { BrowserTab, css, open_tab, role }
+import ./helpers { figures_and_deposit }
 
 with test_tabs
-
-const figures = css(".paper dd")
 
 fn ready_to_sign() -> BrowserTab {
   tab = open_tab("/yachts/thalassa/check?step=signing")
@@ -23,7 +22,7 @@ test "a signed statement keeps its figures, objections and remarks" {
   tab.click("Sign")
   tab.reload()
   expect tab.address() == "/yachts/thalassa/statements/3"
-  expect tab.texts(figures) == ["€286.25", "€275.00", "€1,938.75", "€2,500.00"]
+  expect figures_and_deposit(tab) == ["€286.25", "€275.00", "€1,938.75", "€2,500.00"]
   expect tab.texts(css(".words"))
     == ["The skipper objects: “It was already going.”", "The fridge never worked."]
   expect tab.has_text(css(".paper header"), "Anna Lindqvist, 22 Feb 2027 to 1 Mar 2027")
@@ -59,7 +58,7 @@ test "two tabs can't both sign one return" {
 // Kalypso's quarter is 640 × 72%, her boathook 40 × 74%, and her fuel 32 litres at 1.95.
 test "settling a dispute releases what was held" {
   tab = open_tab("/yachts/kalypso/statements/1")
-  expect tab.texts(figures) == ["€92.00", "€460.80", "€1,447.20", "€2,000.00"]
+  expect figures_and_deposit(tab) == ["€92.00", "€460.80", "€1,447.20", "€2,000.00"]
   tab.click("Settle Port quarter")
   tab.click(css("dialog .primary"))
   expect tab.texts(role(:alert)) == ["Enter the amount that was agreed, or 0 to drop the charge."]
@@ -68,7 +67,7 @@ test "settling a dispute releases what was held" {
   expect tab.texts(role(:alert)) == ["That's more than the €460.80 that was claimed."]
   tab.click("Half")
   tab.click(css("dialog .primary"))
-  expect tab.texts(figures) == ["€322.40", "€0.00", "€1,677.60", "€2,000.00"]
+  expect figures_and_deposit(tab) == ["€322.40", "€0.00", "€1,677.60", "€2,000.00"]
   expect tab.texts(css(".amount")) == ["€230.40", "€29.60", "€62.40"]
   expect tab.is_visible("Settled at €230.40, of €460.80 claimed.")
   expect not tab.is_visible("Settle Port quarter")

@@ -1,24 +1,14 @@
 import test_tabs { BrowserTab, css, open_blank_tab, open_tab, role, wait }
 import ./helpers {
-  figures, finish_check, follow_ups, jam, restore_from, sign_check, sign_handback, sign_out,
-  sign_with_keel_held, skip_part,
+  backup_before_taking_back, figures, finish_check, follow_ups, grade_part, jam, log_repair,
+  restock, restore_backup, sign_back, sign_check, sign_departure, sign_out, sign_with_keel_held,
+  skip_part, toms_later_check, toms_statement,
 }
 
 with test_tabs
 
 const kalypsos_log = "/yachts/kalypso?section=entries"
-const toms = "/yachts/meltemi/statements/2"
 const button = "Take back the repair of Port quarter"
-const old_backup: [u8] = embed "backups/before_taking_back.json"
-
-fn log_repair(tab: BrowserTab, id: Str, part: Str, is_renewal: Bool = false) {
-  tab.visit("/yachts/{id}")
-  tab.click("Log other work")
-  tab.type("Part", part)
-  tab.type("What was done", "New gelcoat")
-  if is_renewal { tab.click("Replaced with new, so its age starts again") }
-  tab.click("Log it")
-}
 
 fn with_repair(is_renewal: Bool = false) -> BrowserTab {
   tab = open_tab("/")
@@ -63,17 +53,10 @@ fn expect_taken_back(tab: BrowserTab) {
 
 // She leaves with her port quarter graded sound. This ends at her statement.
 fn play_week(tab: BrowserTab, grade_at_return: Str) {
-  grade_port_quarter(tab, "Sound")
+  grade_part(tab, "kalypso", "Port quarter", "Sound")
   sign_out(tab, "kalypso")
-  grade_port_quarter(tab, grade_at_return)
-  finish_check(tab, "kalypso")
-  sign_handback(tab)
-}
-
-fn grade_port_quarter(tab: BrowserTab, grade: Str) {
-  tab.visit("/yachts/kalypso/check")
-  tab.click("Port quarter")
-  tab.click(role(:button, grade))
+  grade_part(tab, "kalypso", "Port quarter", grade_at_return)
+  sign_back(tab, "kalypso")
 }
 
 test "a repair is taken back for good, through a reload and a backup" {
@@ -85,15 +68,13 @@ test "a repair is taken back for good, through a reload and a backup" {
   expect_taken_back(tab)
   tab.click("Save a backup")
   phone = open_tab("/", browser: "phone")
-  restore_from(phone, tab.downloads()[0].body)
-  phone.click("Restore")
+  restore_backup(phone, tab.downloads()[0].body)
   expect_taken_back(phone)
 }
 
 test "so is a repair from an earlier release's backup" {
   tab = open_tab("/")
-  restore_from(tab, old_backup)
-  tab.click("Restore")
+  restore_backup(tab, backup_before_taking_back)
   take_back(tab, "kalypso")
   expect_taken_back(tab)
 }
@@ -138,8 +119,7 @@ test "the other repair of a part still counts, until it's taken back too" {
 
 test "it's refused with a blank reason or name, and is offered for nothing but a repair" {
   tab = with_repair()
-  tab.click("Restock Boathook")
-  tab.click("Log it")
+  restock(tab, "kalypso", "Boathook")
   open_form(tab, "kalypso", row: 2)
   (reason, name) = each((" ", "Nikos"), ("Wrong yacht", ""))
   submit(tab, reason: reason, name: name)
@@ -154,10 +134,7 @@ test "it's too late once she's signed out, even from an open form or after her h
   open_form(tab, "kalypso")
   other = open_tab("/")
   sign_out(other, "kalypso")
-  if each(false, true) {
-    finish_check(other, "kalypso")
-    sign_handback(other)
-  }
+  if each(false, true) { sign_back(other, "kalypso") }
 
   submit(tab)
   expect tab.texts(role(:alert))
@@ -181,8 +158,7 @@ test "an open form doesn't take back another repair that a backup has put in its
   log_repair(tab, "kalypso", "Keel")
   open_form(tab, "kalypso")
   other = open_tab("/")
-  restore_from(other, old_backup)
-  other.click("Restore")
+  restore_backup(other, backup_before_taking_back)
   submit(tab)
   expect tab.texts(role(:alert)) == ["That repair is no longer in her log."]
   expect jobs(tab) == ["Boathook: 0 of 1"]
@@ -205,12 +181,11 @@ fn repair_keel_unseen(is_held: Bool) -> BrowserTab {
     sign_with_keel_held(tab)
   } else {
     skip_part(tab, "meltemi", "Keel")
-    finish_check(tab, "meltemi")
-    sign_handback(tab)
+    sign_back(tab, "meltemi")
   }
 
   log_repair(tab, "meltemi", "Keel")
-  tab.visit(toms)
+  tab.visit(toms_statement)
   expect not tab.is_visible("Make a later check")
   tab
 }
@@ -225,8 +200,7 @@ test "a later check is offered again, and the refund doesn't fall even if there 
   tab.click("Quay")
   tab.click("Make a later check of Meltemi")
   tab.click("Light")
-  tab.type("Checker's name", "Nikos")
-  tab.click("Sign the check")
+  sign_check(tab)
   expect figures(tab) == ["€0.00", "€0.00", "€3,000.00"]
   expect follow_ups(tab).last()
     == "Later check: Keel 1 Mar 2027, by Nikos Keel: light. With no hold, nothing is claimed."
@@ -239,12 +213,11 @@ fn sign_check_beside_repair() -> BrowserTab {
   tab = open_tab("/")
   skip_part(tab, "meltemi", "Keel")
   jam(tab, "meltemi", "Anchor locker")
-  finish_check(tab, "meltemi")
-  sign_handback(tab)
+  sign_back(tab, "meltemi")
   for step in ["Make a later check", "Moderate", "Anchor locker as listed"] { tab.click(step) }
   tab.type("Note on Keel", "Gouged")
   log_repair(tab, "meltemi", "Keel")
-  tab.visit("{toms}/check")
+  tab.visit(toms_later_check)
   sign_check(tab)
   tab
 }
@@ -253,7 +226,7 @@ test "a later check's unsigned grade is there again, and is signed before she le
   set_time_limit(120s)
   tab = sign_check_beside_repair()
   take_back(tab, "meltemi", row: 2)
-  tab.visit("{toms}/check")
+  tab.visit(toms_later_check)
   expect tab.texts(css("[aria-pressed=true]")) == ["Moderate"]
   expect tab.value("Note on Keel") == "Gouged"
   finish_check(tab, "meltemi")
@@ -261,12 +234,9 @@ test "a later check's unsigned grade is there again, and is signed before she le
   tab.click("Go to the later check")
   sign_check(tab)
   tab.visit("/yachts/meltemi/check?step=signing")
-  tab.click("Sign her out")
-  tab.type("Skipper's name", "Sam Reyes")
-  tab.click("Sign")
+  sign_departure(tab)
   for step in ["Check Meltemi in", "Keel", "Moderate"] { tab.click(step) }
-  finish_check(tab, "meltemi")
-  sign_handback(tab)
+  sign_back(tab, "meltemi")
   expect figures(tab) == ["€0.00", "€0.00", "€3,000.00"]
   expect tab.has_text(css(".excused"), "Moderate damage was signed for on 1 Mar 2027")
 }
@@ -293,7 +263,7 @@ test "on 9 Mar it can still be taken back, but it's too late for a check" {
   expect later.texts(css(".entries > li:first-child")) == [
     "Keel repaired (taken back) 1 Mar 2027 New gelcoat Taken back on 9 Mar 2027 by Nikos: “Wrong yacht”",
   ]
-  later.visit(toms)
+  later.visit(toms_statement)
   expect not later.is_visible("Make a later check")
 }
 

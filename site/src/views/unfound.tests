@@ -1,40 +1,37 @@
 import test_tabs { BrowserTab, css, open_tab, wait }
-import ./helpers { count_on_deck, figures, finish_check, jam, sign_check, sign_handback, sign_out }
+import ./helpers {
+  count_on_deck, figures, finish_check, jam, restock, sign_back, sign_check, sign_out, take_off,
+  toms_later_check,
+}
 
 with test_tabs
 
 const lockers = "/yachts/meltemi/check?step=lockers"
-const later_check = "/yachts/meltemi/statements/2/check"
 const kedge = "Kedge anchor, Anchor locker"
-
-fn hand_back(tab: BrowserTab) {
-  finish_check(tab, "meltemi")
-  sign_handback(tab)
-}
 
 fn back_with_no_dinghy() -> BrowserTab {
   tab = open_tab("/")
   count_on_deck(tab, "meltemi", "Dinghy", 0)
   jam(tab, "meltemi", "Anchor locker")
-  hand_back(tab)
+  sign_back(tab, "meltemi")
   tab
 }
 
 fn back_with_two_lockers_jammed() -> BrowserTab {
   tab = open_tab("/")
   for locker in ["Anchor locker", "Port cockpit locker"] { jam(tab, "meltemi", locker) }
-  hand_back(tab)
+  sign_back(tab, "meltemi")
   tab
 }
 
 fn miss_the_kedge(tab: BrowserTab) {
-  tab.visit(later_check)
+  tab.visit(toms_later_check)
   tab.click("One fewer: {kedge}")
   sign_check(tab)
 }
 
 fn find_the_kedge(tab: BrowserTab) {
-  tab.visit(later_check)
+  tab.visit(toms_later_check)
   tab.click("One more: Kedge anchor, Port cockpit locker")
   sign_check(tab)
 }
@@ -48,7 +45,7 @@ test "a dinghy that the return didn't find isn't listed, and is paid for only if
   if is_counted { count_on_deck(tab, "meltemi", "Dinghy", 1) }
   sign_out(tab, "meltemi")
   count_on_deck(tab, "meltemi", "Dinghy", 0)
-  hand_back(tab)
+  sign_back(tab, "meltemi")
   expect figures(tab)
     == if is_counted { ["€880.00", "€0.00", "€2,120.00"] } else { ["€0.00", "€0.00", "€3,000.00"] }
 }
@@ -65,7 +62,7 @@ test "nor is a kedge that a later check didn't find, until another check finds i
   tab.visit(lockers)
   tab.type(kedge, "0")
   tab.press("enter")
-  hand_back(tab)
+  sign_back(tab, "meltemi")
   expect figures(tab)
     == if is_found { ["€218.40", "€0.00", "€2,781.60"] } else { ["€0.00", "€0.00", "€3,000.00"] }
 }
@@ -89,7 +86,7 @@ test "but a count that it made by hand stands, if that's no higher" {
   counted = each("1", "3")
   tab.type(lines, counted)
   tab.press("enter")
-  tab.visit(later_check)
+  tab.visit(toms_later_check)
   tab.click("One fewer: {lines}")
   sign_check(tab)
   tab.visit(lockers)
@@ -99,8 +96,9 @@ test "but a count that it made by hand stands, if that's no higher" {
 test "unfound gear that's taken off and added again is still unfound, even after the seven days" {
   back_with_no_dinghy().close()
   wait(8 * 24h)
-  tab = open_tab("/yachts/meltemi?section=inventory")
-  for step in ["Edit Dinghy", "Take it off the inventory", "Remove", "Add gear"] { tab.click(step) }
+  tab = open_tab("/")
+  take_off(tab, "meltemi", "Dinghy")
+  tab.click("Add gear")
   tab.type("Name", "Dinghy")
   tab.type("Euros each, new", "1100")
   expect tab.texts(css("dialog [role=status]")) == [
@@ -153,14 +151,12 @@ test "unfound gear is there to put right, and is listed again as it's restocked"
   tab = open_tab("/")
   count_on_deck(tab, "meltemi", "Fenders", 4)
   jam(tab, "meltemi", "Anchor locker")
-  hand_back(tab)
+  sign_back(tab, "meltemi")
   tab.click("Logbook and repairs")
   expect tab.texts(css(".job > strong"))[1..] == ["Fenders: 4 of 6"]
   expect tab.has_text(css(".job > small"), "2 weren't found")
-  tab.click("Restock Fenders")
   (added, listed, notices) = each(("1", "5", 1), ("2", "6", 0))
-  tab.type("How many were put aboard?", added)
-  tab.click("Log it")
+  restock(tab, "meltemi", "Fenders", count: added)
   tab.visit(lockers)
   expect tab.value("Fenders, On deck") == listed and tab.count(css(".unfound")) == notices
 }
