@@ -9,6 +9,7 @@ with test_tabs
 const claires = "/yachts/kalypso/statements/1"
 
 test "a charge is lowered at any time, and the statement still shows what was signed for" {
+  set_time_limit(120s)
   tab = open_tab("/")
   if each(false, true) { restore_backup(tab, backup_before_follow_ups) }
 

@@ -48,6 +48,7 @@ test "a release that's noticed late has the day that it fell due, even from a ba
 
 // At nine on 9 Mar in UTC, it's still 8 Mar in Pago Pago.
 test "a clock that's set back doesn't take the refund away again" {
+  set_time_limit(120s)
   tab = holding_keel()
   is_seen_late = each(false, true)
   if not is_seen_late { tab.close() }

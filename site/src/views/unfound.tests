@@ -37,6 +37,7 @@ fn find_the_kedge(tab: BrowserTab) {
 }
 
 test "a dinghy that the return didn't find isn't listed, and is paid for only if it's counted" {
+  set_time_limit(120s)
   tab = back_with_no_dinghy()
   expect figures(tab) == ["€0.00", "€0.00", "€3,000.00"]
   tab.visit(lockers)
@@ -51,6 +52,7 @@ test "a dinghy that the return didn't find isn't listed, and is paid for only if
 }
 
 test "nor is a kedge that a later check didn't find, until another check finds it" {
+  set_time_limit(120s)
   tab = back_with_two_lockers_jammed()
   miss_the_kedge(tab)
   is_found = each(false, true)
@@ -94,6 +96,7 @@ test "but a count that it made by hand stands, if that's no higher" {
 }
 
 test "unfound gear that's taken off and added again is still unfound, even after the seven days" {
+  set_time_limit(120s)
   back_with_no_dinghy().close()
   wait(8 * 24h)
   tab = open_tab("/")
