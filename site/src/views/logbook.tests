@@ -1,5 +1,5 @@
 import test_tabs { css, open_tab, role }
-import ./helpers { sign_out }
+import ./helpers { sign_out, take_off }
 
 with test_tabs
 
@@ -44,4 +44,16 @@ test "a repair is refused if she's signed out while its form is open" {
   tab.click("Log it")
   expect tab.texts(role(:alert))
     == ["She's on charter. That has to wait until her return is signed."]
+}
+
+test "a restock is refused if that gear is taken off while its form is open" {
+  tab = open_tab("/yachts/kalypso")
+  tab.click("Restock Boathook")
+  other = open_tab("/")
+  take_off(other, "kalypso", "Boathook")
+  tab.click("Log it")
+  expect tab.texts(role(:alert)) == ["That's no longer on the inventory."]
+  other.click("Log")
+  expect other.texts(css(".entries strong"))
+    == ["Handed back by Claire Dubois", "Signed out to Claire Dubois"]
 }

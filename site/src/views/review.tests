@@ -1,7 +1,7 @@
 import test_tabs { BrowserTab, css, open_tab, role, wait }
 import ./helpers {
-  correct_deposit, count_on_deck, figures_and_deposit, finish_check, grade_part, sign_handback,
-  sign_out, toms_review,
+  correct_deposit, count_on_deck, figures, figures_and_deposit, finish_check, grade_part, jam,
+  sign_departure, sign_handback, sign_out, skip_gauge, skip_part, toms_review,
 }
 
 with test_tabs
@@ -175,5 +175,30 @@ test "a charged part's line quotes the departure's note too, and says which is w
     expect tab.texts(css(".amount")) == ["€172.80"]
     expect tab.texts(css(".charges p"))
       == ["Wear at departure, now light damage. {notes} €240.00 × 72% at 7 years old."]
+  }
+}
+
+test "what a departure couldn't examine isn't charged for, and each line says why" {
+  set_time_limit(120s)
+  tab = open_tab("/")
+  skip_part(tab, "kalypso", "Keel")
+  jam(tab, "kalypso", "Anchor locker")
+  finish_check(tab, "kalypso")
+  skip_gauge(tab, "kalypso")
+  tab.click("Review")
+  sign_departure(tab)
+  grade_part(tab, "kalypso", "Keel", "Moderate")
+  tab.click("Next: Gear")
+  tab.type("Kedge anchor, Anchor locker", "0")
+  finish_check(tab, "kalypso")
+  for step in ["Fuel 1/1", "½", "Review"] { tab.click(step) }
+  sign_handback(tab)
+  expect figures(tab) == ["€0.00", "€0.00", "€2,000.00"]
+  for line in [
+    "Keel Not checked at departure Now moderate damage, but nobody examined it before she left.",
+    "Kedge anchor Not checked at departure 0 of 1 found. Not opened at departure: anchor locker.",
+    "Fuel Not checked at departure ½ now. The gauge wasn't read at departure.",
+  ] {
+    expect tab.texts(css(".excused .item")).has(line)
   }
 }

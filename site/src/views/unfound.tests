@@ -1,7 +1,7 @@
-import test_tabs { BrowserTab, css, open_tab, wait }
+import test_tabs { BrowserTab, css, open_tab, role, wait }
 import ./helpers {
-  count_on_deck, figures, finish_check, jam, restock, sign_back, sign_check, sign_out, take_off,
-  toms_later_check,
+  carry, count_on_deck, figures, finish_check, hold, jam, restock, sign_back, sign_check,
+  sign_handback, sign_out, take_off, toms_later_check, toms_statement,
 }
 
 with test_tabs
@@ -162,4 +162,56 @@ test "unfound gear is there to put right, and is listed again as it's restocked"
   restock(tab, "meltemi", "Fenders", count: added)
   tab.visit(lockers)
   expect tab.value("Fenders, On deck") == listed and tab.count(css(".unfound")) == notices
+}
+
+// Her fenders are worth 73% of 55 as she leaves again.
+test "carrying fewer takes the notice away, but carrying more again doesn't make up what's unfound" {
+  set_time_limit(120s)
+  tab = open_tab("/")
+  count_on_deck(tab, "meltemi", "Fenders", 4)
+  jam(tab, "meltemi", "Anchor locker")
+  sign_back(tab, "meltemi")
+  for quantity in [4, 8] {
+    carry(tab, "meltemi", "Fenders", quantity)
+    expect tab.has_text(css("tbody tr", showing: "Fenders"), "4 of {quantity}")
+    tab.click("Log")
+    expect tab.texts(css(".entries strong"))[0] == "Handed back by Tom Okafor"
+    tab.visit(lockers)
+    expect tab.texts(css(".unfound"))
+      == if quantity == 4 { [] } else { ["Fenders: 2 weren't found. {notice}"] }
+  }
+
+  restock(tab, "meltemi", "Fenders", count: "")
+  expect tab.texts(role(:alert)) == ["Enter how many were put aboard."]
+  restock(tab, "meltemi", "Fenders", count: "4")
+  tab.click("Inventory")
+  expect tab.has_text(css("tbody tr", showing: "Fenders"), "8 of 8")
+  sign_out(tab, "meltemi")
+  count_on_deck(tab, "meltemi", "Fenders", 7)
+  sign_back(tab, "meltemi")
+  expect figures(tab) == ["€40.15", "€0.00", "€2,959.85"]
+}
+
+test "a restock before a later check neither clears that crew, nor lets off the next" {
+  set_time_limit(120s)
+  tab = open_tab("/")
+  count_on_deck(tab, "meltemi", "Dinghy", 0)
+  jam(tab, "meltemi", "Anchor locker")
+  finish_check(tab, "meltemi")
+  hold(tab, "Dinghy", amount: "891")
+  sign_handback(tab)
+  restock(tab, "meltemi", "Dinghy", count: "1")
+  tab.visit(toms_later_check)
+  tab.click("Anchor locker as listed")
+  sign_check(tab)
+  toms_figures: List<Text> = ["€0.00", "€891.00", "€2,109.00"]
+  expect figures(tab) == toms_figures and tab.texts(css(".amount")) == ["€891.00 disputed"]
+  tab.visit(lockers)
+  expect tab.value("Dinghy, On deck") == "1"
+  sign_out(tab, "meltemi")
+  count_on_deck(tab, "meltemi", "Dinghy", 0)
+  sign_back(tab, "meltemi")
+  expect figures(tab) == ["€880.00", "€0.00", "€2,120.00"]
+  tab.visit(toms_statement)
+  expect figures(tab) == toms_figures
 }
