@@ -2,7 +2,7 @@
 part of yacht
 
 import ./decisions { checked, follows_check }
-import ./follow_ups { Cause, Denial }
+import ./follow_ups { Cause }
 import ./integrity { last_return_has_last_statement }
 import ./log { LaterCheck, later_checks, still_stands }
 import ./survey { Spot, all_spots }
@@ -47,7 +47,7 @@ pub fn Yacht.lower(
 
   claim @changes_only(statement, old self)
 
-  if statement >= @statements.size { fail Denial.no_such_charge }
+  if statement >= @statements.size { fail Refusal.unknown_charge }
   @statements[statement].lower(today, line, to, reason, lowered_by)
   proof keeping_keeps_account(@log, before, @statements)
 }
@@ -102,12 +102,12 @@ pub fn Yacht.release_by_hand(
 
   claim @changes_only(statement, old self)
 
-  signed = @statements.get(statement) else fail Denial.not_held
+  signed = @statements.get(statement) else fail Refusal.hold_ended
   if signed.is_overdue(today) or not signed.holds.any(hold => hold.is_ended_by(subject)) {
-    fail Denial.not_held
+    fail Refusal.hold_ended
   }
 
-  if name.is_blank() { fail Denial.unnamed }
+  if name.is_blank() { fail Refusal.own_name_missing }
   @statements[statement].release(today, :by_hand(name), subject)
 }
 
@@ -277,12 +277,12 @@ pub fn Yacht.sign_check(edit self, today: time.Date, statement: Size, shown: Sur
     }
   }
 
-  if @left_to_check(statement, today).is_empty() { fail Denial.too_late }
+  if @left_to_check(statement, today).is_empty() { fail Refusal.later_check_too_late }
   found = @visit(statement, today)
-  if found != shown { fail Denial.changed }
-  if not all_spots().any(spot => found.has_seen(spot)) { fail Denial.nothing_seen }
-  if @has_later_miscount(found) { fail Denial.miscounted }
-  if checker.is_blank() { fail Denial.unnamed }
+  if found != shown { fail Refusal.sheet_changed }
+  if not all_spots().any(spot => found.has_seen(spot)) { fail Refusal.later_check_empty }
+  if @has_later_miscount(found) { fail Refusal.later_check_miscounted }
+  if checker.is_blank() { fail Refusal.own_name_missing }
   proof if @returned_at() is some(at) { last_return_has_last_statement(@log, @statements, at) }
   before = @last_return() else panic("she has a return to check")
   @statements[statement] = checked(@statements[statement], before, found, today, checker)

@@ -58,15 +58,15 @@ test "a loss is claimed up to its hold, the rest is released, and it's recorded 
   )
 
   var yacht = with_keel_held()
-  expect yacht.check() fails Denial.nothing_seen
+  expect yacht.check() fails Refusal.later_check_empty
   yacht.find(:keel, grade)
-  expect yacht.check(checker: " ") fails Denial.unnamed
+  expect yacht.check(checker: " ") fails Refusal.own_name_missing
   expect yacht.figures() == "0.00 1000.00 2000.00" and worst_on_record(yacht.log, :keel) == :sound
   yacht.check()
   expect yacht.figures() == figures and worst_on_record(yacht.log, :keel) == grade
   expect split_of(yacht.statements[1].as_signed()) == "0.00 1000.00 2000.00"
   yacht.find(:keel, :severe)
-  expect yacht.check() fails Denial.too_late
+  expect yacht.check() fails Refusal.later_check_too_late
 }
 
 test "a claim is settled for no more than was claimed, and can then be lowered" {
@@ -74,8 +74,8 @@ test "a claim is settled for no more than was claimed, and can then be lowered" 
   yacht.find(:keel, :moderate)
   yacht.check()
   line = yacht.statements[1].lines.size - 1
-  expect yacht.lower(march_1, 1, line, 900, "Goodwill", "Nikos") fails Denial.in_dispute
-  expect yacht.agree(1, line, 1000.01) fails BadAgreement.more_than_claimed
+  expect yacht.lower(march_1, 1, line, 900, "Goodwill", "Nikos") fails Refusal.in_dispute
+  expect yacht.agree(1, line, 1000.01) fails Refusal.more_than_claimed(1000)
   yacht.agree(1, line, 500)
   expect yacht.figures() == "500.00 0.00 2500.00"
   yacht.lower(march_1, 1, line, 400, "Goodwill", "Nikos")
@@ -154,7 +154,7 @@ test "nothing is held or claimed for what the departure didn't check, though it 
   yacht.sheet.parts[:keel] = :skipped(:no_diver)
   finish_sheet(edit yacht)
   expect yacht.offered() == ["Rudder and propeller 2132.00"]
-  expect yacht.hold(:part(:keel), 0.01) fails Refusal.over_limit
+  expect yacht.hold(:part(:keel), 0.01) fails Refusal.hold_over_limit
   yacht.hold(:part(:rudder), 2132)
   yacht.object(:part(:genoa), "It was already going.")
   come_back(edit yacht, march_1)
@@ -174,10 +174,10 @@ test "nothing is held or claimed for what the departure didn't check, though it 
 test "the chance to check ends after the seventh day, at a departure, or with a repair" {
   var yacht = with_keel_held()
   yacht.find(:keel, :light)
-  expect yacht.check(today: day("2027-03-09")) fails Denial.too_late
+  expect yacht.check(today: day("2027-03-09")) fails Refusal.later_check_too_late
   match each("in time", "departure", "repair") {
     "departure" => {
-      expect leave(edit yacht, march_1, "Jo") fails Refusal.unsigned_check
+      expect leave(edit yacht, march_1, "Jo") fails Refusal.later_check_unsigned
       yacht.later_sheet.forget(:part(:keel))
       leave(edit yacht, march_1, "Jo")
       yacht.find(:keel, :light)
@@ -192,7 +192,7 @@ test "the chance to check ends after the seventh day, at a departure, or with a 
     }
   }
 
-  expect yacht.check() fails Denial.too_late
+  expect yacht.check() fails Refusal.later_check_too_late
   expect yacht.figures() == "0.00 0.00 3000.00"
 }
 

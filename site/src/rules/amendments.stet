@@ -1,7 +1,7 @@
 // The follow-ups that change a signed statement's figures. Each goes on its list.
 part of statement
 
-import ./follow_ups { Act, Cause, Decision, Denial, Lowering, Outcome, Release, Visit }
+import ./follow_ups { Act, Cause, Decision, Lowering, Outcome, Release, Visit }
 
 pub spec fn Statement.can_lower(self, position: Size, to: Amount) -> Bool {
   @lines.get(position) is some(line) and not line.is_disputed() and to < line.charged()
@@ -65,10 +65,10 @@ pub fn Statement.lower(
     @is_lowering_on(was, today, position, to, reason, lowered_by)
   }
 
-  line = @lines.get(position) else fail Denial.no_such_charge
-  if line.is_disputed() { fail Denial.in_dispute }
-  if to >= line.charged() { fail Denial.not_lower }
-  if reason.is_blank() or lowered_by.is_blank() { fail Denial.unexplained }
+  line = @lines.get(position) else fail Refusal.unknown_charge
+  if line.is_disputed() { fail Refusal.in_dispute }
+  if to >= line.charged() { fail Refusal.not_lower }
+  if reason.is_blank() or lowered_by.is_blank() { fail Refusal.lowering_unexplained }
   lowering = Lowering { title: line.title, from: line.charged(), to, reason, lowered_by }
   @expire_holds(today)
   refund = @settlement().refund

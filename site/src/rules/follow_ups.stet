@@ -25,16 +25,3 @@ pub data Decision { finding: Finding, title: Text, seen: Text, reason: Text }
 // `refunded` is what it added to the refund. That's less than was given up, if some of that was
 // beyond the deposit.
 pub data FollowUp { day: time.Date, act: Act, refunded: Amount }
-
-pub table Denial | message: Str {
-  no_such_charge | "That charge is no longer on the statement."
-  in_dispute     | "A charge can't be lowered while it's in dispute."
-  not_lower      | "Enter less than is charged now."
-  unexplained    | "Lowering a charge needs a reason, and the name of whoever does it."
-  not_held       | "That hold has already ended."
-  unnamed        | "Enter your name."
-  too_late       | "It's too late for that check, so nothing has been recorded."
-  nothing_seen   | "Record at least one thing before signing."
-  miscounted     | "Every count has to be a whole number from 0 to 999 before you sign."
-  changed        | "The check has just changed. Read it again before signing."
-}

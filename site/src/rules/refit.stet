@@ -4,9 +4,10 @@ import ./gear { Gear, GearId, Quantity }
 import ./log { Entry, Restock, fewest_on_record, restock_adds_to_record }
 import ./money { Price }
 import ./parts { Part }
+import ./refusal { Refusal }
 import ./shortages { has_no_more, is_in_doubt, is_short, line_to_bring_back }
 import ./terms { Terms, is_same_name }
-import ./yacht { Refusal, Yacht }
+import ./yacht { Yacht }
 
 // A refit may touch her terms, her log and a half-done departure check, and nothing else.
 spec fn is_otherwise_same(was: Yacht, now: Yacht) -> Bool {

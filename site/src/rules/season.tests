@@ -10,10 +10,11 @@ import ./log { Repair }
 import ./money { Euros }
 import ./parts { Grade }
 import ./refit { add_gear, change_gear, remove_gear }
+import ./refusal { Refusal }
 import ./sample { come_back, leave }
 import ./statement { Statement }
 import ./survey { Eighths, Survey }
-import ./yacht { Refusal, Yacht }
+import ./yacht { Yacht }
 
 // There's one part, one line of gear and three lockers, so that the weeks often overlap.
 table Place   | locker: Locker {
@@ -260,7 +261,7 @@ fn Season.hold(edit self, quarters: Quarters) {
     cents = @open.holds[at]
     if cents > 0 { @yacht.hold(subject, Euros.units(cents)) }
     if quarters == 4 {
-      expect @yacht.hold(subject, Euros.units(cents + 1)) fails Refusal.over_limit
+      expect @yacht.hold(subject, Euros.units(cents + 1)) fails Refusal.hold_over_limit
     }
   }
 }
@@ -327,7 +328,7 @@ fn Season.subjects(self) -> List<Subject> { [:part(:keel), :gear(@id), :fuel] }
 // A grade that was entered while a repair stood keeps her in port once that's been taken back.
 fn Season.leave(edit self) {
   if @has_unsigned_grade and @open.has_keel {
-    expect leave(edit @yacht, @today(), "Jo") fails Refusal.unsigned_check
+    expect leave(edit @yacht, @today(), "Jo") fails Refusal.later_check_unsigned
     @yacht.later_sheet.forget(:part(:keel))
   }
 

@@ -5,6 +5,7 @@ import ./finding { Finding, Subject }
 import ./follow_ups { FollowUp }
 import ./integrity { is_in_order }
 import ./money { Amount, Price }
+import ./refusal { Refusal }
 
 part amendments
 
@@ -182,8 +183,6 @@ fn Line.as_signed(self) -> Line {
 
 pub fn Statement.has_open_dispute(self) -> Bool { @lines.any(line => line.is_disputed()) }
 
-pub type BadAgreement = not_in_dispute | more_than_claimed
-
 pub spec fn Statement.can_agree(self, position: Size, agreed: Amount) -> Bool {
   @lines.get(position) is some(line) and line.is_disputed() and agreed <= line.claimed()
 }
@@ -246,10 +245,9 @@ pub fn Statement.agree(edit self, position: Size, agreed: Amount) {
     @lines[position].charged() == agreed and not @lines[position].is_disputed()
   }
 
-  if position >= @lines.size or not @lines[position].is_disputed() {
-    fail BadAgreement.not_in_dispute
-  }
+  if position >= @lines.size or not @lines[position].is_disputed() { fail Refusal.not_in_dispute }
 
-  if agreed > @lines[position].claimed() { fail BadAgreement.more_than_claimed }
+  claimed = @lines[position].claimed()
+  if agreed > claimed { fail Refusal.more_than_claimed(claimed) }
   if edit @lines[position].objection is some(objection) { objection.agreed = agreed }
 }

@@ -44,10 +44,10 @@ test "a dispute is ended once, for no more than was claimed" {
     remarks: "",
   }
 
-  expect statement.agree(0, 50) fails BadAgreement.not_in_dispute
-  expect statement.lower(day("2026-06-14"), 1, 50, "Goodwill", "Nikos") fails Denial.in_dispute
-  expect statement.agree(1, 500.01) fails BadAgreement.more_than_claimed
+  expect statement.agree(0, 50) fails Refusal.not_in_dispute
+  expect statement.lower(day("2026-06-14"), 1, 50, "Goodwill", "Nikos") fails Refusal.in_dispute
+  expect statement.agree(1, 500.01) fails Refusal.more_than_claimed(500)
   statement.agree(1, 200)
   expect figures(statement.settlement()) == "300.00 0.00 1700.00 0.00"
-  expect statement.agree(1, 500) fails BadAgreement.not_in_dispute
+  expect statement.agree(1, 500) fails Refusal.not_in_dispute
 }

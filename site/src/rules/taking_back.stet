@@ -43,10 +43,10 @@ pub fn Yacht.take_back(
   claim if succeeds { @sheet.is_without(was.sheet, shown.part) }
 
   entry = @log.get(at) else fail Refusal.unknown_repair
-  if entry.event is :taken_back(it) and it.repair == shown { fail Refusal.taken_back }
+  if entry.event is :taken_back(it) and it.repair == shown { fail Refusal.already_taken_back }
   if entry.event != :repair(shown) { fail Refusal.unknown_repair }
   if not @can_take_back(at) { fail Refusal.repair_stands }
-  if reason.is_blank() or taken_back_by.is_blank() { fail Refusal.unaccounted }
+  if reason.is_blank() or taken_back_by.is_blank() { fail Refusal.taking_back_unexplained }
   @log[at].event = :taken_back(TakenBack { repair: shown, day: today, reason, taken_back_by })
   @sheet.ask_for_regrade(shown.part)
 }

@@ -77,7 +77,7 @@ test "two repairs of one part are taken back in either order, and each only once
   both = [yacht.log_repair(patch), yacht.log_repair(patch)]
   first = each(0, 1)
   yacht.undo(both[first], patch)
-  expect yacht.undo(both[first], patch) fails Refusal.taken_back
+  expect yacht.undo(both[first], patch) fails Refusal.already_taken_back
   expect expected_grade(yacht, :port_quarter) == :sound
   yacht.undo(both[1 - first], patch)
   expect expected_grade(yacht, :port_quarter) == :moderate
@@ -87,8 +87,14 @@ test "it takes a reason and a name, and ends with her next departure" {
   var yacht = kalypso()
   at = yacht.log_repair(patch)
   was = copy yacht
-  expect yacht.take_back(saturday, at, patch, " ", "Nikos") fails Refusal.unaccounted
-  expect yacht.take_back(saturday, at, patch, "Wrong yacht", "") fails Refusal.unaccounted
+  expect yacht.take_back(saturday, at, patch, " ", "Nikos") fails Refusal.taking_back_unexplained
+  expect yacht.take_back(
+    saturday,
+    at,
+    patch,
+    "Wrong yacht",
+    "",
+  ) fails Refusal.taking_back_unexplained
   expect yacht == was
   yacht.send_out()
   expect yacht.undo(at, patch) fails Refusal.repair_stands

@@ -13,7 +13,8 @@ import ./integrity {
 import ./log { Entry, Event, Inspection, Occasion, Repair, Restock, Signers }
 import ./money { Amount, Price }
 import ./parts { Part }
-import ./statement { BadAgreement, Heading, Statement, are_kept }
+import ./refusal { Refusal }
+import ./statement { Heading, Statement, are_kept }
 import ./survey { Field, Survey }
 import ./terms { Terms, highest_fuel_price }
 
@@ -119,29 +120,6 @@ pub type Yacht {
   }
 
 pub Yacht is Json
-
-pub table Refusal | message: Str {
-  on_charter      | "She's on charter. That has to wait until her return is signed."
-  in_port         | "She isn't on charter."
-  unfinished      | "Every check needs an answer before anyone signs."
-  miscounted      | "Every count has to be a whole number from 0 to 999 before anyone signs."
-  shut_cabin      | "“Cabins and saloon” can't be signed as counted while one of them couldn't be opened."
-  unsigned        | "Both the checker and the skipper have to be named."
-  unsigned_check  | "She can't be signed out until that later check is signed, or its answers are dropped."
-  changed         | "The statement has just changed. Read it again before signing."
-  sheet_changed   | "The check has just changed. Read it again before signing."
-  same_deposit    | "That's what the deposit is already."
-  unexplained     | "A correction needs a reason, and the name of whoever makes it."
-  nothing_held    | "A hold has to be above zero."
-  over_limit      | "That's more than the worst finding would cost this crew."
-  unknown_gear    | "That's no longer on the inventory."
-  same_name       | "She already has gear of that name. Raise its number, or give this a name that sets it apart."
-  dear_fuel       | "A litre of fuel can't be above €10.00."
-  unknown_repair  | "That repair is no longer in her log."
-  taken_back      | "That repair has already been taken back."
-  repair_stands   | "She has been signed out since that repair, so it can't be taken back."
-  unaccounted     | "Taking a repair back needs a reason, and the name of whoever does it."
-}
 
 pub fn Yacht.new(name: Str, model: Str, terms: Terms) -> Yacht {
   require terms.is_next_id_free() and terms.fuel_price <= highest_fuel_price
@@ -301,10 +279,10 @@ pub fn Yacht.sign_out(
   claim if succeeds { are_released(was.statements, @statements, today, none) }
 
   if @is_on_charter() { fail Refusal.on_charter }
-  if @has_unsigned_check(today) { fail Refusal.unsigned_check }
-  if not @sheet.is_complete() { fail Refusal.unfinished }
-  if not @miscounts().is_empty() { fail Refusal.miscounted }
-  if not signers.are_named() { fail Refusal.unsigned }
+  if @has_unsigned_check(today) { fail Refusal.later_check_unsigned }
+  if not @sheet.is_complete() { fail Refusal.sheet_unfinished }
+  if not @miscounts().is_empty() { fail Refusal.sheet_miscounted }
+  if not signers.are_named() { fail Refusal.signer_unnamed }
   if @sheet != shown { fail Refusal.sheet_changed }
   @release_holds(today, :departure, none)
   survey = replace(edit @sheet, Survey {})
@@ -375,11 +353,11 @@ pub fn Yacht.sign_back(edit self, shown: Statement, signers: Signers) -> Size {
   }
 
   draft = @draft(shown.returned_on) else fail Refusal.in_port
-  if not @sheet.is_complete() { fail Refusal.unfinished }
-  if not @miscounts().is_empty() { fail Refusal.miscounted }
+  if not @sheet.is_complete() { fail Refusal.sheet_unfinished }
+  if not @miscounts().is_empty() { fail Refusal.sheet_miscounted }
   if not @sheet.counted_but_shut().is_empty() { fail Refusal.shut_cabin }
-  if not signers.are_named() { fail Refusal.unsigned }
-  if draft != shown { fail Refusal.changed }
+  if not signers.are_named() { fail Refusal.signer_unnamed }
+  if draft != shown { fail Refusal.statement_changed }
   position = @statements.size
   survey = replace(edit @sheet, Survey {})
   inspection = Inspection {
@@ -439,7 +417,7 @@ pub fn Yacht.correct_deposit(
 
   from = @charter?.deposit else fail Refusal.in_port
   if deposit == from { fail Refusal.same_deposit }
-  if reason.is_blank() or corrected_by.is_blank() { fail Refusal.unexplained }
+  if reason.is_blank() or corrected_by.is_blank() { fail Refusal.correction_unexplained }
   if edit @charter is some(charter) {
     charter.corrections.push(Correction { day: today, from, to: deposit, reason, corrected_by })
     charter.deposit = deposit
@@ -497,8 +475,8 @@ pub fn Yacht.hold(edit self, subject: Subject, amount: Amount) {
   claim if fails { identical(self, old self) } else { @asks_for(old self, subject, amount) }
 
   limit = hold_limit(@comparison() else fail Refusal.in_port, subject)
-  if amount == 0 { fail Refusal.nothing_held }
-  if amount > limit { fail Refusal.over_limit }
+  if amount == 0 { fail Refusal.hold_of_zero }
+  if amount > limit { fail Refusal.hold_over_limit }
   if edit @charter is some(charter) { charter.holds[subject] = amount }
 }
 
@@ -550,7 +528,7 @@ pub fn Yacht.agree(edit self, statement: Size, line: Size, agreed: Amount) {
     and @statements.size == before.size
   claim every at in 0..before.size { at == statement or identical(@statements[at], before[at]) }
 
-  if statement >= @statements.size { fail BadAgreement.not_in_dispute }
+  if statement >= @statements.size { fail Refusal.not_in_dispute }
   @statements[statement].agree(line, agreed)
 }
 

@@ -35,19 +35,19 @@ test "only one crew pays for the same damage, until it's been put right" {
 
 test "nothing is signed half done, without names, or twice" {
   var yacht = new_yacht()
-  expect yacht.sign_out(left_on, Survey {}, signers(), 2000) fails Refusal.unfinished
+  expect yacht.sign_out(left_on, Survey {}, signers(), 2000) fails Refusal.sheet_unfinished
   inspect(edit yacht)
   expect yacht.sign_out(
     left_on,
     copy yacht.sheet,
     Signers { checker: "Eleni", skipper: " " },
     2000,
-  ) fails Refusal.unsigned
+  ) fails Refusal.signer_unnamed
   yacht.leave_in_order()
-  expect yacht.sign_back(yacht.shown(), signers()) fails Refusal.unfinished
+  expect yacht.sign_back(yacht.shown(), signers()) fails Refusal.sheet_unfinished
   expect yacht.leave_in_order() fails Refusal.on_charter
   shown = yacht.shown()
-  expect yacht.sign_back(shown, Signers { checker: "", skipper: "Jo" }) fails Refusal.unsigned
+  expect yacht.sign_back(shown, Signers { checker: "", skipper: "Jo" }) fails Refusal.signer_unnamed
   _ = yacht.sign_back(shown, signers())
   expect yacht.sign_back(shown, signers()) fails Refusal.in_port
 }
@@ -58,7 +58,7 @@ test "a statement that has changed since it was shown isn't signed" {
   inspect(edit yacht)
   shown = yacht.shown()
   inspect(edit yacht, keel: :light)
-  expect yacht.sign_back(shown, signers()) fails Refusal.changed
+  expect yacht.sign_back(shown, signers()) fails Refusal.statement_changed
 }
 
 test "the log and the prices can't be changed while she's away" {
@@ -104,7 +104,7 @@ test "settling a dispute changes its own statement alone, even while the next cr
 
   yacht.leave_in_order()
   line = yacht.statements[1].lines.find_where(it => it.is_disputed()) else panic("they objected")
-  expect yacht.agree(2, line, 100) fails BadAgreement.not_in_dispute
+  expect yacht.agree(2, line, 100) fails Refusal.not_in_dispute
   yacht.agree(1, line, 100)
   expect yacht.statements.map(it => "{it.settlement().charged} {it.settlement().held}")
     == ["0.00 504.00", "100.00 0.00"]

@@ -29,7 +29,7 @@ view Form(id: Str, deposit: Price, on.close) {
 
     (today, why, name) = (fleet.today(), copy @reason.trim(), copy @corrected_by.trim())
     fleet.change(id, yacht => yacht.correct_deposit(today, amount, why, name)) catch refusal {
-      @problem = refusal.message
+      @problem = refusal.message()
       return
     }
 

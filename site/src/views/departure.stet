@@ -90,7 +90,7 @@ view SignOut(id: Str, yacht: Yacht, on.close) {
     }
 
     fleet.sign_out(id, @shown, signers, amount) catch refusal {
-      @problem = refusal.message
+      @problem = refusal.message()
       return
     }
 

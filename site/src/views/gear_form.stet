@@ -50,7 +50,7 @@ pub view GearForm(id: Str, yacht: Yacht, gear_id: GearId?, gear: Gear, on.close)
     } else {
       add_gear(edit yacht, today, new_gear)
     }) catch refusal {
-      @problem = refusal.message
+      @problem = refusal.message()
       return
     }
 
@@ -66,7 +66,7 @@ pub view GearForm(id: Str, yacht: Yacht, gear_id: GearId?, gear: Gear, on.close)
       is_destructive: true,
     ) {
       fleet.change(id, yacht => remove_gear(edit yacht, known)) catch refusal {
-        @problem = refusal.message
+        @problem = refusal.message()
       }
     }
   }

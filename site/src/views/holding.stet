@@ -65,7 +65,7 @@ pub view HoldForm(id: Str, yacht: Yacht, hold: Hold, on.close) {
 
     subject = hold.subject
     fleet.change(id, it => it.hold(subject, amount)) catch refusal {
-      @problem = refusal.message
+      @problem = refusal.message()
       return
     }
 

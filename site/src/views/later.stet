@@ -193,8 +193,8 @@ view SignCheck(id: Str, yacht: Yacht, position: Size, found: Survey) {
   live after = yacht.after_visit(position, fleet.date, "")
 
   fn sign() {
-    fleet.sign_check(id, position, found, copy @checker.trim()) catch denial {
-      @problem = denial.message
+    fleet.sign_check(id, position, found, copy @checker.trim()) catch refusal {
+      @problem = refusal.message()
       return
     }
 

@@ -44,8 +44,8 @@ view Form(id: Str, statement: Size, position: Size, line: Line, on.close) {
     fleet.change(
       id,
       yacht => yacht.lower(today, statement, position, amount, why, name),
-    ) catch denial {
-      @problem = denial.message
+    ) catch refusal {
+      @problem = refusal.message()
       return
     }
 

@@ -44,7 +44,7 @@ pub view EditYacht(id: Str, yacht: Yacht, on.close) {
       if terms != it.terms { it.set_terms(terms) }
       it.rename(name, model)
     }) catch refusal {
-      @refused = refusal.message
+      @refused = refusal.message()
       return
     }
 

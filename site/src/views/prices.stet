@@ -38,7 +38,7 @@ pub view Prices(id: Str, yacht: Yacht) {
 
   fn set_price(part: Part, price: Price) {
     fleet.change(id, it => set_part_price(edit it, part, price)) catch refusal {
-      toasts.show(refusal.message, kind: :error)
+      toasts.show(refusal.message(), kind: :error)
     }
   }
 

@@ -54,8 +54,11 @@ view Form(id: Str, statement: Size, hold: Hold, on.close) {
 
   fn save() {
     (today, subject, name) = (fleet.today(), hold.subject, copy @released_by.trim())
-    fleet.change(id, yacht => yacht.release_by_hand(today, statement, subject, name)) catch denial {
-      @problem = denial.message
+    fleet.change(
+      id,
+      yacht => yacht.release_by_hand(today, statement, subject, name),
+    ) catch refusal {
+      @problem = refusal.message()
     }
   }
 

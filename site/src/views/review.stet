@@ -61,7 +61,7 @@ view SignBack(id: Str, statement: Statement, on.close) {
 
   fn sign(signers: Signers) {
     position = fleet.sign_back(id, statement, signers) catch refusal {
-      @problem = refusal.message
+      @problem = refusal.message()
       return
     }
 

@@ -117,8 +117,8 @@ view Settle(id: Str, statement: Size, position: Size, line: Line, on.close) {
       return
     }
 
-    fleet.change(id, yacht => yacht.agree(statement, position, amount)) catch _ {
-      @problem = "That's more than the {euros(@claimed)} that was claimed."
+    fleet.change(id, yacht => yacht.agree(statement, position, amount)) catch refusal {
+      @problem = refusal.message()
     }
   }
 

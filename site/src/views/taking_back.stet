@@ -14,7 +14,7 @@ pub view TakeBackForm(id: Str, yacht: Yacht, at: Size, repair: Repair, on.close)
   fn save() {
     (today, why, name) = (fleet.today(), copy @reason.trim(), copy @taken_back_by.trim())
     fleet.change(id, yacht => yacht.take_back(today, at, repair, why, name)) catch refusal {
-      @problem = refusal.message
+      @problem = refusal.message()
       return
     }
 

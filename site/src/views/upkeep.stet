@@ -104,7 +104,7 @@ view RepairForm(id: Str, yacht: Yacht, first_choice: Part, on.close) {
     (today, repair) =
       (fleet.today(), Repair { part: @part, is_renewal: @is_renewal, note: @note.trim() })
     fleet.change(id, yacht => yacht.repair(today, repair)) catch refusal {
-      @problem = refusal.message
+      @problem = refusal.message()
       return
     }
 
@@ -148,7 +148,7 @@ view RestockForm(id: Str, gear_id: GearId, short_by: Int, on.close) {
     }
 
     fleet.change(id, yacht => yacht.restock(today, gear_id, added)) catch refusal {
-      @problem = refusal.message
+      @problem = refusal.message()
       return
     }
 
