@@ -1,11 +1,18 @@
 // What can be done about a handback once the crew has gone.
 part of yacht
 
+import time
+import ./comparison { Comparison }
 import ./decisions { checked, follows_check }
+import ./finding { Subject }
 import ./follow_ups { Cause }
-import ./integrity { last_return_has_last_statement }
-import ./log { LaterCheck, later_checks, still_stands }
-import ./survey { Spot, all_spots }
+import ./integrity { keeping_keeps_account, last_return_has_last_statement }
+import ./log { Entry, LaterCheck, later_checks, still_stands }
+import ./money { Amount }
+import ./refusal { Refusal }
+import ./statement { Statement }
+import ./survey { Field, Spot, Survey, all_spots }
+import ./terms { Terms }
 import ./unfound { recount_what_changed }
 
 // Her log and everything else are as they were, but for one statement.
@@ -22,6 +29,22 @@ spec fn are_released(
   only: Subject?,
 ) -> Bool {
   after.size == before.size and every at, was in before { after[at].is_release_on(was, day, only) }
+}
+
+pub fn Yacht.agree(edit self, statement: Size, line: Size, agreed: Amount) {
+  spec before = old @statements
+  claim succeeds == (before.get(statement) is some(signed) and signed.can_agree(line, agreed))
+  claim if fails { identical(self, old self) }
+  claim if succeeds {
+    @statements[statement].is_agreement_on(before[statement], line, agreed)
+  }
+
+  claim identical(self, Yacht { ..old self, statements: @statements })
+    and @statements.size == before.size
+  claim every at in 0..before.size { at == statement or identical(@statements[at], before[at]) }
+
+  if statement >= @statements.size { fail Refusal.not_in_dispute }
+  @statements[statement].agree(line, agreed)
 }
 
 // This can be done at any time, even while she's on charter.

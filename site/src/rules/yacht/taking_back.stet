@@ -1,7 +1,9 @@
 // Taking back a repair that was logged by mistake.
 part of yacht
 
-import ./log { TakenBack }
+import time
+import ../log { Entry, Repair, TakenBack }
+import ../refusal { Refusal }
 
 // The entry at `at` is a repair that still counts, and she hasn't been signed out since.
 pub fn Yacht.can_take_back(self, at: Size) -> Bool {

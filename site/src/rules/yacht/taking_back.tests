@@ -1,9 +1,9 @@
 // Repairs of the sample yachts that are taken back.
 import json
-import ./expected { expected_grade }
-import ./helpers { day, sign_later_check }
-import ./parts { Grade }
-import ./sample { come_back, finish_sheet, leave, sample_fleet }
+import ../expected { expected_grade }
+import ../helpers { day, sign_later_check }
+import ../parts { Grade }
+import ../sample { come_back, finish_sheet, leave, sample_fleet }
 
 const saturday = day("2027-03-01")
 const patch = Repair { part: :port_quarter, is_renewal: false, note: "" }
