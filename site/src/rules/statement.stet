@@ -2,12 +2,12 @@
 import time
 import ./corrections { Correction }
 import ./finding { Finding, Subject }
-import ./follow_ups { FollowUp }
 import ./integrity { is_in_order }
 import ./money { Amount, Price }
-import ./refusal { Refusal }
 
-part amendments
+part proofs/later_check
+part statement/follow_ups
+part statement/later_check
 
 // `agreed` is what the two sides settled on afterward. Until then the money is held.
 pub data Objection { text: Text, agreed: Amount? = none }
@@ -183,26 +183,6 @@ fn Line.as_signed(self) -> Line {
 
 pub fn Statement.has_open_dispute(self) -> Bool { @lines.any(line => line.is_disputed()) }
 
-pub spec fn Statement.can_agree(self, position: Size, agreed: Amount) -> Bool {
-  @lines.get(position) is some(line) and line.is_disputed() and agreed <= line.claimed()
-}
-
-// Whether this is `was` with one dispute settled, and every word and figure otherwise the same.
-pub spec fn Statement.is_agreement_on(
-  self,
-  was: Statement,
-  position: Size,
-  agreed: Amount,
-) -> Bool {
-  @keeps(was)
-    and identical(self, Statement { ..was, lines: @lines })
-    and @lines.size == was.lines.size
-    and position < @lines.size
-    and @lines[position].objection?.agreed == agreed
-    and @lines[position].lowered_to == was.lines[position].lowered_to
-    and every at in 0..@lines.size { at == position or @lines[at] == was.lines[at] }
-}
-
 // All that can happen to a line is that an open dispute gets an agreed amount, or a charge falls.
 spec fn Line.keeps(self, was: Line) -> Bool {
   self == Line { ..was, objection: @objection, lowered_to: @lowered_to }
@@ -234,20 +214,4 @@ pub spec fn Statement.at_stake(self) -> Int {
 
 pub spec fn are_kept(before: [Statement], after: [Statement]) -> Bool {
   after.size >= before.size and every at, was in before { after[at].keeps(was) }
-}
-
-// Ends the dispute over one line.
-pub fn Statement.agree(edit self, position: Size, agreed: Amount) {
-  claim succeeds == (old self).can_agree(position, agreed)
-  claim if fails { identical(self, old self) } else { @is_agreement_on(old self, position, agreed) }
-  claim @settlement().refund >= (old self).settlement().refund
-  claim if succeeds and is_in_order(old self) {
-    @lines[position].charged() == agreed and not @lines[position].is_disputed()
-  }
-
-  if position >= @lines.size or not @lines[position].is_disputed() { fail Refusal.not_in_dispute }
-
-  claimed = @lines[position].claimed()
-  if agreed > claimed { fail Refusal.more_than_claimed(claimed) }
-  if edit @lines[position].objection is some(objection) { objection.agreed = agreed }
 }

@@ -10,7 +10,8 @@ import ./statement { Heading, Statement, are_kept }
 import ./survey { Survey }
 import ./terms { Terms, highest_fuel_price }
 
-part afterward
+part yacht/follow_ups
+part yacht/later_check
 part yacht/particulars
 part yacht/review
 part yacht/signing

@@ -1,8 +1,7 @@
 // A deposit statement as a document, before it's signed and after.
 import ../rules/corrections { Correction }
 import ../rules/finding { Subject }
-import ../rules/follow_ups { Cause, FollowUp, Outcome }
-import ../rules/statement { Heading, Hold, Line, Statement }
+import ../rules/statement { Cause, FollowUp, Heading, Hold, Line, Outcome, Statement }
 import ../rules/wording { euros, full_date }
 import ./answers { VerdictBadge }
 import ./split { Split }

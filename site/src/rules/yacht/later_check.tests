@@ -1,14 +1,14 @@
 // Later checks of the sample yachts, and the holds that they end.
 import json
-import ./expected { in_stock, set_count, skip_locker }
-import ./gear { Count, Gear, Locker }
-import ./helpers { day }
-import ./holds { offers }
-import ./log { worst_on_record }
-import ./parts { Grade, Part }
-import ./refit { add_gear, change_gear, remove_gear }
-import ./sample { come_back, finish_sheet, id_of, leave, sample_fleet }
-import ./usual_gear { UsualGear }
+import ../expected { in_stock, set_count, skip_locker }
+import ../gear { Count, Gear, Locker }
+import ../helpers { day }
+import ../holds { offers }
+import ../log { worst_on_record }
+import ../parts { Grade, Part }
+import ../refit { add_gear, change_gear, remove_gear }
+import ../sample { come_back, finish_sheet, id_of, leave, sample_fleet }
+import ../usual_gear { UsualGear }
 
 const march_1 = day("2027-03-01")
 

@@ -1,7 +1,61 @@
-// The follow-ups that change a signed statement's figures. Each goes on its list.
+// What changes a signed statement's figures: a settled dispute, a lowered charge or a released
+// hold. The last two go on its list of follow-ups, as a later check does.
 part of statement
 
-import ./follow_ups { Act, Cause, Decision, Lowering, Outcome, Release, Visit }
+import time
+import ../finding { Subject }
+import ../integrity { is_in_order }
+import ../money { Amount }
+import ../refusal { Refusal }
+
+// `refunded` is what it added to the refund. That's less than was given up, if some of that was
+// beyond the deposit.
+pub data FollowUp { day: time.Date, act: Act, refunded: Amount }
+
+pub type Act = lowering(Lowering) | release(Release) | check(Visit)
+
+pub data Lowering { title: Text, from: Amount, to: Amount, reason: Text, lowered_by: Text }
+
+// `amount` is the whole of the hold.
+pub data Release { title: Text, amount: Amount, cause: Cause }
+
+pub type Cause = time | departure | repair | by_hand(name: Text)
+
+pub spec fn Statement.can_agree(self, position: Size, agreed: Amount) -> Bool {
+  @lines.get(position) is some(line) and line.is_disputed() and agreed <= line.claimed()
+}
+
+// Whether this is `was` with one dispute settled, and every word and figure otherwise the same.
+pub spec fn Statement.is_agreement_on(
+  self,
+  was: Statement,
+  position: Size,
+  agreed: Amount,
+) -> Bool {
+  @keeps(was)
+    and identical(self, Statement { ..was, lines: @lines })
+    and @lines.size == was.lines.size
+    and position < @lines.size
+    and @lines[position].objection?.agreed == agreed
+    and @lines[position].lowered_to == was.lines[position].lowered_to
+    and every at in 0..@lines.size { at == position or @lines[at] == was.lines[at] }
+}
+
+// Ends the dispute over one line.
+pub fn Statement.agree(edit self, position: Size, agreed: Amount) {
+  claim succeeds == (old self).can_agree(position, agreed)
+  claim if fails { identical(self, old self) } else { @is_agreement_on(old self, position, agreed) }
+  claim @settlement().refund >= (old self).settlement().refund
+  claim if succeeds and is_in_order(old self) {
+    @lines[position].charged() == agreed and not @lines[position].is_disputed()
+  }
+
+  if position >= @lines.size or not @lines[position].is_disputed() { fail Refusal.not_in_dispute }
+
+  claimed = @lines[position].claimed()
+  if agreed > claimed { fail Refusal.more_than_claimed(claimed) }
+  if edit @lines[position].objection is some(objection) { objection.agreed = agreed }
+}
 
 pub spec fn Statement.can_lower(self, position: Size, to: Amount) -> Bool {
   @lines.get(position) is some(line) and not line.is_disputed() and to < line.charged()
@@ -130,84 +184,4 @@ fn Statement.end_holds(edit self, day: time.Date, cause: Cause, only: Subject?) 
 pub fn Statement.freed_by(self, only: Subject?) -> Amount {
   left = @holds.filter(hold => not hold.is_ended_by(only))
   settle(@deposit, @lines, holds: left).refund - @settlement().refund
-}
-
-// Of the first `count` holds, just those that were decided have ended. Each of those that found a
-// loss has its claim, and there are no other claims.
-pub spec fn Statement.has_taken_in(
-  self,
-  was: Statement,
-  decisions: [Decision],
-  count: Size,
-) -> Bool {
-  (every at, hold in was.holds {
-    @holds[at].is_open
-      == (hold.is_open and not (at < count and decision_for(decisions, hold) is not none))
-  })
-    and (every at, hold in was.holds {
-      if at < count
-          and decision_for(decisions, hold) is some(decision)
-          and decision.finding.amount() > 0 {
-        any it in was.lines.size..@lines.size {
-          identical(@lines[it], claim_for(decision, hold.amount))
-        }
-      }
-    })
-    and every it in was.lines.size..@lines.size {
-      any at in 0..count {
-        decision_for(decisions, was.holds[at]) is some(decision)
-          and decision.finding.amount() > 0
-          and identical(@lines[it], claim_for(decision, was.holds[at].amount))
-      }
-    }
-}
-
-pub fn decision_for(decisions: [Decision], hold: Hold) -> Decision? {
-  decisions.first_where(it => hold.is_ended_by(it.finding.subject))
-}
-
-// Ends the hold on each thing that's been decided, and claims its loss out of that hold.
-pub fn Statement.take_in(
-  edit self,
-  today: time.Date,
-  checker: Str,
-  examined: [Text],
-  decisions: [Decision],
-) {
-  spec was = old self
-  claim @keeps(was)
-    and @lines.starts_with(was.lines)
-    and @follow_ups.size == was.follow_ups.size + 1
-  claim @has_taken_in(was, decisions, was.holds.size)
-
-  outcomes = decisions.map(it => {
-    hold = @holds.first_where(hold => hold.is_ended_by(it.finding.subject))?.amount else 0
-    Outcome {
-      subject: it.finding.subject,
-      title: it.title,
-      seen: it.seen,
-      hold,
-      claimed: min(hold, it.finding.amount()),
-    }
-  })
-
-  refund = @settlement().refund
-  for at in 0..@holds.size {
-    invariant @keeps(was)
-      and @lines.starts_with(was.lines)
-      and identical(@follow_ups, was.follow_ups)
-    invariant @has_taken_in(was, decisions, at)
-
-    decision = decision_for(decisions, @holds[at]) else continue
-    @holds[at].is_open = false
-    if decision.finding.amount() > 0 { @lines.push(claim_for(decision, @holds[at].amount)) }
-  }
-
-  @note(today, :check(Visit { checker, examined, outcomes }), refund)
-}
-
-// The skipper hasn't signed for a claim, so it starts as a dispute.
-pub fn claim_for(decision: Decision, hold: Amount) -> Line {
-  Decision { finding, title, reason, .. } = decision
-  Line { finding, title, reason, objection: Objection { text: "" }, hold }
 }

@@ -1,12 +1,24 @@
-// What a later check decides, by judging the return again with what it found.
+// What a later check does to a statement. The return is judged again with what the check found, and
+// each hold that this decides is claimed or released.
+part of statement
+
 import time
-import ./assessment { amount_due, is_crews_doing, is_undecided, judge, subjects }
-import ./comparison { Comparison }
-import ./finding { Subject }
-import ./follow_ups { Decision }
-import ./reasons
-import ./statement { Hold, Line, Statement, claim_for, decision_for }
-import ./survey { Survey, all_spots }
+import ../assessment { amount_due, is_crews_doing, is_undecided, judge, subjects }
+import ../comparison { Comparison }
+import ../finding { Finding, Subject }
+import ../money { Amount }
+import ../reasons
+import ../survey { Survey, all_spots }
+
+pub data Visit { checker: Text, examined: List<Text>, outcomes: List<Outcome> }
+
+// What a later check decided about one thing. `hold` is what was still held for it, if anything,
+// and whatever of that isn't `claimed` is released.
+pub data Outcome { subject: Subject, title: Text, seen: Text, hold: Amount, claimed: Amount }
+  where @claimed <= @hold
+
+// A finding that a later check has made. `seen` is it in a few words, and `reason` is for a claim.
+data Decision { finding: Finding, title: Text, seen: Text, reason: Text }
 
 // Each new line is a dispute, for what the return would have charged, up to a hold that was open
 // and has now ended. Each hold that `after` decides has ended, with its claim if there's a loss,
@@ -57,80 +69,11 @@ pub fn checked(
 
   after = before.with_later(found)
   examined = all_spots().filter(spot => found.has_seen(spot)).map(spot => Text(spot.label()))
-  decided = decisions(before, after)
+  decided = decide(before, after)
   var now = copy was
   now.take_in(today, checker, examined, decided)
   proof taking_in_follows_check(now, was, decided, before, after)
   now
-}
-
-proof fn taking_in_follows_check(
-  now: Statement,
-  was: Statement,
-  decided: [Decision],
-  before: Comparison,
-  after: Comparison,
-) {
-  require now.keeps(was)
-    and now.lines.starts_with(was.lines)
-    and now.follow_ups.size == was.follow_ups.size + 1
-  require now.has_taken_in(was, decided, was.holds.size)
-  require are_right(decided, before, after)
-
-  claim follows_check(now, was, before, after)
-
-  prove every hold in was.holds { is_decided_rightly(hold, decided, before, after) } by {
-    decision_is_right(hold, decided, before, after)
-  }
-
-  prove every at, hold in was.holds {
-    if hold.is_open and is_undecided(before, hold.subject) {
-      now.holds[at].is_open == is_undecided(after, hold.subject)
-    }
-  }
-
-  prove every at in was.lines.size..now.lines.size {
-    any hold in was.holds { is_claim_on(now.lines[at], hold, after) }
-  }
-
-  prove every hold in was.holds {
-    if hold.is_open and is_undecided(before, hold.subject) and amount_due(after, hold.subject) > 0 {
-      any it in was.lines.size..now.lines.size { is_claim_on(now.lines[it], hold, after) }
-    }
-  } by {
-    if decision_for(decided, hold) is some(decision) and decision.finding.amount() > 0 {
-      prove is_claim_on(claim_for(decision, hold.amount), hold, after)
-      prove any it in was.lines.size..now.lines.size {
-        identical(now.lines[it], claim_for(decision, hold.amount))
-      }
-    }
-  }
-}
-
-spec fn is_decided_rightly(
-  hold: Hold,
-  decided: [Decision],
-  before: Comparison,
-  after: Comparison,
-) -> Bool {
-  match decision_for(decided, hold) {
-    some(decision) => not is_undecided(after, hold.subject)
-      and (decision.finding.amount() > 0) == (amount_due(after, hold.subject) > 0)
-      and if decision.finding.amount() > 0 {
-        is_claim_on(claim_for(decision, hold.amount), hold, after)
-      }
-    none => if hold.is_open and is_undecided(before, hold.subject) {
-      is_undecided(after, hold.subject) and amount_due(after, hold.subject) == 0
-    }
-  }
-}
-
-proof fn decision_is_right(hold: Hold, decided: [Decision], before: Comparison, after: Comparison) {
-  require are_right(decided, before, after)
-
-  claim is_decided_rightly(hold, decided, before, after)
-
-  prove if is_undecided(after, hold.subject) { amount_due(after, hold.subject) == 0 }
 }
 
 spec fn is_right(decision: Decision, judged: Comparison) -> Bool {
@@ -148,7 +91,7 @@ spec fn are_right(decided: [Decision], before: Comparison, after: Comparison) ->
   }
 }
 
-fn decisions(before: Comparison, after: Comparison) -> List<Decision> {
+fn decide(before: Comparison, after: Comparison) -> List<Decision> {
   proved require identical(before.terms, after.terms)
   claim are_right(result, before, after)
 
@@ -184,4 +127,79 @@ fn decision_on(subject: Subject, before: Comparison, after: Comparison) -> Decis
     },
     reason: reasons.reason(after, finding, seen_at: "the later check"),
   }
+}
+
+// Ends the hold on each thing that's been decided, and claims its loss out of that hold.
+fn Statement.take_in(
+  edit self,
+  today: time.Date,
+  checker: Str,
+  examined: [Text],
+  decisions: [Decision],
+) {
+  spec was = old self
+  claim @keeps(was)
+    and @lines.starts_with(was.lines)
+    and @follow_ups.size == was.follow_ups.size + 1
+  claim @has_taken_in(was, decisions, was.holds.size)
+
+  outcomes = decisions.map(it => {
+    hold = @holds.first_where(hold => hold.is_ended_by(it.finding.subject))?.amount else 0
+    Outcome {
+      subject: it.finding.subject,
+      title: it.title,
+      seen: it.seen,
+      hold,
+      claimed: min(hold, it.finding.amount()),
+    }
+  })
+
+  refund = @settlement().refund
+  for at in 0..@holds.size {
+    invariant @keeps(was)
+      and @lines.starts_with(was.lines)
+      and identical(@follow_ups, was.follow_ups)
+    invariant @has_taken_in(was, decisions, at)
+
+    decision = decision_for(decisions, @holds[at]) else continue
+    @holds[at].is_open = false
+    if decision.finding.amount() > 0 { @lines.push(claim_for(decision, @holds[at].amount)) }
+  }
+
+  @note(today, :check(Visit { checker, examined, outcomes }), refund)
+}
+
+// Of the first `count` holds, just those that were decided have ended. Each of those that found a
+// loss has its claim, and there are no other claims.
+spec fn Statement.has_taken_in(self, was: Statement, decisions: [Decision], count: Size) -> Bool {
+  (every at, hold in was.holds {
+    @holds[at].is_open
+      == (hold.is_open and not (at < count and decision_for(decisions, hold) is not none))
+  })
+    and (every at, hold in was.holds {
+      if at < count
+          and decision_for(decisions, hold) is some(decision)
+          and decision.finding.amount() > 0 {
+        any it in was.lines.size..@lines.size {
+          identical(@lines[it], claim_for(decision, hold.amount))
+        }
+      }
+    })
+    and every it in was.lines.size..@lines.size {
+      any at in 0..count {
+        decision_for(decisions, was.holds[at]) is some(decision)
+          and decision.finding.amount() > 0
+          and identical(@lines[it], claim_for(decision, was.holds[at].amount))
+      }
+    }
+}
+
+fn decision_for(decisions: [Decision], hold: Hold) -> Decision? {
+  decisions.first_where(it => hold.is_ended_by(it.finding.subject))
+}
+
+// The skipper hasn't signed for a claim, so it starts as a dispute.
+fn claim_for(decision: Decision, hold: Amount) -> Line {
+  Decision { finding, title, reason, .. } = decision
+  Line { finding, title, reason, objection: Objection { text: "" }, hold }
 }
