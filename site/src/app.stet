@@ -6,7 +6,7 @@ import widgets/dialog
 import widgets/toasts
 import ./fleet
 import ./views/check
-import ./views/later
+import ./views/later_check
 import ./views/logbook
 import ./views/quay
 import ./views/signed

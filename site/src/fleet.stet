@@ -93,9 +93,9 @@ pub fn sign_out(id: Str, shown: Survey, signers: Signers, deposit: Price) {
   @last_checker.set(signers.checker)
 }
 
-pub fn sign_check(id: Str, statement: Size, shown: Survey, signer: Str) {
+pub fn sign_later_check(id: Str, statement: Size, shown: Survey, signer: Str) {
   day = today()
-  change(id, yacht => yacht.sign_check(day, statement, shown, signer))
+  change(id, yacht => yacht.sign_later_check(day, statement, shown, signer))
   @last_checker.set(signer)
 }
 

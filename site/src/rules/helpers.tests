@@ -93,5 +93,5 @@ pub fn inspect(edit yacht: Yacht, keel: Grade = :sound, fenders: Count = 6, fuel
 // Signs a later check of her last return, as its form shows it today.
 pub fn sign_later_check(edit yacht: Yacht, today: time.Date) {
   position = yacht.statements.size - 1
-  yacht.sign_check(today, position, yacht.visit(position, today), "Nikos")
+  yacht.sign_later_check(today, position, yacht.signable_later_sheet(position, today), "Nikos")
 }

@@ -31,7 +31,7 @@ pub data TakenBack { repair: Repair, day: time.Date, reason: Text, taken_back_by
 // Earlier releases didn't keep the number.
 pub data Restock { id: GearId, name: Text, count: Quantity, carried: Quantity? = none }
 
-// One visit to what a return couldn't examine. `statement` is that return's.
+// A signed later check of what a return couldn't examine. `statement` is that return's.
 pub data LaterCheck { statement: Size, checker: Text, found: Survey }
 
 // A repair that has been taken back keeps its place in the log, and says nothing about her.
@@ -107,7 +107,7 @@ pub fn Inspection.as_seen(self, checks: [LaterCheck]) -> Survey {
       identical(seen, @survey)
     }
 
-    seen.take_in(@witness(spot, checks), spot)
+    seen.fill_in_from(@witness(spot, checks), spot)
   }
 
   seen

@@ -300,11 +300,11 @@ fn Season.visit(edit self, visit: Visit, position: Size) {
   }
 
   @yacht.later_sheet = sheet
-  found = @yacht.visit(position, @today())
+  found = @yacht.signable_later_sheet(position, @today())
   if @open == was {
-    expect @yacht.sign_check(@today(), position, found, "Nikos") fails _
+    expect @yacht.sign_later_check(@today(), position, found, "Nikos") fails _
   } else {
-    @yacht.sign_check(@today(), position, found, "Nikos")
+    @yacht.sign_later_check(@today(), position, found, "Nikos")
   }
 
   // If she has been out again, these answers would be taken for a check of the newer return.

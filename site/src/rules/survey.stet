@@ -131,7 +131,7 @@ pub spec fn Survey.is_same_at(self, other: Survey, spot: Spot) -> Bool {
 }
 
 // Takes what `other` saw at one spot, if this survey hasn't seen it.
-pub fn Survey.take_in(edit self, other: Survey, spot: Spot) {
+pub fn Survey.fill_in_from(edit self, other: Survey, spot: Spot) {
   claim if (old self).has_seen(spot) or not other.has_seen(spot) { identical(self, old self) }
   claim every it: Spot {
     if it == spot and other.has_seen(spot) and not (old self).has_seen(spot) {
@@ -173,7 +173,7 @@ pub fn Survey.with_later(self, later: Survey) -> Survey {
       }
     }
 
-    both.take_in(later, spot)
+    both.fill_in_from(later, spot)
   }
 
   both

@@ -2,7 +2,6 @@
 // hold it stays shut, that isn't a shortage on record. But it isn't listed as aboard either.
 import ./gear { Count, Gear, GearId, Locker }
 import ./log { Entry, Inspection, LaterCheck, fewest_on_record, later_checks }
-import ./survey { Survey }
 
 // How many the log shows to be aboard, up to the number that she should carry.
 pub fn stock_in(log: [Entry], id: GearId, gear: Gear) -> Count {
@@ -82,16 +81,4 @@ fn after_inspection(
   }
 
   after
-}
-
-// A half-done departure check may have taken gear as it was listed before the later check that ends
-// `log`. A count that's lower than either listing was made by hand, and stands.
-pub fn recount_what_changed(edit sheet: Survey, inventory: Map<GearId, Gear>, log: [Entry]) {
-  for id, gear in inventory {
-    (was, now) = (count_to_list(log[..log.size - 1], id, gear), count_to_list(log, id, gear))
-    entered = Locker.all.sum(locker => sheet.entered_in(locker).get(id) else 0)
-    if was != now and entered != now and entered >= min(was, now) {
-      sheet.ask_for_recount(gear.home, id)
-    }
-  }
 }

@@ -77,7 +77,7 @@ pub type Yacht {
     }
   }
   // Only a later check adds a line to a signed statement.
-  claim every method except [sign_check] {
+  claim every method except [sign_later_check] {
     every at, was in old @statements { @statements[at].lines.size == was.lines.size }
   }
   // A later check goes by the terms that her last crew was judged by.

@@ -1,6 +1,6 @@
 import test_tabs { BrowserTab, css, open_tab, role }
 import ./helpers {
-  figures, finish_check, hold, jam, sign_check, sign_handback, sign_out, skip_part, toms_review,
+  figures, finish_check, hold, jam, sign_later_check, sign_handback, sign_out, skip_part, toms_review,
 }
 
 with test_tabs
@@ -30,7 +30,7 @@ test "the cabins can't be signed as counted while one is locked, and a later che
   expect figures(tab) == ["€0.00", "€522.00", "€2,478.00"]
   tab.click("Make a later check")
   tab.type(lifejackets, "6")
-  sign_check(tab)
+  sign_later_check(tab)
   expect figures(tab) == ["€0.00", "€130.50", "€2,869.50"]
   expect tab.texts(css(".charges .amount")) == ["€130.50 disputed"]
 }

@@ -3,7 +3,7 @@ import test_tabs { BrowserTab, css, open_tab, role }
 import ../rules/log { Entry }
 import ../rules/yacht { Yacht }
 import ./helpers {
-  choose, count_on_deck, figures, finish_check, hold, jam, sign_check, sign_departure,
+  choose, count_on_deck, figures, finish_check, hold, jam, sign_later_check, sign_departure,
   sign_handback, take_off, toms_statement,
 }
 
@@ -36,7 +36,7 @@ test "a later check isn't signed on a count that's been rubbed out or mistyped" 
   tab = checking_anchor_locker()
   for typed in ["", "o", "1000"] {
     tab.type(kedge, typed)
-    sign_check(tab)
+    sign_later_check(tab)
     expect tab.is_visible("Sign the check") and tab.value(kedge) == typed
     expect tab.texts(role(:alert))
       == [advice, "Every count has to be a whole number from 0 to 999 before you sign."]
@@ -44,7 +44,7 @@ test "a later check isn't signed on a count that's been rubbed out or mistyped" 
   }
 
   tab.type(kedge, "0")
-  sign_check(tab)
+  sign_later_check(tab)
   expect figures(tab) == ["€0.00", "€218.40", "€2,781.60"]
   expect tab.texts(css(".amount")) == ["€218.40 disputed"]
 }
@@ -145,7 +145,7 @@ fn last_entry(tab: BrowserTab, id: Str) -> Entry {
 }
 
 fn try_to_sign(tab: BrowserTab, form: Form) {
-  if form == :later_check { return sign_check(tab) }
+  if form == :later_check { return sign_later_check(tab) }
   tab.click("Review")
   button = if form == :departure { "Sign her out" } else { "Sign the handback" }
   if tab.is_disabled(button) { return }

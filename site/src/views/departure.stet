@@ -30,7 +30,7 @@ pub view LeftOpen(id: Str, yacht: Yacht) {
 }
 
 view UnsignedCheck(id: Str, yacht: Yacht) {
-  if yacht.has_unsigned_check(fleet.date) {
+  if yacht.has_unsigned_later_check(fleet.date) {
     <div class="alert warning row">
       <span>
         "A later check has answers that aren't signed. Sign them, or leave them for another visit, before she's signed out."
@@ -62,7 +62,7 @@ pub view Departure(id: Str, yacht: Yacht) {
           disabled={
             not yacht.sheet.is_complete()
               or not yacht.miscounts().is_empty()
-              or yacht.has_unsigned_check(fleet.date)
+              or yacht.has_unsigned_later_check(fleet.date)
           }
           on.click={@is_signing = true}
         >

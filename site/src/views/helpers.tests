@@ -166,7 +166,7 @@ pub fn sign_with_keel_held(tab: BrowserTab) {
 }
 
 // From a later check's form, to its statement.
-pub fn sign_check(tab: BrowserTab, name: Str = "Nikos") {
+pub fn sign_later_check(tab: BrowserTab, name: Str = "Nikos") {
   tab.type("Checker's name", name)
   tab.click("Sign the check")
 }

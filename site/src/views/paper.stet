@@ -86,7 +86,7 @@ pub view Paper(
 fn is_shown_above(statement: Statement, subject: Subject) -> Bool {
   statement.open_holds().any(hold => hold.subject == subject)
     or statement.follow_ups.any(
-      it => it.act is :check(visit) and visit.outcomes.any(outcome => outcome.subject == subject)
+      it => it.act is :check(report) and report.outcomes.any(outcome => outcome.subject == subject)
     )
 }
 
@@ -135,10 +135,10 @@ view FollowUps(follow_ups: [FollowUp]) {
               <strong>"{it.title}: {euros(it.amount)} hold released"</strong>
               <p class="muted">"{day}, {because(it.cause)}"</p>
             }
-            :check(visit) => {
-              <strong>"Later check: {visit.examined.join(", ")}"</strong>
-              <p class="muted">"{day}, by {visit.checker}"</p>
-              for row, outcome in visit.outcomes key row { <p>{in_words(outcome)}</p> }
+            :check(report) => {
+              <strong>"Later check: {report.examined.join(", ")}"</strong>
+              <p class="muted">"{day}, by {report.checker}"</p>
+              for row, outcome in report.outcomes key row { <p>{in_words(outcome)}</p> }
             }
           }
           if follow_up.refunded > 0 {

@@ -1,5 +1,7 @@
 import test_tabs { BrowserTab, css, open_tab, role }
-import ./helpers { figures, finish_check, grade_part, hold, sign_check, sign_handback, skip_part }
+import ./helpers {
+  figures, finish_check, grade_part, hold, sign_later_check, sign_handback, skip_part,
+}
 
 with test_tabs
 
@@ -52,10 +54,10 @@ test "a statement is both in dispute and awaiting a check, until that check ends
     "€1,000.00 of Tom Okafor's awaits a check by 8 Mar: Keel",
   ]
   tab.click("Make a later check of Meltemi")
-  sign_check(tab)
+  sign_later_check(tab)
   expect tab.texts(role(:alert)) == ["Record at least one thing before signing."]
   tab.click("Wear")
-  sign_check(tab)
+  sign_later_check(tab)
   expect figures(tab) == ["€0.00", "€189.00", "€2,811.00"]
   expect row_for_tom(tab) == ["Tom Okafor Meltemi 1 Mar 2027 In dispute €0.00 €189.00 €2,811.00"]
 }

@@ -1,7 +1,7 @@
 import test_tabs { BrowserTab, css, open_blank_tab, open_tab, role, wait }
 import ./helpers {
   backup_before_taking_back, figures, finish_check, follow_ups, grade_part, jam, log_repair,
-  restock, restore_backup, sign_back, sign_check, sign_departure, sign_out, sign_with_keel_held,
+  restock, restore_backup, sign_back, sign_later_check, sign_departure, sign_out, sign_with_keel_held,
   skip_part, toms_later_check, toms_statement,
 }
 
@@ -200,7 +200,7 @@ test "a later check is offered again, and the refund doesn't fall even if there 
   tab.click("Quay")
   tab.click("Make a later check of Meltemi")
   tab.click("Light")
-  sign_check(tab)
+  sign_later_check(tab)
   expect figures(tab) == ["€0.00", "€0.00", "€3,000.00"]
   expect follow_ups(tab).last()
     == "Later check: Keel 1 Mar 2027, by Nikos Keel: light. With no hold, nothing is claimed."
@@ -218,7 +218,7 @@ fn sign_check_beside_repair() -> BrowserTab {
   tab.type("Note on Keel", "Gouged")
   log_repair(tab, "meltemi", "Keel")
   tab.visit(toms_later_check)
-  sign_check(tab)
+  sign_later_check(tab)
   tab
 }
 
@@ -232,7 +232,7 @@ test "a later check's unsigned grade is there again, and is signed before she le
   finish_check(tab, "meltemi")
   expect tab.is_disabled("Sign her out")
   tab.click("Go to the later check")
-  sign_check(tab)
+  sign_later_check(tab)
   tab.visit("/yachts/meltemi/check?step=signing")
   sign_departure(tab)
   for step in ["Check Meltemi in", "Keel", "Moderate"] { tab.click(step) }

@@ -1,6 +1,6 @@
 import test_tabs { BrowserTab, css, open_tab, role, wait }
 import ./helpers {
-  carry, count_on_deck, figures, finish_check, hold, jam, restock, sign_back, sign_check,
+  carry, count_on_deck, figures, finish_check, hold, jam, restock, sign_back, sign_later_check,
   sign_handback, sign_out, take_off, toms_later_check, toms_statement,
 }
 
@@ -27,13 +27,13 @@ fn back_with_two_lockers_jammed() -> BrowserTab {
 fn miss_the_kedge(tab: BrowserTab) {
   tab.visit(toms_later_check)
   tab.click("One fewer: {kedge}")
-  sign_check(tab)
+  sign_later_check(tab)
 }
 
 fn find_the_kedge(tab: BrowserTab) {
   tab.visit(toms_later_check)
   tab.click("One more: Kedge anchor, Port cockpit locker")
-  sign_check(tab)
+  sign_later_check(tab)
 }
 
 test "a dinghy that the return didn't find isn't listed, and is paid for only if it's counted" {
@@ -90,7 +90,7 @@ test "but a count that it made by hand stands, if that's no higher" {
   tab.press("enter")
   tab.visit(toms_later_check)
   tab.click("One fewer: {lines}")
-  sign_check(tab)
+  sign_later_check(tab)
   tab.visit(lockers)
   expect tab.value(lines) == counted and tab.texts(css("[role=tab] .badge"))[1] == "1/7"
 }
@@ -203,7 +203,7 @@ test "a restock before a later check neither clears that crew, nor lets off the 
   restock(tab, "meltemi", "Dinghy", count: "1")
   tab.visit(toms_later_check)
   tab.click("Anchor locker as listed")
-  sign_check(tab)
+  sign_later_check(tab)
   toms_figures: List<Text> = ["€0.00", "€891.00", "€2,109.00"]
   expect figures(tab) == toms_figures and tab.texts(css(".amount")) == ["€891.00 disputed"]
   tab.visit(lockers)

@@ -4,7 +4,7 @@ part of statement
 import ../assessment { amount_due, is_undecided }
 import ../comparison { Comparison }
 
-proof fn taking_in_follows_check(
+proof fn applying_follows_check(
   now: Statement,
   was: Statement,
   decided: [Decision],
@@ -14,7 +14,7 @@ proof fn taking_in_follows_check(
   require now.keeps(was)
     and now.lines.starts_with(was.lines)
     and now.follow_ups.size == was.follow_ups.size + 1
-  require now.has_taken_in(was, decided, was.holds.size)
+  require now.has_applied(was, decided, was.holds.size)
   require are_right(decided, before, after)
 
   claim follows_check(now, was, before, after)

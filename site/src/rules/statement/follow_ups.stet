@@ -12,7 +12,7 @@ import ../refusal { Refusal }
 // beyond the deposit.
 pub data FollowUp { day: time.Date, act: Act, refunded: Amount }
 
-pub type Act = lowering(Lowering) | release(Release) | check(Visit)
+pub type Act = lowering(Lowering) | release(Release) | check(LaterCheckReport)
 
 pub data Lowering { title: Text, from: Amount, to: Amount, reason: Text, lowered_by: Text }
 

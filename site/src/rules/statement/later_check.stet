@@ -10,7 +10,8 @@ import ../money { Amount }
 import ../reasons
 import ../survey { Survey, all_spots }
 
-pub data Visit { checker: Text, examined: List<Text>, outcomes: List<Outcome> }
+// A later check, as its statement lists it. Her log has the LaterCheck itself.
+pub data LaterCheckReport { checker: Text, examined: List<Text>, outcomes: List<Outcome> }
 
 // What a later check decided about one thing. `hold` is what was still held for it, if anything,
 // and whatever of that isn't `claimed` is released.
@@ -58,21 +59,21 @@ spec fn is_claim_on(line: Line, hold: Hold, after: Comparison) -> Bool {
 }
 
 // The statement, once a later check has `found` more than the return that's judged in `before`.
-pub fn checked(
-  was: Statement,
+pub fn Statement.with_later_check(
+  self,
   before: Comparison,
   found: Survey,
   today: time.Date,
   checker: Str,
 ) -> Statement {
-  claim result.keeps(was) and follows_check(result, was, before, before.with_later(found))
+  claim result.keeps(self) and follows_check(result, self, before, before.with_later(found))
 
   after = before.with_later(found)
   examined = all_spots().filter(spot => found.has_seen(spot)).map(spot => Text(spot.label()))
   decided = decide(before, after)
-  var now = copy was
-  now.take_in(today, checker, examined, decided)
-  proof taking_in_follows_check(now, was, decided, before, after)
+  var now = copy self
+  now.apply_decisions(today, checker, examined, decided)
+  proof applying_follows_check(now, self, decided, before, after)
   now
 }
 
@@ -130,7 +131,7 @@ fn decision_on(subject: Subject, before: Comparison, after: Comparison) -> Decis
 }
 
 // Ends the hold on each thing that's been decided, and claims its loss out of that hold.
-fn Statement.take_in(
+fn Statement.apply_decisions(
   edit self,
   today: time.Date,
   checker: Str,
@@ -141,7 +142,7 @@ fn Statement.take_in(
   claim @keeps(was)
     and @lines.starts_with(was.lines)
     and @follow_ups.size == was.follow_ups.size + 1
-  claim @has_taken_in(was, decisions, was.holds.size)
+  claim @has_applied(was, decisions, was.holds.size)
 
   outcomes = decisions.map(it => {
     hold = @holds.first_where(hold => hold.is_ended_by(it.finding.subject))?.amount else 0
@@ -159,19 +160,19 @@ fn Statement.take_in(
     invariant @keeps(was)
       and @lines.starts_with(was.lines)
       and identical(@follow_ups, was.follow_ups)
-    invariant @has_taken_in(was, decisions, at)
+    invariant @has_applied(was, decisions, at)
 
     decision = decision_for(decisions, @holds[at]) else continue
     @holds[at].is_open = false
     if decision.finding.amount() > 0 { @lines.push(claim_for(decision, @holds[at].amount)) }
   }
 
-  @note(today, :check(Visit { checker, examined, outcomes }), refund)
+  @note(today, :check(LaterCheckReport { checker, examined, outcomes }), refund)
 }
 
 // Of the first `count` holds, just those that were decided have ended. Each of those that found a
 // loss has its claim, and there are no other claims.
-spec fn Statement.has_taken_in(self, was: Statement, decisions: [Decision], count: Size) -> Bool {
+spec fn Statement.has_applied(self, was: Statement, decisions: [Decision], count: Size) -> Bool {
   (every at, hold in was.holds {
     @holds[at].is_open
       == (hold.is_open and not (at < count and decision_for(decisions, hold) is not none))

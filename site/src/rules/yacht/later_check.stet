@@ -4,13 +4,14 @@ part of yacht
 
 import time
 import ../comparison { Comparison }
+import ../gear { Gear, GearId, Locker }
 import ../integrity { keeping_keeps_account, last_return_has_last_statement }
 import ../log { Entry, LaterCheck, later_checks, still_stands }
 import ../refusal { Refusal }
-import ../statement { Statement, checked, follows_check }
+import ../statement { Statement, follows_check }
 import ../survey { Field, Spot, Survey, all_spots }
 import ../terms { Terms }
-import ../unfound { recount_what_changed }
+import ../unfound { count_to_list }
 
 // Where her last return is in the log, unless she has left since.
 fn Yacht.returned_at(self) -> Size? {
@@ -60,7 +61,7 @@ pub fn Yacht.left_to_check(self, statement: Size, today: time.Date) -> List<Spot
 }
 
 // Whether the later sheet has an answer that could still be signed.
-pub fn Yacht.has_unsigned_check(self, today: time.Date) -> Bool {
+pub fn Yacht.has_unsigned_later_check(self, today: time.Date) -> Bool {
   claim result == any statement in 0..@statements.size {
     any spot: Spot {
       @later_sheet.has_seen(spot) and @can_check(statement, today, spot)
@@ -77,7 +78,7 @@ pub fn Yacht.is_restocked_since_return(self) -> Bool {
 }
 
 // What signing the later sheet would record.
-pub fn Yacht.visit(self, statement: Size, today: time.Date) -> Survey {
+pub fn Yacht.signable_later_sheet(self, statement: Size, today: time.Date) -> Survey {
   claim every spot: Spot {
     result.has_seen(spot) == (@later_sheet.has_seen(spot) and @can_check(statement, today, spot))
       and (not result.has_seen(spot) or result.agrees_with(@later_sheet, spot))
@@ -91,7 +92,7 @@ pub fn Yacht.visit(self, statement: Size, today: time.Date) -> Survey {
         and (not found.has_seen(it) or found.agrees_with(@later_sheet, it))
     }
 
-    found.take_in(@later_sheet, spot)
+    found.fill_in_from(@later_sheet, spot)
   }
 
   found
@@ -109,21 +110,27 @@ pub fn Yacht.has_later_miscount(self, found: Survey) -> Bool {
 }
 
 // The statement as it would be if the later sheet were signed now.
-pub fn Yacht.after_visit(self, statement: Size, today: time.Date, checker: Str) -> Statement? {
-  checked(
-    try @statements.get(statement),
-    try @last_return(),
-    @visit(statement, today),
-    today,
-    checker,
-  )
+pub fn Yacht.statement_after_later_check(
+  self,
+  statement: Size,
+  today: time.Date,
+  checker: Str,
+) -> Statement? {
+  found = @signable_later_sheet(statement, today)
+  @statements.get(statement)?.with_later_check(try @last_return(), found, today, checker)
 }
 
 // Signs a later check, if `shown` is still what it would record. The grade of a part that has been
 // repaired stays on the later sheet, since that repair may be taken back.
-pub fn Yacht.sign_check(edit self, today: time.Date, statement: Size, shown: Survey, checker: Str) {
+pub fn Yacht.sign_later_check(
+  edit self,
+  today: time.Date,
+  statement: Size,
+  shown: Survey,
+  checker: Str,
+) {
   spec was = old self
-  spec seen = was.visit(statement, today)
+  spec seen = was.signable_later_sheet(statement, today)
   claim succeeds
     == (seen == shown
       and (any spot: Spot { seen.has_seen(spot) })
@@ -179,21 +186,22 @@ pub fn Yacht.sign_check(edit self, today: time.Date, statement: Size, shown: Sur
   }
 
   if @left_to_check(statement, today).is_empty() { fail Refusal.later_check_too_late }
-  found = @visit(statement, today)
+  found = @signable_later_sheet(statement, today)
   if found != shown { fail Refusal.sheet_changed }
   if not all_spots().any(spot => found.has_seen(spot)) { fail Refusal.later_check_empty }
   if @has_later_miscount(found) { fail Refusal.later_check_miscounted }
   if checker.is_blank() { fail Refusal.own_name_missing }
   proof if @returned_at() is some(at) { last_return_has_last_statement(@log, @statements, at) }
   before = @last_return() else panic("she has a return to check")
-  @statements[statement] = checked(@statements[statement], before, found, today, checker)
+  @statements[statement] = @statements[statement].with_later_check(before, found, today, checker)
   proof keeping_keeps_account(@log, was.statements, @statements)
   @log.push(Entry { day: today, event: :later_check(LaterCheck { statement, checker, found }) })
   @later_sheet.forget_what_was_seen(found)
+  recount_changed_listings(edit @sheet, @log, @terms.inventory, before.terms.inventory)
 
-  // Gear may have been moved or taken off since her return, and still be on the sheet as it was.
-  recount_what_changed(edit @sheet, @terms.inventory, @log)
-  recount_what_changed(edit @sheet, before.terms.inventory, @log)
+  // These steps show that each thing is recorded once. Her last return is still the same entry, and
+  // the new check is one of that return's. So the return now counts as having seen all that it
+  // found.
   prove @returned_at() == was.returned_at()
   prove @returned_at() is some(at) and @log[at].statement() == statement
   prove later_checks(@log).last() is some(check)
@@ -206,6 +214,27 @@ pub fn Yacht.sign_check(edit self, today: time.Date, statement: Size, shown: Sur
   prove if @last_return() is some(judged) {
     every spot: Spot {
       if seen.has_seen(spot) { judged.back.has_seen(spot) }
+    }
+  }
+}
+
+// A half-done departure check may have taken gear as it was listed before the later check that ends
+// `log`. It has that gear where it's kept `now`, or else where it was kept `at_return`, if it has
+// since been moved or taken off. A count that's lower than either listing was made by hand, and
+// stands.
+fn recount_changed_listings(
+  edit sheet: Survey,
+  log: [Entry],
+  now: Map<GearId, Gear>,
+  at_return: Map<GearId, Gear>,
+) {
+  for inventory in [now, at_return] {
+    for id, gear in inventory {
+      (before, after) = (count_to_list(log[..log.size - 1], id, gear), count_to_list(log, id, gear))
+      entered = Locker.all.sum(locker => sheet.entered_in(locker).get(id) else 0)
+      if before != after and entered != after and entered >= min(before, after) {
+        sheet.ask_for_recount(gear.home, id)
+      }
     }
   }
 }

@@ -27,7 +27,7 @@ fn Yacht.find(edit self, part: Part, grade: Grade) { @later_sheet.parts[part] = 
 // What's signed is what the form showed on the day of the handback.
 fn Yacht.check(edit self, today: time.Date = march_1, checker: Str = "Nikos") {
   position = @statements.size - 1
-  @sign_check(today, position, @visit(position, march_1), checker)
+  @sign_later_check(today, position, @signable_later_sheet(position, march_1), checker)
   expect json.decode<Yacht>(json.encode(self)) == self
 }
 
@@ -231,8 +231,8 @@ test "gear that turns up after it was charged for is pointed out, and its charge
   yacht.find_in(:chart_table, [(:fenders, 1), (:binoculars, 1), (:radio, 1)])
   yacht.check()
   expect yacht.figures() == "40.70 0.00 2959.30" and yacht.aboard(:fenders) == 6
-  expect yacht.statements[1].follow_ups[0].act is :check(visit)
-    and visit.outcomes[0].seen == "6 of 6 found, which is more than when it was judged missing"
+  expect yacht.statements[1].follow_ups[0].act is :check(report)
+    and report.outcomes[0].seen == "6 of 6 found, which is more than when it was judged missing"
 }
 
 test "a half-done departure stops listing what a later check misses, however that gear was edited" {

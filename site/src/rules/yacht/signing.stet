@@ -54,7 +54,7 @@ pub fn Yacht.sign_out(
       and was.sheet == shown
       and was.sheet.is_complete()
       and was.miscounts().is_empty()
-      and not was.has_unsigned_check(today)
+      and not was.has_unsigned_later_check(today)
       and signers.are_named())
   claim if fails { identical(self, was) }
 
@@ -84,7 +84,7 @@ pub fn Yacht.sign_out(
   claim if succeeds { are_released(was.statements, @statements, today, none) }
 
   if @is_on_charter() { fail Refusal.on_charter }
-  if @has_unsigned_check(today) { fail Refusal.later_check_unsigned }
+  if @has_unsigned_later_check(today) { fail Refusal.later_check_unsigned }
   if not @sheet.is_complete() { fail Refusal.sheet_unfinished }
   if not @miscounts().is_empty() { fail Refusal.sheet_miscounted }
   if not signers.are_named() { fail Refusal.signer_unnamed }

@@ -1,7 +1,7 @@
 import test_tabs { BrowserTab, css, open_blank_tab, open_tab, role, wait }
 import ./helpers {
   backup_before_follow_ups, choose, count_on_deck, figures, finish_check, follow_ups, hold, jam,
-  log_repair, restock, restore_backup, settle, sign_check, sign_handback, sign_out,
+  log_repair, restock, restore_backup, settle, sign_later_check, sign_handback, sign_out,
   sign_with_keel_held, skip_gauge, toms_later_check, toms_statement,
 }
 
@@ -25,9 +25,9 @@ test "a claim starts as a dispute, says that it was found later, and is settled 
   outcome = "Keel: light. Of its €1,000.00 hold, €558.00 is claimed and €442.00 released."
   expect tab.texts(css(".outcome")) == [outcome]
   expect figures(open_tab(toms_statement)) == ["€0.00", "€1,000.00", "€2,000.00"]
-  sign_check(tab, name: " ")
+  sign_later_check(tab, name: " ")
   expect tab.texts(role(:alert)) == ["Enter your name."]
-  sign_check(tab)
+  sign_later_check(tab)
   expect figures(tab) == ["€0.00", "€558.00", "€2,442.00"]
   expect tab.texts(css(".charges p")) == [
     "Sound at departure, now light damage. Noted: “Scraped”. €600.00 × 93% at 2 years 5 months old.",
@@ -45,7 +45,7 @@ test "a claim starts as a dispute, says that it was found later, and is settled 
 
 test "a claim that its hold cuts short says so, and the check is in her log" {
   tab = grading_keel("Moderate")
-  sign_check(tab)
+  sign_later_check(tab)
   expect tab.texts(css(".amount")) == ["€1,000.00 disputed"]
   expect tab.has_text(
     css(".charges"),
@@ -92,14 +92,14 @@ test "lockers and the gauge are checked over two visits, on a phone" {
   tab.tap("Anchor locker as listed")
   tab.tap("Empty")
   tab.tap("Leave Fuel gauge for another visit")
-  sign_check(tab)
+  sign_later_check(tab)
   expect figures(tab) == ["€0.00", "€340.70", "€2,659.30"]
   tab.tap("Make a later check")
   expect tab.texts(css("section h2")) == ["Port cockpit locker", "Fuel gauge"]
   expect tab.value("Fenders, Port cockpit locker") == "0"
   tab.tap("One fewer: Mooring lines, Port cockpit locker")
   tab.tap("½")
-  sign_check(tab, name: "Eleni")
+  sign_later_check(tab, name: "Eleni")
   expect figures(tab) == ["€0.00", "€245.45", "€2,754.55"]
   expect tab.texts(css(".follow-ups li:last-child > *")) == [
     "Later check: Port cockpit locker, Fuel gauge",
@@ -131,7 +131,7 @@ test "a form that was left open records nothing once it's too late, or has been 
     "repair" => log_repair(other, "meltemi", "Keel")
     else => {
       other.click("Wear")
-      sign_check(other)
+      sign_later_check(other)
     }
   }
 
@@ -144,7 +144,7 @@ test "a form that was left open records nothing once it's too late, or has been 
 test "nor does one that's signed before the page has noticed the date" {
   tab = grading_keel("Severe")
   wait(Duration.from_ms(86_400_000 - Clock.now().ms() % 86_400_000) + 7 * 24h + 100ms)
-  sign_check(tab)
+  sign_later_check(tab)
   expect tab.texts(role(:alert)) == ["It's too late for that check, so nothing has been recorded."]
 }
 
@@ -153,7 +153,7 @@ test "a handback that an earlier release signed can be checked, and nothing is c
   restore_backup(tab, backup_before_follow_ups)
   tab.click("Make a later check of Meltemi")
   tab.click("Severe")
-  sign_check(tab)
+  sign_later_check(tab)
   expect figures(tab) == ["€100.00", "€0.00", "€2,900.00"]
   expect follow_ups(tab)
     == ["Later check: Keel 1 Mar 2027, by Nikos Keel: severe. With no hold, nothing is claimed."]
@@ -185,7 +185,7 @@ test "a locker that neither inspection opened lists what belongs there, and warn
   expect tab.is_visible(restocked)
   choose(tab, "Also found: Anchor locker", "Towels")
   tab.click("One fewer: Kedge anchor, Anchor locker")
-  sign_check(tab)
+  sign_later_check(tab)
   expect figures(tab) == ["€0.00", "€0.00", "€2,000.00"]
   tab.visit("/yachts/kalypso")
   expect tab.texts(css(".job > strong"))[1..] == ["Kedge anchor: 0 of 1"]

@@ -1,4 +1,4 @@
-.visit { max-width: 36rem }
+.later-check { max-width: 36rem }
 .card { --gap: .6rem; max-width: none; margin: 0; padding: 1rem }
 .row { min-height: 2.25rem }
 h2, p { margin: 0 }

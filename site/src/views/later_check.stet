@@ -17,17 +17,17 @@ import ./lockers { OtherGear }
 import ./paper { in_words }
 import ./split { Split }
 
-view Later(id: Text, number: Int) at "/yachts/{id}/statements/{number}/check" in Layout {
+view LaterCheckScreen(id: Text, number: Int) at "/yachts/{id}/statements/{number}/check" in Layout {
   if fleet.yachts.get(id) is some(yacht) and 1 <= number <= yacht.statements.size {
-    <Visit id={id} yacht={yacht} position={number - 1}/>
+    <LaterCheckForm id={id} yacht={yacht} position={number - 1}/>
   } else {
     <NotFound what="statement"/>
   }
 }
 
-view Visit(id: Str, yacht: Yacht, position: Size) {
+view LaterCheckForm(id: Str, yacht: Yacht, position: Size) {
   live left = yacht.left_to_check(position, fleet.date)
-  live found = yacht.visit(position, fleet.date)
+  live found = yacht.signable_later_sheet(position, fleet.date)
   live judged = yacht.last_return()
 
   statement = yacht.statements.get(position) else return
@@ -41,7 +41,7 @@ view Visit(id: Str, yacht: Yacht, position: Size) {
     <a class="button" href="/yachts/{id}/statements/{position + 1}">"Statement"</a>
   </header>
   if not @left.is_empty() and @judged is some(comparison) {
-    <div class="stack visit">
+    <div class="stack later-check">
       <p class="muted">
         "Record what you can get at. The rest can wait for another visit, until {full_date(statement.last_day_to_check())} or her next departure."
       </p>
@@ -82,7 +82,7 @@ view Visit(id: Str, yacht: Yacht, position: Size) {
           }
         </section>
       }
-      <SignCheck id={id} yacht={yacht} position={position} found={@found}/>
+      <SignLaterCheck id={id} yacht={yacht} position={position} found={@found}/>
     </div>
   } else {
     <p class="alert" role="alert">
@@ -187,13 +187,13 @@ view GaugeCheck(id: Str, judged: Comparison, found: Survey) {
   <Levels reading={found.gauge()} on.choose={write(id, sheet => sheet.fuel = :seen(value))}/>
 }
 
-view SignCheck(id: Str, yacht: Yacht, position: Size, found: Survey) {
+view SignLaterCheck(id: Str, yacht: Yacht, position: Size, found: Survey) {
   var checker = fleet.checker
   var problem: Text? = none
-  live after = yacht.after_visit(position, fleet.date, "")
+  live after = yacht.statement_after_later_check(position, fleet.date, "")
 
   fn sign() {
-    fleet.sign_check(id, position, found, copy @checker.trim()) catch refusal {
+    fleet.sign_later_check(id, position, found, copy @checker.trim()) catch refusal {
       @problem = refusal.message()
       return
     }
@@ -206,8 +206,8 @@ view SignCheck(id: Str, yacht: Yacht, position: Size, found: Survey) {
     if yacht.has_later_miscount(found) {
       <p class="muted">"That depends on a count that's still to be put right."</p>
     } else if @after is some(statement) {
-      if statement.follow_ups.last()?.act is some(:check(visit)) {
-        for at, outcome in visit.outcomes key at { <p class="outcome">{in_words(outcome)}</p> }
+      if statement.follow_ups.last()?.act is some(:check(report)) {
+        for at, outcome in report.outcomes key at { <p class="outcome">{in_words(outcome)}</p> }
       }
       <Split settlement={statement.settlement()}/>
     }
