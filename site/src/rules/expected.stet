@@ -53,13 +53,8 @@ pub fn lockers_as_expected(edit yacht: Yacht) {
   }
 }
 
-// The counts that a locker shows: those that were entered, or else those that are expected.
-pub fn shown_contents(yacht: Yacht, locker: Locker) -> Contents {
-  entered = yacht.sheet.entered_in(locker)
-  if yacht.sheet.has_opened(locker) { return entered }
-  var contents = expected_contents(yacht, locker)
-  for id, count in entered { contents[id] = count }
-  contents
+fn shown_contents(yacht: Yacht, locker: Locker) -> Contents {
+  yacht.sheet.shown_in(locker, expected_contents(yacht, locker))
 }
 
 pub fn confirm_locker(edit yacht: Yacht, locker: Locker) {

@@ -185,6 +185,15 @@ pub fn Survey.entered_in(self, locker: Locker) -> Contents {
   @set_aside.get(locker) else Contents()
 }
 
+// The counts that a locker shows: those that were entered, or else those that are `expected`.
+pub fn Survey.shown_in(self, locker: Locker, expected: Contents) -> Contents {
+  entered = @entered_in(locker)
+  if @has_opened(locker) { return entered }
+  var contents = copy expected
+  for id, count in entered { contents[id] = count }
+  contents
+}
+
 // With no answer, this takes the locker's back.
 pub fn Survey.answer_locker(edit self, locker: Locker, answer: Answer<Contents>?) {
   if answer is some(:seen(_)) {
@@ -219,6 +228,13 @@ pub fn Survey.is_miscounted(self, field: Field) -> Bool {
   @has_opened(field.locker)
     and @typed.get(field) is some(text)
     and read_count(text) != @count_in(field.locker, field.id)
+}
+
+// The counts that have been rubbed out or mistyped.
+pub fn Survey.miscounts(self) -> List<Field> {
+  claim every field: Field { result.has(field) == @is_miscounted(field) }
+
+  @typed.keys().filter(field => @is_miscounted(field))
 }
 
 // Whether this is `was` with no answer or note for one part, and all else the same.

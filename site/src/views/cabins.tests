@@ -1,6 +1,7 @@
 import test_tabs { BrowserTab, css, open_tab, role }
 import ./helpers {
-  figures, finish_check, hold, jam, sign_later_check, sign_handback, sign_out, skip_part, toms_review,
+  figures, finish_check, hold, jam, sign_later_check, sign_handback, sign_out, skip_part,
+  toms_review,
 }
 
 with test_tabs

@@ -38,12 +38,14 @@ test "a later check isn't signed on a count that's been rubbed out or mistyped" 
     tab.type(kedge, typed)
     sign_later_check(tab)
     expect tab.is_visible("Sign the check") and tab.value(kedge) == typed
+    expect tab.is_visible("Needs a count")
     expect tab.texts(role(:alert))
       == [advice, "Every count has to be a whole number from 0 to 999 before you sign."]
     expect figures(open_tab(toms_statement)) == ["€0.00", "€218.40", "€2,781.60"]
   }
 
   tab.type(kedge, "0")
+  expect tab.is_visible("Counted") and not tab.is_visible("Needs a count")
   sign_later_check(tab)
   expect figures(tab) == ["€0.00", "€218.40", "€2,781.60"]
   expect tab.texts(css(".amount")) == ["€218.40 disputed"]
@@ -66,6 +68,7 @@ test "neither a return nor a departure is signed while a count is empty" {
   tab.press("tab")
   expect tab.value(dinghy) == "" and tab.texts(role(:alert)) == [advice]
   expect tab.texts(css("[role=tab] .badge"))[1] == "6/7"
+  expect tab.texts(css("#locker-on_deck .badge")) == ["Needs a count"]
   expect tab.texts(css(".tally p")) == ["A count is still to be put right."]
   tab.click("Review")
   expect tab.is_disabled(sign)

@@ -4,6 +4,6 @@
 h2, p { margin: 0 }
 h2 { font-size: 1.15rem }
 .pairs { gap: .5rem; align-items: center }
-.pairs .badge { justify-self: end }
+.pairs > :global(.badge) { justify-self: end }
 .primary { min-height: 2.75rem }
 .waiting :global(input) { border-style: dashed; color: var(--muted-foreground); font-weight: 400 }

@@ -7,13 +7,12 @@ import ../rules/comparison { Comparison }
 import ../rules/expected { expected_later }
 import ../rules/gear { GearId, Locker }
 import ../rules/parts { Part }
-import ../rules/survey { Contents, Field, Spot, Survey }
+import ../rules/survey { Field, Spot, Survey }
 import ../rules/wording { full_date, level }
 import ../rules/yacht { Yacht }
 import ./condition { Grades }
-import ./counter { Counter }
 import ./fuel { Levels }
-import ./lockers { OtherGear }
+import ./locker_parts { Counters, LockerStatus, OtherGear }
 import ./paper { in_words }
 import ./split { Split }
 
@@ -77,6 +76,7 @@ view LaterCheckForm(id: Str, yacht: Yacht, position: Size) {
               judged={comparison}
               sheet={yacht.later_sheet}
               locker={locker}
+              miscounts={yacht.later_miscounts(@found)}
             />
             :gauge => <GaugeCheck id={id} judged={comparison} found={@found}/>
           }
@@ -126,53 +126,36 @@ view PartCheck(id: Str, judged: Comparison, found: Survey, part: Part) {
   }
 }
 
-fn shown_in(sheet: Survey, locker: Locker, listed: Contents) -> Contents {
-  if sheet.has_opened(locker) { sheet.entered_in(locker) } else { listed }
-}
-
-view LockerCheck(id: Str, judged: Comparison, sheet: Survey, locker: Locker) {
+view LockerCheck(id: Str, judged: Comparison, sheet: Survey, locker: Locker, miscounts: [Field]) {
   live expected = expected_later(judged, locker)
-  live shown = shown_in(sheet, locker, @expected)
 
   fn enter(gear_id: GearId, text: Str) {
     listed = copy @expected
-    write(
-      id,
-      it => it.type_count(Field { locker, id: gear_id }, text, shown_in(it, locker, listed)),
-    )
+    write(id, it => it.type_count(Field { locker, id: gear_id }, text, it.shown_in(locker, listed)))
   }
 
   fn confirm() {
     listed = copy @expected
-    write(id, it => it.answer_locker(locker, :seen(shown_in(it, locker, listed))))
+    write(id, it => it.answer_locker(locker, :seen(it.shown_in(locker, listed))))
     Window.focus(card_id(:locker(locker)))
   }
 
-  for gear_id, count in @shown key gear_id {
-    gear = judged.terms.inventory.get(gear_id) else continue
-    <Counter
-      name={gear.name}
-      place={locker.label}
-      text={sheet.typed.get(Field { locker, id: gear_id }) else "{count}"}
-      expected={@expected.get(gear_id) else 0}
-      on.type={enter(gear_id, value)}
-      on.enter={enter(gear_id, value)}
-    />
-  }
+  <Counters
+    sheet={sheet}
+    locker={locker}
+    inventory={judged.terms.inventory}
+    expected={@expected}
+    on.type={enter(value.0, value.1)}
+    on.enter={enter(value.0, value.1)}
+  />
   <div class="pairs">
     <OtherGear
       inventory={judged.terms.inventory}
-      place={locker.label}
-      choices={judged.terms.inventory.keys().filter(gear_id => not @shown.has(gear_id))}
+      locker={locker}
+      shown={sheet.shown_in(locker, @expected)}
       on.find={enter(value, "1")}
     />
-    if sheet.typed.any((field, _) => field.locker == locker and sheet.is_miscounted(field)) {
-      <span class="badge danger">"Needs a count"</span>
-    } else if sheet.has_opened(locker) {
-      <span class="badge success">"Counted"</span>
-    } else {
-      <button aria-label="{locker.label} as listed" on.click={confirm()}>"As listed"</button>
-    }
+    <LockerStatus sheet={sheet} locker={locker} miscounts={miscounts} on.confirm={confirm()}/>
   </div>
 }
 
@@ -203,7 +186,7 @@ view SignLaterCheck(id: Str, yacht: Yacht, position: Size, found: Survey) {
 
   <form class="card stack" on.submit={sign()}>
     <h2>"Once it's signed"</h2>
-    if yacht.has_later_miscount(found) {
+    if not yacht.later_miscounts(found).is_empty() {
       <p class="muted">"That depends on a count that's still to be put right."</p>
     } else if @after is some(statement) {
       if statement.follow_ups.last()?.act is some(:check(report)) {

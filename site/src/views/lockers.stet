@@ -1,15 +1,14 @@
 // The second step of an inspection: counting the gear, a locker at a time.
 import icons { Icon }
-import widgets/menus
 import ../fleet
 import ../rules/expected {
-  confirm_locker, expected_contents, lockers_as_expected, shown_contents, skip_locker, type_count,
+  confirm_locker, expected_contents, lockers_as_expected, skip_locker, type_count,
 }
-import ../rules/gear { Gear, GearId, Locker }
-import ../rules/survey { Field, Obstacle }
+import ../rules/gear { GearId, Locker }
+import ../rules/survey { Obstacle }
 import ../rules/yacht { Yacht }
 import ./answers { ObstacleField, obstacle_in }
-import ./counter { Counter }
+import ./locker_parts { Counters, LockerStatus, OtherGear }
 import ./tally { Tally }
 
 const obstacles: List<Obstacle> = [:jammed, :no_access, :no_time]
@@ -32,9 +31,7 @@ pub view Lockers(id: Str, yacht: Yacht) {
 
 view LockerCard(id: Str, yacht: Yacht, locker: Locker) {
   live expected = expected_contents(yacht, locker)
-  live shown = shown_contents(yacht, locker)
   live obstacle = obstacle_in(yacht.sheet.lockers.get(locker))
-  live others = yacht.terms.inventory.keys().filter(gear_id => not @shown.has(gear_id))
 
   fn keep(gear_id: GearId, text: Str) {
     fleet.type_in(id, it => type_count(edit it, locker, gear_id, text))
@@ -62,30 +59,23 @@ view LockerCard(id: Str, yacht: Yacht, locker: Locker) {
   >
     <header>
       <h2>{locker.label}</h2>
-      if yacht.miscounts().any(field => field.locker == locker) {
-        <span class="badge danger">"Needs a count"</span>
-      } else if yacht.sheet.has_opened(locker) {
-        <span class="badge success">"Counted"</span>
-      } else if @obstacle is not none {
-        <span class="badge">"Not examined"</span>
-      } else {
-        <button class="small" aria-label="{locker.label} as listed" on.click={confirm()}>
-          "As listed"
-        </button>
-      }
+      <LockerStatus
+        sheet={yacht.sheet}
+        locker={locker}
+        miscounts={yacht.miscounts()}
+        is_small={true}
+        on.confirm={confirm()}
+      />
     </header>
     if @obstacle is none {
-      for gear_id, count in @shown key gear_id {
-        gear = yacht.terms.inventory.get(gear_id) else continue
-        <Counter
-          name={gear.name}
-          place={locker.label}
-          text={yacht.sheet.typed.get(Field { locker, id: gear_id }) else "{count}"}
-          expected={@expected.get(gear_id) else 0}
-          on.type={keep(gear_id, value)}
-          on.enter={enter(gear_id, value)}
-        />
-      }
+      <Counters
+        sheet={yacht.sheet}
+        locker={locker}
+        inventory={yacht.terms.inventory}
+        expected={@expected}
+        on.type={keep(value.0, value.1)}
+        on.enter={enter(value.0, value.1)}
+      />
     } else {
       <p class="muted">"Nothing that could be in here will be counted as missing."</p>
     }
@@ -93,8 +83,8 @@ view LockerCard(id: Str, yacht: Yacht, locker: Locker) {
       if @obstacle is none {
         <OtherGear
           inventory={yacht.terms.inventory}
-          place={locker.label}
-          choices={@others}
+          locker={locker}
+          shown={yacht.sheet.shown_in(locker, @expected)}
           on.find={enter(value, "1")}
         />
       }
@@ -106,17 +96,4 @@ view LockerCard(id: Str, yacht: Yacht, locker: Locker) {
       />
     </footer>
   </section>
-}
-
-// A plain select would record a find at each arrow key.
-pub view OtherGear(inventory: Map<GearId, Gear>, place: Str, choices: [GearId], on.find: GearId) {
-  <menus.Select aria-label="Also found: {place}" disabled={choices.is_empty()}>
-    view label() { <span class="clipped">"Also found here…"</span> }
-
-    for gear_id in choices {
-      <menus.Option selected={false} on.click={on.find(gear_id)}>
-        {inventory.get(gear_id)?.name else ""}
-      </menus.Option>
-    }
-  </menus.Select>
 }

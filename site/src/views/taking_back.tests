@@ -1,8 +1,8 @@
 import test_tabs { BrowserTab, css, open_blank_tab, open_tab, role, wait }
 import ./helpers {
   backup_before_taking_back, figures, finish_check, follow_ups, grade_part, jam, log_repair,
-  restock, restore_backup, sign_back, sign_later_check, sign_departure, sign_out, sign_with_keel_held,
-  skip_part, toms_later_check, toms_statement,
+  restock, restore_backup, sign_back, sign_later_check, sign_departure, sign_out,
+  sign_with_keel_held, skip_part, toms_later_check, toms_statement,
 }
 
 with test_tabs

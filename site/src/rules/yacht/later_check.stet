@@ -98,15 +98,13 @@ pub fn Yacht.signable_later_sheet(self, statement: Size, today: time.Date) -> Su
   found
 }
 
-// Whether a count in what's `found` has been rubbed out or mistyped on the later sheet.
-pub fn Yacht.has_later_miscount(self, found: Survey) -> Bool {
-  claim result == any field: Field {
-    found.has_opened(field.locker) and @later_sheet.is_miscounted(field)
+// The mistyped counts on the later sheet, in the lockers that signing it would record as `found`.
+pub fn Yacht.later_miscounts(self, found: Survey) -> List<Field> {
+  claim every field: Field {
+    result.has(field) == (@later_sheet.is_miscounted(field) and found.has_opened(field.locker))
   }
 
-  @later_sheet.typed.any(
-    (field, _) => found.has_opened(field.locker) and @later_sheet.is_miscounted(field)
-  )
+  @later_sheet.miscounts().filter(field => found.has_opened(field.locker))
 }
 
 // The statement as it would be if the later sheet were signed now.
@@ -134,7 +132,7 @@ pub fn Yacht.sign_later_check(
   claim succeeds
     == (seen == shown
       and (any spot: Spot { seen.has_seen(spot) })
-      and not was.has_later_miscount(seen)
+      and was.later_miscounts(seen).is_empty()
       and not checker.is_blank())
   claim if fails { identical(self, was) }
   claim if succeeds {
@@ -189,7 +187,7 @@ pub fn Yacht.sign_later_check(
   found = @signable_later_sheet(statement, today)
   if found != shown { fail Refusal.sheet_changed }
   if not all_spots().any(spot => found.has_seen(spot)) { fail Refusal.later_check_empty }
-  if @has_later_miscount(found) { fail Refusal.later_check_miscounted }
+  if not @later_miscounts(found).is_empty() { fail Refusal.later_check_miscounted }
   if checker.is_blank() { fail Refusal.own_name_missing }
   proof if @returned_at() is some(at) { last_return_has_last_statement(@log, @statements, at) }
   before = @last_return() else panic("she has a return to check")

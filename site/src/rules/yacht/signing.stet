@@ -19,8 +19,7 @@ pub fn Yacht.miscounts(self) -> List<Field> {
     result.has(field) == (@sheet.is_miscounted(field) and @terms.inventory.has(field.id))
   }
 
-  @sheet.typed.keys()
-    .filter(field => @sheet.is_miscounted(field) and @terms.inventory.has(field.id))
+  @sheet.miscounts().filter(field => @terms.inventory.has(field.id))
 }
 
 pub spec fn Yacht.sheet_as_signed(
