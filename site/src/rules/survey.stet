@@ -116,6 +116,12 @@ pub fn Survey.has_seen(self, spot: Spot) -> Bool {
   }
 }
 
+pub fn Survey.has_seen_anything(self) -> Bool {
+  claim result == any spot: Spot { @has_seen(spot) }
+
+  all_spots().any(spot => @has_seen(spot))
+}
+
 // Whether both have the same answer for this spot.
 pub spec fn Survey.agrees_with(self, other: Survey, spot: Spot) -> Bool {
   match spot {

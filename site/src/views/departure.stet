@@ -10,7 +10,7 @@ import ../rules/wording { euros }
 import ../rules/yacht { Yacht }
 import ./drawing { Drawing }
 import ./releasing { ReleaseWarning }
-import ./signing { Miscounted, SigningDialog, Unfinished }
+import ./signing { Blockers, SigningDialog }
 import ./summary { Summary, unfound_lines }
 import ./tones { sheet_tones }
 
@@ -18,7 +18,7 @@ import ./tones { sheet_tones }
 pub view LeftOpen(id: Str, yacht: Yacht) {
   live unfound = unfound_gear(yacht.log, yacht.terms.inventory)
 
-  <UnsignedCheck id={id} yacht={yacht}/>
+  <UnsignedLaterCheck id={id} yacht={yacht}/>
   if not @unfound.is_empty() {
     <div class="alert warning unfound">
       <span>
@@ -29,7 +29,7 @@ pub view LeftOpen(id: Str, yacht: Yacht) {
   }
 }
 
-view UnsignedCheck(id: Str, yacht: Yacht) {
+view UnsignedLaterCheck(id: Str, yacht: Yacht) {
   if yacht.has_unsigned_later_check(fleet.date) {
     <div class="alert warning row">
       <span>
@@ -44,28 +44,20 @@ view UnsignedCheck(id: Str, yacht: Yacht) {
 
 pub view Departure(id: Str, yacht: Yacht) {
   var is_signing = false
+  live blockers = yacht.blockers(fleet.date)
   live unfound = unfound_gear(yacht.log, yacht.terms.inventory)
 
   <div class="beside">
     <figure><Drawing tones={sheet_tones(yacht)}/></figure>
     <div class="stack">
-      <Unfinished id={id} yacht={yacht}/>
-      <Miscounted id={id} yacht={yacht}/>
+      <Blockers id={id} yacht={yacht} blockers={@blockers}/>
       <section class="card stack">
         <h2>"As she leaves"</h2>
         <p class="muted">
           "Her crew can be charged only for what was examined, and comes back worse than it's graded here."
         </p>
         <Summary survey={yacht.sheet} inventory={yacht.terms.inventory} unfound={@unfound}/>
-        <button
-          class="primary"
-          disabled={
-            not yacht.sheet.is_complete()
-              or not yacht.miscounts().is_empty()
-              or yacht.has_unsigned_later_check(fleet.date)
-          }
-          on.click={@is_signing = true}
-        >
+        <button class="primary" disabled={not @blockers.is_empty()} on.click={@is_signing = true}>
           <Icon name={icons.pen_line}/>"Sign her out"
         </button>
       </section>
@@ -105,7 +97,7 @@ view SignOut(id: Str, yacht: Yacht, on.close) {
     on.sign={sign(value)}
     on.close={on.close()}
   >
-    <UnsignedCheck id={id} yacht={yacht}/>
+    <UnsignedLaterCheck id={id} yacht={yacht}/>
     <ReleaseWarning yacht={yacht}/>
     <label>"Skipper's name" <input value={edit @skipper}/></label>
     <label>"Deposit in euros" <input inputmode="decimal" value={edit @deposit}/></label>

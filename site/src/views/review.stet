@@ -4,26 +4,21 @@ import router
 import ../fleet
 import ../rules/log { Signers }
 import ../rules/statement { Hold, Line, Statement }
-import ../rules/survey
 import ../rules/yacht { Yacht }
 import ./correcting { CorrectDeposit }
 import ./holding { HoldButtons, HoldForm, Offers }
 import ./paper { Paper }
-import ./signing { Miscounted, ShutCabins, SigningDialog, Unfinished }
+import ./signing { Blockers, SigningDialog }
 import ./split { Split }
 
 pub view Review(id: Str, yacht: Yacht, draft: Statement) {
   // What's signed is the statement as it was when the dialog opened.
   var shown: Statement? = none
   var holding: Hold? = none
-  live is_ready = yacht.sheet.is_complete()
-    and yacht.miscounts().is_empty()
-    and yacht.sheet.counted_but_shut().is_empty()
+  live blockers = yacht.blockers(fleet.date)
 
   <div class="stack">
-    <Unfinished id={id} yacht={yacht}/>
-    <Miscounted id={id} yacht={yacht}/>
-    <ShutCabins sheet={yacht.sheet}/>
+    <Blockers id={id} yacht={yacht} blockers={@blockers}/>
     <Paper
       heading={yacht.heading_of(yacht.statements.size)}
       statement={draft}
@@ -43,7 +38,7 @@ pub view Review(id: Str, yacht: Yacht, draft: Statement) {
           on.input={fleet.fill_in(id, it => it.set_remarks(value))}
         ></textarea>
       </label>
-      <button class="primary" disabled={not @is_ready} on.click={@shown = draft}>
+      <button class="primary" disabled={not @blockers.is_empty()} on.click={@shown = draft}>
         <Icon name={icons.pen_line}/>"Sign the handback"
       </button>
     </Paper>

@@ -68,7 +68,9 @@ pub fn Yacht.has_unsigned_later_check(self, today: time.Date) -> Bool {
     }
   }
 
-  not @statements.is_empty()
+  // A departure asks this at every tap, and an empty sheet saves reading her log.
+  @later_sheet.has_seen_anything()
+    and not @statements.is_empty()
     and @left_to_check(@statements.size - 1, today).any(spot => @later_sheet.has_seen(spot))
 }
 
@@ -186,7 +188,7 @@ pub fn Yacht.sign_later_check(
   if @left_to_check(statement, today).is_empty() { fail Refusal.later_check_too_late }
   found = @signable_later_sheet(statement, today)
   if found != shown { fail Refusal.sheet_changed }
-  if not all_spots().any(spot => found.has_seen(spot)) { fail Refusal.later_check_empty }
+  if not found.has_seen_anything() { fail Refusal.later_check_empty }
   if not @later_miscounts(found).is_empty() { fail Refusal.later_check_miscounted }
   if checker.is_blank() { fail Refusal.own_name_missing }
   proof if @returned_at() is some(at) { last_return_has_last_statement(@log, @statements, at) }

@@ -12,6 +12,24 @@ import ../refusal { Refusal }
 import ../statement { Heading, Statement }
 import ../survey { Field, Spot, Survey }
 
+// What can keep her sheet from being signed, whoever signs it. A review warns of each in this
+// order, and a signing is refused for the first.
+pub table Blocker      | refusal: Refusal {
+  unsigned_later_check | :later_check_unsigned
+  unanswered_checks    | :sheet_unfinished
+  mistyped_counts      | :sheet_miscounted
+  shut_cabins          | :shut_cabin
+}
+
+pub fn Yacht.blockers(self, today: time.Date) -> List<Blocker> {
+  Blocker.all.filter(blocker => match blocker {
+    :unsigned_later_check => not @is_on_charter() and @has_unsigned_later_check(today)
+    :unanswered_checks => not @sheet.is_complete()
+    :mistyped_counts => not @miscounts().is_empty()
+    :shut_cabins => @is_on_charter() and not @sheet.counted_but_shut().is_empty()
+  })
+}
+
 // The counts on her sheet that have been rubbed out or mistyped. Gear that has been taken off the
 // inventory has no field to put right, and counts for nothing.
 pub fn Yacht.miscounts(self) -> List<Field> {
@@ -83,9 +101,7 @@ pub fn Yacht.sign_out(
   claim if succeeds { are_released(was.statements, @statements, today, none) }
 
   if @is_on_charter() { fail Refusal.on_charter }
-  if @has_unsigned_later_check(today) { fail Refusal.later_check_unsigned }
-  if not @sheet.is_complete() { fail Refusal.sheet_unfinished }
-  if not @miscounts().is_empty() { fail Refusal.sheet_miscounted }
+  if @blockers(today).first() is some(blocker) { fail blocker.refusal }
   if not signers.are_named() { fail Refusal.signer_unnamed }
   if @sheet != shown { fail Refusal.sheet_changed }
   @release_holds(today, :departure, none)
@@ -157,9 +173,7 @@ pub fn Yacht.sign_back(edit self, shown: Statement, signers: Signers) -> Size {
   }
 
   draft = @draft(shown.returned_on) else fail Refusal.in_port
-  if not @sheet.is_complete() { fail Refusal.sheet_unfinished }
-  if not @miscounts().is_empty() { fail Refusal.sheet_miscounted }
-  if not @sheet.counted_but_shut().is_empty() { fail Refusal.shut_cabin }
+  if @blockers(shown.returned_on).first() is some(blocker) { fail blocker.refusal }
   if not signers.are_named() { fail Refusal.signer_unnamed }
   if draft != shown { fail Refusal.statement_changed }
   position = @statements.size
