@@ -17,7 +17,8 @@ pub spec fn is_crews_doing(comparison: Comparison, subject: Subject) -> Bool {
   }
 }
 
-// A part or the fuel that hasn't been seen, or gear that's unfound while a locker could hide it.
+// A part or the fuel that hasn't been seen, or gear with pieces unseen while a locker could hide
+// them.
 pub spec fn is_undecided(comparison: Comparison, subject: Subject) -> Bool {
   opaque
 

@@ -1,17 +1,14 @@
 // What a checker should expect to find, so that "as before" takes one press. One press also puts it
 // on the sheet, and at a departure that's what the crew is judged by.
 import ./comparison { Comparison }
-import ./gear { Count, Gear, GearId, Locker }
+import ./gear { Count, GearId, Locker }
 import ./log { worst_on_record }
 import ./parts { Grade, Part }
+import ./stock { count_to_list }
 import ./survey { Contents, Field, Obstacle }
-import ./unfound { count_to_list, stock_in }
 import ./yacht { Yacht }
 
 pub fn expected_grade(yacht: Yacht, part: Part) -> Grade { worst_on_record(yacht.log, part) }
-
-// How many the log shows to be aboard, up to the number that she should carry.
-pub fn in_stock(yacht: Yacht, id: GearId, gear: Gear) -> Count { stock_in(yacht.log, id, gear) }
 
 // At a return, that's what the locker held at departure. If it wasn't opened then, or she hasn't
 // left yet, it's whatever belongs there, and is neither unfound nor seen elsewhere.

@@ -1,3 +1,4 @@
+import ./gear { Gear }
 import ./helpers { day, fender_id, fenders, fenders_in, new_yacht }
 import ./log { Repair }
 import ./refit { add_gear, change_gear }

@@ -11,7 +11,7 @@ import ./reasons
 import ./statement { Hold }
 import ./survey { Contents, Survey }
 
-// In cents: the step up to severe damage, every unfound piece, or all the fuel that she left with.
+// In cents: the step up to severe damage, every unseen piece, or all the fuel that she left with.
 spec fn worst_due(comparison: Comparison, subject: Subject) -> Int {
   terms = comparison.terms
   match subject {
@@ -24,8 +24,8 @@ spec fn worst_due(comparison: Comparison, subject: Subject) -> Int {
     }
     :gear(id) => {
       gear = terms.inventory.get(id) else return 0
-      unfound = comparison.count_owed(id, gear) - comparison.back.count_aboard(id)
-      gear.price.units * unfound * share_left(comparison.age_of_gear(gear), gear.life) / 100
+      unseen = comparison.count_owed(id, gear) - comparison.back.count_aboard(id)
+      gear.price.units * unseen * share_left(comparison.age_of_gear(gear), gear.life) / 100
     }
     :fuel => terms.fuel_price.units * (terms.tank * (comparison.departure.gauge() else 0) / 8)
   }

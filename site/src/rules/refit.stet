@@ -5,7 +5,8 @@ import ./log { Entry, Restock, fewest_on_record, restock_adds_to_record }
 import ./money { Price }
 import ./parts { Part }
 import ./refusal { Refusal }
-import ./shortages { has_no_more, is_in_doubt, is_short, line_to_bring_back }
+import ./shortages { has_no_more, is_in_doubt, lack_of, line_to_bring_back }
+import ./stock { is_short }
 import ./terms { Terms, is_same_name }
 import ./yacht { Yacht }
 
@@ -40,8 +41,8 @@ spec fn is_name_free(terms: Terms, id: GearId, name: Str) -> Bool {
   every other, gear in terms.inventory { other == id or not is_same_name(gear.name, name) }
 }
 
-// New gear is logged as put aboard. A line that was taken off while short comes back under its own
-// id, and so with its record, and nothing is logged.
+// New gear is logged as put aboard. A line that was taken off while short or in doubt comes back
+// under its own id, and so with its record, and nothing is logged.
 pub fn add_gear(edit yacht: Yacht, today: time.Date, gear: Gear) {
   spec was = old yacht
   claim succeeds
@@ -56,7 +57,7 @@ pub fn add_gear(edit yacht: Yacht, today: time.Date, gear: Gear) {
       and touches_only(id, was, yacht)
   }
 
-  claim if succeeds and line_to_bring_back(was, today, gear.name) is some(id) {
+  claim if succeeds and line_to_bring_back(was, today, gear.name)?.id is some(id) {
     yacht.terms.inventory.get(id) == gear
       and yacht.terms.next_gear_id == was.terms.next_gear_id
       and identical(yacht.log, was.log)
@@ -81,7 +82,7 @@ pub fn add_gear(edit yacht: Yacht, today: time.Date, gear: Gear) {
   }
 
   var terms = copy yacht.terms
-  if line_to_bring_back(yacht, today, gear.name) is some(former) {
+  if line_to_bring_back(yacht, today, gear.name)?.id is some(former) {
     terms.inventory[former] = gear
     yacht.set_terms(terms)
 
@@ -96,9 +97,9 @@ pub fn add_gear(edit yacht: Yacht, today: time.Date, gear: Gear) {
   proof restock_adds_to_record(was.log, yacht.log)
 }
 
-// A rise in the number that she carries is logged as put aboard too. But while that gear is short,
-// only a restock that's logged by hand adds to its record. Otherwise a number that was mistyped and
-// then put back would wipe out the shortage.
+// A rise in the number that she carries is logged as put aboard too. But while that gear is short
+// or in doubt, only a restock that's logged by hand adds to its record. Otherwise a number that was
+// mistyped and then put back would wipe out the shortage.
 pub fn change_gear(edit yacht: Yacht, today: time.Date, id: GearId, gear: Gear) {
   spec was = old yacht
   claim succeeds
@@ -134,11 +135,11 @@ pub fn change_gear(edit yacht: Yacht, today: time.Date, id: GearId, gear: Gear) 
   }
 
   carried = yacht.terms.inventory.get(id)?.quantity else fail Refusal.unknown_gear
-  was_short = is_short(yacht.log, id, carried) or is_in_doubt(yacht, today, id)
+  lack = lack_of(yacht, today, id, carried)
   var terms = copy yacht.terms
   terms.inventory[id] = gear
   yacht.set_terms(terms)
-  if not was_short and Quantity.of(gear.quantity - carried) is some(more) {
+  if lack is none and Quantity.of(gear.quantity - carried) is some(more) {
     yacht.restock(today, id, more)
     proof restock_adds_to_record(was.log, yacht.log)
   }

@@ -1,6 +1,7 @@
-import ./expected { in_stock, lockers_as_expected, set_count }
+import ./expected { lockers_as_expected, set_count }
 import ./helpers { day, example_terms, fenders }
 import ./sample { come_back, sample_fleet }
+import ./stock { count_on_record }
 
 const today = day("2026-06-13")
 
@@ -8,10 +9,10 @@ test "gear that's added or increased isn't taken for an old shortage" {
   var kalypso = copy sample_fleet(today)[2]
   paddles = Gear { ..fenders(), name: "Paddles", quantity: 2 }
   add_gear(edit kalypso, today, paddles)
-  expect in_stock(kalypso, 17, paddles) == 2
+  expect count_on_record(kalypso.log, 17, paddles) == 2
   more = Gear { ..paddles, quantity: 5 }
   change_gear(edit kalypso, today, 17, more)
-  expect in_stock(kalypso, 17, more) == 5
+  expect count_on_record(kalypso.log, 17, more) == 5
 }
 
 test "gear that's been removed can't be changed, and its id isn't used again" {
@@ -27,12 +28,12 @@ test "a number that's changed and put back leaves a shortage on record, until it
   boathook = copy kalypso.terms.inventory[2]
   three = Gear { ..boathook, quantity: 3 }
   change_gear(edit kalypso, today, 2, three)
-  expect in_stock(kalypso, 2, three) == 0
+  expect count_on_record(kalypso.log, 2, three) == 0
   change_gear(edit kalypso, today, 2, boathook)
-  expect in_stock(kalypso, 2, boathook) == 0
+  expect count_on_record(kalypso.log, 2, boathook) == 0
   kalypso.restock(today, 2, 1)
   change_gear(edit kalypso, today, 2, three)
-  expect in_stock(kalypso, 2, three) == 3
+  expect count_on_record(kalypso.log, 2, three) == 3
 }
 
 test "and leaves the rest of a shortage that has been restocked in part" {
@@ -43,7 +44,7 @@ test "and leaves the rest of a shortage that has been restocked in part" {
   kalypso.restock(today, 2, 1)
   change_gear(edit kalypso, today, 2, boathook)
   change_gear(edit kalypso, today, 2, three)
-  expect in_stock(kalypso, 2, three) == 1
+  expect count_on_record(kalypso.log, 2, three) == 1
 }
 
 test "a yacht that was saved with one name twice can still be refitted, and put right" {
@@ -70,7 +71,7 @@ fn add_six(edit yacht: Yacht, name: Str) -> (GearId, Int) {
   gear = Gear { ..fenders(), name }
   add_gear(edit yacht, today, gear)
   id = yacht.terms.inventory.keys().last() else panic("it was added")
-  (id, in_stock(yacht, id, gear))
+  (id, count_on_record(yacht.log, id, gear))
 }
 
 fn remove_as_earlier_releases_did(edit yacht: Yacht, id: GearId) {

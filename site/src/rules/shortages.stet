@@ -1,50 +1,32 @@
-// Which gear is short, whether it's on the inventory or has been taken off.
+// Which gear an edit of the inventory mustn't log as put aboard, even if it has been taken off.
+// Otherwise the next crew could pay for what was gone before they left.
 import time
 import ./gear { Gear, GearId, Quantity }
 import ./log { Entry, fewest_on_record }
+import ./stock { is_short, is_unfound_despite_edits }
 import ./terms { is_same_name }
-import ./unfound { accounted_for }
 import ./yacht { Yacht }
 
-// Whether the log shows fewer than she carries, or than she carried at this gear's last inspection
-// or at any restock since.
-pub fn is_short(log: [Entry], id: GearId, carried: Quantity) -> Bool {
-  claim result
-    == (fewest_on_record(log, id) is some(aboard)
-      and (aboard < carried or any at in 0..log.size {
-        log[at].carried(id) is some(then)
-          and aboard < then
-          and every later in at + 1..log.size { log[later].listing(id) is none }
-      }))
+// Why some of a line's pieces aren't aboard, or may not be.
+pub type Lack = awaits_check | unfound | short(aboard: Int)
 
-  aboard = fewest_on_record(log, id) else return false
-  aboard < carried or lately_carried_more(log, id, aboard)
+// The first of those reasons that applies, for gear of which she `carried` that many.
+pub fn lack_of(yacht: Yacht, today: time.Date, id: GearId, carried: Quantity) -> Lack? {
+  claim (result is not none) == (is_short(yacht.log, id, carried) or is_in_doubt(yacht, today, id))
+
+  if awaits_check(yacht, today, id) { return :awaits_check }
+  if is_unfound_despite_edits(yacht.log, id) { return :unfound }
+  if is_short(yacht.log, id, carried) { :short(try fewest_on_record(yacht.log, id)) } else { none }
 }
 
-// This goes by the log, so lowering the number that she carries doesn't hide a loss.
-fn lately_carried_more(log: [Entry], id: GearId, aboard: Int) -> Bool {
-  for entry in reverse log {
-    if entry.carried(id) is some(then) and aboard < then { return true }
-    if entry.listing(id) is not none { break }
-  }
-
-  false
-}
-
-// An edit treats such gear as short, or the next crew could pay for what was gone before they left.
+// Gear in doubt may be gone, though the log needn't show it short.
 pub fn is_in_doubt(yacht: Yacht, today: time.Date, id: GearId) -> Bool {
-  awaits_check(yacht, today, id) or is_unfound(yacht.log, id)
-}
-
-// Whether some weren't where they were last seen, and haven't been found or restocked since.
-pub fn is_unfound(log: [Entry], id: GearId) -> Bool {
-  aboard = accounted_for(log, id) else return false
-  aboard < (fewest_on_record(log, id) else aboard + 1) and lately_carried_more(log, id, aboard)
+  awaits_check(yacht, today, id) or is_unfound_despite_edits(yacht.log, id)
 }
 
 // Whether her last return didn't see all of this gear, and a later check could still show it to be
 // missing.
-pub fn awaits_check(yacht: Yacht, today: time.Date, id: GearId) -> Bool {
+fn awaits_check(yacht: Yacht, today: time.Date, id: GearId) -> Bool {
   statement = yacht.statements.last() else return false
   judged = yacht.last_return() else return false
   gear = judged.terms.inventory.get(id) else return false
@@ -53,25 +35,28 @@ pub fn awaits_check(yacht: Yacht, today: time.Date, id: GearId) -> Bool {
     and not statement.is_overdue(today)
 }
 
+// A line that was taken off, and why it comes back as it was when its name is added again.
+pub data Comeback { id: GearId, lack: Lack }
+
 // The line that gear of this name would bring back: one that was taken off, and is short or in
 // doubt.
-pub fn line_to_bring_back(yacht: Yacht, today: time.Date, name: Str) -> GearId? {
-  claim if result is some(id) {
+pub fn line_to_bring_back(yacht: Yacht, today: time.Date, name: Str) -> Comeback? {
+  claim if result?.id is some(id) {
     not yacht.terms.inventory.has(id)
       and former_lines(yacht).get(id) is some(gear)
       and is_same_name(gear.name, name)
       and (is_short(yacht.log, id, gear.quantity) or is_in_doubt(yacht, today, id))
   }
 
-  claim if short_line_named(yacht, name) is some(id) { result == id }
+  claim if short_line_named(yacht, name) is some(id) { result?.id == id }
   claim every id, gear in former_lines(yacht) {
     if is_same_name(gear.name, name) and is_in_doubt(yacht, today, id) { result is not none }
   }
 
-  if short_line_named(yacht, name) is some(id) { return id }
   lines = former_lines(yacht)
-  lines.keys()
-    .first_where(id => is_same_name(lines[id].name, name) and is_in_doubt(yacht, today, id))
+  id = short_line_named(yacht, name) else try lines.keys()
+    .first_where(it => is_same_name(lines[it].name, name) and is_in_doubt(yacht, today, it))
+  Comeback { id, lack: try lack_of(yacht, today, id, lines[id].quantity) }
 }
 
 // Of several, it's the one with the fewest, so that no crew answers for another's loss.

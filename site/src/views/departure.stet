@@ -5,7 +5,7 @@ import widgets/toasts
 import ../fleet
 import ../rules/log { Signers }
 import ../rules/money { Price }
-import ../rules/unfound { unfound_gear }
+import ../rules/stock { unfound_gear }
 import ../rules/wording { euros }
 import ../rules/yacht { Yacht }
 import ./drawing { Drawing }

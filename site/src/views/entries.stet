@@ -1,7 +1,7 @@
 // A yacht's whole log, newest first.
 import icons { Icon }
 import ../rules/log { Event, Inspection, LaterCheck, Repair, TakenBack }
-import ../rules/unfound { unfound_gear }
+import ../rules/stock { unfound_gear }
 import ../rules/wording { full_date }
 import ../rules/yacht { Yacht }
 import ./pad { Signature }

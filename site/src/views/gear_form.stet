@@ -3,10 +3,9 @@ import time
 import widgets/dialog
 import ../fleet
 import ../rules/gear { Gear, GearId, Locker, Quantity }
-import ../rules/log { fewest_on_record }
 import ../rules/money { Price, Years }
 import ../rules/refit { add_gear, change_gear, remove_gear }
-import ../rules/shortages { awaits_check, is_unfound, line_to_bring_back }
+import ../rules/shortages { line_to_bring_back }
 import ../rules/yacht { Yacht }
 import ./form_dialog { FormDialog }
 
@@ -112,21 +111,19 @@ pub view GearForm(id: Str, yacht: Yacht, gear_id: GearId?, gear: Gear, on.close)
 // Says what adding gear of this name will do to her log.
 view Adding(yacht: Yacht, name: Str) {
   <div role="status">
-    former = line_to_bring_back(yacht, fleet.date, name)
-    if former is some(id) and awaits_check(yacht, fleet.date, id) {
-      <p class="alert warning">
+    match line_to_bring_back(yacht, fleet.date, name)?.lack {
+      some(:awaits_check) => <p class="alert warning">
         "Some of this wasn't found at her return, and a later check is still open. So it comes back as it was, and nothing is logged as put aboard."
       </p>
-    } else if former is some(id) and is_unfound(yacht.log, id) {
-      <p class="alert warning">
+      some(:unfound) => <p class="alert warning">
         "Some of this wasn't found when it was last looked for. So it comes back as it was, and nothing is logged as put aboard."
       </p>
-    } else if former is some(id) and fewest_on_record(yacht.log, id) is some(aboard) {
-      <p class="alert warning">
+      some(:short(aboard)) => <p class="alert warning">
         "This was short when it was taken off, so it comes back with {aboard} aboard. Nothing is logged as put aboard, and it stays short until a restock is logged."
       </p>
-    } else {
-      <p class="muted">"These are logged as put aboard, so a crew can be charged for them."</p>
+      none => <p class="muted">
+        "These are logged as put aboard, so a crew can be charged for them."
+      </p>
     }
   </div>
 }

@@ -6,7 +6,7 @@ import extra/data_table
 import ../fleet
 import ../rules/gear { Gear, GearId }
 import ../rules/money { Euros, age_in_months, share_left, share_of }
-import ../rules/unfound { count_to_list }
+import ../rules/stock { count_to_list }
 import ../rules/wording { euros, full_date }
 import ../rules/yacht { Yacht }
 import ./gear_form { GearForm }

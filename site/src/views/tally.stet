@@ -1,8 +1,8 @@
 // What the lockers add up to, across the whole yacht.
-import ../rules/expected { in_stock }
 import ../rules/gear { Locker }
 import ../rules/losses { judge_gear }
 import ../rules/reasons
+import ../rules/stock { count_on_record }
 import ../rules/yacht { Yacht }
 import ./answers { VerdictBadge }
 
@@ -61,7 +61,7 @@ view AtDeparture(yacht: Yacht, is_done: Bool) {
 fn departure_warnings(yacht: Yacht) -> List<(Text, Text)> {
   var warnings = List<(Text, Text)>()
   for id, gear in yacht.terms.inventory {
-    (found, logged) = (yacht.sheet.count_aboard(id), in_stock(yacht, id, gear))
+    (found, logged) = (yacht.sheet.count_aboard(id), count_on_record(yacht.log, id, gear))
     if logged < min(found, gear.quantity) {
       warnings.push(
         (

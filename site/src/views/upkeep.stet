@@ -4,7 +4,7 @@ import ../fleet
 import ../rules/gear { GearId, Quantity }
 import ../rules/log { Repair, worst_on_record }
 import ../rules/parts { Part }
-import ../rules/unfound { count_to_list, unfound_gear }
+import ../rules/stock { count_to_list, unfound_gear }
 import ../rules/wording { not_found }
 import ../rules/yacht { Yacht }
 import ./drawing { Drawing, Legend }

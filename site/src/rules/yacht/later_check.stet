@@ -9,9 +9,9 @@ import ../integrity { keeping_keeps_account, last_return_has_last_statement }
 import ../log { Entry, LaterCheck, later_checks, still_stands }
 import ../refusal { Refusal }
 import ../statement { Statement, follows_check }
+import ../stock { count_to_list }
 import ../survey { Field, Spot, Survey, all_spots }
 import ../terms { Terms }
-import ../unfound { count_to_list }
 
 // Where her last return is in the log, unless she has left since.
 fn Yacht.returned_at(self) -> Size? {

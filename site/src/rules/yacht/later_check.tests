@@ -1,6 +1,6 @@
 // Later checks of the sample yachts, and the holds that they end.
 import json
-import ../expected { in_stock, set_count, skip_locker }
+import ../expected { set_count, skip_locker }
 import ../gear { Count, Gear, Locker }
 import ../helpers { day }
 import ../holds { offers }
@@ -8,6 +8,7 @@ import ../log { worst_on_record }
 import ../parts { Grade, Part }
 import ../refit { add_gear, change_gear, remove_gear }
 import ../sample { come_back, finish_sheet, id_of, leave, sample_fleet }
+import ../stock { count_on_record }
 import ../usual_gear { UsualGear }
 
 const march_1 = day("2027-03-01")
@@ -39,7 +40,7 @@ fn split_of(statement: Statement) -> Text {
 fn Yacht.figures(self) -> Text { split_of(@statements[@statements.size - 1]) }
 
 fn Yacht.aboard(self, gear: UsualGear) -> Count {
-  in_stock(self, id_of(gear), @terms.inventory[id_of(gear)])
+  count_on_record(@log, id_of(gear), @terms.inventory[id_of(gear)])
 }
 
 fn with_keel_held() -> Yacht {
