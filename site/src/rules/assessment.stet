@@ -129,21 +129,7 @@ pub fn assess(comparison: Comparison) -> List<Finding> {
     every earlier in 0..later { result[earlier].subject != result[later].subject }
   }
 
-  parts = Part.all.map(part => judge_part(comparison, part))
-  gear = comparison.terms.inventory.map((id, listed) => judge_gear(comparison, id, listed))
-
-  // Taking each kind in turn keeps this proof quick.
-  prove every it in parts {
-    it.verdict.is_chargeable == is_crews_doing(comparison, it.subject)
-  }
-
-  prove every it in gear {
-    it.verdict.is_chargeable == is_crews_doing(comparison, it.subject)
-  }
-
-  prove every it in parts { it.amount().units == amount_due(comparison, it.subject) }
-  prove every it in gear { it.amount().units == amount_due(comparison, it.subject) }
-  parts + gear + [judge_fuel(comparison)]
+  subjects(comparison).filter_map(subject => judge(comparison, subject))
 }
 
 // Whatever her log and her prices are, a crew that changes nothing pays nothing.

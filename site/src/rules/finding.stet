@@ -1,11 +1,8 @@
 // What comes of comparing one thing at the return with how it was before.
 import json { Json }
 import ./gear { GearId }
-import ./log
 import ./money { Amount, Percent, share_of }
 import ./parts { Part }
-import ./survey
-import ./terms
 
 pub type Subject = part(Part) | gear(GearId) | fuel
 
