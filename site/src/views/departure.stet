@@ -8,6 +8,7 @@ import ../rules/money { Price }
 import ../rules/stock { unfound_gear }
 import ../rules/wording { euros }
 import ../rules/yacht { Yacht }
+import ./addresses { later_check_address }
 import ./drawing { Drawing }
 import ./releasing { ReleaseWarning }
 import ./signing { Blockers, SigningDialog }
@@ -35,7 +36,7 @@ view UnsignedLaterCheck(id: Str, yacht: Yacht) {
       <span>
         "A later check has answers that aren't signed. Sign them, or leave them for another visit, before she's signed out."
       </span>
-      <a class="button end" href="/yachts/{id}/statements/{yacht.statements.size}/check">
+      <a class="button end" href={later_check_address(id, yacht.statements.size - 1)}>
         "Go to the later check"
       </a>
     </div>

@@ -4,6 +4,7 @@ import ../rules/log { Event, Inspection, LaterCheck, Repair, TakenBack }
 import ../rules/stock { unfound_gear }
 import ../rules/wording { full_date }
 import ../rules/yacht { Yacht }
+import ./addresses { statement_address, statement_number }
 import ./pad { Signature }
 import ./summary { LaterSummary, Summary }
 import ./taking_back { TakeBackForm }
@@ -58,9 +59,7 @@ view Details(id: Str, yacht: Yacht, signed: Inspection, at: Size) {
     <Summary survey={signed.survey} inventory={signed.inventory} unfound={unfound}/>
     <div class="row">
       <span class="muted">"Checked by {signed.signers.checker}"</span>
-      if signed.occasion is :handback(position) {
-        <a class="end" href="/yachts/{id}/statements/{position + 1}">"Statement {position + 1}"</a>
-      }
+      if signed.occasion is :handback(position) { <StatementLink id={id} position={position}/> }
     </div>
     <Signature ink={signed.signers.ink}/>
   </div>
@@ -74,11 +73,13 @@ view LaterDetails(id: Str, yacht: Yacht, check: LaterCheck, at: Size) {
     <LaterSummary found={check.found} inventory={signed.inventory} unfound={unfound}/>
     <div class="row">
       <span class="muted">"Checked by {check.checker}"</span>
-      <a class="end" href="/yachts/{id}/statements/{check.statement + 1}">
-        "Statement {check.statement + 1}"
-      </a>
+      <StatementLink id={id} position={check.statement}/>
     </div>
   </div>
+}
+
+view StatementLink(id: Str, position: Size) {
+  <a class="end" href={statement_address(id, position)}>"Statement {statement_number(position)}"</a>
 }
 
 view Mistake(it: TakenBack) {

@@ -10,6 +10,7 @@ import ../rules/parts { Part }
 import ../rules/survey { Field, Spot, Survey }
 import ../rules/wording { full_date, level }
 import ../rules/yacht { Yacht }
+import ./addresses { statement_address, statement_position }
 import ./condition { Grades }
 import ./fuel { Levels }
 import ./locker_parts { Counters, LockerStatus, OtherGear }
@@ -17,8 +18,8 @@ import ./paper { in_words }
 import ./split { Split }
 
 view LaterCheckScreen(id: Text, number: Int) at "/yachts/{id}/statements/{number}/check" in Layout {
-  if fleet.yachts.get(id) is some(yacht) and 1 <= number <= yacht.statements.size {
-    <LaterCheckForm id={id} yacht={yacht} position={number - 1}/>
+  if fleet.yachts.get(id) is some(yacht) and statement_position(yacht, number) is some(position) {
+    <LaterCheckForm id={id} yacht={yacht} position={position}/>
   } else {
     <NotFound what="statement"/>
   }
@@ -37,7 +38,7 @@ view LaterCheckForm(id: Str, yacht: Yacht, position: Size) {
       <h1>"Later check of {yacht.name}"</h1>
       <p>"What couldn't be examined when {statement.skipper} handed her back."</p>
     </hgroup>
-    <a class="button" href="/yachts/{id}/statements/{position + 1}">"Statement"</a>
+    <a class="button" href={statement_address(id, position)}>"Statement"</a>
   </header>
   if not @left.is_empty() and @judged is some(comparison) {
     <div class="stack later-check">
@@ -181,7 +182,7 @@ view SignLaterCheck(id: Str, yacht: Yacht, position: Size, found: Survey) {
       return
     }
 
-    router.replace("/yachts/{id}/statements/{position + 1}")
+    router.replace(statement_address(id, position))
   }
 
   <form class="card stack" on.submit={sign()}>

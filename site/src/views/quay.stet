@@ -7,6 +7,7 @@ import ../rules/parts { Part }
 import ../rules/survey { check_count }
 import ../rules/wording { euros, short_date }
 import ../rules/yacht { Yacht }
+import ./addresses { later_check_address, statement_address }
 import ./backup { BackupButtons }
 import ./drawing { Drawing }
 import ./particulars { AddYacht }
@@ -68,18 +69,18 @@ view Berth(id: Str, yacht: Yacht) {
       </div>
       <p class="muted">{news(yacht)}</p>
       for position, statement in yacht.statements if statement.has_open_dispute() key position {
-        <a class="dispute" href="/yachts/{id}/statements/{position + 1}">
+        <a class="dispute" href={statement_address(id, position)}>
           "{euros(statement.settlement().disputed)} is held in dispute with {statement.skipper}"
         </a>
       }
       for position, statement in yacht.statements if statement.has_open_hold() key position {
-        <a class="dispute" href="/yachts/{id}/statements/{position + 1}">
+        <a class="dispute" href={statement_address(id, position)}>
           "{euros(statement.settlement().awaiting)} of {statement.skipper}'s awaits a check by {short_date(statement.last_day_to_check())}: {statement.open_holds().map(hold => hold.title).join(", ")}"
         </a>
       }
       if yacht.statements.size > 0
           and not yacht.left_to_check(yacht.statements.size - 1, fleet.date).is_empty() {
-        <a class="button" href="/yachts/{id}/statements/{yacht.statements.size}/check">
+        <a class="button" href={later_check_address(id, yacht.statements.size - 1)}>
           "Make a later check of {yacht.name}"
         </a>
       }

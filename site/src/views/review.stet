@@ -5,6 +5,7 @@ import ../fleet
 import ../rules/log { Signers }
 import ../rules/statement { Hold, Line, Statement }
 import ../rules/yacht { Yacht }
+import ./addresses { statement_address }
 import ./correcting { CorrectDeposit }
 import ./holding { HoldButtons, HoldForm, Offers }
 import ./paper { Paper }
@@ -60,7 +61,7 @@ view SignBack(id: Str, statement: Statement, on.close) {
       return
     }
 
-    router.replace("/yachts/{id}/statements/{position + 1}")
+    router.replace(statement_address(id, position))
   }
 
   <SigningDialog

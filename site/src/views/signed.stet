@@ -6,6 +6,7 @@ import ../rules/money { Price }
 import ../rules/statement { Line }
 import ../rules/wording { euros, full_date }
 import ../rules/yacht { Yacht }
+import ./addresses { later_check_address, statement_position }
 import ./form_dialog { FormDialog }
 import ./lowering { LowerCharge }
 import ./pad { Signature }
@@ -13,8 +14,8 @@ import ./paper { Paper }
 import ./releasing { ReleaseHold }
 
 view SignedStatement(id: Text, number: Int) at "/yachts/{id}/statements/{number}" in Layout {
-  if fleet.yachts.get(id) is some(yacht) and 1 <= number <= yacht.statements.size {
-    <Signed id={id} yacht={yacht} position={number - 1}/>
+  if fleet.yachts.get(id) is some(yacht) and statement_position(yacht, number) is some(position) {
+    <Signed id={id} yacht={yacht} position={position}/>
   } else {
     <NotFound what="statement"/>
   }
@@ -38,9 +39,7 @@ view Signed(id: Str, yacht: Yacht, position: Size) {
   if not left.is_empty() {
     <div class="alert row unchecked no-print">
       <span>"Still to examine: {left.map(spot => Text(spot.label())).join(", ")}."</span>
-      <a class="button end" href="/yachts/{id}/statements/{position + 1}/check">
-        "Make a later check"
-      </a>
+      <a class="button end" href={later_check_address(id, position)}>"Make a later check"</a>
     </div>
   }
   <Paper heading={heading} statement={statement}>

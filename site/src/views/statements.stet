@@ -7,10 +7,11 @@ import ../fleet
 import ../rules/money { Amount }
 import ../rules/wording { euros, full_date, short_date }
 import ../rules/yacht { Yacht }
+import ./addresses { statement_address }
 
 data Row {
   yacht_id: Text,
-  number: Int,
+  position: Size,
   skipper: Text,
   yacht: Text,
   returned_on: time.Date,
@@ -38,7 +39,7 @@ fn rows_for(yacht_id: Str, yacht: Yacht) -> List<Row> {
     settlement = statement.settlement()
     rows.push(Row {
       yacht_id,
-      number: position + 1,
+      position,
       skipper: statement.skipper,
       yacht: yacht.name,
       returned_on: statement.returned_on,
@@ -68,7 +69,7 @@ view Statements() at "/statements" in Layout {
   ]
   live table = data_table.table(
     @rows,
-    row => "{row.yacht_id}/{row.number}",
+    row => "{row.yacht_id}/{row.position}",
     @columns,
     default_sort: "-returned_on",
   )
@@ -87,7 +88,7 @@ view Statements() at "/statements" in Layout {
     <DataTable table={@table} label="Statements" empty="No yacht has been handed back yet.">
       view cell(row, field) {
         match field {
-          "skipper" => <a class="row-link" href="/yachts/{row.yacht_id}/statements/{row.number}">
+          "skipper" => <a class="row-link" href={statement_address(row.yacht_id, row.position)}>
             {row.skipper}
           </a>
           "returned_on" => "{full_date(row.returned_on)}"
