@@ -45,7 +45,7 @@ view UnsignedLaterCheck(id: Str, yacht: Yacht) {
 
 pub view Departure(id: Str, yacht: Yacht) {
   var is_signing = false
-  live blockers = yacht.blockers(fleet.date)
+  live blockers = yacht.departure_blockers(fleet.date)
   live unfound = unfound_gear(yacht.log, yacht.terms.inventory)
 
   <div class="beside">

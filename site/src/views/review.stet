@@ -16,7 +16,7 @@ pub view Review(id: Str, yacht: Yacht, draft: Statement) {
   // What's signed is the statement as it was when the dialog opened.
   var shown: Statement? = none
   var holding: Hold? = none
-  live blockers = yacht.blockers(fleet.date)
+  live blockers = yacht.handback_blockers()
 
   <div class="stack">
     <Blockers id={id} yacht={yacht} blockers={@blockers}/>

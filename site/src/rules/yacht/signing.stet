@@ -12,8 +12,8 @@ import ../refusal { Refusal }
 import ../statement { Heading, Statement }
 import ../survey { Field, Spot, Survey }
 
-// What can keep her sheet from being signed, whoever signs it. A review warns of each in this
-// order, and a signing is refused for the first.
+// What can keep her sheet from being signed, whoever signs it. A review warns of each, and a
+// signing is refused for the first.
 pub table Blocker      | refusal: Refusal {
   unsigned_later_check | :later_check_unsigned
   unanswered_checks    | :sheet_unfinished
@@ -21,13 +21,24 @@ pub table Blocker      | refusal: Refusal {
   shut_cabins          | :shut_cabin
 }
 
-pub fn Yacht.blockers(self, today: time.Date) -> List<Blocker> {
-  Blocker.all.filter(blocker => match blocker {
-    :unsigned_later_check => not @is_on_charter() and @has_unsigned_later_check(today)
-    :unanswered_checks => not @sheet.is_complete()
-    :mistyped_counts => not @miscounts().is_empty()
-    :shut_cabins => @is_on_charter() and not @sheet.counted_but_shut().is_empty()
-  })
+pub fn Yacht.departure_blockers(self, today: time.Date) -> List<Blocker> {
+  var blockers = @sheet_blockers()
+  if @has_unsigned_later_check(today) { blockers.insert(0, :unsigned_later_check) }
+  blockers
+}
+
+pub fn Yacht.handback_blockers(self) -> List<Blocker> {
+  var blockers = @sheet_blockers()
+  if not @sheet.counted_but_shut().is_empty() { blockers.push(:shut_cabins) }
+  blockers
+}
+
+// Those that stop either signing.
+fn Yacht.sheet_blockers(self) -> List<Blocker> {
+  var blockers = List<Blocker>()
+  if not @sheet.is_complete() { blockers.push(:unanswered_checks) }
+  if not @miscounts().is_empty() { blockers.push(:mistyped_counts) }
+  blockers
 }
 
 // The counts on her sheet that have been rubbed out or mistyped. Gear that has been taken off the
@@ -101,7 +112,7 @@ pub fn Yacht.sign_out(
   claim if succeeds { are_released(was.statements, @statements, today, none) }
 
   if @is_on_charter() { fail Refusal.on_charter }
-  if @blockers(today).first() is some(blocker) { fail blocker.refusal }
+  if @departure_blockers(today).first() is some(blocker) { fail blocker.refusal }
   if not signers.are_named() { fail Refusal.signer_unnamed }
   if @sheet != shown { fail Refusal.sheet_changed }
   @release_holds(today, :departure, none)
@@ -173,7 +184,7 @@ pub fn Yacht.sign_back(edit self, shown: Statement, signers: Signers) -> Size {
   }
 
   draft = @draft(shown.returned_on) else fail Refusal.in_port
-  if @blockers(shown.returned_on).first() is some(blocker) { fail blocker.refusal }
+  if @handback_blockers().first() is some(blocker) { fail blocker.refusal }
   if not signers.are_named() { fail Refusal.signer_unnamed }
   if draft != shown { fail Refusal.statement_changed }
   position = @statements.size
