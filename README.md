@@ -1,318 +1,253 @@
 # Handback
 
-A return inspection for a charter base. It compares a yacht with her earlier signed inspections and
-repairs, decides what can fairly be charged to the crew that has just come back, and produces a
-deposit statement with room for the skipper's objections.
+Handback is for a charter base that has an hour to inspect each yacht that comes back. The checker
+records her damage, gear and fuel. The page compares those with her earlier signed inspections and
+repairs, decides what can fairly be charged to this crew, and writes a deposit statement with room
+for the skipper's objections. SPEC.md is the owner's brief.
 
-It's a web page with no server, written in Stet. Stet's pages are experimental, and this one has
-been tried only in Chromium.
+It's a web page with no server, written in Stet. Everything is kept in the browser as it's entered,
+and the first screen, the quay, has buttons that save and restore a backup.
 
     stet run        # serves it, and prints its address
     stet test       # runs the tests, some of them in Chromium
     stet prove      # proves the claims
     stet release    # writes the site to site/dist
 
-Serve site/dist at the top of a site, with index.html as the answer to any other path, since each
-screen has its own address.
+Serve site/dist at the top of a site, with index.html as the answer to any other path.
 
-## Using it
+## A first handback
 
-A first visit has three sample yachts. Thalassa is in the middle of her inspection, so start there.
+A first visit has three sample yachts. Thalassa has just come back on a deposit of €2,500.00, and
+most of her inspection is done.
 
-1. **Check her in.** Grade each part on the blueprint, count the lockers and read the fuel gauge.
-   Say why if something couldn't be examined. The refund follows as you go, and so does the hour.
-2. **Review.** Each line says why it's charged or let off. The skipper can object to any charge,
-   which holds that money. The base can hold money for what couldn't be examined, and correct a
-   mistyped deposit. Then sign and print.
-3. **Follow up** from the statement: make a later check, settle a dispute, release a hold or lower a
-   charge. The quay and the list of statements show what's waiting.
-4. **Log repairs and restocks** in her logbook, which also has her inventory and prices. A repair
-   that was logged by mistake is taken back under Log.
-5. **Check her out** to the next crew, on the same form.
+1. Press **Go on checking Thalassa**. Four parts have no grade yet, so press **I've seen the rest,
+   and they're as before**. Her lockers and her gauge are already done, under Gear and Fuel.
+2. Open **Review**. The crew is charged €275.00 for the genoa, €196.80 for the starboard quarter,
+   €40.70 for a fender and €48.75 for fuel. They're let off a chip that was already on record, a
+   keel that nobody checked at departure, and a winch handle that had only moved.
+3. The skipper disagrees about the genoa, so press **Object** beside it. That money is now held.
+4. Nobody could get at the rudder. Press **Hold** beside it, enter 500, and press **Hold it**.
+5. Press **Sign the handback**, enter a checker's name, and press **Sign**. The statement can now be
+   printed.
+6. Once the rudder can be seen, press **Make a later check**, grade it **Light**, and press **Sign
+   the check**. That claims €319.80 of its hold as a dispute, and releases the rest.
 
-Everything is kept in the browser, as it's entered. The quay has buttons to save and restore a
-backup. A signature is a typed name and an optional drawing, and doesn't prove who made it.
+| After step | Charged | Held    | Refund    |
+|------------|---------|---------|-----------|
+| 2          | €561.25 | €0.00   | €1,938.75 |
+| 3          | €286.25 | €275.00 | €1,938.75 |
+| 4 and 5    | €286.25 | €775.00 | €1,438.75 |
+| 6          | €286.25 | €594.80 | €1,618.95 |
 
-## The rules
+The statement is also where you settle a dispute, release a hold or lower a charge. Her logbook has
+her repairs, restocks, inventory and prices. **Check Thalassa out** then opens the same inspection
+form for her next crew.
 
-The brief's rules are that the crew is never charged for what wasn't checked at departure or was
-already recorded in the same condition, that gear found elsewhere aboard isn't missing, and that
-charges, money held and the refund add up exactly to the deposit. Where it's silent, these were
-decided:
+## Rules that must always hold
 
-- **Damage** is one grade for each of 19 parts: sound, wear, light, moderate or severe. The last
-  three cost 15%, 40% and 100% of the part's price, and worsened damage costs the difference. So a
-  second scratch on a scratched part is charged only if it raises the grade.
-- **A note doesn't stand in for a grade.** But a charged part's line quotes the departure's note as
-  well as the return's, and says which is which, so that the skipper can object.
-- **Old damage and old shortages stand** until a repair or a restock is logged, even if a later
-  inspection overlooks them. Editing the gear doesn't clear a shortage.
-- **A repair, a restock or added gear in the middle of a departure check** takes back the answer for
-  that part, or for that gear's locker. The locker's other counts are still there, to be confirmed.
-- **Raising the number that she carries** logs the extra pieces as put aboard, unless the log shows
-  fewer than she carries, or than she carried at that gear's last inspection or any restock since.
-  Then it's short, and the restock has to be logged by hand.
-- **Short gear that's taken off and added again** under its name, in capitals or not, comes back
-  with the count that the log showed. Nothing is logged as put aboard, and the form says so. If
-  several short lines had that name, the one with the fewest comes back.
-- **Gear under any other name, or that wasn't short, is new,** and is logged as put aboard. So a
-  lost boathook that's added again as "Pole" can be charged to a second crew, even if it's then
-  renamed. A line that an earlier release took off goes by the name that it had at its last
-  inspection, and doesn't come back if gear of that name has been put aboard since.
-- **A crew answers for no more than she carries,** even if their departure counted more. So a spare
-  has to be on the inventory before its loss can be charged.
-- **No line of gear can be given another's name,** in capitals or not, since a checker goes by it.
-- **Nothing is charged at the return for what couldn't be examined,** or held unless the base asks.
-  Gear isn't missing while a locker that could hold it is shut. Bulky gear can't be in a drawer or
-  the chart table.
-- **A handback can't be signed** while "Cabins and saloon" is counted and the fore cabin, the aft
-  cabins or the saloon is locked, jammed or couldn't be got at. Either answer can be changed. That
-  doesn't stop a departure or a later check.
-- **Gear is unfound** once it has been looked for where it was last seen, and hasn't turned up
-  anywhere else. It isn't listed as aboard until it's found or restocked, however many charters go
-  by. If a departure counts it by hand, that crew answers for it. Gear that was last seen in a
-  locker that stayed shut is listed as usual. Her departure and her log say what wasn't found, and
-  it can be restocked from her logbook.
-- **A departure looks for gear** only if it opens the locker where that's kept. Where a piece could
-  have come from a shut locker or be an unfound one, it's taken to have come from the locker.
-- **A count is kept as it's typed,** even if it's empty or isn't a whole number from 0 to 999.
-  Nothing can then be signed until it's put right, or its locker is given as not examined or left
-  for another visit. A hold shrinks only once a count is finished.
-- **Moving through a list records nothing,** whether it's "Also found here" or a reason for not
-  examining something. That takes a click, a tap or Enter on an item.
-- **Age** takes a price down evenly over the thing's life, to a fifth. It's counted in whole months,
-  on the day that she left. Renewing a part starts its age again, and restocking gear doesn't.
-- **Fuel** is owed back to the level that she left with, in whole litres. It goes by the two
-  readings alone. Refuelling isn't logged, since the skipper signs for the gauge, so a departure
-  that overreads it bills that crew for the difference. All rounding is down.
-- **A litre's price** is at most €10.00, with at most two decimals after a point or a comma, in any
-  language. A higher one from an earlier release stays until her particulars are next saved in port.
-- **The deposit is the limit.** It covers undisputed charges, then disputes, then holds, and
-  anything beyond it is waived. A dispute is settled once, for at most what was claimed.
-- **A deposit can be corrected,** up or down, until the handback is signed. That takes a new amount
-  from 0 to 1,000,000, a reason and a name. The statement uses the latest amount, and lists every
-  correction in order. Her usual deposit stays as it is.
-- **A statement keeps the name and model** that she had when it was signed. One from an earlier
-  release keeps those that she was last saved with. The list of statements has her present name.
-- **While she's on charter,** her log, inventory and prices are locked.
-- **A backup that contradicts itself** is refused whole. A yacht that does so in the browser's
-  storage is left off the quay, with a warning. She's left out of new backups too, and restoring one
-  that has her replaces her. A backup isn't proof against editing.
+- A crew never pays, or has money held, for what wasn't checked at departure or was already on
+  record. Gear that's found elsewhere aboard isn't missing.
+- Two crews don't pay for one loss. Damage and shortages stand until a repair or a restock is
+  logged, whether an inspection or a later check found them, and even if the next one overlooks
+  them.
+- Charges, money held and the refund add up exactly to the deposit. It covers undisputed charges,
+  then disputes, then holds, and anything beyond it is waived.
+- What's signed is what was shown.
+- Once a handback is signed, its refund never falls, and a hold that has ended stays ended. The
+  statement keeps its findings, its words, and the name and model that she had then.
+- Her log only grows. While she's on charter, her log, inventory and prices are locked.
+- Whatever an earlier release saved still opens, with every amount as it was.
 
-### After the crew has gone
+## The other rules
 
-Once a handback is signed its refund never falls. Nothing is held or claimed for what wasn't checked
-at departure or was already on record, and no later crew pays for what a later check found.
+### Charges
 
-- **A hold** is asked for at the return's review, against a part or the fuel that couldn't be
-  examined, or gear that's unfound while a locker is shut. It's above zero, and at most what the
-  worst finding would cost this crew. Until signing it can be changed or dropped. It shrinks or goes
-  with its limit, and doesn't grow back if the limit does.
-- **A later check** records any part, locker or gauge that the return couldn't examine, held for or
-  not. Each is recorded once, over any number of visits, and counts when the checker signs. It's
-  judged as the return would have been, with that charter's prices, ages and inventory, and counts
-  for later crews as if the return had seen it. So its counts come before any restock since the
-  return, and the form asks for only what the crew left.
-- **She can't be signed out** while a later check has an answer that could still be signed. Her
-  departure leads to that check, where the answer is signed or dropped.
-- **Gear is decided** once it has all turned up, or every locker that could hold it has been opened.
-  Until then its whole hold stays, even if some of it has turned up.
-- **A loss is claimed** up to its own hold, and the rest of that hold is released. With no hold,
-  nothing is claimed. A claim starts as a dispute, and is settled like any other.
-- **The chance to check ends,** and the holds are released, when her next departure is signed or
-  the seventh day after the handback has passed. A repair does the same for its part. Both forms
-  warn with the amount. A hold can also be released by hand, with a name, and then the check can
-  still be made. Claims that were already made stand.
-- **The seven days go by the device's date.** The release is saved as soon as the page sees that
-  they've passed, so setting the clock back doesn't undo it.
-- **Gear that's unfound, or that a later check could still find missing, is in doubt,** and counts
-  as short when it's edited. So raising its number logs nothing, and if it's taken off and added
-  again it comes back as the same line. Otherwise the next crew could pay for it.
-- **A later check that changes how many are listed** takes back a half-done departure check's answer
-  for that gear's locker, unless it had already counted that many, or fewer than either number.
-- **A charge can be lowered** at any time after signing, unless it's in dispute. That takes a
-  smaller amount, a reason and a name, and leaves her log as it is. Gear that was charged for and
-  turns up is refunded this way, and never by itself.
-- **A statement leads with its figures as they stand,** and once they differ it also gives those
-  that were signed for. It lists every later check, release and lowering in order.
+- Each of 19 parts has one grade: sound, wear, light, moderate or severe. The last three cost 15%,
+  40% and 100% of the part's price, and worsened damage costs the difference. A note doesn't stand
+  in for a grade, but a charged part's line quotes the notes of both inspections.
+- A crew answers for no more gear than she carries, even if their departure counted more.
+- Nothing is charged at a return for what couldn't be examined, so gear isn't missing while a locker
+  that could hold it is shut. Bulky gear can't be in a drawer or the chart table.
+- Fuel is owed back to the level that she left with, in whole litres, by the two readings alone.
+- Age takes a price down evenly over the thing's life, to a fifth. It's counted in whole months, on
+  the day that she left. Renewing a part starts its age again, and restocking gear doesn't.
+- All rounding is down.
 
-### A repair that was logged by mistake
+### Filling in and signing
 
-- **A repair can be taken back** once, with a reason and a name, until her next departure is signed.
-  Repairs can be taken back in any order, and nothing else in her log can be.
-- **It then counts for nothing,** so no later crew pays more than if it hadn't been logged. The
-  part's damage and age are as they were, and a later check of it can be made if there's still time.
-  Any other repair still counts. A grade and a note that were entered in a later check are there
-  again, unsigned, even if the rest of that check has been signed.
-- **It stays in her log,** marked with the day, the name and the reason, and is left out of the
-  part's history. A half-done departure check loses that part's answer and note.
-- **A hold that the repair released stays released,** and the statement goes on listing that. It's
-  the one thing that isn't undone, since a signed refund never falls and a hold that has ended stays
-  ended. The form says so. A later check then puts the damage on record, and claims nothing.
+- A signing needs an answer for every part, every locker and the gauge, and both signers' names.
+- A count is kept as it's typed. If it isn't a whole number from 0 to 999, nothing can be signed
+  until it's put right, or its locker is given as not examined or left for another visit.
+- Moving through a list records nothing. That takes a click, a tap or Enter on an item.
+- A handback can't be signed with "Cabins and saloon" counted while the fore cabin, the aft cabins
+  or the saloon is locked, jammed or couldn't be got at.
+- She can't be signed out while a later check has an answer that could still be signed.
+- Until the handback is signed, its deposit can be corrected to a new amount from 0 to 1,000,000,
+  with a reason and a name. The statement lists every correction in order.
+- A half-done departure has to answer again for a part whose repair is logged or taken back, and for
+  the locker of gear that's restocked or added. The locker's other counts are kept. The same goes
+  when a later check changes how many are listed, unless the departure had counted that many, or
+  fewer than either number.
+
+### Gear and prices
+
+- Gear is *short* if her log shows fewer than she carries, or than she carried at its last
+  inspection or any restock since.
+- Gear is *unfound* if it was looked for where it was last seen, and turned up nowhere, while a
+  locker that could hold it stayed shut. It isn't listed as aboard until it's found or restocked,
+  and her departure and her log say so. If a departure counts it by hand, that crew answers for it.
+- A departure looks for gear only if it opens the locker where that's kept. A piece that turns up is
+  taken to have come from a shut locker if it can have, and not to be an unfound one.
+- Adding gear, or raising the number that she carries, logs those pieces as put aboard. But no edit
+  does that for gear that's short or unfound, or that a later check could still find missing. Such
+  gear has to be restocked by hand. If it's taken off and added again under its name, it comes back
+  with the count that it had, and of several short lines with that name, the one with the fewest
+  does.
+- A line that an earlier release took off goes by its name at its last inspection, and doesn't come
+  back if gear of that name has been put aboard since.
+- No line of gear can be given another's name. Names are compared in capitals or not.
+- A litre of fuel costs at most €10.00, typed with at most two decimals after a point or a comma. A
+  higher price from an earlier release has to be put right when her particulars are saved in port.
+
+### Holds and later checks
+
+- At a return's review, the base can hold money for a part or the fuel that couldn't be examined, or
+  for gear that hasn't all been seen while a locker is shut. A hold is above zero, and at most what
+  the worst finding would cost this crew. Until signing it can be changed or dropped. It shrinks
+  with its limit, once any count is finished, and doesn't grow back.
+- A later check records any part, locker or gauge that the return couldn't examine, held for or not.
+  Each is recorded once, over any number of visits, and counts when the checker signs.
+- It's judged as the return would have been, by that charter's prices, ages and inventory. So it
+  counts only what the crew left, and comes before any restock since.
+- Gear keeps its whole hold until it has all turned up, or every locker that could hold it has been
+  opened.
+- A loss is claimed up to its own hold, as a dispute, and the rest of that hold is released. With no
+  hold, nothing is claimed.
+- The chance to check ends, and the holds are released, when her next departure is signed or the
+  seventh day after the handback has passed by the device's date. A repair does the same for its
+  part. Both forms warn with the amount.
+- A hold can be released by hand, with a name, and the check can then still be made.
+
+### Putting things right
+
+- A dispute is settled once, for at most what was claimed.
+- A signed charge that isn't in dispute can be lowered at any time, with a reason and a name.
+- A statement leads with its figures as they stand, and gives those that were signed for if they
+  differ. It lists every later check, release and lowering in order. The list of statements has her
+  present name.
+- Any repair can be taken back once, with a reason and a name, until her next departure is signed.
+  It stays in her log, marked, and is left out of the part's history. It then counts for nothing, so
+  the part's damage, its age and any later check of it are as they were, even an unsigned grade and
+  note. Only a hold that the repair released stays released, and the form says so.
+- A backup that contradicts itself is refused whole. A yacht that does so in the browser's storage
+  is left off the quay and out of new backups, with a warning, until a backup replaces her.
 
 ## What's proved
 
-The claims are in site/src/rules/. They're about the rules for one yacht, and not about the screens.
-They go by what was signed, whether or not it was true. They stop where she's removed or replaced
-from a backup, so restoring an older backup takes back any refund that was made since. They say
-nothing of a number that's too large for 64 bits, which the forms' limits rule out.
+The claims are in site/src/rules/. They're about one yacht, and not about the screens. They go by
+what was signed, true or not, and stop where she's removed or replaced from a backup. They say
+nothing of numbers too large for 64 bits, which the forms rule out.
 
-**What's charged,** for every log and every pair of inspections:
-
-- A part is chargeable exactly when it was examined both times, and is now damaged beyond wear, and
-  worse than at departure and than every grade signed for since its last repair. The charge is that
-  step's share of its price, less its age, and never more than its price.
-- Gear is chargeable exactly when every locker that could hide it was opened, and all the lockers
-  together hold too few. That's fewer than she carries, fewer than were seen at departure, and fewer
-  than at each earlier full count plus the restocks since. The charge is for just that shortfall,
-  less its age, and never for more than would make up her inventory.
-- Fuel is chargeable exactly when the gauge was read both times and has dropped. The charge is for
-  the drop, in whole litres.
-- Age takes a price down evenly to a fifth, in whole percents. It's counted to the day that she
-  left, from the gear's purchase, or from the part's last renewal or else her launch.
-- A return that's recorded just as the departure was costs nothing.
-- Two crews don't pay for one loss, whatever the second crew's departure overlooks. They pay only
-  for damage beyond what a return or a later check has recorded, until that part is repaired. Once a
-  return and its later checks have searched for some gear everywhere, they answer for no more than
-  was found and has been restocked since. This doesn't cover fuel, gear that's added again as new,
-  or a repair or a restock that's in the log and was never done.
+- A handback charges for a part, gear or fuel exactly when the rules above say so, once, and to the
+  cent. A return that's recorded just as the departure was costs nothing. No handback charges for
+  gear while it gives a cabin or the saloon as locked, jammed or not to be got at.
+- A later crew pays only for damage beyond what a return or a later check recorded, until that part
+  is repaired. Once a return and its later checks have searched everywhere for some gear, a later
+  crew answers for no more than was found and restocked since. This doesn't cover fuel.
+- Charges, money held and the refund add up to the deposit, in the order above, and none is below
+  zero. A charge is in dispute exactly when the skipper objects. A hold is accepted exactly when
+  it's above zero and at most what the worst finding would cost, so never for what wasn't checked at
+  departure. A statement has just the holds that were asked for, cut down to their limits.
+- A departure, a handback and a later check are each signed exactly when their conditions are met,
+  and log what was shown. A typed count is put on the sheet, and any other text is marked as
+  mistyped.
+- A signed refund never falls, an ended hold stays ended, and the statement keeps its findings,
+  words, name and model.
+- A later check is refused once the seventh day has passed or she has left. It records only what
+  nobody has seen since she came back, and no repaired part, and its other answers stay on its form.
+  It ends just the holds that it decides, and claims a loss as a dispute, for no more than its hold.
+  Nothing else adds a line to a signed statement.
+- A deposit is corrected, a dispute settled, a charge lowered, a hold released by hand and a repair
+  taken back exactly when the rules above allow. A repair releases its part's hold. A refusal
+  changes nothing.
 - Given the same signed inspections and later checks, a repair that was taken back changes no charge
-  and no hold's limit. That doesn't cover a later check that was missed while the repair stood.
+  and no hold's limit. But for the mark on such a repair, her log only grows. Her log, inventory and
+  prices don't change while she's on charter.
+- No edit of the inventory makes up a shortage, or changes another line's count, and short gear
+  that's added again under its name comes back with no higher a count. No change gives a line
+  another's name, or puts fuel above €10.00.
+- Every change leaves her passing the checks that are made when she's read.
 
-**What's signed:**
+Three things are checked on every call, and the proofs rely on that. A signing compares what it
+signs with what was shown. Making a yacht or setting her terms checks that the next id for gear is
+free, and making one checks her fuel price. Reading a yacht checks that her charter, log and
+statements agree, and that her inspections bear out each charge and hold.
 
-- A statement has that charter's skipper and departure day, its deposit as last corrected, and all
-  of its corrections in order. It has one line for each thing that's chargeable, for just the amount
-  above, and charges for nothing else. A charge is in dispute exactly when the skipper has objected.
-- No handback charges for gear while it gives the fore cabin, the aft cabins or the saloon as
-  locked, jammed or not to be got at. That doesn't cover a later check's claims.
-- A hold is accepted exactly when it's above zero and no more than the worst finding would cost.
-  Nothing can be held for what the return has already decided, what wasn't checked at departure, or
-  what's on record at its worst. A statement has just the holds that were asked for, each cut down
-  to its limit.
-- Charges, money held and the refund add up to the deposit, and none is below zero. A disputed line
-  isn't charged. The deposit covers charges, then disputes, then holds, and the rest is refunded.
-- An open dispute can be settled, once, for at most what was claimed.
-- A statement keeps the name and model that she had when it was signed. Renaming her doesn't stop a
-  signing that's under way.
+## What's only tested
 
-**After the crew has gone:**
+A slip in any of these would leave every claim true.
 
-- A signed statement's refund never falls. Its findings and words stay, a hold that has ended stays
-  ended, and its list of follow-ups only grows.
-- A later check goes through exactly when it has a name, records something, has no mistyped count,
-  and is still what was shown. It's logged as it was shown. It records only what nobody has seen
-  since she came back, and no part that has been repaired. It's refused once the seventh day has
-  passed or she has left.
-- An answer that a later check doesn't record stays on its form, with its note. Logging a repair or
-  taking one back leaves that form as it is. She isn't signed out while it has an answer that could
-  still be signed.
-- Signing a handback keeps the prices and inspections that it was judged by, for a later check.
-  Those prices don't change until the next handback.
-- A later check ends the hold on each thing that it decides, and leaves the others. It claims a loss
-  as a dispute, and for no more than its own hold. Nothing else adds a line to a signed statement.
-- A repair releases that part's hold, and a release by hand the one that's named. No release changes
-  a charge, and each adds one follow-up.
-- A charge is lowered exactly when it isn't in dispute, the amount is smaller, and there's a reason
-  and a name. Those are listed with the day and both amounts. Her log and the other lines stay.
+- An open hold keeps back just its own amount, and a departure or the end of the seventh day
+  releases every hold.
+- A later check is judged as its return would have been, even after repairs, edits and other visits.
+  So it claims the right amount, and nothing that was on record, and its counts are added up rightly
+  for later crews.
+- The right gear is unfound or awaits a check, each locker starts with the right counts, and a
+  half-done departure is asked again for just the answers above.
+- A short line is still short some charters after it was taken off, even by an earlier release.
+- Counts and fuel prices are read as they're typed, and a mistyped count stays marked until it's put
+  right. A blank name doesn't count as a signer's, and names of gear match in capitals or not.
+- Each line has the right verdict and words, and a statement has the right list of follow-ups and
+  figures as signed for. Each refusal and warning has the right words.
+- A yacht reads back as she was saved, earlier releases' yachts open with their amounts, and backups
+  that contradict themselves are refused.
+- The page shows and does what's said here, and passes the right values to the rules.
 
-**What's recorded:**
+Drawn seasons of careless checks, losses, holds, repairs and edits are compared with a plain model,
+to the cent, and with what was really lost. A second model follows one dinghy through drawn
+charters. Page tests read back figures, lists and drawings, and run the example above. They also try
+reloads, two tabs at once, mistakes in forms, backups, a phone's width and random use.
 
-- Signing her out logs the sheet that her crew is then judged by. Signing her back logs the sheet
-  that was judged, keeps its statement and ends the charter. Each goes through exactly when it's her
-  next step, the sheet is complete with no mistyped count, both signers are named, and the
-  departure's sheet or the return's statement is still the one that was shown. A departure also
-  waits for an unsigned later check, and a handback for cabins that are counted while one is shut.
-- Typing a count puts that number on the sheet, and typing anything else marks it as mistyped.
-- No change puts her fuel above €10.00 a litre. A higher price that was already saved may stay.
-- A repair or a restock logs just the entry that was asked for. Objecting, holding, releasing,
-  making remarks, settling and setting prices log nothing. A refusal changes nothing.
-- A repair is taken back exactly when it still counts, is the one that was shown, has no departure
-  after it, and there's a reason and a name. Its entry stays, marked with those and with the day. A
-  half-done departure check loses that part's answer and note. Nothing else changes, so a hold that
-  the repair released stays released.
-- But for that mark, the log only grows. While she's on charter, her log, inventory and prices stay
-  as they are.
-- A deposit is corrected exactly when she's on charter, the amount is new, and there's a reason and
-  a name. That's recorded with its day and both amounts, and changes nothing but that crew's
-  deposit. Nothing else changes a crew's deposit or its corrections.
-- Editing one line of the inventory leaves the other lines, and the log's counts of them, as they
-  were. It logs only new gear, or a rise in gear that isn't short or in doubt. So no edit makes up a
-  shortage.
-- Inspections don't change the count of gear that's off the inventory. If it's short and is added
-  again under its name, nothing is logged as put aboard, and it comes back with no higher a count.
-- No change gives a line of gear the name of another. Two that were saved with one name stay so.
-- Whatever the page does to a yacht leaves her passing the checks that are made when she's read.
+## Limits
 
-**These parts of those rules are only tested,** since a slip in them would leave every claim true:
-
-- That an open hold keeps back just its own amount, and that a departure or the end of the seventh
-  day releases every hold.
-- That a later check is judged as its return would have been, even after repairs, edits and earlier
-  visits. So it's only tested that it claims the right amount, and nothing for what was on record.
-- That a later check's counts are added up rightly for later crews, and which gear is in doubt.
-- Which text reads as a count, and that a mistyped one stays marked until it's put right.
-- That both signers are named, and which two names of gear count as the same. Accents count, so
-  "Γάντζος" and "ΓΑΝΤΖΟΣ" are taken for different gear.
-
-## What's checked as it runs
-
-- At each signing, that the departure's sheet, the return's statement or the later check is the one
-  that was shown.
-- Whenever a yacht is made or her terms are set, that the next id for gear isn't in use. When she's
-  made, also that her fuel is at most €10.00 a litre.
-- Whenever a yacht is read, from a backup or from storage: that her charter matches her last
-  departure, that each return follows a departure and has its own statement, that any corrections
-  lead to their deposit, that no line is repeated or has an impossible sum, and that the two
-  inspections show each loss that's charged and leave open each thing that's held for. Damage is
-  also set against the earlier log, and each claim against its own hold.
-
-An edit that contradicts none of that gets through. So does a changed amount or deposit on an old
-statement, since the log doesn't keep each week's prices, a charge for gear that an older entry
-already showed short, or a claim or a follow-up that differs from its later check in the log. Such a
-statement still adds up to its deposit.
-
-## What else is only tested
-
-- Whole seasons. Drawn weeks of careless checks, losses, holds, later checks, repairs and taking
-  them back, restocks, edits of the gear, and taking it off and adding it again, are compared with a
-  plain model, to the cent, and with what was really lost.
-- Which gear is unfound, and so that a departure which is taken as listed never bills a crew for it.
-  One piece is followed through drawn charters, and the seasons' model says what each departure
-  lists.
-- That each form keeps a count at every key, whether or not its field is left.
-- How a fuel price is read, and that a third decimal is refused.
-- That a repair which was taken back is left out of a part's history and a statement's words.
-- The figures that a statement gives as signed for, what it lists for a check or a release, and the
-  amount in a warning.
-- That the page releases holds when the seventh day has passed, and shrinks them as the sheet
-  changes.
-- That a line which was short when it was taken off still counts as short some charters later, and
-  finding the lines that an earlier release took off.
-- Which name a line gets, such as new or worsened, or wear or found elsewhere, and all of its words.
-- The counts that a locker starts with, the answers that a repair, a restock, added gear or a later
-  check takes back from a half-done check, and that the other counts are kept. A departure that's
-  confirmed as listed is judged by those counts.
-- That a yacht reads back as she was saved, that earlier releases' yachts open with their amounts,
-  and that edited backups are refused.
-- All that the page shows and does, including what it passes to the rules. Page tests read back its
-  figures, lists and drawings, and try reloads, two tabs at once, mistakes in forms, backups, the
-  arrow keys on each control of an inspection, a phone's width and random use.
-
-Tests read a statement's figures, corrections, holds and follow-ups under the print styles, and the
-rest of printing was only looked at. If two tabs change the same yacht at the same instant, the
-later save wins.
+- Accents count in gear's names, so "in capitals or not" isn't true of "Γάντζος" and "ΓΑΝΤΖΟΣ".
+- A second crew can still pay for a loss if their departure overreads the gauge, if lost gear is
+  added again under another name, or if a repair or a restock stays in the log and was never done. A
+  restock can't be taken back.
+- Gear that was charged for and then turns up, even at a later check, stays charged until someone
+  lowers that charge.
+- Correcting a launch date leaves the gear's dates.
+- A particulars form that was left open undoes another tab's change. If two tabs save one yacht at
+  the same instant, the later save wins.
+- One visit with the device's date set ahead releases holds for good.
+- An older backup erases later statements, and the samples stay after a restore on a new device.
+- An edit of a backup that contradicts nothing gets through, such as a changed amount. A signature
+  is a typed name and an optional drawing, and doesn't prove who made it.
+- A yacht that was saved with fuel above €10.00 a litre can still be signed out at that price.
+- A departure that an earlier release left half done keeps its counts.
+- A later check can count "Cabins and saloon" while a cabin is unexamined.
+- An emptied price under Prices isn't kept as typed.
+- Stet's pages are experimental, and this one has been tried only in Chromium. Tests read a
+  statement's figures and lists under the print styles, and the rest of printing was only looked at.
 
 ## The code
 
-site/src/rules/ has plain types and functions, with no page in them. Read damage.stet, losses.stet
-and statement.stet first, and then holds.stet, decisions.stet and afterward.stet. expected.stet and
-unfound.stet say what a checker is told to expect. integrity.stet has the checks on a saved yacht,
-so a change to it, or to a rule that it calls, has to go on accepting what's been saved.
-site/src/fleet.stet saves the yachts, and site/src/views/ has the screens.
+site/src/rules/ has plain types and functions, with no page in them. site/src/fleet.stet saves the
+yachts, and site/src/views/ has the screens.
 
-It uses Stet's look, data tables, dialogs, menus, tabs, toasts, icons and file button. A statement's
-lines, holds, corrections and follow-ups aren't a data table, since they're a document in a fixed
-order, with objections written between them. A list that saves its choice at once is a menus.Select,
-since a plain select changes at each arrow key. It isn't a combobox, since two taps are quicker than
-typing on a phone.
+| To see                                 | Read, in site/src/rules/                                  |
+|----------------------------------------|-----------------------------------------------------------|
+| what a crew is charged                 | damage.stet, losses.stet and statement.stet               |
+| what's saved, and each change to it    | yacht.stet, and its parts in yacht/                       |
+| what stops a signing                   | yacht/signing.stet and refusal.stet                       |
+| holds and later checks                 | holds.stet, and later_check.stet in yacht/ and statement/ |
+| settling, lowering and releasing       | follow_ups.stet in yacht/ and statement/                  |
+| how much gear is aboard, and its edits | stock.stet, shortages.stet and refit.stet                 |
+
+integrity.stet has the checks on a saved yacht. A change to it, or to a rule that it calls, has to
+go on accepting what's been saved.
+
+The page uses Stet's look, data tables, dialogs, menus, tabs, toasts, icons and file button. A
+statement isn't a data table, since it's a document in a fixed order, with objections between its
+lines. A list that saves its choice at once is a menus.Select, since a plain select changes at each
+arrow key. It isn't a combobox, since two taps are quicker than typing on a phone.

@@ -1,4 +1,5 @@
 import test_tabs { css, open_tab }
+import ./views/helpers { figures, hold, sign_handback }
 
 with test_tabs
 
@@ -26,6 +27,26 @@ test "a wrong address leads back to the quay" {
   expect tab.is_visible("There's no such statement")
   tab.click("Back to the quay")
   expect tab.is_visible("On the quay")
+}
+
+test "README.md's first handback runs as it's shown there" {
+  tab = open_tab("/")
+  tab.click("Go on checking Thalassa")
+  tab.click("I've seen the rest, and they're as before")
+  tab.click("Review")
+  expect tab.texts(css(".amount")) == ["€275.00", "€196.80", "€40.70", "€48.75"]
+  expect figures(tab) == ["€561.25", "€0.00", "€1,938.75"]
+  tab.click("Object to Genoa")
+  expect figures(tab) == ["€286.25", "€275.00", "€1,938.75"]
+  hold(tab, "Rudder and propeller", amount: "500")
+  expect figures(tab) == ["€286.25", "€775.00", "€1,438.75"]
+  sign_handback(tab)
+  expect figures(tab) == ["€286.25", "€775.00", "€1,438.75"]
+  for step in ["Make a later check", "Light", "Sign the check"] { tab.click(step) }
+  expect tab.texts(css(".amount")).last() == "€319.80 disputed"
+  expect figures(tab) == ["€286.25", "€594.80", "€1,618.95"]
+  tab.click("Quay")
+  expect tab.is_visible("Check Thalassa out")
 }
 
 test "every screen fits a phone" {
